@@ -1,0 +1,44 @@
+# Notes
+
+## Open questions
+The brief leaves these open. Each has the answer that the app gives today.
+
+- **Does "while the county's trench is open" say when to agree, or when the repair is made?** The repair. A homeowner may agree as soon as a dig is drawn, and until the crew finishes it.
+- **Is a dig that's wholly on the private side offered too?** Yes, at the same rate, until the crew closes the offer.
+- **Does a new defect join a finished dig that's within the gap?** No. That hole has been filled, so only unrepaired defects are grouped.
+- **Does an agreement lapse when the county changes its rate?** No. It keeps the rate that was agreed.
+- **How long is a dig?** Distances are whole feet from the house, and a defect takes up the foot that begins at its distance. A dig runs from its first defect through its last, so defects at 36 and 44 ft make a dig of 9 ft. No working room is charged for.
+
+## Rules that must always hold
+
+### Who may see and do what
+- A visitor sees no pipe. Anyone may join, by a code that's mailed to them.
+- A **homeowner** sees only their own pipes, which are those recorded under their email address.
+- Only a pipe's homeowner can agree to a repair or decline it. Nobody can do that for them.
+- The **crew** see every pipe. Only they add pipes, record defects, open trenches and finish digs.
+- Nobody does the crew's work on their own pipe. There, they're a homeowner like any other.
+- An **admin** can do all that the crew can. Only an admin sets the gap and the rate, or gives roles.
+
+### Digs
+- Unrepaired defects that are closer together than the county's gap always share a dig.
+- Every unrepaired defect is in exactly one dig, and no dig is longer than its defects call for.
+- Every dug foot belongs to exactly one party: the homeowner before the county line, and the county from there on.
+- A finished dig never changes, and the county line can't move once there is one.
+
+### Money
+- A homeowner agrees only to the feet and the price that they were shown.
+- An agreement lapses if a new finding changes its price. It stands if the finding leaves the price alone.
+- Nobody is charged for a county foot, or for anything but what they agreed to.
+- A pipe's history is only ever added to.
+
+## Other rules
+- Defects that are exactly the gap apart get separate digs. The foot that begins at the county line is the county's.
+- A new county starts with a gap of 10 ft and a rate of $185 a foot. A pipe is at most 1,000 ft long, with at most 200 unrepaired defects.
+- Each address has one pipe. Capitals and spacing don't make an address different.
+- Whatever else changes an agreement's feet makes it lapse too: a defect that's removed, a county line that's moved, or a new gap. A lapsed agreement never comes back by itself.
+- Giving a pipe to another email address clears its answers. The new homeowner sees the earlier digs and history, which never name an earlier homeowner.
+- A homeowner can withdraw an agreement until the trench opens. After that the crew may already have done the work.
+- A dig can only be finished while the trench is open. The trench closes when no dig is left to finish or to answer.
+- Finishing a dig with no agreement repairs just the county's feet. The private defects stay on the drawing, and their offer is closed until the crew reopens it or their feet change.
+- A dig day can't be in the past. The app doesn't know the county's time zone, so a day has passed once it's over everywhere.
+- Homeowners are mailed when their pipe is added, a day is booked, the trench opens, an agreement lapses, an offer closes or reopens, or a dig is finished. The mail has a link, and no street address or price.
