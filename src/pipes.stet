@@ -1,0 +1,38 @@
+// Adding pipes, and reading them.
+import calls
+import fields
+import server/backend { Tx, User }
+import server/private_rows { Private }
+import ./access
+import ./pipe { Pipe }
+import ./state { State }
+
+pub type Details = pipe.Details
+
+pub data ListedPipe { key id: Text, address: Text, owner_name: Text }
+
+pub ListedPipe is fields.Fields
+
+export query list(user: User, db: State) -> List<ListedPipe> {
+  access.pipes(db, user).map((id, found) => {
+    ListedPipe { id, address: found.details.address, owner_name: found.details.owner_name }
+  })
+}
+
+export mutation add(user: User, edit db: State, edit tx: Tx, details: Details) -> Text {
+  access.check_may_work_on(db, user, details)
+  id = tx.new_id()
+  check_details(db, id, details)
+  db.pipes.insert(id, Private("{details.owner_email}", Pipe { details }))
+  id
+}
+
+fn check_details(db: State, id: Str, details: Details) {
+  if details.county_line > details.length {
+    fail calls.invalid("The pipe is only {details.length} ft long.", field: "county_line")
+  }
+
+  if db.pipes.find(it => it.address, details.address_key()) is some((other, _)) and other != id {
+    fail calls.invalid("That address already has a pipe.", field: "address")
+  }
+}

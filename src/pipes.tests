@@ -1,0 +1,45 @@
+import server/scenarios { TestClient, anonymous }
+import ./account { joined, signed_in }
+import ./main { play }
+import ./people { invited }
+import ./pipe { sample_details }
+
+with scenarios
+
+pub fn add_pipe(crew: TestClient, owner: Str) -> Text {
+  crew.send(Server.pipes.add(sample_details(owner)))
+}
+
+fn addresses(person: TestClient) -> List<Text> {
+  person.send(Server.pipes.list()).map(listed => copy listed.address)
+}
+
+test "homeowners list only their own pipes, even ones from before they joined" {
+  play(() => {
+    (crew, _) = invited("cruz", :crew)
+    for owner in ["ann", "bo"] { _ = add_pipe(crew, owner) }
+    expect addresses(joined("ANN")) == ["12 ann Lane"]
+    expect addresses(joined("mal")).is_empty()
+    expect addresses(crew) == ["12 ann Lane", "12 bo Lane"]
+    expect anonymous().send(Server.pipes.list()) fails e and e.kind is :signed_out
+  })
+}
+
+test "only the crew add pipes, and never their own" {
+  play(() => {
+    expect add_pipe(joined("ann"), "bo") fails e and e.kind is :forbidden
+    expect add_pipe(signed_in("admin"), "admin") fails e and e.message.contains("your own pipe")
+  })
+}
+
+test "an address has one pipe, and its county line is on it" {
+  play(() => {
+    crew = signed_in("admin")
+    _ = add_pipe(crew, "ann")
+    same_house = Details { ..sample_details("bo"), address: " 12  ANN lane" }
+    expect crew.send(Server.pipes.add(same_house)) fails e
+      and e.message == "That address already has a pipe."
+    expect crew.send(Server.pipes.add(Details { ..sample_details("bo"), county_line: 81 })) fails e
+      and e.message == "The pipe is only 80 ft long."
+  })
+}
