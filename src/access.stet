@@ -28,6 +28,12 @@ pub fn open(db: State, user: User, stored: Private<Pipe>) -> Pipe? {
   stored.read(private_rows.read_as(stored.owner))
 }
 
+// A stranger is told the same as if there were no such pipe.
+pub fn pipe(db: State, user: User, id: Str) -> Pipe {
+  if db.pipes.get(id) is some(stored) and open(db, user, stored) is some(found) { return found }
+  fail calls.not_found("We can't find that pipe under your email address.")
+}
+
 // The pipes that the user may see, by id.
 pub fn pipes(db: State, user: User) -> Map<Text, Pipe> {
   var visible = Map<Text, Pipe>()
@@ -53,4 +59,10 @@ pub fn check_may_work_on(db: State, user: User, details: Details) {
   if is_homeowner(db, user, details) {
     fail calls.forbidden("You can't do the crew's work on your own pipe. Ask a colleague.")
   }
+}
+
+pub fn pipe_to_work_on(db: State, user: User, id: Str) -> Pipe {
+  found = pipe(db, user, id)
+  check_may_work_on(db, user, found.details)
+  found
 }

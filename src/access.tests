@@ -2,9 +2,10 @@ import server/access_test { Customer }
 import server/scenarios { anonymous }
 import server/two_worlds
 import ./account { joined, signed_in }
+import ./findings { inspect }
 import ./main { play }
 import ./people { invited }
-import ./pipes { add_pipe }
+import ./pipe { crack_at }
 
 // This fails if a user can see or change what's another's, or use what's only for staff. It finds
 // each export by itself, so keep it when you replace the example. If the app is meant to share
@@ -33,6 +34,17 @@ test "only staff can tell what a member's email address is" with scenarios {
   })
 }
 
+test "a neighbor can't tell that Ann's pipe has been inspected" with scenarios {
+  set_time_limit(5m)
+  two_worlds.run(play, worlds => {
+    (crew, bo) = (signed_in("admin"), joined("bo"))
+    _ = inspect(crew, "bo", [20])
+    _ = worlds.secretly(owner: crew, outsiders: [bo, anonymous()], () => {
+      crew.post_call(Server.findings.record(inspect(crew, "ann", [36]), crack_at(44)))
+    })
+  })
+}
+
 // List what a lower role may use after `except`, so that a route that's added later is refused too.
 const only_for_admins = """
   /_calls/people/* except /_calls/people/list /_calls/people/invite /_calls/people/withdraw
@@ -46,11 +58,11 @@ fn set_up_users(name: Str) -> Customer {
   expect signed_out.post("/_calls/sign_out", "").status() == 204
   ((clerk, _), (leaver, leaver_id)) =
     (invited("clerk-{name}", :crew), invited("left-{name}", :crew))
-  _ = add_pipe(clerk, name)
+  _ = inspect(clerk, name, [12, 36, 44])
   Customer {
     people: [user],
     staff: [copy admin, copy clerk],  // They may see every user's data.
-    staff_only: ["/_calls/people/*", "/_calls/pipes/add"],
+    staff_only: ["/_calls/people/*", "/_calls/pipes/add", "/_calls/findings/*"],
     refused: [(signed_out, "/_calls/account/me"), (clerk, only_for_admins)],
     leavers: [(leaver, admin.new_call(Server.people.set_disabled(leaver_id, true)))],
   }

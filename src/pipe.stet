@@ -1,7 +1,12 @@
 // All that's saved about one pipe.
+import calls
 import email { Email }
 import unicode
-import ../share/feet { Distance, Length }
+import ../share/defects { Defect, Finding }
+import ../share/digs { Gap }
+import ../share/feet { Distance, Length, Stretch }
+
+const max_defects = 200
 
 pub type Address = Text
   where not it.is_blank() and it.char_count() <= 120, "Enter an address of up to 120 characters."
@@ -18,7 +23,39 @@ pub data Details {
   county_line: Distance,
 }
 
-pub data Pipe { details: Details } where details.county_line <= details.length
-
 // Two spellings of an address have the same key if they differ only in capitals or spacing.
 pub fn Details.address_key(self) -> Text { unicode.name_key(@address).words().list().join(" ") }
+
+// The digs aren't saved, but worked out from the defects, so the two can't disagree.
+pub data Pipe {
+  details: Details,
+  defects: List<Defect> = [],  // those that haven't been repaired
+  defects_found: Int = 0,
+} where details.county_line <= details.length
+
+pub fn Pipe.digs(self, gap: Gap) -> List<Stretch> {
+  digs.group(@defects.map(defect => defect.finding.at), gap)
+}
+
+pub fn Pipe.defects_in(self, feet: Stretch) -> List<Defect> {
+  @defects.filter(defect => feet.has(defect.finding.at))
+}
+
+pub fn Pipe.record(edit self, finding: Finding) {
+  if finding.at >= @details.length {
+    fail calls.invalid("The pipe ends at {@details.length} ft. Enter less than that.", field: "at")
+  }
+
+  if @defects.size >= max_defects {
+    fail calls.invalid("A pipe can't have more than {max_defects} unrepaired defects.")
+  }
+
+  @defects_found += 1
+  @defects.push(Defect { number: @defects_found, finding })
+}
+
+pub fn Pipe.remove_defect(edit self, number: Int) -> Finding {
+  position = @defects.find_where(defect => defect.number == number)
+    else fail calls.invalid("That defect has already been removed or repaired.")
+  @defects.remove(position).finding
+}

@@ -2,9 +2,10 @@
 import calls
 import fields
 import server/backend { Tx, User }
-import server/private_rows { Private }
 import ./access
 import ./pipe { Pipe }
+import ./report { Report }
+import ./saving
 import ./state { State }
 
 pub type Details = pipe.Details
@@ -19,11 +20,16 @@ export query list(user: User, db: State) -> List<ListedPipe> {
   })
 }
 
+export query report(user: User, db: State, id: Text) -> Report {
+  found = access.pipe(db, user, id)
+  Report(id, found, db.terms(), is_mine: access.is_homeowner(db, user, found.details))
+}
+
 export mutation add(user: User, edit db: State, edit tx: Tx, details: Details) -> Text {
   access.check_may_work_on(db, user, details)
   id = tx.new_id()
   check_details(db, id, details)
-  db.pipes.insert(id, Private("{details.owner_email}", Pipe { details }))
+  saving.save(edit db, id, Pipe { details })
   id
 }
 

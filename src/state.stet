@@ -4,6 +4,8 @@ import server/members
 import server/private_rows { Private }
 import server/saved_state
 import server/store
+import ../share/digs { Gap }
+import ../share/terms { Rate, Terms }
 import ./pipe { Pipe }
 import ./roles { Role }
 
@@ -33,9 +35,14 @@ pub type State {
 
   // A pipe's owner is an email address, since the crew often come before the homeowner has joined.
   pub pipes: store.Table<Text, Private<Pipe>, store.InMemory, PipeIndexes> = store.Table(),
+
+  pub gap: Gap = 10,
+  pub rate: Rate = 185,
 }
 
 pub State is store.Tables
+
+pub fn State.terms(self) -> Terms { Terms { gap: @gap, rate: @rate } }
 
 pub const database = saved_state.Database<State>.new()
 
@@ -59,7 +66,7 @@ pub State is saved_state.Stored {
   // nothing is saved. To add a rule, copy one of these, and test it in state.tests.
   fn rules(before: State, after: State, edit tx: saved_state.Tx) {
     // A new table won't compile until it's listed here. Give it a rule, or write `name: _`.
-    State { people, pipes } = after
+    State { people, pipes, gap: _, rate: _ } = after
     is_crew = tx.role >= Role.crew.rank()
 
     only_self = people.all_changes(before.people, (id, _, _) => id == tx.user_id)

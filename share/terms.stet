@@ -1,0 +1,16 @@
+// What the county sets for every pipe.
+import ./digs { Gap }
+import ./feet { Stretch }
+
+pub type Usd = Decimal(2)
+
+// What a homeowner pays for each private foot.
+pub type Rate = Usd where 1 <= it <= 10_000, "Enter a price from $1 to $10,000."
+
+pub data Terms { gap: Gap, rate: Rate }
+
+pub fn price(private_feet: Stretch, rate: Rate) -> Usd {
+  claim result.units == rate.units * (private_feet.to - private_feet.from)
+
+  rate * private_feet.length()
+}
