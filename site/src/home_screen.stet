@@ -7,6 +7,6 @@ view HomeScreen() at "/" in Shell {
 
   <h1>"Pipes"</h1>
   <ul class="list">
-    for pipe in @listed { <li>{pipe.address}</li> }
+    for pipe in @listed { <li><a href="/pipes/{pipe.id}">{pipe.address}</a></li> }
   </ul>
 }

@@ -1,0 +1,49 @@
+// One dig, with its defects and who pays for which feet.
+import ../../share/defects { Defect, Severity }
+import ../../src/report { Dig, Report }
+import ./words { dollars, whose }
+
+pub view DigCard(report: Report, dig: Dig, number: Int) {
+  <article class="card dig" id="dig-{dig.id}">
+    <header class="row">
+      <span class="dig-number">"{number}"</span>
+      <h3>"Dig at {dig.feet.label()}"</h3>
+    </header>
+    <ul class="list">
+      for defect in dig.defects { <DefectRow report={report} defect={defect}/> }
+    </ul>
+    <dl class="shares">
+      if dig.private is some(feet) {
+        <div class="private">
+          <dt>"{whose(report)}, {feet.label()}"</dt>
+          <dd>"{feet.length()} ft × {dollars(dig.rate)} = " <b>{dollars(dig.price)}</b></dd>
+        </div>
+      }
+      if dig.county is some(feet) {
+        <div class="county">
+          <dt>"County's, {feet.label()}"</dt>
+          <dd>"{feet.length()} ft, paid by the county"</dd>
+        </div>
+      }
+    </dl>
+  </article>
+}
+
+table tone(severity: Severity) -> Literal {
+  :minor    => ""
+  :moderate => "warning"
+  :severe   => "danger"
+}
+
+view DefectRow(report: Report, defect: Defect) {
+  live finding = defect.finding
+
+  <li>
+    <div>
+      <strong>{@finding.label()}</strong>
+      if report.is_mine { <small>{@finding.kind.meaning}</small> }
+      if not @finding.note.is_blank() { <small>"Crew's note: {@finding.note}"</small> }
+    </div>
+    <span class="status {tone(@finding.severity)}">{@finding.severity.label}</span>
+  </li>
+}

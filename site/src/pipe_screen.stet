@@ -1,0 +1,81 @@
+// One pipe, for its homeowner or for the crew.
+import ../../share/feet { length_of }
+import ../../src/pipes
+import ../../src/report { Report }
+import ./dig_card { DigCard }
+import ./drawing { Drawing }
+import ./layout { Shell }
+import ./words { dollars, whose }
+
+view PipeScreen(id: Text) at "/pipes/{id}" in Shell {
+  live report = await Server.pipes.report(id)
+  live details = @report.details
+
+  <title>{@details.address}</title>
+  <header>
+    <hgroup>
+      <h1>{@details.address}</h1>
+      <p>"{@details.owner_name} · {@details.owner_email} · {@details.length} ft to the main"</p>
+    </hgroup>
+  </header>
+  <PipeDrawing report={@report}/>
+  <Totals report={@report}/>
+  <div class="with-aside">
+    <section class="stack">
+      <h2>"Digs"</h2>
+      if @report.digs.is_empty() {
+        <p class="empty">"No defects have been recorded on this pipe."</p>
+      }
+      for i, dig in @report.digs { <DigCard report={@report} dig={dig} number={i + 1}/> }
+    </section>
+    <aside class="stack">
+      if @report.is_mine { <HowItWorks report={@report}/> }
+    </aside>
+  </div>
+}
+
+pub view PipeDrawing(report: Report) {
+  <Drawing
+    length={report.details.length}
+    county_line={report.details.county_line}
+    digs={report.digs}
+    whose={whose(report)}
+  />
+}
+
+view Totals(report: Report) {
+  <dl class="stats">
+    <div>
+      <dt>"County's feet in digs"</dt>
+      <dd>"{report.digs.sum(dig => Int(length_of(dig.county)))} ft"</dd>
+    </div>
+    <div>
+      <dt>
+        if report.is_mine { "Your feet in digs" } else { "Private feet in digs" }
+      </dt>
+      <dd>"{report.digs.sum(dig => Int(length_of(dig.private)))} ft"</dd>
+    </div>
+    <div>
+      <dt>"Price of those feet"</dt>
+      <dd>{dollars(report.digs.sum(dig => dig.price))}</dd>
+    </div>
+  </dl>
+}
+
+view HowItWorks(report: Report) {
+  <h2>"How this works"</h2>
+  <div class="card stack">
+    <p>
+      <b>"Whose is it? "</b>
+      "The first {report.details.county_line} ft from your house are yours to maintain. The county pays for everything past that line."
+    </p>
+    <p>
+      <b>"What's a dig? "</b>
+      "Defects less than {report.terms.gap} ft apart are fixed in one hole, along with the pipe between them."
+    </p>
+    <p>
+      <b>"Do I have to pay? "</b>
+      "Only if you agree. If a new finding changes your price, the agreement lapses and we ask you again."
+    </p>
+  </div>
+}

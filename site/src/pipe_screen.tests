@@ -1,0 +1,47 @@
+import test_tabs { BrowserTab, css }
+import server/scenarios
+import ../../src/account { joined, signed_in }
+import ../../src/findings { inspect }
+import ../../src/main { play }
+
+with scenarios, test_tabs
+
+pub fn totals(tab: BrowserTab) -> List<Text> { tab.texts(css(".stats dd")) }
+
+fn style(tab: BrowserTab, selector: Str) -> Text { tab.attribute(css(selector), "style") else "" }
+
+test "a homeowner sees each dig, who pays for which feet, and the totals" {
+  play(() => {
+    id = inspect(signed_in("admin"), "ann", [45, 70, 12, 36])
+    tab = joined("ann").open_tab("/pipes/{id}")
+    expect tab.texts(css("h3")) == ["Dig at 12–13 ft", "Dig at 36–46 ft", "Dig at 70–71 ft"]
+    expect tab.texts(css("#dig-1 strong")) == ["Crack at 36 ft", "Crack at 45 ft"]
+    expect tab.texts(css(".shares dt"))
+      == ["Yours, 12–13 ft", "Yours, 36–40 ft", "County's, 40–46 ft", "County's, 70–71 ft"]
+    expect tab.texts(css("#dig-1 dd")) == ["4 ft × $185 = $740", "6 ft, paid by the county"]
+    expect totals(tab) == ["7 ft", "5 ft", "$925"]
+  })
+}
+
+test "the drawing is to scale" {
+  play(() => {
+    id = inspect(signed_in("admin"), "ann", [36, 45])
+    tab = joined("ann").open_tab("/pipes/{id}")
+    expect style(tab, ".county-line") == "left: 50%;"
+    expect style(tab, ".trench") == "left: 45%; width: 12.5%;"
+    expect style(tab, ".trench .private") == "width: 40%;"
+    expect style(tab, ".trench .county") == "width: 60%;"
+    expect style(tab, `[aria-label="Crack at 36 ft"]`) == "left: 45.625%;"
+  })
+}
+
+test "a sound pipe says so, and a stranger is shown nothing of it" {
+  play(() => {
+    id = inspect(signed_in("admin"), "ann", [])
+    tab = joined("ann").open_tab("/pipes/{id}")
+    expect tab.is_visible("No defects have been recorded on this pipe.")
+    stranger = joined("mal").open_tab("/pipes/{id}")
+    expect stranger.is_visible("We can't find that pipe under your email address.")
+    expect not stranger.received_text().contains("ann Lane")
+  })
+}
