@@ -35,6 +35,7 @@
   .with-aside { grid-template-columns: minmax(0, 1fr) 22rem }
 }
 
+.pair { display: grid; grid-template-columns: repeat(2, minmax(0, 1fr)); gap: 1rem }
 .short-form { max-width: 36rem }
 
 .sign-in { width: 100%; max-width: 24rem; margin-inline: auto }

@@ -41,6 +41,14 @@ pub fn Pipe.defects_in(self, feet: Stretch) -> List<Defect> {
   @defects.filter(defect => feet.has(defect.finding.at))
 }
 
+pub fn Pipe.set_details(edit self, details: Details) {
+  if @defects.first_where(defect => defect.finding.at >= details.length) is some(lost) {
+    fail calls.invalid("That would leave “{lost.finding.label()}” off the pipe.", field: "length")
+  }
+
+  @details = details
+}
+
 pub fn Pipe.record(edit self, finding: Finding) {
   if finding.at >= @details.length {
     fail calls.invalid("The pipe ends at {@details.length} ft. Enter less than that.", field: "at")

@@ -35,3 +35,10 @@ test "a removed defect's number isn't used again" {
   pipe.record(crack_at(7))
   expect pipe.defects.map(defect => defect.number) == [1, 3]
 }
+
+test "a pipe can't be made too short for its defects" {
+  var pipe = sample_pipe([60])
+  pipe.set_details(Details { ..pipe.details, length: 61 })
+  expect pipe.set_details(Details { ..pipe.details, length: 60 }) fails e
+    and e.message == "That would leave “Crack at 60 ft” off the pipe."
+}

@@ -1,5 +1,5 @@
 // Adding pipes, and reading them.
-import calls
+import calls { Edit }
 import fields
 import server/backend { Tx, User }
 import ./access
@@ -31,6 +31,20 @@ export mutation add(user: User, edit db: State, edit tx: Tx, details: Details) -
   check_details(db, id, details)
   saving.save(edit db, id, Pipe { details })
   id
+}
+
+export query details_to_edit(user: User, db: State, id: Text) -> Details {
+  access.pipe_to_work_on(db, user, id).details
+}
+
+export mutation update(user: User, edit db: State, id: Text, change: Edit<Details>) -> Details {
+  var found = access.pipe_to_work_on(db, user, id)
+  details = change.over(found.details)
+  access.check_may_work_on(db, user, details)
+  check_details(db, id, details)
+  found.set_details(details)
+  saving.save(edit db, id, found)
+  details
 }
 
 fn check_details(db: State, id: Str, details: Details) {

@@ -10,6 +10,11 @@ pub fn add_pipe(crew: TestClient, owner: Str) -> Text {
   crew.send(Server.pipes.add(sample_details(owner)))
 }
 
+pub fn set_details(person: TestClient, id: Str, details: Details) {
+  seen = person.send(Server.pipes.report(id)).details
+  _ = person.send(Server.pipes.update(id, Edit.of(seen, details)))
+}
+
 fn addresses(person: TestClient) -> List<Text> {
   person.send(Server.pipes.list()).map(listed => copy listed.address)
 }
@@ -41,5 +46,17 @@ test "an address has one pipe, and its county line is on it" {
       and e.message == "That address already has a pipe."
     expect crew.send(Server.pipes.add(Details { ..sample_details("bo"), county_line: 81 })) fails e
       and e.message == "The pipe is only 80 ft long."
+  })
+}
+
+test "a pipe that's given to another address leaves its old homeowner" {
+  play(() => {
+    (crew, ann, bo) = (signed_in("admin"), joined("ann"), joined("bo"))
+    id = add_pipe(crew, "ann")
+    expect set_details(ann, id, sample_details("bo")) fails e and e.kind is :forbidden
+    expect set_details(crew, id, sample_details("admin")) fails e and e.kind is :forbidden
+    set_details(crew, id, sample_details("bo"))
+    expect addresses(ann).is_empty() and addresses(bo) == ["12 bo Lane"]
+    expect ann.send(Server.pipes.report(id)) fails e and e.kind is :not_found
   })
 }

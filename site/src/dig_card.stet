@@ -1,5 +1,8 @@
 // One dig, with its defects and who pays for which feet.
+import icons { Icon }
+import widgets/dialog
 import ../../share/defects { Defect, Severity }
+import ../../src/findings
 import ../../src/report { Dig, Report }
 import ./words { dollars, whose }
 
@@ -38,6 +41,16 @@ table tone(severity: Severity) -> Literal {
 view DefectRow(report: Report, defect: Defect) {
   live finding = defect.finding
 
+  fn remove() {
+    is_sure = await dialog.confirm(
+      "Remove “{@finding.label()}”?",
+      detail: "This is for a defect that was recorded by mistake. The digs will be redrawn.",
+      accept: "Remove defect",
+      is_destructive: true,
+    )
+    if is_sure { await Server.findings.remove(report.id, defect.number) }
+  }
+
   <li>
     <div>
       <strong>{@finding.label()}</strong>
@@ -45,5 +58,14 @@ view DefectRow(report: Report, defect: Defect) {
       if not @finding.note.is_blank() { <small>"Crew's note: {@finding.note}"</small> }
     </div>
     <span class="status {tone(@finding.severity)}">{@finding.severity.label}</span>
+    if not report.is_mine {
+      <button
+        class="ghost icon small"
+        aria-label="Remove {@finding.label()}"
+        on.click={await remove()}
+      >
+        <Icon name={icons.trash}/>
+      </button>
+    }
   </li>
 }

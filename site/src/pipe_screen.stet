@@ -1,9 +1,11 @@
 // One pipe, for its homeowner or for the crew.
+import icons { Icon }
 import ../../share/feet { length_of }
 import ../../src/pipes
 import ../../src/report { Report }
 import ./dig_card { DigCard }
 import ./drawing { Drawing }
+import ./finding_form { FindingForm }
 import ./layout { Shell }
 import ./words { dollars, whose }
 
@@ -17,6 +19,9 @@ view PipeScreen(id: Text) at "/pipes/{id}" in Shell {
       <h1>{@details.address}</h1>
       <p>"{@details.owner_name} · {@details.owner_email} · {@details.length} ft to the main"</p>
     </hgroup>
+    if not @report.is_mine {
+      <a class="button" href="/pipes/{id}/edit"><Icon name={icons.pencil}/>"Edit details"</a>
+    }
   </header>
   <PipeDrawing report={@report}/>
   <Totals report={@report}/>
@@ -29,7 +34,7 @@ view PipeScreen(id: Text) at "/pipes/{id}" in Shell {
       for i, dig in @report.digs { <DigCard report={@report} dig={dig} number={i + 1}/> }
     </section>
     <aside class="stack">
-      if @report.is_mine { <HowItWorks report={@report}/> }
+      if @report.is_mine { <HowItWorks report={@report}/> } else { <FindingForm report={@report}/> }
     </aside>
   </div>
 }

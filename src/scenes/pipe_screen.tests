@@ -1,8 +1,8 @@
 import test_tabs { BrowserTab, css }
 import server/scenarios
-import ../../src/account { joined, signed_in }
-import ../../src/findings { inspect }
-import ../../src/main { play }
+import ../account { joined, signed_in }
+import ../findings { inspect }
+import ../main { play }
 
 with scenarios, test_tabs
 

@@ -1,0 +1,85 @@
+// The crew's forms for adding a pipe and for correcting its details.
+import editing { Draft }
+import router
+import ../../src/pipes { Details }
+import ./layout { Field, Shell }
+import ../../src/account
+
+view NewPipeScreen() at "/new-pipe" in Shell {
+  live me = await Server.account.me()
+  var draft = Draft<Details>.blank()
+
+  <title>"Add a pipe"</title>
+  <hgroup><h1>"Add a pipe"</h1><p>"You'll record its defects next."</p></hgroup>
+  if @me.is_crew {
+    <form
+      class="card short-form"
+      edits={edit @draft}
+      key={1}
+      on.submit={
+        id = await Server.pipes.add(form)
+        router.push("/pipes/{id}")
+      }
+    >
+      <DetailsFields details={edit @draft}/>
+      <footer>
+        <button type="button" on.click={router.push("/")}>"Cancel"</button>
+        <button class="primary">"Add pipe"</button>
+      </footer>
+    </form>
+  } else {
+    <p class="empty">"Only the county's crew can add a pipe."</p>
+  }
+}
+
+view EditPipeScreen(id: Text) at "/pipes/{id}/edit" in Shell {
+  live saved = await Server.pipes.details_to_edit(id)
+  var draft = Draft.of(@saved)
+
+  <title>"Edit {@saved.address}"</title>
+  <h1>"Edit {@saved.address}"</h1>
+  <form
+    class="card short-form"
+    edits={edit @draft}
+    key={id}
+    on.submit={
+      await Server.pipes.update(id, form)
+      router.push("/pipes/{id}")
+    }
+  >
+    <DetailsFields details={edit @draft}/>
+    <footer>
+      <button type="button" on.click={router.push("/pipes/{id}")}>"Cancel"</button>
+      <button class="primary">"Save"</button>
+    </footer>
+  </form>
+}
+
+view DetailsFields(edit details: Draft<Details>) {
+  <Field label="Street address" value={edit @details.address} required autocomplete="off"/>
+  <Field label="Homeowner's name" value={edit @details.owner_name} required autocomplete="off"/>
+  <Field
+    label="Homeowner's email"
+    hint="Whoever signs in with this address sees the pipe, and answers for it."
+    type="email"
+    value={edit @details.owner_email}
+    required
+    autocomplete="off"
+  />
+  <div class="pair">
+    <Field
+      label="Pipe length (ft)"
+      hint="From the house to the main."
+      inputmode="numeric"
+      value={edit @details.length}
+      required
+    />
+    <Field
+      label="County line (ft)"
+      hint="From the house to where the county's part begins."
+      inputmode="numeric"
+      value={edit @details.county_line}
+      required
+    />
+  </div>
+}
