@@ -18,7 +18,7 @@ pub fn is_homeowner(db: State, user: User, details: Details) -> Bool {
   has_email(db, user, "{details.owner_email}")
 }
 
-// This is the only way to look inside a pipe.
+// This is the only way for a query or a mutation to look inside a pipe.
 pub fn open(db: State, user: User, stored: Private<Pipe>) -> Pipe? {
   // A pipe opens for its homeowner and for the crew, and for nobody else.
   claim (result is not none)
@@ -65,4 +65,10 @@ pub fn pipe_to_work_on(db: State, user: User, id: Str) -> Pipe {
   found = pipe(db, user, id)
   check_may_work_on(db, user, found.details)
   found
+}
+
+pub fn pipe_to_answer_for(db: State, user: User, id: Str) -> Pipe {
+  found = pipe(db, user, id)
+  if is_homeowner(db, user, found.details) { return found }
+  fail calls.forbidden("Only the homeowner can answer this offer.")
 }

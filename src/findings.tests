@@ -20,7 +20,7 @@ pub fn inspect(crew: TestClient, owner: Str, cracks: [Foot]) -> Text {
 pub fn digs(person: TestClient, id: Str) -> List<Dig> { person.send(Server.pipes.report(id)).digs }
 
 fn prices(person: TestClient, id: Str) -> List<Text> {
-  digs(person, id).map(dig => "{dig.feet.label()} {dig.price}")
+  digs(person, id).map(dig => "{dig.feet.label()} {dig.private?.price else 0}")
 }
 
 test "findings become digs, and only the private feet have a price" {

@@ -1,10 +1,13 @@
 // All that's saved about one pipe.
+part answers
+
 import calls
 import email { Email }
 import unicode
 import ../share/defects { Defect, Finding }
 import ../share/digs { Gap }
 import ../share/feet { Distance, Length, Stretch }
+import ../share/terms { Rate, Usd }
 
 const max_defects = 200
 
@@ -31,7 +34,11 @@ pub data Pipe {
   details: Details,
   defects: List<Defect> = [],  // those that haven't been repaired
   defects_found: Int = 0,
+  answers: List<Answer> = [],
+  lapsed: List<Answer> = [],  // until their feet are answered for again
 } where details.county_line <= details.length
+
+pub fn Pipe.owner(self) -> Text { "{@details.owner_email}" }
 
 pub fn Pipe.digs(self, gap: Gap) -> List<Stretch> {
   digs.group(@defects.map(defect => defect.finding.at), gap)
@@ -46,6 +53,7 @@ pub fn Pipe.set_details(edit self, details: Details) {
     fail calls.invalid("That would leave “{lost.finding.label()}” off the pipe.", field: "length")
   }
 
+  if details.owner_email != @details.owner_email { (@answers, @lapsed) = ([], []) }
   @details = details
 }
 

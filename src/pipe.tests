@@ -42,3 +42,41 @@ test "a pipe can't be made too short for its defects" {
   expect pipe.set_details(Details { ..pipe.details, length: 60 }) fails e
     and e.message == "That would leave “Crack at 60 ft” off the pipe."
 }
+
+// ## Answers
+
+pub fn agreement(feet: Stretch) -> Answer {
+  Answer { feet, rate: 185, choice: :agreed, at: Moment.epoch() }
+}
+
+// A pipe whose homeowner has agreed to every offer, at a gap of 10 ft.
+pub fn agreed_pipe(cracks: [Foot]) -> Pipe {
+  var pipe = sample_pipe(cracks)
+  for feet in pipe.offers(10) { pipe.give_answer(agreement(feet)) }
+  pipe
+}
+
+type SampleFoot = Int where 0 <= it < 80
+
+test "an agreement lapses just when a finding changes its price" (
+  cracks: [SampleFoot; 5],
+  found: SampleFoot,
+) {
+  before = agreed_pipe(cracks.map(foot => Foot(foot)))
+  var after = copy before
+  after.record(crack_at(found))
+  lapsed = after.lapse_answers(10)
+  for agreed in before.answers {
+    feet = after.offers(10).first_where(it => it.has(agreed.feet.from)) else panic("digs only grow")
+    is_same_price = terms.price(feet, 185) == agreed.price()
+    expect after.answers.has(agreed) == is_same_price and lapsed.has(agreed) != is_same_price
+  }
+}
+
+test "a finding that joins two agreed digs lapses both, until there's a new answer" {
+  var pipe = agreed_pipe([5, 20])
+  pipe.record(crack_at(12))
+  expect pipe.lapse_answers(10).size == 2 and pipe.lapsed.size == 2
+  pipe.give_answer(agreement(Stretch { from: 5, to: 21 }))
+  expect pipe.lapsed.is_empty()
+}

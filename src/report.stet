@@ -2,18 +2,23 @@
 import ../share/defects { Defect }
 import ../share/feet { Stretch }
 import ../share/terms { Rate, Terms, Usd, price }
-import ./pipe { Details, Pipe }
+import ./pipe { Choice, Details, Pipe }
 
-// `id` is the number of the dig's oldest defect, so it stays the same as the dig grows. `price` is
-// for the private feet.
+// A dig's private feet, with all that the homeowner's answer depends on. `choice` is none until
+// there's an answer. `answered_at` tells an answer from the same one that was given earlier.
+pub data Offer { feet: Stretch, rate: Rate, price: Usd, choice: Choice?, answered_at: Moment? }
+
+// An agreement that has lapsed, and hasn't been answered again.
+pub data Lapse { feet: Stretch, price: Usd }
+
+// `id` is the number of the dig's oldest defect, so it stays the same as the dig grows.
 pub data Dig {
   key id: Int,
   feet: Stretch,
-  private: Stretch?,
+  private: Offer?,
   county: Stretch?,
   defects: List<Defect>,
-  rate: Rate,
-  price: Usd,
+  lapses: List<Lapse> = [],
 }
 
 // The digs are in order, starting from the house.
@@ -29,14 +34,19 @@ pub fn digs_of(pipe: Pipe, terms: Terms) -> List<Dig> {
 
 fn planned(pipe: Pipe, feet: Stretch, rate: Rate) -> Dig {
   defects = pipe.defects_in(feet)
-  private = feet.private_part(pipe.details.county_line)
+  lapsed = pipe.lapsed.filter(answer => answer.feet.overlaps(feet))
   Dig {
     id: defects.map(defect => defect.number).min() else panic("a dig begins at a defect"),
     feet,
-    private,
+    private: feet.private_part(pipe.details.county_line).map(part => Offer(pipe, part, rate)),
     county: feet.county_part(pipe.details.county_line),
     defects: defects.sorted_by(defect => defect.finding.at),
-    rate,
-    price: private.map(part => price(part, rate)) else 0,
+    lapses: lapsed.map(answer => Lapse { feet: answer.feet, price: answer.price() }),
   }
+}
+
+pub fn Offer.new(pipe: Pipe, feet: Stretch, current_rate: Rate) -> Offer {
+  answer = pipe.answer_for(feet)
+  rate = if answer is some(given) and given.choice is :agreed { given.rate } else { current_rate }
+  Offer { feet, rate, price: price(feet, rate), choice: answer?.choice, answered_at: answer?.at }
 }

@@ -4,6 +4,7 @@ import server/http
 import ./account
 import ./account_mail
 import ./findings
+import ./offers
 import ./people
 import ./pipes
 import ./reset
@@ -20,6 +21,7 @@ pub fn config() -> http.Config {
 pub fn add(edit router: backend.Router) {
   account.add_routes(edit router)
   findings.add_routes(edit router)
+  offers.add_routes(edit router)
   people.add_routes(edit router)
   pipes.add_routes(edit router)
   reset.add_routes(edit router)

@@ -1,8 +1,9 @@
-// Every change to a pipe is saved through here.
+// Every change to a pipe is saved through here, so no mutation can forget to lapse an agreement.
 import server/private_rows { Private }
 import ./pipe { Pipe }
 import ./state { State }
 
 pub fn save(edit db: State, id: Str, take pipe: Pipe) {
-  db.pipes.put(id, Private("{pipe.details.owner_email}", pipe))
+  _ = pipe.lapse_answers(db.gap)
+  db.pipes.put(id, Private(pipe.owner(), pipe))
 }

@@ -8,6 +8,7 @@ import ../share/digs { Gap }
 import ../share/terms { Rate, Terms }
 import ./pipe { Pipe }
 import ./roles { Role }
+import ./rules { Author }
 
 // A form shows the message that follows each `where`.
 pub type UserName = Text
@@ -66,13 +67,34 @@ pub State is saved_state.Stored {
   // nothing is saved. To add a rule, copy one of these, and test it in state.tests.
   fn rules(before: State, after: State, edit tx: saved_state.Tx) {
     // A new table won't compile until it's listed here. Give it a rule, or write `name: _`.
-    State { people, pipes, gap: _, rate: _ } = after
+    State { people, pipes, gap, rate: _ } = after
     is_crew = tx.role >= Role.crew.rank()
 
     only_self = people.all_changes(before.people, (id, _, _) => id == tx.user_id)
     tx.guard_rule("only the crew can add or rename someone else", only_self or is_crew)
 
-    is_unchanged = pipes.all_changes(before.pipes, (_, _, _) => false)
-    tx.guard_rule("only the crew can change a pipe", is_crew or is_unchanged)
+    author = Author { email: before.people.get(tx.user_id)?.email, is_crew }
+    by_crew = pipes.all_changes(before.pipes, (_, was, now) => {
+      rules.only_crew_do_the_work(author, inside(was), inside(now))
+    })
+
+    tx.guard_rule("only the crew work on a pipe, and never on their own", by_crew)
+
+    by_homeowner = pipes.all_changes(before.pipes, (_, was, now) => {
+      rules.only_homeowner_answers(author, inside(was), inside(now))
+    })
+
+    tx.guard_rule("only a pipe's homeowner agrees or declines", by_homeowner)
+
+    answers_fit = pipes.all_changes(before.pipes, (_, _, now) => {
+      rules.answers_fit(inside(now) else return true, gap)
+    })
+
+    tx.guard_rule("an answer lapses when its feet change", answers_fit)
   }
+}
+
+fn inside(row: Private<Pipe>?) -> Pipe? {
+  stored = try row
+  stored.read(private_rows.read_as(stored.owner))
 }

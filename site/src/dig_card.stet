@@ -16,10 +16,12 @@ pub view DigCard(report: Report, dig: Dig, number: Int) {
       for defect in dig.defects { <DefectRow report={report} defect={defect}/> }
     </ul>
     <dl class="shares">
-      if dig.private is some(feet) {
+      if dig.private is some(offer) {
         <div class="private">
-          <dt>"{whose(report)}, {feet.label()}"</dt>
-          <dd>"{feet.length()} ft × {dollars(dig.rate)} = " <b>{dollars(dig.price)}</b></dd>
+          <dt>"{whose(report)}, {offer.feet.label()}"</dt>
+          <dd>
+            "{offer.feet.length()} ft × {dollars(offer.rate)} = " <b>{dollars(offer.price)}</b>
+          </dd>
         </div>
       }
       if dig.county is some(feet) {

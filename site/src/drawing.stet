@@ -50,7 +50,7 @@ view Trench(dig: Dig, number: Int, length: Length) {
     style.left="{percent(dig.feet.from, length)}%"
     style.width="{percent(dig.feet.length(), length)}%"
   >
-    <div class="dug private" style.width="{share(dig.private, dig.feet)}%"></div>
+    <div class="dug private" style.width="{share(dig.private?.feet, dig.feet)}%"></div>
     <div class="dug county" style.width="{share(dig.county, dig.feet)}%"></div>
     <a class="dig-number" href="#dig-{dig.id}" aria-label={@name} data-tip={@name}>"{number}"</a>
   </div>

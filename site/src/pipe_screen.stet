@@ -58,11 +58,11 @@ view Totals(report: Report) {
       <dt>
         if report.is_mine { "Your feet in digs" } else { "Private feet in digs" }
       </dt>
-      <dd>"{report.digs.sum(dig => Int(length_of(dig.private)))} ft"</dd>
+      <dd>"{report.digs.sum(dig => Int(length_of(dig.private?.feet)))} ft"</dd>
     </div>
     <div>
       <dt>"Price of those feet"</dt>
-      <dd>{dollars(report.digs.sum(dig => dig.price))}</dd>
+      <dd>{dollars(report.digs.sum(dig => dig.private?.price else 0))}</dd>
     </div>
   </dl>
 }

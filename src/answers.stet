@@ -1,0 +1,49 @@
+// The private feet of each dig are offered to the homeowner. An answer is about exactly those feet,
+// and stands for as long as they're on offer.
+part of pipe
+
+pub type Choice = agreed | declined
+
+// `rate` was the county's at the time, so a later rate doesn't change an agreed price.
+pub data Answer { feet: Stretch, rate: Rate, choice: Choice, at: Moment }
+
+pub fn Answer.price(self) -> Usd { terms.price(@feet, @rate) }
+
+pub fn Pipe.offers(self, gap: Gap) -> List<Stretch> {
+  @digs(gap).filter_map(dig => dig.private_part(@details.county_line))
+}
+
+pub fn Pipe.answer_for(self, feet: Stretch) -> Answer? {
+  @answers.first_where(answer => answer.feet == feet)
+}
+
+// This replaces any earlier answer about the same feet, and ends the notice of a lapse there.
+pub fn Pipe.give_answer(edit self, answer: Answer) {
+  @answers.retain(earlier => earlier.feet != answer.feet)
+  @lapsed.retain(earlier => not earlier.feet.overlaps(answer.feet))
+  @answers.push(answer)
+}
+
+// Drops each answer whose feet are no longer on offer, and returns those that were agreements.
+pub fn Pipe.lapse_answers(edit self, gap: Gap) -> List<Answer> {
+  claim every answer: Answer {
+    @answers.has(answer) == ((old @answers).has(answer) and @offers(gap).has(answer.feet))
+  }
+
+  // Nobody is left agreeing to one price for a dig whose private feet now come to another.
+  claim every answer in @answers {
+    every dig in @digs(gap) {
+      if dig.overlaps(answer.feet) {
+        dig.private_part(@details.county_line) is some(feet)
+          and terms.price(feet, answer.rate) == answer.price()
+      }
+    }
+  }
+
+  offers = @offers(gap)
+  lapsing = @answers.filter(answer => answer.choice is :agreed and not offers.has(answer.feet))
+  @answers.retain(answer => offers.has(answer.feet))
+  @lapsed.extend(lapsing)
+  @lapsed.retain(answer => offers.any(feet => feet.overlaps(answer.feet)))
+  lapsing
+}
