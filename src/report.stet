@@ -1,6 +1,6 @@
 // A pipe as the page is shown it.
 import ../share/defects { Defect }
-import ../share/feet { Stretch }
+import ../share/feet { Stretch, length_of }
 import ../share/terms { Rate, Terms, Usd, price }
 import ./pipe { Choice, Details, Pipe }
 
@@ -21,11 +21,22 @@ pub data Dig {
   lapses: List<Lapse> = [],
 }
 
+// `undecided` is the price of the offers that have no answer.
+pub data Totals { county_feet: Int = 0, private_feet: Int = 0, undecided: Usd = 0, agreed: Usd = 0 }
+
 // The digs are in order, starting from the house.
-pub data Report { key id: Text, details: Details, is_mine: Bool, terms: Terms, digs: List<Dig> }
+pub data Report {
+  key id: Text,
+  details: Details,
+  is_mine: Bool,
+  terms: Terms,
+  digs: List<Dig>,
+  totals: Totals,
+}
 
 pub fn Report.new(id: Str, pipe: Pipe, terms: Terms, is_mine: Bool) -> Report {
-  Report { id, details: pipe.details, is_mine, terms, digs: digs_of(pipe, terms) }
+  digs = digs_of(pipe, terms)
+  Report { id, details: pipe.details, is_mine, terms, totals: Totals(digs), digs }
 }
 
 pub fn digs_of(pipe: Pipe, terms: Terms) -> List<Dig> {
@@ -49,4 +60,17 @@ pub fn Offer.new(pipe: Pipe, feet: Stretch, current_rate: Rate) -> Offer {
   answer = pipe.answer_for(feet)
   rate = if answer is some(given) and given.choice is :agreed { given.rate } else { current_rate }
   Offer { feet, rate, price: price(feet, rate), choice: answer?.choice, answered_at: answer?.at }
+}
+
+fn Totals.new(digs: [Dig]) -> Totals {
+  var totals = Totals {}
+  for dig in digs {
+    totals.county_feet += length_of(dig.county)
+    offer = dig.private else continue
+    totals.private_feet += offer.feet.length()
+    if offer.choice is none { totals.undecided += offer.price }
+    if offer.choice == :agreed { totals.agreed += offer.price }
+  }
+
+  totals
 }

@@ -4,6 +4,7 @@ import widgets/dialog
 import ../../share/defects { Defect, Severity }
 import ../../src/findings
 import ../../src/report { Dig, Report }
+import ./offer_buttons { OfferButtons }
 import ./words { dollars, whose }
 
 pub view DigCard(report: Report, dig: Dig, number: Int) {
@@ -11,6 +12,8 @@ pub view DigCard(report: Report, dig: Dig, number: Int) {
     <header class="row">
       <span class="dig-number">"{number}"</span>
       <h3>"Dig at {dig.feet.label()}"</h3>
+      (words, tone) = standing(dig, report.is_mine)
+      <span class="badge end {tone}">{words}</span>
     </header>
     <ul class="list">
       for defect in dig.defects { <DefectRow report={report} defect={defect}/> }
@@ -31,10 +34,30 @@ pub view DigCard(report: Report, dig: Dig, number: Int) {
         </div>
       }
     </dl>
+    if dig.private is some(offer) {
+      for i, lapse in dig.lapses key i {
+        <p class="alert warning">
+          "The agreement to pay {dollars(lapse.price)} for {lapse.feet.label()} has lapsed, because the dig changed. The price is now {dollars(offer.price)}."
+        </p>
+      }
+      if report.is_mine { <OfferButtons report={report} offer={offer}/> }
+    }
   </article>
 }
 
-table tone(severity: Severity) -> Literal {
+// The words and the tone of a dig's badge.
+fn standing(dig: Dig, is_mine: Bool) -> (Literal, Literal) {
+  offer = dig.private else return ("County repair", "primary")
+  match offer.choice {
+    some(:agreed) => ("Agreed", "success")
+    some(:declined) => ("Declined", "")
+    none if not dig.lapses.is_empty() => ("Agreement lapsed", "danger")
+    none if is_mine => ("Needs your answer", "warning")
+    none => ("No answer yet", "warning")
+  }
+}
+
+table tone_of(severity: Severity) -> Literal {
   :minor    => ""
   :moderate => "warning"
   :severe   => "danger"
@@ -59,7 +82,7 @@ view DefectRow(report: Report, defect: Defect) {
       if report.is_mine { <small>{@finding.kind.meaning}</small> }
       if not @finding.note.is_blank() { <small>"Crew's note: {@finding.note}"</small> }
     </div>
-    <span class="status {tone(@finding.severity)}">{@finding.severity.label}</span>
+    <span class="status {tone_of(@finding.severity)}">{@finding.severity.label}</span>
     if not report.is_mine {
       <button
         class="ghost icon small"

@@ -1,6 +1,5 @@
 // One pipe, for its homeowner or for the crew.
 import icons { Icon }
-import ../../share/feet { length_of }
 import ../../src/pipes
 import ../../src/report { Report }
 import ./dig_card { DigCard }
@@ -49,20 +48,27 @@ pub view PipeDrawing(report: Report) {
 }
 
 view Totals(report: Report) {
+  live totals = report.totals
+
   <dl class="stats">
-    <div>
-      <dt>"County's feet in digs"</dt>
-      <dd>"{report.digs.sum(dig => Int(length_of(dig.county)))} ft"</dd>
-    </div>
+    <div><dt>"County's feet in digs"</dt><dd>"{@totals.county_feet} ft"</dd></div>
     <div>
       <dt>
         if report.is_mine { "Your feet in digs" } else { "Private feet in digs" }
       </dt>
-      <dd>"{report.digs.sum(dig => Int(length_of(dig.private?.feet)))} ft"</dd>
+      <dd>"{@totals.private_feet} ft"</dd>
     </div>
     <div>
-      <dt>"Price of those feet"</dt>
-      <dd>{dollars(report.digs.sum(dig => dig.private?.price else 0))}</dd>
+      <dt>
+        if report.is_mine { "For you to decide" } else { "Awaiting an answer" }
+      </dt>
+      <dd>{dollars(@totals.undecided)}</dd>
+    </div>
+    <div>
+      <dt>
+        if report.is_mine { "You've agreed to" } else { "Homeowner agreed to" }
+      </dt>
+      <dd>{dollars(@totals.agreed)}</dd>
     </div>
   </dl>
 }

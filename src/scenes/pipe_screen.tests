@@ -19,7 +19,7 @@ test "a homeowner sees each dig, who pays for which feet, and the totals" {
     expect tab.texts(css(".shares dt"))
       == ["Yours, 12–13 ft", "Yours, 36–40 ft", "County's, 40–46 ft", "County's, 70–71 ft"]
     expect tab.texts(css("#dig-1 dd")) == ["4 ft × $185 = $740", "6 ft, paid by the county"]
-    expect totals(tab) == ["7 ft", "5 ft", "$925"]
+    expect totals(tab) == ["7 ft", "5 ft", "$925", "$0"]
   })
 }
 

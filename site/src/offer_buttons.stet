@@ -1,0 +1,45 @@
+// What a homeowner can do about the private feet of one dig.
+import calls
+import widgets/dialog
+import ../../src/offers
+import ../../src/report { Offer, Report }
+import ./words { dollars }
+
+pub view OfferButtons(report: Report, offer: Offer) {
+  live decision = calls.deciding_on(offer)
+  live feet = offer.feet.label()
+  live price = dollars(offer.price)
+
+  fn agree() {
+    is_sure = await dialog.confirm(
+      "Agree to pay {@price}?",
+      detail: "The county will repair your pipe at {@feet}. You can withdraw until the trench opens.",
+      accept: "Yes, I agree",
+    )
+    if is_sure { await Server.offers.agree(report.id, @decision.seen) }
+  }
+
+  fn decline() { await Server.offers.decline(report.id, @decision.seen) }
+
+  fn withdraw() {
+    is_sure = await dialog.confirm(
+      "Withdraw your agreement?",
+      detail: "The county won't repair your pipe at {@feet}, and you won't be charged for it.",
+      accept: "Yes, withdraw",
+    )
+    if is_sure { await decline() }
+  }
+
+  <footer class="row">
+    if offer.choice == :agreed {
+      <button aria-label="Withdraw for {@feet}" on.click={await withdraw()}>"Withdraw"</button>
+    } else {
+      <button class="primary" aria-label="Agree to {@price} for {@feet}" on.click={await agree()}>
+        "Agree to {@price}"
+      </button>
+    }
+    if offer.choice is none {
+      <button aria-label="No thanks for {@feet}" on.click={await decline()}>"No thanks"</button>
+    }
+  </footer>
+}
