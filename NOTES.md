@@ -4,7 +4,7 @@
 The brief leaves these open. Each has the answer that the app gives today.
 
 - **Does "while the county's trench is open" say when to agree, or when the repair is made?** The repair. A homeowner may agree as soon as a dig is drawn, and until the crew finishes it.
-- **Is a dig that's wholly on the private side offered too?** Yes, at the same rate, until the crew closes the offer.
+- **Is a dig that's wholly on the private side offered too?** Yes, at the same rate, until the crew closes the job.
 - **Does a new defect join a finished dig that's within the gap?** No. That hole has been filled, so only unrepaired defects are grouped.
 - **Does an agreement lapse when the county changes its rate?** No. It keeps the rate that was agreed.
 - **How long is a dig?** Distances are whole feet from the house, and a defect takes up the foot that begins at its distance. A dig runs from its first defect through its last, so defects at 36 and 44 ft make a dig of 9 ft. No working room is charged for.
@@ -38,7 +38,9 @@ The brief leaves these open. Each has the answer that the app gives today.
 - Whatever else changes an agreement's feet makes it lapse too: a defect that's removed, a county line that's moved, or a new gap. A lapsed agreement never comes back by itself.
 - Giving a pipe to another email address clears its answers. The new homeowner sees the earlier digs and history, which never name an earlier homeowner.
 - A homeowner can withdraw an agreement until the trench opens. After that the crew may already have done the work.
-- A dig can only be finished while the trench is open. The trench closes when no dig is left to finish or to answer.
-- Finishing a dig with no agreement repairs just the county's feet. The private defects stay on the drawing, and their offer is closed until the crew reopens it or their feet change.
-- A dig day can't be in the past. The app doesn't know the county's time zone, so a day has passed once it's over everywhere.
-- Homeowners are mailed when their pipe is added, a day is booked, the trench opens, an agreement lapses, an offer closes or reopens, or a dig is finished. The mail has a link, and no street address or price.
+- A pipe's job goes from inspected, to booked, to an open trench, to closed. Booking is optional, and booking again puts off an open trench.
+- A dig can only be finished while the trench is open. A job can only be closed once the county's digs and the agreed ones are finished.
+- Closing a job ends its offers. The crew can reopen it, and so does a new finding or a moved county line. Its offers then start afresh.
+- Finishing a dig with no agreement repairs just the county's feet. The private defects stay on the drawing, and their offer is closed until the job is closed and reopened, or their feet change.
+- A dig day can't be in the past, or over a year away. The app doesn't know the county's time zone, so a day has passed once it's over everywhere.
+- Homeowners are mailed when their pipe is added, a day is booked, the trench opens, an agreement lapses, a dig is finished, or the job is closed or reopened. The mail has a link, and no street address or price.

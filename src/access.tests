@@ -1,11 +1,13 @@
 import server/access_test { Customer }
-import server/scenarios { anonymous }
+import server/scenarios { TestClient, anonymous }
 import server/two_worlds
 import ./account { joined, signed_in }
 import ./findings { inspect }
 import ./main { play }
+import ./offers { agree_to, seen_offer }
 import ./people { invited }
 import ./pipe { crack_at }
+import ./trench { close_job, finish_dig, open_trench, seen_job }
 
 // This fails if a user can see or change what's another's, or use what's only for staff. It finds
 // each export by itself, so keep it when you replace the example. If the app is meant to share
@@ -38,10 +40,14 @@ test "a neighbor can't tell that Ann's pipe has been inspected" with scenarios {
   set_time_limit(5m)
   two_worlds.run(play, worlds => {
     (crew, bo) = (signed_in("admin"), joined("bo"))
-    _ = inspect(crew, "bo", [20])
+    id = inspect(crew, "bo", [20])
     _ = worlds.secretly(owner: crew, outsiders: [bo, anonymous()], () => {
       crew.post_call(Server.findings.record(inspect(crew, "ann", [36]), crack_at(44)))
     })
+
+    agree_to(bo, id)
+    bo.send(Server.offers.decline(id, seen_offer(bo, id)))
+    expect finish_dig(bo, id) fails e and e.kind is :forbidden
   })
 }
 
@@ -58,15 +64,24 @@ fn set_up_users(name: Str) -> Customer {
   expect signed_out.post("/_calls/sign_out", "").status() == 204
   ((clerk, _), (leaver, leaver_id)) =
     (invited("clerk-{name}", :crew), invited("left-{name}", :crew))
-  _ = inspect(clerk, name, [12, 36, 44])
+  do_a_job(clerk, user, inspect(clerk, name, [12, 36, 44, 70]))
   Customer {
     people: [user],
     staff: [copy admin, copy clerk],  // They may see every user's data.
     staff_only: [
       "/_calls/people/*", "/_calls/pipes/add", "/_calls/pipes/details_to_edit",
-      "/_calls/pipes/update", "/_calls/findings/*",
+      "/_calls/pipes/update", "/_calls/findings/*", "/_calls/trench/*",
     ],
     refused: [(signed_out, "/_calls/account/me"), (clerk, only_for_admins)],
     leavers: [(leaver, admin.new_call(Server.people.set_disabled(leaver_id, true)))],
   }
+}
+
+// The test can't find these calls by itself, since each depends on the one before.
+fn do_a_job(crew: TestClient, owner: TestClient, id: Str) {
+  agree_to(owner, id, 1)
+  open_trench(crew, id)
+  for position in [1, 2] { finish_dig(crew, id, position) }
+  close_job(crew, id)
+  crew.send(Server.trench.reopen(id, seen_job(crew, id)))
 }

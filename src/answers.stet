@@ -2,7 +2,8 @@
 // and stands for as long as they're on offer.
 part of pipe
 
-pub type Choice = agreed | declined
+// `closed` isn't the homeowner's choice. It means that the crew have moved on with no agreement.
+pub type Choice = agreed | declined | closed
 
 // `rate` was the county's at the time, so a later rate doesn't change an agreed price.
 pub data Answer { feet: Stretch, rate: Rate, choice: Choice, at: Moment }

@@ -21,6 +21,14 @@ fn answer(user: User, edit db: State, edit tx: Tx, id: Str, seen: Seen<Offer>, c
   var pipe = access.pipe_to_answer_for(db, user, id)
   offer = unchanged_offer(db, pipe, seen)
   if offer.choice == choice { return }
+  if offer.choice == :closed {
+    fail calls.invalid("This offer has closed, as the crew have moved on.")
+  }
+
+  if offer.choice == :agreed and pipe.stage is :open {
+    fail calls.invalid("The trench is open, so it's too late to withdraw.")
+  }
+
   pipe.give_answer(Answer { feet: offer.feet, rate: db.rate, choice, at: tx.now })
   saving.save(edit db, id, pipe)
 }

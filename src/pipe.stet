@@ -1,13 +1,15 @@
 // All that's saved about one pipe.
 part answers
+part repairs
 
 import calls
 import email { Email }
+import time
 import unicode
 import ../share/defects { Defect, Finding }
 import ../share/digs { Gap }
 import ../share/feet { Distance, Length, Stretch }
-import ../share/terms { Rate, Usd }
+import ../share/terms { Rate, Terms, Usd }
 
 const max_defects = 200
 
@@ -36,6 +38,8 @@ pub data Pipe {
   defects_found: Int = 0,
   answers: List<Answer> = [],
   lapsed: List<Answer> = [],  // until their feet are answered for again
+  stage: Stage = :inspected,
+  repairs: List<Repair> = [],
 } where details.county_line <= details.length
 
 pub fn Pipe.owner(self) -> Text { "{@details.owner_email}" }
@@ -53,6 +57,18 @@ pub fn Pipe.set_details(edit self, details: Details) {
     fail calls.invalid("That would leave “{lost.finding.label()}” off the pipe.", field: "length")
   }
 
+  if @repairs.any(repair => repair.feet.to > details.length) {
+    fail calls.invalid("That would leave a finished dig off the pipe.", field: "length")
+  }
+
+  if details.county_line != @details.county_line {
+    if not @repairs.is_empty() {
+      fail calls.invalid("The county line can't move once a dig is finished.", field: "county_line")
+    }
+
+    @reopen_job()
+  }
+
   if details.owner_email != @details.owner_email { (@answers, @lapsed) = ([], []) }
   @details = details
 }
@@ -66,6 +82,7 @@ pub fn Pipe.record(edit self, finding: Finding) {
     fail calls.invalid("A pipe can't have more than {max_defects} unrepaired defects.")
   }
 
+  @reopen_job()
   @defects_found += 1
   @defects.push(Defect { number: @defects_found, finding })
 }

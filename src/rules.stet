@@ -17,7 +17,8 @@ pub fn only_crew_do_the_work(author: Author, before: Pipe?, after: Pipe?) -> Boo
 pub fn only_homeowner_answers(author: Author, before: Pipe?, after: Pipe?) -> Bool {
   now = after else return true
   author.owns(now) or now.answers.all(answer => {
-    before is some(was) and was.owner() == now.owner() and was.answers.has(answer)
+    answer.choice is :closed
+      or (before is some(was) and was.owner() == now.owner() and was.answers.has(answer))
   })
 }
 

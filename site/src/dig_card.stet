@@ -51,6 +51,7 @@ fn standing(dig: Dig, is_mine: Bool) -> (Literal, Literal) {
   match offer.choice {
     some(:agreed) => ("Agreed", "success")
     some(:declined) => ("Declined", "")
+    some(:closed) => ("Offer closed", "")
     none if not dig.lapses.is_empty() => ("Agreement lapsed", "danger")
     none if is_mine => ("Needs your answer", "warning")
     none => ("No answer yet", "warning")

@@ -1,0 +1,97 @@
+// The crew's job on a pipe, from booking a day to closing the trench.
+part of pipe
+
+pub type Stage = inspected | booked(time.Date) | open | closed
+
+// A finished dig. `feet` are those that were dug, which only include private ones by `agreement`.
+pub data Repair { feet: Stretch, defects: List<Defect>, agreement: Answer?, at: Moment }
+
+// The crew dig the county's feet of a dig, and the private ones only if the homeowner has agreed.
+pub fn Pipe.feet_to_dig(self, dig: Stretch) -> Stretch? {
+  if @agreement_for(dig) is none { dig.county_part(@details.county_line) } else { dig }
+}
+
+fn Pipe.agreement_for(self, dig: Stretch) -> Answer? {
+  answer = try @answer_for(try dig.private_part(@details.county_line))
+  if answer.choice is :agreed { answer } else { none }
+}
+
+pub fn Pipe.finish(edit self, dig: Stretch, current: Terms, now: Moment) -> Repair {
+  claim if succeeds { @repairs == old @repairs + [result] }
+
+  // The private feet that are dug are exactly those of an agreement that the homeowner had made.
+  claim if succeeds {
+    result.feet.private_part(@details.county_line) == result.agreement?.feet
+  }
+
+  claim if succeeds and result.agreement is some(answer) {
+    answer.choice is :agreed and (old @answers).has(answer)
+  }
+
+  // The county's feet are dug, whatever the homeowner said.
+  claim if succeeds {
+    result.feet.county_part(@details.county_line) == dig.county_part(@details.county_line)
+  }
+
+  // A defect that wasn't dug up never drops off the drawing.
+  claim if succeeds {
+    every defect in old @defects { @defects.has(defect) != result.feet.has(defect.finding.at) }
+  }
+
+  if @stage is not :open {
+    fail calls.invalid("Open the trench before you finish a dig.")
+  }
+
+  feet = @feet_to_dig(dig) else fail calls.invalid("The homeowner hasn't agreed to this dig.")
+  repair = Repair { feet, defects: @defects_in(feet), agreement: @agreement_for(dig), at: now }
+  @repairs.push(repair)
+  @defects.retain(defect => not feet.has(defect.finding.at))
+  @answers.retain(answer => not answer.feet.overlaps(dig))
+
+  // The hole has been filled, so any private defects that are left have missed their chance.
+  if @offers(current.gap).first_where(offer => offer.overlaps(dig)) is some(left) {
+    @give_answer(Answer { feet: left, rate: current.rate, choice: :closed, at: now })
+  }
+
+  repair
+}
+
+// Booking a day while the trench is open puts off the rest of the work.
+pub fn Pipe.book(edit self, day: time.Date, now: Moment) {
+  if @stage is :closed { fail calls.invalid("This job is closed. Reopen it first.") }
+
+  // The last time zone is 12 hours behind UTC.
+  if day < time.date(now - 12h) { fail calls.invalid("That day has passed.", field: "day") }
+  if time.days_between(time.date(now), day) > 366 {
+    fail calls.invalid("Choose a day within a year.", field: "day")
+  }
+
+  @stage = :booked(day)
+}
+
+pub fn Pipe.has_digging_left(self, gap: Gap) -> Bool {
+  @digs(gap).any(dig => @feet_to_dig(dig) is not none)
+}
+
+pub fn Pipe.open_trench(edit self, gap: Gap) {
+  if @stage is :open { fail calls.invalid("The trench is already open.") }
+  if not @has_digging_left(gap) {
+    fail calls.invalid("There's nothing to dig: no county feet, and none that are agreed.")
+  }
+
+  @stage = :open
+}
+
+// This ends every offer that's left.
+pub fn Pipe.close_job(edit self, gap: Gap) {
+  if @stage is :closed { fail calls.invalid("This job is already closed.") }
+  if @has_digging_left(gap) {
+    fail calls.invalid("Finish the county's digs and the agreed ones first.")
+  }
+
+  (@stage, @answers, @lapsed) = (:closed, [], [])
+}
+
+pub fn Pipe.reopen_job(edit self) {
+  if @stage is :closed { @stage = :inspected }
+}

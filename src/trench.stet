@@ -1,0 +1,59 @@
+// What the crew do once a pipe has been inspected. Each mutation takes what was on their screen,
+// since a colleague or the homeowner may have acted since.
+import calls { Seen }
+import time
+import server/backend { Tx, User }
+import ./access
+import ./pipe { Pipe }
+import ./report { Dig, Job }
+import ./saving
+import ./state { State }
+
+export mutation book(
+  user: User,
+  edit db: State,
+  edit tx: Tx,
+  id: Text,
+  seen: Seen<Job>,
+  day: time.Date,
+) {
+  var pipe = unchanged_job(db, user, id, seen)
+  pipe.book(day, tx.now)
+  saving.save(edit db, id, pipe)
+}
+
+export mutation open(user: User, edit db: State, id: Text, seen: Seen<Job>) {
+  var pipe = unchanged_job(db, user, id, seen)
+  pipe.open_trench(db.gap)
+  saving.save(edit db, id, pipe)
+}
+
+const dig_has_changed = "This dig has changed since you saw it. Look it over, and try again."
+
+export mutation finish(user: User, edit db: State, edit tx: Tx, id: Text, seen: Seen<Dig>) {
+  var pipe = access.pipe_to_work_on(db, user, id)
+  dig = report.planned_digs(pipe, db.terms()).first_where(it => it.id == seen.value.id)
+    else fail calls.invalid(dig_has_changed)
+  seen.check_unchanged(dig, message: dig_has_changed)
+  _ = pipe.finish(dig.feet, db.terms(), tx.now)
+  saving.save(edit db, id, pipe)
+}
+
+export mutation close(user: User, edit db: State, id: Text, seen: Seen<Job>) {
+  var pipe = unchanged_job(db, user, id, seen)
+  pipe.close_job(db.gap)
+  saving.save(edit db, id, pipe)
+}
+
+export mutation reopen(user: User, edit db: State, id: Text, seen: Seen<Job>) {
+  var pipe = unchanged_job(db, user, id, seen)
+  if pipe.stage is not :closed { fail calls.invalid("This job isn't closed.") }
+  pipe.reopen_job()
+  saving.save(edit db, id, pipe)
+}
+
+fn unchanged_job(db: State, user: User, id: Str, seen: Seen<Job>) -> Pipe {
+  pipe = access.pipe_to_work_on(db, user, id)
+  seen.check_unchanged(Job(pipe, db.gap))
+  pipe
+}
