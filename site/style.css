@@ -35,6 +35,10 @@
   .with-aside { grid-template-columns: minmax(0, 1fr) 22rem }
 }
 
+@media print {
+  .no-print { display: none }
+}
+
 .pair { display: grid; grid-template-columns: repeat(2, minmax(0, 1fr)); gap: 1rem }
 .short-form { max-width: 36rem }
 

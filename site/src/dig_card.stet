@@ -1,9 +1,11 @@
 // One dig, with its defects and who pays for which feet.
 import icons { Icon }
+import locale
 import widgets/dialog
 import ../../share/defects { Defect, Severity }
 import ../../src/findings
 import ../../src/report { Dig, Report }
+import ./finish_button { FinishButton }
 import ./offer_buttons { OfferButtons }
 import ./words { dollars, whose }
 
@@ -16,25 +18,12 @@ pub view DigCard(report: Report, dig: Dig, number: Int) {
       <span class="badge end {tone}">{words}</span>
     </header>
     <ul class="list">
-      for defect in dig.defects { <DefectRow report={report} defect={defect}/> }
+      for defect in dig.defects {
+        <DefectRow report={report} defect={defect} is_repaired={dig.finished_at is not none}/>
+      }
     </ul>
-    <dl class="shares">
-      if dig.private is some(offer) {
-        <div class="private">
-          <dt>"{whose(report)}, {offer.feet.label()}"</dt>
-          <dd>
-            "{offer.feet.length()} ft × {dollars(offer.rate)} = " <b>{dollars(offer.price)}</b>
-          </dd>
-        </div>
-      }
-      if dig.county is some(feet) {
-        <div class="county">
-          <dt>"County's, {feet.label()}"</dt>
-          <dd>"{feet.length()} ft, paid by the county"</dd>
-        </div>
-      }
-    </dl>
-    if dig.private is some(offer) {
+    <Shares dig={dig} whose={whose(report)}/>
+    if dig.private is some(offer) and dig.finished_at is none {
       for i, lapse in dig.lapses key i {
         <p class="alert warning">
           "The agreement to pay {dollars(lapse.price)} for {lapse.feet.label()} has lapsed, because the dig changed. The price is now {dollars(offer.price)}."
@@ -42,11 +31,38 @@ pub view DigCard(report: Report, dig: Dig, number: Int) {
       }
       if report.is_mine { <OfferButtons report={report} offer={offer}/> }
     }
+    if not report.is_mine and report.job.stage is :open and dig.to_dig is some(feet) {
+      <FinishButton pipe_id={report.id} dig={dig} feet={feet}/>
+    }
   </article>
 }
 
+view Shares(dig: Dig, whose: Str) {
+  <dl class="shares">
+    if dig.private is some(offer) {
+      <div class="private">
+        <dt>"{whose}, {offer.feet.label()}"</dt>
+        if offer.choice == :closed {
+          <dd>"Not repaired, and no charge"</dd>
+        } else {
+          <dd>
+            "{offer.feet.length()} ft × {dollars(offer.rate)} = " <b>{dollars(offer.price)}</b>
+          </dd>
+        }
+      </div>
+    }
+    if dig.county is some(feet) {
+      <div class="county">
+        <dt>"County's, {feet.label()}"</dt>
+        <dd>"{feet.length()} ft, paid by the county"</dd>
+      </div>
+    }
+  </dl>
+}
+
 // The words and the tone of a dig's badge.
-fn standing(dig: Dig, is_mine: Bool) -> (Literal, Literal) {
+fn standing(dig: Dig, is_mine: Bool) -> (Text, Literal) {
+  if dig.finished_at is some(at) { return ("Finished {locale.moment_date(at)}", "success") }
   offer = dig.private else return ("County repair", "primary")
   match offer.choice {
     some(:agreed) => ("Agreed", "success")
@@ -64,7 +80,7 @@ table tone_of(severity: Severity) -> Literal {
   :severe   => "danger"
 }
 
-view DefectRow(report: Report, defect: Defect) {
+view DefectRow(report: Report, defect: Defect, is_repaired: Bool) {
   live finding = defect.finding
 
   fn remove() {
@@ -80,11 +96,15 @@ view DefectRow(report: Report, defect: Defect) {
   <li>
     <div>
       <strong>{@finding.label()}</strong>
-      if report.is_mine { <small>{@finding.kind.meaning}</small> }
+      if report.is_mine and not is_repaired { <small>{@finding.kind.meaning}</small> }
       if not @finding.note.is_blank() { <small>"Crew's note: {@finding.note}"</small> }
     </div>
-    <span class="status {tone_of(@finding.severity)}">{@finding.severity.label}</span>
-    if not report.is_mine {
+    if is_repaired {
+      <span class="status success">"Repaired"</span>
+    } else {
+      <span class="status {tone_of(@finding.severity)}">{@finding.severity.label}</span>
+    }
+    if not report.is_mine and not is_repaired {
       <button
         class="ghost icon small"
         aria-label="Remove {@finding.label()}"

@@ -92,6 +92,14 @@ figure {
     color-mix(in srgb, var(--tint) 18%, var(--card)) 0 8px
   );
 }
+.passed-over { background: none; outline: 1.5px dashed var(--muted-foreground); outline-offset: -1px }
+
+/* A finished dig has been filled in, and leaves a sleeve around the new pipe. */
+.finished .dug { display: none }
+.finished::before { content: ""; position: absolute; inset: auto 0 0.55rem; height: 1.7rem }
+.finished::before, .swatch.new { border-radius: 3px; background: var(--success-mark) }
+.finished a { color: var(--success) }
+
 .trench a { position: absolute; z-index: 4; left: 50%; bottom: calc(100% + 0.3rem); translate: -50% }
 
 .dot { width: 0.85rem; aspect-ratio: 1; border: 2px solid #1b2026; border-radius: 50%; background: #fff }

@@ -22,7 +22,7 @@ pub view Drawing(length: Length, county_line: Distance, digs: List<Dig>, whose: 
           <span style.translate="{-@line}%">"County line, {county_line} ft"</span>
         </div>
         for i, dig in digs { <Trench dig={dig} number={i + 1} length={length}/> }
-        for dig in digs {
+        for dig in digs if dig.finished_at is none {
           for defect in dig.defects { <Marker finding={defect.finding} length={length}/> }
         }
       </div>
@@ -36,6 +36,12 @@ pub view Drawing(length: Length, county_line: Distance, digs: List<Dig>, whose: 
       <span><i class="swatch private"></i>"{whose}: {county_line} ft"</span>
       <span><i class="swatch county"></i>"County's: {length - county_line} ft"</span>
       <span><i class="swatch dug"></i>"Dig"</span>
+      if digs.any(is_passed_over) {
+        <span><i class="swatch passed-over"></i>"Not being dug"</span>
+      }
+      if digs.any(dig => dig.finished_at is not none) {
+        <span><i class="swatch new"></i>"Repaired"</span>
+      }
       <span><i class="dot"></i>"Defect"</span>
       <span><i class="dot severe"></i>"Severe defect"</span>
     </figcaption>
@@ -47,10 +53,15 @@ view Trench(dig: Dig, number: Int, length: Length) {
 
   <div
     class="trench"
+    class.finished={dig.finished_at is not none}
     style.left="{percent(dig.feet.from, length)}%"
     style.width="{percent(dig.feet.length(), length)}%"
   >
-    <div class="dug private" style.width="{share(dig.private?.feet, dig.feet)}%"></div>
+    <div
+      class="dug private"
+      class.passed-over={is_passed_over(dig)}
+      style.width="{share(dig.private?.feet, dig.feet)}%"
+    ></div>
     <div class="dug county" style.width="{share(dig.county, dig.feet)}%"></div>
     <a class="dig-number" href="#dig-{dig.id}" aria-label={@name} data-tip={@name}>"{number}"</a>
   </div>
@@ -67,6 +78,8 @@ view Marker(finding: Finding, length: Length) {
     data-tip={finding.label()}
   ></i>
 }
+
+fn is_passed_over(dig: Dig) -> Bool { dig.private?.choice is some(:declined | :closed) }
 
 fn percent(part: Int, whole: Int) -> F64 { F64(part) * 100.0 / F64(whole) }
 

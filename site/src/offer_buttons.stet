@@ -7,13 +7,20 @@ import ./words { dollars }
 
 pub view OfferButtons(report: Report, offer: Offer) {
   live decision = calls.deciding_on(offer)
+  live is_open = report.job.stage is :open
   live feet = offer.feet.label()
   live price = dollars(offer.price)
 
   fn agree() {
+    way_out = if @is_open {
+      "The trench is open, so you won't be able to withdraw."
+    } else {
+      "You can withdraw until the trench opens."
+    }
+
     is_sure = await dialog.confirm(
       "Agree to pay {@price}?",
-      detail: "The county will repair your pipe at {@feet}. You can withdraw until the trench opens.",
+      detail: "The county will repair your pipe at {@feet}. {way_out}",
       accept: "Yes, I agree",
     )
     if is_sure { await Server.offers.agree(report.id, @decision.seen) }
@@ -30,7 +37,8 @@ pub view OfferButtons(report: Report, offer: Offer) {
     if is_sure { await decline() }
   }
 
-  <footer class="row">
+  if offer.choice == :closed or (offer.choice == :agreed and @is_open) { return }
+  <footer class="row no-print">
     if offer.choice == :agreed {
       <button aria-label="Withdraw for {@feet}" on.click={await withdraw()}>"Withdraw"</button>
     } else {

@@ -5,6 +5,7 @@ import ../../src/report { Report }
 import ./dig_card { DigCard }
 import ./drawing { Drawing }
 import ./finding_form { FindingForm }
+import ./job_panel { JobPanel }
 import ./layout { Shell }
 import ./words { dollars, whose }
 
@@ -22,6 +23,7 @@ view PipeScreen(id: Text) at "/pipes/{id}" in Shell {
       <a class="button" href="/pipes/{id}/edit"><Icon name={icons.pencil}/>"Edit details"</a>
     }
   </header>
+  <JobPanel report={@report}/>
   <PipeDrawing report={@report}/>
   <Totals report={@report}/>
   <div class="with-aside">
@@ -65,11 +67,12 @@ view Totals(report: Report) {
       <dd>{dollars(@totals.undecided)}</dd>
     </div>
     <div>
-      <dt>
-        if report.is_mine { "You've agreed to" } else { "Homeowner agreed to" }
-      </dt>
+      <dt>"Agreed, not yet dug"</dt>
       <dd>{dollars(@totals.agreed)}</dd>
     </div>
+    if @totals.charged > 0 {
+      <div><dt>"Charged for repairs"</dt><dd>{dollars(@totals.charged)}</dd></div>
+    }
   </dl>
 }
 
