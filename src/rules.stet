@@ -1,28 +1,71 @@
-// The tests behind `State.rules`. Most compare a pipe before a change with the same pipe after it.
-// The first is none for a pipe that's being added, and the second for one that's being removed.
+// The tests behind `State.rules`. Each looks at one pipe that a change has added, edited or
+// removed.
 import ../share/digs { Gap }
 import ./pipe { Pipe }
 
-// Whoever a change is made for.
+// `was` is none for a pipe that's being added, and `now` for one that's being removed.
+pub data Change { was: Pipe?, now: Pipe? }
+
+// Whoever the change is made for.
 pub data Author { email: Text?, is_crew: Bool }
 
 fn Author.owns(self, pipe: Pipe?) -> Bool { pipe is some(found) and @email == found.owner() }
 
-pub fn only_crew_do_the_work(author: Author, before: Pipe?, after: Pipe?) -> Bool {
-  if not author.owns(before) and not author.owns(after) { return author.is_crew }
-  (some(was), some(now)) = (before, after) else return false
+// All that a homeowner can change is their answers.
+pub fn Change.leaves_work_to_crew(self, author: Author) -> Bool {
+  if not author.owns(@was) and not author.owns(@now) { return author.is_crew }
+  (some(was), some(now)) = (@was, @now) else return false
   now == Pipe { ..was, answers: now.answers, lapsed: now.lapsed }
 }
 
-pub fn only_homeowner_answers(author: Author, before: Pipe?, after: Pipe?) -> Bool {
-  now = after else return true
-  author.owns(now) or now.answers.all(answer => {
-    answer.choice is :closed
-      or (before is some(was) and was.owner() == now.owner() and was.answers.has(answer))
+pub fn Change.leaves_answers_to_homeowner(self, author: Author) -> Bool {
+  now = @now else return true
+  if author.owns(now) { return true }
+  now.answers.all(answer => {
+    is_earlier = @was is some(was) and was.owner() == now.owner() and was.answers.has(answer)
+    is_earlier or answer.choice is :closed
   })
 }
 
-pub fn answers_fit(pipe: Pipe, gap: Gap) -> Bool {
-  offers = pipe.offers(gap)
-  pipe.answers.all(answer => offers.has(answer.feet))
+// An agreement whose feet are still on offer can only go if it's withdrawn in time.
+pub fn Change.honors_agreements(self, author: Author, gap: Gap) -> Bool {
+  (some(was), some(now)) = (@was, @now) else return true
+  if was.owner() != now.owner() or (author.owns(now) and now.stage is not :open) { return true }
+  offers = now.offers(gap)
+  was.answers.all(answer => {
+    answer.choice is not :agreed or now.answers.has(answer) or not offers.has(answer.feet)
+  })
+}
+
+pub fn Change.keeps_finished_digs(self) -> Bool {
+  was = @was else return true
+  if was.repairs.is_empty() { return true }
+  now = @now else return false
+  now.repairs.size >= was.repairs.size
+    and now.repairs[..was.repairs.size] == was.repairs
+    and now.details.county_line == was.details.county_line
+}
+
+// A repair uses up its agreement, so nobody is charged twice for one.
+pub fn Change.charges_only_as_agreed(self) -> Bool {
+  now = @now else return true
+  was = @was else return now.repairs.is_empty()
+  var unused = copy was.answers
+  for repair in now.repairs[min(was.repairs.size, now.repairs.size)..] {
+    if repair.feet.private_part(now.details.county_line) != repair.agreement?.feet { return false }
+    answer = repair.agreement else continue
+    if answer.choice is not :agreed or not unused.has(answer) or now.answers.has(answer) {
+      return false
+    }
+
+    unused.retain(other => other != answer)
+  }
+
+  true
+}
+
+pub fn answers_fit(pipe: Pipe?, gap: Gap) -> Bool {
+  found = pipe else return true
+  offers = found.offers(gap)
+  found.answers.all(answer => offers.has(answer.feet))
 }

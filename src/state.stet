@@ -8,7 +8,7 @@ import ../share/digs { Gap }
 import ../share/terms { Rate, Terms }
 import ./pipe { Pipe }
 import ./roles { Role }
-import ./rules { Author }
+import ./rules { Author, Change }
 
 // A form shows the message that follows each `where`.
 pub type UserName = Text
@@ -74,24 +74,35 @@ pub State is saved_state.Stored {
     tx.guard_rule("only the crew can add or rename someone else", only_self or is_crew)
 
     author = Author { email: before.people.get(tx.user_id)?.email, is_crew }
-    by_crew = pipes.all_changes(before.pipes, (_, was, now) => {
-      rules.only_crew_do_the_work(author, inside(was), inside(now))
-    })
-
+    by_crew = every_change(before, after, change => change.leaves_work_to_crew(author))
     tx.guard_rule("only the crew work on a pipe, and never on their own", by_crew)
 
-    by_homeowner = pipes.all_changes(before.pipes, (_, was, now) => {
-      rules.only_homeowner_answers(author, inside(was), inside(now))
-    })
+    by_owner = every_change(before, after, change => change.leaves_answers_to_homeowner(author))
+    tx.guard_rule("only a pipe's homeowner agrees or declines", by_owner)
 
-    tx.guard_rule("only a pipe's homeowner agrees or declines", by_homeowner)
+    is_filed_right =
+      pipes.all_changes(before.pipes, (_, _, now) => now?.owner == inside(now)?.owner())
+    tx.guard_rule("a pipe is private to the homeowner that it names", is_filed_right)
 
-    answers_fit = pipes.all_changes(before.pipes, (_, _, now) => {
-      rules.answers_fit(inside(now) else return true, gap)
-    })
-
+    answers_fit =
+      pipes.all_changes(before.pipes, (_, _, now) => rules.answers_fit(inside(now), gap))
     tx.guard_rule("an answer lapses when its feet change", answers_fit)
+
+    are_honored = every_change(before, after, change => change.honors_agreements(author, gap))
+    tx.guard_rule("an agreement stands until its feet change", are_honored)
+
+    are_kept = every_change(before, after, change => change.keeps_finished_digs())
+    tx.guard_rule("a finished dig never changes, and nor does whose it is", are_kept)
+
+    as_agreed = every_change(before, after, change => change.charges_only_as_agreed())
+    tx.guard_rule("nobody is charged for anything but what they agreed to", as_agreed)
   }
+}
+
+fn every_change(before: State, after: State, rule: fn(Change) -> Bool) -> Bool {
+  after.pipes.all_changes(before.pipes, (_, was, now) => {
+    rule(Change { was: inside(was), now: inside(now) })
+  })
 }
 
 fn inside(row: Private<Pipe>?) -> Pipe? {

@@ -1,24 +1,46 @@
 // These tests break each rule in `State.rules` on purpose. The mutations never do, so nothing else
 // would notice if a rule were weakened or removed.
 import calls { CallError }
-import ./pipe { agreed_pipe, agreement, crack_at, sample_details }
+import ../share/feet { Distance, Stretch }
+import ./pipe { Answer, Stage, agreed_pipe, agreement, crack_at, sample_details }
 
-// Returns whether the rules let `user_id` make this edit, starting from a State in which Ann has a
-// pipe, and has agreed to the repair of 36–40 ft.
-fn is_allowed(user_id: Str, role: Role, make_edit: fn(edit State)) -> Bool {
+// Ann has agreed to the repair of 36–40 ft. The county's dig at 70 ft is finished.
+fn anns_pipe() -> Pipe {
+  var pipe = agreed_pipe([36, 44, 70])
+  finish(edit pipe, 70, 71)
+  pipe
+}
+
+fn finish(edit pipe: Pipe, from: Distance, to: Distance) {
+  pipe.stage = :open
+  _ = pipe.finish(Stretch { from, to }, State {}.terms(), Moment.epoch())
+}
+
+// Returns whether the rules let `user_id` make this edit, starting from a State that has one pipe.
+fn is_allowed(
+  user_id: Str,
+  role: Role,
+  stage: Stage = :inspected,
+  make_edit: fn(edit State),
+) -> Bool {
   var before = State {}
   before.people.insert("ann", Person("Ann", "ann@example.com"))
-  before.pipes.insert("1", Private("ann@example.com", agreed_pipe([36, 44])))
+  before.pipes.insert("1", Private("ann@example.com", Pipe { ..anns_pipe(), stage }))
   var after = copy before, tx = saved_state.fake_tx(user_id, Moment.epoch(), role.rank())
   make_edit(edit after)
   saved_state.run_rules(before, after, edit tx)
   tx.broken_rule is none
 }
 
-fn may_edit(user_id: Str, role: Role, make_edit: fn(edit Pipe) fails CallError) -> Bool {
-  var pipe = agreed_pipe([36, 44])
+fn may_edit(
+  user_id: Str,
+  role: Role,
+  stage: Stage = :inspected,
+  make_edit: fn(edit Pipe) fails CallError,
+) -> Bool {
+  var pipe = Pipe { ..anns_pipe(), stage }
   make_edit(edit pipe)
-  is_allowed(user_id, role, db => db.pipes.put("1", Private(pipe.owner(), pipe)))
+  is_allowed(user_id, role, stage, db => db.pipes.put("1", Private(pipe.owner(), pipe)))
 }
 
 test "only the crew can add or rename someone else" {
@@ -48,5 +70,42 @@ test "an answer lapses when its feet change" {
   expect may_edit("cruz", :crew, pipe => {
     pipe.record(crack_at(30))
     _ = pipe.lapse_answers(10)
+  })
+}
+
+test "a pipe is private to the homeowner that it names" {
+  misfiled = Private("bo@example.com", anns_pipe())
+  expect not is_allowed("cruz", :crew, db => db.pipes.put("1", misfiled))
+}
+
+test "an agreement stands until its feet change" {
+  expect may_edit("ann", :homeowner, pipe => pipe.answers.clear())
+  expect not may_edit("ann", :homeowner, :open, pipe => pipe.answers.clear())
+  expect not may_edit("cruz", :crew, pipe => pipe.answers.clear())
+}
+
+test "a finished dig never changes, and nor does whose it is" {
+  expect not may_edit("cruz", :admin, pipe => pipe.repairs.clear())
+  expect not may_edit("cruz", :admin, pipe => pipe.repairs[0].feet.to = 75)
+  expect not is_allowed("cruz", :admin, db => db.pipes.remove("1"))
+  expect not may_edit("cruz", :admin, pipe => {
+    pipe.details.county_line = 75
+    _ = pipe.lapse_answers(10)
+  })
+}
+
+test "nobody is charged for anything but what they agreed to" {
+  expect may_edit("cruz", :crew, pipe => finish(edit pipe, 36, 45))
+  expect not may_finish_and(pipe => pipe.repairs[1].agreement = none)
+  expect not may_finish_and(pipe => pipe.repairs.push(copy pipe.repairs[1]))
+
+  agreed = agreement(Stretch { from: 36, to: 40 })
+  expect not may_finish_and(pipe => pipe.repairs[1].agreement = Answer { ..agreed, rate: 186 })
+}
+
+fn may_finish_and(tamper: fn(edit Pipe)) -> Bool {
+  may_edit("cruz", :crew, pipe => {
+    finish(edit pipe, 36, 45)
+    tamper(edit pipe)
   })
 }
