@@ -5,7 +5,7 @@ import server/backend { User }
 import server/private_rows { Private }
 import ./pipe { Details, Pipe }
 import ./roles { Role }
-import ./state { State }
+import ./state { Entry, State }
 
 pub fn is_crew(user: User) -> Bool { user.role >= Role.crew.rank() }
 pub fn is_admin(user: User) -> Bool { user.role >= Role.admin.rank() }
@@ -51,6 +51,17 @@ pub fn pipes(db: State, user: User) -> Map<Text, Pipe> {
   }
 
   visible
+}
+
+// A pipe's newest entries, for those who may see the pipe.
+pub fn history(db: State, user: User, id: Str, count: Size) -> List<Entry> {
+  claim if succeeds {
+    db.pipes.get(id) is some(stored) and open(db, user, stored) is not none
+  }
+
+  _ = pipe(db, user, id)
+  newest = db.history.all().under(id).reversed().limit(count).values()
+  newest.filter_map(stored => copy stored.read(private_rows.read_as(id)))
 }
 
 // Someone on the crew could otherwise move the county line under their own lawn.

@@ -1,19 +1,19 @@
 // What the crew record as they inspect a pipe.
-import server/backend { User }
+import server/backend { Tx, User }
 import ../share/defects { Finding }
 import ./access
 import ./saving
 import ./state { State }
 
-export mutation record(user: User, edit db: State, id: Text, finding: Finding) {
+export mutation record(user: User, edit db: State, edit tx: Tx, id: Text, finding: Finding) {
   var pipe = access.pipe_to_work_on(db, user, id)
   pipe.record(finding)
-  saving.save(edit db, id, pipe)
+  saving.save(edit db, edit tx, id, pipe, [:found(finding)])
 }
 
 // A defect is never edited, so its number says all that the crew saw.
-export mutation remove(user: User, edit db: State, id: Text, number: Int) {
+export mutation remove(user: User, edit db: State, edit tx: Tx, id: Text, number: Int) {
   var pipe = access.pipe_to_work_on(db, user, id)
-  _ = pipe.remove_defect(number)
-  saving.save(edit db, id, pipe)
+  finding = pipe.remove_defect(number)
+  saving.save(edit db, edit tx, id, pipe, [:removed(finding)])
 }

@@ -17,8 +17,8 @@ import ./people
 import ./routes
 import ./state { database }
 
-// Only these can look inside a saved pipe. That doesn't cover a copy of what access.open returns.
-claim never uses private_rows.read_as except [access.open, state.State.rules]
+// Only these can look inside a pipe or its history. That doesn't cover copies of what they return.
+claim never uses private_rows.read_as except [access.open, access.history, state.State.rules]
 
 fn main() {
   system.private_file_modes()  // so that this machine's other users can't read what it saves

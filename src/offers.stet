@@ -3,6 +3,7 @@
 import calls { Seen }
 import server/backend { Tx, User }
 import ./access
+import ./events { Event }
 import ./pipe { Answer, Choice, Pipe }
 import ./report { Offer }
 import ./saving
@@ -29,8 +30,13 @@ fn answer(user: User, edit db: State, edit tx: Tx, id: Str, seen: Seen<Offer>, c
     fail calls.invalid("The trench is open, so it's too late to withdraw.")
   }
 
-  pipe.give_answer(Answer { feet: offer.feet, rate: db.rate, choice, at: tx.now })
-  saving.save(edit db, id, pipe)
+  pipe.give_answer(Answer { feet: offer.feet, rate: offer.rate, choice, at: tx.now })
+  saving.save(edit db, edit tx, id, pipe, [event_for(offer, choice)])
+}
+
+fn event_for(offer: Offer, choice: Choice) -> Event {
+  if choice is :agreed { return :agreed(offer.feet, offer.price) }
+  if offer.choice == :agreed { :withdrew(offer.feet) } else { :declined(offer.feet) }
 }
 
 const has_changed = "This offer has changed since you saw it. Look it over, and decide again."

@@ -3,6 +3,7 @@ import calls { Edit }
 import fields
 import server/backend { Tx, User }
 import ./access
+import ./events
 import ./pipe { Pipe }
 import ./report { Report }
 import ./saving
@@ -29,7 +30,7 @@ export mutation add(user: User, edit db: State, edit tx: Tx, details: Details) -
   access.check_may_work_on(db, user, details)
   id = tx.new_id()
   check_details(db, id, details)
-  saving.save(edit db, id, Pipe { details })
+  saving.save(edit db, edit tx, id, Pipe { details }, [:added])
   id
 }
 
@@ -37,13 +38,20 @@ export query details_to_edit(user: User, db: State, id: Text) -> Details {
   access.pipe_to_work_on(db, user, id).details
 }
 
-export mutation update(user: User, edit db: State, id: Text, change: Edit<Details>) -> Details {
+export mutation update(
+  user: User,
+  edit db: State,
+  edit tx: Tx,
+  id: Text,
+  change: Edit<Details>,
+) -> Details {
   var found = access.pipe_to_work_on(db, user, id)
   details = change.over(found.details)
   access.check_may_work_on(db, user, details)
   check_details(db, id, details)
+  changes = events.of_edit(found.details, details)
   found.set_details(details)
-  saving.save(edit db, id, found)
+  saving.save(edit db, edit tx, id, found, changes)
   details
 }
 

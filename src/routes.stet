@@ -4,6 +4,7 @@ import server/http
 import ./account
 import ./account_mail
 import ./findings
+import ./history
 import ./offers
 import ./people
 import ./pipes
@@ -22,6 +23,7 @@ pub fn config() -> http.Config {
 pub fn add(edit router: backend.Router) {
   account.add_routes(edit router)
   findings.add_routes(edit router)
+  history.add_routes(edit router)
   offers.add_routes(edit router)
   people.add_routes(edit router)
   pipes.add_routes(edit router)

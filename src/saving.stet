@@ -1,9 +1,17 @@
-// Every change to a pipe is saved through here, so no mutation can forget to lapse an agreement.
+// Every change to a pipe is saved through here, so no mutation can forget to lapse an agreement or
+// to add to the history.
+import server/backend { Tx }
 import server/private_rows { Private }
+import ./events { Event }
 import ./pipe { Pipe }
-import ./state { State }
+import ./state { Entry, State }
 
-pub fn save(edit db: State, id: Str, take pipe: Pipe) {
-  _ = pipe.lapse_answers(db.gap)
+pub fn save(edit db: State, edit tx: Tx, id: Str, take pipe: Pipe, take events: List<Event>) {
+  for answer in pipe.lapse_answers(db.gap) { events.push(:lapsed(answer.feet, answer.price())) }
+  for event in events {
+    entry = Entry { event, at: tx.now, author_id: tx.user_id }
+    db.history.insert((id, db.history.count_under(id)), Private(id, entry))
+  }
+
   db.pipes.put(id, Private(pipe.owner(), pipe))
 }

@@ -6,6 +6,7 @@ import server/saved_state
 import server/store
 import ../share/digs { Gap }
 import ../share/terms { Rate, Terms }
+import ./events { Event }
 import ./pipe { Pipe }
 import ./roles { Role }
 import ./rules { Author, Change }
@@ -31,11 +32,17 @@ pub PipeIndexes is store.Indexes<Text, Private<Pipe>> {
   }
 }
 
+pub data Entry { event: Event, at: Moment, author_id: Text }
+
 pub type State {
   pub people: store.Table<Text, Person> = store.Table(),  // by account id
 
   // A pipe's owner is an email address, since the crew often come before the homeowner has joined.
   pub pipes: store.Table<Text, Private<Pipe>, store.InMemory, PipeIndexes> = store.Table(),
+
+  // By a pipe's id, and then in order. An entry's owner is that id, so it goes wherever the pipe
+  // does.
+  pub history: store.Table<(Text, Int), Private<Entry>> = store.Table(),
 
   pub gap: Gap = 10,
   pub rate: Rate = 185,
@@ -67,11 +74,15 @@ pub State is saved_state.Stored {
   // nothing is saved. To add a rule, copy one of these, and test it in state.tests.
   fn rules(before: State, after: State, edit tx: saved_state.Tx) {
     // A new table won't compile until it's listed here. Give it a rule, or write `name: _`.
-    State { people, pipes, gap, rate: _ } = after
+    State { people, pipes, history, gap, rate: _ } = after
     is_crew = tx.role >= Role.crew.rank()
 
     only_self = people.all_changes(before.people, (id, _, _) => id == tx.user_id)
     tx.guard_rule("only the crew can add or rename someone else", only_self or is_crew)
+
+    is_intact = history.all_old_rows(before.history, _ => false)
+    kept_history = tx.keeps_rule("a pipe's history is only ever added to", is_intact)
+    proved require kept_history
 
     author = Author { email: before.people.get(tx.user_id)?.email, is_crew }
     by_crew = every_change(before, after, change => change.leaves_work_to_crew(author))

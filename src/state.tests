@@ -16,6 +16,10 @@ fn finish(edit pipe: Pipe, from: Distance, to: Distance) {
   _ = pipe.finish(Stretch { from, to }, State {}.terms(), Moment.epoch())
 }
 
+fn entry(event: Event) -> Private<Entry> {
+  Private("1", Entry { event, at: Moment.epoch(), author_id: "cruz" })
+}
+
 // Returns whether the rules let `user_id` make this edit, starting from a State that has one pipe.
 fn is_allowed(
   user_id: Str,
@@ -26,6 +30,7 @@ fn is_allowed(
   var before = State {}
   before.people.insert("ann", Person("Ann", "ann@example.com"))
   before.pipes.insert("1", Private("ann@example.com", Pipe { ..anns_pipe(), stage }))
+  before.history.insert(("1", 0), entry(:added))
   var after = copy before, tx = saved_state.fake_tx(user_id, Moment.epoch(), role.rank())
   make_edit(edit after)
   saved_state.run_rules(before, after, edit tx)
@@ -48,6 +53,12 @@ test "only the crew can add or rename someone else" {
   expect is_allowed("ann", :homeowner, db => db.people.put("ann", renamed))
   expect is_allowed("cruz", :crew, db => db.people.put("ann", renamed))
   expect not is_allowed("bo", :homeowner, db => db.people.put("ann", renamed))
+}
+
+test "a pipe's history is only ever added to" {
+  expect is_allowed("cruz", :crew, db => db.history.put(("1", 1), entry(:opened)))
+  expect not is_allowed("cruz", :admin, db => db.history.put(("1", 0), entry(:opened)))
+  expect not is_allowed("cruz", :admin, db => db.history.remove(("1", 0)))
 }
 
 test "only the crew work on a pipe, and never on their own" {

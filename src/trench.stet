@@ -19,13 +19,13 @@ export mutation book(
 ) {
   var pipe = unchanged_job(db, user, id, seen)
   pipe.book(day, tx.now)
-  saving.save(edit db, id, pipe)
+  saving.save(edit db, edit tx, id, pipe, [:booked(day)])
 }
 
-export mutation open(user: User, edit db: State, id: Text, seen: Seen<Job>) {
+export mutation open(user: User, edit db: State, edit tx: Tx, id: Text, seen: Seen<Job>) {
   var pipe = unchanged_job(db, user, id, seen)
   pipe.open_trench(db.gap)
-  saving.save(edit db, id, pipe)
+  saving.save(edit db, edit tx, id, pipe, [:opened])
 }
 
 const dig_has_changed = "This dig has changed since you saw it. Look it over, and try again."
@@ -35,21 +35,21 @@ export mutation finish(user: User, edit db: State, edit tx: Tx, id: Text, seen: 
   dig = report.planned_digs(pipe, db.terms()).first_where(it => it.id == seen.value.id)
     else fail calls.invalid(dig_has_changed)
   seen.check_unchanged(dig, message: dig_has_changed)
-  _ = pipe.finish(dig.feet, db.terms(), tx.now)
-  saving.save(edit db, id, pipe)
+  repair = pipe.finish(dig.feet, db.terms(), tx.now)
+  saving.save(edit db, edit tx, id, pipe, [:finished(repair.feet, repair.agreement?.price())])
 }
 
-export mutation close(user: User, edit db: State, id: Text, seen: Seen<Job>) {
+export mutation close(user: User, edit db: State, edit tx: Tx, id: Text, seen: Seen<Job>) {
   var pipe = unchanged_job(db, user, id, seen)
   pipe.close_job(db.gap)
-  saving.save(edit db, id, pipe)
+  saving.save(edit db, edit tx, id, pipe, [:closed])
 }
 
-export mutation reopen(user: User, edit db: State, id: Text, seen: Seen<Job>) {
+export mutation reopen(user: User, edit db: State, edit tx: Tx, id: Text, seen: Seen<Job>) {
   var pipe = unchanged_job(db, user, id, seen)
   if pipe.stage is not :closed { fail calls.invalid("This job isn't closed.") }
   pipe.reopen_job()
-  saving.save(edit db, id, pipe)
+  saving.save(edit db, edit tx, id, pipe, [:reopened])
 }
 
 fn unchanged_job(db: State, user: User, id: Str, seen: Seen<Job>) -> Pipe {

@@ -1,5 +1,6 @@
 // One pipe, for its homeowner or for the crew.
 import icons { Icon }
+import ../../src/history { LineCount }
 import ../../src/pipes
 import ../../src/report { Report }
 import ./dig_card { DigCard }
@@ -7,10 +8,13 @@ import ./drawing { Drawing }
 import ./finding_form { FindingForm }
 import ./job_panel { JobPanel }
 import ./layout { Shell }
+import ./timeline { Timeline }
 import ./words { dollars, whose }
 
-view PipeScreen(id: Text) at "/pipes/{id}" in Shell {
+// `entries` is how much of the history to show.
+view PipeScreen(id: Text, edit entries: LineCount = 6) at "/pipes/{id}" in Shell {
   live report = await Server.pipes.report(id)
+  live latest = await Server.history.latest(id, @entries)
   live details = @report.details
 
   <title>{@details.address}</title>
@@ -36,6 +40,7 @@ view PipeScreen(id: Text) at "/pipes/{id}" in Shell {
     </section>
     <aside class="stack">
       if @report.is_mine { <HowItWorks report={@report}/> } else { <FindingForm report={@report}/> }
+      <Timeline history={@latest} on.show_older={@entries += 50}/>
     </aside>
   </div>
 }

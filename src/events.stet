@@ -1,0 +1,37 @@
+// What can happen to a pipe.
+import time
+import ../share/defects { Finding }
+import ../share/feet { Distance, Stretch }
+import ../share/terms { Usd }
+import ./pipe { Details }
+
+pub type Event =
+  | added
+  | corrected
+  | moved_line(from: Distance, to: Distance)
+  | transferred
+  | found(Finding)
+  | removed(Finding)
+  | agreed(feet: Stretch, price: Usd)
+  | declined(Stretch)
+  | withdrew(Stretch)
+  | lapsed(feet: Stretch, price: Usd)
+  | booked(time.Date)
+  | opened
+  | finished(feet: Stretch, charge: Usd?)
+  | closed
+  | reopened
+
+pub fn of_edit(was: Details, now: Details) -> List<Event> {
+  var events = List<Event>()
+  if was != Details { ..now, county_line: was.county_line, owner_email: was.owner_email } {
+    events.push(:corrected)
+  }
+
+  if was.county_line != now.county_line {
+    events.push(:moved_line(was.county_line, now.county_line))
+  }
+
+  if was.owner_email != now.owner_email { events.push(:transferred) }
+  events
+}
