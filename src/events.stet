@@ -3,7 +3,7 @@ import time
 import ../share/defects { Finding }
 import ../share/feet { Distance, Stretch }
 import ../share/terms { Usd }
-import ./pipe { Details }
+import ./pipe { Details, Pipe }
 
 pub type Event =
   | added
@@ -22,7 +22,9 @@ pub type Event =
   | closed
   | reopened
 
-pub fn of_edit(was: Details, now: Details) -> List<Event> {
+// What it means to give a pipe these details.
+pub fn of_edit(pipe: Pipe, now: Details) -> List<Event> {
+  was = pipe.details
   var events = List<Event>()
   if was != Details { ..now, county_line: was.county_line, owner_email: was.owner_email } {
     events.push(:corrected)
@@ -30,6 +32,7 @@ pub fn of_edit(was: Details, now: Details) -> List<Event> {
 
   if was.county_line != now.county_line {
     events.push(:moved_line(was.county_line, now.county_line))
+    if pipe.stage is :closed { events.push(:reopened) }
   }
 
   if was.owner_email != now.owner_email { events.push(:transferred) }

@@ -49,7 +49,7 @@ export mutation update(
   details = change.over(found.details)
   access.check_may_work_on(db, user, details)
   check_details(db, id, details)
-  changes = events.of_edit(found.details, details)
+  changes = events.of_edit(found, details)
   found.set_details(details)
   saving.save(edit db, edit tx, id, found, changes)
   details

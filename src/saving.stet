@@ -1,8 +1,9 @@
-// Every change to a pipe is saved through here, so no mutation can forget to lapse an agreement or
-// to add to the history.
+// Every change to a pipe is saved through here, so no mutation can forget to lapse an agreement,
+// to add to the history or to tell the homeowner.
 import server/backend { Tx }
 import server/private_rows { Private }
 import ./events { Event }
+import ./notices
 import ./pipe { Pipe }
 import ./state { Entry, State }
 
@@ -13,5 +14,6 @@ pub fn save(edit db: State, edit tx: Tx, id: Str, take pipe: Pipe, take events: 
     db.history.insert((id, db.history.count_under(id)), Private(id, entry))
   }
 
+  notices.queue(edit tx, id, pipe, events)
   db.pipes.put(id, Private(pipe.owner(), pipe))
 }

@@ -1,0 +1,69 @@
+// Mail that tells a homeowner when there's something to look at. The crew may have mistyped the
+// email address, so a notice has no street address and no price.
+import error
+import json { Json }
+import smtp
+import server/backend { Tx }
+import server/jobs
+import server/mail
+import ./events { Event }
+import ./mail_settings { Mailer }
+import ./pipe { Pipe, Stage }
+import ./state { database }
+
+data Notice { pipe_id: Text, to: Text, subject: Text }
+
+Notice is Json { is_saved = true }
+
+data Notices {}
+
+Notices is jobs.Queue {
+  name = "notices"
+  Value = Notice
+}
+
+// An inspection finds many defects in a row, so those are only news once work is planned.
+fn subject_for(event: Event, stage: Stage) -> Text? {
+  match event {
+    :added | :transferred => "The county has an inspection report for your sewer pipe"
+    :found(_) if stage is not :inspected => "A new defect was found in your sewer pipe"
+    :lapsed(_, _) => "Your sewer repair agreement has lapsed"
+    :booked(day) => "The dig at your sewer pipe is booked for {day.month}/{day.day}/{day.year}"
+    :opened => "The county's trench at your sewer pipe is open"
+    :finished(_, _) => "A dig at your sewer pipe is finished"
+    :closed => "The county has closed its job on your sewer pipe"
+    :reopened => "The county has reopened its job on your sewer pipe"
+    else => none
+  }
+}
+
+// A change sends one mail, about the last of its events that's news. Lapses come last.
+pub fn queue(edit tx: Tx, pipe_id: Str, pipe: Pipe, events: [Event]) {
+  subjects = events.filter_map(event => subject_for(event, pipe.stage))
+  subject = subjects.last() else return
+  Notices {}.add(edit tx, pipe_id, Notice { pipe_id, to: pipe.owner(), subject })
+}
+
+// Sends notices until the server stops. account_mail logs what's wrong with the settings.
+pub fn send_queued() {
+  (mailer, site_url) = (mail_settings.mailer(), mail_settings.site_url()) catch _ { return }
+  Notices {}.run_calls(database, :one_peer, job => send(mailer, site_url, job))
+}
+
+fn send(mailer: Mailer, site_url: Href, job: jobs.Job<Notice>) {
+  Notice { pipe_id, to, subject } = job.value
+
+  // The pipe may have gone to someone else while this waited.
+  if database.state().pipes.get(pipe_id)?.owner != to { return }
+
+  address = smtp.Address.parse(to) else fail jobs.give_up(error.other("bad address"))
+  link: Href = "{site_url}/pipes/{pipe_id}"
+  message = smtp.Mail {
+    sender: smtp.Mailbox { name: "Whose Stretch of Sewer", address: mailer.sender },
+    to: [smtp.Mailbox { name: "", address }],
+    subject,
+    text: "{subject}.\n\nTo see it, sign in or create an account with this email address:\n{link}\n",
+  }
+
+  jobs.require_sent(mail.try_send_smtp(mailer.relay, job.idempotency_key, message))
+}

@@ -1,0 +1,47 @@
+import server/scenarios { checkpoint, last_as_reply, wait }
+import ./account { signed_in }
+import ./findings { inspect }
+import ./main { play }
+import ./offers { agree_to, anns_pipe }
+import ./pipe { crack_at }
+import ./trench { book_day, close_job, finish_dig, open_trench }
+
+with scenarios
+
+// Returns the first line of the mail that these steps send to Ann, or "" if they send none.
+fn mail_from(steps: fn()) -> Text {
+  wait(5s)
+  since = checkpoint()
+  steps()
+  wait(5s)
+  sent = since.outgoing_calls("MAIL ann@example.com")
+  if sent.is_empty() { return "" }
+  body = last_as_reply(sent).body
+  expect sent.size == 1 and body.contains("https://app.example/pipes/")
+  expect not body.contains("Lane") and not body.contains("$")
+  Text(body.lines()[0])
+}
+
+test "an inspection sends one mail, however much it finds" {
+  play(() => {
+    expect mail_from(() => _ = inspect(signed_in("admin"), "ann", [5, 36, 44]))
+      == "The county has an inspection report for your sewer pipe."
+  })
+}
+
+test "a homeowner is told of a lapse and of each step of the job" {
+  play(() => {
+    (crew, ann, id) = anns_pipe()
+    expect mail_from(() => agree_to(ann, id)) == ""
+    expect mail_from(() => book_day(crew, id, "2027-03-09")).ends_with("booked for 3/9/2027.")
+    expect mail_from(() => crew.send(Server.findings.record(id, crack_at(46))))
+      == "A new defect was found in your sewer pipe."
+    expect mail_from(() => crew.send(Server.findings.record(id, crack_at(30))))
+      == "Your sewer repair agreement has lapsed."
+    expect mail_from(() => open_trench(crew, id)).ends_with("is open.")
+    expect mail_from(() => finish_dig(crew, id)).ends_with("is finished.")
+    expect mail_from(() => close_job(crew, id)).contains("has closed its job")
+    expect mail_from(() => crew.send(Server.findings.record(id, crack_at(60))))
+      .contains("has reopened")
+  })
+}
