@@ -10,6 +10,12 @@ import ./state { Entry, State }
 pub fn is_crew(user: User) -> Bool { user.role >= Role.crew.rank() }
 pub fn is_admin(user: User) -> Bool { user.role >= Role.admin.rank() }
 
+pub fn check_is_admin(user: User) {
+  if not is_admin(user) {
+    fail calls.forbidden("Only an admin can set the gap and the rate.")
+  }
+}
+
 fn has_email(db: State, user: User, email: Str) -> Bool {
   db.people.get(user.id) is some(person) and person.email == email
 }

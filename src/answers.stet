@@ -25,6 +25,12 @@ pub fn Pipe.give_answer(edit self, answer: Answer) {
   @answers.push(answer)
 }
 
+// The agreements whose feet wouldn't be on offer at this gap.
+pub fn Pipe.lapsing(self, gap: Gap) -> List<Answer> {
+  offers = @offers(gap)
+  @answers.filter(answer => answer.choice is :agreed and not offers.has(answer.feet))
+}
+
 // Drops each answer whose feet are no longer on offer, and returns those that were agreements.
 pub fn Pipe.lapse_answers(edit self, gap: Gap) -> List<Answer> {
   claim every answer: Answer {
@@ -42,7 +48,7 @@ pub fn Pipe.lapse_answers(edit self, gap: Gap) -> List<Answer> {
   }
 
   offers = @offers(gap)
-  lapsing = @answers.filter(answer => answer.choice is :agreed and not offers.has(answer.feet))
+  lapsing = @lapsing(gap)
   @answers.retain(answer => offers.has(answer.feet))
   @lapsed.extend(lapsing)
   @lapsed.retain(answer => offers.any(feet => feet.overlaps(answer.feet)))

@@ -1,6 +1,7 @@
 // What can happen to a pipe.
 import time
 import ../share/defects { Finding }
+import ../share/digs { Gap }
 import ../share/feet { Distance, Stretch }
 import ../share/terms { Usd }
 import ./pipe { Details, Pipe }
@@ -12,6 +13,7 @@ pub type Event =
   | transferred
   | found(Finding)
   | removed(Finding)
+  | regrouped(Gap)
   | agreed(feet: Stretch, price: Usd)
   | declined(Stretch)
   | withdrew(Stretch)

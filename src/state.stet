@@ -74,11 +74,17 @@ pub State is saved_state.Stored {
   // nothing is saved. To add a rule, copy one of these, and test it in state.tests.
   fn rules(before: State, after: State, edit tx: saved_state.Tx) {
     // A new table won't compile until it's listed here. Give it a rule, or write `name: _`.
-    State { people, pipes, history, gap, rate: _ } = after
+    State { people, pipes, history, gap, rate } = after
     is_crew = tx.role >= Role.crew.rank()
 
     only_self = people.all_changes(before.people, (id, _, _) => id == tx.user_id)
     tx.guard_rule("only the crew can add or rename someone else", only_self or is_crew)
+
+    has_same_terms = gap == before.gap and rate == before.rate
+    tx.guard_rule(
+      "only an admin sets the gap and the rate",
+      has_same_terms or tx.role >= Role.admin.rank(),
+    )
 
     is_intact = history.all_old_rows(before.history, _ => false)
     kept_history = tx.keeps_rule("a pipe's history is only ever added to", is_intact)
@@ -98,6 +104,10 @@ pub State is saved_state.Stored {
     answers_fit =
       pipes.all_changes(before.pipes, (_, _, now) => rules.answers_fit(inside(now), gap))
     tx.guard_rule("an answer lapses when its feet change", answers_fit)
+
+    fit_new_gap =
+      gap == before.gap or pipes.all().values().all(row => rules.answers_fit(inside(row), gap))
+    tx.guard_rule("an answer lapses when a new gap changes its feet", fit_new_gap)
 
     are_honored = every_change(before, after, change => change.honors_agreements(author, gap))
     tx.guard_rule("an agreement stands until its feet change", are_honored)

@@ -55,6 +55,16 @@ test "only the crew can add or rename someone else" {
   expect not is_allowed("bo", :homeowner, db => db.people.put("ann", renamed))
 }
 
+test "only an admin sets the gap and the rate" {
+  expect is_allowed("al", :admin, db => (db.gap, db.rate) = (12, 200))
+  expect not is_allowed("cruz", :crew, db => db.gap = 12)
+  expect not is_allowed("cruz", :crew, db => db.rate = 200)
+}
+
+test "an answer lapses when a new gap changes its feet" {
+  expect not is_allowed("al", :admin, db => db.gap = 8)
+}
+
 test "a pipe's history is only ever added to" {
   expect is_allowed("cruz", :crew, db => db.history.put(("1", 1), entry(:opened)))
   expect not is_allowed("cruz", :admin, db => db.history.put(("1", 0), entry(:opened)))

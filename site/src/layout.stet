@@ -46,6 +46,11 @@ pub view Shell(children: view()) in Layout {
             <Icon name={icons.users}/>"People"
           </a>
         }
+        if @me.is_admin {
+          <a href="/terms" aria-current={if @section == "terms" { "page" }}>
+            <Icon name={icons.ruler}/>"Gap and rate"
+          </a>
+        }
         <a href="/account" aria-current={if @section == "account" { "page" }}>
           <Icon name={icons.circle_user}/>"Account"
         </a>

@@ -30,6 +30,7 @@ fn sentence(event: Event) -> Text {
     :transferred => "The homeowner's email address was changed, which cleared any answers."
     :found(finding) => "Found: {finding.label()}."
     :removed(finding) => "Removed: {finding.label()}."
+    :regrouped(gap) => "The digs were redrawn for the county's new gap of {gap} ft."
     :agreed(feet, price) => "The homeowner agreed to {dollars(price)} for {feet.label()}."
     :declined(feet) => "The homeowner declined the repair of {feet.label()}."
     :withdrew(feet) => "The homeowner withdrew their agreement for {feet.label()}."

@@ -1,0 +1,62 @@
+// Where an admin sets the county's gap and rate.
+import editing { Draft }
+import widgets/toasts
+import ../../share/digs { Gap }
+import ../../src/county
+import ./example { ExamplePipe }
+import ./layout { Field, Shell }
+
+view TermsScreen() at "/terms" in Shell {
+  live terms = await Server.county.current_terms()
+  var draft = Draft.of(@terms)
+  live gap = @draft.gap.value() else @terms.gap
+
+  <title>"Gap and rate"</title>
+  <hgroup>
+    <h1>"Gap and rate"</h1><p>"These apply to every unfinished dig in the county."</p>
+  </hgroup>
+  <form
+    class="card"
+    edits={edit @draft}
+    key={1}
+    on.submit={
+      await Server.county.set_terms(form)
+      toasts.show("The gap and the rate are saved.", kind: :success)
+    }
+  >
+    <div class="columns">
+      <Field
+        label="Gap (ft)"
+        hint="Defects that are closer together than this share a dig."
+        inputmode="numeric"
+        value={edit @draft.gap}
+        required
+      />
+      <Field
+        label="Rate ($ a private foot)"
+        hint="Agreements that have been made keep their old rate."
+        inputmode="decimal"
+        value={edit @draft.rate}
+        required
+      />
+    </div>
+    if @gap != @terms.gap { <Impact gap={@gap}/> }
+    <footer><button class="primary">"Save"</button></footer>
+  </form>
+  <h2>"An example pipe, with a gap of {@gap} ft"</h2>
+  <ExamplePipe gap={@gap} whose="Homeowner's"/>
+}
+
+view Impact(gap: Gap) {
+  live lapsing = Server.county.would_lapse(gap)
+
+  count = @lapsing else return
+
+  <p class="alert" class.warning={count > 0} role="status">
+    if count == 0 {
+      "No agreement would lapse at this gap."
+    } else {
+      "{count.with_noun("agreement", "agreements")} would lapse at this gap, and each homeowner would be asked again."
+    }
+  </p>
+}

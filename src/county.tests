@@ -1,0 +1,63 @@
+import test_tabs { css }
+import server/scenarios { TestClient, kill, start }
+import ../share/terms { Rate }
+import ./findings { digs, inspect }
+import ./main { play }
+import ./offers { agree_to, anns_pipe, first_choice, seen_offer }
+import ./people { invited }
+import ./pipe { crack_at }
+import ./trench { finish_dig, open_trench }
+
+with scenarios
+
+fn set(admin: TestClient, gap: Gap, rate: Rate) {
+  change = Edit.of(Terms { gap: 10, rate: 185 }, Terms { gap, rate })
+  _ = admin.send(Server.county.set_terms(change))
+}
+
+test "a new rate changes open offers, and not what's been agreed" {
+  play(() => {
+    (admin, ann, id) = anns_pipe()
+    agree_to(ann, id)
+    admin.send(Server.findings.record(id, crack_at(5)))
+    at_old_rate = Server.offers.agree(id, seen_offer(ann, id))
+    set(admin, 10, 200.50)
+    expect ann.send(at_old_rate) fails e and e.message.starts_with("This offer has changed")
+    expect digs(ann, id).map(dig => dig.private?.price else 0) == [200.50, 740]
+    open_trench(admin, id)
+    finish_dig(admin, id, 1)
+    expect digs(ann, id)[1].private?.price == 740
+  })
+}
+
+test "only an admin sets the terms" {
+  play(() => {
+    (cruz, _) = invited("cruz", :crew)
+    expect set(cruz, 5, 1) fails e and e.message == "Only an admin can set the gap and the rate."
+  })
+}
+
+test "an admin sees what a gap would lapse, and saving it regroups every pipe" with test_tabs {
+  play(() => {
+    (admin, ann, id) = anns_pipe()
+    other_id = inspect(admin, "bo", [10, 18])
+    admin.send(Server.findings.record(id, crack_at(5)))
+    for position in [0, 1] { agree_to(ann, id, position) }
+
+    tab = admin.open_tab("/terms")
+    tab.type("Gap (ft)", "15")
+    expect tab.is_visible("No agreement would lapse at this gap.")
+      and tab.count(css(".trench")) == 2
+    tab.type("Gap (ft)", "8")
+    expect tab.has_text(css(".alert"), "1 agreement would lapse") and tab.count(css(".trench")) == 4
+    tab.click("Save")
+    expect tab.is_visible("The gap and the rate are saved.")
+    tab.close()
+
+    kill()
+    start([])
+    expect digs(ann, id).map(dig => dig.feet.label()) == ["5–6 ft", "36–37 ft", "44–45 ft"]
+    expect first_choice(ann, id) == :agreed and digs(ann, id)[1].lapses.size == 1
+    expect digs(admin, other_id).size == 2
+  })
+}
