@@ -42,14 +42,16 @@ pub fn pipe(db: State, user: User, id: Str) -> Pipe {
 
 // The pipes that the user may see, by id.
 pub fn pipes(db: State, user: User) -> Map<Text, Pipe> {
-  var visible = Map<Text, Pipe>()
-  email = db.people.get(user.id)?.email else return visible
-  ids = if is_crew(user) {
-    db.pipes.all().keys()
-  } else {
-    db.pipes.all_with_key(it => it.owner, email).keys()
-  }
+  if is_crew(user) { open_each(db, user, db.pipes.all().keys()) } else { own_pipes(db, user) }
+}
 
+pub fn own_pipes(db: State, user: User) -> Map<Text, Pipe> {
+  email = db.people.get(user.id)?.email else return Map()
+  open_each(db, user, db.pipes.all_with_key(it => it.owner, email).keys())
+}
+
+fn open_each(db: State, user: User, ids: [Text]) -> Map<Text, Pipe> {
+  var visible = Map<Text, Pipe>()
   for id in ids {
     if db.pipes.get(id) is some(stored) and open(db, user, stored) is some(found) {
       visible[id] = found

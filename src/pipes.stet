@@ -1,6 +1,5 @@
 // Adding pipes, and reading them.
 import calls { Edit }
-import fields
 import server/backend { Tx, User }
 import ./access
 import ./events
@@ -11,14 +10,8 @@ import ./state { State }
 
 pub type Details = pipe.Details
 
-pub data ListedPipe { key id: Text, address: Text, owner_name: Text }
-
-pub ListedPipe is fields.Fields
-
-export query list(user: User, db: State) -> List<ListedPipe> {
-  access.pipes(db, user).map((id, found) => {
-    ListedPipe { id, address: found.details.address, owner_name: found.details.owner_name }
-  })
+export query mine(user: User, db: State) -> List<Report> {
+  access.own_pipes(db, user).map((id, found) => Report(id, found, db.terms(), is_mine: true))
 }
 
 export query report(user: User, db: State, id: Text) -> Report {

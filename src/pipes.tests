@@ -1,5 +1,7 @@
+import extra/data_table { Query }
 import server/scenarios { TestClient, anonymous }
 import ./account { joined, signed_in }
+import ./board
 import ./main { play }
 import ./people { invited }
 import ./pipe { sample_details }
@@ -16,7 +18,7 @@ pub fn set_details(person: TestClient, id: Str, details: Details) {
 }
 
 fn addresses(person: TestClient) -> List<Text> {
-  person.send(Server.pipes.list()).map(listed => copy listed.address)
+  person.send(Server.board.overview(Query {})).page.rows.map(row => copy row.address)
 }
 
 test "homeowners list only their own pipes, even ones from before they joined" {
@@ -26,7 +28,7 @@ test "homeowners list only their own pipes, even ones from before they joined" {
     expect addresses(joined("ANN")) == ["12 ann Lane"]
     expect addresses(joined("mal")).is_empty()
     expect addresses(crew) == ["12 ann Lane", "12 bo Lane"]
-    expect anonymous().send(Server.pipes.list()) fails e and e.kind is :signed_out
+    expect addresses(anonymous()) fails e and e.kind is :signed_out
   })
 }
 

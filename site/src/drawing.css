@@ -100,7 +100,7 @@ figure {
 .finished::before, .swatch.new { border-radius: 3px; background: var(--success-mark) }
 .finished a { color: var(--success) }
 
-.trench a { position: absolute; z-index: 4; left: 50%; bottom: calc(100% + 0.3rem); translate: -50% }
+.dig-number { position: absolute; z-index: 4; left: 50%; bottom: calc(100% + 0.3rem); translate: -50% }
 
 .dot { width: 0.85rem; aspect-ratio: 1; border: 2px solid #1b2026; border-radius: 50%; background: #fff }
 .dot.severe { border-radius: 2px; background: #ff5a4f; rotate: 45deg }

@@ -5,8 +5,14 @@ import ../../share/feet { Distance, Length, Stretch, length_of }
 import ../../src/report { Dig }
 import ./scenery { Cloud, House, Truck }
 
-// `whose` names the private side for this reader.
-pub view Drawing(length: Length, county_line: Distance, digs: List<Dig>, whose: Str) {
+// `whose` names the private side for this reader. With a `pipe_id`, each dig links to its card.
+pub view Drawing(
+  length: Length,
+  county_line: Distance,
+  digs: List<Dig>,
+  whose: Str,
+  pipe_id: Str? = none,
+) {
   live line = percent(county_line, length)
 
   <figure aria-label="The pipe from the house to the main">
@@ -21,7 +27,9 @@ pub view Drawing(length: Length, county_line: Distance, digs: List<Dig>, whose: 
         <div class="county-line" style.left="{@line}%">
           <span style.translate="{-@line}%">"County line, {county_line} ft"</span>
         </div>
-        for i, dig in digs { <Trench dig={dig} number={i + 1} length={length}/> }
+        for i, dig in digs {
+          <Trench dig={dig} number={i + 1} length={length} pipe_id={pipe_id}/>
+        }
         for dig in digs if dig.finished_at is none {
           for defect in dig.defects { <Marker finding={defect.finding} length={length}/> }
         }
@@ -48,7 +56,7 @@ pub view Drawing(length: Length, county_line: Distance, digs: List<Dig>, whose: 
   </figure>
 }
 
-view Trench(dig: Dig, number: Int, length: Length) {
+view Trench(dig: Dig, number: Int, length: Length, pipe_id: Str?) {
   live name = "Dig {number}, {dig.feet.label()}"
 
   <div
@@ -63,7 +71,13 @@ view Trench(dig: Dig, number: Int, length: Length) {
       style.width="{share(dig.private?.feet, dig.feet)}%"
     ></div>
     <div class="dug county" style.width="{share(dig.county, dig.feet)}%"></div>
-    <a class="dig-number" href="#dig-{dig.id}" aria-label={@name} data-tip={@name}>"{number}"</a>
+    if pipe_id is some(id) {
+      <a class="dig-number" href="/pipes/{id}#dig-{dig.id}" aria-label={@name} data-tip={@name}>
+        "{number}"
+      </a>
+    } else {
+      <span class="dig-number" data-tip={@name}>"{number}"</span>
+    }
   </div>
 }
 

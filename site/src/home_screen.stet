@@ -1,17 +1,98 @@
-// The first screen, which lists the pipes that the user may see.
-import ../../src/pipes
-import ./layout { Shell }
+// The first screen. The crew get their table, and everyone gets their own pipes.
+import extra/data_table { Query }
 import ../../src/account
+import ../../src/board
+import ../../src/pipes
+import ../../src/report { Report }
+import ./board_table { BoardTable }
+import ./job_panel { stage_sentence }
+import ./layout { Shell }
+import ./pipe_screen { PipeDrawing }
+import ./words { dollars }
 
-view HomeScreen() at "/" in Shell {
+view HomeScreen(
+  edit search: Text = "",
+  edit filter: Text = "",
+  edit sort: Text = "",
+  edit page: Int = 1,
+  edit page_size: Int = 25,
+) at "/" in Shell {
   live me = await Server.account.me()
-  live listed = await Server.pipes.list()
+  live own = await Server.pipes.mine()
+  live overview = await Server.board.overview(Query {
+    search: @search,
+    filter: @filter,
+    sort: @sort,
+    page: @page,
+    page_size: @page_size,
+  })
 
-  <header>
-    <h1>"Pipes"</h1>
-    if @me.is_crew { <a class="button primary" href="/new-pipe">"Add a pipe"</a> }
-  </header>
-  <ul class="list">
-    for pipe in @listed { <li><a href="/pipes/{pipe.id}">{pipe.address}</a></li> }
-  </ul>
+  if @me.is_crew {
+    <BoardTable
+      board={@overview}
+      query={Query {
+        search: @search,
+        filter: @filter,
+        sort: @sort,
+        page: @page,
+        page_size: @page_size,
+      }}
+      on.query={(@search, @filter, @sort, @page, @page_size) = value.parts()}
+    />
+    if not @own.is_empty() { <h2>"Your own pipes"</h2> }
+  } else {
+    <h1>"Your pipes"</h1>
+    if @own.is_empty() {
+      <p class="empty">
+        "The county has no pipe under {@me.email}. Yours will appear here once the crew inspect it. If they've been already, ask them which email address they have."
+      </p>
+    }
+  }
+  for report in @own { <OwnPipe report={report}/> }
+}
+
+view OwnPipe(report: Report) {
+  live address = report.details.address
+
+  <article class="card stack">
+    <header class="row">
+      <hgroup><h2>{@address}</h2><p>{stage_sentence(report.job.stage)}</p></hgroup>
+      <a
+        class="button primary end"
+        href="/pipes/{report.id}"
+        aria-label="See the report for {@address}"
+      >
+        "See the report"
+      </a>
+    </header>
+    <p class="alert" class.warning={report.totals.undecided > 0}>{summary(report)}</p>
+    <PipeDrawing report={report}/>
+  </article>
+}
+
+// The first thing that a homeowner wants to know is whether they have to act, or to pay.
+fn summary(report: Report) -> Text {
+  totals = report.totals
+  var sentences = List<Text>()
+  if report.digs.any(dig => not dig.lapses.is_empty()) {
+    sentences.push("An agreement has lapsed.")
+  }
+
+  if totals.undecided > 0 {
+    sentences.push("Repairs that come to {dollars(totals.undecided)} need your answer.")
+  }
+
+  if totals.agreed > 0 {
+    sentences.push("You've agreed to {dollars(totals.agreed)} of work to come.")
+  }
+
+  if totals.charged > 0 {
+    sentences.push("Your finished repairs came to {dollars(totals.charged)}.")
+  }
+
+  if sentences.is_empty() {
+    "You have nothing to answer, and nothing to pay."
+  } else {
+    sentences.join(" ")
+  }
 }

@@ -1,0 +1,79 @@
+import test_tabs { BrowserTab, css }
+import server/scenarios { TestClient, wait }
+import ../account { joined, signed_in }
+import ../findings { inspect }
+import ../main { play }
+import ../offers { agree_to, anns_pipe }
+import ../pipe { crack_at }
+import ../trench { book_day, close_job, finish_dig, open_trench }
+import ./pipe_screen { totals }
+
+with scenarios, test_tabs
+
+// Returns the crew of a county that has a pipe at each stage.
+fn busy_county() -> TestClient {
+  (crew, ann, id) = anns_pipe()
+  agree_to(ann, id)
+  book_day(crew, id, "2027-03-20")
+  close_job(crew, inspect(crew, "bo", [10]))
+  book_day(crew, inspect(crew, "cy", [38, 42]), "2027-03-09")
+  open_trench(crew, inspect(crew, "di", [60, 61]))
+  _ = inspect(crew, "ed", [])
+  crew
+}
+
+fn owners(tab: BrowserTab) -> List<Text> { tab.texts(css("tbody .owner")) }
+
+test "the crew see the most urgent jobs first, and what's left to dig" {
+  play(() => {
+    tab = busy_county().open_tab("/")
+    expect totals(tab) == ["1", "2", "1", "14 ft"]
+    expect owners(tab) == ["di", "cy", "ann", "ed", "bo"]
+    expect tab.texts(css("tbody .status"))
+      == ["Trench open", "Booked for Mar 9", "Booked for Mar 20", "Inspected", "Closed"]
+    expect tab.texts(css("tbody .badge"))
+      == ["None needed", "No answer yet", "Agreed", "None needed", "Not taken up"]
+    expect tab.texts(css("tbody tr > :nth-child(5)")) == ["2 ft", "3 ft", "9 ft", "0 ft", "0 ft"]
+    expect tab.texts(css("tbody tr > :nth-child(6)")) == ["$0", "$0", "$740", "$0", "$0"]
+    expect tab.count(css(`.strip .dig[x="36"][width="9"]`)) == 1
+  })
+}
+
+test "the crew search, filter and sort" {
+  play(() => {
+    tab = busy_county().open_tab("/?filter=phase:booked&sort=-feet_to_dig")
+    expect owners(tab) == ["ann", "cy"]
+    tab.visit("/?filter=reply:waiting")
+    expect owners(tab) == ["cy"]
+    tab.visit("/?sort=address")
+    expect owners(tab) == ["ann", "bo", "cy", "di", "ed"]
+    tab.type(css("input[type=search]"), "lane DI")
+    wait(1s)
+    expect owners(tab) == ["di"] and totals(tab) == ["1", "2", "1", "14 ft"]
+  })
+}
+
+test "a homeowner's first screen says what they have to answer and to pay" {
+  play(() => {
+    (crew, ann, id) = anns_pipe()
+    _ = inspect(crew, "bo", [10])
+    for foot in [5, 20, 22] { crew.send(Server.findings.record(id, crack_at(foot))) }
+    for position in [1, 2] { agree_to(ann, id, position) }
+    open_trench(crew, id)
+    finish_dig(crew, id, 2)
+    tab = ann.open_tab("/")
+    expect tab.texts(css(".alert")) == [
+      "Repairs that come to $185 need your answer. You've agreed to $555 of work to come. Your finished repairs came to $740.",
+    ]
+    expect not tab.received_text().contains("bo Lane")
+    tab.click("See the report for 12 ann Lane")
+    expect tab.address() == "/pipes/{id}"
+  })
+}
+
+test "a new county tells each person what happens next" {
+  play(() => {
+    expect signed_in("admin").open_tab("/").is_visible("Add a pipe when you begin its inspection.")
+    expect joined("ann").open_tab("/").has_text(css(".empty"), "no pipe under ann@example.com")
+  })
+}
