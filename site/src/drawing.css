@@ -98,7 +98,7 @@ figure {
 .finished .dug { display: none }
 .finished::before { content: ""; position: absolute; inset: auto 0 0.55rem; height: 1.7rem }
 .finished::before, .swatch.new { border-radius: 3px; background: var(--success-mark) }
-.finished a { color: var(--success) }
+.finished .dig-number { color: var(--success) }
 
 .dig-number { position: absolute; z-index: 4; left: 50%; bottom: calc(100% + 0.3rem); translate: -50% }
 

@@ -51,6 +51,7 @@ pub view PipeDrawing(report: Report) {
     county_line={report.details.county_line}
     digs={report.digs}
     whose={whose(report)}
+    pipe_id={report.id}
   />
 }
 

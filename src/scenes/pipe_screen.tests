@@ -27,6 +27,7 @@ test "the drawing is to scale" {
   play(() => {
     id = inspect(signed_in("admin"), "ann", [36, 45])
     tab = joined("ann").open_tab("/pipes/{id}")
+    expect tab.attribute("Dig 1, 36–46 ft", "href") == "/pipes/{id}#dig-1"
     expect style(tab, ".county-line") == "left: 50%;"
     expect style(tab, ".trench") == "left: 45%; width: 12.5%;"
     expect style(tab, ".trench .private") == "width: 40%;"
