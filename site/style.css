@@ -39,6 +39,8 @@
   .no-print { display: none }
 }
 
+p.alert { max-width: none }
+.stats { margin-block: 1.75rem }
 .pair { display: grid; grid-template-columns: repeat(2, minmax(0, 1fr)); gap: 1rem }
 .short-form { max-width: 36rem }
 

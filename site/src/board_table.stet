@@ -33,7 +33,7 @@ pub view BoardTable(board: Board, query: Query, on.query: Query) {
 
   <header>
     <h1>"Pipes"</h1>
-    <a class="button primary" href="/new-pipe"><Icon name={icons.plus}/>"Add a pipe"</a>
+    <a class="button primary" href="/pipes/new"><Icon name={icons.plus}/>"Add a pipe"</a>
   </header>
   <dl class="stats">
     <div><dt>"Trenches open"</dt><dd>{board.open.with_commas()}</dd></div>

@@ -5,7 +5,7 @@ import ../../src/pipes { Details }
 import ./layout { Field, Shell }
 import ../../src/account
 
-view NewPipeScreen() at "/new-pipe" in Shell {
+view NewPipeScreen() at "/pipes/new" in Shell {
   live me = await Server.account.me()
   var draft = Draft<Details>.blank()
 

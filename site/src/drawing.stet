@@ -3,7 +3,7 @@
 import ../../share/defects { Finding }
 import ../../share/feet { Distance, Length, Stretch, length_of }
 import ../../src/report { Dig }
-import ./scenery { Cloud, House, Truck }
+import ./scenery { Cloud, House }
 
 // `whose` names the private side for this reader. With a `pipe_id`, each dig links to its card.
 pub view Drawing(
@@ -23,9 +23,9 @@ pub view Drawing(
       <div class="street"><div class="main">"Main"</div></div>
       <div class="run">
         <div class="land private" style.width="{@line}%"></div>
-        <div class="land county"><Truck/></div>
+        <div class="land county"></div>
         <div class="county-line" style.left="{@line}%">
-          <span style.translate="{-@line}%">"County line, {county_line} ft"</span>
+          <span style.translate="{-@line}%">"County begins at {county_line} ft"</span>
         </div>
         for i, dig in digs {
           <Trench dig={dig} number={i + 1} length={length} pipe_id={pipe_id}/>

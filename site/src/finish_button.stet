@@ -19,10 +19,10 @@ pub view FinishButton(pipe_id: Text, dig: Dig, feet: Stretch) {
   }
 
   <footer class="row no-print">
-    <button class="primary" on.click={await finish()}>"Mark {feet.label()} finished"</button>
     if feet != dig.feet {
       <span class="muted">"With no agreement, dig only the county's feet."</span>
     }
+    <button class="primary" on.click={await finish()}>"Mark {feet.label()} finished"</button>
   </footer>
 }
 

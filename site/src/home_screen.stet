@@ -54,7 +54,7 @@ view HomeScreen(
 view OwnPipe(report: Report) {
   live address = report.details.address
 
-  <article class="card stack">
+  <div class="card stack">
     <header class="row">
       <hgroup><h2>{@address}</h2><p>{stage_sentence(report.job.stage)}</p></hgroup>
       <a
@@ -67,7 +67,7 @@ view OwnPipe(report: Report) {
     </header>
     <p class="alert" class.warning={report.totals.undecided > 0}>{summary(report)}</p>
     <PipeDrawing report={report}/>
-  </article>
+  </div>
 }
 
 // The first thing that a homeowner wants to know is whether they have to act, or to pay.

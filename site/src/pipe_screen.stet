@@ -24,24 +24,26 @@ view PipeScreen(id: Text, edit entries: LineCount = 6) at "/pipes/{id}" in Shell
       <p>"{@details.owner_name} · {@details.owner_email} · {@details.length} ft to the main"</p>
     </hgroup>
     if not @report.is_mine {
-      <a class="button" href="/pipes/{id}/edit"><Icon name={icons.pencil}/>"Edit details"</a>
+      <a class="button no-print" href="/pipes/{id}/edit">
+        <Icon name={icons.pencil}/>"Edit details"
+      </a>
     }
   </header>
   <JobPanel report={@report}/>
   <PipeDrawing report={@report}/>
   <Totals report={@report}/>
   <div class="with-aside">
-    <section class="stack">
+    <section class="stack digs">
       <h2>"Digs"</h2>
       if @report.digs.is_empty() {
         <p class="empty">"No defects have been recorded on this pipe."</p>
       }
       for i, dig in @report.digs { <DigCard report={@report} dig={dig} number={i + 1}/> }
     </section>
-    <aside class="stack">
+    <aside class="stack" class.recording={not @report.is_mine}>
       if @report.is_mine { <HowItWorks report={@report}/> } else { <FindingForm report={@report}/> }
-      <Timeline history={@latest} on.show_older={@entries += 50}/>
     </aside>
+    <aside class="stack"><Timeline history={@latest} on.show_older={@entries += 50}/></aside>
   </div>
 }
 
@@ -87,7 +89,7 @@ view HowItWorks(report: Report) {
   <div class="card stack">
     <p>
       <b>"Whose is it? "</b>
-      "The first {report.details.county_line} ft from your house are yours to maintain. The county pays for everything past that line."
+      "The first {report.details.county_line} ft from your house are yours to maintain. The county pays for everything from there to the main."
     </p>
     <p>
       <b>"What's a dig? "</b>

@@ -18,12 +18,3 @@ pub view Cloud() {
     <circle cx="58" cy="21" r="13"/>
   </svg>
 }
-
-pub view Truck() {
-  <svg class="truck" viewBox="0 0 100 48" aria-hidden="true">
-    <path d="M4 26 14 10h22v30H4zM39 4h58v36H39z"/>
-    <path class="window" d="M10 25 17 14h14v11z"/>
-    <circle class="wheel" cx="22" cy="40" r="8"/>
-    <circle class="wheel" cx="78" cy="40" r="8"/>
-  </svg>
-}

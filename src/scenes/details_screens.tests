@@ -43,7 +43,7 @@ test "a homeowner gets neither form" {
   play(() => {
     tab = joined("ann").open_tab("/pipes/{inspect(signed_in("admin"), "ann", [])}/edit")
     expect tab.is_visible("Only the county's crew can do that.")
-    tab.visit("/new-pipe")
+    tab.visit("/pipes/new")
     expect tab.is_visible("Only the county's crew can add a pipe.")
   })
 }
