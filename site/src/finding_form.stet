@@ -1,11 +1,16 @@
 // The form in which the crew record one defect after another.
 import widgets/toasts
 import ../../share/defects { Finding, Kind, Severity }
+import ../../share/digs
+import ../../share/feet { Foot }
 import ../../src/findings
 import ../../src/report { Report }
 import ./layout { Field }
+import ./words { dollars }
 
 pub view FindingForm(report: Report) {
+  var typed = ""
+
   fn record(finding: Finding) {
     await Server.findings.record(report.id, finding)
     toasts.show("Recorded: {finding.label()}", kind: :success)
@@ -17,6 +22,7 @@ pub view FindingForm(report: Report) {
     on.submit={
       await record(form)
       form.reset()
+      @typed = ""
       Window.focus("distance")
     }
   >
@@ -27,7 +33,11 @@ pub view FindingForm(report: Report) {
       inputmode="numeric"
       required
       autocomplete="off"
+      on.input={@typed = value}
     />
+    if Foot.of(@typed.trim().to_int() else -1) is some(foot) and foot < report.details.length {
+      <Preview report={report} foot={foot}/>
+    }
     <div class="pair">
       <label>
         "Kind"
@@ -45,4 +55,25 @@ pub view FindingForm(report: Report) {
     <Field label="Note" hint="Optional. The homeowner can read it." name="note" autocomplete="off"/>
     <button class="primary">"Record defect"</button>
   </form>
+}
+
+// A lapse can't be undone, so the crew see what a distance would do before they record it.
+view Preview(report: Report, foot: Foot) {
+  live unfinished = report.digs.filter(dig => dig.finished_at is none)
+  live found = @unfinished.flat_map(dig => dig.defects.map(defect => defect.finding.at))
+  live regrouped = digs.group(@found + [foot], report.terms.gap)
+
+  joined = @regrouped.first_where(feet => feet.has(foot)) else return
+  private = joined.private_part(report.details.county_line)
+
+  <div class="stack preview" role="status">
+    <p class="muted">"It would be in a dig at {joined.label()}."</p>
+    for dig in @unfinished if dig.feet.overlaps(joined) {
+      if dig.private is some(offer) and offer.choice == :agreed and offer.feet != private {
+        <p class="alert warning">
+          "The homeowner's agreement to {dollars(offer.price)} would lapse."
+        </p>
+      }
+    }
+  </div>
 }

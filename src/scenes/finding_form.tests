@@ -4,6 +4,7 @@ import ../../share/feet { Foot }
 import ../account { signed_in }
 import ../findings { inspect }
 import ../main { play }
+import ../offers { agree_to, anns_pipe }
 
 with scenarios, test_tabs
 
@@ -49,5 +50,22 @@ test "a finding is recorded once, whatever the network does" {
     tab.click("Record defect")
     wait(45s)
     expect tab.texts(css(".dig strong")) == ["Roots at 28 ft"]
+  })
+}
+
+test "the crew are warned before a finding lapses an agreement, and only then" {
+  play(() => {
+    (crew, ann, id) = anns_pipe()
+    agree_to(ann, id)
+    tab = crew.open_tab("/pipes/{id}")
+    tab.type("Feet from the house", "50")
+    expect tab.texts(css(".preview p")) == ["It would be in a dig at 36–51 ft."]
+    tab.type("Feet from the house", "26")
+    expect tab.texts(css(".preview p")) == ["It would be in a dig at 26–27 ft."]
+    tab.type("Feet from the house", "27")
+    expect tab.texts(css(".preview p"))
+      == ["It would be in a dig at 27–45 ft.", "The homeowner's agreement to $740 would lapse."]
+    tab.click("Record defect")
+    expect tab.is_visible("Agreement lapsed") and tab.count(css(".preview")) == 0
   })
 }
