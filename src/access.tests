@@ -1,3 +1,4 @@
+import calls { Seen }
 import server/access_test { Customer }
 import server/scenarios { TestClient, anonymous }
 import server/two_worlds
@@ -6,7 +7,8 @@ import ./findings { inspect }
 import ./main { play }
 import ./offers { agree_to, seen_offer }
 import ./people { invited }
-import ./pipe { crack_at }
+import ./pipe { crack_at, sample_details }
+import ./pipes
 import ./trench { close_job, finish_dig, open_trench, seen_job }
 
 // This fails if a user can see or change what's another's, or use what's only for staff. It finds
@@ -65,12 +67,16 @@ fn set_up_users(name: Str) -> Customer {
   ((clerk, _), (leaver, leaver_id)) =
     (invited("clerk-{name}", :crew), invited("left-{name}", :crew))
   do_a_job(clerk, user, inspect(clerk, name, [12, 36, 44, 70]))
+  clerk.send(
+    Server.pipes.remove(inspect(clerk, "typo-{name}", []), Seen.of(sample_details("typo-{name}")))
+  )
   Customer {
     people: [user],
     staff: [copy admin, copy clerk],  // They may see every user's data.
     staff_only: [
       "/_calls/people/*", "/_calls/pipes/add", "/_calls/pipes/details_to_edit",
-      "/_calls/pipes/update", "/_calls/county/*", "/_calls/findings/*", "/_calls/trench/*",
+      "/_calls/pipes/update", "/_calls/pipes/remove", "/_calls/county/*", "/_calls/findings/*",
+      "/_calls/trench/*",
     ],
     refused: [(signed_out, "/_calls/account/me"), (clerk, only_for_admins)],
     leavers: [(leaver, admin.new_call(Server.people.set_disabled(leaver_id, true)))],

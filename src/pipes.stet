@@ -1,5 +1,5 @@
-// Adding pipes, and reading them.
-import calls { Edit }
+// Reading, adding, correcting and removing pipes.
+import calls { Edit, Seen }
 import server/backend { Tx, User }
 import ./access
 import ./events
@@ -46,6 +46,17 @@ export mutation update(
   found.set_details(details)
   saving.save(edit db, edit tx, id, found, changes)
   details
+}
+
+// This is for a pipe that was added by mistake. Its history stays saved, though nobody can open it.
+export mutation remove(user: User, edit db: State, id: Text, seen: Seen<Details>) {
+  found = access.pipe_to_work_on(db, user, id)
+  seen.check_unchanged(found.details)
+  if not found.defects.is_empty() or not found.repairs.is_empty() {
+    fail calls.invalid("A pipe that has defects or finished digs can't be removed.")
+  }
+
+  db.pipes.remove(id)
 }
 
 fn check_details(db: State, id: Str, details: Details) {

@@ -56,6 +56,8 @@ test "a pipe that's given to another address leaves its old homeowner" {
     (crew, ann, bo) = (signed_in("admin"), joined("ann"), joined("bo"))
     id = add_pipe(crew, "ann")
     expect set_details(ann, id, sample_details("bo")) fails e and e.kind is :forbidden
+    expect ann.send(Server.pipes.remove(id, Seen.of(sample_details("ann")))) fails e
+      and e.kind is :forbidden
     expect set_details(crew, id, sample_details("admin")) fails e and e.kind is :forbidden
     set_details(crew, id, sample_details("bo"))
     expect addresses(ann).is_empty() and addresses(bo) == ["12 bo Lane"]

@@ -1,4 +1,4 @@
-// Every change to a pipe is saved through here, so no mutation can forget to lapse an agreement,
+// Every pipe is saved through here, so no mutation can forget to lapse an agreement,
 // to add to the history or to tell the homeowner.
 import server/backend { Tx }
 import server/private_rows { Private }

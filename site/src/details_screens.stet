@@ -1,6 +1,8 @@
 // The crew's forms for adding a pipe and for correcting its details.
+import calls
 import editing { Draft }
 import router
+import widgets/dialog
 import ../../src/pipes { Details }
 import ./layout { Field, Shell }
 import ../../src/account
@@ -34,7 +36,20 @@ view NewPipeScreen() at "/pipes/new" in Shell {
 
 view EditPipeScreen(id: Text) at "/pipes/{id}/edit" in Shell {
   live saved = await Server.pipes.details_to_edit(id)
+  live decision = calls.deciding_on(@saved)
   var draft = Draft.of(@saved)
+
+  fn remove() {
+    is_sure = await dialog.confirm(
+      "Remove {@saved.address}?",
+      detail: "This is for a pipe that was added by mistake, and has no defects.",
+      accept: "Yes, remove it",
+      is_destructive: true,
+    )
+    if not is_sure { return }
+    await Server.pipes.remove(id, @decision.seen)
+    router.push("/")
+  }
 
   <title>"Edit {@saved.address}"</title>
   <h1>"Edit {@saved.address}"</h1>
@@ -53,6 +68,7 @@ view EditPipeScreen(id: Text) at "/pipes/{id}/edit" in Shell {
       <button class="primary">"Save"</button>
     </footer>
   </form>
+  <p><button class="link" on.click={await remove()}>"Remove this pipe"</button></p>
 }
 
 view DetailsFields(edit details: Draft<Details>) {

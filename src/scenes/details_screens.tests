@@ -39,6 +39,20 @@ test "two of the crew who edit at once don't overwrite each other unasked" {
   })
 }
 
+test "a pipe can be removed, unless it has defects" {
+  play(() => {
+    crew = signed_in("admin")
+    tab = crew.open_tab("/pipes/{inspect(crew, "ann", [5])}/edit")
+    tab.click("Remove this pipe")
+    tab.click("Yes, remove it")
+    expect tab.is_visible("A pipe that has defects or finished digs can't be removed.")
+    tab.visit("/pipes/{inspect(crew, "bo", [])}/edit")
+    tab.click("Remove this pipe")
+    tab.click("Yes, remove it")
+    expect tab.address() == "/" and tab.texts(css("tbody a")) == ["12 ann Lane"]
+  })
+}
+
 test "a homeowner gets neither form" {
   play(() => {
     tab = joined("ann").open_tab("/pipes/{inspect(signed_in("admin"), "ann", [])}/edit")
