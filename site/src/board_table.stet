@@ -4,6 +4,7 @@ import locale
 import extra/data_table { DataTable, FilterOption, Query, column }
 import ../../share/board_labels { Phase, Reply }
 import ../../src/board { Board, Row }
+import ./job_panel { is_past }
 import ./words { dollars }
 
 fn columns() -> List<data_table.Column> {
@@ -53,15 +54,22 @@ view Cell(row: Row, field: Str) {
       <small class="muted owner">{row.owner_name}</small>
     }
     "strip" => <Strip row={row}/>
-    "phase" => {
-      <span class="status {row.phase.tone}">
-        {row.phase.label}
-        if row.day is some(day) { " for {locale.date(day, :month_and_day)}" }
-      </span>
-    }
+    "phase" => <PhaseCell row={row}/>
     "reply" => <span class="badge {row.reply.tone}">{row.reply.label}</span>
     "feet_to_dig" => "{row.feet_to_dig} ft"
     else => "{dollars(row.owed)}"
+  }
+}
+
+view PhaseCell(row: Row) {
+  var today = locale.local_date(Clock.now())
+
+  match row.day {
+    some(day) if is_past(day, @today) => <span class="status danger">
+      "Was due {locale.date(day, :month_and_day)}"
+    </span>
+    some(day) => <span class="status primary">"Booked for {locale.date(day, :month_and_day)}"</span>
+    none => <span class="status {row.phase.tone}">{row.phase.label}</span>
   }
 }
 

@@ -5,7 +5,7 @@ import ../../src/board
 import ../../src/pipes
 import ../../src/report { Report }
 import ./board_table { BoardTable }
-import ./job_panel { stage_sentence }
+import ./job_panel { StageSentence }
 import ./layout { Shell }
 import ./pipe_screen { PipeDrawing }
 import ./words { dollars }
@@ -56,7 +56,7 @@ view OwnPipe(report: Report) {
 
   <div class="card stack">
     <header class="row">
-      <hgroup><h2>{@address}</h2><p>{stage_sentence(report.job.stage)}</p></hgroup>
+      <hgroup><h2>{@address}</h2><p><StageSentence stage={report.job.stage}/></p></hgroup>
       <a
         class="button primary end"
         href="/pipes/{report.id}"

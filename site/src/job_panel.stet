@@ -1,6 +1,7 @@
 // How far the job has come, and the crew's buttons for moving it on.
 import calls
 import locale
+import time
 import widgets/dialog
 import ../../src/pipe { Stage }
 import ../../src/report { Report }
@@ -16,9 +17,19 @@ table step_of(stage: Stage) -> Int {
   :closed    => 3
 }
 
-pub fn stage_sentence(stage: Stage) -> Text {
+pub fn is_past(day: time.Date, today: time.Date?) -> Bool { today is some(date) and day < date }
+
+pub view StageSentence(stage: Stage) {
+  var today = locale.local_date(Clock.now())
+
+  {sentence(stage, @today)}
+}
+
+fn sentence(stage: Stage, today: time.Date?) -> Text {
   match stage {
     :inspected => "No dig day has been booked."
+    :booked(day) if is_past(day, today) =>
+      "The dig was booked for {locale.date(day)}, and is running late."
     :booked(day) => "The dig is booked for {locale.date(day, :full)}."
     :open => "The trench is open. Each offer ends when its dig is finished or the job is closed."
     :closed => "This job is closed."
@@ -36,7 +47,7 @@ pub view JobPanel(report: Report) {
         </li>
       }
     </ol>
-    <p>{stage_sentence(@stage)}</p>
+    <p><StageSentence stage={@stage}/></p>
     if not report.is_mine { <JobButtons report={report}/> }
   </div>
 }

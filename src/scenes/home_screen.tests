@@ -71,6 +71,17 @@ test "a homeowner's first screen says what they have to answer and to pay" {
   })
 }
 
+test "a booked day that has passed is shown as late" {
+  play(() => {
+    (crew, ann, id) = anns_pipe()
+    book_day(crew, id, "2027-03-01")
+    book_day(crew, inspect(crew, "bo", [60]), "2027-03-02")
+    wait(24h)
+    expect crew.open_tab("/").texts(css("tbody .status")) == ["Was due Mar 1", "Booked for Mar 2"]
+    expect ann.open_tab("/").is_visible("The dig was booked for Mar 1, 2027, and is running late.")
+  })
+}
+
 test "a new county tells each person what happens next" {
   play(() => {
     expect signed_in("admin").open_tab("/").is_visible("Add a pipe when you begin its inspection.")
