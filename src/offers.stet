@@ -26,7 +26,7 @@ fn answer(user: User, edit db: State, edit tx: Tx, id: Str, seen: Seen<Offer>, c
     fail calls.invalid("This offer has closed, as the crew have moved on.")
   }
 
-  if offer.choice == :agreed and pipe.stage is :open {
+  if offer.choice == :agreed and offer.is_final {
     fail calls.invalid("The trench is open, so it's too late to withdraw.")
   }
 

@@ -92,6 +92,8 @@ pub fn Pipe.close_job(edit self, gap: Gap) {
   (@stage, @answers, @lapsed) = (:closed, [], [])
 }
 
+// The crew will be back, so each offer that had closed is made again.
 pub fn Pipe.reopen_job(edit self) {
+  @answers.retain(answer => answer.choice is not :closed)
   if @stage is :closed { @stage = :inspected }
 }

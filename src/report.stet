@@ -7,7 +7,15 @@ import ./pipe { Answer, Choice, Details, Pipe, Repair, Stage }
 
 // A dig's private feet, with all that the homeowner's answer depends on. `choice` is none until
 // there's an answer. `answered_at` tells an answer from the same one that was given earlier.
-pub data Offer { feet: Stretch, rate: Rate, price: Usd, choice: Choice?, answered_at: Moment? }
+// `is_final` means that an agreement can't be withdrawn.
+pub data Offer {
+  feet: Stretch,
+  rate: Rate,
+  price: Usd,
+  choice: Choice?,
+  answered_at: Moment?,
+  is_final: Bool = false,
+}
 
 // An agreement that has lapsed, and hasn't been answered again.
 pub data Lapse { feet: Stretch, price: Usd }
@@ -102,9 +110,13 @@ fn outline(pipe: Pipe, feet: Stretch, defects: [Defect]) -> Dig {
 
 pub fn Offer.new(pipe: Pipe, feet: Stretch, rate: Rate) -> Offer {
   answer = pipe.answer_for(feet)
-  if answer is some(given) and given.choice is :agreed { return as_answered(given) }
+  is_final = pipe.stage is :open
+  if answer is some(given) and given.choice is :agreed {
+    return Offer { ..as_answered(given), is_final }
+  }
+
   choice: Choice? = if pipe.stage is :closed { :closed } else { answer?.choice }
-  Offer { feet, rate, price: price(feet, rate), choice, answered_at: answer?.at }
+  Offer { feet, rate, price: price(feet, rate), choice, answered_at: answer?.at, is_final }
 }
 
 fn as_answered(answer: Answer) -> Offer {

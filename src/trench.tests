@@ -60,6 +60,26 @@ test "with no agreement only the county's feet are repaired, and the offer close
   })
 }
 
+test "an offer that has closed is made again if the county has to come back" {
+  play(() => {
+    (crew, bo) = (invited("cruz", :crew).0, joined("bo"))
+    id = inspect(crew, "bo", [39, 44])
+    open_trench(crew, id)
+    finish_dig(crew, id)
+    crew.send(Server.findings.record(id, crack_at(41)))
+    expect first_choice(bo, id) is none
+  })
+}
+
+test "someone who was told that they could withdraw isn't bound once they can't" {
+  play(() => {
+    (crew, ann, id) = anns_pipe()
+    agreeing = Server.offers.agree(id, seen_offer(ann, id))
+    open_trench(crew, id)
+    expect ann.send(agreeing) fails e and e.message.starts_with("This offer has changed")
+  })
+}
+
 test "closing a job ends its offers, until it's reopened or there's a new finding" {
   play(() => {
     (crew, bo) = (invited("cruz", :crew).0, joined("bo"))

@@ -29,7 +29,7 @@ pub view DigCard(report: Report, dig: Dig, number: Int) {
           "The agreement to pay {dollars(lapse.price)} for {lapse.feet.label()} has lapsed, because the dig changed. The price is now {dollars(offer.price)}."
         </p>
       }
-      if report.is_mine { <OfferButtons report={report} offer={offer}/> }
+      if report.is_mine { <OfferButtons pipe_id={report.id} offer={offer}/> }
     }
     if not report.is_mine and report.job.stage is :open and dig.to_dig is some(feet) {
       <FinishButton pipe_id={report.id} dig={dig} feet={feet}/>

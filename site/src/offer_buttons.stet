@@ -2,17 +2,16 @@
 import calls
 import widgets/dialog
 import ../../src/offers
-import ../../src/report { Offer, Report }
+import ../../src/report { Offer }
 import ./words { dollars }
 
-pub view OfferButtons(report: Report, offer: Offer) {
+pub view OfferButtons(pipe_id: Text, offer: Offer) {
   live decision = calls.deciding_on(offer)
-  live is_open = report.job.stage is :open
   live feet = offer.feet.label()
   live price = dollars(offer.price)
 
   fn agree() {
-    way_out = if @is_open {
+    way_out = if offer.is_final {
       "The trench is open, so you won't be able to withdraw."
     } else {
       "You can withdraw until the trench opens."
@@ -23,10 +22,10 @@ pub view OfferButtons(report: Report, offer: Offer) {
       detail: "The county will repair your pipe at {@feet}. {way_out}",
       accept: "Yes, I agree",
     )
-    if is_sure { await Server.offers.agree(report.id, @decision.seen) }
+    if is_sure { await Server.offers.agree(pipe_id, @decision.seen) }
   }
 
-  fn decline() { await Server.offers.decline(report.id, @decision.seen) }
+  fn decline() { await Server.offers.decline(pipe_id, @decision.seen) }
 
   fn withdraw() {
     is_sure = await dialog.confirm(
@@ -37,7 +36,7 @@ pub view OfferButtons(report: Report, offer: Offer) {
     if is_sure { await decline() }
   }
 
-  if offer.choice == :closed or (offer.choice == :agreed and @is_open) { return }
+  if offer.choice == :closed or (offer.choice == :agreed and offer.is_final) { return }
   <footer class="row no-print">
     if offer.choice == :agreed {
       <button aria-label="Withdraw for {@feet}" on.click={await withdraw()}>"Withdraw"</button>
