@@ -71,20 +71,26 @@ pub State is saved_state.Stored {
   staff_role = Role.crew.rank()  // The lowest rank for an export that takes `Staff`.
 
   // This runs after every change, whichever mutation, job or sign-up made it. If a rule is broken,
-  // nothing is saved. To add a rule, copy one of these, and test it in state.tests.
+  // nothing is saved. state.tests breaks each one on purpose.
   fn rules(before: State, after: State, edit tx: saved_state.Tx) {
     // A new table won't compile until it's listed here. Give it a rule, or write `name: _`.
     State { people, pipes, history, gap, rate } = after
-    is_crew = tx.role >= Role.crew.rank()
+    (is_crew, is_admin) = (tx.role >= Role.crew.rank(), tx.role >= Role.admin.rank())
 
     only_self = people.all_changes(before.people, (id, _, _) => id == tx.user_id)
-    tx.guard_rule("only the crew can add or rename someone else", only_self or is_crew)
+    kept_names = tx.keeps_rule("only the crew can add or rename someone else", only_self or is_crew)
+    proved require kept_names
+
+    emails_stay = people.all_changes(before.people, (_, was, now) => {
+      was is none or now is none or was?.email == now?.email
+    })
+
+    tx.guard_rule("nobody takes over a pipe by changing their email address", emails_stay)
 
     has_same_terms = gap == before.gap and rate == before.rate
-    tx.guard_rule(
-      "only an admin sets the gap and the rate",
-      has_same_terms or tx.role >= Role.admin.rank(),
-    )
+    kept_terms =
+      tx.keeps_rule("only an admin sets the gap and the rate", has_same_terms or is_admin)
+    proved require kept_terms
 
     is_intact = history.all_old_rows(before.history, _ => false)
     kept_history = tx.keeps_rule("a pipe's history is only ever added to", is_intact)

@@ -55,6 +55,14 @@ test "only the crew can add or rename someone else" {
   expect not is_allowed("bo", :homeowner, db => db.people.put("ann", renamed))
 }
 
+test "nobody takes over a pipe by changing their email address" {
+  expect not is_allowed(
+    "ann",
+    :homeowner,
+    db => db.people.put("ann", Person("Ann", "bo@example.com")),
+  )
+}
+
 test "only an admin sets the gap and the rate" {
   expect is_allowed("al", :admin, db => (db.gap, db.rate) = (12, 200))
   expect not is_allowed("cruz", :crew, db => db.gap = 12)
