@@ -15,7 +15,7 @@ fn set(admin: TestClient, gap: Gap, rate: Rate) {
   _ = admin.send(Server.county.set_terms(change))
 }
 
-test "a new rate changes open offers, and not what's been agreed" {
+test "a new rate changes open offers, and not what's been agreed" with test_tabs {
   play(() => {
     (admin, ann, id) = anns_pipe()
     agree_to(ann, id)
@@ -24,6 +24,7 @@ test "a new rate changes open offers, and not what's been agreed" {
     set(admin, 10, 200.50)
     expect ann.send(at_old_rate) fails e and e.message.starts_with("This offer has changed")
     expect digs(ann, id).map(dig => dig.private?.price else 0) == [200.50, 740]
+    expect ann.open_tab("/pipes/{id}").is_visible("Agree to $200.50 for 5–6 ft")
     open_trench(admin, id)
     finish_dig(admin, id, 1)
     expect digs(ann, id)[1].private?.price == 740

@@ -45,6 +45,8 @@ test "an agreed dig is finished whole, at the agreed price, and then the line is
     expect read(ann, id).totals.charged == 740 and read(ann, id).totals.agreed == 0
     expect set_details(crew, id, Details { ..sample_details("ann"), county_line: 45 }) fails e
       and e.message == "The county line can't move once a dig is finished."
+    expect set_details(crew, id, Details { ..sample_details("ann"), length: 44 }) fails e
+      and e.message == "That would leave a finished dig off the pipe."
   })
 }
 

@@ -87,7 +87,7 @@ fn summary(report: Report) -> Text {
   }
 
   if totals.charged > 0 {
-    sentences.push("Your finished repairs came to {dollars(totals.charged)}.")
+    sentences.push("Finished repairs came to {dollars(totals.charged)}.")
   }
 
   if sentences.is_empty() {

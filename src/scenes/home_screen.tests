@@ -4,6 +4,7 @@ import ../account { joined, signed_in }
 import ../findings { inspect }
 import ../main { play }
 import ../offers { agree_to, anns_pipe }
+import ../people { invited }
 import ../pipe { crack_at }
 import ../trench { book_day, close_job, finish_dig, open_trench }
 import ./pipe_screen { totals }
@@ -39,6 +40,30 @@ test "the crew see the most urgent jobs first, and what's left to dig" {
   })
 }
 
+test "the crew's table counts a lapse as waiting, and a finished repair as owed" {
+  play(() => {
+    (crew, ann, id) = anns_pipe()
+    crew.send(Server.findings.record(id, crack_at(5)))
+    for position in [0, 1] { agree_to(ann, id, position) }
+    open_trench(crew, id)
+    finish_dig(crew, id, 1)
+    crew.send(Server.findings.record(id, crack_at(7)))
+    tab = crew.open_tab("/")
+    expect totals(tab) == ["1", "0", "1", "0 ft"] and tab.texts(css("tbody .badge")) == ["Lapsed"]
+    expect tab.texts(css("tbody tr > :nth-child(6)")) == ["$740"]
+  })
+}
+
+test "someone on the crew is a homeowner at their own pipe, and only there" {
+  play(() => {
+    for owner in ["ann", "cruz"] { _ = inspect(signed_in("admin"), owner, [36, 44]) }
+    tab = invited("cruz", :crew).0.open_tab("/")
+    expect tab.texts(css("h2")) == ["Your own pipes", "12 cruz Lane"]
+    tab.click("See the report for 12 cruz Lane")
+    expect tab.texts(css("main button")) == ["Agree to $740", "No thanks"]
+  })
+}
+
 test "the crew search, filter and sort" {
   play(() => {
     tab = busy_county().open_tab("/?filter=phase:booked&sort=-feet_to_dig")
@@ -63,7 +88,7 @@ test "a homeowner's first screen says what they have to answer and to pay" {
     finish_dig(crew, id, 2)
     tab = ann.open_tab("/")
     expect tab.texts(css(".alert")) == [
-      "Repairs that come to $185 need your answer. You've agreed to $555 of work to come. Your finished repairs came to $740.",
+      "Repairs that come to $185 need your answer. You've agreed to $555 of work to come. Finished repairs came to $740.",
     ]
     expect not tab.received_text().contains("bo Lane")
     tab.click("See the report for 12 ann Lane")

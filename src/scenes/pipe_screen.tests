@@ -1,8 +1,12 @@
 import test_tabs { BrowserTab, css }
 import server/scenarios
+import ../../share/defects { Finding }
 import ../account { joined, signed_in }
 import ../findings { inspect }
 import ../main { play }
+import ../offers { seen_offer }
+import ../pipe { Details, sample_details }
+import ../pipes { set_details }
 
 with scenarios, test_tabs
 
@@ -33,6 +37,22 @@ test "the drawing is to scale" {
     expect style(tab, ".trench .private") == "width: 40%;"
     expect style(tab, ".trench .county") == "width: 60%;"
     expect style(tab, `[aria-label="Crack at 36 ft"]`) == "left: 45.625%;"
+  })
+}
+
+test "the drawing follows an off-center line, and marks what's severe or declined" {
+  play(() => {
+    (crew, ann) = (signed_in("admin"), joined("ann"))
+    id = inspect(crew, "ann", [2, 15])
+    set_details(crew, id, Details { ..sample_details("ann"), county_line: 20 })
+    crew.send(Server.findings.record(id, Finding { at: 60, kind: :hole, severity: :severe }))
+    ann.send(Server.offers.decline(id, seen_offer(ann, id, 1)))
+    tab = ann.open_tab("/pipes/{id}")
+    expect style(tab, ".county-line") == "left: 25%;"
+      and style(tab, ".land.private") == "width: 25%;"
+    expect tab.is_visible("County begins at 20 ft")
+    expect tab.attribute(css(".marker.severe"), "aria-label") == "Hole at 60 ft"
+    expect tab.texts(css(".passed-over ~ .dig-number")) == ["2"]
   })
 }
 
