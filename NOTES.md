@@ -15,7 +15,7 @@ The brief leaves these open. Each has the answer that the app gives today.
 - A visitor sees no pipe. Anyone may join, by a code that's mailed to them.
 - A **homeowner** sees only their own pipes, which are those recorded under their email address.
 - Only a pipe's homeowner can agree to a repair or decline it. Nobody can do that for them.
-- The **crew** see every pipe. Only they add pipes, record defects, open trenches and finish digs.
+- The **crew** see every pipe. They can invite and disable homeowners. Only they add pipes, record defects, open trenches and finish digs.
 - Nobody does the crew's work on their own pipe. There, they're a homeowner like any other.
 - An **admin** can do all that the crew can. Only an admin sets the gap and the rate, or gives roles.
 
@@ -33,14 +33,14 @@ The brief leaves these open. Each has the answer that the app gives today.
 
 ## Other rules
 - Defects that are exactly the gap apart get separate digs. The foot that begins at the county line is the county's.
-- A new county starts with a gap of 10 ft and a rate of $185 a foot. A pipe is at most 1,000 ft long, with at most 200 unrepaired defects.
+- A new county starts with a gap of 10 ft and a rate of $185 a foot. The gap can be 2 to 100 ft, and the rate $1 to $10,000. A pipe is at most 1,000 ft long, with at most 200 unrepaired defects.
 - Each address has one pipe. Capitals and spacing don't make an address different.
 - A pipe can only be removed if it has no defects and no finished digs.
 - Whatever else changes an agreement's feet makes it lapse too: a defect that's removed, a county line that's moved, or a new gap. A lapsed agreement never comes back by itself.
 - Giving a pipe to another email address clears its answers. The new homeowner sees the earlier digs and history, which never name an earlier homeowner.
 - A homeowner can withdraw an agreement until the trench opens. After that the crew may already have done the work.
 - A pipe's job goes from inspected, to booked, to an open trench, to closed. Booking is optional, and booking again puts off an open trench.
-- A dig can only be finished while the trench is open. A job can only be closed once the county's digs and the agreed ones are finished.
+- A trench can only be opened if there are county feet or agreed feet to dig. A dig can only be finished while the trench is open. A job can only be closed once the county's digs and the agreed ones are finished.
 - Closing a job ends its offers. The crew can reopen it, and so does a new finding or a moved county line. Its offers then start afresh.
 - Finishing a dig with no agreement repairs just the county's feet. The private defects stay on the drawing, and their offer is closed until there's a new finding, their feet change or the job is reopened.
 - A dig day can't be in the past, or over a year away. The app doesn't know the county's time zone, so a day has passed once it's over everywhere.
