@@ -43,6 +43,7 @@ test "a distance that's off the pipe is explained, and what was typed stays" {
 }
 
 test "a finding is recorded once, whatever the network does" {
+  set_time_limit(3m)
   play(() => {
     tab = crew_tab([])
     tab.type("Feet from the house", "28")

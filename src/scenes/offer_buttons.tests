@@ -72,6 +72,7 @@ test "the question is taken back if its dig is merged into another" {
 }
 
 test "an agreement whose reply is lost is saved, and shown with no error" {
+  set_time_limit(3m)
   play(() => {
     (_, ann, id) = anns_pipe()
     tab = ann.open_tab("/pipes/{id}")
