@@ -18,6 +18,11 @@ pub fn Pipe.answer_for(self, feet: Stretch) -> Answer? {
   @answers.first_where(answer => answer.feet == feet)
 }
 
+// A second answer about the same feet could hide the first, so such a pipe is never saved.
+pub fn Pipe.has_one_answer_each(self) -> Bool {
+  @answers.all(a => @answers.all(b => a.feet != b.feet or a == b))
+}
+
 // This replaces any earlier answer about the same feet, and ends the notice of a lapse there.
 pub fn Pipe.give_answer(edit self, answer: Answer) {
   @answers.retain(earlier => earlier.feet != answer.feet)

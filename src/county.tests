@@ -31,6 +31,17 @@ test "a new rate changes open offers, and not what's been agreed" with test_tabs
   })
 }
 
+test "an agreement can be withdrawn after a new rate, and agreeing again is at that rate" {
+  play(() => {
+    (admin, ann, id) = anns_pipe()
+    agree_to(ann, id)
+    set(admin, 10, 200)
+    ann.send(Server.offers.decline(id, seen_offer(ann, id)))
+    agree_to(ann, id)
+    expect first_choice(ann, id) == :agreed and seen_offer(ann, id).value.price == 800
+  })
+}
+
 test "only an admin sets the terms" {
   play(() => {
     (cruz, _) = invited("cruz", :crew)

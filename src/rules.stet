@@ -1,7 +1,8 @@
 // The tests behind `State.rules`. Each looks at one pipe that a change has added, edited or
 // removed.
 import ../share/digs { Gap }
-import ./pipe { Pipe }
+import ../share/terms { Terms }
+import ./pipe { Answer, Pipe }
 
 // `was` is none for a pipe that's being added, and `now` for one that's being removed.
 pub data Change { was: Pipe?, now: Pipe? }
@@ -27,9 +28,42 @@ pub fn Change.leaves_answers_to_homeowner(self, author: Author) -> Bool {
   })
 }
 
+// `terms` are those from before the change, which the homeowner's screen went by.
+pub fn Change.answers_only_open_offers(self, terms: Terms) -> Bool {
+  now = @now else return true
+  now.answers.all(answer => {
+    answer.choice is :closed
+      or (@was is some(was) and (was.answers.has(answer) or is_open_to(was, answer, terms)))
+  })
+}
+
+// Agreed feet aren't open to a second agreement, which could carry a newer rate.
+fn is_open_to(pipe: Pipe, answer: Answer, terms: Terms) -> Bool {
+  is_settled = pipe.answers.any(earlier => {
+    earlier.feet == answer.feet and (earlier.choice is :closed or earlier.choice == answer.choice)
+  })
+
+  pipe.offers(terms.gap).has(answer.feet)
+    and (answer.choice is not :agreed or answer.rate == terms.rate)
+    and pipe.stage is not :closed
+    and not is_settled
+}
+
+// A homeowner could otherwise reopen an offer in one change, and agree to it in the next.
+pub fn Change.leaves_closing_to_crew(self, author: Author, gap: Gap) -> Bool {
+  (some(was), some(now)) = (@was, @now) else return true
+  if not author.owns(now) { return true }
+  offers = now.offers(gap)
+  now.answers.all(answer => answer.choice is not :closed or was.answers.has(answer))
+    and was.answers.all(answer => {
+      answer.choice is not :closed or now.answers.has(answer) or not offers.has(answer.feet)
+    })
+}
+
 // An agreement whose feet are still on offer can only go if it's withdrawn in time.
 pub fn Change.honors_agreements(self, author: Author, gap: Gap) -> Bool {
-  (some(was), some(now)) = (@was, @now) else return true
+  was = @was else return true
+  now = @now else return was.answers.all(answer => answer.choice is not :agreed)
   if was.owner() != now.owner() or (author.owns(now) and now.stage is not :open) { return true }
   offers = now.offers(gap)
   was.answers.all(answer => {

@@ -115,6 +115,19 @@ pub State is saved_state.Stored {
       gap == before.gap or pipes.all().values().all(row => rules.answers_fit(inside(row), gap))
     tx.guard_rule("an answer lapses when a new gap changes its feet", fit_new_gap)
 
+    one_each = every_change(before, after, change => change.now?.has_one_answer_each() != false)
+    tx.guard_rule("an offer has one answer at most", one_each)
+
+    as_offered =
+      every_change(before, after, change => change.answers_only_open_offers(before.terms()))
+    tx.guard_rule(
+      "an answer is to an open offer, and an agreement is at the county's rate",
+      as_offered,
+    )
+
+    stay_closed = every_change(before, after, change => change.leaves_closing_to_crew(author, gap))
+    tx.guard_rule("only the crew close or reopen an offer", stay_closed)
+
     are_honored = every_change(before, after, change => change.honors_agreements(author, gap))
     tx.guard_rule("an agreement stands until its feet change", are_honored)
 

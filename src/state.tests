@@ -3,7 +3,7 @@
 // or another rule could hide that.
 import calls { CallError }
 import ../share/feet { Distance, Stretch }
-import ./pipe { Answer, Stage, agreed_pipe, agreement, crack_at, sample_details }
+import ./pipe { Answer, Stage, agreed_pipe, agreement, crack_at, sample_details, sample_pipe }
 
 // Ann has agreed to the repair of 36–40 ft. The county's dig at 70 ft is finished.
 fn anns_pipe(stage: Stage = :inspected) -> Pipe {
@@ -113,18 +113,69 @@ test "a pipe is private to the homeowner that it names" {
   expect verdict("cruz", :crew, db => db.pipes.put("1", misfiled)) == rule
 }
 
+const anns_feet = Stretch { from: 36, to: 40 }
+
+// The crew dug their part of 36–45 ft with no agreement, so the offer of 36–37 ft has closed.
+fn passed_over() -> Pipe {
+  var pipe = sample_pipe([36, 44])
+  finish(edit pipe, 36, 45)
+  pipe
+}
+
+fn answering(was: Pipe, answer: Answer) -> Text {
+  pipe_verdict("ann", :homeowner, was, pipe => pipe.give_answer(answer))
+}
+
+test "an offer has one answer at most" {
+  rule = "an offer has one answer at most"
+  declined = Answer { ..agreement(anns_feet), choice: :declined }
+  expect pipe_verdict("ann", :homeowner, anns_pipe(:open), pipe => pipe.answers.insert(0, declined))
+    == rule
+}
+
+test "an answer is to an open offer, and an agreement is at the county's rate" {
+  rule = "an answer is to an open offer, and an agreement is at the county's rate"
+  (unanswered, fair) = (sample_pipe([36, 44]), agreement(anns_feet))
+  expect answering(Pipe { ..unanswered, stage: each(:inspected, :open) }, fair) == allowed
+  expect answering(unanswered, Answer { ..fair, rate: each(184.99, 185.01) }) == rule
+  expect answering(Pipe { ..unanswered, stage: :closed }, fair) == rule
+  expect answering(passed_over(), agreement(Stretch { from: 36, to: 37 })) == rule
+  expect answering(Pipe { ..unanswered, answers: [Answer { ..fair, rate: 150 }] }, fair) == rule
+}
+
+test "an answer can't be to terms that are set in the same change" {
+  (gap, rate, to) = each((Gap(8), Rate(185), Distance(37)), (Gap(10), Rate(1), Distance(40)))
+  was = sample_pipe([36, 44])
+  now = Pipe { ..was, answers: [Answer { ..agreement(Stretch { from: 36, to }), rate }] }
+  both = verdict("ann", :admin, was, db => {
+    (db.gap, db.rate) = (gap, rate)
+    db.pipes.put("1", Private(now.owner(), now))
+  })
+
+  expect both == "an answer is to an open offer, and an agreement is at the county's rate"
+}
+
+test "only the crew close or reopen an offer" {
+  rule = "only the crew close or reopen an offer"
+  expect pipe_verdict("cruz", :crew, passed_over(), pipe => pipe.reopen_job()) == allowed
+  expect pipe_verdict("ann", :admin, passed_over(), pipe => pipe.reopen_job()) == rule
+  expect pipe_verdict("ann", :homeowner, pipe => pipe.answers[0].choice = :closed) == rule
+}
+
 test "an agreement stands until its feet change" {
   rule = "an agreement stands until its feet change"
   expect pipe_verdict("ann", :homeowner, pipe => pipe.answers.clear()) == allowed
   expect pipe_verdict("ann", :homeowner, anns_pipe(:open), pipe => pipe.answers.clear()) == rule
   expect pipe_verdict("cruz", :crew, pipe => pipe.answers.clear()) == rule
+  expect verdict("cruz", :crew, agreed_pipe([36]), db => db.pipes.remove("1")) == rule
+  expect verdict("cruz", :crew, sample_pipe([]), db => db.pipes.remove("1")) == allowed
 }
 
 test "a finished dig never changes, and nor does whose it is" {
   rule = "a finished dig never changes, and nor does whose it is"
   expect pipe_verdict("cruz", :admin, pipe => pipe.repairs.clear()) == rule
   expect pipe_verdict("cruz", :admin, pipe => pipe.repairs[0].feet.to = 75) == rule
-  expect verdict("cruz", :admin, db => db.pipes.remove("1")) == rule
+  expect verdict("cruz", :admin, passed_over(), db => db.pipes.remove("1")) == rule
   moving_line = pipe_verdict("cruz", :admin, pipe => {
     pipe.details.county_line = 75
     _ = pipe.lapse_answers(10)
@@ -139,7 +190,7 @@ test "nobody is charged for anything but what they agreed to" {
   expect finish_and(pipe => pipe.repairs[1].agreement = none) == rule
   expect finish_and(pipe => pipe.repairs.push(copy pipe.repairs[1])) == rule
 
-  agreed = agreement(Stretch { from: 36, to: 40 })
+  agreed = agreement(anns_feet)
   expect finish_and(pipe => pipe.repairs[1].agreement = Answer { ..agreed, rate: 186 }) == rule
 }
 
