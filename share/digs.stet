@@ -47,3 +47,44 @@ pub proof fn no_foot_is_in_two_digs(defects: [Foot], gap: Gap) {
     every j in i + 1..digs.size { digs[i].to <= digs[j].from }
   }
 }
+
+// What a dig is, whichever way it's worked out: a run of close defects, with no other near it.
+pub spec fn is_dig(defects: [Foot], gap: Gap, dig: Stretch) -> Bool {
+  is_unbroken = every foot in dig.from..dig.to {
+    any defect in defects { 0 <= foot - defect < gap - 1 }
+  }
+
+  is_apart = every foot in defects {
+    dig.has(foot) or dig.from - foot >= gap or foot - (dig.to - 1) >= gap
+  }
+
+  defects.has(dig.from) and defects.has(dig.to - 1) and is_unbroken and is_apart
+}
+
+pub proof fn group_finds_just_the_digs(defects: [Foot], gap: Gap, dig: Stretch) {
+  claim group(defects, gap).has(dig) == is_dig(defects, gap, dig)
+
+  prove every found in group(defects, gap) { is_dig(defects, gap, found) }
+
+  if is_dig(defects, gap, dig)
+      and group(defects, gap).first_where(it => it.has(dig.from)) is some(found) {
+    digs_only_grow(defects, defects, gap, dig, found)
+    digs_only_grow(defects, defects, gap, found, dig)
+  }
+}
+
+// More defects never shorten or split a dig.
+pub proof fn digs_only_grow(defects: [Foot], more: [Foot], gap: Gap, dig: Stretch, grown: Stretch) {
+  require every foot in defects { more.has(foot) }
+  require is_dig(defects, gap, dig) and is_dig(more, gap, grown) and grown.overlaps(dig)
+  claim grown.from <= dig.from and dig.to <= grown.to
+
+  // If `dig` went on past either end of `grown`, it would have a defect too near that end.
+  prove if dig.has(grown.from - 1) {
+    any foot in defects { 0 <= grown.from - 1 - foot < gap - 1 }
+  }
+
+  prove if dig.has(grown.to + gap - 2) {
+    any foot in defects { 0 <= grown.to + gap - 2 - foot < gap - 1 }
+  }
+}

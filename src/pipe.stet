@@ -8,7 +8,7 @@ import time
 import unicode
 import ../share/defects { Defect, Finding }
 import ../share/digs { Gap }
-import ../share/feet { Distance, Length, Stretch }
+import ../share/feet { Distance, Foot, Length, Stretch }
 import ../share/terms { Rate, Terms, Usd }
 
 const max_defects = 200
@@ -44,9 +44,9 @@ pub data Pipe {
 
 pub fn Pipe.owner(self) -> Text { "{@details.owner_email}" }
 
-pub fn Pipe.digs(self, gap: Gap) -> List<Stretch> {
-  digs.group(@defects.map(defect => defect.finding.at), gap)
-}
+fn Pipe.defective_feet(self) -> List<Foot> { @defects.map(defect => defect.finding.at) }
+
+pub fn Pipe.digs(self, gap: Gap) -> List<Stretch> { digs.group(@defective_feet(), gap) }
 
 pub fn Pipe.defects_in(self, feet: Stretch) -> List<Defect> {
   @defects.filter(defect => feet.has(defect.finding.at))
