@@ -80,3 +80,15 @@ test "a finding that joins two agreed digs lapses both, until there's a new answ
   pipe.give_answer(agreement(Stretch { from: 5, to: 21 }))
   expect pipe.lapsed.is_empty()
 }
+
+// ## Repairs
+
+test "finishing an agreed dig digs all of it, and leaves the answers on either side" {
+  var pipe = agreed_pipe([5, 15, 20, 30, 39, 44])
+  pipe.give_answer(Answer { ..agreement(Stretch { from: 5, to: 6 }), choice: :declined })
+  pipe.open_trench(10)
+  repair = pipe.finish(Stretch { from: 15, to: 21 }, Terms { gap: 10, rate: 200 }, Moment.epoch())
+  expect repair.feet.label() == "15–21 ft" and repair.agreement?.price() == 1_110
+  expect pipe.lapse_answers(10).is_empty()
+  expect pipe.offers(10).map(feet => pipe.answer_for(feet)?.choice) == [:declined, :agreed]
+}

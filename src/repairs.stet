@@ -17,7 +17,22 @@ fn Pipe.agreement_for(self, dig: Stretch) -> Answer? {
 }
 
 pub fn Pipe.finish(edit self, dig: Stretch, current: Terms, now: Moment) -> Repair {
-  claim if succeeds { @repairs == old @repairs + [result] }
+  spec private_feet = dig.private_part(old @details.county_line)
+  spec is_agreed = any answer in old @answers {
+    answer.choice is :agreed and private_feet == answer.feet
+  }
+
+  // In an open trench, a dig can be finished if any of it is the county's or has been agreed.
+  claim if old @has_one_answer_each() {
+    succeeds == (old @stage is :open and (dig.to > @details.county_line or is_agreed))
+  }
+
+  claim if fails { identical(self, old self) } else { @repairs == old @repairs + [result] }
+
+  // An agreed dig is dug whole, and that uses up the agreement.
+  claim if succeeds and is_agreed and old @has_one_answer_each() {
+    result.feet == dig and result.agreement is some(answer) and not @answers.has(answer)
+  }
 
   // The private feet that are dug are exactly those of an agreement that the homeowner had made.
   claim if succeeds {
@@ -38,6 +53,13 @@ pub fn Pipe.finish(edit self, dig: Stretch, current: Terms, now: Moment) -> Repa
     every defect in old @defects { @defects.has(defect) != result.feet.has(defect.finding.at) }
   }
 
+  // The other digs keep their answers, and their feet too, so saving the pipe won't lapse those.
+  claim every answer in old @answers { answer.feet.overlaps(dig) or @answers.has(answer) }
+  claim if (old @digs(current.gap)).has(dig) {
+    every other in old @digs(current.gap) { other == dig or @digs(current.gap).has(other) }
+  }
+
+  spec was = self
   if @stage is not :open {
     fail calls.invalid("Open the trench before you finish a dig.")
   }
@@ -46,6 +68,7 @@ pub fn Pipe.finish(edit self, dig: Stretch, current: Terms, now: Moment) -> Repa
   repair = Repair { feet, defects: @defects_in(feet), agreement: @agreement_for(dig), at: now }
   @repairs.push(repair)
   @defects.retain(defect => not feet.has(defect.finding.at))
+  proof other_digs_stay(was, self, current.gap, dig)
   @answers.retain(answer => not answer.feet.overlaps(dig))
 
   // The hole has been filled, so any private defects that are left have missed their chance.
@@ -54,6 +77,24 @@ pub fn Pipe.finish(edit self, dig: Stretch, current: Terms, now: Moment) -> Repa
   }
 
   repair
+}
+
+proof fn other_digs_stay(was: Pipe, now: Pipe, gap: Gap, dig: Stretch) {
+  require every defect in now.defects { was.defects.has(defect) }
+  require every defect in was.defects { dig.has(defect.finding.at) or now.defects.has(defect) }
+  claim if was.digs(gap).has(dig) {
+    every other in was.digs(gap) { other == dig or now.digs(gap).has(other) }
+  }
+
+  if not was.digs(gap).has(dig) { return }
+  (before, after) = (was.defective_feet(), now.defective_feet())
+  prove every foot in after { before.has(foot) }
+  prove every foot in before { dig.has(foot) or after.has(foot) }
+  prove every other in was.digs(gap) { other == dig or now.digs(gap).has(other) } by {
+    prove not other.overlaps(dig)
+    digs.group_finds_just_the_digs(before, gap, other)
+    digs.group_finds_just_the_digs(after, gap, other)
+  }
 }
 
 // Booking a day while the trench is open puts off the rest of the work.
