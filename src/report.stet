@@ -1,7 +1,7 @@
 // A pipe as the page is shown it.
 import ../share/defects { Defect }
 import ../share/digs { Gap }
-import ../share/feet { Stretch, length_of }
+import ../share/feet { Distance, Stretch, length_of }
 import ../share/terms { Rate, Terms, Usd, price }
 import ./pipe { Answer, Choice, Details, Pipe, Repair, Stage }
 
@@ -58,8 +58,31 @@ pub data Report {
 }
 
 pub fn Report.new(id: Str, pipe: Pipe, terms: Terms, is_mine: Bool) -> Report {
-  var digs = pipe.repairs.map(repair => finished(pipe, repair)) + planned_digs(pipe, terms)
+  spec county_line = pipe.details.county_line
+
+  // Each dig is shown once, whether or not it's finished.
+  claim is_permutation(
+    result.digs.map(dig => dig.feet),
+    pipe.repairs.map(repair => repair.feet) + pipe.digs(terms.gap),
+  )
+
+  claim every dig in result.digs {
+    if dig.finished_at is none {
+      shows_planned(dig, pipe, terms.rate)
+    } else {
+      any repair in pipe.repairs { shows_finished(dig, repair, county_line) }
+    }
+  }
+
+  claim adds_up(result.totals, result.digs)
+
+  // The homeowner is never told that they owe more, or less, than they agreed to for what was dug.
+  claim result.totals.charged.units == pipe.repairs.sum(cents_charged)
+
+  var digs = finished_digs(pipe) + planned_digs(pipe, terms)
+  prove digs.sum(cents_owed) == pipe.repairs.sum(cents_charged)
   digs.sort_by(dig => dig.feet.from)
+  prove digs.sum(cents_owed) == pipe.repairs.sum(cents_charged)
   Report {
     id,
     details: pipe.details,
@@ -76,6 +99,12 @@ pub fn Job.new(pipe: Pipe, gap: Gap) -> Job {
 }
 
 pub fn planned_digs(pipe: Pipe, terms: Terms) -> List<Dig> {
+  claim result.map(dig => dig.feet) == pipe.digs(terms.gap)
+  claim result.sum(cents_owed) == 0
+  claim every dig in result {
+    dig.finished_at is none and shows_planned(dig, pipe, terms.rate)
+  }
+
   pipe.digs(terms.gap).map(feet => planned(pipe, feet, terms.rate))
 }
 
@@ -87,6 +116,13 @@ fn planned(pipe: Pipe, feet: Stretch, rate: Rate) -> Dig {
     lapses: lapsed.map(answer => Lapse { feet: answer.feet, price: answer.price() }),
     to_dig: pipe.feet_to_dig(feet),
   }
+}
+
+fn finished_digs(pipe: Pipe) -> List<Dig> {
+  claim result.map(dig => dig.feet) == pipe.repairs.map(repair => repair.feet)
+  claim result.sum(cents_owed) == pipe.repairs.sum(cents_charged)
+
+  pipe.repairs.map(repair => finished(pipe, repair))
 }
 
 fn finished(pipe: Pipe, repair: Repair) -> Dig {
@@ -109,6 +145,8 @@ fn outline(pipe: Pipe, feet: Stretch, defects: [Defect]) -> Dig {
 }
 
 pub fn Offer.new(pipe: Pipe, feet: Stretch, rate: Rate) -> Offer {
+  claim result.feet == feet and is_priced_right(result, pipe, rate)
+
   answer = pipe.answer_for(feet)
   is_final = pipe.stage is :open
   if answer is some(given) and given.choice is :agreed {
@@ -125,6 +163,8 @@ fn as_answered(answer: Answer) -> Offer {
 }
 
 fn Totals.new(digs: [Dig]) -> Totals {
+  claim adds_up(result, digs)
+
   var totals = Totals {}
   for dig in digs {
     totals.county_feet += length_of(dig.county)
@@ -139,4 +179,62 @@ fn Totals.new(digs: [Dig]) -> Totals {
   }
 
   totals
+}
+
+// ## The words that the claims above use
+
+spec fn cents(feet: Stretch, rate: Rate) -> Int { rate.units * (feet.to - feet.from) }
+
+spec fn cents_charged(repair: Repair) -> Int {
+  if repair.agreement is some(answer) and answer.choice is :agreed {
+    cents(answer.feet, answer.rate)
+  } else {
+    0
+  }
+}
+
+// The dig is split at the county line, and only the feet before it have a price.
+spec fn shows_planned(dig: Dig, pipe: Pipe, rate: Rate) -> Bool {
+  dig.county == dig.feet.county_part(pipe.details.county_line)
+    and dig.private?.feet == dig.feet.private_part(pipe.details.county_line)
+    and if dig.private is some(offer) { is_priced_right(offer, pipe, rate) }
+}
+
+// The price is the feet times the rate that was agreed, or if none was, the county's `rate`.
+spec fn is_priced_right(offer: Offer, pipe: Pipe, rate: Rate) -> Bool {
+  agreements = pipe.answers.filter(answer => answer.choice is :agreed and answer.feet == offer.feet)
+  has_its_rate = if offer.choice == :agreed {
+    any answer in agreements { answer.rate == offer.rate }
+  } else {
+    offer.rate == rate and if pipe.has_one_answer_each() { agreements.is_empty() }
+  }
+
+  has_its_rate and offer.price.units == cents(offer.feet, offer.rate)
+}
+
+spec fn shows_finished(dig: Dig, repair: Repair, county_line: Distance) -> Bool {
+  dig.feet == repair.feet
+    and dig.county == dig.feet.county_part(county_line)
+    and dig.private?.feet == repair.agreement?.feet
+    and if (dig.private, repair.agreement) is (some(offer), some(answer)) {
+      offer.rate == answer.rate and offer.price.units == cents(answer.feet, answer.rate)
+    }
+}
+
+spec fn adds_up(totals: Totals, digs: [Dig]) -> Bool {
+  totals.county_feet == digs.sum(dig => Int(length_of(dig.county)))
+    and totals.private_feet == digs.sum(dig => Int(length_of(dig.private?.feet)))
+    and totals.undecided.units == digs.sum(dig => cents_if(dig, none))
+    and totals.agreed.units
+      == digs.sum(dig => if dig.finished_at is none { cents_if(dig, :agreed) } else { 0 })
+    and totals.charged.units == digs.sum(cents_owed)
+}
+
+// A dig's price, if this is its answer.
+spec fn cents_if(dig: Dig, choice: Choice?) -> Int {
+  if dig.private is some(offer) and offer.choice == choice { offer.price.units } else { 0 }
+}
+
+spec fn cents_owed(dig: Dig) -> Int {
+  if dig.finished_at is none { 0 } else { cents_if(dig, :agreed) }
 }
