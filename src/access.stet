@@ -34,31 +34,52 @@ pub fn open(db: State, user: User, stored: Private<Pipe>) -> Pipe? {
   stored.read(private_rows.read_as(stored.owner))
 }
 
+// The pipe that has this id, if there is one and the user may see it. This doesn't call `open`, so
+// a slip there can't change it.
+pub spec fn visible(db: State, user: User, id: Str) -> Pipe? {
+  stored = try db.pipes.row(id)
+  is_theirs = db.people.row(user.id)?.email == stored.owner
+  if is_theirs or user.role >= Role.crew.rank() { db.pipe(id) } else { none }
+}
+
 // A stranger is told the same as if there were no such pipe.
 pub fn pipe(db: State, user: User, id: Str) -> Pipe {
+  claim if succeeds { visible(db, user, id) == result } else { visible(db, user, id) is none }
+
   if db.pipes.get(id) is some(stored) and open(db, user, stored) is some(found) { return found }
   fail calls.not_found("We can't find that pipe under your email address.")
 }
 
 // The pipes that the user may see, by id.
 pub fn pipes(db: State, user: User) -> Map<Text, Pipe> {
+  claim every id: Text { result.get(id) == visible(db, user, id) }
+
   if is_crew(user) { open_each(db, user, db.pipes.all().keys()) } else { own_pipes(db, user) }
 }
 
 pub fn own_pipes(db: State, user: User) -> Map<Text, Pipe> {
+  claim every id: Text {
+    is_theirs = db.pipes.row(id)?.owner == db.people.row(user.id)?.email
+    result.get(id) == if is_theirs { db.pipe(id) } else { none }
+  }
+
   email = db.people.get(user.id)?.email else return Map()
   open_each(db, user, db.pipes.all_with_key(it => it.owner, email).keys())
 }
 
 fn open_each(db: State, user: User, ids: [Text]) -> Map<Text, Pipe> {
-  var visible = Map<Text, Pipe>()
+  claim every id: Text {
+    result.get(id) == if ids.has(id) { visible(db, user, id) } else { none }
+  }
+
+  var opened = Map<Text, Pipe>()
   for id in ids {
     if db.pipes.get(id) is some(stored) and open(db, user, stored) is some(found) {
-      visible[id] = found
+      opened[id] = found
     }
   }
 
-  visible
+  opened
 }
 
 // A pipe's newest entries, for those who may see the pipe.

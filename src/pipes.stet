@@ -1,6 +1,7 @@
 // Reading, adding, correcting and removing pipes.
 import calls { Edit, Seen }
 import server/backend { Tx, User }
+import ../share/terms { Terms }
 import ./access
 import ./events
 import ./pipe { Pipe }
@@ -15,6 +16,12 @@ export query mine(user: User, db: State) -> List<Report> {
 }
 
 export query report(user: User, db: State, id: Text) -> Report {
+  claim if access.visible(db, user, id) is some(saved) {
+    succeeds and result == Report(id, saved, Terms { gap: db.gap, rate: db.rate }, result.is_mine)
+  } else {
+    fails
+  }
+
   found = access.pipe(db, user, id)
   Report(id, found, db.terms(), is_mine: access.is_homeowner(db, user, found.details))
 }

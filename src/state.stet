@@ -139,6 +139,9 @@ pub State is saved_state.Stored {
   }
 }
 
+// The saved pipe that has this id, whoever is asking. Only a claim can call this.
+pub spec fn State.pipe(self, id: Str) -> Pipe? { inside(@pipes.row(id)) }
+
 fn every_change(before: State, after: State, rule: fn(Change) -> Bool) -> Bool {
   after.pipes.all_changes(before.pipes, (_, was, now) => {
     rule(Change { was: inside(was), now: inside(now) })
