@@ -25,6 +25,13 @@ pub fn Pipe.has_one_answer_each(self) -> Bool {
 
 // This replaces any earlier answer about the same feet, and ends the notice of a lapse there.
 pub fn Pipe.give_answer(edit self, answer: Answer) {
+  claim every other: Answer {
+    @answers.has(other)
+      == if other.feet == answer.feet { other == answer } else { (old @answers).has(other) }
+  }
+
+  claim if old @has_one_answer_each() { @has_one_answer_each() }
+
   @answers.retain(earlier => earlier.feet != answer.feet)
   @lapsed.retain(earlier => not earlier.feet.overlaps(answer.feet))
   @answers.push(answer)
@@ -36,11 +43,16 @@ pub fn Pipe.lapsing(self, gap: Gap) -> List<Answer> {
   @answers.filter(answer => answer.choice is :agreed and not offers.has(answer.feet))
 }
 
+// This pipe is `was`, with just those of its answers whose feet are still on offer.
+pub spec fn Pipe.is_what_stands_of(self, was: Pipe, gap: Gap) -> Bool {
+  identical(self, Pipe { ..was, answers: @answers, lapsed: @lapsed }) and every answer: Answer {
+    @answers.has(answer) == (was.answers.has(answer) and @offers(gap).has(answer.feet))
+  }
+}
+
 // Drops each answer whose feet are no longer on offer, and returns those that were agreements.
 pub fn Pipe.lapse_answers(edit self, gap: Gap) -> List<Answer> {
-  claim every answer: Answer {
-    @answers.has(answer) == ((old @answers).has(answer) and @offers(gap).has(answer.feet))
-  }
+  claim @is_what_stands_of(old self, gap)
 
   // Nobody is left agreeing to one price for a dig whose private feet now come to another.
   claim every answer in @answers {
@@ -57,8 +69,6 @@ pub fn Pipe.lapse_answers(edit self, gap: Gap) -> List<Answer> {
     result.has(answer)
       == (answer.choice is :agreed and (old @answers).has(answer) and not @answers.has(answer))
   }
-
-  claim identical(self, Pipe { ..old self, answers: @answers, lapsed: @lapsed })
 
   offers = @offers(gap)
   lapsing = @lapsing(gap)

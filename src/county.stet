@@ -19,15 +19,36 @@ export query would_lapse(user: User, db: State, gap: Gap) -> Int {
 }
 
 export mutation set_terms(user: User, edit db: State, edit tx: Tx, change: Edit<Terms>) -> Terms {
+  claim if succeeds and (old db).is_valid() {
+    db.is_valid() and every id: Text { is_regrouped(old db, db, id) }
+  }
+
   access.check_is_admin(user)
   old_gap = db.gap
   Terms { gap, rate } = change.over(db.terms())
+  pipes = access.pipes(db, user)
   (db.gap, db.rate) = (gap, rate)
-  for id, pipe in access.pipes(db, user) {
+  for id, pipe in pipes {
+    invariant every other: Text {
+      if _rest.has(other) { identical(db.pipes.row(other), (old db).pipes.row(other)) }
+    }
+
+    invariant every other: Text {
+      if (old db).is_valid() and not _rest.has(other) { is_regrouped(old db, db, other) }
+    }
+
     if pipe.digs(gap) != pipe.digs(old_gap) {
       saving.save(edit db, edit tx, id, pipe, [:regrouped(gap)])
     }
   }
 
   db.terms()
+}
+
+// The pipe has lost just the answers whose feet aren't on offer at the new gap.
+spec fn is_regrouped(before: State, after: State, id: Str) -> Bool {
+  was = before.pipe(id) else return after.pipes.row(id) is none
+  after.pipe(id) is some(now)
+    and now.is_what_stands_of(was, after.gap)
+    and after.pipes.row(id)?.owner == was.owner()
 }

@@ -19,7 +19,12 @@ import ./routes
 import ./state { database }
 
 // Only these can look inside a pipe or its history. That doesn't cover copies of what they return.
-claim never uses private_rows.read_as except [access.open, access.history, state.State.rules]
+claim never uses private_rows.read_as except [
+  access.open,
+  access.history,
+  state.State.rules,
+  state.State.invariants,
+]
 
 fn main() {
   system.private_file_modes()  // so that this machine's other users can't read what it saves

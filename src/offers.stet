@@ -10,15 +10,61 @@ import ./saving
 import ./state { State }
 
 export mutation agree(user: User, edit db: State, edit tx: Tx, id: Text, seen: Seen<Offer>) {
+  spec shown = seen.value
+
+  // This binds the homeowner to the feet and the price that they were shown, and to nothing else.
+  claim if succeeds and (old db).is_valid() {
+    has_answered(answers(old db, id), answers(db, id), shown, :agreed)
+  }
+
+  claim succeeds == may_answer(old db, user, id, shown)
+
   answer(user, edit db, edit tx, id, seen, :agreed)
 }
 
 // This also withdraws an agreement.
 export mutation decline(user: User, edit db: State, edit tx: Tx, id: Text, seen: Seen<Offer>) {
+  spec shown = seen.value
+  spec is_too_late = shown.choice == :agreed and shown.is_final
+
+  claim if succeeds and (old db).is_valid() {
+    has_answered(answers(old db, id), answers(db, id), shown, :declined)
+  }
+
+  claim succeeds == (may_answer(old db, user, id, shown) and not is_too_late)
+
   answer(user, edit db, edit tx, id, seen, :declined)
 }
 
+spec fn answers(db: State, id: Str) -> [Answer] { db.pipe(id)?.answers else [] }
+
+// The feet that were shown now have this choice, and an agreement is to the price that was shown.
+spec fn has_answered(was: [Answer], now: [Answer], shown: Offer, choice: Choice) -> Bool {
+  is_answered = any given in now { given.feet == shown.feet }
+  is_as_shown = every given in now {
+    if given.feet == shown.feet {
+      given.choice == choice and (choice is not :agreed or given.price() == shown.price)
+    }
+  }
+
+  others_stay = every other: Answer { other.feet == shown.feet or now.has(other) == was.has(other) }
+  is_answered and is_as_shown and others_stay
+}
+
+// It's the user's pipe, and `shown` is an open offer on it, as it now stands.
+spec fn may_answer(db: State, user: User, id: Str, shown: Offer) -> Bool {
+  pipe = access.visible(db, user, id) else return false
+  db.people.row(user.id)?.email == pipe.owner()
+    and pipe.offers(db.gap).has(shown.feet)
+    and shown == Offer(pipe, shown.feet, db.rate)
+    and shown.choice != :closed
+}
+
 fn answer(user: User, edit db: State, edit tx: Tx, id: Str, seen: Seen<Offer>, choice: Choice) {
+  claim if succeeds and choice is not :closed and (old db).is_valid() {
+    has_answered(answers(old db, id), answers(db, id), seen.value, choice)
+  }
+
   var pipe = access.pipe_to_answer_for(db, user, id)
   offer = unchanged_offer(db, pipe, seen)
   if offer.choice == choice { return }

@@ -59,6 +59,10 @@ pub fn Pipe.finish(edit self, dig: Stretch, current: Terms, now: Moment) -> Repa
     every other in old @digs(current.gap) { other == dig or @digs(current.gap).has(other) }
   }
 
+  // It answers nothing for the homeowner.
+  claim every answer in @answers { answer.choice is :closed or (old @answers).has(answer) }
+  claim if old @has_one_answer_each() { @has_one_answer_each() }
+
   spec was = self
   if @stage is not :open {
     fail calls.invalid("Open the trench before you finish a dig.")
@@ -99,6 +103,8 @@ proof fn other_digs_stay(was: Pipe, now: Pipe, gap: Gap, dig: Stretch) {
 
 // Booking a day while the trench is open puts off the rest of the work.
 pub fn Pipe.book(edit self, day: time.Date, now: Moment) {
+  claim if succeeds { identical(self, Pipe { ..old self, stage: :booked(day) }) }
+
   if @stage is :closed { fail calls.invalid("This job is closed. Reopen it first.") }
 
   // The last time zone is 12 hours behind UTC.

@@ -74,7 +74,7 @@ pub State is saved_state.Stored {
   // nothing is saved. state.tests breaks each one on purpose.
   fn rules(before: State, after: State, edit tx: saved_state.Tx) {
     // A new table won't compile until it's listed here. Give it a rule, or write `name: _`.
-    State { people, pipes, history, gap, rate } = after
+    State { people, pipes: _, history, gap, rate } = after
     (is_crew, is_admin) = (tx.role >= Role.crew.rank(), tx.role >= Role.admin.rank())
 
     only_self = people.all_changes(before.people, (id, _, _) => id == tx.user_id)
@@ -103,21 +103,6 @@ pub State is saved_state.Stored {
     by_owner = every_change(before, after, change => change.leaves_answers_to_homeowner(author))
     tx.guard_rule("only a pipe's homeowner agrees or declines", by_owner)
 
-    is_filed_right =
-      pipes.all_changes(before.pipes, (_, _, now) => now?.owner == inside(now)?.owner())
-    tx.guard_rule("a pipe is private to the homeowner that it names", is_filed_right)
-
-    answers_fit =
-      pipes.all_changes(before.pipes, (_, _, now) => rules.answers_fit(inside(now), gap))
-    tx.guard_rule("an answer lapses when its feet change", answers_fit)
-
-    fit_new_gap =
-      gap == before.gap or pipes.all().values().all(row => rules.answers_fit(inside(row), gap))
-    tx.guard_rule("an answer lapses when a new gap changes its feet", fit_new_gap)
-
-    one_each = every_change(before, after, change => change.now?.has_one_answer_each() != false)
-    tx.guard_rule("an offer has one answer at most", one_each)
-
     as_offered =
       every_change(before, after, change => change.answers_only_open_offers(before.terms()))
     tx.guard_rule(
@@ -136,8 +121,48 @@ pub State is saved_state.Stored {
 
     as_agreed = every_change(before, after, change => change.charges_only_as_agreed())
     tx.guard_rule("nobody is charged for anything but what they agreed to", as_agreed)
+
+    if not tx.skips_proof {
+      proved require if before.is_valid() { after.is_valid() }
+    }
+  }
+
+  // These run after every change too, and also on every row that another release has saved.
+  fn invariants(before: State, after: State, edit checks: saved_state.Checks) {
+    State { pipes, gap, .. } = after
+
+    are_filed = pipes.all_changes(before.pipes, (_, _, row) => is_filed_right(row))
+    checks.guard_rule("a pipe is private to the homeowner that it names", are_filed)
+
+    all_fit = pipes.all_changes(before.pipes, (_, _, row) => answers_fit(row, gap))
+    checks.guard_rule("an answer lapses when its feet change", all_fit)
+
+    fit_new_gap = gap == before.gap or pipes.all().values().all(row => answers_fit(row, gap))
+    checks.guard_rule("an answer lapses when a new gap changes its feet", fit_new_gap)
+
+    one_each = pipes.all_changes(before.pipes, (_, _, row) => has_one_answer_each(row))
+    checks.guard_rule("an offer has one answer at most", one_each)
+
+    // At a start `before` is empty, and this tests exactly what the proofs take for granted.
+    are_valid = before.pipes.size() > 0 or after.has_valid_pipes()
+    checks.guard_rule("the saved pipes are valid", are_valid)
   }
 }
+
+// What the invariants come to, which the other rules' proofs start from.
+pub spec fn State.is_valid(self) -> Bool {
+  opaque
+
+  every id: Text { is_valid_row(@pipes.row(id), @gap) }
+}
+
+fn State.has_valid_pipes(self) -> Bool {
+  claim result == @is_valid()
+
+  @pipes.all().values().all(row => is_valid_row(row, @gap))
+}
+
+pub proof fn new_state_is_valid() { claim State {}.is_valid() }
 
 // The saved pipe that has this id, whoever is asking. Only a claim can call this.
 pub spec fn State.pipe(self, id: Str) -> Pipe? { inside(@pipes.row(id)) }
@@ -152,3 +177,11 @@ fn inside(row: Private<Pipe>?) -> Pipe? {
   stored = try row
   stored.read(private_rows.read_as(stored.owner))
 }
+
+fn is_valid_row(row: Private<Pipe>?, gap: Gap) -> Bool {
+  is_filed_right(row) and answers_fit(row, gap) and has_one_answer_each(row)
+}
+
+fn is_filed_right(row: Private<Pipe>?) -> Bool { row?.owner == inside(row)?.owner() }
+fn has_one_answer_each(row: Private<Pipe>?) -> Bool { inside(row)?.has_one_answer_each() else true }
+fn answers_fit(row: Private<Pipe>?, gap: Gap) -> Bool { rules.answers_fit(inside(row), gap) }

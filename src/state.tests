@@ -98,7 +98,6 @@ test "only a pipe's homeowner agrees or declines" {
 test "an answer lapses when its feet change" {
   rule = "an answer lapses when its feet change"
   expect pipe_verdict("cruz", :crew, pipe => pipe.record(crack_at(30))) == rule
-  expect pipe_verdict("ann", :homeowner, pipe => pipe.answers[0].feet.from = 39) == rule
   lapsing = pipe_verdict("cruz", :crew, pipe => {
     pipe.record(crack_at(30))
     _ = pipe.lapse_answers(10)
@@ -138,6 +137,7 @@ test "an answer is to an open offer, and an agreement is at the county's rate" {
   (unanswered, fair) = (sample_pipe([36, 44]), agreement(anns_feet))
   expect answering(Pipe { ..unanswered, stage: each(:inspected, :open) }, fair) == allowed
   expect answering(unanswered, Answer { ..fair, rate: each(184.99, 185.01) }) == rule
+  expect pipe_verdict("ann", :homeowner, pipe => pipe.answers[0].feet.from = 39) == rule
   expect answering(Pipe { ..unanswered, stage: :closed }, fair) == rule
   expect answering(passed_over(), agreement(Stretch { from: 36, to: 37 })) == rule
   expect answering(Pipe { ..unanswered, answers: [Answer { ..fair, rate: 150 }] }, fair) == rule
