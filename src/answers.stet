@@ -23,6 +23,9 @@ pub fn Pipe.has_one_answer_each(self) -> Bool {
   @answers.all(a => @answers.all(b => a.feet != b.feet or a == b))
 }
 
+// Closing a job ends its offers, so such a pipe is never saved either.
+pub fn Pipe.is_closed_with_answers(self) -> Bool { @stage is :closed and not @answers.is_empty() }
+
 // This replaces any earlier answer about the same feet, and ends the notice of a lapse there.
 pub fn Pipe.give_answer(edit self, answer: Answer) {
   claim every other: Answer {

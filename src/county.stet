@@ -42,6 +42,7 @@ export mutation set_terms(user: User, edit db: State, edit tx: Tx, change: Edit<
     }
   }
 
+  proof if (old db).is_valid() { regrouped_state_is_valid(old db, db) }
   db.terms()
 }
 
@@ -51,4 +52,17 @@ spec fn is_regrouped(before: State, after: State, id: Str) -> Bool {
   after.pipe(id) is some(now)
     and now.is_what_stands_of(was, after.gap)
     and after.pipes.row(id)?.owner == was.owner()
+}
+
+proof fn regrouped_state_is_valid(before: State, after: State) {
+  require before.is_valid() and every id: Text { is_regrouped(before, after, id) }
+  claim after.is_valid()
+
+  prove every id: Text { state.is_valid_row(after.pipes.row(id), after.gap) } by {
+    prove state.is_valid_row(before.pipes.row(id), before.gap) and is_regrouped(before, after, id)
+    if (before.pipe(id), after.pipe(id)) is (some(was), some(now)) {
+      prove every answer in now.answers { was.answers.has(answer) }
+      prove now.has_one_answer_each() and not now.is_closed_with_answers()
+    }
+  }
 }

@@ -6,6 +6,7 @@ import ./access
 import ./events { Event }
 import ./pipe { Answer, Choice, Pipe }
 import ./report { Offer }
+import ./rules { Author }
 import ./saving
 import ./state { State }
 
@@ -65,6 +66,12 @@ fn answer(user: User, edit db: State, edit tx: Tx, id: Str, seen: Seen<Offer>, c
     has_answered(answers(old db, id), answers(db, id), seen.value, choice)
   }
 
+  claim if succeeds and choice is not :closed and (old db).is_valid() {
+    change = state.change_to(id, old db, db)
+    change.answers_only_open_offers(db.terms())
+      and every author: Author { change.leaves_closing_to_crew(author, db.gap) }
+  }
+
   var pipe = access.pipe_to_answer_for(db, user, id)
   offer = unchanged_offer(db, pipe, seen)
   if offer.choice == choice { return }
@@ -74,6 +81,12 @@ fn answer(user: User, edit db: State, edit tx: Tx, id: Str, seen: Seen<Offer>, c
 
   if offer.choice == :agreed and offer.is_final {
     fail calls.invalid("The trench is open, so it's too late to withdraw.")
+  }
+
+  prove if db.is_valid() {
+    pipe.stage is not :closed and every earlier in pipe.answers {
+      earlier.feet != offer.feet or offer.choice == earlier.choice
+    }
   }
 
   pipe.give_answer(Answer { feet: offer.feet, rate: offer.rate, choice, at: tx.now })

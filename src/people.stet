@@ -69,7 +69,10 @@ Invitation is backend.Change {
     if @role is not :homeowner { roles.check_at_least(staff.role, :admin) }
     member = password_reset.invite(edit tx, @email, members.as_staff(staff), database)
     members.set_role(edit tx, member.id, @role.rank(), members.as_staff(staff), database)
-    db.people.put(member.id, state.Person(@name, member.name))
+    is_invited_again = db.people.update(member.id, person => { person.name = @name })
+    if not is_invited_again {
+      db.people.insert(member.id, state.Person(@name, member.name))
+    }
   }
 }
 

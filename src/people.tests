@@ -41,6 +41,14 @@ test "an admin invites someone as crew, demotes them, and disables them" with sc
   })
 }
 
+test "inviting someone again corrects their name, and keeps their address" with scenarios {
+  play(() => {
+    signed_in("admin").send(Server.people.invite("Anne", "ann@example.com", :homeowner))
+    me = invited("ann").0.send(Server.account.me())
+    expect me.name == "ann" and me.email == "ann@example.com"
+  })
+}
+
 test "the crew can't give a role, or change their equals or an admin" with scenarios {
   play(() => {
     ((ann, _), _) = (invited("ann", :crew), invited("bo", :crew))

@@ -29,6 +29,7 @@ export query report(user: User, db: State, id: Text) -> Report {
 export mutation add(user: User, edit db: State, edit tx: Tx, details: Details) -> Text {
   access.check_may_work_on(db, user, details)
   id = tx.new_id()
+  if db.pipes.has(id) { panic("a new id is never in use") }
   check_details(db, id, details)
   saving.save(edit db, edit tx, id, Pipe { details }, [:added])
   id

@@ -59,9 +59,23 @@ pub fn Pipe.finish(edit self, dig: Stretch, current: Terms, now: Moment) -> Repa
     every other in old @digs(current.gap) { other == dig or @digs(current.gap).has(other) }
   }
 
+  claim if succeeds and (old @digs(current.gap)).has(dig) {
+    every answer in old @answers {
+      if (old @offers(current.gap)).has(answer.feet) {
+        @answers.has(answer) or private_feet == answer.feet
+      }
+    }
+  }
+
+  // What has been dug isn't offered again.
+  claim if succeeds {
+    every offer in @offers(current.gap) { not result.feet.has(offer.from) }
+  }
+
   // It answers nothing for the homeowner.
   claim every answer in @answers { answer.choice is :closed or (old @answers).has(answer) }
   claim if old @has_one_answer_each() { @has_one_answer_each() }
+  claim identical(@details, old @details)
 
   spec was = self
   if @stage is not :open {
@@ -131,6 +145,13 @@ pub fn Pipe.open_trench(edit self, gap: Gap) {
 
 // This ends every offer that's left.
 pub fn Pipe.close_job(edit self, gap: Gap) {
+  // The crew never walk away from feet that are agreed.
+  claim if succeeds and old @has_one_answer_each() {
+    every answer in old @answers {
+      answer.choice is not :agreed or not @offers(gap).has(answer.feet)
+    }
+  }
+
   if @stage is :closed { fail calls.invalid("This job is already closed.") }
   if @has_digging_left(gap) {
     fail calls.invalid("Finish the county's digs and the agreed ones first.")

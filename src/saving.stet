@@ -11,7 +11,11 @@ pub fn save(edit db: State, edit tx: Tx, id: Str, take pipe: Pipe, take events: 
   claim db.pipe(id) is some(saved) and saved.is_what_stands_of(pipe, db.gap)
   claim db.pipes.row(id)?.owner == pipe.owner()
   claim db.pipes.differs_only_at(old db.pipes, id)
-  claim if (old db).is_valid() and pipe.has_one_answer_each() { db.is_valid() }
+  claim if (old db).is_valid()
+      and pipe.has_one_answer_each()
+      and not pipe.is_closed_with_answers() {
+    db.is_valid()
+  }
 
   for answer in pipe.lapse_answers(db.gap) { events.push(:lapsed(answer.feet, answer.price())) }
   for event in events {

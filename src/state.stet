@@ -77,6 +77,11 @@ pub State is saved_state.Stored {
     State { people, pipes: _, history, gap, rate } = after
     (is_crew, is_admin) = (tx.role >= Role.crew.rank(), tx.role >= Role.admin.rank())
 
+    // A new State is valid and each change keeps it so, which lets the proofs below rely on that.
+    // Only a test can skip them.
+    spec starts_valid = before.is_valid() and not tx.skips_proof
+    proved require if starts_valid { after.is_valid() }
+
     only_self = people.all_changes(before.people, (id, _, _) => id == tx.user_id)
     kept_names = tx.keeps_rule("only the crew can add or rename someone else", only_self or is_crew)
     proved require kept_names
@@ -86,6 +91,7 @@ pub State is saved_state.Stored {
     })
 
     tx.guard_rule("nobody takes over a pipe by changing their email address", emails_stay)
+    proved require if starts_valid { emails_stay }
 
     has_same_terms = gap == before.gap and rate == before.rate
     kept_terms =
@@ -99,9 +105,11 @@ pub State is saved_state.Stored {
     author = Author { email: before.people.get(tx.user_id)?.email, is_crew }
     by_crew = every_change(before, after, change => change.leaves_work_to_crew(author))
     tx.guard_rule("only the crew work on a pipe, and never on their own", by_crew)
+    proved require if starts_valid { by_crew }
 
     by_owner = every_change(before, after, change => change.leaves_answers_to_homeowner(author))
     tx.guard_rule("only a pipe's homeowner agrees or declines", by_owner)
+    proved require if starts_valid { by_owner }
 
     as_offered =
       every_change(before, after, change => change.answers_only_open_offers(before.terms()))
@@ -109,22 +117,23 @@ pub State is saved_state.Stored {
       "an answer is to an open offer, and an agreement is at the county's rate",
       as_offered,
     )
+    proved require if starts_valid { as_offered }
 
     stay_closed = every_change(before, after, change => change.leaves_closing_to_crew(author, gap))
     tx.guard_rule("only the crew close or reopen an offer", stay_closed)
+    proved require if starts_valid { stay_closed }
 
     are_honored = every_change(before, after, change => change.honors_agreements(author, gap))
     tx.guard_rule("an agreement stands until its feet change", are_honored)
+    proved require if starts_valid { are_honored }
 
     are_kept = every_change(before, after, change => change.keeps_finished_digs())
     tx.guard_rule("a finished dig never changes, and nor does whose it is", are_kept)
+    proved require if starts_valid { are_kept }
 
     as_agreed = every_change(before, after, change => change.charges_only_as_agreed())
     tx.guard_rule("nobody is charged for anything but what they agreed to", as_agreed)
-
-    if not tx.skips_proof {
-      proved require if before.is_valid() { after.is_valid() }
-    }
+    proved require if starts_valid { as_agreed }
   }
 
   // These run after every change too, and also on every row that another release has saved.
@@ -142,6 +151,9 @@ pub State is saved_state.Stored {
 
     one_each = pipes.all_changes(before.pipes, (_, _, row) => has_one_answer_each(row))
     checks.guard_rule("an offer has one answer at most", one_each)
+
+    are_clear = pipes.all_changes(before.pipes, (_, _, row) => is_clear_if_closed(row))
+    checks.guard_rule("a closed job has no answers", are_clear)
 
     // At a start `before` is empty, and this tests exactly what the proofs take for granted.
     are_valid = before.pipes.size() > 0 or after.has_valid_pipes()
@@ -167,6 +179,10 @@ pub proof fn new_state_is_valid() { claim State {}.is_valid() }
 // The saved pipe that has this id, whoever is asking. Only a claim can call this.
 pub spec fn State.pipe(self, id: Str) -> Pipe? { inside(@pipes.row(id)) }
 
+pub spec fn change_to(id: Str, before: State, after: State) -> Change {
+  Change { was: before.pipe(id), now: after.pipe(id) }
+}
+
 fn every_change(before: State, after: State, rule: fn(Change) -> Bool) -> Bool {
   after.pipes.all_changes(before.pipes, (_, was, now) => {
     rule(Change { was: inside(was), now: inside(now) })
@@ -178,10 +194,14 @@ fn inside(row: Private<Pipe>?) -> Pipe? {
   stored.read(private_rows.read_as(stored.owner))
 }
 
-fn is_valid_row(row: Private<Pipe>?, gap: Gap) -> Bool {
-  is_filed_right(row) and answers_fit(row, gap) and has_one_answer_each(row)
+pub fn is_valid_row(row: Private<Pipe>?, gap: Gap) -> Bool {
+  is_filed_right(row)
+    and answers_fit(row, gap)
+    and has_one_answer_each(row)
+    and is_clear_if_closed(row)
 }
 
 fn is_filed_right(row: Private<Pipe>?) -> Bool { row?.owner == inside(row)?.owner() }
 fn has_one_answer_each(row: Private<Pipe>?) -> Bool { inside(row)?.has_one_answer_each() else true }
+fn is_clear_if_closed(row: Private<Pipe>?) -> Bool { inside(row)?.is_closed_with_answers() != true }
 fn answers_fit(row: Private<Pipe>?, gap: Gap) -> Bool { rules.answers_fit(inside(row), gap) }

@@ -132,6 +132,11 @@ test "an offer has one answer at most" {
     == rule
 }
 
+test "a closed job has no answers" {
+  expect pipe_verdict("cruz", :crew, passed_over(), pipe => pipe.close_job(10)) == allowed
+  expect pipe_verdict("cruz", :crew, pipe => pipe.stage = :closed) == "a closed job has no answers"
+}
+
 test "an answer is to an open offer, and an agreement is at the county's rate" {
   rule = "an answer is to an open offer, and an agreement is at the county's rate"
   (unanswered, fair) = (sample_pipe([36, 44]), agreement(anns_feet))

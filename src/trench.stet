@@ -6,6 +6,7 @@ import server/backend { Tx, User }
 import ./access
 import ./pipe { Pipe }
 import ./report { Dig, Job }
+import ./rules { Author }
 import ./saving
 import ./state { State }
 
@@ -31,11 +32,31 @@ export mutation open(user: User, edit db: State, edit tx: Tx, id: Text, seen: Se
 const dig_has_changed = "This dig has changed since you saw it. Look it over, and try again."
 
 export mutation finish(user: User, edit db: State, edit tx: Tx, id: Text, seen: Seen<Dig>) {
+  claim if succeeds and (old db).is_valid() {
+    change = state.change_to(id, old db, db)
+    change.charges_only_as_agreed() and every author: Author {
+      change.leaves_answers_to_homeowner(author) and change.honors_agreements(author, db.gap)
+    }
+  }
+
   var pipe = access.pipe_to_work_on(db, user, id)
   dig = report.planned_digs(pipe, db.terms()).first_where(it => it.id == seen.value.id)
     else fail calls.invalid(dig_has_changed)
   seen.check_unchanged(dig, message: dig_has_changed)
+  prove pipe.digs(db.gap).has(dig.feet)
+  spec was = pipe
   repair = pipe.finish(dig.feet, db.terms(), tx.now)
+  prove if db.is_valid() {
+    was.has_one_answer_each()
+      and every answer in was.answers { was.offers(db.gap).has(answer.feet) }
+  }
+
+  prove every answer in was.answers {
+    if db.is_valid() and answer.choice is :agreed and not pipe.answers.has(answer) {
+      repair.feet.has(answer.feet.from) and not pipe.offers(db.gap).has(answer.feet)
+    }
+  }
+
   saving.save(edit db, edit tx, id, pipe, [:finished(repair.feet, repair.agreement?.price())])
 }
 
