@@ -48,9 +48,11 @@ pub fn Pipe.lapsing(self, gap: Gap) -> List<Answer> {
 
 // This pipe is `was`, with just those of its answers whose feet are still on offer.
 pub spec fn Pipe.is_what_stands_of(self, was: Pipe, gap: Gap) -> Bool {
-  identical(self, Pipe { ..was, answers: @answers, lapsed: @lapsed }) and every answer: Answer {
-    @answers.has(answer) == (was.answers.has(answer) and @offers(gap).has(answer.feet))
-  }
+  identical(self, Pipe { ..was, answers: @answers, lapsed: @lapsed })
+    and @offers(gap) == was.offers(gap)
+    and every answer: Answer {
+      @answers.has(answer) == (was.answers.has(answer) and @offers(gap).has(answer.feet))
+    }
 }
 
 // Drops each answer whose feet are no longer on offer, and returns those that were agreements.

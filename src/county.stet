@@ -23,12 +23,16 @@ export mutation set_terms(user: User, edit db: State, edit tx: Tx, change: Edit<
     db.is_valid() and every id: Text { is_regrouped(old db, db, id) }
   }
 
+  claim db.has_history_of(old db) and every id: Text { has_lapses_recorded(old db, db, id) }
+  claim if succeeds { access.is_admin(user) } else { identical(db, old db) }
+
   access.check_is_admin(user)
   old_gap = db.gap
   Terms { gap, rate } = change.over(db.terms())
   pipes = access.pipes(db, user)
   (db.gap, db.rate) = (gap, rate)
   for id, pipe in pipes {
+    invariant db.has_history_of(old db)
     invariant every other: Text {
       if _rest.has(other) { identical(db.pipes.row(other), (old db).pipes.row(other)) }
     }
@@ -36,6 +40,8 @@ export mutation set_terms(user: User, edit db: State, edit tx: Tx, change: Edit<
     invariant every other: Text {
       if (old db).is_valid() and not _rest.has(other) { is_regrouped(old db, db, other) }
     }
+
+    invariant every other: Text { has_lapses_recorded(old db, db, other) }
 
     if pipe.digs(gap) != pipe.digs(old_gap) {
       saving.save(edit db, edit tx, id, pipe, [:regrouped(gap)])
@@ -52,6 +58,15 @@ spec fn is_regrouped(before: State, after: State, id: Str) -> Bool {
   after.pipe(id) is some(now)
     and now.is_what_stands_of(was, after.gap)
     and after.pipes.row(id)?.owner == was.owner()
+}
+
+spec fn has_lapses_recorded(before: State, after: State, id: Str) -> Bool {
+  (some(was), some(now)) = (before.pipe(id), after.pipe(id)) else return true
+  every answer in was.answers {
+    if answer.choice is :agreed and not now.answers.has(answer) {
+      state.has_new_line(id, :lapsed(answer.feet, answer.price()), before, after)
+    }
+  }
 }
 
 proof fn regrouped_state_is_valid(before: State, after: State) {

@@ -4,9 +4,9 @@ import calls { Seen }
 import server/backend { Tx, User }
 import ./access
 import ./events { Event }
+import ./fair_changes
 import ./pipe { Answer, Choice, Pipe }
 import ./report { Offer }
-import ./rules { Author }
 import ./saving
 import ./state { State }
 
@@ -19,6 +19,8 @@ export mutation agree(user: User, edit db: State, edit tx: Tx, id: Text, seen: S
   }
 
   claim succeeds == may_answer(old db, user, id, shown)
+  claim if succeeds { state.keeps_rules(old db, db, user, id) } else { identical(db, old db) }
+  claim if succeeds and (old db).is_valid() { state.is_recorded(old db, db, id) }
 
   answer(user, edit db, edit tx, id, seen, :agreed)
 }
@@ -33,6 +35,8 @@ export mutation decline(user: User, edit db: State, edit tx: Tx, id: Text, seen:
   }
 
   claim succeeds == (may_answer(old db, user, id, shown) and not is_too_late)
+  claim if succeeds { state.keeps_rules(old db, db, user, id) } else { identical(db, old db) }
+  claim if succeeds and (old db).is_valid() { state.is_recorded(old db, db, id) }
 
   answer(user, edit db, edit tx, id, seen, :declined)
 }
@@ -62,15 +66,13 @@ spec fn may_answer(db: State, user: User, id: Str, shown: Offer) -> Bool {
 }
 
 fn answer(user: User, edit db: State, edit tx: Tx, id: Str, seen: Seen<Offer>, choice: Choice) {
-  claim if succeeds and choice is not :closed and (old db).is_valid() {
+  require choice is not :closed
+  claim if succeeds and (old db).is_valid() {
     has_answered(answers(old db, id), answers(db, id), seen.value, choice)
   }
 
-  claim if succeeds and choice is not :closed and (old db).is_valid() {
-    change = state.change_to(id, old db, db)
-    change.answers_only_open_offers(db.terms())
-      and every author: Author { change.leaves_closing_to_crew(author, db.gap) }
-  }
+  claim if succeeds { state.keeps_rules(old db, db, user, id) } else { identical(db, old db) }
+  claim if succeeds and (old db).is_valid() { state.is_recorded(old db, db, id) }
 
   var pipe = access.pipe_to_answer_for(db, user, id)
   offer = unchanged_offer(db, pipe, seen)
@@ -83,14 +85,22 @@ fn answer(user: User, edit db: State, edit tx: Tx, id: Str, seen: Seen<Offer>, c
     fail calls.invalid("The trench is open, so it's too late to withdraw.")
   }
 
-  prove if db.is_valid() {
-    pipe.stage is not :closed and every earlier in pipe.answers {
+  given = Answer { feet: offer.feet, rate: offer.rate, choice, at: tx.now }
+  pipe.give_answer(given)
+  saving.save(edit db, edit tx, id, pipe, [event_for(offer, choice)])
+
+  proof if (old db).is_valid() and ((old db).pipe(id), db.pipe(id)) is (some(was), some(now)) {
+    prove every earlier in was.answers {
       earlier.feet != offer.feet or offer.choice == earlier.choice
     }
-  }
 
-  pipe.give_answer(Answer { feet: offer.feet, rate: offer.rate, choice, at: tx.now })
-  saving.save(edit db, edit tx, id, pipe, [event_for(offer, choice)])
+    prove every earlier in was.answers { was.offers(db.gap).has(earlier.feet) }
+    prove now.offers(db.gap) == was.offers(db.gap)
+    author = (old db).author(user.id, user.role)
+    fair_changes.answering(was, now, author, db.terms(), given, event_for(offer, choice))
+    prove db.is_valid()
+    prove state.has_new_line(id, event_for(offer, choice), old db, db)
+  }
 }
 
 fn event_for(offer: Offer, choice: Choice) -> Event {

@@ -74,6 +74,11 @@ pub fn Pipe.set_details(edit self, details: Details) {
 }
 
 pub fn Pipe.record(edit self, finding: Finding) {
+  // Only saving the pipe lapses an agreement.
+  claim every answer: Answer {
+    if answer.choice is :agreed { @answers.has(answer) == (old @answers).has(answer) }
+  }
+
   if finding.at >= @details.length {
     fail calls.invalid("The pipe ends at {@details.length} ft. Enter less than that.", field: "at")
   }

@@ -60,10 +60,8 @@ pub fn Pipe.finish(edit self, dig: Stretch, current: Terms, now: Moment) -> Repa
   }
 
   claim if succeeds and (old @digs(current.gap)).has(dig) {
-    every answer in old @answers {
-      if (old @offers(current.gap)).has(answer.feet) {
-        @answers.has(answer) or private_feet == answer.feet
-      }
+    every offer in old @offers(current.gap) {
+      private_feet == offer or (not offer.overlaps(dig) and @offers(current.gap).has(offer))
     }
   }
 
@@ -77,7 +75,6 @@ pub fn Pipe.finish(edit self, dig: Stretch, current: Terms, now: Moment) -> Repa
   claim if old @has_one_answer_each() { @has_one_answer_each() }
   claim identical(@details, old @details)
 
-  spec was = self
   if @stage is not :open {
     fail calls.invalid("Open the trench before you finish a dig.")
   }
@@ -86,7 +83,6 @@ pub fn Pipe.finish(edit self, dig: Stretch, current: Terms, now: Moment) -> Repa
   repair = Repair { feet, defects: @defects_in(feet), agreement: @agreement_for(dig), at: now }
   @repairs.push(repair)
   @defects.retain(defect => not feet.has(defect.finding.at))
-  proof other_digs_stay(was, self, current.gap, dig)
   @answers.retain(answer => not answer.feet.overlaps(dig))
 
   // The hole has been filled, so any private defects that are left have missed their chance.
@@ -94,6 +90,8 @@ pub fn Pipe.finish(edit self, dig: Stretch, current: Terms, now: Moment) -> Repa
     @give_answer(Answer { feet: left, rate: current.rate, choice: :closed, at: now })
   }
 
+  proof other_digs_stay(old self, self, current.gap, dig)
+  proof other_offers_stay(old self, self, current.gap, dig)
   repair
 }
 
@@ -112,6 +110,21 @@ proof fn other_digs_stay(was: Pipe, now: Pipe, gap: Gap, dig: Stretch) {
     prove not other.overlaps(dig)
     digs.group_finds_just_the_digs(before, gap, other)
     digs.group_finds_just_the_digs(after, gap, other)
+  }
+}
+
+proof fn other_offers_stay(was: Pipe, now: Pipe, gap: Gap, dig: Stretch) {
+  spec line = was.details.county_line
+
+  require now.details.county_line == line
+  require if was.digs(gap).has(dig) {
+    every other in was.digs(gap) { other == dig or now.digs(gap).has(other) }
+  }
+
+  claim if was.digs(gap).has(dig) {
+    every offer in was.offers(gap) {
+      dig.private_part(line) == offer or (not offer.overlaps(dig) and now.offers(gap).has(offer))
+    }
   }
 }
 

@@ -2,7 +2,9 @@
 // removed.
 import ../share/digs { Gap }
 import ../share/terms { Terms }
+import ./events { Event }
 import ./pipe { Answer, Pipe }
+import ../share/feet { Stretch }
 
 // `was` is none for a pipe that's being added, and `now` for one that's being removed.
 pub data Change { was: Pipe?, now: Pipe? }
@@ -38,7 +40,7 @@ pub fn Change.answers_only_open_offers(self, terms: Terms) -> Bool {
 }
 
 // Agreed feet aren't open to a second agreement, which could carry a newer rate.
-fn is_open_to(pipe: Pipe, answer: Answer, terms: Terms) -> Bool {
+pub fn is_open_to(pipe: Pipe, answer: Answer, terms: Terms) -> Bool {
   is_settled = pipe.answers.any(earlier => {
     earlier.feet == answer.feet and (earlier.choice is :closed or earlier.choice == answer.choice)
   })
@@ -96,6 +98,31 @@ pub fn Change.charges_only_as_agreed(self) -> Bool {
   }
 
   true
+}
+
+// The history gets a line for each agreement that's made or ends, and for each dig and its charge.
+pub fn Change.lines_owed(self, gap: Gap) -> List<Event> {
+  // Other rules see to it that a pipe isn't added or removed with an agreement or a finished dig.
+  (some(was), some(now)) = (@was, @now) else return []
+  finished = now.repairs[min(was.repairs.size, now.repairs.size)..]
+  made = now.answers.filter(answer => answer.choice is :agreed and not was.answers.has(answer))
+  ended = was.answers.filter(answer => {
+    answer.choice is :agreed
+      and not now.answers.has(answer)
+      and not finished.any(repair => repair.agreement == answer)
+  })
+
+  (is_transferred, offers) = (was.details.owner_email != now.details.owner_email, now.offers(gap))
+  made.map(answer => Event.agreed(answer.feet, answer.price()))
+    + ended.map(answer => ending_of(answer, is_transferred, offers))
+    + finished.map(repair => Event.finished(repair.feet, repair.agreement?.price()))
+}
+
+// How an agreement ended, if it wasn't by its dig being finished.
+fn ending_of(agreement: Answer, is_transferred: Bool, offers: [Stretch]) -> Event {
+  if is_transferred { return :transferred }
+  if offers.has(agreement.feet) { return :withdrew(agreement.feet) }
+  :lapsed(agreement.feet, agreement.price())
 }
 
 pub fn answers_fit(pipe: Pipe?, gap: Gap) -> Bool {

@@ -5,7 +5,7 @@ import server/private_rows { Private }
 import ./events { Event }
 import ./notices
 import ./pipe { Pipe }
-import ./state { Entry, State }
+import ./state { Entry, State, has_new_line }
 
 pub fn save(edit db: State, edit tx: Tx, id: Str, take pipe: Pipe, take events: List<Event>) {
   claim db.pipe(id) is some(saved) and saved.is_what_stands_of(pipe, db.gap)
@@ -17,12 +17,35 @@ pub fn save(edit db: State, edit tx: Tx, id: Str, take pipe: Pipe, take events: 
     db.is_valid()
   }
 
+  claim db.has_history_of(old db)
+  claim every event in events { has_new_line(id, event, old db, db) }
+  claim every answer in pipe.answers {
+    if answer.choice is :agreed and not pipe.offers(db.gap).has(answer.feet) {
+      has_new_line(id, :lapsed(answer.feet, answer.price()), old db, db)
+    }
+  }
+
   for answer in pipe.lapse_answers(db.gap) { events.push(:lapsed(answer.feet, answer.price())) }
-  for event in events {
+  prove every answer in (old pipe).answers {
+    if answer.choice is :agreed and not pipe.answers.has(answer) {
+      events.has(:lapsed(answer.feet, answer.price()))
+    }
+  }
+
+  add_lines(edit db, tx, id, events)
+  notices.queue(edit tx, id, pipe, events)
+  db.pipes.put(id, Private(pipe.owner(), pipe))
+}
+
+fn add_lines(edit db: State, tx: Tx, id: Str, events: [Event]) {
+  claim db.has_history_of(old db)
+  claim every event in events { has_new_line(id, event, old db, db) }
+
+  for done, event in events {
+    invariant db.has_history_of(old db)
+    invariant every added in events[..done] { has_new_line(id, added, old db, db) }
+
     entry = Entry { event, at: tx.now, author_id: tx.user_id }
     db.history.insert((id, db.history.count_under(id)), Private(id, entry))
   }
-
-  notices.queue(edit tx, id, pipe, events)
-  db.pipes.put(id, Private(pipe.owner(), pipe))
 }

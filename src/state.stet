@@ -1,5 +1,6 @@
 // What the server saves, and the rules that it follows. Rows are held in memory, and each change is
 // synced to a log on disk before the reply is sent.
+import server/backend { User }
 import server/members
 import server/private_rows { Private }
 import server/saved_state
@@ -7,6 +8,7 @@ import server/store
 import ../share/digs { Gap }
 import ../share/terms { Rate, Terms }
 import ./events { Event }
+import ./fair_changes
 import ./pipe { Pipe }
 import ./roles { Role }
 import ./rules { Author, Change }
@@ -74,7 +76,7 @@ pub State is saved_state.Stored {
   // nothing is saved. state.tests breaks each one on purpose.
   fn rules(before: State, after: State, edit tx: saved_state.Tx) {
     // A new table won't compile until it's listed here. Give it a rule, or write `name: _`.
-    State { people, pipes: _, history, gap, rate } = after
+    State { people, pipes, history, gap, rate } = after
     (is_crew, is_admin) = (tx.role >= Role.crew.rank(), tx.role >= Role.admin.rank())
 
     // A new State is valid and each change keeps it so, which lets the proofs below rely on that.
@@ -102,7 +104,7 @@ pub State is saved_state.Stored {
     kept_history = tx.keeps_rule("a pipe's history is only ever added to", is_intact)
     proved require kept_history
 
-    author = Author { email: before.people.get(tx.user_id)?.email, is_crew }
+    author = before.author(tx.user_id, tx.role)
     by_crew = every_change(before, after, change => change.leaves_work_to_crew(author))
     tx.guard_rule("only the crew work on a pipe, and never on their own", by_crew)
     proved require if starts_valid { by_crew }
@@ -134,6 +136,14 @@ pub State is saved_state.Stored {
     as_agreed = every_change(before, after, change => change.charges_only_as_agreed())
     tx.guard_rule("nobody is charged for anything but what they agreed to", as_agreed)
     proved require if starts_valid { as_agreed }
+
+    are_recorded = pipes.all_changes(before.pipes, (id, was, now) => {
+      owed = Change { was: inside(was), now: inside(now) }.lines_owed(gap)
+      owed.all(event => finds_new_line(id, event, before, after))
+    })
+
+    tx.guard_rule("each agreement, lapse and charge gets its line of history", are_recorded)
+    proved require if starts_valid { are_recorded }
   }
 
   // These run after every change too, and also on every row that another release has saved.
@@ -179,8 +189,52 @@ pub proof fn new_state_is_valid() { claim State {}.is_valid() }
 // The saved pipe that has this id, whoever is asking. Only a claim can call this.
 pub spec fn State.pipe(self, id: Str) -> Pipe? { inside(@pipes.row(id)) }
 
-pub spec fn change_to(id: Str, before: State, after: State) -> Change {
-  Change { was: before.pipe(id), now: after.pipe(id) }
+// All that `State.rules` asks of a change to one pipe. A mutation claims this if it's too long for
+// the rules' proofs to follow.
+pub spec fn keeps_rules(before: State, after: State, user: User, id: Str) -> Bool {
+  change = Change { was: before.pipe(id), now: after.pipe(id) }
+  is_fair = fair_changes.is_fair(change, before.author(user.id, user.role), before.terms())
+  is_unchanged = identical(after.pipes.row(id), before.pipes.row(id))
+  after.has_history_of(before)
+    and after.pipes.differs_only_at(before.pipes, id)
+    and if before.is_valid() { after.is_valid() and (is_unchanged or is_fair) }
+}
+
+pub spec fn is_recorded(before: State, after: State, id: Str) -> Bool {
+  owed = Change { was: before.pipe(id), now: after.pipe(id) }.lines_owed(after.gap)
+  every event in owed { has_new_line(id, event, before, after) }
+}
+
+pub fn State.author(self, user_id: Str, role: Int) -> Author {
+  Author { email: @people.get(user_id)?.email, is_crew: role >= Role.crew.rank() }
+}
+
+fn finds_new_line(id: Str, event: Event, before: State, after: State) -> Bool {
+  claim result == has_new_line(id, event, before, after)
+
+  for row in after.history.all().under(id).reversed() {
+    if not before.history.has(row.key()) and event_in(row.value(), id) == event { return true }
+  }
+
+  false
+}
+
+pub spec fn has_new_line(id: Str, event: Event, before: State, after: State) -> Bool {
+  opaque
+
+  any line: Int {
+    before.history.row((id, line)) is none and event_in(after.history.row((id, line)), id) == event
+  }
+}
+
+pub spec fn State.has_history_of(self, earlier: State) -> Bool {
+  every key: (Text, Int) {
+    earlier.history.row(key) is none or identical(@history.row(key), earlier.history.row(key))
+  }
+}
+
+fn event_in(row: Private<Entry>?, pipe_id: Str) -> Event? {
+  (try row).read(private_rows.read_as(pipe_id))?.event
 }
 
 fn every_change(before: State, after: State, rule: fn(Change) -> Bool) -> Bool {

@@ -5,6 +5,9 @@ import calls { CallError }
 import ../share/feet { Distance, Stretch }
 import ./pipe { Answer, Stage, agreed_pipe, agreement, crack_at, sample_details, sample_pipe }
 
+const anns_feet = Stretch { from: 36, to: 40 }
+const anns_dig = Stretch { from: 36, to: 45 }
+
 // Ann has agreed to the repair of 36–40 ft. The county's dig at 70 ft is finished.
 fn anns_pipe(stage: Stage = :inspected) -> Pipe {
   var pipe = agreed_pipe([36, 44, 70])
@@ -28,7 +31,7 @@ fn verdict(user_id: Str, role: Role, was: Pipe? = none, make_edit: fn(edit State
   var before = State {}
   before.people.insert("ann", Person("Ann", "ann@example.com"))
   before.pipes.insert("1", Private("ann@example.com", was else anns_pipe()))
-  before.history.insert(("1", 0), entry(:added))
+  before.history.insert(("1", 0), entry(:agreed(anns_feet, 740)))
   var after = copy before, tx = saved_state.fake_tx(user_id, Moment.epoch(), role.rank())
   make_edit(edit after)
   saved_state.run_rules(before, after, edit tx)
@@ -39,11 +42,15 @@ fn pipe_verdict(
   user_id: Str,
   role: Role,
   was: Pipe? = none,
+  lines: [Event] = [],
   make_edit: fn(edit Pipe) fails CallError,
 ) -> Text {
   var pipe = was else anns_pipe()
   make_edit(edit pipe)
-  verdict(user_id, role, was, db => db.pipes.put("1", Private(pipe.owner(), pipe)))
+  verdict(user_id, role, was, db => {
+    db.pipes.put("1", Private(pipe.owner(), pipe))
+    for i, event in lines { db.history.insert(("1", i + 1), entry(event)) }
+  })
 }
 
 test "only the crew can add or rename someone else" {
@@ -89,7 +96,12 @@ test "only the crew work on a pipe, and never on their own" {
 
 test "only a pipe's homeowner agrees or declines" {
   rule = "only a pipe's homeowner agrees or declines"
-  expect pipe_verdict("ann", :homeowner, pipe => pipe.answers[0].choice = :declined) == allowed
+  expect pipe_verdict(
+    "ann",
+    :homeowner,
+    lines: [:withdrew(anns_feet)],
+    pipe => pipe.answers[0].choice = :declined,
+  ) == allowed
   expect pipe_verdict("cruz", :admin, pipe => pipe.answers[0].choice = :declined) == rule
   expect pipe_verdict("cruz", :admin, pipe => pipe.answers[0].rate = 500) == rule
   expect pipe_verdict("cruz", :crew, pipe => pipe.details = sample_details("bo")) == rule
@@ -98,7 +110,7 @@ test "only a pipe's homeowner agrees or declines" {
 test "an answer lapses when its feet change" {
   rule = "an answer lapses when its feet change"
   expect pipe_verdict("cruz", :crew, pipe => pipe.record(crack_at(30))) == rule
-  lapsing = pipe_verdict("cruz", :crew, pipe => {
+  lapsing = pipe_verdict("cruz", :crew, lines: [:lapsed(anns_feet, 740)], pipe => {
     pipe.record(crack_at(30))
     _ = pipe.lapse_answers(10)
   })
@@ -112,8 +124,6 @@ test "a pipe is private to the homeowner that it names" {
   expect verdict("cruz", :crew, db => db.pipes.put("1", misfiled)) == rule
 }
 
-const anns_feet = Stretch { from: 36, to: 40 }
-
 // The crew dug their part of 36–45 ft with no agreement, so the offer of 36–37 ft has closed.
 fn passed_over() -> Pipe {
   var pipe = sample_pipe([36, 44])
@@ -122,7 +132,8 @@ fn passed_over() -> Pipe {
 }
 
 fn answering(was: Pipe, answer: Answer) -> Text {
-  pipe_verdict("ann", :homeowner, was, pipe => pipe.give_answer(answer))
+  line = Event.agreed(answer.feet, answer.price())
+  pipe_verdict("ann", :homeowner, was, [line], pipe => pipe.give_answer(answer))
 }
 
 test "an offer has one answer at most" {
@@ -169,7 +180,12 @@ test "only the crew close or reopen an offer" {
 
 test "an agreement stands until its feet change" {
   rule = "an agreement stands until its feet change"
-  expect pipe_verdict("ann", :homeowner, pipe => pipe.answers.clear()) == allowed
+  expect pipe_verdict(
+    "ann",
+    :homeowner,
+    lines: [:withdrew(anns_feet)],
+    pipe => pipe.answers.clear(),
+  ) == allowed
   expect pipe_verdict("ann", :homeowner, anns_pipe(:open), pipe => pipe.answers.clear()) == rule
   expect pipe_verdict("cruz", :crew, pipe => pipe.answers.clear()) == rule
   expect verdict("cruz", :crew, agreed_pipe([36]), db => db.pipes.remove("1")) == rule
@@ -200,8 +216,52 @@ test "nobody is charged for anything but what they agreed to" {
 }
 
 fn finish_and(tamper: fn(edit Pipe)) -> Text {
-  pipe_verdict("cruz", :crew, pipe => {
+  pipe_verdict("cruz", :crew, lines: [:finished(anns_dig, 740)], pipe => {
     finish(edit pipe, 36, 45)
     tamper(edit pipe)
   })
+}
+
+const unrecorded = "each agreement, lapse and charge gets its line of history"
+
+// The history already has a line just like this one, which mustn't count.
+test "an agreement gets a line of its own, with its price" {
+  (lines, expected): (List<Event>, Text) = each(
+    ([:agreed(anns_feet, 740)], allowed),
+    ([:agreed(anns_feet, 185)], unrecorded),
+    ([], unrecorded),
+  )
+
+  unanswered = sample_pipe([36, 44])
+  expect pipe_verdict(
+    "ann",
+    :homeowner,
+    unanswered,
+    lines,
+    pipe => pipe.give_answer(agreement(anns_feet)),
+  ) == expected
+}
+
+test "an agreement that ends gets a line that says how" {
+  (withdrew, lapsed) = (Event.withdrew(anns_feet), Event.lapsed(anns_feet, 740))
+  line = each(withdrew, lapsed, Event.lapsed(anns_feet, 185), Event.transferred)
+
+  withdrawing = pipe_verdict("ann", :homeowner, lines: [line], pipe => pipe.answers.clear())
+  lapsing = pipe_verdict("cruz", :crew, lines: [line], pipe => {
+    pipe.record(crack_at(30))
+    _ = pipe.lapse_answers(10)
+  })
+
+  transferring =
+    pipe_verdict("cruz", :crew, lines: [line], pipe => pipe.set_details(sample_details("bo")))
+  expect withdrawing == if line == withdrew { allowed } else { unrecorded }
+  expect lapsing == if line == lapsed { allowed } else { unrecorded }
+  expect transferring == if line is :transferred { allowed } else { unrecorded }
+}
+
+test "a finished dig gets a line, with its feet and its charge" {
+  wrong: Event =
+    each(:finished(anns_dig, none), :finished(anns_dig, 185), :finished(anns_feet, 740))
+  expect pipe_verdict("cruz", :crew, lines: [wrong], pipe => finish(edit pipe, 36, 45))
+    == unrecorded
 }

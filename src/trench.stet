@@ -4,9 +4,9 @@ import calls { Seen }
 import time
 import server/backend { Tx, User }
 import ./access
+import ./fair_changes
 import ./pipe { Pipe }
 import ./report { Dig, Job }
-import ./rules { Author }
 import ./saving
 import ./state { State }
 
@@ -32,32 +32,24 @@ export mutation open(user: User, edit db: State, edit tx: Tx, id: Text, seen: Se
 const dig_has_changed = "This dig has changed since you saw it. Look it over, and try again."
 
 export mutation finish(user: User, edit db: State, edit tx: Tx, id: Text, seen: Seen<Dig>) {
-  claim if succeeds and (old db).is_valid() {
-    change = state.change_to(id, old db, db)
-    change.charges_only_as_agreed() and every author: Author {
-      change.leaves_answers_to_homeowner(author) and change.honors_agreements(author, db.gap)
-    }
-  }
+  claim if succeeds { state.keeps_rules(old db, db, user, id) } else { identical(db, old db) }
+  claim if succeeds and (old db).is_valid() { state.is_recorded(old db, db, id) }
 
   var pipe = access.pipe_to_work_on(db, user, id)
   dig = report.planned_digs(pipe, db.terms()).first_where(it => it.id == seen.value.id)
     else fail calls.invalid(dig_has_changed)
   seen.check_unchanged(dig, message: dig_has_changed)
-  prove pipe.digs(db.gap).has(dig.feet)
-  spec was = pipe
   repair = pipe.finish(dig.feet, db.terms(), tx.now)
-  prove if db.is_valid() {
-    was.has_one_answer_each()
-      and every answer in was.answers { was.offers(db.gap).has(answer.feet) }
-  }
-
-  prove every answer in was.answers {
-    if db.is_valid() and answer.choice is :agreed and not pipe.answers.has(answer) {
-      repair.feet.has(answer.feet.from) and not pipe.offers(db.gap).has(answer.feet)
-    }
-  }
-
+  spec finished = pipe
   saving.save(edit db, edit tx, id, pipe, [:finished(repair.feet, repair.agreement?.price())])
+
+  proof if (old db).is_valid() and ((old db).pipe(id), db.pipe(id)) is (some(was), some(now)) {
+    prove was.digs(db.gap).has(dig.feet) and was.has_one_answer_each()
+    prove every answer in was.answers { was.offers(db.gap).has(answer.feet) }
+    prove now.is_what_stands_of(finished, db.gap)
+    prove now.offers(db.gap) == finished.offers(db.gap)
+    fair_changes.finishing(was, now, (old db).author(user.id, user.role), db.terms(), repair)
+  }
 }
 
 export mutation close(user: User, edit db: State, edit tx: Tx, id: Text, seen: Seen<Job>) {

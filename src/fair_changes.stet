@@ -1,0 +1,73 @@
+// Why answering an offer and finishing a dig keep the rules. The prover follows the other mutations
+// without this help. None of it is compiled.
+import ../share/terms { Terms }
+import ./events { Event }
+import ./pipe { Answer, Pipe, Repair }
+import ./rules { Author, Change }
+
+// The change passes every test in rules.stet, under terms that it leaves alone.
+pub spec fn is_fair(change: Change, author: Author, terms: Terms) -> Bool {
+  opaque
+
+  change.leaves_work_to_crew(author)
+    and change.leaves_answers_to_homeowner(author)
+    and change.answers_only_open_offers(terms)
+    and change.leaves_closing_to_crew(author, terms.gap)
+    and change.honors_agreements(author, terms.gap)
+    and change.keeps_finished_digs()
+    and change.charges_only_as_agreed()
+}
+
+pub proof fn answering(
+  was: Pipe,
+  now: Pipe,
+  author: Author,
+  terms: Terms,
+  given: Answer,
+  line: Event,
+) {
+  spec change = Change { was, now }
+
+  require author.email == was.owner() and given.choice is not :closed
+  require identical(now, Pipe { ..was, answers: now.answers, lapsed: now.lapsed })
+  require every answer in now.answers { answer == given or was.answers.has(answer) }
+  require every answer in was.answers { answer.feet == given.feet or now.answers.has(answer) }
+  require rules.is_open_to(was, given, terms)
+  require if given.choice is :agreed { line == :agreed(given.feet, given.price()) }
+  require every answer in was.answers {
+    if answer.feet == given.feet and answer.choice is :agreed {
+      was.stage is not :open and line == :withdrew(given.feet)
+    }
+  }
+
+  claim is_fair(change, author, terms)
+  claim every owed in change.lines_owed(terms.gap) { owed == line }
+
+  prove now.offers(terms.gap) == was.offers(terms.gap)
+}
+
+pub proof fn finishing(was: Pipe, now: Pipe, author: Author, terms: Terms, repair: Repair) {
+  spec change = Change { was, now }
+
+  require author.is_crew and author.email != was.owner()
+  require identical(now.details, was.details) and now.repairs == was.repairs + [repair]
+  require repair.feet.private_part(was.details.county_line) == repair.agreement?.feet
+  require if repair.agreement is some(used) {
+    used.choice is :agreed
+      and was.answers.has(used)
+      and not now.answers.has(used)
+      and not now.offers(terms.gap).has(used.feet)
+  }
+
+  require every answer in now.answers { answer.choice is :closed or was.answers.has(answer) }
+  require every answer in was.answers {
+    answer.choice is not :agreed or now.answers.has(answer) or repair.agreement == answer
+  }
+
+  claim is_fair(change, author, terms)
+  claim every owed in change.lines_owed(terms.gap) {
+    owed == :finished(repair.feet, repair.agreement?.price())
+  }
+
+  prove now.repairs[was.repairs.size..] == [repair]
+}
