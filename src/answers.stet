@@ -82,49 +82,3 @@ pub fn Pipe.lapse_answers(edit self, gap: Gap) -> List<Answer> {
   @lapsed.retain(answer => offers.any(feet => feet.overlaps(answer.feet)))
   lapsing
 }
-
-// An agreement lapses if a finding changes its price, and stands if it doesn't. Nothing calls this.
-// It takes the steps that the server does for a finding, so that they can be proved together.
-pub fn lapses_just_when_price_changes(
-  take pipe: Pipe,
-  gap: Gap,
-  agreed: Answer,
-  finding: Finding,
-) -> Bool {
-  require agreed.choice is :agreed
-    and pipe.answers.has(agreed)
-    and pipe.offers(gap).has(agreed.feet)
-  claim result
-
-  spec was = pipe
-  pipe.record(finding) catch _ { return true }
-  proof offers_only_grow(was, pipe, gap, agreed.feet)
-  lapsed = pipe.lapse_answers(gap)
-  dig = pipe.digs(gap).first_where(it => it.overlaps(agreed.feet)) else return false
-  feet = dig.private_part(pipe.details.county_line) else return false
-  is_same_price = terms.price(feet, agreed.rate) == agreed.price()
-  pipe.answers.has(agreed) == is_same_price and lapsed.has(agreed) != is_same_price
-}
-
-proof fn offers_only_grow(was: Pipe, now: Pipe, gap: Gap, offer: Stretch) {
-  require every defect in was.defects { now.defects.has(defect) }
-  require was.offers(gap).has(offer)
-  claim any dig in now.digs(gap) { dig.overlaps(offer) }
-  claim every dig in now.digs(gap) {
-    if dig.overlaps(offer) { dig.from <= offer.from and offer.to <= dig.to }
-  }
-
-  (before, after) = (was.defective_feet(), now.defective_feet())
-  prove every foot in before { after.has(foot) }
-  if was.digs(gap).first_where(it => it.private_part(was.details.county_line) == offer)
-      is some(dig) {
-    digs.group_finds_just_the_digs(before, gap, dig)
-    prove after.has(dig.from)
-    prove every grown in now.digs(gap) {
-      if grown.overlaps(offer) { grown.from <= dig.from and dig.to <= grown.to }
-    } by {
-      digs.group_finds_just_the_digs(after, gap, grown)
-      digs.digs_only_grow(before, after, gap, dig, grown)
-    }
-  }
-}

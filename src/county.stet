@@ -19,6 +19,7 @@ export query would_lapse(user: User, db: State, gap: Gap) -> Int {
 }
 
 export mutation set_terms(user: User, edit db: State, edit tx: Tx, change: Edit<Terms>) -> Terms {
+  // A new gap reaches every pipe in the county.
   claim if succeeds and (old db).is_valid() {
     db.is_valid() and every id: Text { is_regrouped(old db, db, id) }
   }

@@ -1,5 +1,6 @@
 // All that's saved about one pipe.
 part answers
+part pipe_proofs
 part repairs
 
 import calls

@@ -95,39 +95,6 @@ pub fn Pipe.finish(edit self, dig: Stretch, current: Terms, now: Moment) -> Repa
   repair
 }
 
-proof fn other_digs_stay(was: Pipe, now: Pipe, gap: Gap, dig: Stretch) {
-  require every defect in now.defects { was.defects.has(defect) }
-  require every defect in was.defects { dig.has(defect.finding.at) or now.defects.has(defect) }
-  claim if was.digs(gap).has(dig) {
-    every other in was.digs(gap) { other == dig or now.digs(gap).has(other) }
-  }
-
-  if not was.digs(gap).has(dig) { return }
-  (before, after) = (was.defective_feet(), now.defective_feet())
-  prove every foot in after { before.has(foot) }
-  prove every foot in before { dig.has(foot) or after.has(foot) }
-  prove every other in was.digs(gap) { other == dig or now.digs(gap).has(other) } by {
-    prove not other.overlaps(dig)
-    digs.group_finds_just_the_digs(before, gap, other)
-    digs.group_finds_just_the_digs(after, gap, other)
-  }
-}
-
-proof fn other_offers_stay(was: Pipe, now: Pipe, gap: Gap, dig: Stretch) {
-  spec line = was.details.county_line
-
-  require now.details.county_line == line
-  require if was.digs(gap).has(dig) {
-    every other in was.digs(gap) { other == dig or now.digs(gap).has(other) }
-  }
-
-  claim if was.digs(gap).has(dig) {
-    every offer in was.offers(gap) {
-      dig.private_part(line) == offer or (not offer.overlaps(dig) and now.offers(gap).has(offer))
-    }
-  }
-}
-
 // Booking a day while the trench is open puts off the rest of the work.
 pub fn Pipe.book(edit self, day: time.Date, now: Moment) {
   claim if succeeds { identical(self, Pipe { ..old self, stage: :booked(day) }) }

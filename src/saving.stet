@@ -17,6 +17,7 @@ pub fn save(edit db: State, edit tx: Tx, id: Str, take pipe: Pipe, take events: 
     db.is_valid()
   }
 
+  // Each event gets a line, and so does each agreement that lapses.
   claim db.has_history_of(old db)
   claim every event in events { has_new_line(id, event, old db, db) }
   claim every answer in pipe.answers {

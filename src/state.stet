@@ -1,5 +1,8 @@
 // What the server saves, and the rules that it follows. Rows are held in memory, and each change is
 // synced to a log on disk before the reply is sent.
+part state_specs
+part valid_state
+
 import server/backend { User }
 import server/members
 import server/private_rows { Private }
@@ -73,7 +76,8 @@ pub State is saved_state.Stored {
   staff_role = Role.crew.rank()  // The lowest rank for an export that takes `Staff`.
 
   // This runs after every change, whichever mutation, job or sign-up made it. If a rule is broken,
-  // nothing is saved. state.tests breaks each one on purpose.
+  // nothing is saved. state.tests breaks each one on purpose. The `proved require` after a rule
+  // proves that no change can break it.
   fn rules(before: State, after: State, edit tx: saved_state.Tx) {
     // A new table won't compile until it's listed here. Give it a rule, or write `name: _`.
     State { people, pipes, history, gap, rate } = after
@@ -171,40 +175,6 @@ pub State is saved_state.Stored {
   }
 }
 
-// What the invariants come to, which the other rules' proofs start from.
-pub spec fn State.is_valid(self) -> Bool {
-  opaque
-
-  every id: Text { is_valid_row(@pipes.row(id), @gap) }
-}
-
-fn State.has_valid_pipes(self) -> Bool {
-  claim result == @is_valid()
-
-  @pipes.all().values().all(row => is_valid_row(row, @gap))
-}
-
-pub proof fn new_state_is_valid() { claim State {}.is_valid() }
-
-// The saved pipe that has this id, whoever is asking. Only a claim can call this.
-pub spec fn State.pipe(self, id: Str) -> Pipe? { inside(@pipes.row(id)) }
-
-// All that `State.rules` asks of a change to one pipe. A mutation claims this if it's too long for
-// the rules' proofs to follow.
-pub spec fn keeps_rules(before: State, after: State, user: User, id: Str) -> Bool {
-  change = Change { was: before.pipe(id), now: after.pipe(id) }
-  is_fair = fair_changes.is_fair(change, before.author(user.id, user.role), before.terms())
-  is_unchanged = identical(after.pipes.row(id), before.pipes.row(id))
-  after.has_history_of(before)
-    and after.pipes.differs_only_at(before.pipes, id)
-    and if before.is_valid() { after.is_valid() and (is_unchanged or is_fair) }
-}
-
-pub spec fn is_recorded(before: State, after: State, id: Str) -> Bool {
-  owed = Change { was: before.pipe(id), now: after.pipe(id) }.lines_owed(after.gap)
-  every event in owed { has_new_line(id, event, before, after) }
-}
-
 pub fn State.author(self, user_id: Str, role: Int) -> Author {
   Author { email: @people.get(user_id)?.email, is_crew: role >= Role.crew.rank() }
 }
@@ -217,20 +187,6 @@ fn finds_new_line(id: Str, event: Event, before: State, after: State) -> Bool {
   }
 
   false
-}
-
-pub spec fn has_new_line(id: Str, event: Event, before: State, after: State) -> Bool {
-  opaque
-
-  any line: Int {
-    before.history.row((id, line)) is none and event_in(after.history.row((id, line)), id) == event
-  }
-}
-
-pub spec fn State.has_history_of(self, earlier: State) -> Bool {
-  every key: (Text, Int) {
-    earlier.history.row(key) is none or identical(@history.row(key), earlier.history.row(key))
-  }
 }
 
 fn event_in(row: Private<Entry>?, pipe_id: Str) -> Event? {
@@ -247,15 +203,3 @@ fn inside(row: Private<Pipe>?) -> Pipe? {
   stored = try row
   stored.read(private_rows.read_as(stored.owner))
 }
-
-pub fn is_valid_row(row: Private<Pipe>?, gap: Gap) -> Bool {
-  is_filed_right(row)
-    and answers_fit(row, gap)
-    and has_one_answer_each(row)
-    and is_clear_if_closed(row)
-}
-
-fn is_filed_right(row: Private<Pipe>?) -> Bool { row?.owner == inside(row)?.owner() }
-fn has_one_answer_each(row: Private<Pipe>?) -> Bool { inside(row)?.has_one_answer_each() else true }
-fn is_clear_if_closed(row: Private<Pipe>?) -> Bool { inside(row)?.is_closed_with_answers() != true }
-fn answers_fit(row: Private<Pipe>?, gap: Gap) -> Bool { rules.answers_fit(inside(row), gap) }
