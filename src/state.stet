@@ -99,6 +99,13 @@ pub State is saved_state.Stored {
     tx.guard_rule("nobody takes over a pipe by changing their email address", emails_stay)
     proved require if starts_valid { emails_stay }
 
+    // This one isn't proved. Without it, a person could be removed and added under another address.
+    emails_match = people.all_changes(before.people, (id, was, now) => {
+      was is not none or now?.email == tx.members.get(id)?.name.lower_ascii()
+    })
+
+    tx.guard_rule("a person is added with their account's email address", emails_match)
+
     has_same_terms = gap == before.gap and rate == before.rate
     kept_terms =
       tx.keeps_rule("only an admin sets the gap and the rate", has_same_terms or is_admin)

@@ -67,6 +67,13 @@ test "nobody takes over a pipe by changing their email address" {
   expect verdict("ann", :homeowner, db => db.people.put("ann", posing)) == rule
 }
 
+// Every scene adds people with their own addresses.
+test "a person is added with their account's email address" {
+  rule = "a person is added with their account's email address"
+  posing = Person("Mal", "ann@example.com")
+  expect verdict("mal", :homeowner, db => db.people.insert("mal", posing)) == rule
+}
+
 test "only an admin sets the gap and the rate" {
   rule = "only an admin sets the gap and the rate"
   expect verdict("al", :admin, db => (db.gap, db.rate) = (12, 200)) == allowed
