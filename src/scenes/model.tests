@@ -1,0 +1,142 @@
+// A plain version of one pipe's job, written from NOTES.md. It uses the server's types, and none of
+// its logic. Each step returns whether the server should accept it.
+import ../../share/defects { Finding }
+import ../../share/feet { Distance, Stretch }
+import ../../share/terms { Terms, Usd }
+import ../events { Event }
+import ../pipe { Choice, Stage }
+
+pub data Reply { feet: Stretch, choice: Choice, price: Usd }
+
+pub data Model {
+  unrepaired: List<(Int, Finding)> = [],  // with their numbers
+  found: Int = 0,
+  line: Distance = 40,
+  gap: Int = 10,
+  rate: Usd = 185,
+  stage: Stage = :inspected,
+  replies: List<Reply> = [],
+  history: List<Event> = [:added],
+}
+
+// A foot is in the same dig as the next if both lie between two close defects.
+pub fn Model.digs(self) -> List<Stretch> {
+  spots = @unrepaired.map(((_, finding)) => Int(finding.at))
+  var digs = List<Stretch>(), from = 0
+  for foot in 0..80 {
+    if spots.any(a => spots.any(b => a <= foot < b and b - a < @gap)) { continue }
+    if spots.has(foot) { digs.push(Stretch { from: Distance(from), to: Distance(foot + 1) }) }
+    from = foot + 1
+  }
+
+  digs
+}
+
+pub fn Model.private_feet(self, dig: Stretch) -> Stretch? {
+  if dig.from < @line { Stretch { from: dig.from, to: min(dig.to, @line) } } else { none }
+}
+
+fn Model.reply_to(self, dig: Stretch) -> Reply? {
+  @replies.first_where(reply => @private_feet(dig) == reply.feet)
+}
+
+pub fn Model.choice(self, dig: Stretch) -> Choice? {
+  if @stage is :closed { :closed } else { @reply_to(dig)?.choice }
+}
+
+pub fn Model.price(self, dig: Stretch) -> Usd {
+  if @reply_to(dig) is some(reply) and reply.choice is :agreed { return reply.price }
+  @rate * max(min(dig.to, @line) - dig.from, 0)
+}
+
+fn Model.is_due(self, dig: Stretch) -> Bool { dig.to > @line or @choice(dig) == :agreed }
+
+// Every step that changes something ends here.
+fn Model.note(edit self, events: [Event]) -> Bool {
+  @history.extend(events)
+  offered = @digs().filter_map(dig => @private_feet(dig))
+  for reply in @replies.filter(it => it.choice is :agreed and not offered.has(it.feet)) {
+    @history.push(:lapsed(reply.feet, reply.price))
+  }
+
+  @replies.retain(reply => offered.has(reply.feet))
+  true
+}
+
+fn Model.come_back(edit self, reason: Event) -> Bool {
+  @replies.retain(reply => reply.choice is not :closed)
+  if @stage is not :closed { return @note([reason]) }
+  @stage = :inspected
+  @note([reason, :reopened])
+}
+
+pub fn Model.record(edit self, finding: Finding) -> Bool {
+  @found += 1
+  @unrepaired.push((@found, finding))
+  @come_back(:found(finding))
+}
+
+pub fn Model.remove(edit self, number: Int) -> Bool {
+  position = @unrepaired.find_where(defect => defect.0 == number) else return false
+  (_, finding) = @unrepaired.remove(position)
+  @note([:removed(finding)])
+}
+
+pub fn Model.move_line(edit self, line: Distance) -> Bool {
+  if line == @line { return true }
+  if @history.any(event => event is :finished(_, _)) { return false }
+  moved = Event.moved_line(@line, line)
+  @line = line
+  @come_back(moved)
+}
+
+pub fn Model.transfer(edit self) -> Bool {
+  @replies.clear()
+  @note([:transferred])
+}
+
+pub fn Model.set_terms(edit self, terms: Terms) -> Bool {
+  before = @digs()
+  (@gap, @rate) = (terms.gap, terms.rate)
+  @digs() == before or @note([:regrouped(terms.gap)])
+}
+
+pub fn Model.answer(edit self, dig: Stretch, choice: Choice) -> Bool {
+  feet = @private_feet(dig) else panic("there's no offer to answer")
+  earlier = @choice(dig)
+  if earlier == choice { return true }
+  if earlier == :closed or (earlier == :agreed and @stage is :open) { return false }
+  price = @price(dig)
+  @replies.retain(reply => reply.feet != feet)
+  @replies.push(Reply { feet, choice, price })
+  if choice is :agreed { return @note([:agreed(feet, price)]) }
+  if earlier == :agreed { @note([:withdrew(feet)]) } else { @note([:declined(feet)]) }
+}
+
+pub fn Model.finish(edit self, dig: Stretch) -> Bool {
+  if @stage is not :open or not @is_due(dig) { return false }
+  charge: Usd? = if @choice(dig) == :agreed { @price(dig) } else { none }
+  dug = if charge is none { Stretch { from: max(dig.from, @line), to: dig.to } } else { dig }
+  @unrepaired.retain(((_, finding)) => not (dug.from <= finding.at < dug.to))
+  @replies.retain(reply => reply.feet.from != dig.from)
+  if @digs().first_where(it => it.from == dig.from) is some(left) {
+    @replies.push(Reply { feet: left, choice: :closed, price: 0 })
+  }
+
+  @note([:finished(dug, charge)])
+}
+
+pub fn Model.move_to(edit self, stage: Stage) -> Bool {
+  has_work = @digs().any(dig => @is_due(dig))
+  (is_allowed, event): (Bool, Event) = match stage {
+    :inspected => (@stage is :closed, :reopened)
+    :booked(day) => (@stage is not :closed, :booked(day))
+    :open => (@stage is not :open and has_work, :opened)
+    :closed => (@stage is not :closed and not has_work, :closed)
+  }
+
+  if not is_allowed { return false }
+  @stage = stage
+  if stage is :closed { @replies.clear() }
+  @note([event])
+}
