@@ -66,6 +66,7 @@ pub proof fn group_finds_just_the_digs(defects: [Foot], gap: Gap, dig: Stretch) 
 
   prove every found in group(defects, gap) { is_dig(defects, gap, found) }
 
+  // Two digs that overlap each contain the other, so they're the same.
   if is_dig(defects, gap, dig)
       and group(defects, gap).first_where(it => it.has(dig.from)) is some(found) {
     digs_only_grow(defects, defects, gap, dig, found)

@@ -37,12 +37,10 @@ proof fn offers_only_grow(was: Pipe, now: Pipe, gap: Gap, offer: Stretch) {
   prove every foot in before { after.has(foot) }
   if was.digs(gap).first_where(it => it.private_part(was.details.county_line) == offer)
       is some(dig) {
-    digs.group_finds_just_the_digs(before, gap, dig)
     prove after.has(dig.from)
     prove every grown in now.digs(gap) {
       if grown.overlaps(offer) { grown.from <= dig.from and dig.to <= grown.to }
     } by {
-      digs.group_finds_just_the_digs(after, gap, grown)
       digs.digs_only_grow(before, after, gap, dig, grown)
     }
   }

@@ -82,7 +82,6 @@ pub fn Report.new(id: Str, pipe: Pipe, terms: Terms, is_mine: Bool) -> Report {
   var digs = finished_digs(pipe) + planned_digs(pipe, terms)
   prove digs.sum(cents_owed) == pipe.repairs.sum(cents_charged)
   digs.sort_by(dig => dig.feet.from)
-  prove digs.sum(cents_owed) == pipe.repairs.sum(cents_charged)
   Report {
     id,
     details: pipe.details,

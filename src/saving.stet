@@ -36,6 +36,11 @@ pub fn save(edit db: State, edit tx: Tx, id: Str, take pipe: Pipe, take events: 
   add_lines(edit db, tx, id, events)
   notices.queue(edit tx, id, pipe, events)
   db.pipes.put(id, Private(pipe.owner(), pipe))
+
+  // The other rows haven't changed, so this is all that it takes to keep the State valid.
+  prove if (old pipe).has_one_answer_each() and not (old pipe).is_closed_with_answers() {
+    state.is_valid_row(db.pipes.row(id), db.gap)
+  }
 }
 
 fn add_lines(edit db: State, tx: Tx, id: Str, events: [Event]) {

@@ -40,14 +40,11 @@ export mutation finish(user: User, edit db: State, edit tx: Tx, id: Text, seen: 
     else fail calls.invalid(dig_has_changed)
   seen.check_unchanged(dig, message: dig_has_changed)
   repair = pipe.finish(dig.feet, db.terms(), tx.now)
-  spec finished = pipe
   saving.save(edit db, edit tx, id, pipe, [:finished(repair.feet, repair.agreement?.price())])
 
   proof if (old db).is_valid() and ((old db).pipe(id), db.pipe(id)) is (some(was), some(now)) {
     prove was.digs(db.gap).has(dig.feet) and was.has_one_answer_each()
     prove every answer in was.answers { was.offers(db.gap).has(answer.feet) }
-    prove now.is_what_stands_of(finished, db.gap)
-    prove now.offers(db.gap) == finished.offers(db.gap)
     fair_changes.finishing(was, now, (old db).author(user.id, user.role), db.terms(), repair)
   }
 }

@@ -25,7 +25,10 @@ pub fn Model.digs(self) -> List<Stretch> {
   var digs = List<Stretch>(), from = 0
   for foot in 0..80 {
     if spots.any(a => spots.any(b => a <= foot < b and b - a < @gap)) { continue }
-    if spots.has(foot) { digs.push(Stretch { from: Distance(from), to: Distance(foot + 1) }) }
+    if spots.has(foot) {
+      digs.push(Stretch { from: Distance(from), to: Distance(foot + 1) })
+    }
+
     from = foot + 1
   }
 
