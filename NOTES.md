@@ -7,6 +7,7 @@ The brief leaves these open. Each has the answer that the app gives today.
 - **Is a dig that's wholly on the private side offered too?** Yes, at the same rate, until the crew closes the job.
 - **Does a new defect join a finished dig that's within the gap?** No. That hole has been filled, so only unrepaired defects are grouped.
 - **Does an agreement lapse when the county changes its rate?** No. It keeps the rate that was agreed.
+- **May an admin who has a pipe set the gap and the rate?** Yes, as they're the whole county's. So that admin could lower the rate before agreeing, or lapse their own agreement by a new gap. A new rate leaves no line in any history.
 - **How long is a dig?** Distances are whole feet from the house, and a defect takes up the foot that begins at its distance. A dig runs from its first defect through its last, so defects at 36 and 44 ft make a dig of 9 ft. No working room is charged for.
 
 ## Rules that must always hold
@@ -23,13 +24,14 @@ The brief leaves these open. Each has the answer that the app gives today.
 - Unrepaired defects that are closer together than the county's gap always share a dig.
 - Every unrepaired defect is in exactly one dig, and no dig is longer than its defects call for.
 - Every dug foot belongs to exactly one party: the homeowner before the county line, and the county from there on.
+- Finishing a dig repairs its county feet and any that are agreed, and leaves the other digs and their answers alone.
 - A finished dig never changes, and the county line can't move once there is one.
 
 ### Money
-- A homeowner agrees only to the feet and the price that they were shown.
+- A homeowner agrees only to the feet and the price that they were shown, and only while that offer is open.
 - An agreement lapses if a new finding changes its price. It stands if the finding leaves the price alone.
 - Nobody is charged for a county foot, or for anything but what they agreed to.
-- A pipe's history is only ever added to.
+- A pipe's history is only ever added to. Each agreement, withdrawal, lapse and charge gets a line in it.
 
 ## Other rules
 - Defects that are exactly the gap apart get separate digs. The foot that begins at the county line is the county's.
@@ -42,6 +44,6 @@ The brief leaves these open. Each has the answer that the app gives today.
 - A pipe's job goes from inspected, to booked, to an open trench, to closed. Booking is optional, and booking again puts off an open trench.
 - A trench can only be opened if there are county feet or agreed feet to dig. A dig can only be finished while the trench is open. A job can only be closed once the county's digs and the agreed ones are finished.
 - Closing a job ends its offers. The crew can reopen it, and so does a new finding or a moved county line. Its offers then start afresh.
-- Finishing a dig with no agreement repairs just the county's feet. The private defects stay on the drawing, and their offer is closed until there's a new finding, their feet change or the job is reopened.
+- Finishing a dig with no agreement repairs just the county's feet. The private defects stay on the drawing, and their offer is closed until there's a new finding, their feet change, the job is reopened or the pipe goes to someone else.
 - A dig day can't be in the past, or over a year away. The app doesn't know the county's time zone, so a day has passed once it's over everywhere.
 - Homeowners are mailed when their pipe is added, a day is booked, a defect is found after that, the trench opens, an agreement lapses, a dig is finished, or the job is closed or reopened. The mail has a link, and no street address or price.

@@ -12,18 +12,35 @@ Open http://127.0.0.1:8081 and sign in. Add a pipe under another email address, 
 ## What's proved and what's tested
 NOTES.md has the rules. `stet prove --thorough` and `stet test --thorough --scripts` check them.
 
-**Proved of the functions that decide,** for every input. That the server gives them the right values, and that the screens show their answers, is only tested.
+**Proved of every change that the server can make,** including any that's added later, and checked on every save as well (src/state.stet):
+- Only the crew work on a pipe, and never their own. Only they close or reopen an offer, and only its homeowner agrees or declines.
+- A new agreement is to feet that were on offer, at the county's rate, and never on a closed offer or a closed job.
+- An agreement lapses when its feet change. Otherwise it stands until it's dug, it's withdrawn while no trench is open, or the pipe goes to someone else.
+- A charge is just what was agreed, and uses up that agreement. A finished dig never changes, and after one nor does the county line.
+- Each agreement, withdrawal, lapse and finished dig gets a line of history, with its feet and, except for a withdrawal, any price. No line is changed or removed.
+- Only an admin sets the gap and the rate, only the crew add or rename someone else, and a person's email address is never edited.
+
+Those proofs start from pipes whose answers fit their digs (src/valid_state.stet). It's proved that a new server starts that way, and that every change keeps it so. Pipes that another release saved are checked when the server starts, and it won't start if one fails.
+
+**Proved of the functions that decide,** for every input:
 - Defects closer than the gap share a dig. Each defect is in exactly one, and a dig begins and ends at a defect (share/digs.stet).
 - Each foot of a dig belongs to exactly one party (share/feet.stet), and a price is the feet times the rate (share/terms.stet).
-- An answer is kept exactly when its feet are still on offer, so no agreement is left on a dig whose private feet now come to another price at the agreed rate (src/answers.stet).
-- A dig that's finished includes all of its county feet, and private feet only by an agreement for exactly those. No defect outside it is lost (src/repairs.stet).
-- A pipe opens only for the crew and for the account that has its email address, and nobody else can read its history (src/access.stet). The compiler checks that queries have no other way in.
+- A finding lapses an agreement if it changes the price, and leaves it if it doesn't (src/pipe_proofs.stet).
+- Agreeing binds a homeowner to the feet and the price in the offer that their page sent back, and changes none of their other answers. It succeeds just when that offer is theirs, open and up to date. So does declining, unless it's too late to withdraw (src/offers.stet).
+- A dig can be finished just when the trench is open and some of it is the county's or agreed. The county's feet are dug, agreed feet are dug, and no others are. The other digs keep their defects, their feet and their answers (src/repairs.stet).
+- A pipe's report has each dig once. An unfinished one is split at the county line, and its private feet are priced at the agreed rate, or else the county's. A finished one has the price that was agreed. Each total is the sum of those digs (src/report.stet, src/pipes.stet).
+- A pipe opens only for the crew and for the account that has its email address, and nobody else can read its history (src/access.stet). The compiler checks that queries have no other way in. A stranger who asks for its report, details or history is refused just as if it didn't exist (src/privacy.stet).
 
-**Proved of every change that the server can make:** only an admin sets the gap and the rate, only the crew add or rename someone else, and no line of history is changed or removed.
+**Where the proofs stop.** They say nothing of a call that panics or never ends, or of how long a reply takes. They trust Stet's store, and its sign-in to say who is calling. They end at the server's replies, so none covers the page.
 
-**Checked on every save, and not proved** (src/state.stet): only the crew work on a pipe, and never their own; only its homeowner answers; an agreement lapses when its feet change, and otherwise stands; a charge is what was agreed; a finished dig never changes; and an account's email address never changes.
+**Checked on every save, and not proved:** a person is added with their account's email address.
 
-**Only tested:** that a finding which leaves the price alone leaves the agreement too, the totals, the drawing, the crew's table, the mail and the accounts. So are stale screens, people acting at once, lost replies, crashes, and a county of 2,000 pipes.
+**Only tested:**
+- That the crew's and the admin's fair requests are accepted and do what was asked, and that the history has its other lines and no false ones. src/scenes/against_model.tests compares those with a plain model.
+- That the screens show the report's figures, and send back the offer that they showed.
+- That the other queries, and refused mutations, tell a neighbor nothing.
+- The drawing, the homeowner's summary, the crew's table, the mail, and accounts and roles.
+- Stale screens, people acting at once, lost replies, crashes, and a county of 2,000 pipes.
 
 ## Reading the code
 Start at share/digs.stet and src/pipe.stet. Every pipe is saved through src/saving.stet, and src/report.stet turns one into what the page shows. The page starts in site/src/app.stet, and src/scenes/ tests it as each person.
