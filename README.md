@@ -26,7 +26,7 @@ Those proofs start from pipes whose answers fit their digs (src/valid_state.stet
 - Defects closer than the gap share a dig. Each defect is in exactly one, and a dig begins and ends at a defect (share/digs.stet).
 - Each foot of a dig belongs to exactly one party (share/feet.stet), and a price is the feet times the rate (share/terms.stet).
 - A finding lapses an agreement if it changes the price, and leaves it if it doesn't (src/pipe_proofs.stet).
-- Agreeing binds a homeowner to the feet and the price in the offer that their page sent back, and changes none of their other answers. It succeeds just when that offer is theirs, open and up to date. So does declining, unless it's too late to withdraw (src/offers.stet).
+- Agreeing binds a homeowner to the feet and the price in the offer that their page sent back, and changes none of their other answers. It succeeds just when that offer is theirs, up to date and shown as open. So does declining, unless it's too late to withdraw (src/offers.stet).
 - A dig can be finished just when the trench is open and some of it is the county's or agreed. The county's feet are dug, agreed feet are dug, and no others are. The other digs keep their defects, their feet and their answers (src/repairs.stet).
 - A pipe's report has each dig once. An unfinished one is split at the county line, and its private feet are priced at the agreed rate, or else the county's. A finished one has the price that was agreed. Each total is the sum of those digs (src/report.stet, src/pipes.stet).
 - A pipe opens only for the crew and for the account that has its email address, and nobody else can read its history (src/access.stet). The compiler checks that queries have no other way in. A stranger who asks for its report, details or history is refused just as if it didn't exist (src/privacy.stet).
@@ -37,6 +37,7 @@ Those proofs start from pipes whose answers fit their digs (src/valid_state.stet
 
 **Only tested:**
 - That the crew's and the admin's fair requests are accepted and do what was asked, and that the history has its other lines and no false ones. src/scenes/against_model.tests compares those with a plain model.
+- Whether an offer that isn't agreed is shown as open, declined or closed.
 - That the screens show the report's figures, and send back the offer that they showed.
 - That the other queries, and refused mutations, tell a neighbor nothing.
 - The drawing, the homeowner's summary, the crew's table, the mail, and accounts and roles.
