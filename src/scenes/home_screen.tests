@@ -5,7 +5,8 @@ import ../findings { inspect }
 import ../main { play }
 import ../offers { agree_to, anns_pipe }
 import ../people { invited }
-import ../pipe { crack_at }
+import ../pipe { crack_at, sample_details }
+import ../pipes { set_details }
 import ../trench { book_day, close_job, finish_dig, open_trench }
 import ./pipe_screen { totals }
 
@@ -111,5 +112,29 @@ test "a new county tells each person what happens next" {
   play(() => {
     expect signed_in("admin").open_tab("/").is_visible("Add a pipe when you begin its inspection.")
     expect joined("ann").open_tab("/").has_text(css(".empty"), "no pipe under ann@example.com")
+  })
+}
+
+test "a new homeowner isn't charged for what the last one agreed to" {
+  play(() => {
+    (crew, ann, id) = anns_pipe()
+    agree_to(ann, id)
+    open_trench(crew, id)
+    finish_dig(crew, id)
+    set_details(crew, id, sample_details("bo"))
+    home = joined("bo").open_tab("/")
+    expect home.texts(css(".alert")) == ["You have nothing to answer, and nothing to pay."]
+    home.click("See the report for 12 bo Lane")
+    expect totals(home) == ["5 ft", "4 ft", "$0", "$0"]
+    expect home.texts(css(".shares dd"))
+      == ["$740, charged to an earlier homeowner", "5 ft, paid by the county"]
+
+    office = crew.open_tab("/")
+    expect office.texts(css("tbody .badge")) == ["None needed"]
+    expect office.texts(css("tbody tr > :nth-child(6)")) == ["$0"]
+
+    // A mistyped address doesn't cancel what Ann owes.
+    set_details(crew, id, sample_details("ann"))
+    expect ann.open_tab("/").texts(css(".alert")) == ["Finished repairs came to $740."]
   })
 }
