@@ -2,9 +2,11 @@
 // fair request is refused, or if the wrong thing is done fairly, and this can.
 import calls { Edit, Seen }
 import time
+import extra/data_table { Query }
 import server/scenarios { TestClient }
 import ../../share/terms { Rate, Terms, Usd }
 import ../account { joined, signed_in }
+import ../board
 import ../county
 import ../findings { inspect }
 import ../history
@@ -70,6 +72,8 @@ fn compare(steps: [Step]) {
       expect is_accepted == is_fair
       report = crew.send(Server.pipes.report(id))
       check_report(report, model)
+      row = crew.send(Server.board.overview(Query {})).page.rows[0]
+      expect row.owed == model.bill() + total(model, :agreed)
       lines = crew.send(Server.history.latest(id, 1_000)).lines
       expect lines.reversed().map(line => line.event) == model.history
     }
@@ -150,11 +154,9 @@ fn check_report(report: Report, model: Model) {
     expect (offer.choice, offer.price) == (model.choice(dig.feet), model.price(dig.feet))
   }
 
-  charges =
-    model.history.filter_map(event => if event is :finished(_, charge) { charge } else { none })
   expect report.totals.undecided == total(model, none)
   expect report.totals.agreed == total(model, :agreed)
-  expect report.totals.charged == charges.sum()
+  expect report.totals.charged == model.bill()
 }
 
 fn total(model: Model, choice: Choice?) -> Usd {

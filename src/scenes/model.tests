@@ -16,6 +16,8 @@ pub data Model {
   rate: Usd = 185,
   stage: Stage = :inspected,
   replies: List<Reply> = [],
+  homeowner: Text = "ann",
+  bills: Map<Text, Usd> = Map(),  // by homeowner
   history: List<Event> = [:added],
 }
 
@@ -51,6 +53,8 @@ pub fn Model.price(self, dig: Stretch) -> Usd {
   if @reply_to(dig) is some(reply) and reply.choice is :agreed { return reply.price }
   @rate * max(min(dig.to, @line) - dig.from, 0)
 }
+
+pub fn Model.bill(self) -> Usd { @bills.get(@homeowner) else 0 }
 
 fn Model.is_due(self, dig: Stretch) -> Bool { dig.to > @line or @choice(dig) == :agreed }
 
@@ -93,7 +97,9 @@ pub fn Model.move_line(edit self, line: Distance) -> Bool {
   @come_back(moved)
 }
 
+// The pipe goes back and forth between two homeowners.
 pub fn Model.transfer(edit self) -> Bool {
+  @homeowner = if @homeowner == "ann" { "bo" } else { "ann" }
   @replies.clear()
   @note([:transferred])
 }
@@ -120,6 +126,7 @@ pub fn Model.finish(edit self, dig: Stretch) -> Bool {
   if @stage is not :open or not @is_due(dig) { return false }
   charge: Usd? = if @choice(dig) == :agreed { @price(dig) } else { none }
   dug = if charge is none { Stretch { from: max(dig.from, @line), to: dig.to } } else { dig }
+  @bills.get_or_insert(@homeowner, 0) += charge else 0
   @unrepaired.retain(((_, finding)) => not (dug.from <= finding.at < dug.to))
   @replies.retain(reply => reply.feet.from != dig.from)
   if @digs().first_where(it => it.from == dig.from) is some(left) {
