@@ -30,7 +30,7 @@ The brief leaves these open. Each has the answer that the app gives today.
 ### Money
 - A homeowner agrees only to the feet and the price that they were shown, and only while that offer is open.
 - An agreement lapses if a new finding changes its price. It stands if the finding leaves the price alone.
-- Nobody is charged for a county foot, or for anything but what they agreed to.
+- Nobody is charged for a county foot, or for anything but what they agreed to. A charge stays with the email address that agreed to it, whoever has the pipe later.
 - A pipe's history is only ever added to. Each agreement, withdrawal, lapse and charge gets a line in it.
 
 ## Other rules
@@ -39,7 +39,7 @@ The brief leaves these open. Each has the answer that the app gives today.
 - Each address has one pipe. Capitals and spacing don't make an address different.
 - A pipe can only be removed if it has no defects and no finished digs.
 - Whatever else changes an agreement's feet makes it lapse too: a defect that's removed, a county line that's moved, or a new gap. A lapsed agreement never comes back by itself.
-- Giving a pipe to another email address clears its answers. The new homeowner sees the earlier digs and history, which never name an earlier homeowner.
+- Giving a pipe to another email address clears its answers. The new homeowner sees the earlier digs and history, which never name an earlier homeowner. An earlier homeowner's charge is marked as that, and is left out of the totals and the crew's table.
 - A homeowner can withdraw an agreement until the trench opens. After that the crew may already have done the work.
 - A pipe's job goes from inspected, to booked, to an open trench, to closed. Booking is optional, and booking again puts off an open trench.
 - A trench can only be opened if there are county feet or agreed feet to dig. A dig can only be finished while the trench is open. A job can only be closed once the county's digs and the agreed ones are finished.

@@ -16,7 +16,7 @@ NOTES.md has the rules. `stet prove --thorough` and `stet test --thorough --scri
 - Only the crew work on a pipe, and never their own. Only they close or reopen an offer, and only its homeowner agrees or declines.
 - A new agreement is to feet that were on offer, at the county's rate, and never on a closed offer or a closed job.
 - An agreement lapses when its feet change. Otherwise it stands until it's dug, it's withdrawn while no trench is open, or the pipe goes to someone else.
-- A charge is just what was agreed, and uses up that agreement. A finished dig never changes, and after one nor does the county line.
+- A charge is just what was agreed, is saved under the homeowner who agreed, and uses up that agreement. A finished dig never changes, and after one nor does the county line.
 - Each agreement, withdrawal, lapse and finished dig gets a line of history, with its feet and, except for a withdrawal, any price. No line is changed or removed.
 - Only an admin sets the gap and the rate, only the crew add or rename someone else, and a person's email address is never edited.
 
@@ -28,7 +28,7 @@ Those proofs start from pipes whose answers fit their digs (src/valid_state.stet
 - A finding lapses an agreement if it changes the price, and leaves it if it doesn't (src/pipe_proofs.stet).
 - Agreeing binds a homeowner to the feet and the price in the offer that their page sent back, and changes none of their other answers. It succeeds just when that offer is theirs, up to date and shown as open. So does declining, unless it's too late to withdraw (src/offers.stet).
 - A dig can be finished just when the trench is open and some of it is the county's or agreed. The county's feet are dug, agreed feet are dug, and no others are. The other digs keep their defects, their feet and their answers (src/repairs.stet).
-- A pipe's report has each dig once. An unfinished one is split at the county line, and its private feet are priced at the agreed rate, or else the county's. A finished one has the price that was agreed. Each total is the sum of those digs (src/report.stet, src/pipes.stet).
+- A pipe's report has each dig once. An unfinished one is split at the county line, and its private feet are priced at the agreed rate, or else the county's. A finished one has the price that was agreed. Each total is the sum of those digs, apart from what an earlier homeowner was charged (src/report.stet, src/pipes.stet).
 - A pipe opens only for the crew and for the account that has its email address, and nobody else can read its history (src/access.stet). The compiler checks that queries have no other way in. A stranger who asks for its report, details or history is refused just as if it didn't exist (src/privacy.stet).
 
 **Where the proofs stop.** They say nothing of a call that panics or never ends, or of how long a reply takes. They trust Stet's store, and its sign-in to say who is calling. They end at the server's replies, so none covers the page.

@@ -69,7 +69,7 @@ table phase_of(stage: Stage) -> Phase {
 
 // Of a homeowner's answers, this is the one that the crew most need to know about.
 fn reply_to(digs: [Dig]) -> Reply {
-  offers = digs.filter_map(dig => dig.private)
+  offers = digs.filter(dig => not dig.is_inherited).filter_map(dig => dig.private)
   if digs.any(dig => not dig.lapses.is_empty()) { return :lapsed }
   if offers.any(offer => offer.choice is none) { return :waiting }
   if offers.any(offer => offer.choice == :agreed) { return :agreed }

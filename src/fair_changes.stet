@@ -52,6 +52,7 @@ pub proof fn finishing(was: Pipe, now: Pipe, author: Author, terms: Terms, repai
   require author.is_crew and author.email != was.owner()
   require identical(now.details, was.details) and now.repairs == was.repairs + [repair]
   require repair.feet.private_part(was.details.county_line) == repair.agreement?.feet
+  require repair.homeowner == was.details.owner_email
   require if repair.agreement is some(used) {
     used.choice is :agreed
       and was.answers.has(used)

@@ -1,5 +1,6 @@
 // All that's saved about one pipe.
 part answers
+part old_pipes
 part pipe_proofs
 part repairs
 
@@ -7,6 +8,7 @@ import calls
 import email { Email }
 import time
 import unicode
+import server/store
 import ../share/defects { Defect, Finding }
 import ../share/digs { Gap }
 import ../share/feet { Distance, Foot, Length, Stretch }

@@ -4,7 +4,14 @@ part of pipe
 pub type Stage = inspected | booked(time.Date) | open | closed
 
 // A finished dig. `feet` are those that were dug, which only include private ones by `agreement`.
-pub data Repair { feet: Stretch, defects: List<Defect>, agreement: Answer?, at: Moment }
+// `homeowner` had the pipe at the time, and any charge stays theirs.
+pub data Repair {
+  feet: Stretch,
+  defects: List<Defect>,
+  agreement: Answer?,
+  at: Moment,
+  homeowner: Email,
+}
 
 // The crew dig the county's feet of a dig, and the private ones only if the homeowner has agreed.
 pub fn Pipe.feet_to_dig(self, dig: Stretch) -> Stretch? {
@@ -43,6 +50,8 @@ pub fn Pipe.finish(edit self, dig: Stretch, current: Terms, now: Moment) -> Repa
     answer.choice is :agreed and (old @answers).has(answer)
   }
 
+  claim if succeeds { result.homeowner == @details.owner_email }
+
   // The county's feet are dug, whatever the homeowner said.
   claim if succeeds {
     result.feet.county_part(@details.county_line) == dig.county_part(@details.county_line)
@@ -80,7 +89,14 @@ pub fn Pipe.finish(edit self, dig: Stretch, current: Terms, now: Moment) -> Repa
   }
 
   feet = @feet_to_dig(dig) else fail calls.invalid("The homeowner hasn't agreed to this dig.")
-  repair = Repair { feet, defects: @defects_in(feet), agreement: @agreement_for(dig), at: now }
+  repair = Repair {
+    feet,
+    defects: @defects_in(feet),
+    agreement: @agreement_for(dig),
+    at: now,
+    homeowner: @details.owner_email,
+  }
+
   @repairs.push(repair)
   @defects.retain(defect => not feet.has(defect.finding.at))
   @answers.retain(answer => not answer.feet.overlaps(dig))

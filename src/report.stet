@@ -1,7 +1,7 @@
 // A pipe as the page is shown it.
 import ../share/defects { Defect }
 import ../share/digs { Gap }
-import ../share/feet { Distance, Stretch, length_of }
+import ../share/feet { Stretch, length_of }
 import ../share/terms { Rate, Terms, Usd, price }
 import ./pipe { Answer, Choice, Details, Pipe, Repair, Stage }
 
@@ -22,6 +22,7 @@ pub data Lapse { feet: Stretch, price: Usd }
 
 // `id` is the number of the dig's oldest defect, so it stays the same as the dig grows.
 // `to_dig` is the part that the crew still have to dig, as things stand.
+// `is_inherited` means that it was finished for an earlier homeowner, so any charge is theirs.
 pub data Dig {
   key id: Int,
   feet: Stretch,
@@ -31,13 +32,14 @@ pub data Dig {
   lapses: List<Lapse> = [],
   to_dig: Stretch? = none,
   finished_at: Moment? = none,
+  is_inherited: Bool = false,
 }
 
 // What the crew go by when they move a job to another stage.
 pub data Job { stage: Stage, unfinished: List<Stretch> }
 
 // `undecided` is the price of the offers that have no answer. An `agreed` price moves to `charged`
-// when its dig is finished.
+// when its dig is finished. Each price is the present homeowner's.
 pub data Totals {
   county_feet: Int = 0,
   private_feet: Int = 0,
@@ -58,8 +60,6 @@ pub data Report {
 }
 
 pub fn Report.new(id: Str, pipe: Pipe, terms: Terms, is_mine: Bool) -> Report {
-  spec county_line = pipe.details.county_line
-
   // Each dig is shown once, whether or not it's finished.
   claim is_permutation(
     result.digs.map(dig => dig.feet),
@@ -70,17 +70,17 @@ pub fn Report.new(id: Str, pipe: Pipe, terms: Terms, is_mine: Bool) -> Report {
     if dig.finished_at is none {
       shows_planned(dig, pipe, terms.rate)
     } else {
-      any repair in pipe.repairs { shows_finished(dig, repair, county_line) }
+      any repair in pipe.repairs { shows_finished(dig, repair, pipe.details) }
     }
   }
 
   claim adds_up(result.totals, result.digs)
 
   // The homeowner is never told that they owe more, or less, than they agreed to for what was dug.
-  claim result.totals.charged.units == pipe.repairs.sum(cents_charged)
+  claim result.totals.charged.units == cents_billed(pipe)
 
   var digs = finished_digs(pipe) + planned_digs(pipe, terms)
-  prove digs.sum(cents_owed) == pipe.repairs.sum(cents_charged)
+  prove digs.sum(cents_owed) == cents_billed(pipe)
   digs.sort_by(dig => dig.feet.from)
   Report {
     id,
@@ -119,7 +119,7 @@ fn planned(pipe: Pipe, feet: Stretch, rate: Rate) -> Dig {
 
 fn finished_digs(pipe: Pipe) -> List<Dig> {
   claim result.map(dig => dig.feet) == pipe.repairs.map(repair => repair.feet)
-  claim result.sum(cents_owed) == pipe.repairs.sum(cents_charged)
+  claim result.sum(cents_owed) == cents_billed(pipe)
 
   pipe.repairs.map(repair => finished(pipe, repair))
 }
@@ -129,6 +129,7 @@ fn finished(pipe: Pipe, repair: Repair) -> Dig {
     ..outline(pipe, repair.feet, repair.defects),
     private: repair.agreement.map(as_answered),
     finished_at: repair.at,
+    is_inherited: repair.homeowner != pipe.details.owner_email,
   }
 }
 
@@ -172,7 +173,7 @@ fn Totals.new(digs: [Dig]) -> Totals {
     match offer.choice {
       none => totals.undecided += offer.price
       some(:agreed) if dig.finished_at is none => totals.agreed += offer.price
-      some(:agreed) => totals.charged += offer.price
+      some(:agreed) => if not dig.is_inherited { totals.charged += offer.price }
       some(:declined | :closed) => {}
     }
   }
@@ -183,6 +184,13 @@ fn Totals.new(digs: [Dig]) -> Totals {
 // ## The words that the claims above use
 
 spec fn cents(feet: Stretch, rate: Rate) -> Int { rate.units * (feet.to - feet.from) }
+
+// What the pipe's present homeowner has been charged.
+spec fn cents_billed(pipe: Pipe) -> Int {
+  pipe.repairs.sum(repair => {
+    if repair.homeowner == pipe.details.owner_email { cents_charged(repair) } else { 0 }
+  })
+}
 
 spec fn cents_charged(repair: Repair) -> Int {
   if repair.agreement is some(answer) and answer.choice is :agreed {
@@ -211,9 +219,10 @@ spec fn is_priced_right(offer: Offer, pipe: Pipe, rate: Rate) -> Bool {
   has_its_rate and offer.price.units == cents(offer.feet, offer.rate)
 }
 
-spec fn shows_finished(dig: Dig, repair: Repair, county_line: Distance) -> Bool {
+spec fn shows_finished(dig: Dig, repair: Repair, details: Details) -> Bool {
   dig.feet == repair.feet
-    and dig.county == dig.feet.county_part(county_line)
+    and dig.is_inherited == (repair.homeowner != details.owner_email)
+    and dig.county == dig.feet.county_part(details.county_line)
     and dig.private?.feet == repair.agreement?.feet
     and if (dig.private, repair.agreement) is (some(offer), some(answer)) {
       offer.rate == answer.rate and offer.price.units == cents(answer.feet, answer.rate)
@@ -235,5 +244,5 @@ spec fn cents_if(dig: Dig, choice: Choice?) -> Int {
 }
 
 spec fn cents_owed(dig: Dig) -> Int {
-  if dig.finished_at is none { 0 } else { cents_if(dig, :agreed) }
+  if dig.finished_at is none or dig.is_inherited { 0 } else { cents_if(dig, :agreed) }
 }

@@ -89,6 +89,7 @@ pub fn Change.charges_only_as_agreed(self) -> Bool {
   var unused = copy was.answers
   for repair in now.repairs[min(was.repairs.size, now.repairs.size)..] {
     if repair.feet.private_part(now.details.county_line) != repair.agreement?.feet { return false }
+    if repair.homeowner != was.details.owner_email { return false }
     answer = repair.agreement else continue
     if answer.choice is not :agreed or not unused.has(answer) or now.answers.has(answer) {
       return false

@@ -218,7 +218,8 @@ test "nobody is charged for anything but what they agreed to" {
   expect finish_and(pipe => pipe.repairs[1].agreement = none) == rule
   expect finish_and(pipe => pipe.repairs.push(copy pipe.repairs[1])) == rule
 
-  agreed = agreement(anns_feet)
+  (agreed, bo) = (agreement(anns_feet), sample_details("bo").owner_email)
+  expect finish_and(pipe => pipe.repairs[1].homeowner = bo) == rule
   expect finish_and(pipe => pipe.repairs[1].agreement = Answer { ..agreed, rate: 186 }) == rule
 }
 

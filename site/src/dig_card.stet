@@ -44,6 +44,8 @@ view Shares(dig: Dig, whose: Str) {
         <dt>"{whose}, {offer.feet.label()}"</dt>
         if offer.choice == :closed {
           <dd>"Not repaired, and no charge"</dd>
+        } else if dig.is_inherited {
+          <dd>"{dollars(offer.price)}, charged to an earlier homeowner"</dd>
         } else {
           <dd>
             "{offer.feet.length()} ft × {dollars(offer.rate)} = " <b>{dollars(offer.price)}</b>
