@@ -1,7 +1,7 @@
 import test_tabs { BrowserTab, css }
-import server/scenarios { becomes_true }
+import server/scenarios { becomes_true, wait }
 import ../main { play }
-import ../offers { agree_to, anns_pipe }
+import ../offers { agree_to, anns_pipe, seen_offer }
 import ../trench { open_trench }
 import ./offer_buttons { badges }
 import ./pipe_screen { totals }
@@ -62,5 +62,22 @@ test "a homeowner is told that agreeing while the trench is open is final" {
     expect home.has_text(css("dialog"), "you won't be able to withdraw")
     home.click("Yes, I agree")
     expect badges(home) == ["Agreed"] and home.count(css(".dig button")) == 0
+  })
+}
+
+test "the crew don't open a trench for feet whose agreement has just been withdrawn" {
+  play(() => {
+    (crew, ann, id) = anns_pipe()
+    agree_to(ann, id)
+    truck = crew.open_tab("/pipes/{id}")
+    truck.click("Open the trench")
+    ann.send(Server.offers.decline(id, seen_offer(ann, id)))
+    wait(3s)
+    truck.click("Yes, open it")
+    expect step(truck) == "Inspected" and badges(truck) == ["Declined"]
+
+    truck.click("Open the trench")
+    truck.click("Yes, open it")
+    expect step(truck) == "Trench open"
   })
 }
