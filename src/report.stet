@@ -97,6 +97,13 @@ pub fn Job.new(pipe: Pipe, gap: Gap) -> Job {
   Job { stage: pipe.stage, unfinished: pipe.digs(gap) }
 }
 
+// If the crew's screen passes for up to date, the feet that they expect to dig are the right ones.
+pub proof fn same_job_is_same_digging(seen: Pipe, seen_gap: Gap, now: Pipe, gap: Gap) {
+  require Job(seen, seen_gap) == Job(now, gap)
+  claim seen.digs(seen_gap) == now.digs(gap)
+  claim every dig in now.digs(gap) { seen.feet_to_dig(dig) == now.feet_to_dig(dig) }
+}
+
 pub fn planned_digs(pipe: Pipe, terms: Terms) -> List<Dig> {
   claim result.map(dig => dig.feet) == pipe.digs(terms.gap)
   claim result.sum(cents_owed) == 0
