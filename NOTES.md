@@ -42,6 +42,7 @@ The brief leaves these open. Each has the answer that the app gives today.
 - Giving a pipe to another email address clears its answers. The new homeowner sees the earlier digs and history, which never name an earlier homeowner. An earlier homeowner's charge is marked as that, and is left out of the totals and the crew's table.
 - A homeowner can withdraw an agreement until the trench opens. After that the crew may already have done the work.
 - A pipe's job goes from inspected, to booked, to an open trench, to closed. Booking is optional, and booking again puts off an open trench.
+- If the feet to dig have changed since the crew's screen was drawn, as when an agreement is withdrawn, they're told so and have to press again to move the job on.
 - A trench can only be opened if there are county feet or agreed feet to dig. A dig can only be finished while the trench is open. A job can only be closed once the county's digs and the agreed ones are finished.
 - Closing a job ends its offers. The crew can reopen it, and so does a new finding or a moved county line. Its offers then start afresh.
 - Finishing a dig with no agreement repairs just the county's feet. The private defects stay on the drawing, and their offer is closed until there's a new finding, their feet change, the job is reopened or the pipe goes to someone else.

@@ -28,6 +28,7 @@ Those proofs start from pipes whose answers fit their digs (src/valid_state.stet
 - A finding lapses an agreement if it changes the price, and leaves it if it doesn't (src/pipe_proofs.stet).
 - Agreeing binds a homeowner to the feet and the price in the offer that their page sent back, and changes none of their other answers. It succeeds just when that offer is theirs, up to date and shown as open. So does declining, unless it's too late to withdraw (src/offers.stet).
 - A dig can be finished just when the trench is open and some of it is the county's or agreed. The county's feet are dug, agreed feet are dug, and no others are. The other digs keep their defects, their feet and their answers (src/repairs.stet).
+- If the job on the crew's screen matches the saved one, so do the feet that they have to dig (src/report.stet). That each of the job's buttons checks this is only tested.
 - A pipe's report has each dig once. An unfinished one is split at the county line, and its private feet are priced at the agreed rate, or else the county's. A finished one has the price that was agreed. Each total is the sum of those digs, apart from what an earlier homeowner was charged (src/report.stet, src/pipes.stet).
 - A pipe opens only for the crew and for the account that has its email address, and nobody else can read its history (src/access.stet). The compiler checks that queries have no other way in. A stranger who asks for its report, details or history is refused just as if it didn't exist (src/privacy.stet).
 

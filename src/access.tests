@@ -1,4 +1,5 @@
 import calls { Seen }
+import time
 import server/access_test { Customer }
 import server/scenarios { TestClient, anonymous }
 import server/two_worlds
@@ -9,6 +10,7 @@ import ./offers { agree_to, seen_offer }
 import ./people { invited }
 import ./pipe { crack_at, sample_details }
 import ./pipes
+import ./report { Job }
 import ./trench { close_job, finish_dig, open_trench, seen_job }
 
 // This fails if a user can see or change what's another's, or use what's only for staff. It finds
@@ -35,6 +37,16 @@ test "only staff can tell what a member's email address is" with scenarios {
       () => admin.post_call(Server.people.invite("Ann", "ann@example.com", :homeowner)),
       () => admin.post_call(Server.people.invite("Ann", "amy@example.com", :homeowner)),
     )
+
+    // The test can't make up a job by itself.
+    job = Seen.of(Job { stage: :inspected, unfinished: [], to_dig: [] })
+    day = time.Date.parse("2027-03-09") else panic("that's a date")
+    for call in [
+      Server.trench.book("1", job, day), Server.trench.open("1", job),
+      Server.trench.close("1", job), Server.trench.reopen("1", job),
+    ] {
+      expect bo.send(call) fails e and e.kind is :not_found
+    }
   })
 }
 

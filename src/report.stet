@@ -35,8 +35,9 @@ pub data Dig {
   is_inherited: Bool = false,
 }
 
-// What the crew go by when they move a job to another stage.
-pub data Job { stage: Stage, unfinished: List<Stretch> }
+// What the crew go by when they move a job to another stage. `to_dig` has the parts of the
+// unfinished digs that are the county's or agreed.
+pub data Job { stage: Stage, unfinished: List<Stretch>, to_dig: List<Stretch> }
 
 // `undecided` is the price of the offers that have no answer. An `agreed` price moves to `charged`
 // when its dig is finished. Each price is the present homeowner's.
@@ -94,7 +95,8 @@ pub fn Report.new(id: Str, pipe: Pipe, terms: Terms, is_mine: Bool) -> Report {
 }
 
 pub fn Job.new(pipe: Pipe, gap: Gap) -> Job {
-  Job { stage: pipe.stage, unfinished: pipe.digs(gap) }
+  unfinished = pipe.digs(gap)
+  Job { stage: pipe.stage, to_dig: unfinished.filter_map(dig => pipe.feet_to_dig(dig)), unfinished }
 }
 
 // If the crew's screen passes for up to date, the feet that they expect to dig are the right ones.
