@@ -1,4 +1,4 @@
-import server/scenarios { checkpoint, last_as_reply, wait }
+import server/scenarios { Checkpoint, checkpoint, last_as_reply, set_peer, wait }
 import ./account { signed_in }
 import ./findings { inspect }
 import ./main { play }
@@ -44,4 +44,23 @@ test "a homeowner is told of a lapse and of each step of the job" {
     expect mail_from(() => crew.send(Server.findings.record(id, crack_at(60))))
       .contains("has reopened")
   })
+}
+
+test "a booking that has been moved isn't mailed after the new one" {
+  play(() => {
+    (crew, _, id) = anns_pipe()
+    wait(5s)
+    since = checkpoint()
+    set_peer("smtp", :down)
+    book_day(crew, id, "2027-03-09")
+    wait(1m)
+    set_peer("smtp", :ok)
+    book_day(crew, id, "2027-03-04")
+    wait(15m)
+    expect subjects(since) == ["The dig at your sewer pipe is booked for 3/4/2027"]
+  })
+}
+
+fn subjects(since: Checkpoint) -> List<Text> {
+  since.outgoing_calls("MAIL ann@example.com").map(sent => sent.header("subject"))
 }
