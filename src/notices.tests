@@ -1,10 +1,11 @@
-import server/scenarios { Checkpoint, checkpoint, last_as_reply, set_peer, wait }
-import ./account { signed_in }
+import server/scenarios { Checkpoint, TestClient, checkpoint, last_as_reply, set_peer, wait }
+import ../share/feet { Foot }
+import ./account { joined, signed_in }
 import ./findings { inspect }
 import ./main { play }
-import ./offers { agree_to, anns_pipe }
+import ./offers { agree_to, anns_pipe, seen_offer }
 import ./pipe { crack_at }
-import ./trench { book_day, close_job, finish_dig, open_trench }
+import ./trench { book_day, close_job, finish_dig, open_trench, seen_job }
 
 with scenarios
 
@@ -63,4 +64,65 @@ test "a booking that has been moved isn't mailed after the new one" {
 
 fn subjects(since: Checkpoint) -> List<Text> {
   since.outgoing_calls("MAIL ann@example.com").map(sent => sent.header("subject"))
+}
+
+type Day = Int where 3 <= it <= 9
+type Step = book(Day) | open | close | reopen | lapse
+
+// Each step says whether the relay is down for it, and for the minute that follows.
+test "whenever the relay is down, the last news of the job is true and no lapse goes untold" (
+  steps: [(Step, Bool); 6],
+) {
+  set_time_limit(5m)
+  play(() => {
+    (crew, ann) = (signed_in("admin"), joined("ann"))
+    id = inspect(crew, "ann", [10])
+    since = checkpoint()
+    var latest_news: Text? = none, lapses = 0
+    for (step, is_down) in steps {
+      set_peer("smtp", if is_down { :down } else { :ok }, optional: true)
+      news = take_step(crew, ann, id, step) catch refusal {
+        expect refusal.kind is :invalid
+        continue
+      }
+
+      if step is :lapse { lapses += 1 } else { latest_news = news }
+      wait(1m)
+    }
+
+    set_peer("smtp", :ok, optional: true)
+    wait(15m)
+    told = subjects(since)
+    expect told.count(subject => subject.contains("lapsed")) == lapses
+    last = told.last_where(it => ["booked", "is open", "its job"].any(words => it.contains(words)))
+    expect if latest_news is some(news) { last?.contains(news) == true } else { last is none }
+  })
+}
+
+// Returns some words of the mail that this should send.
+fn take_step(crew: TestClient, ann: TestClient, id: Str, step: Step) -> Text {
+  match step {
+    :book(day) => {
+      book_day(crew, id, "2027-03-0{day}")
+      "booked for 3/{day}/2027"
+    }
+    :open => {
+      agree_to(ann, id)
+      open_trench(crew, id)
+      "is open"
+    }
+    :close => {
+      close_job(crew, id)
+      "has closed"
+    }
+    :reopen => {
+      crew.send(Server.trench.reopen(id, seen_job(crew, id)))
+      "has reopened"
+    }
+    :lapse => {
+      agree_to(ann, id)
+      crew.send(Server.findings.record(id, crack_at(Foot(seen_offer(ann, id).value.feet.to))))
+      "lapsed"
+    }
+  }
 }
