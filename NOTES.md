@@ -47,4 +47,4 @@ The brief leaves these open. Each has the answer that the app gives today.
 - Closing a job ends its offers. The crew can reopen it, and so does a new finding or a moved county line. Its offers then start afresh.
 - Finishing a dig with no agreement repairs just the county's feet. The private defects stay on the drawing, and their offer is closed until there's a new finding, their feet change, the job is reopened or the pipe goes to someone else.
 - A dig day can't be in the past, or over a year away. The app doesn't know the county's time zone, so a day has passed once it's over everywhere.
-- Homeowners are mailed when their pipe is added, a day is booked, a defect is found after that, the trench opens, an agreement lapses, a dig is finished, or the job is closed or reopened. The mail has a link, and no street address or price.
+- Homeowners are mailed when their pipe is added, a day is booked, a defect is found after that, the trench opens, an agreement lapses, a dig is finished, or the job is closed or reopened. The mail has a link, and no street address or price. If the job moves on while mail about its stage is still waiting to be sent, that mail is dropped.

@@ -37,11 +37,19 @@ fn subject_for(event: Event, stage: Stage) -> Text? {
   }
 }
 
+fn moves_job(event: Event) -> Bool { event is :booked(_) | :opened | :closed | :reopened }
+
 // A change sends one mail, about the last of its events that's news. Lapses come last.
 pub fn queue(edit tx: Tx, pipe_id: Str, pipe: Pipe, events: [Event]) {
-  subjects = events.filter_map(event => subject_for(event, pipe.stage))
-  subject = subjects.last() else return
-  Notices {}.add(edit tx, pipe_id, Notice { pipe_id, to: pipe.owner(), subject })
+  // Mail is retried in any order, so news of an earlier stage could arrive after this one's.
+  stage_topic = "{pipe_id}/stage"
+  if events.any(moves_job) { Notices {}.remove_for(edit tx, stage_topic) }
+
+  for event in reverse events {
+    subject = subject_for(event, pipe.stage) else continue
+    topic = if moves_job(event) { stage_topic } else { pipe_id }
+    return Notices {}.add(edit tx, topic, Notice { pipe_id, to: pipe.owner(), subject })
+  }
 }
 
 // Sends notices until the server stops. account_mail logs what's wrong with the settings.
