@@ -33,6 +33,10 @@ pub Row is fields.Fields
 // The counts are of every pipe, whatever the page has.
 pub data Board { page: ServerPage<Row>, open: Int, booked: Int, waiting: Int, feet_to_dig: Int }
 
+// Reading a query takes time that grows with the square of its length. This leaves room for the
+// longest address and name, with every filter.
+type ShortQuery = Query where it.search.size + it.filter.size + it.sort.size <= 2_000
+
 export query overview(user: User, db: State, query: Query) -> Board {
   rows = access.pipes(db, user).map((id, pipe) => Row(Report(id, pipe, db.terms(), is_mine: false)))
   Board {
@@ -76,7 +80,7 @@ fn reply_to(digs: [Dig]) -> Reply {
   if offers.is_empty() { :not_needed } else { :not_agreed }
 }
 
-fn matching(rows: [Row], query: Query) -> List<Row> {
+fn matching(rows: [Row], query: ShortQuery) -> List<Row> {
   words = query.search_words()
   (phases, replies) = (query.filter_values("phase"), query.filter_values("reply"))
   rows.filter(row => {
@@ -86,7 +90,7 @@ fn matching(rows: [Row], query: Query) -> List<Row> {
   })
 }
 
-fn in_order(take rows: List<Row>, query: Query) -> List<Row> {
+fn in_order(take rows: List<Row>, query: ShortQuery) -> List<Row> {
   order = query.order("phase")
   match order.field {
     "address" => text_order.sort_by(edit rows, row => row.address)
