@@ -1,4 +1,5 @@
 // The crew's table of pipes. A county has thousands, so the server searches, sorts and pages them.
+import calls
 import fields
 import text_search
 import time
@@ -38,9 +39,10 @@ pub data Board { page: ServerPage<Row>, open: Int, booked: Int, waiting: Int, fe
 type ShortQuery = Query where it.search.size + it.filter.size + it.sort.size <= 2_000
 
 export query overview(user: User, db: State, query: Query) -> Board {
+  short = ShortQuery.of(query) else fail calls.invalid("That search is too long.")
   rows = access.pipes(db, user).map((id, pipe) => Row(Report(id, pipe, db.terms(), is_mine: false)))
   Board {
-    page: query.page_of(in_order(matching(rows, query), query)),
+    page: short.page_of(in_order(matching(rows, short), short)),
     open: rows.count(row => row.phase is :open),
     booked: rows.count(row => row.phase is :booked),
     waiting: rows.count(row => row.reply is :lapsed | :waiting),
