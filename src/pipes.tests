@@ -51,6 +51,16 @@ test "an address has one pipe, and its county line is on it" {
   })
 }
 
+test "an address that's pasted with a no-break space doesn't get a second pipe" {
+  play(() => {
+    crew = signed_in("admin")
+    _ = add_pipe(crew, "ann")
+    pasted = Details { ..sample_details("ann"), address: "12\u{a0}ann Lane" }
+    expect crew.send(Server.pipes.add(pasted)) fails e
+      and e.message == "That address already has a pipe."
+  })
+}
+
 test "a pipe that's given to another address leaves its old homeowner" {
   play(() => {
     (crew, ann, bo) = (signed_in("admin"), joined("ann"), joined("bo"))
