@@ -43,6 +43,23 @@ test "a pipe can't be made too short for its defects" {
     and e.message == "That would leave “Crack at 60 ft” off the pipe."
 }
 
+fn key_of(address: Str) -> Text {
+  Details { ..sample_details("ann"), address: Address("{address}") }.address_key()
+}
+
+test "no kind of space makes an address different, and nor does a character that can't be seen" {
+  for code in 0..0x1_0000 {
+    c = Char.of(code) else continue
+    if c.is_space() {
+      expect key_of("{c}12{c}Elm {c}St{c}") == key_of("12 elm st")
+    } else if unicode.is_default_ignorable(c) {
+      expect key_of("{c}1{c}2 {c} Elm St{c}") == key_of("12 elm st")
+    }
+  }
+
+  expect key_of("1 23rd St") != key_of("12 3rd St")
+}
+
 // ## Answers
 
 pub fn agreement(feet: Stretch) -> Answer {
