@@ -36,7 +36,7 @@ The brief leaves these open. Each has the answer that the app gives today.
 ## Other rules
 - Defects that are exactly the gap apart get separate digs. The foot that begins at the county line is the county's.
 - A new county starts with a gap of 10 ft and a rate of $185 a foot. The gap can be 2 to 100 ft, and the rate $1 to $10,000. A pipe is at most 1,000 ft long, with at most 200 unrepaired defects.
-- Each address has one pipe. Capitals and spacing don't make an address different.
+- Each address has one pipe. Capitals, the kind and number of spaces between words, and invisible characters don't make an address different.
 - The crew's table refuses a search, filter and order that come to over 2,000 bytes.
 - A pipe can only be removed if it has no defects and no finished digs.
 - Whatever else changes an agreement's feet makes it lapse too: a defect that's removed, a county line that's moved, or a new gap. A lapsed agreement never comes back by itself.

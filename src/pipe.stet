@@ -32,7 +32,17 @@ pub data Details {
 }
 
 // Two spellings of an address have the same key if they differ only in capitals or spacing.
-pub fn Details.address_key(self) -> Text { unicode.name_key(@address).words().list().join(" ") }
+// Pasted text can have any of Unicode's spaces, and characters that can't be seen.
+pub fn Details.address_key(self) -> Text {
+  var plain = ""
+  for c in @address.chars {
+    if not unicode.is_default_ignorable(c) {
+      plain.push_char(if c.is_space() { ' ' } else { c })
+    }
+  }
+
+  unicode.name_key(plain).words().list().join(" ")
+}
 
 // The digs aren't saved, but worked out from the defects, so the two can't disagree.
 pub data Pipe {
