@@ -70,3 +70,15 @@ test "the crew are warned before a finding lapses an agreement, and only then" {
     expect tab.is_visible("Agreement lapsed") and tab.count(css(".preview")) == 0
   })
 }
+
+test "the crew are warned of a lapse however they type a distance that's accepted" {
+  play(() => {
+    (crew, ann, id) = anns_pipe()
+    agree_to(ann, id)
+    tab = crew.open_tab("/pipes/{id}")
+    tab.type("Feet from the house", each("２７", " +027 "))
+    expect tab.is_visible("The homeowner's agreement to $740 would lapse.")
+    tab.click("Record defect")
+    expect tab.is_visible("Agreement lapsed")
+  })
+}
