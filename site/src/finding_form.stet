@@ -9,7 +9,7 @@ import ./layout { Field }
 import ./words { dollars }
 
 pub view FindingForm(report: Report) {
-  var typed = ""
+  var typed: Foot? = none
 
   fn record(finding: Finding) {
     await Server.findings.record(report.id, finding)
@@ -22,7 +22,7 @@ pub view FindingForm(report: Report) {
     on.submit={
       await record(form)
       form.reset()
-      @typed = ""
+      @typed = none
       Window.focus("distance")
     }
   >
@@ -33,9 +33,9 @@ pub view FindingForm(report: Report) {
       inputmode="numeric"
       required
       autocomplete="off"
-      on.input={@typed = value}
+      value={edit @typed}
     />
-    if Foot.of(@typed.trim().to_int() else -1) is some(foot) and foot < report.details.length {
+    if @typed is some(foot) and foot < report.details.length {
       <Preview report={report} foot={foot}/>
     }
     <div class="pair">
