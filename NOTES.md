@@ -7,7 +7,11 @@ The brief leaves these open. Each has the answer that the app gives today.
 - **Is a dig that's wholly on the private side offered too?** Yes, at the same rate, until the crew closes the job.
 - **Does a new defect join a finished dig that's within the gap?** No. That hole has been filled, so only unrepaired defects are grouped.
 - **Does an agreement lapse when the county changes its rate?** No. It keeps the rate that was agreed.
-- **May an admin who has a pipe set the gap and the rate?** Yes, as they're the whole county's. So that admin could lower the rate before agreeing, or lapse their own agreement by a new gap. A new rate leaves no line in any history.
+- **May an admin who has a pipe set the gap and the rate?** Yes, as they're the whole county's. So that admin can set the rate to $1, agree, and set it back, or escape an agreement in an open trench by changing the gap and changing it back. A new rate leaves no line in any history. The alternatives are a log of the terms, or a second admin's approval.
+- **How is a crew member's own pipe known?** Only by their account's email address. If their pipe is under a personal address, they can do the crew's work on it, such as moving its county line to 0 ft. The history names them.
+- **Is a new email address a sale or a correction?** The app can't tell, and treats it as a sale. It ends any agreement, even in an open trench, and the earlier address isn't mailed. Charges stay with the earlier address, which is saved but not shown to anyone. The alternative is for the crew to say which it is.
+- **Who pays if repaired feet are dug again?** The homeowner, if they agree again. A new dig that crosses a finished one is priced for all of its private feet.
+- **How often may a homeowner change their answer?** There's no limit. Each change adds a line of history for good, so a script could fill the server's memory over hours or days, unless the crew disable that account. The alternative is a daily limit on agreeing.
 - **How long is a dig?** Distances are whole feet from the house, and a defect takes up the foot that begins at its distance. A dig runs from its first defect through its last, so defects at 36 and 44 ft make a dig of 9 ft. No working room is charged for.
 
 ## Rules that must always hold
@@ -17,7 +21,7 @@ The brief leaves these open. Each has the answer that the app gives today.
 - A **homeowner** sees only their own pipes, which are those recorded under their email address.
 - Only a pipe's homeowner can agree to a repair or decline it. Nobody can do that for them.
 - The **crew** see every pipe. They can invite and disable homeowners. Only they add pipes, record defects, open trenches and finish digs.
-- Nobody does the crew's work on their own pipe. There, they're a homeowner like any other.
+- Nobody does the crew's work on a pipe that's under their own email address. There, they're a homeowner like any other.
 - An **admin** can do all that the crew can. Only an admin sets the gap and the rate, or gives roles.
 
 ### Digs

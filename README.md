@@ -13,9 +13,9 @@ Open http://127.0.0.1:8081 and sign in. Add a pipe under another email address, 
 NOTES.md has the rules. `stet prove --thorough` and `stet test --thorough --scripts` check them.
 
 **Proved of every change that the server can make,** including any that's added later, and checked on every save as well (src/state.stet):
-- Only the crew work on a pipe, and never their own. Only they close or reopen an offer, and only its homeowner agrees or declines.
+- Only the crew work on a pipe, and never one that's under their own account's email address. Only they close or reopen an offer, and only the account with the pipe's address agrees or declines. An admin's gap and rate do apply to that admin's own pipe.
 - A new agreement is to feet that were on offer, at the county's rate, and never on a closed offer or a closed job.
-- An agreement lapses when its feet change. Otherwise it stands until it's dug, it's withdrawn while no trench is open, or the pipe goes to someone else.
+- An agreement lapses when its feet change. Otherwise it stands until it's dug, it's withdrawn while no trench is open, or the crew give the pipe another email address.
 - A charge is just what was agreed, is saved under the homeowner who agreed, and uses up that agreement. A finished dig never changes, and after one nor does the county line.
 - Each agreement, withdrawal, lapse and finished dig gets a line of history, with its feet and, except for a withdrawal, any price. No line is changed or removed.
 - Only an admin sets the gap and the rate, only the crew add or rename someone else, and a person's email address is never edited.
@@ -40,9 +40,10 @@ Those proofs start from pipes whose answers fit their digs (src/valid_state.stet
 - That the crew's and the admin's fair requests are accepted and do what was asked, and that the history has its other lines and no false ones. src/scenes/against_model.tests compares those with a plain model.
 - Whether an offer that isn't agreed is shown as open, declined or closed.
 - That the screens show the report's figures, and send back the offer that they showed.
+- That an address has one pipe, that a long search is refused, and that an earlier release's pipes are upgraded.
 - That the other queries, and refused mutations, tell a neighbor nothing.
 - The drawing, the homeowner's summary, the crew's table, the mail, and accounts and roles.
-- Stale screens, people acting at once, lost replies, crashes, and a county of 2,000 pipes.
+- Stale screens, people acting at once, lost replies, crashes, a mail relay that's down, and a county of 2,000 pipes.
 
 ## Reading the code
 Start at share/digs.stet and src/pipe.stet. Every pipe is saved through src/saving.stet, and src/report.stet turns one into what the page shows. The page starts in site/src/app.stet, and src/scenes/ tests it as each person.
