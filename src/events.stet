@@ -26,6 +26,8 @@ pub type Event =
 
 // What it means to give a pipe these details.
 pub fn of_edit(pipe: Pipe, now: Details) -> List<Event> {
+  claim result.has(:transferred) == (pipe.details.owner_email != now.owner_email)
+
   was = pipe.details
   var events = List<Event>()
   if was != Details { ..now, county_line: was.county_line, owner_email: was.owner_email } {

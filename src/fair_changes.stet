@@ -1,5 +1,5 @@
-// Why answering an offer and finishing a dig keep the rules. The prover follows the other mutations
-// without this help. None of it is compiled.
+// Why answering an offer, finishing a dig and editing a pipe's details keep the rules. The prover
+// follows the other mutations without this help. None of it is compiled.
 import ../share/terms { Terms }
 import ./events { Event }
 import ./pipe { Answer, Pipe, Repair }
@@ -71,4 +71,27 @@ pub proof fn finishing(was: Pipe, now: Pipe, author: Author, terms: Terms, repai
   }
 
   prove now.repairs[was.repairs.size..] == [repair]
+}
+
+// `edited` is the pipe with its new details, and `now` is what's saved of that.
+pub proof fn editing(was: Pipe, edited: Pipe, now: Pipe, author: Author, terms: Terms) {
+  spec change = Change { was, now }
+
+  require author.is_crew and author.email != was.owner() and author.email != edited.owner()
+  require was.has_one_answer_each() and not was.is_closed_with_answers()
+  require edited.is_edit_of(was) and now.is_what_stands_of(edited, terms.gap)
+
+  claim edited.has_one_answer_each() and not edited.is_closed_with_answers()
+  claim is_fair(change, author, terms)
+  claim every owed in change.lines_owed(terms.gap) {
+    if was.details.owner_email != edited.details.owner_email {
+      owed == :transferred
+    } else {
+      any answer in edited.answers {
+        answer.choice is :agreed
+          and not edited.offers(terms.gap).has(answer.feet)
+          and owed == :lapsed(answer.feet, answer.price())
+      }
+    }
+  }
 }

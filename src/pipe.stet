@@ -65,7 +65,24 @@ pub fn Pipe.defects_in(self, feet: Stretch) -> List<Defect> {
   @defects.filter(defect => feet.has(defect.finding.at))
 }
 
+// New details answer no offer and change no finished dig. Only a new homeowner ends an agreement.
+pub spec fn Pipe.is_edit_of(self, was: Pipe) -> Bool {
+  is_same_owner = @details.owner_email == was.details.owner_email
+  adds_no_answer = every answer in @answers { is_same_owner and was.answers.has(answer) }
+  keeps_agreements = every answer in was.answers {
+    if answer.choice is :agreed and is_same_owner { @answers.has(answer) }
+  }
+
+  adds_no_answer
+    and keeps_agreements
+    and @repairs == was.repairs
+    and (was.repairs.is_empty() or @details.county_line == was.details.county_line)
+    and (@stage is not :closed or was.stage is :closed)
+}
+
 pub fn Pipe.set_details(edit self, details: Details) {
+  claim if succeeds { @is_edit_of(old self) and identical(@details, details) }
+
   if @defects.first_where(defect => defect.finding.at >= details.length) is some(lost) {
     fail calls.invalid("That would leave “{lost.finding.label()}” off the pipe.", field: "length")
   }

@@ -4,6 +4,7 @@ import server/backend { Tx, User }
 import ../share/terms { Terms }
 import ./access
 import ./events
+import ./fair_changes
 import ./pipe { Pipe }
 import ./report { Report }
 import ./saving
@@ -46,13 +47,23 @@ export mutation update(
   id: Text,
   change: Edit<Details>,
 ) -> Details {
+  claim if succeeds { state.keeps_rules(old db, db, user, id) } else { identical(db, old db) }
+  claim if succeeds and (old db).is_valid() { state.is_recorded(old db, db, id) }
+
   var found = access.pipe_to_work_on(db, user, id)
   details = change.over(found.details)
   access.check_may_work_on(db, user, details)
   check_details(db, id, details)
   changes = events.of_edit(found, details)
   found.set_details(details)
+  spec edited = found
   saving.save(edit db, edit tx, id, found, changes)
+
+  proof if (old db).is_valid() and ((old db).pipe(id), db.pipe(id)) is (some(was), some(now)) {
+    prove was.has_one_answer_each() and not was.is_closed_with_answers()
+    fair_changes.editing(was, edited, now, (old db).author(user.id, user.role), db.terms())
+  }
+
   details
 }
 
