@@ -60,7 +60,6 @@ export mutation update(
   saving.save(edit db, edit tx, id, found, changes)
 
   proof if (old db).is_valid() and ((old db).pipe(id), db.pipe(id)) is (some(was), some(now)) {
-    prove was.has_one_answer_each() and not was.is_closed_with_answers()
     fair_changes.editing(was, edited, now, (old db).author(user.id, user.role), db.terms())
   }
 
