@@ -1,7 +1,8 @@
 import tasks
-import server/scenarios { TestClient }
-import ./account { joined }
+import server/scenarios { TestClient, checkpoint, wait }
+import ./account { joined, signed_in }
 import ./findings { digs, inspect }
+import ./history
 import ./main { play }
 import ./offers { agree_to, anns_pipe, first_choice, seen_offer }
 import ./people { invited }
@@ -132,6 +133,28 @@ test "the crew can't act from a screen that has missed an agreement or a booking
     agree_to(ann, id)
     expect crew.send(finishing) fails e and e.message == dig_has_changed
     expect first_choice(ann, id) == :agreed
+  })
+}
+
+test "a late Close doesn't undo a Reopen" {
+  play(() => {
+    (crew, (colleague, _), ann) = (signed_in("admin"), invited("cruz", :crew), joined("ann"))
+    id = inspect(crew, "ann", [12])
+    late_close = Server.trench.close(id, seen_job(crew, id))
+    close_job(colleague, id)
+    colleague.send(Server.trench.reopen(id, seen_job(colleague, id)))
+    wait(5s)
+
+    (lines, since) = (ann.send(Server.history.latest(id, 100)), checkpoint())
+    expect crew.send(late_close) fails e and e.code == "changed_elsewhere"
+    wait(5s)
+    expect ann.send(Server.history.latest(id, 100)) == lines
+    expect since.outgoing_calls("MAIL").is_empty()
+
+    ann_agrees = each(true, false)
+    if ann_agrees { agree_to(ann, id) } else { close_job(crew, id) }
+    expect read(ann, id).totals.agreed == if ann_agrees { 185 } else { 0 }
+    expect read(ann, id).job.stage == if ann_agrees { :inspected } else { :closed }
   })
 }
 
