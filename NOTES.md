@@ -66,7 +66,7 @@ Each has the answer that the app gives today.
 
 ### The job
 - A pipe's job goes from inspected, to booked, to an open trench, to closed. Booking is optional, and booking again puts off an open trench.
-- If the feet to dig have changed since the crew's screen was drawn, as when an agreement is withdrawn, they're told so and have to press again to move the job on.
+- Booking, opening, closing and reopening are refused as out of date if the job has moved since the crew's screen was drawn, even if it has moved back. Booking the same day again is a move, and so is a reopening by a new finding or a moved county line. They're also refused if the feet to dig have changed, as when an agreement is withdrawn. The crew are told so, and have to press again.
 - A trench can only be opened if there are county feet or agreed feet to dig. A dig can only be finished while the trench is open. A job can only be closed once the county's digs and the agreed ones are finished.
 - Closing a job ends its offers. The crew can reopen it, and so does a new finding or a moved county line. Its offers then start afresh.
 - Finishing a dig with no agreement repairs just the county's feet. The private defects stay on the drawing, and their offer is closed until there's a new finding, their feet change, the job is reopened or the pipe goes to someone else.

@@ -39,7 +39,7 @@ test "only staff can tell what a member's email address is" with scenarios {
     )
 
     // The test can't make up a job by itself.
-    job = Seen.of(Job { stage: :inspected, unfinished: [], to_dig: [] })
+    job = Seen.of(Job { stage: :inspected, moves: 0, unfinished: [], to_dig: [] })
     day = time.Date.parse("2027-03-09") else panic("that's a date")
     for call in [
       Server.trench.book("1", job, day), Server.trench.open("1", job),

@@ -14,6 +14,7 @@ pub spec fn is_fair(change: Change, author: Author, terms: Terms) -> Bool {
     and change.answers_only_open_offers(terms)
     and change.leaves_closing_to_crew(author, terms.gap)
     and change.honors_agreements(author, terms.gap)
+    and change.counts_moves()
     and change.keeps_finished_digs()
     and change.charges_only_as_agreed()
 }
@@ -51,6 +52,7 @@ pub proof fn finishing(was: Pipe, now: Pipe, author: Author, terms: Terms, repai
 
   require author.is_crew and author.email != was.owner()
   require identical(now.details, was.details) and now.repairs == was.repairs + [repair]
+  require now.stage == was.stage and now.moves == was.moves
   require repair.feet.private_part(was.details.county_line) == repair.agreement?.feet
   require repair.homeowner == was.details.owner_email
   require if repair.agreement is some(used) {

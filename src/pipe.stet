@@ -52,6 +52,7 @@ pub data Pipe {
   answers: List<Answer> = [],
   lapsed: List<Answer> = [],  // until their feet are answered for again
   stage: Stage = :inspected,
+  moves: Int = 0,  // how often the job has been booked, opened, closed or reopened
   repairs: List<Repair> = [],
 } where details.county_line <= details.length
 
@@ -78,6 +79,7 @@ pub spec fn Pipe.is_edit_of(self, was: Pipe) -> Bool {
     and @repairs == was.repairs
     and (was.repairs.is_empty() or @details.county_line == was.details.county_line)
     and (@stage is not :closed or was.stage is :closed)
+    and (@moves > was.moves or (@moves == was.moves and @stage == was.stage))
 }
 
 pub fn Pipe.set_details(edit self, details: Details) {

@@ -124,5 +124,5 @@ test "a dig that an earlier release saved stays with the pipe's homeowner" {
     repairs: [RepairV1 { feet, defects, agreement: agreed, at }],
   }
 
-  expect Pipe.upgrade(saved) == pipe
+  expect Pipe.upgrade(saved) == Pipe { ..pipe, moves: 0 }
 }

@@ -82,7 +82,7 @@ pub fn Pipe.finish(edit self, dig: Stretch, current: Terms, now: Moment) -> Repa
   // It answers nothing for the homeowner.
   claim every answer in @answers { answer.choice is :closed or (old @answers).has(answer) }
   claim if old @has_one_answer_each() { @has_one_answer_each() }
-  claim identical(@details, old @details)
+  claim identical(@details, old @details) and @stage == old @stage and @moves == old @moves
 
   if @stage is not :open {
     fail calls.invalid("Open the trench before you finish a dig.")
@@ -111,9 +111,19 @@ pub fn Pipe.finish(edit self, dig: Stretch, current: Terms, now: Moment) -> Repa
   repair
 }
 
+// Counting each move tells a job that has come back to a stage from one that never left it.
+fn Pipe.move_to(edit self, stage: Stage) {
+  @stage = stage
+  @moves += 1
+}
+
 // Booking a day while the trench is open puts off the rest of the work.
 pub fn Pipe.book(edit self, day: time.Date, now: Moment) {
-  claim if succeeds { identical(self, Pipe { ..old self, stage: :booked(day) }) }
+  claim if succeeds {
+    identical(self, Pipe { ..old self, stage: :booked(day), moves: @moves })
+  }
+
+  claim if succeeds { @moves > old @moves }
 
   if @stage is :closed { fail calls.invalid("This job is closed. Reopen it first.") }
 
@@ -123,7 +133,7 @@ pub fn Pipe.book(edit self, day: time.Date, now: Moment) {
     fail calls.invalid("Choose a day within a year.", field: "day")
   }
 
-  @stage = :booked(day)
+  @move_to(:booked(day))
 }
 
 pub fn Pipe.has_digging_left(self, gap: Gap) -> Bool {
@@ -136,7 +146,7 @@ pub fn Pipe.open_trench(edit self, gap: Gap) {
     fail calls.invalid("There's nothing to dig: no county feet, and none that are agreed.")
   }
 
-  @stage = :open
+  @move_to(:open)
 }
 
 // This ends every offer that's left.
@@ -153,11 +163,12 @@ pub fn Pipe.close_job(edit self, gap: Gap) {
     fail calls.invalid("Finish the county's digs and the agreed ones first.")
   }
 
-  (@stage, @answers, @lapsed) = (:closed, [], [])
+  @move_to(:closed)
+  (@answers, @lapsed) = ([], [])
 }
 
 // The crew will be back, so each offer that had closed is made again.
 pub fn Pipe.reopen_job(edit self) {
   @answers.retain(answer => answer.choice is not :closed)
-  if @stage is :closed { @stage = :inspected }
+  if @stage is :closed { @move_to(:inspected) }
 }

@@ -36,8 +36,9 @@ pub data Dig {
 }
 
 // What the crew go by when they move a job to another stage. `to_dig` has the parts of the
-// unfinished digs that are the county's or agreed.
-pub data Job { stage: Stage, unfinished: List<Stretch>, to_dig: List<Stretch> }
+// unfinished digs that are the county's or agreed. `moves` differs once the job has moved, even if
+// it has moved back.
+pub data Job { stage: Stage, moves: Int, unfinished: List<Stretch>, to_dig: List<Stretch> }
 
 // `undecided` is the price of the offers that have no answer. An `agreed` price moves to `charged`
 // when its dig is finished. Each price is the present homeowner's.
@@ -96,13 +97,15 @@ pub fn Report.new(id: Str, pipe: Pipe, terms: Terms, is_mine: Bool) -> Report {
 
 pub fn Job.new(pipe: Pipe, gap: Gap) -> Job {
   unfinished = pipe.digs(gap)
-  Job { stage: pipe.stage, to_dig: unfinished.filter_map(dig => pipe.feet_to_dig(dig)), unfinished }
+  to_dig = unfinished.filter_map(dig => pipe.feet_to_dig(dig))
+  Job { stage: pipe.stage, moves: pipe.moves, unfinished, to_dig }
 }
 
-// If the crew's screen passes for up to date, the feet that they expect to dig are the right ones.
+// If the crew's screen passes for up to date, the job hasn't moved, and the feet that they expect
+// to dig are the right ones.
 pub proof fn same_job_is_same_digging(seen: Pipe, seen_gap: Gap, now: Pipe, gap: Gap) {
   require Job(seen, seen_gap) == Job(now, gap)
-  claim seen.digs(seen_gap) == now.digs(gap)
+  claim seen.moves == now.moves and seen.digs(seen_gap) == now.digs(gap)
   claim every dig in now.digs(gap) { seen.feet_to_dig(dig) == now.feet_to_dig(dig) }
 }
 

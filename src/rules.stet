@@ -73,6 +73,12 @@ pub fn Change.honors_agreements(self, author: Author, gap: Gap) -> Bool {
   })
 }
 
+// The count never goes down, so a job that has moved can't match an earlier screen again.
+pub fn Change.counts_moves(self) -> Bool {
+  (some(was), some(now)) = (@was, @now) else return true
+  now.moves > was.moves or (now.moves == was.moves and now.stage == was.stage)
+}
+
 pub fn Change.keeps_finished_digs(self) -> Bool {
   was = @was else return true
   if was.repairs.is_empty() { return true }

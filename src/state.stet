@@ -140,6 +140,10 @@ pub State is saved_state.Stored {
     tx.guard_rule("an agreement stands until its feet change", are_honored)
     proved require if starts_valid { are_honored }
 
+    are_counted = every_change(before, after, change => change.counts_moves())
+    tx.guard_rule("each move of a job is counted", are_counted)
+    proved require if starts_valid { are_counted }
+
     are_kept = every_change(before, after, change => change.keeps_finished_digs())
     tx.guard_rule("a finished dig never changes, and nor does whose it is", are_kept)
     proved require if starts_valid { are_kept }

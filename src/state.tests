@@ -16,7 +16,7 @@ fn anns_pipe(stage: Stage = :inspected) -> Pipe {
 }
 
 fn finish(edit pipe: Pipe, from: Distance, to: Distance) {
-  pipe.stage = :open
+  if pipe.stage is not :open { pipe.open_trench(10) }
   _ = pipe.finish(Stretch { from, to }, State {}.terms(), Moment.epoch())
 }
 
@@ -152,7 +152,9 @@ test "an offer has one answer at most" {
 
 test "a closed job has no answers" {
   expect pipe_verdict("cruz", :crew, passed_over(), pipe => pipe.close_job(10)) == allowed
-  expect pipe_verdict("cruz", :crew, pipe => pipe.stage = :closed) == "a closed job has no answers"
+  closing =
+    pipe_verdict("cruz", :crew, pipe => (pipe.stage, pipe.moves) = (:closed, pipe.moves + 1))
+  expect closing == "a closed job has no answers"
 }
 
 test "an answer is to an open offer, and an agreement is at the county's rate" {
@@ -197,6 +199,13 @@ test "an agreement stands until its feet change" {
   expect pipe_verdict("cruz", :crew, pipe => pipe.answers.clear()) == rule
   expect verdict("cruz", :crew, agreed_pipe([36]), db => db.pipes.remove("1")) == rule
   expect verdict("cruz", :crew, sample_pipe([]), db => db.pipes.remove("1")) == allowed
+}
+
+test "each move of a job is counted" {
+  rule = "each move of a job is counted"
+  expect pipe_verdict("cruz", :crew, pipe => pipe.open_trench(10)) == allowed
+  expect pipe_verdict("cruz", :crew, pipe => pipe.stage = :open) == rule
+  expect pipe_verdict("cruz", :crew, pipe => pipe.moves -= 1) == rule
 }
 
 test "a finished dig never changes, and nor does whose it is" {

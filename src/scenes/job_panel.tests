@@ -1,8 +1,11 @@
 import test_tabs { BrowserTab, css }
 import server/scenarios { becomes_true, wait }
+import ../account { signed_in }
+import ../findings { inspect }
 import ../main { play }
 import ../offers { agree_to, anns_pipe, seen_offer }
-import ../trench { open_trench }
+import ../people { invited }
+import ../trench { close_job, open_trench, seen_job }
 import ./offer_buttons { badges }
 import ./pipe_screen { totals }
 
@@ -79,5 +82,25 @@ test "the crew don't open a trench for feet whose agreement has just been withdr
     truck.click("Open the trench")
     truck.click("Yes, open it")
     expect step(truck) == "Trench open"
+  })
+}
+
+test "the crew don't close a job that a colleague has just closed and reopened" {
+  play(() => {
+    (crew, (colleague, _)) = (signed_in("admin"), invited("cruz", :crew))
+    id = inspect(crew, "ann", [12])
+    truck = crew.open_tab("/pipes/{id}")
+    truck.click("Close the job")
+    truck.set_network(:late_request(5s))
+    truck.click("Yes, close it")
+    close_job(colleague, id)
+    colleague.send(Server.trench.reopen(id, seen_job(colleague, id)))
+    truck.set_network(:ok)
+    wait(10s)
+    expect step(truck) == "Inspected" and truck.has_text(css("body"), "changed since you saw it")
+
+    truck.click("Close the job")
+    truck.click("Yes, close it")
+    expect step(truck) == "Closed"
   })
 }
