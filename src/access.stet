@@ -5,7 +5,7 @@ import server/backend { User }
 import server/private_rows { Private }
 import ./pipe { Details, Pipe }
 import ./roles { Role }
-import ./state { Entry, State }
+import ./state { Entry, State, TermsChange }
 
 pub fn is_crew(user: User) -> Bool { user.role >= Role.crew.rank() }
 pub fn is_admin(user: User) -> Bool { user.role >= Role.admin.rank() }
@@ -14,6 +14,14 @@ pub fn check_is_admin(user: User) {
   if not is_admin(user) {
     fail calls.forbidden("Only an admin can set the gap and the rate.")
   }
+}
+
+// The log's lines by their positions, with the newest first.
+pub fn terms_log(db: State, user: User) -> Map<Int, TermsChange> {
+  claim succeeds == (user.role >= Role.admin.rank())
+
+  check_is_admin(user)
+  db.terms_log.all().reversed().to_map()
 }
 
 fn has_email(db: State, user: User, email: Str) -> Bool {

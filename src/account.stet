@@ -10,10 +10,14 @@ pub type UserName = state.UserName
 
 pub fn name_of(db: State, user_id: Str) -> Text { db.people.get(user_id)?.name else "" }
 
+pub fn person(db: State, user: User) -> Person {
+  db.people.get(user.id) else panic("each account is saved with a person")
+}
+
 pub data Me { name: Text, email: Text, is_crew: Bool, is_admin: Bool }
 
 export query me(user: User, db: State) -> Me {
-  Person { name, email } = db.people.get(user.id) else panic("each account is saved with a person")
+  Person { name, email } = person(db, user)
   Me { name, email, is_crew: access.is_crew(user), is_admin: access.is_admin(user) }
 }
 

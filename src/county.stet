@@ -1,15 +1,29 @@
 // The gap and the rate, which an admin sets for the whole county.
 import calls { Edit }
+import fields
 import server/backend { Tx, User }
 import ../share/digs { Gap }
 import ../share/terms { Terms }
 import ./access
+import ./account
 import ./saving
-import ./state { State }
+import ./state { State, TermsChange }
 
 export query current_terms(user: User, db: State) -> Terms {
   access.check_is_admin(user)
   db.terms()
+}
+
+// `number` counts from 1, at the oldest line.
+pub data LogLine { number: Int, at: Moment, admin_email: Text, was: Terms, now: Terms }
+
+pub LogLine is fields.Fields
+
+export query log(user: User, db: State) -> List<LogLine> {
+  access.terms_log(db, user).map((position, change) => {
+    TermsChange { at, admin_email, was, now } = change
+    LogLine { number: position + 1, at, admin_email, was, now }
+  })
 }
 
 // How many agreements would lapse if this became the gap.
@@ -28,10 +42,15 @@ export mutation set_terms(user: User, edit db: State, edit tx: Tx, change: Edit<
   claim if succeeds { access.is_admin(user) } else { identical(db, old db) }
 
   access.check_is_admin(user)
-  old_gap = db.gap
-  Terms { gap, rate } = change.over(db.terms())
+  (was, now) = (db.terms(), change.over(db.terms()))
+  gap = now.gap
   pipes = access.pipes(db, user)
-  (db.gap, db.rate) = (gap, rate)
+  if now != was {
+    admin_email = account.person(db, user).email
+    db.terms_log.insert(db.terms_log.size(), TermsChange { at: tx.now, admin_email, was, now })
+  }
+
+  (db.gap, db.rate) = (gap, now.rate)
   for id, pipe in pipes {
     invariant db.has_history_of(old db)
     invariant every other: Text {
@@ -44,7 +63,7 @@ export mutation set_terms(user: User, edit db: State, edit tx: Tx, change: Edit<
 
     invariant every other: Text { has_lapses_recorded(old db, db, other) }
 
-    if pipe.digs(gap) != pipe.digs(old_gap) {
+    if pipe.digs(gap) != pipe.digs(was.gap) {
       saving.save(edit db, edit tx, id, pipe, [:regrouped(gap)])
     }
   }

@@ -1,6 +1,8 @@
+import tasks
 import test_tabs { css }
-import server/scenarios { TestClient, kill, start }
+import server/scenarios { TestClient, kill, start, wait }
 import ../share/terms { Rate }
+import ./account { joined, signed_in }
 import ./findings { digs, inspect }
 import ./main { play }
 import ./offers { agree_to, anns_pipe, first_choice, seen_offer }
@@ -71,5 +73,58 @@ test "an admin sees what a gap would lapse, and saving it regroups every pipe" w
     expect digs(ann, id).map(dig => dig.feet.label()) == ["5–6 ft", "36–37 ft", "44–45 ft"]
     expect first_choice(ann, id) == :agreed and digs(ann, id)[1].lapses.size == 1
     expect digs(admin, other_id).size == 2
+  })
+}
+
+test "each change of the terms gets a line, which lasts through a restart" with test_tabs {
+  play(() => {
+    (admin, _) = invited("al", :admin)
+    tab = admin.open_tab("/terms")
+    expect tab.is_visible("No changes have been logged.")
+    for (gap, rate) in [("10", "1"), ("10", "185"), ("10", "185.00"), ("12", "200")] {
+      tab.type("Gap (ft)", gap)
+      tab.type("Rate ($ a private foot)", rate)
+      tab.click("Save")
+      wait(1m)
+    }
+
+    shown = tab.texts(css("tbody td"))
+    expect shown.chunks(4).map(cells => cells.join(" | ")) == [
+      "Mar 1, 2027, 9:03 AM | al@example.com | 10 ft to 12 ft | $185 to $200",
+      "Mar 1, 2027, 9:01 AM | al@example.com | 10 ft, unchanged | $1 to $185",
+      "Mar 1, 2027, 9:00 AM | al@example.com | 10 ft, unchanged | $185 to $1",
+    ]
+    tab.close()
+
+    kill()
+    start([])
+    expect signed_in("admin").open_tab("/terms").texts(css("tbody td")) == shown
+  })
+}
+
+test "only an admin reads the log, and a save that's unchanged or refused adds nothing to it" {
+  play(() => {
+    (admin, (cruz, _), ann) = (signed_in("admin"), invited("cruz", :crew), joined("ann"))
+    set(admin, 10, 185)
+    expect set(cruz, 10, 1) fails e and e.kind is :forbidden
+    expect admin.send(Server.county.log()).is_empty()
+    for person in [cruz, ann] {
+      expect person.send(Server.county.log()) fails e and e.kind is :forbidden
+    }
+  })
+}
+
+test "of two admins who save at once, just the one who succeeds is logged" {
+  play(() => {
+    (names, rates) = (["admin", "al"], [Rate(1), Rate(200)])
+    admins = [signed_in("admin"), invited("al", :admin).0]
+    was = Terms { gap: 10, rate: 185 }
+    saves = rates.map(rate => Server.county.set_terms(Edit.of(was, Terms { gap: 10, rate })))
+    replies = simulate(only: [], () => tasks.map_index(2, i => admins[i].post_call(saves[i])))
+    winner = replies.find_where(reply => reply.status() == 200) else panic("one is saved")
+    lines = admins[0].send(Server.county.log())
+    expect lines.map(line => (copy line.admin_email, line.was, line.now.rate))
+      == [("{names[winner]}@example.com", was, rates[winner])]
+    expect admins[0].send(Server.county.current_terms()) == lines[0].now
   })
 }

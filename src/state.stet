@@ -39,6 +39,9 @@ pub PipeIndexes is store.Indexes<Text, Private<Pipe>> {
 
 pub data Entry { event: Event, at: Moment, author_id: Text }
 
+// One save that changed the gap or the rate.
+pub data TermsChange { at: Moment, admin_email: Text, was: Terms, now: Terms }
+
 pub type State {
   pub people: store.Table<Text, Person> = store.Table(),  // by account id
 
@@ -51,6 +54,7 @@ pub type State {
 
   pub gap: Gap = 10,
   pub rate: Rate = 185,
+  pub terms_log: store.Table<Int, TermsChange> = store.Table(),  // in order, from 0
 }
 
 pub State is store.Tables
@@ -80,7 +84,7 @@ pub State is saved_state.Stored {
   // proves that no change can break it.
   fn rules(before: State, after: State, edit tx: saved_state.Tx) {
     // A new table won't compile until it's listed here. Give it a rule, or write `name: _`.
-    State { people, pipes, history, gap, rate } = after
+    State { people, pipes, history, gap, rate, terms_log } = after
     (is_crew, is_admin) = (tx.role >= Role.crew.rank(), tx.role >= Role.admin.rank())
 
     // A new State is valid and each change keeps it so, which lets the proofs below rely on that.
@@ -110,6 +114,14 @@ pub State is saved_state.Stored {
     kept_terms =
       tx.keeps_rule("only an admin sets the gap and the rate", has_same_terms or is_admin)
     proved require kept_terms
+
+    log_is_intact = terms_log.all_old_rows(before.terms_log, _ => false)
+    kept_log = tx.keeps_rule("the log of the gap and the rate is only ever added to", log_is_intact)
+    proved require kept_log
+
+    is_logged = logs_just_the_change(before, after, tx)
+    kept_logging = tx.keeps_rule("each change of the gap or the rate gets one true line", is_logged)
+    proved require kept_logging
 
     is_intact = history.all_old_rows(before.history, _ => false)
     kept_history = tx.keeps_rule("a pipe's history is only ever added to", is_intact)
@@ -188,6 +200,20 @@ pub State is saved_state.Stored {
 
 pub fn State.author(self, user_id: Str, role: Int) -> Author {
   Author { email: @people.get(user_id)?.email, is_crew: role >= Role.crew.rank() }
+}
+
+fn logs_just_the_change(before: State, after: State, tx: saved_state.Tx) -> Bool {
+  lines = before.terms_log.size()
+  if after.terms() == before.terms() { return after.terms_log.size() == lines }
+  admin = before.people.get(tx.user_id) else return false
+  owed = TermsChange {
+    at: tx.now,
+    admin_email: admin.email,
+    was: before.terms(),
+    now: after.terms(),
+  }
+
+  after.terms_log.size() == lines + 1 and after.terms_log.get(lines) == owed
 }
 
 fn finds_new_line(id: Str, event: Event, before: State, after: State) -> Bool {

@@ -24,12 +24,23 @@ fn entry(event: Event) -> Private<Entry> {
   Private("1", Entry { event, at: Moment.epoch(), author_id: "cruz" })
 }
 
+fn logged(admin: Str, was: Terms, now: Terms) -> TermsChange {
+  TermsChange { at: Moment.epoch(), admin_email: "{admin}@example.com", was, now }
+}
+
+fn set_terms(edit db: State, admin: Str, gap: Gap, rate: Rate) {
+  db.terms_log.insert(1, logged(admin, db.terms(), Terms { gap, rate }))
+  (db.gap, db.rate) = (gap, rate)
+}
+
 const allowed = "allowed"
 
 // Has `user_id` edit a State whose one pipe is `was`, and returns the first rule that's broken.
 fn verdict(user_id: Str, role: Role, was: Pipe? = none, make_edit: fn(edit State)) -> Text {
   var before = State {}
   before.people.insert("ann", Person("Ann", "ann@example.com"))
+  before.people.insert("al", Person("Al", "al@example.com"))
+  before.terms_log.insert(0, logged("al", Terms { gap: 20, rate: 185 }, before.terms()))
   before.pipes.insert("1", Private("ann@example.com", was else anns_pipe()))
   before.history.insert(("1", 0), entry(:agreed(anns_feet, 740)))
   var after = copy before, tx = saved_state.fake_tx(user_id, Moment.epoch(), role.rank())
@@ -76,14 +87,45 @@ test "a person is added with their account's email address" {
 
 test "only an admin sets the gap and the rate" {
   rule = "only an admin sets the gap and the rate"
-  expect verdict("al", :admin, db => (db.gap, db.rate) = (12, 200)) == allowed
+  expect verdict("al", :admin, db => set_terms(edit db, "al", 12, 200)) == allowed
   expect verdict("cruz", :crew, db => db.gap = 12) == rule
   expect verdict("cruz", :crew, db => db.rate = 200) == rule
 }
 
+test "the log of the gap and the rate is only ever added to" {
+  rule = "the log of the gap and the rate is only ever added to"
+  expect verdict("al", :admin, db => db.terms_log.remove(0)) == rule
+  expect verdict("al", :admin, db => db.terms_log.put(0, logged("ann", db.terms(), db.terms())))
+    == rule
+}
+
+test "each change of the gap or the rate gets one true line" {
+  rule = "each change of the gap or the rate gets one true line"
+  expect verdict("al", :admin, db => db.gap = 12) == rule
+  expect verdict("al", :admin, db => db.rate = 1) == rule
+  expect verdict("al", :admin, db => set_terms(edit db, "al", 10, 185)) == rule
+  expect verdict("al", :admin, db => set_terms(edit db, "ann", 10, 1)) == rule
+
+  (was, now) = (State {}.terms(), Terms { gap: 10, rate: 1 })
+  true_line = logged("al", was, now)
+  lines: List<TermsChange> = each(
+    [true_line, true_line],
+    [logged("al", now, now)],
+    [logged("al", was, was)],
+    [TermsChange { ..true_line, at: Moment.epoch() + 1s }],
+  )
+
+  misleading = verdict("al", :admin, db => {
+    db.rate = 1
+    for i, line in lines { db.terms_log.insert(i + 1, line) }
+  })
+
+  expect misleading == rule
+}
+
 test "an answer lapses when a new gap changes its feet" {
   rule = "an answer lapses when a new gap changes its feet"
-  expect verdict("al", :admin, db => db.gap = 8) == rule
+  expect verdict("al", :admin, db => set_terms(edit db, "al", 8, 185)) == rule
 }
 
 test "a pipe's history is only ever added to" {
@@ -173,7 +215,7 @@ test "an answer can't be to terms that are set in the same change" {
   was = sample_pipe([36, 44])
   now = Pipe { ..was, answers: [Answer { ..agreement(Stretch { from: 36, to }), rate }] }
   both = verdict("ann", :admin, was, db => {
-    (db.gap, db.rate) = (gap, rate)
+    set_terms(edit db, "ann", gap, rate)
     db.pipes.put("1", Private(now.owner(), now))
   })
 

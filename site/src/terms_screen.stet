@@ -5,9 +5,11 @@ import ../../share/digs { Gap }
 import ../../src/county
 import ./example { ExamplePipe }
 import ./layout { Field, Shell }
+import ./terms_log { TermsLog }
 
 view TermsScreen() at "/terms" in Shell {
   live terms = await Server.county.current_terms()
+  live log = await Server.county.log()
   var draft = Draft.of(@terms)
   live gap = @draft.gap.value() else @terms.gap
 
@@ -45,6 +47,7 @@ view TermsScreen() at "/terms" in Shell {
   </form>
   <h2>"An example pipe, with a gap of {@gap} ft"</h2>
   <ExamplePipe gap={@gap} whose="Homeowner's"/>
+  <TermsLog lines={@log}/>
 }
 
 view Impact(gap: Gap) {
