@@ -3,9 +3,11 @@ import calls { Edit }
 import fields
 import server/backend { Tx, User }
 import ../share/digs { Gap }
+import ../share/refusals
 import ../share/terms { Terms }
 import ./access
 import ./account
+import ./pipe { Pipe }
 import ./saving
 import ./state { State, TermsChange }
 
@@ -26,10 +28,21 @@ export query log(user: User, db: State) -> List<LogLine> {
   })
 }
 
-// How many agreements would lapse if this became the gap.
-export query would_lapse(user: User, db: State, gap: Gap) -> Int {
+// What a gap would do. It can't be saved while there are `trenches_in_the_way`.
+pub data Impact { lapsing: Int, trenches_in_the_way: Int }
+
+export query impact(user: User, db: State, gap: Gap) -> Impact {
   access.check_is_admin(user)
-  access.pipes(db, user).values().sum(pipe => pipe.lapsing(gap).size)
+  pipes = access.pipes(db, user)
+  Impact {
+    lapsing: pipes.values().sum(pipe => pipe.lapsing(gap).size),
+    trenches_in_the_way: trenches_in_the_way(pipes, gap),
+  }
+}
+
+// The work in an open trench may be done already, so a new gap mustn't end an agreement there.
+fn trenches_in_the_way(pipes: Map<Text, Pipe>, gap: Gap) -> Int {
+  pipes.count((_, pipe) => pipe.stage is :open and not pipe.lapsing(gap).is_empty())
 }
 
 export mutation set_terms(user: User, edit db: State, edit tx: Tx, change: Edit<Terms>) -> Terms {
@@ -45,6 +58,11 @@ export mutation set_terms(user: User, edit db: State, edit tx: Tx, change: Edit<
   (was, now) = (db.terms(), change.over(db.terms()))
   gap = now.gap
   pipes = access.pipes(db, user)
+  in_the_way = trenches_in_the_way(pipes, gap)
+  if in_the_way > 0 {
+    fail calls.invalid(refusals.gap_in_open_trenches(in_the_way))
+  }
+
   if now != was {
     admin_email = account.person(db, user).email
     db.terms_log.insert(db.terms_log.size(), TermsChange { at: tx.now, admin_email, was, now })

@@ -1,6 +1,6 @@
 import tasks
 import test_tabs { css }
-import server/scenarios { TestClient, kill, start, wait }
+import server/scenarios { TestClient, becomes_true, kill, start, wait }
 import ../share/terms { Rate }
 import ./account { joined, signed_in }
 import ./findings { digs, inspect }
@@ -8,12 +8,13 @@ import ./main { play }
 import ./offers { agree_to, anns_pipe, first_choice, seen_offer }
 import ./people { invited }
 import ./pipe { crack_at }
-import ./trench { finish_dig, open_trench }
+import ./trench { book_day, finish_dig, open_trench, seen_job }
+import ./pipes
 
 with scenarios
 
-fn set(admin: TestClient, gap: Gap, rate: Rate) {
-  change = Edit.of(Terms { gap: 10, rate: 185 }, Terms { gap, rate })
+fn set(admin: TestClient, gap: Gap, rate: Rate, was_gap: Gap = 10) {
+  change = Edit.of(Terms { gap: was_gap, rate: 185 }, Terms { gap, rate })
   _ = admin.send(Server.county.set_terms(change))
 }
 
@@ -126,5 +127,67 @@ test "of two admins who save at once, just the one who succeeds is logged" {
     expect lines.map(line => (copy line.admin_email, line.was, line.now.rate))
       == [("{names[winner]}@example.com", was, rates[winner])]
     expect admins[0].send(Server.county.current_terms()) == lines[0].now
+  })
+}
+
+test "a gap that would end an agreement in an open trench is refused, with its rate" {
+  play(() => {
+    (admin, ann, id) = anns_pipe()
+    agree_to(ann, id)
+    open_trench(admin, id)
+    before = ann.send(Server.pipes.report(id))
+    expect set(admin, 8, 200) fails e and e.message.contains("in 1 open trench.")
+    expect ann.send(Server.pipes.report(id)) == before
+    expect admin.send(Server.county.log()).is_empty()
+
+    set(admin, 9, 185)
+    expect first_choice(ann, id) == :agreed
+    book_day(admin, id, "2027-03-09")
+    set(admin, 8, 185, was_gap: 9)
+    expect first_choice(ann, id) is none and digs(ann, id)[0].lapses[0].price == 740
+  })
+}
+
+test "an admin sees how many open trenches are in the way, before and after Save" with test_tabs {
+  play(() => {
+    (admin, ann, id) = anns_pipe()
+    for foot in [5, 13] { admin.send(Server.findings.record(id, crack_at(foot))) }
+    for position in [0, 1] { agree_to(ann, id, position) }
+    open_trench(admin, id)
+
+    // Bo's is in the way too. Cy's trench isn't open, and Di hasn't agreed.
+    [bos, cys, dis] =
+      ["bo", "cy", "di"].map(name => inspect(admin, name, [36, 44])) else panic("three")
+    for (name, pipe_id) in [("bo", bos), ("cy", cys)] { agree_to(joined(name), pipe_id) }
+    for pipe_id in [bos, dis] { open_trench(admin, pipe_id) }
+
+    tab = admin.open_tab("/terms")
+    tab.type("Gap (ft)", "8")
+    refusal = "This gap can't be saved, since it would end an agreement in 2 open trenches. The crew have to finish the agreed digs or book another day first."
+    expect tab.texts(css(".alert")) == [refusal]
+    tab.click("Save")
+    expect tab.has_text(css("[role=alert]"), refusal)
+      and tab.is_visible("No changes have been logged.")
+
+    for pipe_id in [id, bos] { book_day(admin, pipe_id, "2027-03-09") }
+    expect becomes_true(15s, () => tab.has_text(css("form"), "4 agreements would lapse"))
+    tab.click("Save")
+    expect tab.is_visible("10 ft to 8 ft")
+  })
+}
+
+test "a new gap that races the opening of a trench never lapses an agreement in it" {
+  play(() => {
+    (admin, ann, id) = anns_pipe()
+    agree_to(ann, id)
+    narrower = Edit.of(Terms { gap: 10, rate: 185 }, Terms { gap: 8, rate: 185 })
+    racing = [
+      admin.new_call(Server.county.set_terms(narrower)),
+      invited("cruz", :crew).0.new_call(Server.trench.open(id, seen_job(admin, id))),
+    ]
+    simulate(only: [], () => _ = tasks.map_index(2, i => racing[i].send()))
+    report = ann.send(Server.pipes.report(id))
+    expect (report.terms.gap, report.job.stage, report.totals.agreed)
+      == if report.terms.gap == 8 { (8, :inspected, 0) } else { (10, :open, 740) }
   })
 }

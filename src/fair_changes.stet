@@ -14,6 +14,7 @@ pub spec fn is_fair(change: Change, author: Author, terms: Terms) -> Bool {
     and change.answers_only_open_offers(terms)
     and change.leaves_closing_to_crew(author, terms.gap)
     and change.honors_agreements(author, terms.gap)
+    and change.spares_open_trench(false)
     and change.counts_moves()
     and change.keeps_finished_digs()
     and change.charges_only_as_agreed()

@@ -73,6 +73,13 @@ pub fn Change.honors_agreements(self, author: Author, gap: Gap) -> Bool {
   })
 }
 
+// The work there may be done already.
+pub fn Change.spares_open_trench(self, is_new_gap: Bool) -> Bool {
+  (some(was), some(now)) = (@was, @now) else return true
+  if was.stage is not :open or not is_new_gap { return true }
+  was.answers.all(answer => answer.choice is not :agreed or now.answers.has(answer))
+}
+
 // The count never goes down, so a job that has moved can't match an earlier screen again.
 pub fn Change.counts_moves(self) -> Bool {
   (some(was), some(now)) = (@was, @now) else return true

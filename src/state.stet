@@ -152,6 +152,10 @@ pub State is saved_state.Stored {
     tx.guard_rule("an agreement stands until its feet change", are_honored)
     proved require if starts_valid { are_honored }
 
+    are_spared = every_change(before, after, change => change.spares_open_trench(gap != before.gap))
+    tx.guard_rule("a new gap ends no agreement in an open trench", are_spared)
+    proved require if starts_valid { are_spared }
+
     are_counted = every_change(before, after, change => change.counts_moves())
     tx.guard_rule("each move of a job is counted", are_counted)
     proved require if starts_valid { are_counted }

@@ -243,6 +243,20 @@ test "an agreement stands until its feet change" {
   expect verdict("cruz", :crew, sample_pipe([]), db => db.pipes.remove("1")) == allowed
 }
 
+test "a new gap ends no agreement in an open trench" {
+  was = anns_pipe(each(:inspected, :open))
+  var now = copy was
+  _ = now.lapse_answers(8)
+  regrouping = verdict("al", :admin, was, db => {
+    set_terms(edit db, "al", 8, 185)
+    db.pipes.put("1", Private(now.owner(), now))
+    db.history.insert(("1", 1), entry(:lapsed(anns_feet, 740)))
+  })
+
+  expect regrouping
+    == if was.stage is :open { "a new gap ends no agreement in an open trench" } else { allowed }
+}
+
 test "each move of a job is counted" {
   rule = "each move of a job is counted"
   expect pipe_verdict("cruz", :crew, pipe => pipe.open_trench(10)) == allowed

@@ -2,6 +2,7 @@
 import editing { Draft }
 import widgets/toasts
 import ../../share/digs { Gap }
+import ../../share/refusals
 import ../../src/county
 import ./example { ExamplePipe }
 import ./layout { Field, Shell }
@@ -51,12 +52,20 @@ view TermsScreen() at "/terms" in Shell {
 }
 
 view Impact(gap: Gap) {
-  live lapsing = Server.county.would_lapse(gap)
+  live impact = Server.county.impact(gap)
 
-  count = @lapsing else return
+  found = @impact else return
+  (count, is_refused) = (found.lapsing, found.trenches_in_the_way > 0)
 
-  <p class="alert" class.warning={count > 0} role="status">
-    if count == 0 {
+  <p
+    class="alert"
+    class.danger={is_refused}
+    class.warning={count > 0 and not is_refused}
+    role="status"
+  >
+    if is_refused {
+      {refusals.gap_in_open_trenches(found.trenches_in_the_way)}
+    } else if count == 0 {
       "No agreement would lapse at this gap."
     } else {
       "{count.with_noun("agreement", "agreements")} would lapse at this gap, and each homeowner would be asked again."

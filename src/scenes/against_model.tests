@@ -53,6 +53,13 @@ test "the server does just what the model does, once a job is closed" (steps: [S
   compare(whole_job + steps)
 }
 
+// Nor do they often open a trench that has agreements.
+test "the server does just what the model does, once a trench is open" (steps: [Step; 10]) {
+  set_time_limit(10m)
+  opening: List<Step> = [:agree(0), :agree(2), :open]
+  compare(opening + steps)
+}
+
 fn compare(steps: [Step]) {
   play(() => {
     (crew, ann, bo) = (signed_in("admin"), joined("ann"), joined("bo"))
@@ -147,6 +154,7 @@ fn terms_with(gap: SmallGap) -> Terms { Terms { gap, rate: Rate(Usd.units(2_525 
 fn check_report(report: Report, model: Model) {
   (shown, digs) = (report.digs.filter(dig => dig.finished_at is none), model.digs())
   expect report.job.stage == model.stage
+  expect (report.terms.gap, report.terms.rate) == (model.gap, model.rate)
   expect shown.map(dig => dig.feet) == digs
   for dig in shown {
     expect dig.private?.feet == model.private_feet(dig.feet)

@@ -56,6 +56,8 @@ pub fn Model.price(self, dig: Stretch) -> Usd {
 
 pub fn Model.bill(self) -> Usd { @bills.get(@homeowner) else 0 }
 
+fn Model.agreements(self) -> List<Reply> { @replies.filter(reply => reply.choice is :agreed) }
+
 fn Model.is_due(self, dig: Stretch) -> Bool { dig.to > @line or @choice(dig) == :agreed }
 
 // Every step that changes something ends here.
@@ -105,6 +107,9 @@ pub fn Model.transfer(edit self) -> Bool {
 }
 
 pub fn Model.set_terms(edit self, terms: Terms) -> Bool {
+  regrouped = Model { ..self, gap: terms.gap }
+  offered = regrouped.digs().filter_map(dig => @private_feet(dig))
+  if @stage is :open and @agreements().any(reply => not offered.has(reply.feet)) { return false }
   before = @digs()
   (@gap, @rate) = (terms.gap, terms.rate)
   @digs() == before or @note([:regrouped(terms.gap)])

@@ -1,0 +1,6 @@
+// Why the server refuses a save, for the forms that say so before Save is pressed.
+
+pub fn gap_in_open_trenches(count: Int) -> Text {
+  trenches = count.with_noun("open trench", "open trenches")
+  "This gap can't be saved, since it would end an agreement in {trenches}. The crew have to finish the agreed digs or book another day first."
+}
