@@ -4,3 +4,5 @@ pub fn gap_in_open_trenches(count: Int) -> Text {
   trenches = count.with_noun("open trench", "open trenches")
   "This gap can't be saved, since it would end an agreement in {trenches}. The crew have to finish the agreed digs or book another day first."
 }
+
+pub const new_email_in_open_trench = "The email address can't change while the trench is open, since that would end an agreement. Finish the agreed digs or book another day first."

@@ -18,6 +18,8 @@ pub fn Pipe.answer_for(self, feet: Stretch) -> Answer? {
   @answers.first_where(answer => answer.feet == feet)
 }
 
+pub fn Pipe.has_agreement(self) -> Bool { @answers.any(answer => answer.choice is :agreed) }
+
 // A second answer about the same feet could hide the first, so such a pipe is never saved.
 pub fn Pipe.has_one_answer_each(self) -> Bool {
   @answers.all(a => @answers.all(b => a.feet != b.feet or a == b))

@@ -5,6 +5,7 @@ import ./findings { digs, inspect }
 import ./main { play }
 import ./pipe { Details, crack_at, sample_details }
 import ./pipes { set_details }
+import ./trench { open_trench }
 
 with scenarios
 
@@ -58,6 +59,31 @@ test "a new homeowner doesn't inherit an agreement" {
     agree_to(ann, id)
     set_details(crew, id, sample_details("bo"))
     expect first_choice(crew, id) is none and digs(crew, id)[0].lapses.is_empty()
+  })
+}
+
+test "in an open trench, an edit with a new email address is refused whole if there's an agreement" {
+  play(() => {
+    (crew, ann, id) = anns_pipe()
+    open_trench(crew, id)
+    agree_to(ann, id)
+    before = ann.send(Server.pipes.report(id))
+
+    // Moving the line would lapse the agreement, which is no way round.
+    sold = Details { ..sample_details("bo"), county_line: each(40, 30) }
+    expect set_details(crew, id, sold) fails e
+      and e.message.ends_with("Finish the agreed digs or book another day first.")
+    expect ann.send(Server.pipes.report(id)) == before
+  })
+}
+
+test "a declined offer in an open trench doesn't stop a new email address" {
+  play(() => {
+    (crew, ann, id) = anns_pipe()
+    open_trench(crew, id)
+    ann.send(Server.offers.decline(id, seen_offer(ann, id)))
+    set_details(crew, id, sample_details("bo"))
+    expect first_choice(joined("bo"), id) is none
   })
 }
 

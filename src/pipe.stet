@@ -12,6 +12,7 @@ import server/store
 import ../share/defects { Defect, Finding }
 import ../share/digs { Gap }
 import ../share/feet { Distance, Foot, Length, Stretch }
+import ../share/refusals
 import ../share/terms { Rate, Terms, Usd }
 
 const max_defects = 200
@@ -66,12 +67,13 @@ pub fn Pipe.defects_in(self, feet: Stretch) -> List<Defect> {
   @defects.filter(defect => feet.has(defect.finding.at))
 }
 
-// New details answer no offer and change no finished dig. Only a new homeowner ends an agreement.
+// New details answer no offer and change no finished dig. Only a new homeowner ends an agreement,
+// and not in an open trench.
 pub spec fn Pipe.is_edit_of(self, was: Pipe) -> Bool {
   is_same_owner = @details.owner_email == was.details.owner_email
   adds_no_answer = every answer in @answers { is_same_owner and was.answers.has(answer) }
   keeps_agreements = every answer in was.answers {
-    if answer.choice is :agreed and is_same_owner { @answers.has(answer) }
+    if answer.choice is :agreed and (is_same_owner or was.stage is :open) { @answers.has(answer) }
   }
 
   adds_no_answer
@@ -93,6 +95,11 @@ pub fn Pipe.set_details(edit self, details: Details) {
     fail calls.invalid("That would leave a finished dig off the pipe.", field: "length")
   }
 
+  is_new_owner = details.owner_email != @details.owner_email
+  if is_new_owner and @stage is :open and @has_agreement() {
+    fail calls.invalid(refusals.new_email_in_open_trench, field: "owner_email")
+  }
+
   if details.county_line != @details.county_line {
     if not @repairs.is_empty() {
       fail calls.invalid("The county line can't move once a dig is finished.", field: "county_line")
@@ -101,7 +108,7 @@ pub fn Pipe.set_details(edit self, details: Details) {
     @reopen_job()
   }
 
-  if details.owner_email != @details.owner_email { (@answers, @lapsed) = ([], []) }
+  if is_new_owner { (@answers, @lapsed) = ([], []) }
   @details = details
 }
 

@@ -76,7 +76,8 @@ pub fn Change.honors_agreements(self, author: Author, gap: Gap) -> Bool {
 // The work there may be done already.
 pub fn Change.spares_open_trench(self, is_new_gap: Bool) -> Bool {
   (some(was), some(now)) = (@was, @now) else return true
-  if was.stage is not :open or not is_new_gap { return true }
+  is_new_owner = was.details.owner_email != now.details.owner_email
+  if was.stage is not :open or not (is_new_gap or is_new_owner) { return true }
   was.answers.all(answer => answer.choice is not :agreed or now.answers.has(answer))
 }
 

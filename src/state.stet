@@ -153,7 +153,7 @@ pub State is saved_state.Stored {
     proved require if starts_valid { are_honored }
 
     are_spared = every_change(before, after, change => change.spares_open_trench(gap != before.gap))
-    tx.guard_rule("a new gap ends no agreement in an open trench", are_spared)
+    tx.guard_rule("no new gap or email address ends an agreement in an open trench", are_spared)
     proved require if starts_valid { are_spared }
 
     are_counted = every_change(before, after, change => change.counts_moves())

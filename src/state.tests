@@ -243,7 +243,8 @@ test "an agreement stands until its feet change" {
   expect verdict("cruz", :crew, sample_pipe([]), db => db.pipes.remove("1")) == allowed
 }
 
-test "a new gap ends no agreement in an open trench" {
+test "no new gap or email address ends an agreement in an open trench" {
+  rule = "no new gap or email address ends an agreement in an open trench"
   was = anns_pipe(each(:inspected, :open))
   var now = copy was
   _ = now.lapse_answers(8)
@@ -253,8 +254,12 @@ test "a new gap ends no agreement in an open trench" {
     db.history.insert(("1", 1), entry(:lapsed(anns_feet, 740)))
   })
 
-  expect regrouping
-    == if was.stage is :open { "a new gap ends no agreement in an open trench" } else { allowed }
+  transferring = pipe_verdict("cruz", :crew, was, [:transferred], pipe => {
+    (pipe.details, pipe.answers) = (sample_details("bo"), [])
+  })
+
+  expected = if was.stage is :open { rule } else { allowed }
+  expect regrouping == expected and transferring == expected
 }
 
 test "each move of a job is counted" {

@@ -3,9 +3,12 @@ import calls
 import editing { Draft }
 import router
 import widgets/dialog
+import ../../share/refusals
 import ../../src/pipes { Details }
+import ../../src/report { Report }
 import ./layout { Field, Shell }
 import ../../src/account
+import ./words { dollars }
 
 view NewPipeScreen() at "/pipes/new" in Shell {
   live me = await Server.account.me()
@@ -36,6 +39,7 @@ view NewPipeScreen() at "/pipes/new" in Shell {
 
 view EditPipeScreen(id: Text) at "/pipes/{id}/edit" in Shell {
   live saved = await Server.pipes.details_to_edit(id)
+  live report = await Server.pipes.report(id)
   live decision = calls.deciding_on(@saved)
   var draft = Draft.of(@saved)
 
@@ -63,6 +67,9 @@ view EditPipeScreen(id: Text) at "/pipes/{id}/edit" in Shell {
     }
   >
     <DetailsFields details={edit @draft}/>
+    if @draft.owner_email.value() is some(email) and email != @saved.owner_email {
+      <NewHomeownerWarning report={@report}/>
+    }
     <footer>
       <button type="button" on.click={router.push("/pipes/{id}")}>"Cancel"</button>
       <button class="primary">"Save"</button>
@@ -71,9 +78,32 @@ view EditPipeScreen(id: Text) at "/pipes/{id}/edit" in Shell {
   <p><button class="link" on.click={await remove()}>"Remove this pipe"</button></p>
 }
 
+// A new email address means a new homeowner, even if the crew only meant to correct it.
+view NewHomeownerWarning(report: Report) {
+  (agreed, charged) = (report.totals.agreed, report.totals.charged)
+
+  if agreed > 0 and report.job.stage is :open {
+    <p class="alert danger" role="status">{refusals.new_email_in_open_trench}</p>
+  } else if agreed > 0 or charged > 0 {
+    <p class="alert warning" role="status">
+      "A new email address means a new homeowner."
+      if agreed > 0 { " {dollars(agreed)} in agreements will end." }
+      if charged > 0 {
+        " {dollars(charged)} in charges stays with {report.details.owner_email}."
+      }
+    </p>
+  }
+}
+
 view DetailsFields(edit details: Draft<Details>) {
   <Field label="Street address" value={edit @details.address} required autocomplete="off"/>
-  <Field label="Homeowner's name" value={edit @details.owner_name} required autocomplete="off"/>
+  <Field
+    label="Homeowner's name"
+    hint="The homeowner sees this, so change it if the pipe changes hands."
+    value={edit @details.owner_name}
+    required
+    autocomplete="off"
+  />
   <Field
     label="Homeowner's email"
     hint="Whoever signs in with this address sees the pipe, and answers for it."

@@ -101,6 +101,7 @@ pub fn Model.move_line(edit self, line: Distance) -> Bool {
 
 // The pipe goes back and forth between two homeowners.
 pub fn Model.transfer(edit self) -> Bool {
+  if @stage is :open and not @agreements().is_empty() { return false }
   @homeowner = if @homeowner == "ann" { "bo" } else { "ann" }
   @replies.clear()
   @note([:transferred])
