@@ -11,7 +11,7 @@ import ./mail_settings { Mailer }
 import ./pipe { Pipe, Stage }
 import ./state { database }
 
-data Notice { pipe_id: Text, to: Text, subject: Text }
+data Notice { pipe_id: Text, to: Text, subject: Text, is_to_earlier_homeowner: Bool = false }
 
 Notice is Json { is_saved = true }
 
@@ -52,6 +52,16 @@ pub fn queue(edit tx: Tx, pipe_id: Str, pipe: Pipe, events: [Event]) {
   }
 }
 
+// `was` is the pipe as it stood before its email address changed.
+pub fn queue_for_earlier_homeowner(edit tx: Tx, pipe_id: Str, was: Pipe) {
+  if not was.has_agreement() { return }
+  subject = "Your sewer repair agreement has ended"
+  notice = Notice { pipe_id, to: was.owner(), subject, is_to_earlier_homeowner: true }
+  Notices {}.add(edit tx, pipe_id, notice)
+}
+
+const why_it_ended = "The county no longer has the pipe under this email address, which ends any agreement for work that wasn't finished. If that's a mistake, please contact the county."
+
 // Sends notices until the server stops. account_mail logs what's wrong with the settings.
 pub fn send_queued() {
   (mailer, site_url) = (mail_settings.mailer(), mail_settings.site_url()) catch _ { return }
@@ -59,18 +69,24 @@ pub fn send_queued() {
 }
 
 fn send(mailer: Mailer, site_url: Href, job: jobs.Job<Notice>) {
-  Notice { pipe_id, to, subject } = job.value
+  Notice { pipe_id, to, subject, is_to_earlier_homeowner } = job.value
 
   // The pipe may have gone to someone else while this waited.
-  if database.state().pipes.get(pipe_id)?.owner != to { return }
+  if not is_to_earlier_homeowner and database.state().pipes.get(pipe_id)?.owner != to { return }
 
   address = smtp.Address.parse(to) else fail jobs.give_up(error.other("bad address"))
   link: Href = "{site_url}/pipes/{pipe_id}"
+  rest = if is_to_earlier_homeowner {
+    why_it_ended
+  } else {
+    "To see it, sign in or create an account with this email address:\n{link}"
+  }
+
   message = smtp.Mail {
     sender: smtp.Mailbox { name: "Whose Stretch of Sewer", address: mailer.sender },
     to: [smtp.Mailbox { name: "", address }],
     subject,
-    text: "{subject}.\n\nTo see it, sign in or create an account with this email address:\n{link}\n",
+    text: "{subject}.\n\n{rest}\n",
   }
 
   jobs.require_sent(mail.try_send_smtp(mailer.relay, job.idempotency_key, message))

@@ -1,10 +1,13 @@
-import server/scenarios { Checkpoint, TestClient, checkpoint, last_as_reply, set_peer, wait }
+import server/scenarios {
+  Checkpoint, TestClient, checkpoint, kill, last_as_reply, set_peer, start, wait,
+}
 import ../share/feet { Foot }
 import ./account { joined, signed_in }
 import ./findings { inspect }
 import ./main { play }
 import ./offers { agree_to, anns_pipe, seen_offer }
-import ./pipe { crack_at }
+import ./pipe { Details, crack_at, sample_details }
+import ./pipes { set_details }
 import ./trench { book_day, close_job, finish_dig, open_trench, seen_job }
 
 with scenarios
@@ -59,6 +62,62 @@ test "a booking that has been moved isn't mailed after the new one" {
     book_day(crew, id, "2027-03-04")
     wait(15m)
     expect subjects(since) == ["The dig at your sewer pipe is booked for 3/4/2027"]
+  })
+}
+
+const agreement_ended = "Your sewer repair agreement has ended"
+
+test "an earlier homeowner gets one mail for all their agreements, which gives nothing away" {
+  play(() => {
+    (crew, ann, id) = anns_pipe()
+    crew.send(Server.findings.record(id, crack_at(5)))
+    for position in [0, 1] { agree_to(ann, id, position) }
+    wait(5s)
+    since = checkpoint()
+    set_details(crew, id, sample_details("bobby"))
+    wait(5s)
+    expect subjects(since) == [agreement_ended]
+    expect since.outgoing_calls("MAIL bobby@example.com").size == 1
+    mail = since.outgoing_calls("MAIL ann@example.com")[0]
+    expect mail.contains("no longer has the pipe under this email address")
+    for secret in ["Lane", "$", "https:", copy id, "bobby"] { expect not mail.contains(secret) }
+  })
+}
+
+test "an earlier homeowner's mail outlasts an outage, a restart and the job's moving on" {
+  play(() => {
+    (crew, ann, id) = anns_pipe()
+    agree_to(ann, id)
+    wait(5s)
+    since = checkpoint()
+    set_peer("smtp", :down)
+    book_day(crew, id, "2027-03-09")
+    set_details(crew, id, sample_details("bo"))
+    open_trench(crew, id)
+    wait(1m)
+    kill()
+    start([])
+    set_peer("smtp", :ok)
+    wait(15m)
+    expect subjects(since) == [agreement_ended]
+  })
+}
+
+test "no mail says that an agreement has ended unless one has" {
+  play(() => {
+    (crew, ann, id) = anns_pipe()
+    agree_to(ann, id)
+    renamed = Details { ..sample_details("ann"), owner_name: "Ann Lee" }
+    expect mail_from(() => set_details(crew, id, renamed)) == ""
+    if each(true, false) {
+      ann.send(Server.offers.decline(id, seen_offer(ann, id)))
+    } else {
+      open_trench(crew, id)
+      expect mail_from(() => { expect set_details(crew, id, sample_details("bo")) fails _ }) == ""
+      finish_dig(crew, id)
+    }
+
+    expect mail_from(() => set_details(crew, id, sample_details("bo"))) == ""
   })
 }
 

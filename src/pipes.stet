@@ -5,6 +5,7 @@ import ../share/terms { Terms }
 import ./access
 import ./events
 import ./fair_changes
+import ./notices
 import ./pipe { Pipe }
 import ./report { Report }
 import ./saving
@@ -55,6 +56,7 @@ export mutation update(
   access.check_may_work_on(db, user, details)
   check_details(db, id, details)
   changes = events.of_edit(found, details)
+  if changes.has(:transferred) { notices.queue_for_earlier_homeowner(edit tx, id, found) }
   found.set_details(details)
   spec edited = found
   saving.save(edit db, edit tx, id, found, changes)
