@@ -1,15 +1,15 @@
-import calls { Seen }
+import calls { Edit, Seen }
 import time
 import server/access_test { Customer }
-import server/scenarios { TestClient, anonymous }
+import server/scenarios { Reply, TestClient, anonymous }
 import server/two_worlds
 import ./account { joined, signed_in }
 import ./findings { inspect }
 import ./main { play }
 import ./offers { agree_to, seen_offer }
 import ./people { invited }
-import ./pipe { crack_at, sample_details }
-import ./pipes
+import ./pipe { Details, crack_at, sample_details }
+import ./pipes { set_details }
 import ./report { Job }
 import ./trench { close_job, finish_dig, open_trench, seen_job }
 
@@ -63,6 +63,34 @@ test "a neighbor can't tell that Ann's pipe has been inspected" with scenarios {
     bo.send(Server.offers.decline(id, seen_offer(bo, id)))
     expect finish_dig(bo, id) fails e and e.kind is :forbidden
   })
+}
+
+test "a homeowner can't tell who had their pipe before" with scenarios {
+  set_time_limit(5m)
+  two_worlds.run(play, worlds => {
+    (crew, bo, ann, amy) = (signed_in("admin"), joined("bo"), joined("ann"), joined("amy"))
+    id = inspect(crew, "bo", [12, 36, 44])
+    _ = worlds.secretly_either(
+      owner: crew,
+      outsiders: [copy bo],
+      () => charge_and_give_to_bo(crew, ann, "ann", id),
+      () => charge_and_give_to_bo(crew, amy, "amy", id),
+    )
+
+    bo.send(Server.offers.decline(id, seen_offer(bo, id)))
+    agree_to(bo, id)
+    expect finish_dig(bo, id) fails e and e.kind is :forbidden
+  })
+}
+
+fn charge_and_give_to_bo(crew: TestClient, earlier: TestClient, name: Str, id: Str) -> Reply {
+  bos = sample_details("bo")
+  theirs = Details { ..sample_details(name), address: bos.address }
+  set_details(crew, id, theirs)
+  agree_to(earlier, id, 1)
+  open_trench(crew, id)
+  finish_dig(crew, id, 1)
+  crew.post_call(Server.pipes.update(id, Edit.of(theirs, bos)))
 }
 
 // List what a lower role may use after `except`, so that a route that's added later is refused too.

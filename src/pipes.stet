@@ -14,6 +14,10 @@ import ./state { State }
 pub type Details = pipe.Details
 
 export query mine(user: User, db: State) -> List<Report> {
+  claim if succeeds {
+    every shown in result { names_no_earlier_homeowner(shown) }
+  }
+
   access.own_pipes(db, user).map((id, found) => Report(id, found, db.terms(), is_mine: true))
 }
 
@@ -24,8 +28,17 @@ export query report(user: User, db: State, id: Text) -> Report {
     fails
   }
 
+  // This holds whatever the homeowner's role is.
+  claim if succeeds and db.people.row(user.id)?.email == "{result.details.owner_email}" {
+    names_no_earlier_homeowner(result)
+  }
+
   found = access.pipe(db, user, id)
   Report(id, found, db.terms(), is_mine: access.is_homeowner(db, user, found.details))
+}
+
+spec fn names_no_earlier_homeowner(shown: Report) -> Bool {
+  every dig in shown.digs { dig.charged_to is none }
 }
 
 export mutation add(user: User, edit db: State, edit tx: Tx, details: Details) -> Text {

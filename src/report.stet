@@ -1,4 +1,5 @@
 // A pipe as the page is shown it.
+import email { Email }
 import ../share/defects { Defect }
 import ../share/digs { Gap }
 import ../share/feet { Stretch, length_of }
@@ -23,6 +24,7 @@ pub data Lapse { feet: Stretch, price: Usd }
 // `id` is the number of the dig's oldest defect, so it stays the same as the dig grows.
 // `to_dig` is the part that the crew still have to dig, as things stand.
 // `is_inherited` means that it was finished for an earlier homeowner, so any charge is theirs.
+// If there is one, `charged_to` is their address, which only the crew are sent.
 pub data Dig {
   key id: Int,
   feet: Stretch,
@@ -33,6 +35,7 @@ pub data Dig {
   to_dig: Stretch? = none,
   finished_at: Moment? = none,
   is_inherited: Bool = false,
+  charged_to: Email? = none,
 }
 
 // What the crew go by when they move a job to another stage. `to_dig` has the parts of the
@@ -72,16 +75,19 @@ pub fn Report.new(id: Str, pipe: Pipe, terms: Terms, is_mine: Bool) -> Report {
     if dig.finished_at is none {
       shows_planned(dig, pipe, terms.rate)
     } else {
-      any repair in pipe.repairs { shows_finished(dig, repair, pipe.details) }
+      any repair in pipe.repairs { shows_finished(dig, repair, pipe.details, is_mine) }
     }
   }
+
+  // A homeowner is never told who had the pipe before.
+  claim every dig in result.digs { not is_mine or dig.charged_to is none }
 
   claim adds_up(result.totals, result.digs)
 
   // The homeowner is never told that they owe more, or less, than they agreed to for what was dug.
   claim result.totals.charged.units == cents_billed(pipe)
 
-  var digs = finished_digs(pipe) + planned_digs(pipe, terms)
+  var digs = finished_digs(pipe, is_mine) + planned_digs(pipe, terms)
   prove digs.sum(cents_owed) == cents_billed(pipe)
   digs.sort_by(dig => dig.feet.from)
   Report {
@@ -129,19 +135,22 @@ fn planned(pipe: Pipe, feet: Stretch, rate: Rate) -> Dig {
   }
 }
 
-fn finished_digs(pipe: Pipe) -> List<Dig> {
+fn finished_digs(pipe: Pipe, is_mine: Bool) -> List<Dig> {
   claim result.map(dig => dig.feet) == pipe.repairs.map(repair => repair.feet)
   claim result.sum(cents_owed) == cents_billed(pipe)
 
-  pipe.repairs.map(repair => finished(pipe, repair))
+  pipe.repairs.map(repair => finished(pipe, repair, is_mine))
 }
 
-fn finished(pipe: Pipe, repair: Repair) -> Dig {
+fn finished(pipe: Pipe, repair: Repair, is_mine: Bool) -> Dig {
+  is_inherited = repair.homeowner != pipe.details.owner_email
+  names_homeowner = is_inherited and repair.agreement is not none and not is_mine
   Dig {
     ..outline(pipe, repair.feet, repair.defects),
     private: repair.agreement.map(as_answered),
     finished_at: repair.at,
-    is_inherited: repair.homeowner != pipe.details.owner_email,
+    is_inherited,
+    charged_to: if names_homeowner { repair.homeowner } else { none },
   }
 }
 
@@ -215,6 +224,7 @@ spec fn cents_charged(repair: Repair) -> Int {
 // The dig is split at the county line, and only the feet before it have a price.
 spec fn shows_planned(dig: Dig, pipe: Pipe, rate: Rate) -> Bool {
   dig.county == dig.feet.county_part(pipe.details.county_line)
+    and dig.charged_to is none
     and dig.private?.feet == dig.feet.private_part(pipe.details.county_line)
     and if dig.private is some(offer) { is_priced_right(offer, pipe, rate) }
 }
@@ -231,9 +241,11 @@ spec fn is_priced_right(offer: Offer, pipe: Pipe, rate: Rate) -> Bool {
   has_its_rate and offer.price.units == cents(offer.feet, offer.rate)
 }
 
-spec fn shows_finished(dig: Dig, repair: Repair, details: Details) -> Bool {
+spec fn shows_finished(dig: Dig, repair: Repair, details: Details, is_mine: Bool) -> Bool {
+  is_named = dig.is_inherited and dig.private is not none and not is_mine
   dig.feet == repair.feet
     and dig.is_inherited == (repair.homeowner != details.owner_email)
+    and (if is_named { dig.charged_to == repair.homeowner } else { dig.charged_to is none })
     and dig.county == dig.feet.county_part(details.county_line)
     and dig.private?.feet == repair.agreement?.feet
     and if (dig.private, repair.agreement) is (some(offer), some(answer)) {

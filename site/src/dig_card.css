@@ -17,6 +17,6 @@ li div { min-width: 0; overflow-wrap: anywhere }
   background: color-mix(in srgb, var(--party) 12%, var(--card));
 }
 .shares dt { color: inherit; font-weight: 550 }
-.shares dd { margin: 0; font-variant-numeric: tabular-nums }
+.shares dd { margin: 0; font-variant-numeric: tabular-nums; overflow-wrap: anywhere }
 .private { --party: var(--private) }
 .county { --party: var(--county) }

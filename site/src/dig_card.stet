@@ -44,6 +44,8 @@ view Shares(dig: Dig, whose: Str) {
         <dt>"{whose}, {offer.feet.label()}"</dt>
         if offer.choice == :closed {
           <dd>"Not repaired, and no charge"</dd>
+        } else if dig.charged_to is some(email) {
+          <dd>"{dollars(offer.price)}, charged to an earlier homeowner, {email}"</dd>
         } else if dig.is_inherited {
           <dd>"{dollars(offer.price)}, charged to an earlier homeowner"</dd>
         } else {

@@ -4,9 +4,11 @@ import ../../share/defects { Finding }
 import ../account { joined, signed_in }
 import ../findings { inspect }
 import ../main { play }
-import ../offers { seen_offer }
-import ../pipe { Details, sample_details }
+import ../offers { agree_to, anns_pipe, seen_offer }
+import ../people { invited }
+import ../pipe { Details, crack_at, sample_details }
 import ../pipes { set_details }
+import ../trench { finish_dig, open_trench }
 
 with scenarios, test_tabs
 
@@ -64,5 +66,35 @@ test "a sound pipe says so, and a stranger is shown nothing of it" {
     stranger = joined("mal").open_tab("/pipes/{id}")
     expect stranger.is_visible("We can't find that pipe under your email address.")
     expect not stranger.received_text().contains("ann Lane")
+  })
+}
+
+test "the crew see who was charged for a dig, and its new homeowner doesn't, even as crew" {
+  play(() => {
+    ((crew, ann, id), (_, bo_id)) = (anns_pipe(), invited("bo"))
+    crew.send(Server.findings.record(id, crack_at(70)))
+    agree_to(ann, id)
+    open_trench(crew, id)
+    for position in [0, 1] { finish_dig(crew, id, position) }
+    office = crew.open_tab("/pipes/{id}/edit")
+    office.type("Homeowner's email", "bo@example.com")
+    expect office.has_text(css(".alert"), "$740 in charges stays with ann@example.com.")
+    office.click("Save")
+    expect office.texts(css(".shares dd")) == [
+      "$740, charged to an earlier homeowner, ann@example.com",
+      "5 ft, paid by the county",
+      "1 ft, paid by the county",
+    ]
+
+    crew.send(Server.people.set_role(bo_id, each(:homeowner, :crew, :admin)))
+    home = signed_in("bo").open_tab("/")
+    expect home.texts(css(".alert")) == ["You have nothing to answer, and nothing to pay."]
+    home.click("See the report for 12 ann Lane")
+    expect home.is_visible("$740, charged to an earlier homeowner")
+    expect totals(home) == ["6 ft", "4 ft", "$0", "$0"]
+    home.click("Show older")
+    home.visit("/pipes/{id}/edit")
+    expect home.received_text().contains("bo@example.com")
+    expect not home.received_text().contains("ann@")
   })
 }
