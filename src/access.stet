@@ -101,6 +101,12 @@ pub fn history(db: State, user: User, id: Str, count: Size) -> List<Entry> {
   newest.filter_map(stored => copy stored.read(private_rows.read_as(id)))
 }
 
+// When the user last withdrew from agreements on this pipe, with the latest first.
+pub fn own_withdrawals(db: State, user: User, id: Str, count: Size) -> List<Moment> {
+  theirs = db.history.all_by(it => it.withdrawals).under((id, user.id))
+  theirs.reversed().limit(count).map(row => row.walk_key().2)
+}
+
 // Someone on the crew could otherwise move the county line under their own lawn.
 pub fn check_may_work_on(db: State, user: User, details: Details) {
   if not is_crew(user) { fail calls.forbidden("Only the county's crew can do that.") }

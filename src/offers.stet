@@ -9,16 +9,19 @@ import ./pipe { Answer, Choice, Pipe }
 import ./report { Offer }
 import ./saving
 import ./state { State }
+import ./withdrawals
 
 export mutation agree(user: User, edit db: State, edit tx: Tx, id: Text, seen: Seen<Offer>) {
   spec shown = seen.value
+  spec is_too_soon =
+    shown.choice != :agreed and withdrawals.time_to_wait(old db, user, id, old tx.now) is not none
 
   // This binds the homeowner to the feet and the price that they were shown, and to nothing else.
   claim if succeeds and (old db).is_valid() {
     has_answered(answers(old db, id), answers(db, id), shown, :agreed)
   }
 
-  claim succeeds == may_answer(old db, user, id, shown)
+  claim succeeds == (may_answer(old db, user, id, shown) and not is_too_soon)
   claim if succeeds { state.keeps_rules(old db, db, user, id) } else { identical(db, old db) }
   claim if succeeds and (old db).is_valid() { state.is_recorded(old db, db, id) }
 
@@ -84,6 +87,8 @@ fn answer(user: User, edit db: State, edit tx: Tx, id: Str, seen: Seen<Offer>, c
   if offer.choice == :agreed and offer.is_final {
     fail calls.invalid("The trench is open, so it's too late to withdraw.")
   }
+
+  if choice is :agreed { withdrawals.check_may_agree(db, user, id, tx.now) }
 
   given = Answer { feet: offer.feet, rate: offer.rate, choice, at: tx.now }
   pipe.give_answer(given)

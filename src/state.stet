@@ -39,6 +39,16 @@ pub PipeIndexes is store.Indexes<Text, Private<Pipe>> {
 
 pub data Entry { event: Event, at: Moment, author_id: Text }
 
+// `withdrawals` is by the pipe's id, then the homeowner's account id, and then the time.
+pub data HistoryIndexes { withdrawals: store.Index<(Text, Text, Moment)> }
+
+pub HistoryIndexes is store.Indexes<(Text, Int), Private<Entry>> {
+  fn add_keys(edit self, _key: (Text, Int), stored: Private<Entry>) {
+    Entry { event, at, author_id } = stored.read_for_index(@withdrawals)
+    if event is :withdrew(_) { @withdrawals.add((stored.owner, author_id, at)) }
+  }
+}
+
 // One save that changed the gap or the rate.
 pub data TermsChange { at: Moment, admin_email: Text, was: Terms, now: Terms }
 
@@ -50,7 +60,8 @@ pub type State {
 
   // By a pipe's id, and then in order. An entry's owner is that id, so it goes wherever the pipe
   // does.
-  pub history: store.Table<(Text, Int), Private<Entry>> = store.Table(),
+  pub history: store.Table<(Text, Int), Private<Entry>, store.InMemory, HistoryIndexes> =
+    store.Table(),
 
   pub gap: Gap = 10,
   pub rate: Rate = 185,

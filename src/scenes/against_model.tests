@@ -60,6 +60,14 @@ test "the server does just what the model does, once a trench is open" (steps: [
   compare(opening + steps)
 }
 
+// Nor do they reach the limit on changes of mind.
+test "the server does just what the model does, after many withdrawals" (steps: [Step; 10]) {
+  set_time_limit(10m)
+  change_of_mind: List<Step> = [:agree(0), :decline(0)]
+  withdrawals = List.filled(9, change_of_mind).flat_map(pair => copy pair)
+  compare(withdrawals + [Step.agree(1), Step.agree(2), Step.decline(2)] + steps)
+}
+
 fn compare(steps: [Step]) {
   play(() => {
     (crew, ann, bo) = (signed_in("admin"), joined("ann"), joined("bo"))

@@ -17,7 +17,8 @@ pub data Model {
   stage: Stage = :inspected,
   replies: List<Reply> = [],
   homeowner: Text = "ann",
-  bills: Map<Text, Usd> = Map(),  // by homeowner
+  bills: Map<Text, Usd> = Map(),        // by homeowner
+  withdrawals: Map<Text, Int> = Map(),  // by homeowner, and all on one day
   history: List<Event> = [:added],
 }
 
@@ -121,6 +122,8 @@ pub fn Model.answer(edit self, dig: Stretch, choice: Choice) -> Bool {
   earlier = @choice(dig)
   if earlier == choice { return true }
   if earlier == :closed or (earlier == :agreed and @stage is :open) { return false }
+  if choice is :agreed and (@withdrawals.get(@homeowner) else 0) >= 10 { return false }
+  if earlier == :agreed { @withdrawals.get_or_insert(@homeowner, 0) += 1 }
   price = @price(dig)
   @replies.retain(reply => reply.feet != feet)
   @replies.push(Reply { feet, choice, price })
