@@ -18,6 +18,16 @@ pub fn Pipe.feet_to_dig(self, dig: Stretch) -> Stretch? {
   if @agreement_for(dig) is none { dig.county_part(@details.county_line) } else { dig }
 }
 
+// Finished digs may cross one another, so this counts feet and doesn't add up lengths.
+pub fn Pipe.repaired_feet_in(self, feet: Stretch) -> Int {
+  var count = 0
+  for foot in feet.from..feet.to {
+    if @repairs.any(repair => repair.feet.has(foot)) { count += 1 }
+  }
+
+  count
+}
+
 fn Pipe.agreement_for(self, dig: Stretch) -> Answer? {
   answer = try @answer_for(try dig.private_part(@details.county_line))
   if answer.choice is :agreed { answer } else { none }

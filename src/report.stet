@@ -8,7 +8,8 @@ import ./pipe { Answer, Choice, Details, Pipe, Repair, Stage }
 
 // A dig's private feet, with all that the homeowner's answer depends on. `choice` is none until
 // there's an answer. `answered_at` tells an answer from the same one that was given earlier.
-// `is_final` means that an agreement can't be withdrawn.
+// `is_final` means that an agreement can't be withdrawn. `repaired_before` is how many of an
+// unfinished dig's private feet have been in a finished one.
 pub data Offer {
   feet: Stretch,
   rate: Rate,
@@ -16,6 +17,7 @@ pub data Offer {
   choice: Choice?,
   answered_at: Moment?,
   is_final: Bool = false,
+  repaired_before: Int = 0,
 }
 
 // An agreement that has lapsed, and hasn't been answered again.
@@ -168,14 +170,26 @@ fn outline(pipe: Pipe, feet: Stretch, defects: [Defect]) -> Dig {
 pub fn Offer.new(pipe: Pipe, feet: Stretch, rate: Rate) -> Offer {
   claim result.feet == feet and is_priced_right(result, pipe, rate)
 
+  // Nobody is offered repaired feet without being told, and no foot is counted twice.
+  claim (result.repaired_before > 0) == pipe.repairs.any(repair => repair.feet.overlaps(feet))
+  claim result.repaired_before <= feet.length()
+
   answer = pipe.answer_for(feet)
-  is_final = pipe.stage is :open
+  (is_final, repaired_before) = (pipe.stage is :open, pipe.repaired_feet_in(feet))
   if answer is some(given) and given.choice is :agreed {
-    return Offer { ..as_answered(given), is_final }
+    return Offer { ..as_answered(given), is_final, repaired_before }
   }
 
   choice: Choice? = if pipe.stage is :closed { :closed } else { answer?.choice }
-  Offer { feet, rate, price: price(feet, rate), choice, answered_at: answer?.at, is_final }
+  Offer {
+    feet,
+    rate,
+    price: price(feet, rate),
+    choice,
+    answered_at: answer?.at,
+    is_final,
+    repaired_before,
+  }
 }
 
 fn as_answered(answer: Answer) -> Offer {

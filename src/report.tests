@@ -1,4 +1,5 @@
-import ./pipe { agreement, sample_pipe }
+import ../share/feet { Foot }
+import ./pipe { agreement, crack_at, sample_pipe }
 
 test "each price is in the total for its answer, at the rate that was agreed" {
   var pipe = sample_pipe([0, 5, 6, 10, 11, 12, 20, 22, 23, 35, 37, 39, 41, 60])
@@ -18,4 +19,18 @@ test "each price is in the total for its answer, at the rate that was agreed" {
 test "a pipe with no defects has nothing to pay" {
   expect Report("1", sample_pipe([]), Terms { gap: 10, rate: 185 }, is_mine: true).totals
     == Totals {}
+}
+
+test "a foot that was repaired twice counts once, and a county foot doesn't count" {
+  (terms, now) = (Terms { gap: 10, rate: 185 }, Moment.epoch())
+  var pipe = Pipe { ..sample_pipe([]), stage: :open }
+  for (first, last) in [(30, 36), (34, 37), (39, 44)] {
+    for foot in [first, last] { pipe.record(crack_at(Foot(foot))) }
+    pipe.give_answer(agreement(pipe.offers(10)[0]))
+    _ = pipe.finish(pipe.digs(10)[0], terms, now)
+  }
+
+  for foot in [29, 37, 45] { pipe.record(crack_at(Foot(foot))) }
+  offer = planned_digs(pipe, terms)[0].private else panic("it has private feet")
+  expect offer.feet.label() == "29–40 ft" and offer.price == 2_035 and offer.repaired_before == 9
 }

@@ -24,6 +24,7 @@ pub view DigCard(report: Report, dig: Dig, number: Int) {
     </ul>
     <Shares dig={dig} whose={whose(report)}/>
     if dig.private is some(offer) and dig.finished_at is none {
+      if offer.repaired_before > 0 { <p class="alert">{dug_again(offer.repaired_before)}</p> }
       for i, lapse in dig.lapses key i {
         <p class="alert warning">
           "The agreement to pay {dollars(lapse.price)} for {lapse.feet.label()} has lapsed, because the dig changed. The price is now {dollars(offer.price)}."
@@ -62,6 +63,11 @@ view Shares(dig: Dig, whose: Str) {
       </div>
     }
   </dl>
+}
+
+fn dug_again(count: Int) -> Text {
+  verb = if count == 1 { "was" } else { "were" }
+  "This dig crosses a finished one, so {count} of its private feet {verb} repaired before. It's still priced for all its private feet."
 }
 
 // The words and the tone of a dig's badge.

@@ -168,6 +168,7 @@ fn check_report(report: Report, model: Model) {
     expect dig.private?.feet == model.private_feet(dig.feet)
     offer = dig.private else continue
     expect (offer.choice, offer.price) == (model.choice(dig.feet), model.price(dig.feet))
+    expect offer.repaired_before == model.repaired_before(dig.feet)
   }
 
   expect report.totals.undecided == total(model, none)

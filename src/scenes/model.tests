@@ -55,6 +55,16 @@ pub fn Model.price(self, dig: Stretch) -> Usd {
   @rate * max(min(dig.to, @line) - dig.from, 0)
 }
 
+pub fn Model.repaired_before(self, dig: Stretch) -> Int {
+  var repaired = Set<Int>()
+  for event in @history {
+    :finished(dug, _) = event else continue
+    for foot in max(dug.from, dig.from)..min(dug.to, min(dig.to, @line)) { repaired.add(foot) }
+  }
+
+  repaired.size
+}
+
 pub fn Model.bill(self) -> Usd { @bills.get(@homeowner) else 0 }
 
 fn Model.agreements(self) -> List<Reply> { @replies.filter(reply => reply.choice is :agreed) }

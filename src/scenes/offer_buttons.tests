@@ -1,9 +1,11 @@
 import test_tabs { BrowserTab, css }
 import server/scenarios { becomes_true, wait }
-import ../findings
+import ../account { joined, signed_in }
+import ../findings { inspect }
 import ../main { play }
-import ../offers { agree_to, anns_pipe, first_choice }
+import ../offers { agree_to, anns_pipe, first_choice, seen_offer }
 import ../pipe { crack_at }
+import ../trench { finish_dig, open_trench }
 import ./pipe_screen { totals }
 
 with scenarios, test_tabs
@@ -81,5 +83,37 @@ test "an agreement whose reply is lost is saved, and shown with no error" {
     tab.click("Yes, I agree")
     wait(35s)
     expect badges(tab) == ["Agreed"] and not tab.has_text(css("body"), "changed since")
+  })
+}
+
+test "a dig's card tells the homeowner and the crew how many of its feet were repaired before" {
+  play(() => {
+    (crew, ann) = (signed_in("admin"), joined("ann"))
+    id = inspect(crew, "ann", [30, 36])
+    agree_to(ann, id)
+    open_trench(crew, id)
+    finish_dig(crew, id)
+    for foot in [29, 37, 5] { crew.send(Server.findings.record(id, crack_at(foot))) }
+    for person in [ann, crew] {
+      tab = person.open_tab("/pipes/{id}")
+      expect tab.texts(css("h3")) == ["Dig at 5–6 ft", "Dig at 29–38 ft", "Dig at 30–37 ft"]
+      expect tab.texts(css(".shares dd b")) == ["$185", "$1,665", "$1,295"]
+      expect tab.count(css(".dig .alert")) == 1
+      expect tab.texts(css("#dig-3 .alert")) == [
+        "This dig crosses a finished one, so 7 of its private feet were repaired before. It's still priced for all its private feet.",
+      ]
+    }
+  })
+}
+
+test "a late agreement isn't taken for feet that have since been repaired" {
+  play(() => {
+    (crew, ann, id) = anns_pipe()
+    open_trench(crew, id)
+    late = Server.offers.agree(id, seen_offer(ann, id))
+    agree_to(ann, id)
+    finish_dig(crew, id)
+    for foot in [36, 44] { crew.send(Server.findings.record(id, crack_at(foot))) }
+    expect ann.send(late) fails e and e.message.starts_with("This offer has changed")
   })
 }
