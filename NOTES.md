@@ -3,7 +3,8 @@
 ## Open questions
 Each has the answer that the app gives today.
 
-- **Should a new email address need a new name too?** No, since it may only correct a typo. But the name and the crew's notes are shown as they were typed, so if the crew leave the last homeowner's name on a pipe, the next one reads it. The form reminds them.
+- **May a new homeowner read the name that was entered for the last one?** No, since a pipe never tells who had it before. If the crew change the email address and leave the name, its homeowner sees "Homeowner" there until the name is changed, even if the new address only corrected a typo. The app can't tell whether the crew's notes name anyone, or a name that was left on a pipe before this rule.
+- **Should Save stop if the form's warning has just changed?** No. The warnings about a new email address and a new gap follow other people's changes, but an agreement that's made as Save is pressed can end with no warning. That never happens in an open trench, and the homeowner is mailed. The alternative is to refuse that save as out of date.
 
 ## Rules that must always hold
 

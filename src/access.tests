@@ -83,9 +83,10 @@ test "a homeowner can't tell who had their pipe before" with scenarios {
   })
 }
 
+// The crew change only the email address, and leave the earlier name.
 fn charge_and_give_to_bo(crew: TestClient, earlier: TestClient, name: Str, id: Str) -> Reply {
-  bos = sample_details("bo")
-  theirs = Details { ..sample_details(name), address: bos.address }
+  theirs = Details { ..sample_details(name), address: "12 bo Lane" }
+  bos = Details { ..theirs, owner_email: sample_details("bo").owner_email }
   set_details(crew, id, theirs)
   agree_to(earlier, id, 1)
   open_trench(crew, id)

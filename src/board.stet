@@ -40,7 +40,10 @@ type ShortQuery = Query where it.search.size + it.filter.size + it.sort.size <= 
 
 export query overview(user: User, db: State, query: Query) -> Board {
   short = ShortQuery.of(query) else fail calls.invalid("That search is too long.")
-  rows = access.pipes(db, user).map((id, pipe) => Row(Report(id, pipe, db.terms(), is_mine: false)))
+  rows = access.pipes(db, user).map((id, pipe) => {
+    Row(Report(id, pipe, db.terms(), is_mine: access.is_homeowner(db, user, pipe.details)))
+  })
+
   Board {
     page: short.page_of(in_order(matching(rows, short), short)),
     open: rows.count(row => row.phase is :open),

@@ -55,9 +55,15 @@ pub data Pipe {
   stage: Stage = :inspected,
   moves: Int = 0,  // how often the job has been booked, opened, closed or reopened
   repairs: List<Repair> = [],
+  has_inherited_name: Bool = false,  // The email address has changed since the name last did.
 } where details.county_line <= details.length
 
 pub fn Pipe.owner(self) -> Text { "{@details.owner_email}" }
+
+// A name that was entered for another email address may say who had the pipe before.
+pub fn Pipe.details_for_homeowner(self) -> Details {
+  if @has_inherited_name { Details { ..@details, owner_name: "Homeowner" } } else { @details }
+}
 
 fn Pipe.defective_feet(self) -> List<Foot> { @defects.map(defect => defect.finding.at) }
 
@@ -109,6 +115,8 @@ pub fn Pipe.set_details(edit self, details: Details) {
   }
 
   if is_new_owner { (@answers, @lapsed) = ([], []) }
+  is_same_name = details.owner_name == @details.owner_name
+  @has_inherited_name = is_same_name and (is_new_owner or @has_inherited_name)
   @details = details
 }
 

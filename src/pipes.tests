@@ -74,3 +74,30 @@ test "a pipe that's given to another address leaves its old homeowner" {
     expect ann.send(Server.pipes.report(id)) fails e and e.kind is :not_found
   })
 }
+
+test "a new homeowner isn't sent the name that was entered for the last one, even as crew" {
+  play(() => {
+    (crew, (bo, _)) = (signed_in("admin"), invited("bo", each(:homeowner, :crew)))
+    id = add_pipe(crew, "ann")
+    expect names_shown(joined("ann"), id) == ["ann", "ann"]
+    sold = Details { ..sample_details("bo"), owner_name: "ann" }
+    for details in [copy sold, Details { ..sold, length: 90 }] {
+      set_details(crew, id, details)
+      expect names_shown(bo, id) == ["Homeowner", "Homeowner"]
+      expect bo.send(Server.pipes.mine())[0].details.owner_name == "Homeowner"
+      expect bo.send(Server.board.overview(Query { search: "ann" })).page.total == 0
+      expect names_shown(crew, id) == ["ann", "ann"]
+    }
+
+    set_details(crew, id, sample_details("bo"))
+    expect names_shown(bo, id) == ["bo", "bo"]
+    set_details(crew, id, sample_details("cy"))
+    expect names_shown(joined("cy"), id) == ["cy", "cy"]
+  })
+}
+
+// In the pipe's report, and in the table.
+fn names_shown(person: TestClient, id: Str) -> List<Text> {
+  row = person.send(Server.board.overview(Query {})).page.rows[0]
+  [person.send(Server.pipes.report(id)).details.owner_name, row.owner_name]
+}

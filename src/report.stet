@@ -94,7 +94,7 @@ pub fn Report.new(id: Str, pipe: Pipe, terms: Terms, is_mine: Bool) -> Report {
   digs.sort_by(dig => dig.feet.from)
   Report {
     id,
-    details: pipe.details,
+    details: if is_mine { pipe.details_for_homeowner() } else { pipe.details },
     is_mine,
     terms,
     job: Job(pipe, terms.gap),

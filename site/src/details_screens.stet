@@ -99,7 +99,7 @@ view DetailsFields(edit details: Draft<Details>) {
   <Field label="Street address" value={edit @details.address} required autocomplete="off"/>
   <Field
     label="Homeowner's name"
-    hint="The homeowner sees this, so change it if the pipe changes hands."
+    hint="Change this too if the pipe changes hands."
     value={edit @details.owner_name}
     required
     autocomplete="off"
