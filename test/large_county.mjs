@@ -28,12 +28,20 @@ try {
   }
   assert.equal((await overview()).feet_to_dig, 500 + 2000 * 5);
 
+  const impact = await timed("a gap's impact", () => call("county/impact", { gap: 5 }));
+  assert.deepEqual(impact, { lapsing: 0, trenches_in_the_way: 0 });
   const change = { was: { gap: 10, rate: 185 }, now: { gap: 5, rate: 10000 } };
   await timed("a new gap", () => call("county/set_terms", { change }));
   assert.equal((await overview()).feet_to_dig, 100 + 2000);
   const report = await timed("the largest report", () => call("pipes/report", { id: largest }));
   assert.equal(report.digs.length, 200);
   assert.equal(Number(report.totals.undecided), 100 * 10000);
+
+  for (let rate = 10000; rate > 9900; rate--) {
+    await call("county/set_terms", { change: { was: { gap: 5, rate }, now: { gap: 5, rate: rate - 1 } } });
+  }
+  const log = await timed("the log", () => call("county/log", {}));
+  assert.deepEqual([log.length, Number(log[0].now.rate), log[100].was.gap], [101, 9900, 10]);
 } finally {
   server.kill();
   await exited;
