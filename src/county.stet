@@ -42,7 +42,18 @@ export query impact(user: User, db: State, gap: Gap) -> Impact {
 
 // The work in an open trench may be done already, so a new gap mustn't end an agreement there.
 fn trenches_in_the_way(pipes: Map<Text, Pipe>, gap: Gap) -> Int {
-  pipes.count((_, pipe) => pipe.stage is :open and not pipe.lapsing(gap).is_empty())
+  claim (result > 0) == any _, pipe in pipes { is_in_the_way(pipe, gap) }
+
+  var count = 0
+  for _, pipe in pipes {
+    invariant count >= 0
+    invariant (count > 0)
+      == any done, other in pipes { not _rest.has(done) and is_in_the_way(other, gap) }
+
+    if pipe.stage is :open and not pipe.lapsing(gap).is_empty() { count += 1 }
+  }
+
+  count
 }
 
 export mutation set_terms(user: User, edit db: State, edit tx: Tx, change: Edit<Terms>) -> Terms {
@@ -53,22 +64,39 @@ export mutation set_terms(user: User, edit db: State, edit tx: Tx, change: Edit<
 
   claim db.has_history_of(old db) and every id: Text { has_lapses_recorded(old db, db, id) }
   claim if succeeds { access.is_admin(user) } else { identical(db, old db) }
+  claim if succeeds {
+    every id: Text { not is_in_the_way((old db).pipe(id), db.gap) }
+  }
+
+  claim if succeeds { has_logged(old db, db, user, old tx.now) }
 
   access.check_is_admin(user)
   (was, now) = (db.terms(), change.over(db.terms()))
-  gap = now.gap
   pipes = access.pipes(db, user)
-  in_the_way = trenches_in_the_way(pipes, gap)
+  in_the_way = trenches_in_the_way(pipes, now.gap)
   if in_the_way > 0 {
     fail calls.invalid(refusals.gap_in_open_trenches(in_the_way))
   }
 
-  if now != was {
-    admin_email = account.person(db, user).email
-    db.terms_log.insert(db.terms_log.size(), TermsChange { at: tx.now, admin_email, was, now })
+  line = TermsChange { at: tx.now, admin_email: account.person(db, user).email, was, now }
+  set_gap(edit db, edit tx, pipes, now.gap)
+  db.rate = now.rate
+  if now != was { db.terms_log.insert(db.terms_log.size(), line) }
+  now
+}
+
+// Sets the gap, and saves each of the county's pipes whose digs it redraws.
+fn set_gap(edit db: State, edit tx: Tx, pipes: Map<Text, Pipe>, gap: Gap) {
+  proved require every id: Text { pipes.get(id) == db.pipe(id) }
+  claim db.gap == gap
+  claim if (old db).is_valid() {
+    db.is_valid() and every id: Text { is_regrouped(old db, db, id) }
   }
 
-  (db.gap, db.rate) = (gap, now.rate)
+  claim db.has_history_of(old db) and every id: Text { has_lapses_recorded(old db, db, id) }
+
+  old_gap = db.gap
+  db.gap = gap
   for id, pipe in pipes {
     invariant db.has_history_of(old db)
     invariant every other: Text {
@@ -81,13 +109,31 @@ export mutation set_terms(user: User, edit db: State, edit tx: Tx, change: Edit<
 
     invariant every other: Text { has_lapses_recorded(old db, db, other) }
 
-    if pipe.digs(gap) != pipe.digs(was.gap) {
+    if pipe.digs(gap) != pipe.digs(old_gap) {
       saving.save(edit db, edit tx, id, pipe, [:regrouped(gap)])
     }
   }
 
   proof if (old db).is_valid() { regrouped_state_is_valid(old db, db) }
-  db.terms()
+}
+
+// The trench is open, and at this gap an agreement there would lose its feet.
+spec fn is_in_the_way(pipe: Pipe?, gap: Gap) -> Bool {
+  pipe is some(found) and found.stage is :open and any answer in found.answers {
+    answer.choice is :agreed and not found.offers(gap).has(answer.feet)
+  }
+}
+
+// The log has gained one true line if the terms have changed, and none if they haven't.
+spec fn has_logged(before: State, after: State, user: User, at: Moment) -> Bool {
+  if after.terms() == before.terms() { return identical(after.terms_log, before.terms_log) }
+  next = before.terms_log.size()
+  before.terms_log.row(next) is none
+    and after.terms_log.differs_only_at(before.terms_log, next)
+    and after.terms_log.size() == next + 1
+    and after.terms_log.row(next) is some(line)
+    and before.people.row(user.id)?.email == line.admin_email
+    and (line.at, line.was, line.now) == (at, before.terms(), after.terms())
 }
 
 // The pipe has lost just the answers whose feet aren't on offer at the new gap.

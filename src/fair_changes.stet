@@ -7,8 +7,6 @@ import ./rules { Author, Change }
 
 // The change passes every test in rules.stet, under terms that it leaves alone.
 pub spec fn is_fair(change: Change, author: Author, terms: Terms) -> Bool {
-  opaque
-
   change.leaves_work_to_crew(author)
     and change.leaves_answers_to_homeowner(author)
     and change.answers_only_open_offers(terms)

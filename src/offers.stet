@@ -61,6 +61,8 @@ spec fn has_answered(was: [Answer], now: [Answer], shown: Offer, choice: Choice)
 
 // It's the user's pipe, and `shown` is an open offer on it, as it now stands.
 spec fn may_answer(db: State, user: User, id: Str, shown: Offer) -> Bool {
+  opaque
+
   pipe = access.visible(db, user, id) else return false
   db.people.row(user.id)?.email == pipe.owner()
     and pipe.offers(db.gap).has(shown.feet)

@@ -126,6 +126,8 @@ pub fn Pipe.record(edit self, finding: Finding) {
     if answer.choice is :agreed { @answers.has(answer) == (old @answers).has(answer) }
   }
 
+  claim if old @has_one_answer_each() { @has_one_answer_each() }
+
   if finding.at >= @details.length {
     fail calls.invalid("The pipe ends at {@details.length} ft. Enter less than that.", field: "at")
   }

@@ -20,8 +20,16 @@ pub fn Pipe.feet_to_dig(self, dig: Stretch) -> Stretch? {
 
 // Finished digs may cross one another, so this counts feet and doesn't add up lengths.
 pub fn Pipe.repaired_feet_in(self, feet: Stretch) -> Int {
+  claim (result > 0) == @repairs.any(repair => repair.feet.overlaps(feet))
+  claim 0 <= result <= feet.length()
+
   var count = 0
   for foot in feet.from..feet.to {
+    invariant 0 <= count <= foot - feet.from
+    invariant (count > 0)
+      == (foot > feet.from
+        and @repairs.any(repair => repair.feet.from < foot and feet.from < repair.feet.to))
+
     if @repairs.any(repair => repair.feet.has(foot)) { count += 1 }
   }
 
