@@ -7,7 +7,9 @@ It needs Stet, and Node 22.15 or later.
 
     ADMIN_EMAIL=you@example.com ADMIN_PASSWORD=a-long-password stet run --watch
 
-Open http://127.0.0.1:8081 and sign in. Add a pipe under another email address, and record a few defects. To see it as the homeowner, create an account with that address in a private window. Mail, including the code to join, is printed in the terminal. Invite the crew at People, and set the county's figures at Gap and rate. Any admin can demote or disable another.
+Open http://127.0.0.1:8081 and sign in. Add a pipe under another email address, and record a few defects. To see it as the homeowner, create an account with that address in a private window. Mail, including the code to join, is printed in the terminal. Invite the crew at People, and set the county's figures at Gap and rate, which logs each change. Any admin can demote or disable another.
+
+A crew member's own pipe is known by their account's email address alone. If their home is under another address, the app can't stop them from working on it, though its history names them.
 
 ## What's proved and what's tested
 NOTES.md has the rules. `stet prove --thorough` and `stet test --thorough --scripts` check them.
@@ -16,8 +18,11 @@ NOTES.md has the rules. `stet prove --thorough` and `stet test --thorough --scri
 - Only the crew work on a pipe, and never one that's under their own account's email address. Only they close or reopen an offer, and only the account with the pipe's address agrees or declines. An admin's gap and rate do apply to that admin's own pipe.
 - A new agreement is to feet that were on offer, at the county's rate, and never on a closed offer or a closed job.
 - An agreement lapses when its feet change. Otherwise it stands until it's dug, it's withdrawn while no trench is open, or the crew give the pipe another email address.
+- While a trench is open, neither a new gap nor a new email address ends an agreement there.
+- Each change of a job's stage adds to the pipe's count of moves, which never goes down.
 - A charge is just what was agreed, is saved under the homeowner who agreed, and uses up that agreement. A finished dig never changes, and after one nor does the county line.
 - Each agreement, withdrawal, lapse and finished dig gets a line of history, with its feet and, except for a withdrawal, any price. No line is changed or removed.
+- A save that changes the gap or the rate adds one line to the log, with the time, the admin's email address, and the old and new figures. No other save adds one, and no line is changed or removed.
 - Only an admin sets the gap and the rate, only the crew add or rename someone else, and a person's email address is never edited.
 
 Those proofs start from pipes whose answers fit their digs (src/valid_state.stet). It's proved that a new server starts that way, and that every change keeps it so. Pipes that another release saved are checked when the server starts, and it won't start if one fails.
@@ -26,10 +31,13 @@ Those proofs start from pipes whose answers fit their digs (src/valid_state.stet
 - Defects closer than the gap share a dig. Each defect is in exactly one, and a dig begins and ends at a defect (share/digs.stet).
 - Each foot of a dig belongs to exactly one party (share/feet.stet), and a price is the feet times the rate (share/terms.stet).
 - A finding lapses an agreement if it changes the price, and leaves it if it doesn't (src/pipe_proofs.stet).
-- Agreeing binds a homeowner to the feet and the price in the offer that their page sent back, and changes none of their other answers. It succeeds just when that offer is theirs, up to date and shown as open. So does declining, unless it's too late to withdraw (src/offers.stet).
+- Agreeing binds a homeowner to the feet and the price in the offer that their page sent back, and changes none of their other answers. It succeeds just when that offer is theirs, up to date and shown as open, unless it's a new agreement and they've been found to be at the limit on withdrawals. Counting those is only tested. Declining succeeds on such an offer whatever the limit, unless it's too late to withdraw (src/offers.stet).
+- An offer says that some of its feet were repaired before just when a finished dig crosses them, and never more feet than it has (src/report.stet). The exact number is only tested.
 - A dig can be finished just when the trench is open and some of it is the county's or agreed. The county's feet are dug, agreed feet are dug, and no others are. The other digs keep their defects, their feet and their answers (src/repairs.stet).
-- If the job on the crew's screen matches the saved one, so do the feet that they have to dig (src/report.stet). That each of the job's buttons checks this is only tested.
+- If the job on the crew's screen matches the saved one, so do its count of moves and the feet that they have to dig (src/report.stet). That each of the job's buttons checks this is only tested.
 - A pipe's report has each dig once. An unfinished one is split at the county line, and its private feet are priced at the agreed rate, or else the county's. A finished one has the price that was agreed. Each total is the sum of those digs, apart from what an earlier homeowner was charged (src/report.stet, src/pipes.stet).
+- In a report, a finished dig names an earlier homeowner just when it was charged to them and the reader isn't the pipe's homeowner, whatever their role (src/report.stet, src/pipes.stet).
+- The query for the log refuses everyone but an admin (src/access.stet).
 - A pipe opens only for the crew and for the account that has its email address, and nobody else can read its history (src/access.stet). The compiler checks that queries have no other way in. A stranger who asks for its report, details or history is refused just as if it didn't exist (src/privacy.stet).
 
 **Where the proofs stop.** They say nothing of a call that panics or never ends, or of how long a reply takes. They trust Stet's store, and its sign-in to say who is calling. They end at the server's replies, so none covers the page.
@@ -41,7 +49,8 @@ Those proofs start from pipes whose answers fit their digs (src/valid_state.stet
 - Whether an offer that isn't agreed is shown as open, declined or closed.
 - That the screens show the report's figures, and send back the offer that they showed.
 - That an address has one pipe, that a long search is refused, and that an earlier release's pipes are upgraded.
-- That the other queries, and refused mutations, tell a neighbor nothing.
+- That the other queries, and refused mutations, tell a neighbor nothing, and that nothing else tells a homeowner the last one's name or address.
+- The number of open trenches in a gap's way, the forms' warnings, the order of the log, and how long a homeowner is told to wait.
 - The drawing, the homeowner's summary, the crew's table, the mail, and accounts and roles.
 - Stale screens, people acting at once, lost replies, crashes, a mail relay that's down, and a county of 2,000 pipes.
 
