@@ -28,9 +28,10 @@ export query report(user: User, db: State, id: Text) -> Report {
     fails
   }
 
-  // This holds whatever the homeowner's role is.
-  claim if succeeds and db.people.row(user.id)?.email == "{result.details.owner_email}" {
-    names_no_earlier_homeowner(result)
+  // A pipe's homeowner reads it as that, whatever their role is.
+  claim if succeeds and access.visible(db, user, id) is some(saved) {
+    is_theirs = db.people.row(user.id)?.email == saved.owner()
+    result.is_mine == is_theirs and (not is_theirs or names_no_earlier_homeowner(result))
   }
 
   found = access.pipe(db, user, id)
