@@ -3,8 +3,8 @@
 ## Open questions
 Each has the answer that the app gives today.
 
-- **May a new homeowner read the name that was entered for the last one?** No, since a pipe never tells who had it before. If the crew change the email address and leave the name, its homeowner sees "Homeowner" there until the name is changed, even if the new address only corrected a typo. The app can't tell whether the crew's notes name anyone, or a name that was left on a pipe before this rule.
-- **Should Save stop if the form's warning has just changed?** No. The warnings about a new email address and a new gap follow other people's changes, but an agreement that's made as Save is pressed can end with no warning. That never happens in an open trench, and the homeowner is mailed. The alternative is to refuse that save as out of date.
+- **May someone on the crew see the bills of a home that they've since sold?** Yes. An earlier homeowner's bills are hidden from whoever has the pipe now. Once it has moved on, they're crew there like any other, just as they then see who was charged for its digs.
+- **What becomes of a bill whose email address was mistyped?** It stays with the address that agreed, since the app can't tell a correction from a sale. The crew can still record its payments, and an admin can waive it.
 
 ## Rules that must always hold
 
@@ -32,6 +32,12 @@ Each has the answer that the app gives today.
 - A pipe's history is only ever added to. Each agreement, withdrawal, lapse and charge gets a line in it.
 - Every change of the gap or the rate has its line in the log, and no line is ever changed or removed.
 
+### Bills
+- Every charge has exactly one bill, for that amount and to that address, and there are no other bills. They're numbered from 1 across the county, with no gaps.
+- A balance is the bill's amount less its unreversed payments and waivers, and is never below $0. No bill or entry is ever changed or removed.
+- Only the crew record a payment, and only an admin waives an amount or reverses an entry. Nobody makes an entry on a bill that's addressed to themselves, or that they may not see.
+- A homeowner sees only their own bills, and no bill tells anyone who had their pipe before. The crew see every bill, apart from other people's on a pipe that's now their own. A bill that someone may not see is refused as if it didn't exist, and is in none of their totals.
+
 ## Other rules
 
 ### Pipes and digs
@@ -50,6 +56,7 @@ Each has the answer that the app gives today.
 - Each save that changes either figure adds one line to the log: when, the admin's email address, and the old and new figures. A refused or unchanged save adds none. Gap and rate shows the log, newest first. It has no changes from before it was kept.
 - A gap that would end an agreement in an open trench is refused, along with any new rate. The screen says how many open trenches are in the way, both before Save is pressed and after. A pipe counts as one trench.
 - An agreement keeps the rate that was agreed, whatever the county's becomes.
+- The forms' warnings about a new gap and a new email address follow other people's changes, but Save isn't refused if one has just changed. So an agreement that's made as Save is pressed can end with no warning. That never happens in an open trench, and the homeowner is mailed.
 
 ### Offers and answers
 - A homeowner may agree as soon as a dig is drawn, and until the crew finish it. The repair is made while the trench is open.
@@ -58,18 +65,38 @@ Each has the answer that the app gives today.
 - Whatever else changes an agreement's feet makes it lapse too: a defect that's removed, a county line that's moved, or a new gap. A lapsed agreement never comes back by itself.
 - A homeowner can withdraw an agreement until the trench opens. After that the crew may already have done the work.
 - While a pipe's homeowner has 10 or more withdrawals on it that are under 24 hours old, a new agreement there is refused, and they're told how long to wait. Their own withdrawals still count if the pipe leaves them and comes back. Lapses don't count. The limit never stops a withdrawal or a decline, and touches no standing agreement.
+- While someone has an overdue bill, their new agreements are refused on every pipe. The refusal names the overdue bill that was due first, or the lowest number of those, and comes before the limit on withdrawals. Their open offers say so beforehand, to them alone. This never stops a withdrawal or a decline, and touches no standing agreement.
 
 ### A new homeowner
 - A new email address means a new homeowner, and clears the pipe's answers. The whole edit is refused while the pipe has an agreement and its trench is open, and the crew are told to finish the agreed digs or book another day first.
 - Otherwise the form says, before saving, how much in agreements will end and how much in charges stays with the earlier address.
 - If an agreement ends that way, the earlier address gets one mail saying so. It has no street address, price, link or word of who has the pipe now.
+- If the crew change the email address and leave the name, its homeowner sees "Homeowner" there until the name is changed, even if the new address only corrected a typo. The app can't tell whether the crew's notes or an entry's reference name anyone, or a name that was left on a pipe before this rule.
+- An earlier homeowner keeps their bills, and sees nothing else of the pipe unless they're on the crew.
 - The new homeowner sees the earlier digs and history. An earlier homeowner's charge is marked as that, and is left out of the totals and the crew's table. On that dig the crew see the address that was charged, unless the pipe is their own.
 
 ### The job
 - A pipe's job goes from inspected, to booked, to an open trench, to closed. Booking is optional, and booking again puts off an open trench.
 - Booking, opening, closing and reopening are refused as out of date if the job has moved since the crew's screen was drawn, even if it has moved back. Booking the same day again is a move, and so is a reopening by a new finding or a moved county line. They're also refused if the feet to dig have changed, as when an agreement is withdrawn. The crew are told so, and have to press again.
+- Finishing checks only its own dig, so it isn't refused because the job has moved and come back.
 - A trench can only be opened if there are county feet or agreed feet to dig. A dig can only be finished while the trench is open. A job can only be closed once the county's digs and the agreed ones are finished.
 - Closing a job ends its offers. The crew can reopen it, and so does a new finding or a moved county line. Its offers then start afresh.
 - Finishing a dig with no agreement repairs just the county's feet. The private defects stay on the drawing, and their offer is closed until there's a new finding, their feet change, the job is reopened or the pipe goes to someone else.
 - A dig day can't be in the past, or over a year away. The app doesn't know the county's time zone, so a day has passed once it's over everywhere.
 - Homeowners are mailed when their pipe is added, a day is booked, a defect is found after that, the trench opens, an agreement lapses, a dig is finished, or the job is closed or reopened. The mail has a link, and no street address or price. If the job moves on while mail about its stage is still waiting to be sent, that mail is dropped.
+
+### Bills and entries
+- Finishing a dig with a charge issues its bill. That keeps the street address, the private feet, the agreed rate and the amount as they were then.
+- A bill is due exactly 30 days (720 hours) after it's issued, and is overdue from that moment while it has a balance. At $0 it's settled. Its due date never moves.
+- A payment or a waiver is in whole cents, from $0.01 up to the balance. Either can be reversed, whole and only once. A reversal can't be.
+- Each entry records when and who, and needs a reference or a reason of up to 100 characters. One that has only spaces or invisible characters is blank. The homeowner can read all of that.
+- An entry is refused as out of date if the bill has had any since that screen was drawn, even if its balance is the same again. Entries leave the pipe's charges and history alone.
+- Anyone who has bills, even on the crew, has them on their first screen, with what they owe and how much is overdue. A finished dig links to its bill for those who may see it.
+- The crew's Bills screen is in pages, by due date and then by number. Its totals are of every bill that the reader may see, whatever the search or the filter. Reversed entries count for nothing.
+- Each word of a search there has to be the bill's whole number, with or without a #, or part of its street address as issued or of its email address. The limit on a search's length is the same as for pipes.
+- Charges from before there were bills get theirs at the first start that can issue them, in the order that they were finished, and with no mail. They're due 30 days from that start, and have the street address that the pipe has then.
+
+### Mail about bills
+- A finished dig's one mail says if there's a bill, and then links to that in place of the pipe. Each entry sends one mail.
+- A bill gets one reminder, within an hour of first becoming overdue, or of the next start if the server was down. A reversal can be what first makes it overdue. If the bill is settled while its reminder is still waiting to be sent, that's dropped for good.
+- Mail about a bill goes to the bill's address, even after a sale. It links to the bill, and has no street address or amount.
