@@ -3,6 +3,7 @@
 import calls
 import server/backend { User }
 import server/private_rows { Private }
+import ./ledger { Charge, Ledger }
 import ./pipe { Details, Pipe }
 import ./roles { Role }
 import ./state { Entry, State, TermsChange }
@@ -125,4 +126,46 @@ pub fn pipe_to_answer_for(db: State, user: User, id: Str) -> Pipe {
   found = pipe(db, user, id)
   if is_homeowner(db, user, found.details) { return found }
   fail calls.forbidden("Only the homeowner can answer this offer.")
+}
+
+// A bill that the user may see. `to` is the email address that it's addressed to.
+pub data OpenBill { charge: Charge, to: Text, ledger: Ledger }
+
+// This is the only way for a query or a mutation to look inside a bill.
+pub fn open_bill(db: State, user: User, charge: Charge) -> OpenBill? {
+  claim result == visible_bill(db, user, charge)
+
+  stored = try db.bills.get(charge)
+  if not has_email(db, user, stored.owner) {
+    if not is_crew(user) or has_pipe(db, user, charge.0) { return none }
+  }
+
+  ledger = try stored.read(private_rows.read_as(stored.owner))
+  OpenBill { charge, to: stored.owner, ledger }
+}
+
+fn has_pipe(db: State, user: User, id: Str) -> Bool {
+  db.pipes.read(id, stored => has_email(db, user, stored.owner)) == true
+}
+
+// A bill opens for the address that it's to, and for the crew unless the pipe is now their own.
+pub spec fn visible_bill(db: State, user: User, charge: Charge) -> OpenBill? {
+  (to, ledger) = (try db.bills.row(charge)?.owner, try db.ledger(charge))
+  email = db.people.row(user.id)?.email
+  is_buyer = email is not none and db.pipes.row(charge.0)?.owner == email
+  if email == to or (user.role >= Role.crew.rank() and not is_buyer) {
+    OpenBill { charge, to, ledger }
+  } else {
+    none
+  }
+}
+
+// Someone who may not see a bill is told the same as if there were no such number.
+pub fn bill(db: State, user: User, number: Int) -> OpenBill {
+  if db.bills.find(it => it.number, number) is some((charge, _))
+      and open_bill(db, user, charge) is some(found) {
+    return found
+  }
+
+  fail calls.not_found("We can't find that bill under your email address.")
 }

@@ -18,10 +18,12 @@ import ./privacy
 import ./routes
 import ./state { database }
 
-// Only these can look inside a pipe or its history. That doesn't cover copies of what they return.
+// Only these can look inside a pipe, its history or a bill. That doesn't cover copies of what they
+// return.
 claim never uses private_rows.read_as except [
   access.open,
   access.history,
+  access.open_bill,
   state.State.rules,
   state.State.invariants,
 ]

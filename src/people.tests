@@ -14,6 +14,13 @@ pub fn invited(name: Str, role: Role = :homeowner) -> (TestClient, Text) {
   (signed_in(name), id_of(admin, name))
 }
 
+// Has the admin change someone's role, and signs them in again.
+pub fn give_role(name: Str, role: Role) -> TestClient {
+  admin = signed_in("admin")
+  admin.send(Server.people.set_role(id_of(admin, name), role))
+  signed_in(name)
+}
+
 fn id_of(staff: TestClient, name: Str) -> Text {
   everyone = staff.send(Server.people.list())
   copy (everyone.first_where(it => it.email == "{name}@example.com") else panic("not listed")).id

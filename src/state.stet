@@ -1,5 +1,6 @@
 // What the server saves, and the rules that it follows. Rows are held in memory, and each change is
 // synced to a log on disk before the reply is sent.
+part bill_rules
 part state_specs
 part valid_state
 
@@ -12,6 +13,7 @@ import ../share/digs { Gap }
 import ../share/terms { Rate, Terms }
 import ./events { Event }
 import ./fair_changes
+import ./ledger { Charge, Ledger }
 import ./pipe { Pipe }
 import ./roles { Role }
 import ./rules { Author, Change }
@@ -49,6 +51,16 @@ pub HistoryIndexes is store.Indexes<(Text, Int), Private<Entry>> {
   }
 }
 
+pub data BillIndexes { number: store.Index<Int>, owner: store.Index<Text> }
+
+pub BillIndexes is store.Indexes<Charge, Private<Ledger>> {
+  fn add_keys(edit self, _charge: Charge, stored: Private<Ledger>) {
+    @owner.add(stored.owner)
+    number = stored.read_for_index(@number).bill.number
+    @number.add_unique(number)
+  }
+}
+
 // One save that changed the gap or the rate.
 pub data TermsChange { at: Moment, admin_email: Text, was: Terms, now: Terms }
 
@@ -62,6 +74,9 @@ pub type State {
   // does.
   pub history: store.Table<(Text, Int), Private<Entry>, store.InMemory, HistoryIndexes> =
     store.Table(),
+
+  // A bill's owner is the email address that agreed, whoever has the pipe later.
+  pub bills: store.Table<Charge, Private<Ledger>, store.InMemory, BillIndexes> = store.Table(),
 
   pub gap: Gap = 10,
   pub rate: Rate = 185,
@@ -95,7 +110,7 @@ pub State is saved_state.Stored {
   // proves that no change can break it.
   fn rules(before: State, after: State, edit tx: saved_state.Tx) {
     // A new table won't compile until it's listed here. Give it a rule, or write `name: _`.
-    State { people, pipes, history, gap, rate, terms_log } = after
+    State { people, pipes, history, bills, gap, rate, terms_log } = after
     (is_crew, is_admin) = (tx.role >= Role.crew.rank(), tx.role >= Role.admin.rank())
 
     // A new State is valid and each change keeps it so, which lets the proofs below rely on that.
@@ -186,6 +201,31 @@ pub State is saved_state.Stored {
 
     tx.guard_rule("each agreement, lapse and charge gets its line of history", are_recorded)
     proved require if starts_valid { are_recorded }
+
+    are_billed = pipes.all_changes(before.pipes, (id, was, now) => {
+      bills_new_charges(id, inside(was), inside(now), after)
+    })
+
+    tx.guard_rule("each new charge gets a bill", are_billed)
+
+    bills_stay = bills.all_changes(before.bills, (_, was, now) => keeps_bill(was, now))
+    tx.guard_rule("no bill or entry is changed or removed", bills_stay)
+
+    are_charges = bills.all_changes(before.bills, (charge, was, now) => {
+      was is not none or is_for_charge(now, charge, inside(pipes.get(charge.0)))
+    })
+
+    tx.guard_rule("a bill is for a charge, to the address that agreed", are_charges)
+
+    are_issued = bills.all_changes(before.bills, (charge, was, now) => {
+      (none, some(issued)) = (was, ledger_in(now)) else return true
+      is_issued_now(issued, charge, before, after, tx.now)
+    })
+
+    tx.guard_rule(
+      "a new bill has the next number and its pipe's address, and is due in 30 days",
+      are_issued,
+    )
   }
 
   // These run after every change too, and also on every row that another release has saved.

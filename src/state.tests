@@ -3,6 +3,8 @@
 // or another rule could hide that.
 import calls { CallError }
 import ../share/feet { Distance, Stretch }
+import ./billing
+import ./ledger { Bill }
 import ./pipe { Answer, Stage, agreed_pipe, agreement, crack_at, sample_details, sample_pipe }
 
 const anns_feet = Stretch { from: 36, to: 40 }
@@ -42,6 +44,7 @@ fn verdict(user_id: Str, role: Role, was: Pipe? = none, make_edit: fn(edit State
   before.people.insert("al", Person("Al", "al@example.com"))
   before.terms_log.insert(0, logged("al", Terms { gap: 20, rate: 185 }, before.terms()))
   before.pipes.insert("1", Private("ann@example.com", was else anns_pipe()))
+  issue_bills(edit before, was else anns_pipe())
   before.history.insert(("1", 0), entry(:agreed(anns_feet, 740)))
   var after = copy before, tx = saved_state.fake_tx(user_id, Moment.epoch(), role.rank())
   make_edit(edit after)
@@ -61,7 +64,15 @@ fn pipe_verdict(
   verdict(user_id, role, was, db => {
     db.pipes.put("1", Private(pipe.owner(), pipe))
     for i, event in lines { db.history.insert(("1", i + 1), entry(event)) }
+    issue_bills(edit db, pipe)
   })
+}
+
+fn issue_bills(edit db: State, pipe: Pipe) {
+  for position, repair in pipe.repairs {
+    if db.bills.has(("1", position)) { continue }
+    _ = billing.issue(edit db, ("1", position), pipe.details.address, repair, Moment.epoch())
+  }
 }
 
 test "only the crew can add or rename someone else" {
@@ -342,4 +353,72 @@ test "a finished dig gets a line, with its feet and its charge" {
     each(:finished(anns_dig, none), :finished(anns_dig, 185), :finished(anns_feet, 740))
   expect pipe_verdict("cruz", :crew, lines: [wrong], pipe => finish(edit pipe, 36, 45))
     == unrecorded
+}
+
+// Her dig is the second to be finished, and has bill 1.
+fn charged_pipe() -> Pipe {
+  var pipe = anns_pipe()
+  finish(edit pipe, 36, 45)
+  pipe
+}
+
+const anns_charge: Charge = ("1", 1)
+
+fn edit_ledger(edit db: State, to: Str = "ann", make_edit: fn(edit Ledger)) {
+  var ledger = ledger_in(db.bills.get(anns_charge)) else panic("she has a bill")
+  make_edit(edit ledger)
+  db.bills.put(anns_charge, Private("{to}@example.com", ledger))
+}
+
+fn issue_and(tamper: fn(edit State)) -> Text {
+  verdict("cruz", :crew, db => {
+    db.pipes.put("1", Private("ann@example.com", charged_pipe()))
+    db.history.insert(("1", 1), entry(:finished(anns_dig, 740)))
+    issue_bills(edit db, charged_pipe())
+    tamper(edit db)
+  })
+}
+
+test "each new charge gets a bill" {
+  expect issue_and(_ => {}) == allowed
+  expect issue_and(db => db.bills.remove(anns_charge)) == "each new charge gets a bill"
+}
+
+test "a bill is for a charge, to the address that agreed" {
+  rule = "a bill is for a charge, to the address that agreed"
+  expect issue_and(db => edit_ledger(edit db, to: "bo", _ => {})) == rule
+  expect issue_and(db => edit_ledger(edit db, it => it.bill.amount = 739.99)) == rule
+  expect issue_and(db => edit_ledger(edit db, it => it.bill.rate = 200)) == rule
+  expect issue_and(db => edit_ledger(edit db, it => it.bill.feet = anns_dig)) == rule
+
+  // These are the county's dig, one that isn't finished, and one on no pipe.
+  other: Charge = each(("1", 0), ("1", 2), ("2", 1))
+  billing_twice = issue_and(db => {
+    _ = billing.issue(edit db, other, "12 ann Lane", charged_pipe().repairs[1], Moment.epoch())
+  })
+
+  expect billing_twice == rule
+}
+
+test "a new bill has the next number and its pipe's address, and is due in 30 days" {
+  rule = "a new bill has the next number and its pipe's address, and is due in 30 days"
+  for number in [0, 2] {
+    expect issue_and(db => edit_ledger(edit db, it => it.bill.number = number)) == rule
+  }
+
+  expect issue_and(db => edit_ledger(edit db, it => it.bill.address = "1 Oak St")) == rule
+  expect issue_and(db => edit_ledger(edit db, it => it.bill.issued_at += 1s)) == rule
+  expect issue_and(db => edit_ledger(edit db, it => it.bill.due += 1s)) == rule
+}
+
+fn bill_verdict(user_id: Str, role: Role, make_edit: fn(edit Ledger)) -> Text {
+  verdict(user_id, role, charged_pipe(), db => edit_ledger(edit db, make_edit))
+}
+
+test "no bill is changed or removed" {
+  rule = "no bill or entry is changed or removed"
+  expect bill_verdict("al", :admin, it => it.bill.due += 24h) == rule
+  expect verdict("al", :admin, charged_pipe(), db => db.bills.remove(anns_charge)) == rule
+  expect verdict("al", :admin, charged_pipe(), db => edit_ledger(edit db, to: "bo", _ => {}))
+    == rule
 }

@@ -4,6 +4,9 @@ part of state
 // The saved pipe that has this id, whoever is asking. Only a claim can call this.
 pub spec fn State.pipe(self, id: Str) -> Pipe? { inside(@pipes.row(id)) }
 
+// The same for a charge's bill.
+pub spec fn State.ledger(self, charge: Charge) -> Ledger? { ledger_in(@bills.row(charge)) }
+
 // With `is_recorded`, this is all that `State.rules` asks of a change to one pipe. A mutation
 // claims both if it's too long for the rules' proofs to follow.
 pub spec fn keeps_rules(before: State, after: State, user: User, id: Str) -> Bool {

@@ -4,6 +4,7 @@ import calls { Seen }
 import time
 import server/backend { Tx, User }
 import ./access
+import ./billing
 import ./fair_changes
 import ./pipe { Pipe }
 import ./report { Dig, Job }
@@ -41,6 +42,7 @@ export mutation finish(user: User, edit db: State, edit tx: Tx, id: Text, seen: 
   seen.check_unchanged(dig, message: dig_has_changed)
   repair = pipe.finish(dig.feet, db.terms(), tx.now)
   saving.save(edit db, edit tx, id, pipe, [:finished(repair.feet, repair.agreement?.price())])
+  _ = billing.issue(edit db, (id, pipe.repairs.size - 1), pipe.details.address, repair, tx.now)
 
   proof if (old db).is_valid() and ((old db).pipe(id), db.pipe(id)) is (some(was), some(now)) {
     prove was.digs(db.gap).has(dig.feet) and was.has_one_answer_each()

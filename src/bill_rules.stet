@@ -1,0 +1,43 @@
+// The tests behind the rules for bills in `State.rules`.
+part of state
+
+// A bill is saved under its charge's key, so no charge can have two.
+fn bills_new_charges(id: Str, was: Pipe?, now: Pipe?, after: State) -> Bool {
+  pipe = now else return true
+  for position in (was?.repairs.size else 0)..pipe.repairs.size {
+    if pipe.repairs[position].agreement is not none and not after.bills.has((id, position)) {
+      return false
+    }
+  }
+
+  true
+}
+
+// The bill is for a finished dig's agreement, and is addressed to whoever made that.
+fn is_for_charge(row: Private<Ledger>?, charge: Charge, pipe: Pipe?) -> Bool {
+  bill = ledger_in(row)?.bill else return true
+  repair = pipe?.repairs.get(charge.1) else return false
+  agreement = repair.agreement else return false
+  row?.owner == "{repair.homeowner}"
+    and (bill.feet, bill.rate, bill.amount) == (agreement.feet, agreement.rate, agreement.price())
+}
+
+// The index refuses a number that's in use, so this leaves no gaps.
+fn is_issued_now(ledger: Ledger, charge: Charge, before: State, after: State, now: Moment) -> Bool {
+  bill = ledger.bill
+  before.bills.size() < bill.number <= after.bills.size()
+    and inside(after.pipes.get(charge.0))?.details.address == bill.address
+    and bill.issued_at == now
+    and bill.due == now + 24h * 30
+}
+
+fn keeps_bill(was: Private<Ledger>?, now: Private<Ledger>?) -> Bool {
+  earlier = ledger_in(was) else return true
+  later = ledger_in(now) else return false
+  now?.owner == was?.owner and later.bill == earlier.bill
+}
+
+fn ledger_in(row: Private<Ledger>?) -> Ledger? {
+  stored = try row
+  stored.read(private_rows.read_as(stored.owner))
+}
