@@ -1,8 +1,9 @@
 // Issuing bills.
 import server/private_rows { Private }
+import server/rules
 import ./ledger { Bill, Charge, Ledger }
 import ./pipe { Repair }
-import ./state { State }
+import ./state { State, database }
 
 const time_to_pay = 720h
 
@@ -21,4 +22,26 @@ pub fn issue(edit db: State, charge: Charge, address: Str, repair: Repair, now: 
 
   db.bills.insert(charge, Private("{repair.homeowner}", Ledger { bill }))
   bill.number
+}
+
+// Bills the charges from before there were bills. That's one change, so a crash can't leave it half
+// done, and a later start finds nothing to do.
+pub fn issue_for_earlier_charges() {
+  database.change(rules.no_caller(), (db, tx) => catch_up(edit db, tx.now))
+}
+
+data Unbilled { charge: Charge, address: Text, repair: Repair }
+
+pub fn catch_up(edit db: State, now: Moment) {
+  var unbilled = List<Unbilled>()
+  for (id, stored) in db.pipes.all().to_list() {
+    pipe = stored.read(private_rows.read_as(stored.owner)) else panic("that's its owner")
+    for position, repair in pipe.repairs {
+      if repair.agreement is none or db.bills.has((id, position)) { continue }
+      unbilled.push(Unbilled { charge: (id, position), address: pipe.details.address, repair })
+    }
+  }
+
+  unbilled.sort_by(it => it.repair.at)
+  for it in unbilled { _ = issue(edit db, it.charge, it.address, it.repair, now) }
 }
