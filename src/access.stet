@@ -3,7 +3,7 @@
 import calls
 import server/backend { User }
 import server/private_rows { Private }
-import ./ledger { Charge, Ledger }
+import ./ledger { Action, Charge, Ledger }
 import ./pipe { Details, Pipe }
 import ./roles { Role }
 import ./state { Entry, State, TermsChange }
@@ -168,4 +168,27 @@ pub fn bill(db: State, user: User, number: Int) -> OpenBill {
   }
 
   fail calls.not_found("We can't find that bill under your email address.")
+}
+
+// Whether the user may record payments on a bill that they can see.
+pub fn may_record(db: State, user: User, bill: OpenBill) -> Bool {
+  is_crew(user) and not has_email(db, user, bill.to)
+}
+
+// The same for waivers and reversals.
+pub fn may_adjust(db: State, user: User, bill: OpenBill) -> Bool {
+  is_admin(user) and may_record(db, user, bill)
+}
+
+pub fn bill_to_enter_on(db: State, user: User, number: Int, action: Action) -> OpenBill {
+  found = bill(db, user, number)
+  if not may_record(db, user, found) {
+    fail calls.forbidden("You can't make an entry on your own bill. The county's crew do that.")
+  }
+
+  if action is not :payment(_) and not may_adjust(db, user, found) {
+    fail calls.forbidden("Only an admin can waive an amount or reverse an entry.")
+  }
+
+  found
 }

@@ -34,7 +34,40 @@ fn is_issued_now(ledger: Ledger, charge: Charge, before: State, after: State, no
 fn keeps_bill(was: Private<Ledger>?, now: Private<Ledger>?) -> Bool {
   earlier = ledger_in(was) else return true
   later = ledger_in(now) else return false
-  now?.owner == was?.owner and later.bill == earlier.bill
+  now?.owner == was?.owner
+    and later.bill == earlier.bill
+    and later.entries.size >= earlier.entries.size
+    and later.entries[..earlier.entries.size] == earlier.entries
+}
+
+// Tests the position of each entry that the change has added to a bill.
+fn every_new_entry(before: State, after: State, rule: fn(Charge, Ledger, Size) -> Bool) -> Bool {
+  after.bills.all_changes(before.bills, (charge, was, now) => {
+    ledger = ledger_in(now) else return true
+    for position in (ledger_in(was)?.entries.size else 0)..ledger.entries.size {
+      if not rule(charge, ledger, position) { return false }
+    }
+
+    true
+  })
+}
+
+// Whoever has the pipe now either owes this bill, or may not see it.
+fn may_enter(author: Author, is_admin: Bool, action: Action, charge: Charge, db: State) -> Bool {
+  has_role = if action is :payment(_) { author.is_crew } else { is_admin }
+  email = author.email else return has_role
+  has_role and db.bills.get(charge)?.owner != email and db.pipes.get(charge.0)?.owner != email
+}
+
+fn reverses_fairly(ledger: Ledger, position: Size) -> Bool {
+  :reversal(target) = ledger.entries[position].action else return true
+  0 <= target < position
+    and ledger.entries[target].action is not :reversal(_)
+    and not ledger.entries[..position].any(earlier => earlier.action == :reversal(target))
+}
+
+fn is_overpaid(row: Private<Ledger>?) -> Bool {
+  ledger_in(row) is some(ledger) and ledger.balance() < 0
 }
 
 fn ledger_in(row: Private<Ledger>?) -> Ledger? {

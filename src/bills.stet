@@ -1,12 +1,58 @@
 // Reading bills. What's sent says nothing of the pipe as it is now, which may be someone else's.
-import server/backend { User }
+import server/backend { Now, User }
+import ../share/bill_labels { Status }
+import ../share/terms { Usd }
 import ./access
-import ./ledger { Bill }
+import ./account
+import ./ledger { Action, Bill, Credits, Ledger }
 import ./state { State }
 
-pub data Statement { bill: Bill, to: Text }
+// Entries are only ever added, so this differs after each one, even if the balance comes back.
+pub data Revision { entries: Int }
 
-export query statement(user: User, db: State, number: Int) -> Statement {
+pub fn Revision.new(ledger: Ledger) -> Revision { Revision { entries: ledger.entries.size } }
+
+pub data Line { key position: Int, action: Action, reason: Text, at: Moment, author: Text, is_reversed: Bool }
+
+// `lines` has the oldest first. `may_adjust` is for waivers and reversals.
+pub data Statement {
+  bill: Bill,
+  to: Text,
+  lines: List<Line>,
+  credits: Credits,
+  balance: Usd,
+  status: Status,
+  revision: Revision,
+  may_record: Bool,
+  may_adjust: Bool,
+}
+
+export query statement(user: User, db: State, now: Now, number: Int) -> Statement {
   found = access.bill(db, user, number)
-  Statement { bill: found.ledger.bill, to: found.to }
+  Statement {
+    bill: found.ledger.bill,
+    to: found.to,
+    lines: lines_of(db, found.ledger),
+    credits: found.ledger.credits(),
+    balance: found.ledger.balance(),
+    status: found.ledger.status(now),
+    revision: Revision(found.ledger),
+    may_record: access.may_record(db, user, found),
+    may_adjust: access.may_adjust(db, user, found),
+  }
+}
+
+fn lines_of(db: State, ledger: Ledger) -> List<Line> {
+  reversed = ledger.reversed()
+  List.filled_by(ledger.entries.size, position => {
+    entry = ledger.entries[position]
+    Line {
+      position,
+      action: entry.action,
+      reason: entry.reason,
+      at: entry.at,
+      author: account.name_of(db, entry.author_id),
+      is_reversed: reversed.has(position),
+    }
+  })
 }

@@ -6,6 +6,7 @@ import ./account_mail
 import ./bills
 import ./board
 import ./county
+import ./entries
 import ./findings
 import ./history
 import ./notices
@@ -29,6 +30,7 @@ pub fn add(edit router: backend.Router) {
   bills.add_routes(edit router)
   board.add_routes(edit router)
   county.add_routes(edit router)
+  entries.add_routes(edit router)
   findings.add_routes(edit router)
   history.add_routes(edit router)
   offers.add_routes(edit router)

@@ -13,7 +13,7 @@ import ../share/digs { Gap }
 import ../share/terms { Rate, Terms }
 import ./events { Event }
 import ./fair_changes
-import ./ledger { Charge, Ledger }
+import ./ledger { Action, Charge, Ledger }
 import ./pipe { Pipe }
 import ./roles { Role }
 import ./rules { Author, Change }
@@ -226,6 +226,29 @@ pub State is saved_state.Stored {
       "a new bill has the next number and its pipe's address, and is due in 30 days",
       are_issued,
     )
+
+    are_signed = every_new_entry(before, after, (_, ledger, position) => {
+      ledger.entries[position].author_id == tx.user_id and ledger.entries[position].at == tx.now
+    })
+
+    tx.guard_rule("an entry says who made it and when", are_signed)
+
+    by_others = every_new_entry(before, after, (charge, ledger, position) => {
+      may_enter(author, is_admin, ledger.entries[position].action, charge, after)
+    })
+
+    tx.guard_rule(
+      "only the crew record payments and only admins adjust, never on their own",
+      by_others,
+    )
+
+    once_each =
+      every_new_entry(before, after, (_, ledger, position) => reverses_fairly(ledger, position))
+    tx.guard_rule("only a payment or a waiver is reversed, and only once", once_each)
+
+    are_in_range =
+      bills.all_changes(before.bills, (_, was, now) => is_overpaid(was) or not is_overpaid(now))
+    tx.guard_rule("a balance never goes below $0", are_in_range)
   }
 
   // These run after every change too, and also on every row that another release has saved.

@@ -4,7 +4,7 @@
 import calls { CallError }
 import ../share/feet { Distance, Stretch }
 import ./billing
-import ./ledger { Bill }
+import ./ledger
 import ./pipe { Answer, Stage, agreed_pipe, agreement, crack_at, sample_details, sample_pipe }
 
 const anns_feet = Stretch { from: 36, to: 40 }
@@ -43,8 +43,9 @@ fn verdict(user_id: Str, role: Role, was: Pipe? = none, make_edit: fn(edit State
   before.people.insert("ann", Person("Ann", "ann@example.com"))
   before.people.insert("al", Person("Al", "al@example.com"))
   before.terms_log.insert(0, logged("al", Terms { gap: 20, rate: 185 }, before.terms()))
-  before.pipes.insert("1", Private("ann@example.com", was else anns_pipe()))
-  issue_bills(edit before, was else anns_pipe())
+  pipe = was else anns_pipe()
+  before.pipes.insert("1", Private(pipe.owner(), pipe))
+  issue_bills(edit before, pipe)
   before.history.insert(("1", 0), entry(:agreed(anns_feet, 740)))
   var after = copy before, tx = saved_state.fake_tx(user_id, Moment.epoch(), role.rank())
   make_edit(edit after)
@@ -421,4 +422,66 @@ test "no bill is changed or removed" {
   expect verdict("al", :admin, charged_pipe(), db => db.bills.remove(anns_charge)) == rule
   expect verdict("al", :admin, charged_pipe(), db => edit_ledger(edit db, to: "bo", _ => {}))
     == rule
+}
+
+fn made_by(user_id: Str, action: Action) -> ledger.Entry {
+  ledger.Entry { action, reason: "check 1", at: Moment.epoch(), author_id: user_id }
+}
+
+fn entering(user_id: Str, role: Role, actions: [Action]) -> Text {
+  bill_verdict(
+    user_id,
+    role,
+    it => it.entries.extend(actions.map(action => made_by(user_id, action))),
+  )
+}
+
+test "no entry is changed or removed" {
+  rule = "no bill or entry is changed or removed"
+  var before = State {}
+  issue_bills(edit before, charged_pipe())
+  edit_ledger(edit before, it => it.entries.push(made_by("al", :payment(40))))
+  var after = copy before, tx = saved_state.fake_tx("al", Moment.epoch(), Role.admin.rank())
+  left: List<ledger.Entry> =
+    each([], [made_by("al", :payment(41))], [made_by("cruz", :payment(40))])
+  edit_ledger(edit after, it => it.entries = copy left)
+  saved_state.run_rules(before, after, edit tx)
+  expect tx.broken_rule is some(broken) and "{broken.text()}" == rule
+}
+
+test "an entry says who made it and when" {
+  rule = "an entry says who made it and when"
+  fair = made_by("cruz", :payment(40))
+  forged = each(made_by("al", :payment(40)), ledger.Entry { ..fair, at: fair.at + 1s })
+  expect bill_verdict("cruz", :crew, it => it.entries.push(copy forged)) == rule
+}
+
+test "only the crew record payments and only admins adjust, never on their own" {
+  rule = "only the crew record payments and only admins adjust, never on their own"
+  expect entering("cruz", :crew, [:payment(40)]) == allowed
+  expect entering("al", :admin, [:payment(40), :waiver(1), :reversal(0)]) == allowed
+  expect entering("mal", :homeowner, [:payment(40)]) == rule
+  expect entering("cruz", :crew, [:waiver(40)]) == rule
+  expect entering("cruz", :crew, [:payment(40), :reversal(0)]) == rule
+
+  // Al has bought Ann's pipe.
+  (sold, who) = (Pipe { ..charged_pipe(), details: sample_details("al") }, each("ann", "al"))
+  paying = verdict(who, :admin, sold, db => {
+    edit_ledger(edit db, it => it.entries.push(made_by(who, :payment(40))))
+  })
+
+  expect paying == rule
+}
+
+test "only a payment or a waiver is reversed, and only once" {
+  rule = "only a payment or a waiver is reversed, and only once"
+  expect entering("al", :admin, [:payment(40), :reversal(0), :reversal(each(-1, 0, 1, 2, 3))])
+    == rule
+}
+
+test "a balance never goes below $0" {
+  rule = "a balance never goes below $0"
+  expect entering("al", :admin, [:payment(700), :waiver(40)]) == allowed
+  expect entering("al", :admin, [:payment(700), :waiver(40.01)]) == rule
+  expect entering("al", :admin, [:payment(700), :reversal(0), :payment(740)]) == allowed
 }

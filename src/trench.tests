@@ -1,6 +1,7 @@
 import tasks
 import server/scenarios { TestClient, checkpoint, wait }
 import ./account { joined, signed_in }
+import ./bills { read_bill }
 import ./findings { digs, inspect }
 import ./history
 import ./main { play }
@@ -181,5 +182,7 @@ test "a dig is charged once, even if the server crashes or its disk fails" {
     _ = simulate(() => same_call.post_call(finishing))
     same_call.send(finishing)
     expect read(ann, id).totals.charged == 740 and digs(ann, id).size == 1
+    expect read_bill(ann, 1).balance == 740
+    expect read_bill(ann, 2) fails e and e.kind is :not_found
   })
 }
