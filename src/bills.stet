@@ -5,6 +5,7 @@ import ../share/terms { Usd }
 import ./access
 import ./account
 import ./ledger { Action, Bill, Credits, Ledger }
+import ./report
 import ./state { State }
 
 // Entries are only ever added, so this differs after each one, even if the balance comes back.
@@ -55,4 +56,17 @@ fn lines_of(db: State, ledger: Ledger) -> List<Line> {
       is_reversed: reversed.has(position),
     }
   })
+}
+
+pub data Link { dig_id: Int, number: Int }
+
+// The bills of a pipe's finished digs, leaving out any that the user may not see.
+export query of_digs(user: User, db: State, id: Text) -> List<Link> {
+  var links = List<Link>()
+  for position, repair in access.pipe(db, user, id).repairs {
+    found = access.open_bill(db, user, (id, position)) else continue
+    links.push(Link { dig_id: report.dig_id(repair.defects), number: found.ledger.bill.number })
+  }
+
+  links
 }

@@ -3,6 +3,7 @@
 import calls { CallError }
 import error
 import server/backend { User }
+import ./bills { Link }
 import ./history { History, LineCount }
 import ./pipe { Details }
 import ./pipes
@@ -11,12 +12,13 @@ import ./roles { Role }
 import ./state { State }
 
 // Every query that takes a pipe's id. Add a case for each new one.
-pub type Question = report | details | history(LineCount)
+pub type Question = report | details | history(LineCount) | bills
 
 type Outcome =
   | report(Report)
   | details(Details)
   | history(History)
+  | bills(List<Link>)
   | refused(CallError)
   | broke(error.Error)
 
@@ -34,6 +36,7 @@ fn reply(db: State, user: User, question: Question, id: Text) -> Outcome {
     :report => :report(pipes.report(user, db, id))
     :details => :details(pipes.details_to_edit(user, db, id))
     :history(count) => :history(history.latest(user, db, id, count))
+    :bills => :bills(bills.of_digs(user, db, id))
   }
 }
 

@@ -159,12 +159,16 @@ fn finished(pipe: Pipe, repair: Repair, is_mine: Bool) -> Dig {
 // What a planned dig and a finished one have in common.
 fn outline(pipe: Pipe, feet: Stretch, defects: [Defect]) -> Dig {
   Dig {
-    id: defects.map(defect => defect.number).min() else panic("every dig has a defect"),
+    id: dig_id(defects),
     feet,
     private: none,
     county: feet.county_part(pipe.details.county_line),
     defects: defects.sorted_by(defect => defect.finding.at),
   }
+}
+
+pub fn dig_id(defects: [Defect]) -> Int {
+  defects.map(defect => defect.number).min() else panic("every dig has a defect")
 }
 
 pub fn Offer.new(pipe: Pipe, feet: Stretch, rate: Rate) -> Offer {

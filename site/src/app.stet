@@ -4,6 +4,7 @@ import calls { CallError }
 import site
 import ./layout { Layout }
 import ./account_screen
+import ./bill_screen
 import ./details_screens
 import ./home_screen
 import ./people_screen

@@ -9,7 +9,8 @@ import ./finish_button { FinishButton }
 import ./offer_buttons { OfferButtons }
 import ./words { dollars, whose }
 
-pub view DigCard(report: Report, dig: Dig, number: Int) {
+// `bill` is the number of the dig's bill, if it has one that the reader may see.
+pub view DigCard(report: Report, dig: Dig, number: Int, bill: Int?) {
   <article class="card dig" id="dig-{dig.id}">
     <header class="row">
       <span class="dig-number">"{number}"</span>
@@ -23,6 +24,7 @@ pub view DigCard(report: Report, dig: Dig, number: Int) {
       }
     </ul>
     <Shares dig={dig} whose={whose(report)}/>
+    if bill is some(bill_number) { <p><a href="/bills/{bill_number}">"See bill {bill_number}"</a></p> }
     if dig.private is some(offer) and dig.finished_at is none {
       if offer.repaired_before > 0 { <p class="alert">{dug_again(offer.repaired_before)}</p> }
       for i, lapse in dig.lapses key i {

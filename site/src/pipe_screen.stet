@@ -1,5 +1,6 @@
 // One pipe, for its homeowner or for the crew.
 import icons { Icon }
+import ../../src/bills
 import ../../src/history { LineCount }
 import ../../src/pipes
 import ../../src/report { Report }
@@ -15,6 +16,7 @@ import ./words { dollars, whose }
 view PipeScreen(id: Text, edit entries: LineCount = 6) at "/pipes/{id}" in Shell {
   live report = await Server.pipes.report(id)
   live latest = await Server.history.latest(id, @entries)
+  live links = await Server.bills.of_digs(id)
   live details = @report.details
 
   <title>{@details.address}</title>
@@ -38,7 +40,10 @@ view PipeScreen(id: Text, edit entries: LineCount = 6) at "/pipes/{id}" in Shell
       if @report.digs.is_empty() {
         <p class="empty">"No defects have been recorded on this pipe."</p>
       }
-      for i, dig in @report.digs { <DigCard report={@report} dig={dig} number={i + 1}/> }
+      for i, dig in @report.digs {
+        bill = @links.first_where(link => link.dig_id == dig.id)?.number
+        <DigCard report={@report} dig={dig} number={i + 1} bill={bill}/>
+      }
     </section>
     <aside class="stack" class.recording={not @report.is_mine}>
       if @report.is_mine { <HowItWorks report={@report}/> } else { <FindingForm report={@report}/> }
