@@ -160,6 +160,18 @@ pub spec fn visible_bill(db: State, user: User, charge: Charge) -> OpenBill? {
   }
 }
 
+pub fn own_bills(db: State, user: User) -> List<OpenBill> {
+  claim every found: OpenBill {
+    result.has(found)
+      == (visible_bill(db, user, found.charge) == found
+        and db.people.row(user.id)?.email == found.to)
+  }
+
+  email = db.people.get(user.id)?.email else return []
+  charges = db.bills.all_with_key(it => it.owner, email).keys()
+  charges.filter_map(charge => open_bill(db, user, charge))
+}
+
 // Someone who may not see a bill is told the same as if there were no such number.
 pub fn bill(db: State, user: User, number: Int) -> OpenBill {
   if db.bills.find(it => it.number, number) is some((charge, _))

@@ -4,6 +4,9 @@ import server/access_test { Customer }
 import server/scenarios { Reply, TestClient, anonymous }
 import server/two_worlds
 import ./account { joined, signed_in }
+import ./bill_lists
+import ./bills { read_bill }
+import ./entries { pay_bill, reverse_entry, waive_bill }
 import ./findings { inspect }
 import ./main { play }
 import ./offers { agree_to, seen_offer }
@@ -96,8 +99,8 @@ fn charge_and_give_to_bo(crew: TestClient, earlier: TestClient, name: Str, id: S
 
 // List what a lower role may use after `except`, so that a route that's added later is refused too.
 const only_for_admins = """
-  /_calls/county/* /_calls/people/* except /_calls/people/list /_calls/people/invite
-  /_calls/people/withdraw /_calls/people/set_disabled
+  /_calls/county/* /_calls/entries/* /_calls/people/* except /_calls/entries/pay
+  /_calls/people/list /_calls/people/invite /_calls/people/withdraw /_calls/people/set_disabled
   """
 
 // This is called for each of two users, on one server. If the test can't make an export work, it
@@ -111,13 +114,14 @@ fn set_up_users(name: Str) -> Customer {
   clerk.send(
     Server.pipes.remove(inspect(clerk, "typo-{name}", []), Seen.of(sample_details("typo-{name}")))
   )
+  keep_a_bill(clerk, admin, user)
   Customer {
     people: [user],
     staff: [copy admin, copy clerk],  // They may see every user's data.
     staff_only: [
       "/_calls/people/*", "/_calls/pipes/add", "/_calls/pipes/details_to_edit",
       "/_calls/pipes/update", "/_calls/pipes/remove", "/_calls/county/*", "/_calls/findings/*",
-      "/_calls/trench/*",
+      "/_calls/trench/*", "/_calls/entries/*",
     ],
     refused: [(signed_out, "/_calls/account/me"), (clerk, only_for_admins)],
     leavers: [(leaver, admin.new_call(Server.people.set_disabled(leaver_id, true)))],
@@ -131,4 +135,12 @@ fn do_a_job(crew: TestClient, owner: TestClient, id: Str) {
   for position in [1, 2] { finish_dig(crew, id, position) }
   close_job(crew, id)
   crew.send(Server.trench.reopen(id, seen_job(crew, id)))
+}
+
+fn keep_a_bill(crew: TestClient, admin: TestClient, owner: TestClient) {
+  number = owner.send(Server.bill_lists.mine()).rows[0].number
+  pay_bill(crew, 100, number)
+  waive_bill(admin, 40, number)
+  reverse_entry(admin, 0, number)
+  expect read_bill(owner, number).balance == 700
 }

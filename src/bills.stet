@@ -13,7 +13,14 @@ pub data Revision { entries: Int }
 
 pub fn Revision.new(ledger: Ledger) -> Revision { Revision { entries: ledger.entries.size } }
 
-pub data Line { key position: Int, action: Action, reason: Text, at: Moment, author: Text, is_reversed: Bool }
+pub data Line {
+  key position: Int,
+  action: Action,
+  reason: Text,
+  at: Moment,
+  author: Text,
+  is_reversed: Bool,
+}
 
 // `lines` has the oldest first. `may_adjust` is for waivers and reversals.
 pub data Statement {

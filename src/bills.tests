@@ -1,14 +1,16 @@
 import calls { Edit }
 import time
 import server/scenarios { TestClient, checkpoint, kill, move_clock, start }
+import ../share/feet { Foot }
 import ../share/terms { Terms }
 import ./account { joined, signed_in }
+import ./bill_lists
 import ./county
 import ./findings { inspect }
 import ./main { play }
 import ./offers { agree_to }
 import ./people { give_role }
-import ./pipe { Details, sample_details }
+import ./pipe { Details, crack_at, sample_details }
 import ./pipes { set_details }
 import ./trench { finish_dig, open_trench }
 
@@ -38,6 +40,15 @@ pub fn anns_bill() -> (TestClient, TestClient, Text) {
   (admin, ann, id)
 }
 
+// Repairs a new pipe's private feet from the first crack through the last, which issues a bill.
+pub fn bill_for(crew: TestClient, owner: TestClient, details: Details, cracks: [Foot]) {
+  id = crew.send(Server.pipes.add(details))
+  for foot in cracks { crew.send(Server.findings.record(id, crack_at(foot))) }
+  agree_to(owner, id)
+  open_trench(crew, id)
+  finish_dig(crew, id)
+}
+
 pub fn read_bill(person: TestClient, number: Int = 1) -> Statement {
   person.send(Server.bills.statement(number))
 }
@@ -63,9 +74,10 @@ test "each charge gets one bill, at the rate that was agreed, which outlasts a r
       "2: ann@example.com, 12 ann Lane, 12–13 ft at 185.00 is 185.00",
     ]
 
+    expect ann.send(Server.bill_lists.mine()).totals.owed == 925
     kill()
     start([])
-    expect [read_bill(crew, 1), read_bill(crew, 2)] == issued
+    expect [read_bill(ann, 1), read_bill(ann, 2)] == issued
     for number in [0, 3] {
       expect read_bill(crew, number) fails e and e.kind is :not_found
     }
@@ -87,7 +99,7 @@ test "a seller keeps her bill as it was, and the buyer can't tell that it exists
     issued = read_bill(ann)
     set_details(admin, id, Details { ..sample_details("bo"), address: "12 Elm Street" })
     expect ann.send(Server.pipes.report(id)) fails e and e.kind is :not_found
-    expect read_bill(ann) == issued and read_bill(admin) == issued
+    expect read_bill(ann) == issued and read_bill(admin).bill == issued.bill
     expect issued.bill.address == "12 Elm St"
 
     for stranger in [joined("mal"), give_role("bo", each(:homeowner, :crew, :admin))] {

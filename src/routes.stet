@@ -3,6 +3,7 @@ import server/backend
 import server/http
 import ./account
 import ./account_mail
+import ./bill_lists
 import ./bills
 import ./board
 import ./county
@@ -27,6 +28,7 @@ pub fn config() -> http.Config {
 // A file's add_routes serves its queries and mutations.
 pub fn add(edit router: backend.Router) {
   account.add_routes(edit router)
+  bill_lists.add_routes(edit router)
   bills.add_routes(edit router)
   board.add_routes(edit router)
   county.add_routes(edit router)

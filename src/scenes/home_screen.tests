@@ -89,6 +89,7 @@ test "a homeowner's first screen says what they have to answer and to pay" {
     finish_dig(crew, id, 2)
     tab = ann.open_tab("/")
     expect tab.texts(css(".alert")) == [
+      "You owe $740, of which none is overdue.",
       "Repairs that come to $185 need your answer. You've agreed to $555 of work to come. Finished repairs came to $740.",
     ]
     expect not tab.received_text().contains("bo Lane")
@@ -135,6 +136,7 @@ test "a new homeowner isn't charged for what the last one agreed to" {
 
     // A mistyped address doesn't cancel what Ann owes.
     set_details(crew, id, sample_details("ann"))
-    expect ann.open_tab("/").texts(css(".alert")) == ["Finished repairs came to $740."]
+    expect ann.open_tab("/").texts(css(".alert"))
+      == ["You owe $740, of which none is overdue.", "Finished repairs came to $740."]
   })
 }

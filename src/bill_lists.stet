@@ -1,0 +1,64 @@
+// Lists of bills, with their totals.
+import fields
+import server/backend { Now, User }
+import ../share/bill_labels { Status }
+import ../share/terms { Usd }
+import ./access { OpenBill }
+import ./ledger
+import ./state { State }
+
+pub data Row { number: Int, address: Text, to: Text, due: Moment, amount: Usd, balance: Usd, status: Status }
+
+pub Row is fields.Fields
+
+// `overdue` is part of `owed`.
+pub data Totals { billed: Usd = 0, paid: Usd = 0, waived: Usd = 0, owed: Usd = 0, overdue: Usd = 0 }
+
+pub data OwnBills { rows: List<Row>, totals: Totals }
+
+export query mine(user: User, db: State, now: Now) -> OwnBills {
+  bills = access.own_bills(db, user)
+  OwnBills { rows: rows_in_order(bills, now), totals: Totals(bills, now) }
+}
+
+fn rows_in_order(bills: [OpenBill], now: Moment) -> List<Row> {
+  bills.map(found => Row(found, now)).sorted_by(row => (row.due, row.number))
+}
+
+fn Row.new(found: OpenBill, now: Moment) -> Row {
+  bill = found.ledger.bill
+  Row {
+    number: bill.number,
+    address: bill.address,
+    to: found.to,
+    due: bill.due,
+    amount: bill.amount,
+    balance: found.ledger.balance(),
+    status: found.ledger.status(now),
+  }
+}
+
+fn Totals.new(bills: [OpenBill], now: Moment) -> Totals {
+  claim adds_up(result, bills, now)
+
+  var totals = Totals {}
+  for found in bills {
+    (credits, balance) = (found.ledger.credits(), found.ledger.balance())
+    totals.billed += found.ledger.bill.amount
+    totals.paid += credits.paid
+    totals.waived += credits.waived
+    totals.owed += balance
+    if found.ledger.status(now) is :overdue { totals.overdue += balance }
+  }
+
+  totals
+}
+
+spec fn adds_up(totals: Totals, bills: [OpenBill], now: Moment) -> Bool {
+  totals.billed.units == bills.sum(it => it.ledger.bill.amount.units)
+    and totals.paid.units == bills.sum(it => ledger.cents_paid(it.ledger.entries))
+    and totals.waived.units == bills.sum(it => ledger.cents_waived(it.ledger.entries))
+    and totals.owed.units == bills.sum(it => it.ledger.cents_owed())
+    and totals.overdue.units
+      == bills.sum(it => if it.ledger.is_overdue(now) { it.ledger.cents_owed() } else { 0 })
+}
