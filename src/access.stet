@@ -160,6 +160,18 @@ pub spec fn visible_bill(db: State, user: User, charge: Charge) -> OpenBill? {
   }
 }
 
+pub fn county_bills(db: State, user: User) -> List<OpenBill> {
+  claim succeeds == (user.role >= Role.crew.rank())
+  claim if succeeds {
+    every found: OpenBill {
+      result.has(found) == (visible_bill(db, user, found.charge) == found)
+    }
+  }
+
+  if not is_crew(user) { fail calls.forbidden("Only the county's crew can do that.") }
+  db.bills.all().keys().filter_map(charge => open_bill(db, user, charge))
+}
+
 pub fn own_bills(db: State, user: User) -> List<OpenBill> {
   claim every found: OpenBill {
     result.has(found)

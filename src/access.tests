@@ -121,7 +121,7 @@ fn set_up_users(name: Str) -> Customer {
     staff_only: [
       "/_calls/people/*", "/_calls/pipes/add", "/_calls/pipes/details_to_edit",
       "/_calls/pipes/update", "/_calls/pipes/remove", "/_calls/county/*", "/_calls/findings/*",
-      "/_calls/trench/*", "/_calls/entries/*",
+      "/_calls/trench/*", "/_calls/entries/*", "/_calls/bill_lists/overview",
     ],
     refused: [(signed_out, "/_calls/account/me"), (clerk, only_for_admins)],
     leavers: [(leaver, admin.new_call(Server.people.set_disabled(leaver_id, true)))],

@@ -1,9 +1,12 @@
 // Lists of bills, with their totals.
 import fields
+import text_search
+import extra/data_table { Query, ServerPage }
 import server/backend { Now, User }
 import ../share/bill_labels { Status }
 import ../share/terms { Usd }
 import ./access { OpenBill }
+import ./board { ShortQuery }
 import ./ledger
 import ./state { State }
 
@@ -19,6 +22,29 @@ pub data OwnBills { rows: List<Row>, totals: Totals }
 export query mine(user: User, db: State, now: Now) -> OwnBills {
   bills = access.own_bills(db, user)
   OwnBills { rows: rows_in_order(bills, now), totals: Totals(bills, now) }
+}
+
+// The totals are of every bill that the user may see, whatever the page has.
+pub data Overview { page: ServerPage<Row>, totals: Totals }
+
+export query overview(user: User, db: State, now: Now, query: Query) -> Overview {
+  bills = access.county_bills(db, user)
+  short = board.short_query(query)
+  rows = matching(rows_in_order(bills, now), short)
+  Overview { page: short.page_of(rows), totals: Totals(bills, now) }
+}
+
+fn matching(take rows: List<Row>, query: ShortQuery) -> List<Row> {
+  (words, statuses) = (query.search_words(), query.filter_values("status"))
+  if not statuses.is_empty() { rows.retain(row => statuses.has(row.status.name)) }
+  if not words.is_empty() { rows.retain(row => has_words(row, words)) }
+  rows
+}
+
+// A number has to be whole, or a search for bill 12 would find 120 and 512 too.
+fn has_words(row: Row, words: [Text]) -> Bool {
+  (number, addresses) = ("{row.number}", text_search.fold("{row.address} {row.to}"))
+  words.all(word => addresses.contains(word) or (word.strip_prefix("#") else word) == number)
 }
 
 fn rows_in_order(bills: [OpenBill], now: Moment) -> List<Row> {

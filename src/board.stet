@@ -36,10 +36,14 @@ pub data Board { page: ServerPage<Row>, open: Int, booked: Int, waiting: Int, fe
 
 // Reading a query takes time that grows with the square of its length. This leaves room for the
 // longest address and name, with every filter.
-type ShortQuery = Query where it.search.size + it.filter.size + it.sort.size <= 2_000
+pub type ShortQuery = Query where it.search.size + it.filter.size + it.sort.size <= 2_000
+
+pub fn short_query(query: Query) -> ShortQuery {
+  ShortQuery.of(query) else fail calls.invalid("That search is too long.")
+}
 
 export query overview(user: User, db: State, query: Query) -> Board {
-  short = ShortQuery.of(query) else fail calls.invalid("That search is too long.")
+  short = short_query(query)
   rows = access.pipes(db, user).map((id, pipe) => {
     Row(Report(id, pipe, db.terms(), is_mine: access.is_homeowner(db, user, pipe.details)))
   })

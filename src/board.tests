@@ -1,5 +1,6 @@
 import server/scenarios
 import ./account { joined, signed_in }
+import ./bill_lists
 import ./main { play }
 import ./pipe { Details, sample_details }
 import ./pipes
@@ -16,6 +17,8 @@ test "a stranger can't keep the server busy with a long search, filter or order"
     )
 
     expect joined("mal").send(Server.board.overview(query)) fails e
+      and e.message == "That search is too long."
+    expect signed_in("admin").send(Server.bill_lists.overview(query)) fails e
       and e.message == "That search is too long."
   })
 }

@@ -5,6 +5,7 @@ import site
 import ./layout { Layout }
 import ./account_screen
 import ./bill_screen
+import ./bill_table
 import ./details_screens
 import ./home_screen
 import ./people_screen

@@ -42,6 +42,9 @@ pub view Shell(children: view()) in Layout {
           if @me.is_crew { "Pipes" } else { "Your pipes" }
         </a>
         if @me.is_crew {
+          <a href="/bills" aria-current={if @section == "bills" { "page" }}>
+            <Icon name={icons.receipt}/>"Bills"
+          </a>
           <a href="/people" aria-current={if @section == "people" { "page" }}>
             <Icon name={icons.users}/>"People"
           </a>
