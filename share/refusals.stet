@@ -6,3 +6,7 @@ pub fn gap_in_open_trenches(count: Int) -> Text {
 }
 
 pub const new_email_in_open_trench = "The email address can't change while the trench is open, since that would end an agreement. Finish the agreed digs or book another day first."
+
+pub fn overdue_bill(number: Int) -> Text {
+  "Bill {number} is overdue. You can't make a new agreement until your overdue bills are settled."
+}

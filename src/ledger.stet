@@ -77,7 +77,9 @@ pub fn Ledger.status(self, now: Moment) -> Status {
 
 pub fn Ledger.enter(edit self, entry: Entry) {
   claim succeeds == (old self).allows(entry.action)
-  claim if fails { identical(self, old self) } else {
+  claim if fails {
+    identical(self, old self)
+  } else {
     identical(self, Ledger { ..old self, entries: @entries }) and @entries == old @entries + [entry]
   }
 

@@ -3,6 +3,7 @@
 import calls { Seen }
 import server/backend { Tx, User }
 import ./access
+import ./credit
 import ./events { Event }
 import ./fair_changes
 import ./pipe { Answer, Choice, Pipe }
@@ -15,13 +16,14 @@ export mutation agree(user: User, edit db: State, edit tx: Tx, id: Text, seen: S
   spec shown = seen.value
   spec is_too_soon =
     shown.choice != :agreed and withdrawals.time_to_wait(old db, user, id, old tx.now) is not none
+  spec is_behind = shown.choice != :agreed and credit.has_overdue_bill(old db, user, old tx.now)
 
   // This binds the homeowner to the feet and the price that they were shown, and to nothing else.
   claim if succeeds and (old db).is_valid() {
     has_answered(answers(old db, id), answers(db, id), shown, :agreed)
   }
 
-  claim succeeds == (may_answer(old db, user, id, shown) and not is_too_soon)
+  claim succeeds == (may_answer(old db, user, id, shown) and not is_too_soon and not is_behind)
   claim if succeeds { state.keeps_rules(old db, db, user, id) } else { identical(db, old db) }
   claim if succeeds and (old db).is_valid() { state.is_recorded(old db, db, id) }
 
@@ -90,7 +92,10 @@ fn answer(user: User, edit db: State, edit tx: Tx, id: Str, seen: Seen<Offer>, c
     fail calls.invalid("The trench is open, so it's too late to withdraw.")
   }
 
-  if choice is :agreed { withdrawals.check_may_agree(db, user, id, tx.now) }
+  if choice is :agreed {
+    credit.check_may_agree(db, user, tx.now)
+    withdrawals.check_may_agree(db, user, id, tx.now)
+  }
 
   given = Answer { feet: offer.feet, rate: offer.rate, choice, at: tx.now }
   pipe.give_answer(given)

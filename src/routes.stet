@@ -7,6 +7,7 @@ import ./bill_lists
 import ./bills
 import ./board
 import ./county
+import ./credit
 import ./entries
 import ./findings
 import ./history
@@ -32,6 +33,7 @@ pub fn add(edit router: backend.Router) {
   bills.add_routes(edit router)
   board.add_routes(edit router)
   county.add_routes(edit router)
+  credit.add_routes(edit router)
   entries.add_routes(edit router)
   findings.add_routes(edit router)
   history.add_routes(edit router)

@@ -10,7 +10,8 @@ import ./offer_buttons { OfferButtons }
 import ./words { dollars, whose }
 
 // `bill` is the number of the dig's bill, if it has one that the reader may see.
-pub view DigCard(report: Report, dig: Dig, number: Int, bill: Int?) {
+// `overdue_bill` is the reader's own, on any pipe.
+pub view DigCard(report: Report, dig: Dig, number: Int, bill: Int?, overdue_bill: Int?) {
   <article class="card dig" id="dig-{dig.id}">
     <header class="row">
       <span class="dig-number">"{number}"</span>
@@ -32,7 +33,7 @@ pub view DigCard(report: Report, dig: Dig, number: Int, bill: Int?) {
           "The agreement to pay {dollars(lapse.price)} for {lapse.feet.label()} has lapsed, because the dig changed. The price is now {dollars(offer.price)}."
         </p>
       }
-      if report.is_mine { <OfferButtons pipe_id={report.id} offer={offer}/> }
+      if report.is_mine { <OfferButtons pipe_id={report.id} offer={offer} overdue_bill={overdue_bill}/> }
     }
     if not report.is_mine and report.job.stage is :open and dig.to_dig is some(feet) {
       <FinishButton pipe_id={report.id} dig={dig} feet={feet}/>

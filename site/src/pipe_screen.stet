@@ -1,6 +1,7 @@
 // One pipe, for its homeowner or for the crew.
 import icons { Icon }
 import ../../src/bills
+import ../../src/credit
 import ../../src/history { LineCount }
 import ../../src/pipes
 import ../../src/report { Report }
@@ -17,6 +18,7 @@ view PipeScreen(id: Text, edit entries: LineCount = 6) at "/pipes/{id}" in Shell
   live report = await Server.pipes.report(id)
   live latest = await Server.history.latest(id, @entries)
   live links = await Server.bills.of_digs(id)
+  live overdue_bill = await Server.credit.overdue_bill()
   live details = @report.details
 
   <title>{@details.address}</title>
@@ -42,7 +44,7 @@ view PipeScreen(id: Text, edit entries: LineCount = 6) at "/pipes/{id}" in Shell
       }
       for i, dig in @report.digs {
         bill = @links.first_where(link => link.dig_id == dig.id)?.number
-        <DigCard report={@report} dig={dig} number={i + 1} bill={bill}/>
+        <DigCard report={@report} dig={dig} number={i + 1} bill={bill} overdue_bill={@overdue_bill}/>
       }
     </section>
     <aside class="stack" class.recording={not @report.is_mine}>

@@ -1,6 +1,10 @@
 import test_tabs { BrowserTab, css }
 import server/scenarios { becomes_true, wait }
+import ../../share/refusals
 import ../account { joined, signed_in }
+import ../bills { at, jump_to }
+import ../credit { anns_second_pipe }
+import ../entries { pay_bill }
 import ../findings { inspect }
 import ../main { play }
 import ../offers { agree_to, anns_pipe, first_choice, seen_offer }
@@ -115,5 +119,28 @@ test "a late agreement isn't taken for feet that have since been repaired" {
     finish_dig(crew, id)
     for foot in [36, 44] { crew.send(Server.findings.record(id, crack_at(foot))) }
     expect ann.send(late) fails e and e.message.starts_with("This offer has changed")
+  })
+}
+
+test "an offer says beforehand that a bill is overdue, but only to its homeowner" {
+  play(() => {
+    id = anns_second_pipe()
+    jump_to(at("07-01T08:59"))
+    (crew, ann) = (signed_in("admin"), signed_in("ann"))
+    tab = ann.open_tab("/pipes/{id}")
+    expect tab.count(css(".dig .alert")) == 0
+    expect becomes_true(65s, () => tab.count(css(".dig .alert")) == 1)
+    expect tab.has_text(css("#dig-1 .alert"), "Bill 1 is overdue. You can't make a new agreement")
+    expect tab.attribute("See the overdue bill", "href") == "/bills/1"
+    expect crew.open_tab("/pipes/{id}").count(css(".dig .alert")) == 0
+
+    tab.click("Agree to $185 for 12–13 ft")
+    tab.click("Yes, I agree")
+    expect tab.is_visible(refusals.overdue_bill(1)) and first_choice(ann, id) is none
+    tab.click("Withdraw for 30–31 ft")
+    tab.click("Yes, withdraw")
+    expect badges(tab) == ["Needs your answer", "Declined"] and tab.count(css(".dig .alert")) == 2
+    pay_bill(crew, 740)
+    expect becomes_true(15s, () => tab.count(css(".dig .alert")) == 0)
   })
 }
