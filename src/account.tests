@@ -28,10 +28,10 @@ pub fn mailed_code(name: Str, since: Checkpoint) -> Text {
   Text(line.cut('#').1 else line)
 }
 
-// A notice about a pipe can arrive in between, so this leaves those out.
+// A notice about a pipe or a bill can arrive in between, so this leaves those out.
 fn account_mails(name: Str, since: Checkpoint) -> List<OutgoingCall> {
   to_them = since.outgoing_calls("MAIL {name.lower_ascii()}@example.com")
-  to_them.filter(mail => not last_as_reply([mail]).body.contains("/pipes/"))
+  to_them.filter(mail => not last_as_reply([mail]).body.contains("To see it, sign in"))
 }
 
 // The settings in `play` add an admin, who is `signed_in("admin")`.

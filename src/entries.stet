@@ -7,6 +7,7 @@ import ../share/reasons { Reason }
 import ./access
 import ./bills { Revision }
 import ./ledger { Action, Amount, Entry }
+import ./notices
 import ./state { State }
 
 export mutation pay(
@@ -60,4 +61,5 @@ fn enter(
   seen.check_unchanged(Revision(found.ledger), message: has_changed)
   found.ledger.enter(Entry { action, reason, at: tx.now, author_id: tx.user_id })
   db.bills.put(found.charge, Private(found.to, found.ledger))
+  notices.queue_for_bill(edit tx, found.charge.0, found.to, number, :entered(action))
 }

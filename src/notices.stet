@@ -7,11 +7,19 @@ import server/backend { Tx }
 import server/jobs
 import server/mail
 import ./events { Event }
+import ./ledger { Action }
 import ./mail_settings { Mailer }
 import ./pipe { Pipe, Stage }
 import ./state { database }
 
-data Notice { pipe_id: Text, to: Text, subject: Text, is_to_earlier_homeowner: Bool = false }
+// `bill` is the number of the bill that it's about, if it's about one.
+data Notice {
+  pipe_id: Text,
+  to: Text,
+  subject: Text,
+  is_to_earlier_homeowner: Bool = false,
+  bill: Int? = none,
+}
 
 Notice is Json { is_saved = true }
 
@@ -22,7 +30,8 @@ Notices is jobs.Queue {
   Value = Notice
 }
 
-// An inspection finds many defects in a row, so those are only news once work is planned.
+// An inspection finds many defects in a row, so those are only news once work is planned. A dig
+// that has a charge is told of along with its bill.
 fn subject_for(event: Event, stage: Stage) -> Text? {
   match event {
     :added | :transferred => "The county has an inspection report for your sewer pipe"
@@ -30,7 +39,7 @@ fn subject_for(event: Event, stage: Stage) -> Text? {
     :lapsed(_, _) => "Your sewer repair agreement has lapsed"
     :booked(day) => "The dig at your sewer pipe is booked for {day.month}/{day.day}/{day.year}"
     :opened => "The county's trench at your sewer pipe is open"
-    :finished(_, _) => "A dig at your sewer pipe is finished"
+    :finished(_, none) => "A dig at your sewer pipe is finished"
     :closed => "The county has closed its job on your sewer pipe"
     :reopened => "The county has reopened its job on your sewer pipe"
     else => none
@@ -60,6 +69,22 @@ pub fn queue_for_earlier_homeowner(edit tx: Tx, pipe_id: Str, was: Pipe) {
   Notices {}.add(edit tx, pipe_id, notice)
 }
 
+pub type BillNews = issued | entered(Action)
+
+fn subject_for_bill(number: Int, news: BillNews) -> Text {
+  match news {
+    :issued => "A dig at your sewer pipe is finished, and bill {number} has been issued for it"
+    :entered(:payment(_)) => "A payment was recorded on your sewer repair bill {number}"
+    :entered(:waiver(_)) => "An amount was waived on your sewer repair bill {number}"
+    :entered(:reversal(_)) => "An entry was reversed on your sewer repair bill {number}"
+  }
+}
+
+pub fn queue_for_bill(edit tx: Tx, pipe_id: Str, to: Str, number: Int, news: BillNews) {
+  subject = subject_for_bill(number, news)
+  Notices {}.add(edit tx, pipe_id, Notice { pipe_id, to, subject, bill: number })
+}
+
 const why_it_ended = "The county no longer has the pipe under this email address, which ends any agreement for work that wasn't finished. If that's a mistake, please contact the county."
 
 // Sends notices until the server stops. account_mail logs what's wrong with the settings.
@@ -69,13 +94,19 @@ pub fn send_queued() {
 }
 
 fn send(mailer: Mailer, site_url: Href, job: jobs.Job<Notice>) {
-  Notice { pipe_id, to, subject, is_to_earlier_homeowner } = job.value
+  Notice { pipe_id, to, subject, is_to_earlier_homeowner, bill } = job.value
 
   // The pipe may have gone to someone else while this waited.
-  if not is_to_earlier_homeowner and database.state().pipes.get(pipe_id)?.owner != to { return }
+  is_about_pipe = not is_to_earlier_homeowner and bill is none
+  if is_about_pipe and database.state().pipes.get(pipe_id)?.owner != to { return }
 
   address = smtp.Address.parse(to) else fail jobs.give_up(error.other("bad address"))
-  link: Href = "{site_url}/pipes/{pipe_id}"
+  link: Href = if bill is some(number) {
+    "{site_url}/bills/{number}"
+  } else {
+    "{site_url}/pipes/{pipe_id}"
+  }
+
   rest = if is_to_earlier_homeowner {
     why_it_ended
   } else {

@@ -3,6 +3,8 @@ import server/scenarios {
 }
 import ../share/feet { Foot }
 import ./account { joined, signed_in }
+import ./bills { anns_bill, elm_st }
+import ./entries { pay_bill, reverse_entry, waive_bill }
 import ./findings { inspect }
 import ./main { play }
 import ./offers { agree_to, anns_pipe, seen_offer }
@@ -13,7 +15,7 @@ import ./trench { book_day, close_job, finish_dig, open_trench, seen_job }
 with scenarios
 
 // Returns the first line of the mail that these steps send to Ann, or "" if they send none.
-fn mail_from(steps: fn()) -> Text {
+pub fn mail_from(link: Str = "/pipes/", steps: fn()) -> Text {
   wait(5s)
   since = checkpoint()
   steps()
@@ -21,8 +23,8 @@ fn mail_from(steps: fn()) -> Text {
   sent = since.outgoing_calls("MAIL ann@example.com")
   if sent.is_empty() { return "" }
   body = last_as_reply(sent).body
-  expect sent.size == 1 and body.contains("https://app.example/pipes/")
-  expect not body.contains("Lane") and not body.contains("$")
+  expect sent.size == 1 and body.contains("https://app.example{link}")
+  expect not body.contains("Lane") and not body.contains("Elm") and not body.contains("$")
   Text(body.lines()[0])
 }
 
@@ -62,6 +64,57 @@ test "a booking that has been moved isn't mailed after the new one" {
     book_day(crew, id, "2027-03-04")
     wait(15m)
     expect subjects(since) == ["The dig at your sewer pipe is booked for 3/4/2027"]
+  })
+}
+
+test "each finished dig sends one mail, which says if there's a bill" {
+  play(() => {
+    (crew, ann) = (signed_in("admin"), joined("ann"))
+    id = inspect(crew, "ann", [12, 36, 44, 70])
+    for position in [0, 1] { agree_to(ann, id, position) }
+    open_trench(crew, id)
+    expect mail_from(() => finish_dig(crew, id, 2)) == "A dig at your sewer pipe is finished."
+    for number in [1, 2] {
+      expect mail_from(link: "/bills/{number}", () => finish_dig(crew, id, 2 - number))
+        == "A dig at your sewer pipe is finished, and bill {number} has been issued for it."
+    }
+  })
+}
+
+test "each entry sends one mail to the bill's address, even after a sale, and a refusal none" {
+  play(() => {
+    (admin, _, id) = anns_bill()
+    if each(false, true) { set_details(admin, id, elm_st("bo")) }
+    wait(5s)
+    since = checkpoint()
+    expect mail_from(link: "/bills/1", () => pay_bill(admin, 200.50))
+      == "A payment was recorded on your sewer repair bill 1."
+    expect mail_from(link: "/bills/1", () => waive_bill(admin, 40))
+      == "An amount was waived on your sewer repair bill 1."
+    expect mail_from(link: "/bills/1", () => reverse_entry(admin, 0))
+      == "An entry was reversed on your sewer repair bill 1."
+    expect mail_from(() => { expect pay_bill(admin, 740) fails _ }) == ""
+    expect since.outgoing_calls("MAIL").size == 3
+  })
+}
+
+test "the mail about a new bill still goes to the seller if the pipe is sold while it waits" {
+  play(() => {
+    (crew, ann, id) = anns_pipe()
+    agree_to(ann, id)
+    open_trench(crew, id)
+    wait(5s)
+    since = checkpoint()
+    set_peer("smtp", :down)
+    finish_dig(crew, id)
+    set_details(crew, id, sample_details("bo"))
+    wait(1m)
+    set_peer("smtp", :ok)
+    wait(15m)
+    expect subjects(since)
+      == ["A dig at your sewer pipe is finished, and bill 1 has been issued for it"]
+    expect not since.outgoing_calls("MAIL ann@example.com")[0].contains(id)
+    expect since.outgoing_calls("MAIL bo@example.com").all(mail => not mail.contains("bill"))
   })
 }
 
@@ -121,7 +174,7 @@ test "no mail says that an agreement has ended unless one has" {
   })
 }
 
-fn subjects(since: Checkpoint) -> List<Text> {
+pub fn subjects(since: Checkpoint) -> List<Text> {
   since.outgoing_calls("MAIL ann@example.com").map(sent => sent.header("subject"))
 }
 

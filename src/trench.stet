@@ -6,6 +6,8 @@ import server/backend { Tx, User }
 import ./access
 import ./billing
 import ./fair_changes
+import ./ledger { Charge }
+import ./notices
 import ./pipe { Pipe }
 import ./report { Dig, Job }
 import ./saving
@@ -42,7 +44,10 @@ export mutation finish(user: User, edit db: State, edit tx: Tx, id: Text, seen: 
   seen.check_unchanged(dig, message: dig_has_changed)
   repair = pipe.finish(dig.feet, db.terms(), tx.now)
   saving.save(edit db, edit tx, id, pipe, [:finished(repair.feet, repair.agreement?.price())])
-  _ = billing.issue(edit db, (id, pipe.repairs.size - 1), pipe.details.address, repair, tx.now)
+  charge: Charge = (id, pipe.repairs.size - 1)
+  if billing.issue(edit db, charge, pipe.details.address, repair, tx.now) is some(number) {
+    notices.queue_for_bill(edit tx, id, "{repair.homeowner}", number, :issued)
+  }
 
   proof if (old db).is_valid() and ((old db).pipe(id), db.pipe(id)) is (some(was), some(now)) {
     prove was.digs(db.gap).has(dig.feet) and was.has_one_answer_each()
