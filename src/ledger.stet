@@ -27,7 +27,7 @@ pub type Action = payment(Amount) | waiver(Amount) | reversal(Int)
 pub data Entry { action: Action, reason: Reason, at: Moment, author_id: Text }
 
 // The balance isn't saved, but worked out from the entries, so the two can't disagree.
-pub data Ledger { bill: Bill, entries: List<Entry> = [] }
+pub data Ledger { bill: Bill, entries: List<Entry> = [], is_reminded: Bool = false }
 
 pub data Credits { paid: Usd = 0, waived: Usd = 0 }
 
@@ -73,6 +73,12 @@ pub fn Ledger.status(self, now: Moment) -> Status {
 
   if @balance() <= 0 { return :settled }
   if now < @bill.due { :not_yet_due } else { :overdue }
+}
+
+// When the bill's one reminder is due, if it's still to get one. That has passed if a reversal is
+// what first makes it overdue.
+pub fn Ledger.reminder_time(self) -> Moment? {
+  if @is_reminded or @balance() <= 0 { none } else { @bill.due }
 }
 
 pub fn Ledger.enter(edit self, entry: Entry) {

@@ -14,8 +14,10 @@ import server/private_rows
 import server/saved_state
 import ./access
 import ./billing
+import ./notices
 import ./people
 import ./privacy
+import ./reminders
 import ./routes
 import ./state { database }
 
@@ -26,6 +28,8 @@ claim never uses private_rows.read_as except [
   access.history,
   access.open_bill,
   billing.catch_up,
+  notices.send_queued,
+  reminders.remind,
   state.State.rules,
   state.State.invariants,
 ]

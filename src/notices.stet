@@ -6,6 +6,7 @@ import smtp
 import server/backend { Tx }
 import server/jobs
 import server/mail
+import server/private_rows
 import ./events { Event }
 import ./ledger { Action }
 import ./mail_settings { Mailer }
@@ -19,6 +20,7 @@ data Notice {
   subject: Text,
   is_to_earlier_homeowner: Bool = false,
   bill: Int? = none,
+  is_reminder: Bool = false,
 }
 
 Notice is Json { is_saved = true }
@@ -69,7 +71,7 @@ pub fn queue_for_earlier_homeowner(edit tx: Tx, pipe_id: Str, was: Pipe) {
   Notices {}.add(edit tx, pipe_id, notice)
 }
 
-pub type BillNews = issued | entered(Action)
+pub type BillNews = issued | entered(Action) | overdue
 
 fn subject_for_bill(number: Int, news: BillNews) -> Text {
   match news {
@@ -77,12 +79,16 @@ fn subject_for_bill(number: Int, news: BillNews) -> Text {
     :entered(:payment(_)) => "A payment was recorded on your sewer repair bill {number}"
     :entered(:waiver(_)) => "An amount was waived on your sewer repair bill {number}"
     :entered(:reversal(_)) => "An entry was reversed on your sewer repair bill {number}"
+    :overdue => "Your sewer repair bill {number} is overdue"
   }
 }
 
 pub fn queue_for_bill(edit tx: Tx, pipe_id: Str, to: Str, number: Int, news: BillNews) {
-  subject = subject_for_bill(number, news)
-  Notices {}.add(edit tx, pipe_id, Notice { pipe_id, to, subject, bill: number })
+  (subject, is_reminder) = (subject_for_bill(number, news), news is :overdue)
+
+  // Thousands of bills can come due at once. Under one topic, they don't hold up other mail.
+  topic = if is_reminder { "reminders" } else { pipe_id }
+  Notices {}.add(edit tx, topic, Notice { pipe_id, to, subject, bill: number, is_reminder })
 }
 
 const why_it_ended = "The county no longer has the pipe under this email address, which ends any agreement for work that wasn't finished. If that's a mistake, please contact the county."
@@ -94,11 +100,14 @@ pub fn send_queued() {
 }
 
 fn send(mailer: Mailer, site_url: Href, job: jobs.Job<Notice>) {
-  Notice { pipe_id, to, subject, is_to_earlier_homeowner, bill } = job.value
+  Notice { pipe_id, to, subject, is_to_earlier_homeowner, bill, is_reminder } = job.value
 
   // The pipe may have gone to someone else while this waited.
   is_about_pipe = not is_to_earlier_homeowner and bill is none
   if is_about_pipe and database.state().pipes.get(pipe_id)?.owner != to { return }
+
+  // Or the bill may have been paid.
+  if is_reminder and bill is some(number) and is_settled(number) { return }
 
   address = smtp.Address.parse(to) else fail jobs.give_up(error.other("bad address"))
   link: Href = if bill is some(number) {
@@ -121,4 +130,9 @@ fn send(mailer: Mailer, site_url: Href, job: jobs.Job<Notice>) {
   }
 
   jobs.require_sent(mail.try_send_smtp(mailer.relay, job.idempotency_key, message))
+}
+
+fn is_settled(number: Int) -> Bool {
+  (_, stored) = database.state().bills.find(it => it.number, number) else panic("a bill is never removed")
+  stored.read(private_rows.read_as(stored.owner))?.balance() == 0
 }

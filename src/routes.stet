@@ -15,6 +15,7 @@ import ./notices
 import ./offers
 import ./people
 import ./pipes
+import ./reminders
 import ./reset
 import ./state { database }
 import ./trench
@@ -46,6 +47,7 @@ pub fn add(edit router: backend.Router) {
   router.background(() => account_mail.send_codes(database))
   router.background(() => account_mail.send_links(database))
   router.background(() => notices.send_queued())
+  router.background(() => reminders.queue_when_due())
 }
 
 // Says who sent each request.

@@ -51,13 +51,15 @@ pub HistoryIndexes is store.Indexes<(Text, Int), Private<Entry>> {
   }
 }
 
-pub data BillIndexes { number: store.Index<Int>, owner: store.Index<Text> }
+pub data BillIndexes { number: store.Index<Int>, owner: store.Index<Text>, reminder: store.Due }
 
 pub BillIndexes is store.Indexes<Charge, Private<Ledger>> {
   fn add_keys(edit self, _charge: Charge, stored: Private<Ledger>) {
     @owner.add(stored.owner)
     number = stored.read_for_index(@number).bill.number
     @number.add_unique(number)
+    time = stored.read_for_index(@reminder).reminder_time()
+    @reminder.add(time)
   }
 }
 
@@ -249,6 +251,12 @@ pub State is saved_state.Stored {
     are_in_range =
       bills.all_changes(before.bills, (_, was, now) => is_overpaid(was) or not is_overpaid(now))
     tx.guard_rule("a balance never goes below $0", are_in_range)
+
+    stay_reminded = bills.all_changes(before.bills, (_, was, now) => {
+      ledger_in(was)?.is_reminded != true or ledger_in(now)?.is_reminded == true
+    })
+
+    tx.guard_rule("a bill's reminder is never due again", stay_reminded)
   }
 
   // These run after every change too, and also on every row that another release has saved.

@@ -436,17 +436,24 @@ fn entering(user_id: Str, role: Role, actions: [Action]) -> Text {
   )
 }
 
-test "no entry is changed or removed" {
-  rule = "no bill or entry is changed or removed"
+// Has an admin edit a bill that has had a payment of $40, and its reminder.
+fn later_verdict(make_edit: fn(edit Ledger)) -> Text {
   var before = State {}
   issue_bills(edit before, charged_pipe())
-  edit_ledger(edit before, it => it.entries.push(made_by("al", :payment(40))))
+  edit_ledger(
+    edit before,
+    it => (it.entries, it.is_reminded) = ([made_by("al", :payment(40))], true),
+  )
   var after = copy before, tx = saved_state.fake_tx("al", Moment.epoch(), Role.admin.rank())
+  edit_ledger(edit after, make_edit)
+  saved_state.run_rules(before, after, edit tx)
+  if tx.broken_rule is some(broken) { "{broken.text()}" } else { allowed }
+}
+
+test "no entry is changed or removed" {
   left: List<ledger.Entry> =
     each([], [made_by("al", :payment(41))], [made_by("cruz", :payment(40))])
-  edit_ledger(edit after, it => it.entries = copy left)
-  saved_state.run_rules(before, after, edit tx)
-  expect tx.broken_rule is some(broken) and "{broken.text()}" == rule
+  expect later_verdict(it => it.entries = copy left) == "no bill or entry is changed or removed"
 }
 
 test "an entry says who made it and when" {
@@ -484,4 +491,8 @@ test "a balance never goes below $0" {
   expect entering("al", :admin, [:payment(700), :waiver(40)]) == allowed
   expect entering("al", :admin, [:payment(700), :waiver(40.01)]) == rule
   expect entering("al", :admin, [:payment(700), :reversal(0), :payment(740)]) == allowed
+}
+
+test "a bill's reminder is never due again" {
+  expect later_verdict(it => it.is_reminded = false) == "a bill's reminder is never due again"
 }
