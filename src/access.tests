@@ -5,8 +5,8 @@ import server/scenarios { Reply, TestClient, anonymous }
 import server/two_worlds
 import ./account { joined, signed_in }
 import ./bill_lists
-import ./bills { read_bill }
-import ./entries { pay_bill, reverse_entry, waive_bill }
+import ./bills { anns_bill, elm_st, read_bill }
+import ./entries { pay_bill, reverse_entry, seen_bill, waive_bill }
 import ./findings { inspect }
 import ./main { play }
 import ./offers { agree_to, seen_offer }
@@ -83,6 +83,20 @@ test "a homeowner can't tell who had their pipe before" with scenarios {
     bo.send(Server.offers.decline(id, seen_offer(bo, id)))
     agree_to(bo, id)
     expect finish_dig(bo, id) fails e and e.kind is :forbidden
+  })
+}
+
+test "a buyer on the crew can't tell whether the seller has paid" with scenarios {
+  set_time_limit(5m)
+  two_worlds.run(play, worlds => {
+    ((admin, _, id), (bo, _)) = (anns_bill(), invited("bo", :crew))
+    set_details(admin, id, elm_st("bo"))
+    seen = seen_bill(admin)
+    _ = worlds.secretly(owner: admin, outsiders: [copy bo], () => {
+      admin.post_call(Server.entries.pay(1, seen, 740, "check 1041"))
+    })
+
+    expect bo.send(Server.entries.pay(1, seen, 740, "cash")) fails e and e.kind is :not_found
   })
 }
 

@@ -3,13 +3,17 @@
 import calls { Edit, Seen }
 import time
 import extra/data_table { Query }
-import server/scenarios { TestClient }
+import server/scenarios { TestClient, move_clock }
 import ../../share/terms { Rate, Terms, Usd }
 import ../account { joined, signed_in }
+import ../bill_lists
+import ../bills { read_bill }
 import ../board
 import ../county
+import ../entries { pay_bill, reverse_entry, waive_bill }
 import ../findings { inspect }
 import ../history
+import ../ledger { Action, Amount }
 import ../main { play }
 import ../offers
 import ../pipe { Choice, Details, crack_at, sample_details }
@@ -25,6 +29,11 @@ type SmallGap = Int where 2 <= it <= 20
 // Counts the unfinished digs from the house, and goes round again if there are too few.
 type Position = Int where 0 <= it < 4
 
+// An amount, going by the bill's balance.
+type Share = cent | half | all | too_much
+
+type Entry = pay(Share) | waive(Share) | undo(Position)
+
 type Step =
   | record(Spot)
   | remove(Number)
@@ -38,6 +47,8 @@ type Step =
   | finish(Position)
   | close
   | reopen
+  | enter(Position, Entry)
+  | pass_days
 
 with scenarios
 
@@ -68,34 +79,78 @@ test "the server does just what the model does, after many withdrawals" (steps: 
   compare(withdrawals + [Step.agree(1), Step.agree(2), Step.decline(2)] + steps)
 }
 
+// Nor do they often leave two homeowners with bills, one of them overdue.
+test "the server does just what the model does, once there are bills" (
+  steps: [(Position, Entry, Step); 8],
+) {
+  set_time_limit(10m)
+  billing: List<Step> = [
+    :agree(0), :open, :finish(0), :pass_days, :transfer, :agree(1), :finish(1), :transfer,
+    :pass_days,
+  ]
+  compare(billing + steps.flat_map(((bill, entry, step)) => [Step.enter(bill, entry), step]))
+}
+
+fn everyone() -> (TestClient, TestClient, TestClient) {
+  (signed_in("admin"), signed_in("ann"), signed_in("bo"))
+}
+
 fn compare(steps: [Step]) {
   play(() => {
-    (crew, ann, bo) = (signed_in("admin"), joined("ann"), joined("bo"))
+    var crew = signed_in("admin"), ann = joined("ann"), bo = joined("bo")
     id = inspect(crew, "ann", [3, 6, 20, 33, 38, 44, 70])
     var model = Model {}
     for foot in [3, 6, 20, 33, 38, 44, 70] { _ = model.record(crack_at(Spot(foot))) }
     var report = ann.send(Server.pipes.report(id))
     for step in steps {
+      was = copy model
       is_fair = take_in_model(edit model, step) else continue
       var is_accepted = true
       owner = if report.details.owner_email.local_part == "ann" { copy ann } else { copy bo }
-      take_on_server(crew, owner, report, step) catch refusal {
+      take_on_server(crew, owner, report, was, step) catch refusal {
         expect refusal.kind is :invalid
         is_accepted = false
       }
 
       expect is_accepted == is_fair
+      if step is :pass_days { (crew, ann, bo) = everyone() }
       report = crew.send(Server.pipes.report(id))
       check_report(report, model)
       row = crew.send(Server.board.overview(Query {})).page.rows[0]
-      expect row.owed == model.bill() + total(model, :agreed)
+      expect row.owed == model.charged() + total(model, :agreed)
       lines = crew.send(Server.history.latest(id, 1_000)).lines
       expect lines.reversed().map(line => line.event) == model.history
+      check_bills(crew, [("ann", copy ann), ("bo", copy bo)], model)
     }
   })
 }
 
-fn dig_day() -> time.Date { time.Date.parse("2027-03-09") else panic("that's a date") }
+fn dig_day(model: Model) -> time.Date {
+  time.Date.parse("2027-03-09")?.plus_days(model.today) else panic("that's a date")
+}
+
+// Returns the bill's number too, or none if there are no bills.
+fn action_for(model: Model, position: Position, entry: Entry) -> (Int, Action)? {
+  bill = try pick(model.bills, position)
+  action: Action = match entry {
+    :pay(share) => :payment(amount_of(share, bill.balance()))
+    :waive(share) => :waiver(amount_of(share, bill.balance()))
+    :undo(earlier) => :reversal(earlier)
+  }
+
+  (position % model.bills.size + 1, action)
+}
+
+fn amount_of(share: Share, balance: Usd) -> Amount {
+  cents = match share {
+    :cent => 1
+    :half => balance.units / 2
+    :all => balance.units
+    :too_much => balance.units + 1
+  }
+
+  Amount(Usd.units(max(cents, 1)))
+}
 
 // Returns none if there's no such dig or offer, so that the step can't be tried.
 fn take_in_model(edit model: Model, step: Step) -> Bool? {
@@ -110,7 +165,7 @@ fn take_in_model(edit model: Model, step: Step) -> Bool? {
       _ = try model.private_feet(dig)
       model.answer(dig, if step is :agree(_) { :agreed } else { :declined })
     }
-    :book => model.move_to(:booked(dig_day()))
+    :book => model.move_to(:booked(dig_day(model)))
     :open => model.move_to(:open)
     :finish(position) => {
       dig = try pick(model.digs(), position)
@@ -118,10 +173,15 @@ fn take_in_model(edit model: Model, step: Step) -> Bool? {
     }
     :close => model.move_to(:closed)
     :reopen => model.move_to(:inspected)
+    :enter(position, entry) => {
+      (number, action) = try action_for(model, position, entry)
+      model.enter(number, action)
+    }
+    :pass_days => model.pass_days(15)
   }
 }
 
-fn take_on_server(crew: TestClient, owner: TestClient, report: Report, step: Step) {
+fn take_on_server(crew: TestClient, owner: TestClient, report: Report, model: Model, step: Step) {
   (id, details) = (report.id, report.details)
   unfinished = report.digs.filter(dig => dig.finished_at is none)
   match step {
@@ -143,7 +203,7 @@ fn take_on_server(crew: TestClient, owner: TestClient, report: Report, step: Ste
         }
       )
     }
-    :book => crew.send(Server.trench.book(id, seen_job(crew, id), dig_day()))
+    :book => crew.send(Server.trench.book(id, seen_job(crew, id), dig_day(model)))
     :open => open_trench(crew, id)
     :finish(position) => {
       dig = pick(unfinished, position) else panic("the model has that dig")
@@ -151,6 +211,15 @@ fn take_on_server(crew: TestClient, owner: TestClient, report: Report, step: Ste
     }
     :close => close_job(crew, id)
     :reopen => crew.send(Server.trench.reopen(id, seen_job(crew, id)))
+    :enter(position, entry) => {
+      (number, action) = action_for(model, position, entry) else panic("the model has a bill")
+      match action {
+        :payment(amount) => pay_bill(crew, amount, number)
+        :waiver(amount) => waive_bill(crew, amount, number)
+        :reversal(earlier) => reverse_entry(crew, earlier, number)
+      }
+    }
+    :pass_days => move_clock(24h * 15)
   }
 }
 
@@ -173,7 +242,29 @@ fn check_report(report: Report, model: Model) {
 
   expect report.totals.undecided == total(model, none)
   expect report.totals.agreed == total(model, :agreed)
-  expect report.totals.charged == model.bill()
+  expect report.totals.charged == model.charged()
+}
+
+fn check_bills(crew: TestClient, homeowners: [(Str, TestClient)], model: Model) {
+  for i, bill in model.bills {
+    shown = read_bill(crew, i + 1)
+    expect shown.to == "{bill.to}@example.com" and shown.bill.feet == bill.feet
+    expect shown.bill.amount == bill.amount and shown.balance == bill.balance()
+    expect shown.lines.map(line => line.action) == bill.entries
+  }
+
+  for (name, homeowner) in homeowners {
+    (own, theirs) =
+      (homeowner.send(Server.bill_lists.mine()), model.bills.filter(it => it.to == name))
+    expect own.rows.map(row => row.balance) == theirs.map(bill => bill.balance())
+    expect own.totals.overdue == model.overdue(name)
+  }
+
+  totals = crew.send(Server.bill_lists.overview(Query {})).totals
+  expect totals.billed == model.charges.values().sum()
+  expect totals.owed == model.bills.sum(bill => bill.balance())
+  expect totals.billed == totals.paid + totals.waived + totals.owed
+  expect totals.overdue == model.overdue("ann") + model.overdue("bo")
 }
 
 fn total(model: Model, choice: Choice?) -> Usd {

@@ -4,9 +4,22 @@ import ../../share/defects { Finding }
 import ../../share/feet { Distance, Stretch }
 import ../../share/terms { Terms, Usd }
 import ../events { Event }
+import ../ledger { Action }
 import ../pipe { Choice, Stage }
 
 pub data Reply { feet: Stretch, choice: Choice, price: Usd }
+
+// `credits` has the payments and waivers that stand, by their positions among the bill's entries.
+pub data Bill {
+  to: Text,
+  feet: Stretch,
+  amount: Usd,
+  due_day: Int,
+  entries: List<Action> = [],
+  credits: Map<Int, Usd> = Map(),
+}
+
+pub fn Bill.balance(self) -> Usd { @amount - @credits.values().sum() }
 
 pub data Model {
   unrepaired: List<(Int, Finding)> = [],  // with their numbers
@@ -17,8 +30,10 @@ pub data Model {
   stage: Stage = :inspected,
   replies: List<Reply> = [],
   homeowner: Text = "ann",
-  bills: Map<Text, Usd> = Map(),        // by homeowner
-  withdrawals: Map<Text, Int> = Map(),  // by homeowner, and all on one day
+  charges: Map<Text, Usd> = Map(),      // by homeowner
+  withdrawals: Map<Text, Int> = Map(),  // by homeowner, and only today's
+  bills: List<Bill> = [],
+  today: Int = 0,
   history: List<Event> = [:added],
 }
 
@@ -65,7 +80,11 @@ pub fn Model.repaired_before(self, dig: Stretch) -> Int {
   repaired.size
 }
 
-pub fn Model.bill(self) -> Usd { @bills.get(@homeowner) else 0 }
+pub fn Model.charged(self) -> Usd { @charges.get(@homeowner) else 0 }
+
+pub fn Model.overdue(self, homeowner: Str) -> Usd {
+  @bills.filter(bill => bill.to == homeowner and bill.due_day <= @today).sum(bill => bill.balance())
+}
 
 fn Model.agreements(self) -> List<Reply> { @replies.filter(reply => reply.choice is :agreed) }
 
@@ -133,6 +152,7 @@ pub fn Model.answer(edit self, dig: Stretch, choice: Choice) -> Bool {
   if earlier == choice { return true }
   if earlier == :closed or (earlier == :agreed and @stage is :open) { return false }
   if choice is :agreed and (@withdrawals.get(@homeowner) else 0) >= 10 { return false }
+  if choice is :agreed and @overdue(@homeowner) > 0 { return false }
   if earlier == :agreed { @withdrawals.get_or_insert(@homeowner, 0) += 1 }
   price = @price(dig)
   @replies.retain(reply => reply.feet != feet)
@@ -145,7 +165,11 @@ pub fn Model.finish(edit self, dig: Stretch) -> Bool {
   if @stage is not :open or not @is_due(dig) { return false }
   charge: Usd? = if @choice(dig) == :agreed { @price(dig) } else { none }
   dug = if charge is none { Stretch { from: max(dig.from, @line), to: dig.to } } else { dig }
-  @bills.get_or_insert(@homeowner, 0) += charge else 0
+  @charges.get_or_insert(@homeowner, 0) += charge else 0
+  if charge is some(amount) and @private_feet(dig) is some(feet) {
+    @bills.push(Bill { to: @homeowner, feet, amount, due_day: @today + 30 })
+  }
+
   @unrepaired.retain(((_, finding)) => not (dug.from <= finding.at < dug.to))
   @replies.retain(reply => reply.feet.from != dig.from)
   if @digs().first_where(it => it.from == dig.from) is some(left) {
@@ -168,4 +192,24 @@ pub fn Model.move_to(edit self, stage: Stage) -> Bool {
   @stage = stage
   if stage is :closed { @replies.clear() }
   @note([event])
+}
+
+pub fn Model.pass_days(edit self, days: Int) -> Bool {
+  @today += days
+  @withdrawals.clear()
+  true
+}
+
+pub fn Model.enter(edit self, number: Int, action: Action) -> Bool {
+  edit bill = @bills[number - 1]
+  match action {
+    :payment(amount) | :waiver(amount) => {
+      if amount > bill.balance() { return false }
+      bill.credits[bill.entries.size] = amount
+    }
+    :reversal(position) => if bill.credits.swap_remove(position) is none { return false }
+  }
+
+  bill.entries.push(action)
+  true
 }
