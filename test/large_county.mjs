@@ -1,25 +1,10 @@
 // See large_county.sh.
 import assert from "node:assert/strict";
-import { spawn } from "node:child_process";
-import { randomUUID } from "node:crypto";
-import { once } from "node:events";
-import { mkdtempSync, rmSync } from "node:fs";
-import { createServer } from "node:net";
-import { tmpdir } from "node:os";
-import { join } from "node:path";
-import { setTimeout as sleep } from "node:timers/promises";
+import { admin, newClient, timed, withServer } from "./server.mjs";
 
-const admin = { email: "admin@example.com", password: "a-long-test-password" };
-const port = await freePort();
-const origin = `http://127.0.0.1:${port}`;
-const folder = mkdtempSync(join(tmpdir(), "sewer-"));
-const settings = { PORT: port, DATA: folder, ADMIN_EMAIL: admin.email, ADMIN_PASSWORD: admin.password };
-const server = spawn(process.argv[2], { env: settings, stdio: "ignore", timeout: 120_000 });
-const exited = once(server, "exit");
-let cookie = "";
+const call = newClient();
 
-try {
-  await started();
+await withServer(async () => {
   await call("account/sign_in", admin);
 
   const largest = await inspect(0, 1000, Array.from({ length: 200 }, (_, i) => 5 * i + 4));
@@ -42,11 +27,7 @@ try {
   }
   const log = await timed("the log", () => call("county/log", {}));
   assert.deepEqual([log.length, Number(log[0].now.rate), log[100].was.gap], [101, 9900, 10]);
-} finally {
-  server.kill();
-  await exited;
-  rmSync(folder, { recursive: true });
-}
+});
 
 // Adds a pipe whose county line is halfway along it, and returns its id.
 async function inspect(house, length, cracks) {
@@ -62,36 +43,4 @@ async function inspect(house, length, cracks) {
 
 function overview() {
   return timed("the crew's table", () => call("board/overview", { query: { sort: "address" } }));
-}
-
-async function call(name, input) {
-  const headers = { "content-type": "application/json", "idempotency-key": randomUUID(), origin, cookie };
-  const reply = await fetch(`${origin}/_calls/${name}`, { method: "POST", headers, body: JSON.stringify(input) });
-  const text = await reply.text();
-  assert.ok(reply.ok, `${name} got ${reply.status}: ${text}`);
-  cookie ||= reply.headers.getSetCookie().map((line) => line.split(";")[0]).join("; ");
-  return text && JSON.parse(text);
-}
-
-async function timed(what, work) {
-  console.time(what);
-  const result = await work();
-  console.timeEnd(what);
-  return result;
-}
-
-async function started() {
-  for (let tries = 0; tries < 200; tries++) {
-    if (await fetch(`${origin}/healthz`).then((reply) => reply.ok, () => false)) return;
-    await sleep(100);
-  }
-  assert.fail("the server didn't start");
-}
-
-async function freePort() {
-  const probe = createServer().listen(0, "127.0.0.1");
-  await once(probe, "listening");
-  const { port } = probe.address();
-  await once(probe.close(), "close");
-  return port;
 }
