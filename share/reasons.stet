@@ -2,7 +2,8 @@
 import unicode
 
 pub type Reason = Text
-  where can_be_seen(it) and it.char_count() <= 100, "Enter a reference or a reason, of up to 100 characters."
+  where can_be_seen(it) and it.char_count() <= 100,
+    "Enter a reference or a reason, of up to 100 characters."
 
 // Pasted text can have characters that are neither spaces nor visible.
 pub fn can_be_seen(text: Str) -> Bool {

@@ -66,7 +66,12 @@ view EntryRow(statement: Statement, line: Line, seen: Seen<Revision>) {
     if line.is_reversed {
       <span class="badge">"Reversed"</span>
     } else if statement.may_adjust and line.action is not :reversal(_) {
-      <ReverseButton number={statement.bill.number} position={line.position} title={@title} seen={seen}/>
+      <ReverseButton
+        number={statement.bill.number}
+        position={line.position}
+        title={@title}
+        seen={seen}
+      />
     }
   </li>
 }

@@ -28,7 +28,13 @@ view BillsScreen(
   edit page_size: Int = 25,
 ) at "/bills" in Shell {
   live query = Query { search: @search, filter: @filter, page: @page, page_size: @page_size }
-  live overview = await Server.bill_lists.overview(Query { search: @search, filter: @filter, page: @page, page_size: @page_size })
+  live overview = await Server.bill_lists.overview(Query {
+    search: @search,
+    filter: @filter,
+    page: @page,
+    page_size: @page_size,
+  })
+
   live totals = @overview.totals
   live table = data_table.table(
     @overview.page.rows,

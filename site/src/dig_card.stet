@@ -25,7 +25,9 @@ pub view DigCard(report: Report, dig: Dig, number: Int, bill: Int?, overdue_bill
       }
     </ul>
     <Shares dig={dig} whose={whose(report)}/>
-    if bill is some(bill_number) { <p><a href="/bills/{bill_number}">"See bill {bill_number}"</a></p> }
+    if bill is some(bill_number) {
+      <p><a href="/bills/{bill_number}">"See bill {bill_number}"</a></p>
+    }
     if dig.private is some(offer) and dig.finished_at is none {
       if offer.repaired_before > 0 { <p class="alert">{dug_again(offer.repaired_before)}</p> }
       for i, lapse in dig.lapses key i {
@@ -33,7 +35,9 @@ pub view DigCard(report: Report, dig: Dig, number: Int, bill: Int?, overdue_bill
           "The agreement to pay {dollars(lapse.price)} for {lapse.feet.label()} has lapsed, because the dig changed. The price is now {dollars(offer.price)}."
         </p>
       }
-      if report.is_mine { <OfferButtons pipe_id={report.id} offer={offer} overdue_bill={overdue_bill}/> }
+      if report.is_mine {
+        <OfferButtons pipe_id={report.id} offer={offer} overdue_bill={overdue_bill}/>
+      }
     }
     if not report.is_mine and report.job.stage is :open and dig.to_dig is some(feet) {
       <FinishButton pipe_id={report.id} dig={dig} feet={feet}/>

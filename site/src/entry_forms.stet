@@ -20,7 +20,13 @@ pub view EntryForms(number: Int, seen: Seen<Revision>, may_waive: Bool) {
     >
       <h2>"Record a payment"</h2>
       <Field label="Amount paid ($)" name="amount" inputmode="decimal" required autocomplete="off"/>
-      <Field label="Reference" hint="Such as a check's number. {is_public}" name="reason" required autocomplete="off"/>
+      <Field
+        label="Reference"
+        hint="Such as a check's number. {is_public}"
+        name="reason"
+        required
+        autocomplete="off"
+      />
       <footer><button class="primary">"Record payment"</button></footer>
     </form>
     if may_waive {
@@ -33,8 +39,20 @@ pub view EntryForms(number: Int, seen: Seen<Revision>, may_waive: Bool) {
         }
       >
         <h2>"Waive an amount"</h2>
-        <Field label="Amount to waive ($)" name="amount" inputmode="decimal" required autocomplete="off"/>
-        <Field label="Reason for waiving" hint={is_public} name="reason" required autocomplete="off"/>
+        <Field
+          label="Amount to waive ($)"
+          name="amount"
+          inputmode="decimal"
+          required
+          autocomplete="off"
+        />
+        <Field
+          label="Reason for waiving"
+          hint={is_public}
+          name="reason"
+          required
+          autocomplete="off"
+        />
         <footer><button>"Waive"</button></footer>
       </form>
     }
@@ -44,7 +62,13 @@ pub view EntryForms(number: Int, seen: Seen<Revision>, may_waive: Bool) {
 pub view ReverseButton(number: Int, position: Int, title: Text, seen: Seen<Revision>) {
   var is_asking = false
 
-  <button class="small no-print" aria-label="Reverse entry {position + 1}" on.click={@is_asking = true}>"Reverse"</button>
+  <button
+    class="small no-print"
+    aria-label="Reverse entry {position + 1}"
+    on.click={@is_asking = true}
+  >
+    "Reverse"
+  </button>
   if @is_asking {
     <dialog.Dialog aria-label="Reverse an entry" on.close={@is_asking = false}>
       <form
@@ -55,7 +79,13 @@ pub view ReverseButton(number: Int, position: Int, title: Text, seen: Seen<Revis
       >
         <h2>"Reverse this entry?"</h2>
         <p>"{title}. It will be owed again, by the same due date. This can't be undone."</p>
-        <Field label="Reason for reversing" hint={is_public} name="reason" required autocomplete="off"/>
+        <Field
+          label="Reason for reversing"
+          hint={is_public}
+          name="reason"
+          required
+          autocomplete="off"
+        />
         <footer>
           <button type="button" on.click={@is_asking = false}>"Cancel"</button>
           <button class="danger">"Yes, reverse it"</button>

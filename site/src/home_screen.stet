@@ -59,7 +59,9 @@ view HomeScreen(
       </p>
     }
   }
-  for report in @own { <OwnPipe report={report} is_owing={@bills.totals.owed > 0}/> }
+  for report in @own {
+    <OwnPipe report={report} is_owing={@bills.totals.owed > 0}/>
+  }
 }
 
 view OwnPipe(report: Report, is_owing: Bool) {

@@ -40,7 +40,9 @@ pub view OfferButtons(pipe_id: Text, offer: Offer, overdue_bill: Int?) {
   if offer.choice == :closed or (offer.choice == :agreed and offer.is_final) { return }
   if offer.choice != :agreed and overdue_bill is some(number) {
     <p class="alert danger">
-      <span>"{refusals.overdue_bill(number)} " <a href="/bills/{number}">"See the overdue bill"</a></span>
+      <span>
+        "{refusals.overdue_bill(number)} " <a href="/bills/{number}">"See the overdue bill"</a>
+      </span>
     </p>
   }
   <footer class="row no-print">

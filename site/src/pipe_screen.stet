@@ -44,7 +44,13 @@ view PipeScreen(id: Text, edit entries: LineCount = 6) at "/pipes/{id}" in Shell
       }
       for i, dig in @report.digs {
         bill = @links.first_where(link => link.dig_id == dig.id)?.number
-        <DigCard report={@report} dig={dig} number={i + 1} bill={bill} overdue_bill={@overdue_bill}/>
+        <DigCard
+          report={@report}
+          dig={dig}
+          number={i + 1}
+          bill={bill}
+          overdue_bill={@overdue_bill}
+        />
       }
     </section>
     <aside class="stack" class.recording={not @report.is_mine}>
