@@ -186,6 +186,18 @@ pub fn own_bills(db: State, user: User) -> List<OpenBill> {
 
 // Someone who may not see a bill is told the same as if there were no such number.
 pub fn bill(db: State, user: User, number: Int) -> OpenBill {
+  claim if succeeds {
+    visible_bill(db, user, result.charge) == result and result.ledger.bill.number == number
+  } else {
+    every charge: Charge { visible_bill(db, user, charge)?.ledger.bill.number != number }
+  }
+
+  claim if succeeds {
+    every charge: Charge {
+      db.ledger(charge)?.bill.number != number or charge == result.charge
+    }
+  }
+
   if db.bills.find(it => it.number, number) is some((charge, _))
       and open_bill(db, user, charge) is some(found) {
     return found

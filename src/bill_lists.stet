@@ -10,7 +10,15 @@ import ./board { ShortQuery }
 import ./ledger
 import ./state { State }
 
-pub data Row { number: Int, address: Text, to: Text, due: Moment, amount: Usd, balance: Usd, status: Status }
+pub data Row {
+  number: Int,
+  address: Text,
+  to: Text,
+  due: Moment,
+  amount: Usd,
+  balance: Usd,
+  status: Status,
+}
 
 pub Row is fields.Fields
 
@@ -20,6 +28,10 @@ pub data Totals { billed: Usd = 0, paid: Usd = 0, waived: Usd = 0, owed: Usd = 0
 pub data OwnBills { rows: List<Row>, totals: Totals }
 
 export query mine(user: User, db: State, now: Now) -> OwnBills {
+  claim if succeeds {
+    every row in result.rows { db.people.row(user.id)?.email == row.to }
+  }
+
   bills = access.own_bills(db, user)
   OwnBills { rows: rows_in_order(bills, now), totals: Totals(bills, now) }
 }

@@ -3,6 +3,8 @@ part of state
 
 // A bill is saved under its charge's key, so no charge can have two.
 fn bills_new_charges(id: Str, was: Pipe?, now: Pipe?, after: State) -> Bool {
+  claim result == has_bills_from(was?.repairs.size else 0, id, now, after)
+
   pipe = now else return true
   for position in (was?.repairs.size else 0)..pipe.repairs.size {
     if pipe.repairs[position].agreement is not none and not after.bills.has((id, position)) {
@@ -23,8 +25,7 @@ fn is_for_charge(row: Private<Ledger>?, charge: Charge, pipe: Pipe?) -> Bool {
 }
 
 // The index refuses a number that's in use, so this leaves no gaps.
-fn is_issued_now(ledger: Ledger, charge: Charge, before: State, after: State, now: Moment) -> Bool {
-  bill = ledger.bill
+fn is_issued_now(bill: Bill, charge: Charge, before: State, after: State, now: Moment) -> Bool {
   before.bills.size() < bill.number <= after.bills.size()
     and inside(after.pipes.get(charge.0))?.details.address == bill.address
     and bill.issued_at == now
@@ -40,16 +41,10 @@ fn keeps_bill(was: Private<Ledger>?, now: Private<Ledger>?) -> Bool {
     and later.entries[..earlier.entries.size] == earlier.entries
 }
 
-// Tests the position of each entry that the change has added to a bill.
-fn every_new_entry(before: State, after: State, rule: fn(Charge, Ledger, Size) -> Bool) -> Bool {
-  after.bills.all_changes(before.bills, (charge, was, now) => {
-    ledger = ledger_in(now) else return true
-    for position in (ledger_in(was)?.entries.size else 0)..ledger.entries.size {
-      if not rule(charge, ledger, position) { return false }
-    }
-
-    true
-  })
+// The entries that a change has added to a bill.
+fn new_entries(was: Private<Ledger>?, now: Private<Ledger>?) -> List<ledger.Entry> {
+  entries = ledger_in(now)?.entries else return []
+  entries[min(ledger_in(was)?.entries.size else 0, entries.size)..]
 }
 
 // Whoever has the pipe now either owes this bill, or may not see it.
@@ -59,15 +54,21 @@ fn may_enter(author: Author, is_admin: Bool, action: Action, charge: Charge, db:
   has_role and db.bills.get(charge)?.owner != email and db.pipes.get(charge.0)?.owner != email
 }
 
-fn reverses_fairly(ledger: Ledger, position: Size) -> Bool {
-  :reversal(target) = ledger.entries[position].action else return true
-  0 <= target < position
-    and ledger.entries[target].action is not :reversal(_)
-    and not ledger.entries[..position].any(earlier => earlier.action == :reversal(target))
+fn reverses_fairly(was: Private<Ledger>?, now: Private<Ledger>?) -> Bool {
+  entries = ledger_in(now)?.entries else return true
+  for position in (ledger_in(was)?.entries.size else 0)..entries.size {
+    :reversal(target) = entries[position].action else continue
+    if not 0 <= target < position or entries[target].action is :reversal(_) { return false }
+    if entries[..position].any(earlier => earlier.action == :reversal(target)) { return false }
+  }
+
+  true
 }
 
 fn is_overpaid(row: Private<Ledger>?) -> Bool {
-  ledger_in(row) is some(ledger) and ledger.balance() < 0
+  claim result == (ledger_in(row) is some(saved) and saved.cents_owed() < 0)
+
+  ledger_in(row) is some(found) and found.balance() < 0
 }
 
 fn ledger_in(row: Private<Ledger>?) -> Ledger? {

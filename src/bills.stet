@@ -4,7 +4,7 @@ import ../share/bill_labels { Status }
 import ../share/terms { Usd }
 import ./access
 import ./account
-import ./ledger { Action, Bill, Credits, Ledger }
+import ./ledger { Action, Bill, Charge, Credits, Ledger }
 import ./report
 import ./state { State }
 
@@ -36,6 +36,15 @@ pub data Statement {
 }
 
 export query statement(user: User, db: State, now: Now, number: Int) -> Statement {
+  claim if succeeds {
+    result.bill.number == number and any charge: Charge {
+      access.visible_bill(db, user, charge) is some(saved)
+        and (result.bill, result.to) == (saved.ledger.bill, saved.to)
+        and result.balance.units == saved.ledger.cents_owed()
+        and (result.status is :overdue) == saved.ledger.is_overdue(now)
+    }
+  }
+
   found = access.bill(db, user, number)
   Statement {
     bill: found.ledger.bill,
@@ -69,6 +78,14 @@ pub data Link { dig_id: Int, number: Int }
 
 // The bills of a pipe's finished digs, leaving out any that the user may not see.
 export query of_digs(user: User, db: State, id: Text) -> List<Link> {
+  claim if succeeds {
+    every link in result {
+      any position: Int {
+        access.visible_bill(db, user, (id, position))?.ledger.bill.number == link.number
+      }
+    }
+  }
+
   var links = List<Link>()
   for position, repair in access.pipe(db, user, id).repairs {
     found = access.open_bill(db, user, (id, position)) else continue

@@ -6,8 +6,9 @@ import server/private_rows { Private }
 import ../share/reasons { Reason }
 import ./access
 import ./bills { Revision }
-import ./ledger { Action, Amount, Entry }
+import ./ledger { Action, Amount, Charge, Entry }
 import ./notices
+import ./roles { Role }
 import ./state { State }
 
 export mutation pay(
@@ -19,6 +20,14 @@ export mutation pay(
   amount: Amount,
   reason: Reason,
 ) {
+  spec entry = Entry { action: :payment(amount), reason, at: old tx.now, author_id: old tx.user_id }
+
+  claim if succeeds {
+    has_entered(old db, db, user, number, seen.value, entry)
+  } else {
+    identical(db, old db)
+  }
+
   enter(user, edit db, edit tx, number, seen, :payment(amount), reason)
 }
 
@@ -31,6 +40,14 @@ export mutation waive(
   amount: Amount,
   reason: Reason,
 ) {
+  spec entry = Entry { action: :waiver(amount), reason, at: old tx.now, author_id: old tx.user_id }
+
+  claim if succeeds {
+    has_entered(old db, db, user, number, seen.value, entry)
+  } else {
+    identical(db, old db)
+  }
+
   enter(user, edit db, edit tx, number, seen, :waiver(amount), reason)
 }
 
@@ -43,6 +60,19 @@ export mutation undo(
   position: Int,
   reason: Reason,
 ) {
+  spec entry = Entry {
+    action: :reversal(position),
+    reason,
+    at: old tx.now,
+    author_id: old tx.user_id,
+  }
+
+  claim if succeeds {
+    has_entered(old db, db, user, number, seen.value, entry)
+  } else {
+    identical(db, old db)
+  }
+
   enter(user, edit db, edit tx, number, seen, :reversal(position), reason)
 }
 
@@ -57,9 +87,68 @@ fn enter(
   action: Action,
   reason: Reason,
 ) {
+  spec entry = Entry { action, reason, at: old tx.now, author_id: old tx.user_id }
+
+  claim if succeeds {
+    has_entered(old db, db, user, number, seen.value, entry)
+  } else {
+    identical(db, old db)
+  }
+
+  claim if any charge: Charge { may_enter(old db, user, charge, number, seen.value, action) } {
+    succeeds
+  }
+
   var found = access.bill_to_enter_on(db, user, number, action)
+  spec charge = found.charge
   seen.check_unchanged(Revision(found.ledger), message: has_changed)
   found.ledger.enter(Entry { action, reason, at: tx.now, author_id: tx.user_id })
   db.bills.put(found.charge, Private(found.to, found.ledger))
   notices.queue_for_bill(edit tx, found.charge.0, found.to, number, :entered(action))
+
+  prove may_enter(old db, user, charge, number, seen.value, action)
+  prove has_gained(old db, db, charge, entry)
+}
+
+// The user may see this bill and doesn't owe it, has the role for the action, and has seen all of
+// its entries. The action is within the limits.
+spec fn may_enter(
+  db: State,
+  user: User,
+  charge: Charge,
+  number: Int,
+  seen: Revision,
+  action: Action,
+) -> Bool {
+  found = access.visible_bill(db, user, charge) else return false
+  least: Role = if action is :payment(_) { :crew } else { :admin }
+  found.ledger.bill.number == number
+    and db.people.row(user.id)?.email != found.to
+    and user.role >= least.rank()
+    and seen.entries == found.ledger.entries.size
+    and found.ledger.allows(action)
+}
+
+spec fn has_entered(
+  before: State,
+  after: State,
+  user: User,
+  number: Int,
+  seen: Revision,
+  entry: Entry,
+) -> Bool {
+  any charge: Charge {
+    may_enter(before, user, charge, number, seen, entry.action)
+      and has_gained(before, after, charge, entry)
+  }
+}
+
+// This bill has gained the entry, and no other bill has changed.
+spec fn has_gained(before: State, after: State, charge: Charge, entry: Entry) -> Bool {
+  (some(was), some(now)) = (before.ledger(charge), after.ledger(charge)) else return false
+  after.bills.differs_only_at(before.bills, charge)
+    and after.bills.row(charge)?.owner == before.bills.row(charge)?.owner
+    and (now.bill, now.is_reminded) == (was.bill, was.is_reminded)
+    and now.entries == was.entries + [entry]
+    and if was.cents_owed() >= 0 { now.cents_owed() >= 0 }
 }

@@ -78,6 +78,11 @@ pub fn Ledger.status(self, now: Moment) -> Status {
 // When the bill's one reminder is due, if it's still to get one. That has passed if a reversal is
 // what first makes it overdue.
 pub fn Ledger.reminder_time(self) -> Moment? {
+  // A reminder is due just while the bill is overdue and hasn't had one.
+  claim every now: Moment {
+    (result is some(time) and time <= now) == (@is_overdue(now) and not @is_reminded)
+  }
+
   if @is_reminded or @balance() <= 0 { none } else { @bill.due }
 }
 

@@ -133,6 +133,7 @@ fn send(mailer: Mailer, site_url: Href, job: jobs.Job<Notice>) {
 }
 
 fn is_settled(number: Int) -> Bool {
-  (_, stored) = database.state().bills.find(it => it.number, number) else panic("a bill is never removed")
+  (_, stored) =
+    database.state().bills.find(it => it.number, number) else panic("a bill is never removed")
   stored.read(private_rows.read_as(stored.owner))?.balance() == 0
 }

@@ -13,7 +13,7 @@ import ../share/digs { Gap }
 import ../share/terms { Rate, Terms }
 import ./events { Event }
 import ./fair_changes
-import ./ledger { Action, Charge, Ledger }
+import ./ledger { Action, Bill, Charge, Ledger }
 import ./pipe { Pipe }
 import ./roles { Role }
 import ./rules { Author, Change }
@@ -209,54 +209,62 @@ pub State is saved_state.Stored {
     })
 
     tx.guard_rule("each new charge gets a bill", are_billed)
+    proved require if starts_valid { are_billed }
 
     bills_stay = bills.all_changes(before.bills, (_, was, now) => keeps_bill(was, now))
     tx.guard_rule("no bill or entry is changed or removed", bills_stay)
+    proved require if starts_valid { bills_stay }
 
     are_charges = bills.all_changes(before.bills, (charge, was, now) => {
       was is not none or is_for_charge(now, charge, inside(pipes.get(charge.0)))
     })
 
     tx.guard_rule("a bill is for a charge, to the address that agreed", are_charges)
+    proved require if starts_valid { are_charges }
 
     are_issued = bills.all_changes(before.bills, (charge, was, now) => {
       (none, some(issued)) = (was, ledger_in(now)) else return true
-      is_issued_now(issued, charge, before, after, tx.now)
+      is_issued_now(issued.bill, charge, before, after, tx.now)
     })
 
     tx.guard_rule(
       "a new bill has the next number and its pipe's address, and is due in 30 days",
       are_issued,
     )
+    proved require if starts_valid { are_issued }
 
-    are_signed = every_new_entry(before, after, (_, ledger, position) => {
-      ledger.entries[position].author_id == tx.user_id and ledger.entries[position].at == tx.now
+    are_signed = bills.all_changes(before.bills, (_, was, now) => {
+      new_entries(was, now).all(entry => entry.author_id == tx.user_id and entry.at == tx.now)
     })
 
     tx.guard_rule("an entry says who made it and when", are_signed)
+    proved require if starts_valid { are_signed }
 
-    by_others = every_new_entry(before, after, (charge, ledger, position) => {
-      may_enter(author, is_admin, ledger.entries[position].action, charge, after)
+    by_others = bills.all_changes(before.bills, (charge, was, now) => {
+      new_entries(was, now).all(entry => may_enter(author, is_admin, entry.action, charge, after))
     })
 
     tx.guard_rule(
       "only the crew record payments and only admins adjust, never on their own",
       by_others,
     )
+    proved require if starts_valid { by_others }
 
-    once_each =
-      every_new_entry(before, after, (_, ledger, position) => reverses_fairly(ledger, position))
+    once_each = bills.all_changes(before.bills, (_, was, now) => reverses_fairly(was, now))
     tx.guard_rule("only a payment or a waiver is reversed, and only once", once_each)
+    proved require if starts_valid { once_each }
 
     are_in_range =
       bills.all_changes(before.bills, (_, was, now) => is_overpaid(was) or not is_overpaid(now))
     tx.guard_rule("a balance never goes below $0", are_in_range)
+    proved require if starts_valid { are_in_range }
 
     stay_reminded = bills.all_changes(before.bills, (_, was, now) => {
       ledger_in(was)?.is_reminded != true or ledger_in(now)?.is_reminded == true
     })
 
     tx.guard_rule("a bill's reminder is never due again", stay_reminded)
+    proved require if starts_valid { stay_reminded }
   }
 
   // These run after every change too, and also on every row that another release has saved.

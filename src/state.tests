@@ -4,7 +4,6 @@
 import calls { CallError }
 import ../share/feet { Distance, Stretch }
 import ./billing
-import ./ledger
 import ./pipe { Answer, Stage, agreed_pipe, agreement, crack_at, sample_details, sample_pipe }
 
 const anns_feet = Stretch { from: 36, to: 40 }

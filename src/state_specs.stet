@@ -8,13 +8,14 @@ pub spec fn State.pipe(self, id: Str) -> Pipe? { inside(@pipes.row(id)) }
 pub spec fn State.ledger(self, charge: Charge) -> Ledger? { ledger_in(@bills.row(charge)) }
 
 // With `is_recorded`, this is all that `State.rules` asks of a change to one pipe. A mutation
-// claims both if it's too long for the rules' proofs to follow.
+// claims both if it's too long for the rules' proofs to follow, and `only_issues` if it bills.
 pub spec fn keeps_rules(before: State, after: State, user: User, id: Str) -> Bool {
   change = Change { was: before.pipe(id), now: after.pipe(id) }
   is_fair = fair_changes.is_fair(change, before.author(user.id, user.role), before.terms())
   is_unchanged = identical(after.pipes.row(id), before.pipes.row(id))
   after.has_history_of(before)
     and after.pipes.differs_only_at(before.pipes, id)
+    and has_bills_from(change.was?.repairs.size else 0, id, change.now, after)
     and if before.is_valid() { after.is_valid() and (is_unchanged or is_fair) }
 }
 
@@ -37,4 +38,31 @@ pub spec fn State.has_history_of(self, earlier: State) -> Bool {
   every key: (Text, Int) {
     earlier.history.row(key) is none or identical(@history.row(key), earlier.history.row(key))
   }
+}
+
+// Each of the pipe's charges has a bill, from its finished dig at this position on.
+pub spec fn has_bills_from(first: Int, id: Str, pipe: Pipe?, db: State) -> Bool {
+  found = pipe else return true
+  every position in 0..found.repairs.size {
+    if position >= first and found.repairs[position].agreement is not none {
+      db.bills.row((id, position)) is not none
+    }
+  }
+}
+
+// The bills are as they were, apart from new ones that are right for their charges.
+pub spec fn only_issues(before: State, after: State, now: Moment) -> Bool {
+  after.bills.size() >= before.bills.size() and every charge: Charge {
+    identical(after.bills.row(charge), before.bills.row(charge))
+      or is_newly_issued(charge, before, after, now)
+  }
+}
+
+pub spec fn is_newly_issued(charge: Charge, before: State, after: State, now: Moment) -> Bool {
+  issued = after.ledger(charge) else return false
+  before.bills.row(charge) is none
+    and issued.entries.is_empty()
+    and issued.cents_owed() >= 0
+    and is_for_charge(after.bills.row(charge), charge, after.pipe(charge.0))
+    and is_issued_now(issued.bill, charge, before, after, now)
 }

@@ -37,6 +37,7 @@ const dig_has_changed = "This dig has changed since you saw it. Look it over, an
 export mutation finish(user: User, edit db: State, edit tx: Tx, id: Text, seen: Seen<Dig>) {
   claim if succeeds { state.keeps_rules(old db, db, user, id) } else { identical(db, old db) }
   claim if succeeds and (old db).is_valid() { state.is_recorded(old db, db, id) }
+  claim state.only_issues(old db, db, old tx.now)
 
   var pipe = access.pipe_to_work_on(db, user, id)
   dig = report.planned_digs(pipe, db.terms()).first_where(it => it.id == seen.value.id)
