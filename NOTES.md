@@ -93,7 +93,7 @@ Each has the answer that the app gives today.
 - An entry is refused as out of date if the bill has had any since that screen was drawn, even if its balance is the same again. Entries leave the pipe's charges and history alone.
 - Anyone who has bills, even on the crew, has them on their first screen, with what they owe and how much is overdue. A finished dig links to its bill for those who may see it.
 - The crew's Bills screen is in pages, by due date and then by number. Its totals are of every bill that the reader may see, whatever the search or the filter. Reversed entries count for nothing.
-- Each word of a search there has to be the bill's whole number, with or without a #, or part of its street address as issued or of its email address. The limit on a search's length is the same as for pipes.
+- Each word of a search there has to be the bill's whole number, with or without a #, or part of its street address as issued or of its email address. "Bill 12" finds that bill too. The limit on a search's length is the same as for pipes.
 - Charges from before there were bills get theirs at the first start that can issue them, in the order that they were finished, and with no mail. They're due 30 days from that start, and have the street address that the pipe has then.
 
 ### Mail about bills

@@ -41,6 +41,7 @@
 
 p.alert { max-width: none }
 .stats { margin-block: 1.75rem }
+.money dd { font-size: clamp(1.2rem, 2vw, 1.6rem) } /* A county's totals run to millions, with cents. */
 .pair { display: grid; grid-template-columns: repeat(2, minmax(0, 1fr)); gap: 1rem }
 .short-form { max-width: 36rem }
 

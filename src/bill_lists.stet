@@ -56,6 +56,7 @@ fn matching(take rows: List<Row>, query: ShortQuery) -> List<Row> {
 // A number has to be whole, or a search for bill 12 would find 120 and 512 too.
 fn has_words(row: Row, words: [Text]) -> Bool {
   (number, addresses) = ("{row.number}", text_search.fold("{row.address} {row.to}"))
+  if words is ["bill", typed] and typed == number { return true }
   words.all(word => addresses.contains(word) or (word.strip_prefix("#") else word) == number)
 }
 

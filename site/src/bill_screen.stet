@@ -18,7 +18,7 @@ view BillScreen(number: Int) at "/bills/{number}" in Shell {
     <button class="no-print" on.click={Window.print()}><Icon name={icons.printer}/>"Print"</button>
   </header>
   <Particulars statement={@statement}/>
-  <dl class="stats">
+  <dl class="stats money">
     <div><dt>"Billed"</dt><dd>{dollars(@statement.bill.amount)}</dd></div>
     <div><dt>"Paid"</dt><dd>{dollars(@statement.credits.paid)}</dd></div>
     <div><dt>"Waived"</dt><dd>{dollars(@statement.credits.waived)}</dd></div>
@@ -64,7 +64,7 @@ view EntryRow(statement: Statement, line: Line, seen: Seen<Revision>) {
       <small>"{locale.date_time(line.at)} · {line.author}"</small>
     </div>
     if line.is_reversed {
-      <span class="badge">"Reversed"</span>
+      <span class="status warning">"Reversed"</span>
     } else if statement.may_adjust and line.action is not :reversal(_) {
       <ReverseButton
         number={statement.bill.number}

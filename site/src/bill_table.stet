@@ -48,7 +48,7 @@ view BillsScreen(
 
   <title>"Bills"</title>
   <h1>"Bills"</h1>
-  <dl class="stats">
+  <dl class="stats money">
     <div><dt>"Billed"</dt><dd>{dollars(@totals.billed)}</dd></div>
     <div><dt>"Paid"</dt><dd>{dollars(@totals.paid)}</dd></div>
     <div><dt>"Waived"</dt><dd>{dollars(@totals.waived)}</dd></div>
@@ -80,8 +80,8 @@ fn what_is_owed(totals: Totals) -> Text {
 view Cell(row: Row, field: Str) {
   match field {
     "number" => <a class="row-link" href="/bills/{row.number}">"Bill {row.number}"</a>
-    "address" => "{row.address}"
-    "to" => "{row.to}"
+    "address" => <span class="address">{row.address}</span>
+    "to" => <span class="address">{row.to}</span>
     "due" => "{locale.moment_date(row.due)}"
     "status" => <StatusBadge status={row.status}/>
     "amount" => "{dollars(row.amount)}"

@@ -3,6 +3,7 @@ import icons { Icon }
 import locale
 import widgets/dialog
 import ../../share/defects { Defect, Severity }
+import ../../share/refusals
 import ../../src/findings
 import ../../src/report { Dig, Report }
 import ./finish_button { FinishButton }
@@ -35,9 +36,14 @@ pub view DigCard(report: Report, dig: Dig, number: Int, bill: Int?, overdue_bill
           "The agreement to pay {dollars(lapse.price)} for {lapse.feet.label()} has lapsed, because the dig changed. The price is now {dollars(offer.price)}."
         </p>
       }
-      if report.is_mine {
-        <OfferButtons pipe_id={report.id} offer={offer} overdue_bill={overdue_bill}/>
+      if report.is_mine and offer.choice is none | some(:declined) and overdue_bill is some(late) {
+        <p class="alert danger">
+          <span>
+            "{refusals.overdue_bill(late)} " <a href="/bills/{late}">"See the overdue bill"</a>
+          </span>
+        </p>
       }
+      if report.is_mine { <OfferButtons pipe_id={report.id} offer={offer}/> }
     }
     if not report.is_mine and report.job.stage is :open and dig.to_dig is some(feet) {
       <FinishButton pipe_id={report.id} dig={dig} feet={feet}/>

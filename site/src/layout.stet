@@ -58,7 +58,7 @@ pub view Shell(children: view()) in Layout {
           <Icon name={icons.circle_user}/>"Account"
         </a>
       </nav>
-      <div class="row">
+      <div class="row no-print">
         <span class="row wide-only"><Avatar name={@me.name}/>{@me.name}</span>
         <button class="ghost" on.click={Server.sign_out("/")}>"Sign out"</button>
       </div>

@@ -1,12 +1,11 @@
 // What a homeowner can do about the private feet of one dig.
 import calls
 import widgets/dialog
-import ../../share/refusals
 import ../../src/offers
 import ../../src/report { Offer }
 import ./words { dollars }
 
-pub view OfferButtons(pipe_id: Text, offer: Offer, overdue_bill: Int?) {
+pub view OfferButtons(pipe_id: Text, offer: Offer) {
   live decision = calls.deciding_on(offer)
   live feet = offer.feet.label()
   live price = dollars(offer.price)
@@ -38,13 +37,6 @@ pub view OfferButtons(pipe_id: Text, offer: Offer, overdue_bill: Int?) {
   }
 
   if offer.choice == :closed or (offer.choice == :agreed and offer.is_final) { return }
-  if offer.choice != :agreed and overdue_bill is some(number) {
-    <p class="alert danger">
-      <span>
-        "{refusals.overdue_bill(number)} " <a href="/bills/{number}">"See the overdue bill"</a>
-      </span>
-    </p>
-  }
   <footer class="row no-print">
     if offer.choice == :agreed {
       <button aria-label="Withdraw for {@feet}" on.click={await withdraw()}>"Withdraw"</button>

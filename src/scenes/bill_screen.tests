@@ -48,7 +48,7 @@ test "a homeowner follows a finished dig to its bill, which has its entries and 
     expect tab.texts(css(".entries p")) == ["check 1041", "hardship", "bounced", "check 1041"]
     expect tab.texts(css(".entries small"))
       .all(text => text.starts_with("Jun 1, 2027, 9:00") and text.ends_with(" · Admin"))
-    expect tab.texts(css(".entries .badge")) == ["Reversed"]
+    expect tab.texts(css(".entries .status")) == ["Reversed"]
     expect tab.texts(css("main button")) == ["Print"]
   })
 }
@@ -93,7 +93,7 @@ test "an admin waives an amount and reverses a payment, and the buttons stay off
     expect totals(tab) == ["$740", "$0", "$240", "$500"] and entries(tab).size == 3
     expect tab.texts(css("main button")) == ["Print", "Reverse", "Record payment", "Waive"]
     tab.set_printing(true)
-    for label in ["Print", "Reverse entry 2", "Record payment", "Waive"] {
+    for label in ["Print", "Reverse entry 2", "Record payment", "Waive", "Sign out"] {
       expect not tab.is_visible(label)
     }
 

@@ -93,6 +93,7 @@ test "the crew search and filter the bills, and the totals stay those of them al
       ]
 
     expect search(tab, "3") == ["Bill 3"] and search(tab, "#2") == ["Bill 2"]
+    expect search(tab, "Bill 2") == ["Bill 2"]
     expect search(tab, "ave EMILE") == ["Bill 2"] and search(tab, "Ann@example.com") == ["Bill 1"]
     expect search(tab, "oak elm").is_empty() and totals(tab) == all
     for i, status in ["overdue", "not_yet_due", "settled"] {

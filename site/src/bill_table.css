@@ -1,0 +1,2 @@
+/* A long address mustn't push the balance out of the table. */
+.address { overflow-wrap: anywhere }
