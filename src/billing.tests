@@ -103,3 +103,13 @@ test "earlier charges are billed in the order that they were finished, across pi
       == ["ann@example.com", "cy@example.com", "bo@example.com"]
   })
 }
+
+test "a crash during the first start loses no bill and adds none" {
+  play_upgrade(() => {
+    simulate(() => start(["RELEASE=this"]))
+    start([])
+    crew = signed_in("admin")
+    expect [1, 2].map(number => read_bill(crew, number).bill.amount) == [740, 185]
+    expect read_bill(crew, 3) fails e and e.kind is :not_found
+  })
+}
