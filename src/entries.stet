@@ -22,6 +22,7 @@ export mutation pay(
 ) {
   spec entry = Entry { action: :payment(amount), reason, at: old tx.now, author_id: old tx.user_id }
 
+  claim succeeds == is_fair(old db, user, number, seen.value, entry.action)
   claim if succeeds {
     has_entered(old db, db, user, number, seen.value, entry)
   } else {
@@ -42,6 +43,7 @@ export mutation waive(
 ) {
   spec entry = Entry { action: :waiver(amount), reason, at: old tx.now, author_id: old tx.user_id }
 
+  claim succeeds == is_fair(old db, user, number, seen.value, entry.action)
   claim if succeeds {
     has_entered(old db, db, user, number, seen.value, entry)
   } else {
@@ -67,6 +69,7 @@ export mutation undo(
     author_id: old tx.user_id,
   }
 
+  claim succeeds == is_fair(old db, user, number, seen.value, entry.action)
   claim if succeeds {
     has_entered(old db, db, user, number, seen.value, entry)
   } else {
@@ -89,14 +92,11 @@ fn enter(
 ) {
   spec entry = Entry { action, reason, at: old tx.now, author_id: old tx.user_id }
 
+  claim succeeds == is_fair(old db, user, number, seen.value, entry.action)
   claim if succeeds {
     has_entered(old db, db, user, number, seen.value, entry)
   } else {
     identical(db, old db)
-  }
-
-  claim if any charge: Charge { may_enter(old db, user, charge, number, seen.value, action) } {
-    succeeds
   }
 
   var found = access.bill_to_enter_on(db, user, number, action)
@@ -108,6 +108,10 @@ fn enter(
 
   prove may_enter(old db, user, charge, number, seen.value, action)
   prove has_gained(old db, db, charge, entry)
+}
+
+spec fn is_fair(db: State, user: User, number: Int, seen: Revision, action: Action) -> Bool {
+  any charge: Charge { may_enter(db, user, charge, number, seen, action) }
 }
 
 // The user may see this bill and doesn't owe it, has the role for the action, and has seen all of
