@@ -1,13 +1,13 @@
 # Whose Stretch of Sewer
 
-A county portal for the pipe between a house and the street. The crew record each defect by its distance from the house. The app groups nearby defects into digs, draws them to scale, and splits each one where the county's part begins. The homeowner sees what their feet cost, and can agree to have them repaired while the trench is open. They're mailed when something changes, and both sides read the same history. It records charges, but takes no payments.
+A county portal for the pipe between a house and the street. The crew record each defect by its distance from the house. The app groups nearby defects into digs, draws them to scale, and splits each one where the county's part begins. The homeowner sees what their feet cost, and can agree to have them repaired while the trench is open. They're mailed when something changes, and both sides read the same history. Each charge gets a bill, on which the crew record what's been paid. Money changes hands outside the app.
 
 ## Starting it
 It needs Stet, and Node 22.15 or later.
 
     ADMIN_EMAIL=you@example.com ADMIN_PASSWORD=a-long-password stet run --watch
 
-Open http://127.0.0.1:8081 and sign in. Add a pipe under another email address, and record a few defects. To see it as the homeowner, create an account with that address in a private window. Mail, including the code to join, is printed in the terminal. Invite the crew at People, and set the county's figures at Gap and rate, which logs each change. Any admin can demote or disable another.
+Open http://127.0.0.1:8081 and sign in. Add a pipe under another email address, and record a few defects. To see it as the homeowner, create an account with that address in a private window. Mail, including the code to join, is printed in the terminal. Invite the crew at People, and set the county's figures at Gap and rate, which logs each change. Finishing an agreed dig issues a bill, which the crew find at Bills. Any admin can demote or disable another.
 
 A crew member's own pipe is known by their account's email address alone. If their home is under another address, the app can't stop them from working on it, though its history names them.
 
@@ -21,6 +21,9 @@ NOTES.md has the rules. `stet prove --thorough` and `stet test --thorough --scri
 - While a trench is open, neither a new gap nor a new email address ends an agreement there.
 - Each change of a job's stage adds to the pipe's count of moves, which never goes down.
 - A charge is just what was agreed, is saved under the homeowner who agreed, and uses up that agreement. A finished dig never changes, and after one nor does the county line.
+- Each new charge gets exactly one bill, for the agreed feet, rate and amount, and to the address that agreed. There are no other bills. A new one has its pipe's street address, and is due in 30 days. The numbers leave no gap unless two are the same, which is checked on every save.
+- No bill or entry is changed or removed, a balance never goes below $0, and a bill that's marked as reminded stays so.
+- An entry says who made it and when. Only the crew record a payment, and only an admin waives or reverses. Nobody does either on a bill that's addressed to them, or whose pipe is theirs. Only a payment or a waiver is reversed, and only once.
 - Each agreement, withdrawal, lapse and finished dig gets a line of history, with its feet and, except for a withdrawal, any price. No line is changed or removed.
 - A save that changes the gap or the rate adds one line to the log, with the time, the admin's email address, and the old and new figures. No other save adds one, and no line is changed or removed.
 - Only an admin sets the gap and the rate, only the crew add or rename someone else, and a person's email address is never edited.
@@ -31,14 +34,19 @@ Those proofs start from pipes whose answers fit their digs (src/valid_state.stet
 - Defects closer than the gap share a dig. Each defect is in exactly one, and a dig begins and ends at a defect (share/digs.stet).
 - Each foot of a dig belongs to exactly one party (share/feet.stet), and a price is the feet times the rate (share/terms.stet).
 - A finding lapses an agreement if it changes the price, and leaves it if it doesn't (src/pipe_proofs.stet).
-- Agreeing binds a homeowner to the feet and the price in the offer that their page sent back, and changes none of their other answers. It succeeds just when that offer is theirs, up to date and shown as open, unless it's a new agreement and they've been found to be at the limit on withdrawals. Counting those is only tested. Declining succeeds on such an offer whatever the limit, unless it's too late to withdraw (src/offers.stet).
+- Agreeing binds a homeowner to the feet and the price in the offer that their page sent back, and changes none of their other answers. It succeeds just when that offer is theirs, up to date and shown as open, unless it's a new agreement and they have an overdue bill, or have been found to be at the limit on withdrawals. Counting withdrawals is only tested. Declining succeeds on such an offer whatever their bills or the limit, unless it's too late to withdraw (src/offers.stet).
 - An offer says that some of its feet were repaired before just when a finished dig crosses them, and never more feet than it has (src/report.stet). The exact number is only tested.
 - A dig can be finished just when the trench is open and some of it is the county's or agreed. The county's feet are dug, agreed feet are dug, and no others are. The other digs keep their defects, their feet and their answers (src/repairs.stet).
 - If the job on the crew's screen matches the saved one, so do its count of moves and the feet that they have to dig (src/report.stet). That each of the job's buttons checks this is only tested.
 - A pipe's report has each dig once. An unfinished one is split at the county line, and its private feet are priced at the agreed rate, or else the county's. A finished one has the price that was agreed. Each total is the sum of those digs, apart from what an earlier homeowner was charged (src/report.stet, src/pipes.stet).
 - In a report, a finished dig names an earlier homeowner just when it was charged to them and the reader isn't the pipe's homeowner, whatever their role (src/report.stet, src/pipes.stet).
+- A balance is the bill's amount less its unreversed payments and waivers. A bill is overdue just when it has a balance and its due time has come, and its reminder is due just when it's overdue and has had none (src/ledger.stet).
+- An entry is saved just when its author may make it, their screen had all of the bill's entries, and it's from $0.01 up to the balance or reverses one that stands. It adds just that entry, and changes no other bill (src/entries.stet).
+- The overdue bill that's found for a homeowner is their own, and is the one that was due first (src/credit.stet).
+- After the catch-up that runs at each start, every charge has a bill (src/billing.stet). The order of their numbers is only tested.
+- A bill opens just for the address that it's to, and for the crew unless the pipe is now their own (src/access.stet). That's so of its page and of a dig's link, and a homeowner's list has only their own (src/bills.stet, src/bill_lists.stet). The crew's screen starts from just the bills that open for its reader, and each total is the sum of the bills that it's given. Joining those two is only tested.
 - The query for the log refuses everyone but an admin (src/access.stet).
-- A pipe opens only for the crew and for the account that has its email address, and nobody else can read its history (src/access.stet). The compiler checks that queries have no other way in. A stranger who asks for its report, details or history is refused just as if it didn't exist (src/privacy.stet).
+- A pipe opens only for the crew and for the account that has its email address, and nobody else can read its history (src/access.stet). The compiler checks that queries have no other way in. A stranger who asks for its report, details, history or bills is refused just as if it didn't exist (src/privacy.stet).
 
 **Where the proofs stop.** They say nothing of a call that panics or never ends, or of how long a reply takes. They trust Stet's store, and its sign-in to say who is calling. They end at the server's replies, so none covers the page.
 
@@ -51,13 +59,15 @@ Those proofs start from pipes whose answers fit their digs (src/valid_state.stet
 - That an address has one pipe, that a long search is refused, and that an earlier release's pipes are upgraded.
 - That the other queries, and refused mutations, tell a neighbor nothing, and that nothing else tells a homeowner the last one's name or address.
 - The number of open trenches in a gap's way, the forms' warnings, the order of the log, and how long a homeowner is told to wait.
+- That a hidden bill's refusal is worded just as a missing one's, that nothing else tells a buyer whether the seller has paid, and that a blank reference or a fraction of a cent is refused.
+- The order, search, filter and pages of the bills, the printed page, and that a reminder is sent once and on time.
 - The drawing, the homeowner's summary, the crew's table, the mail, and accounts and roles.
-- Stale screens, people acting at once, lost replies, crashes, a mail relay that's down, and a county of 2,000 pipes.
+- Stale screens, people acting at once, lost replies, crashes, a mail relay that's down, a county of 2,000 pipes, and one of 5,000 bills.
 
 ## Reading the code
-Start at share/digs.stet and src/pipe.stet. Every pipe is saved through src/saving.stet, and src/report.stet turns one into what the page shows. The page starts in site/src/app.stet, and src/scenes/ tests it as each person.
+Start at share/digs.stet and src/pipe.stet. Every pipe is saved through src/saving.stet, and src/report.stet turns one into what the page shows. Bills are in src/ledger.stet, and src/billing.stet issues them. The page starts in site/src/app.stet, and src/scenes/ tests it as each person.
 
-It uses Stet's look, data table, dialogs, menus, toasts, tooltips and icons. It leaves out extra/zoomable, since the drawing fits any width and each dig is listed beneath it, and widgets/relative_time, since a record of what was agreed needs exact dates.
+It uses Stet's look, data table, dialogs, menus, toasts, tooltips and icons. It leaves out extra/zoomable, since the drawing fits any width and each dig is listed beneath it, and widgets/relative_time, since a record of what was agreed needs exact dates. A bill's entries are a plain list and not a data table, whose pages would leave some off the paper.
 
 ## Putting it online
 Stet's pages are experimental, and `stet doc KNOWN.pages` lists their known bugs.
