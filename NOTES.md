@@ -3,8 +3,8 @@
 ## Open questions
 Each has the answer that the app gives today.
 
-- **May someone on the crew see the bills of a home that they've since sold?** Yes. An earlier homeowner's bills are hidden from whoever has the pipe now. Once it has moved on, they're crew there like any other, just as they then see who was charged for its digs.
-- **What becomes of a bill whose email address was mistyped?** It stays with the address that agreed, since the app can't tell a correction from a sale. The crew can still record its payments, and an admin can waive it.
+- **Should an agreement take in more feet when a finding leaves it at the minimum?** Yes. Ann agrees to $900 for 12–13 ft, and a crack is then found at 14 ft. The price is the same, so her agreement has to stand, and it now covers 12–15 ft. She hasn't been shown those feet, so she's told when she agrees that this can happen, and the history says when it does. It lapses instead if the finding joins it to a dig that she has also agreed to, or has declined.
+- **Should an agreement lapse when its dig loses its last county foot?** Yes, if that would raise it to the minimum. Ann agrees to $185 for 39–40 ft while the minimum is $900, and the crew then remove the defect at 40 ft. She's asked again at $900, and the county doesn't dig that hole for $185.
 
 ## Rules that must always hold
 
@@ -15,7 +15,7 @@ Each has the answer that the app gives today.
 - Only a pipe's homeowner can agree to a repair or decline it. Nobody can do that for them.
 - The **crew** see every pipe. They can invite and disable homeowners. Only they add pipes, record defects, open trenches and finish digs.
 - Nobody does the crew's work on a pipe that's under their own email address. There, they're a homeowner like any other.
-- An **admin** can do all that the crew can. Only an admin sets the gap and the rate, reads their log, or gives roles.
+- An **admin** can do all that the crew can. Only an admin sets the gap, the rate and the minimum, reads their log, or gives roles.
 
 ### Digs
 - Unrepaired defects that are closer together than the county's gap always share a dig.
@@ -26,11 +26,13 @@ Each has the answer that the app gives today.
 
 ### Money
 - A homeowner agrees only to the feet and the price that they were shown, and only while that offer is open.
-- An agreement lapses if a new finding changes its price. It stands if the finding leaves the price alone.
+- An agreement lapses if a new finding changes its price. It stands if the finding leaves the price alone, unless that would have it take over feet that the homeowner has answered for separately.
+- An open offer on a dig that has no county foot is never for less than the minimum, and the minimum never raises an offer on any other dig.
+- Setting a new minimum ends no agreement, and changes the price of no agreement, charge or bill.
 - While a trench is open, neither a new gap nor a new email address ends an agreement there.
 - Nobody is charged for a county foot, or for anything but what they agreed to. A charge stays with the email address that agreed to it, whoever has the pipe later.
 - A pipe's history is only ever added to. Each agreement, withdrawal, lapse and charge gets a line in it.
-- Every change of the gap or the rate has its line in the log, and no line is ever changed or removed.
+- Every change of the gap, the rate or the minimum has its line in the log, and no line is ever changed or removed.
 
 ### Bills
 - Every charge has exactly one bill, for that amount and to that address, and there are no other bills. They're numbered from 1 across the county, with no gaps.
@@ -50,19 +52,23 @@ Each has the answer that the app gives today.
 - A pipe can only be removed if it has no defects and no finished digs.
 - A crew member's own pipe is known by their account's email address alone.
 
-### The gap and the rate
+### The gap, the rate and the minimum
 - A new county starts with a gap of 10 ft and a rate of $185 a foot. The gap can be 2 to 100 ft, and the rate $1 to $10,000.
+- The minimum is in whole cents from $0 to $10,000. It starts at $0, which is also what agreements and lines of the log from before there was one have.
+- A dig that has no county foot costs its feet times the rate, or the minimum if that's more. That's for each dig. A dig that has any county foot is priced by the foot. County feet that are already repaired don't count.
+- Where the minimum is more than the feet come to, the dig's card and its bill say "Minimum charge" with the amount. "How this works" gives the minimum while it's above $0.
 - An admin may set terms that reach their own pipe.
-- Each save that changes either figure adds one line to the log: when, the admin's email address, and the old and new figures. A refused or unchanged save adds none. Gap and rate shows the log, newest first. It has no changes from before it was kept.
-- A gap that would end an agreement in an open trench is refused, along with any new rate. The screen says how many open trenches are in the way, both before Save is pressed and after. A pipe counts as one trench.
-- An agreement keeps the rate that was agreed, whatever the county's becomes.
+- Each save that changes any of the three adds one line to the log: when, the admin's email address, and the old and new figures. A refused or unchanged save adds none. Gap and rate shows the log, newest first. It has no changes from before it was kept.
+- A gap that would end an agreement in an open trench is refused, along with any new rate or minimum. The screen says how many open trenches are in the way, both before Save is pressed and after. A pipe counts as one trench.
+- An agreement keeps the rate and the minimum that the county had when it was made, whatever those become. They're what decide whether its price has changed.
 - The forms' warnings about a new gap and a new email address follow other people's changes, but Save isn't refused if one has just changed. So an agreement that's made as Save is pressed can end with no warning. That never happens in an open trench, and the homeowner is mailed.
 
 ### Offers and answers
 - A homeowner may agree as soon as a dig is drawn, and until the crew finish it. The repair is made while the trench is open.
-- A dig that's wholly on the private side is offered too, at the same rate, until the crew close the job.
+- A dig that's wholly on the private side is offered too, until the crew close the job.
 - A dig that crosses a finished one is priced for all its private feet. Until it's finished, its card tells the homeowner and the crew how many of those were repaired before, counting each foot once.
-- Whatever else changes an agreement's feet makes it lapse too: a defect that's removed, a county line that's moved, or a new gap. A lapsed agreement never comes back by itself.
+- If a finding adds private feet to a dig and its agreement stands, the agreement covers those too, and the history says so.
+- Whatever else changes an agreement's feet or its price makes it lapse too: a defect that's removed, a county line that's moved, or a new gap. The price can change with the same feet, when the dig gains its first county foot or loses its last. A declined or closed offer goes by its feet alone. A lapsed agreement never comes back by itself.
 - A homeowner can withdraw an agreement until the trench opens. After that the crew may already have done the work.
 - While a pipe's homeowner has 10 or more withdrawals on it that are under 24 hours old, a new agreement there is refused, and they're told how long to wait. Their own withdrawals still count if the pipe leaves them and comes back. Lapses don't count. The limit never stops a withdrawal or a decline, and touches no standing agreement.
 - While someone has an overdue bill, their new agreements are refused on every pipe. The refusal names the overdue bill that was due first, or the lowest number of those, and comes before the limit on withdrawals. Their open offers say so beforehand, to them alone. This never stops a withdrawal or a decline, and touches no standing agreement.
@@ -73,6 +79,8 @@ Each has the answer that the app gives today.
 - If an agreement ends that way, the earlier address gets one mail saying so. It has no street address, price, link or word of who has the pipe now.
 - If the crew change the email address and leave the name, its homeowner sees "Homeowner" there until the name is changed, even if the new address only corrected a typo. The app can't tell whether the crew's notes or an entry's reference name anyone, or a name that was left on a pipe before this rule.
 - An earlier homeowner keeps their bills, and sees nothing else of the pipe unless they're on the crew.
+- Someone on the crew who has sold their home is crew there like any other, and sees all its bills, even those from before they had it.
+- A bill stays with the address that agreed, even if that was mistyped, since the app can't tell a correction from a sale. The crew can still record its payments, and an admin can waive it.
 - The new homeowner sees the earlier digs and history. An earlier homeowner's charge is marked as that, and is left out of the totals and the crew's table. On that dig the crew see the address that was charged, unless the pipe is their own.
 
 ### The job
@@ -92,6 +100,7 @@ Each has the answer that the app gives today.
 - Each entry records when and who, and needs a reference or a reason of up to 100 characters. One that has only spaces or invisible characters is blank. The homeowner can read all of that.
 - An entry is refused as out of date if the bill has had any since that screen was drawn, even if its balance is the same again. Entries leave the pipe's charges and history alone.
 - Anyone who has bills, even on the crew, has them on their first screen, with what they owe and how much is overdue. A finished dig links to its bill for those who may see it.
+- In both lists of bills, a bill's number looks like a link, and opens it.
 - The crew's Bills screen is in pages, by due date and then by number. Its totals are of every bill that the reader may see, whatever the search or the filter. Reversed entries count for nothing.
 - Each word of a search there has to be the bill's whole number, with or without a #, or part of its street address as issued or of its email address. "Bill 12" finds that bill too. The limit on a search's length is the same as for pipes.
 - Charges from before there were bills get theirs at the first start that can issue them, in the order that they were finished, and with no mail. They're due 30 days from that start, and have the street address that the pipe has then.
