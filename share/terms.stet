@@ -7,7 +7,10 @@ pub type Usd = Decimal(2)
 // What a homeowner pays for each private foot.
 pub type Rate = Usd where 1 <= it <= 10_000, "Enter a price from $1 to $10,000."
 
-pub data Terms { gap: Gap, rate: Rate }
+// The least that a homeowner pays for a dig that has no county foot.
+pub type Minimum = Usd where 0 <= it <= 10_000, "Enter dollars and whole cents, from $0 to $10,000."
+
+pub data Terms { gap: Gap, rate: Rate, minimum: Minimum = 0 }
 
 pub fn price(private_feet: Stretch, rate: Rate) -> Usd {
   claim result.units == rate.units * (private_feet.to - private_feet.from)

@@ -13,7 +13,7 @@ pub fn is_admin(user: User) -> Bool { user.role >= Role.admin.rank() }
 
 pub fn check_is_admin(user: User) {
   if not is_admin(user) {
-    fail calls.forbidden("Only an admin can set the gap and the rate.")
+    fail calls.forbidden("Only an admin can set the gap, the rate and the minimum.")
   }
 }
 

@@ -1,4 +1,4 @@
-// The gap and the rate, which an admin sets for the whole county.
+// The gap, the rate and the minimum, which an admin sets for the whole county.
 import calls { Edit }
 import fields
 import server/backend { Tx, User }
@@ -80,7 +80,7 @@ export mutation set_terms(user: User, edit db: State, edit tx: Tx, change: Edit<
 
   line = TermsChange { at: tx.now, admin_email: account.person(db, user).email, was, now }
   set_gap(edit db, edit tx, pipes, now.gap)
-  db.rate = now.rate
+  (db.rate, db.minimum) = (now.rate, now.minimum)
   if now != was { db.terms_log.insert(db.terms_log.size(), line) }
   now
 }

@@ -1,7 +1,7 @@
 import tasks
 import test_tabs { css }
 import server/scenarios { TestClient, becomes_true, kill, start, wait }
-import ../share/terms { Rate }
+import ../share/terms { Minimum, Rate }
 import ./account { joined, signed_in }
 import ./findings { digs, inspect }
 import ./main { play }
@@ -16,6 +16,11 @@ with scenarios
 fn set(admin: TestClient, gap: Gap, rate: Rate, was_gap: Gap = 10) {
   change = Edit.of(Terms { gap: was_gap, rate: 185 }, Terms { gap, rate })
   _ = admin.send(Server.county.set_terms(change))
+}
+
+pub fn set_minimum(admin: TestClient, minimum: Minimum) {
+  was = admin.send(Server.county.current_terms())
+  _ = admin.send(Server.county.set_terms(Edit.of(was, Terms { ..was, minimum })))
 }
 
 test "a new rate changes open offers, and not what's been agreed" with test_tabs {
@@ -48,7 +53,8 @@ test "an agreement can be withdrawn after a new rate, and agreeing again is at t
 test "only an admin sets the terms" {
   play(() => {
     (cruz, _) = invited("cruz", :crew)
-    expect set(cruz, 5, 1) fails e and e.message == "Only an admin can set the gap and the rate."
+    expect set(cruz, 5, 1) fails e
+      and e.message == "Only an admin can set the gap, the rate and the minimum."
   })
 }
 
@@ -66,7 +72,7 @@ test "an admin sees what a gap would lapse, and saving it regroups every pipe" w
     tab.type("Gap (ft)", "8")
     expect tab.has_text(css(".alert"), "1 agreement would lapse") and tab.count(css(".trench")) == 4
     tab.click("Save")
-    expect tab.is_visible("The gap and the rate are saved.")
+    expect tab.is_visible("The gap, the rate and the minimum are saved.")
     tab.close()
 
     kill()
@@ -90,10 +96,10 @@ test "each change of the terms gets a line, which lasts through a restart" with 
     }
 
     shown = tab.texts(css("tbody td"))
-    expect shown.chunks(4).map(cells => cells.join(" | ")) == [
-      "Mar 1, 2027, 9:03 AM | al@example.com | 10 ft to 12 ft | $185 to $200",
-      "Mar 1, 2027, 9:01 AM | al@example.com | 10 ft, unchanged | $1 to $185",
-      "Mar 1, 2027, 9:00 AM | al@example.com | 10 ft, unchanged | $185 to $1",
+    expect shown.chunks(5).map(cells => cells.join(" | ")) == [
+      "Mar 1, 2027, 9:03 AM | al@example.com | 10 ft to 12 ft | $185 to $200 | $0, unchanged",
+      "Mar 1, 2027, 9:01 AM | al@example.com | 10 ft, unchanged | $1 to $185 | $0, unchanged",
+      "Mar 1, 2027, 9:00 AM | al@example.com | 10 ft, unchanged | $185 to $1 | $0, unchanged",
     ]
     tab.close()
 
@@ -189,5 +195,51 @@ test "a new gap that races the opening of a trench never lapses an agreement in 
     report = ann.send(Server.pipes.report(id))
     expect (report.terms.gap, report.job.stage, report.totals.agreed)
       == if report.terms.gap == 8 { (8, :inspected, 0) } else { (10, :open, 740) }
+  })
+}
+
+test "the minimum is saved with the rate, on one line of the log" with test_tabs {
+  play(() => {
+    admin = signed_in("admin")
+    set_minimum(admin, 900)
+    tab = admin.open_tab("/terms")
+    tab.type("Rate ($ a private foot)", "200")
+    tab.type("Minimum charge ($ a dig)", "1200.50")
+    tab.click("Save")
+    expect tab.texts(css("tbody td")).chunks(5).map(cells => cells[2..].join(" | ")) == [
+      "10 ft, unchanged | $185 to $200 | $900 to $1,200.50",
+      "10 ft, unchanged | $185, unchanged | $0 to $900",
+    ]
+    tab.close()
+
+    kill()
+    start([])
+    expect admin.send(Server.county.current_terms())
+      == Terms { gap: 10, rate: 200, minimum: 1_200.50 }
+  })
+}
+
+test "a minimum that's out of range or isn't an admin's is refused, and isn't logged"
+    with test_tabs {
+  play(() => {
+    (admin, (cruz, _), ann) = (signed_in("admin"), invited("cruz", :crew), joined("ann"))
+    tab = admin.open_tab("/terms")
+    for typed in ["-1", "10000.01", "900.005", ""] {
+      tab.type("Minimum charge ($ a dig)", typed)
+      tab.click("Save")
+      expect tab.attribute("Minimum charge ($ a dig)", "aria-invalid") == "true"
+    }
+
+    was = Terms { gap: 10, rate: 185 }
+    for person in [cruz, ann] {
+      expect person.send(Server.county.set_terms(Edit.of(was, Terms {
+        ..was,
+        minimum: 900,
+      }))) fails e and e.kind is :forbidden
+    }
+
+    set_minimum(admin, 0)
+    expect admin.send(Server.county.current_terms()) == was
+    expect admin.send(Server.county.log()).is_empty()
   })
 }

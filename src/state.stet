@@ -10,7 +10,7 @@ import server/private_rows { Private }
 import server/saved_state
 import server/store
 import ../share/digs { Gap }
-import ../share/terms { Rate, Terms }
+import ../share/terms { Minimum, Rate, Terms }
 import ./events { Event }
 import ./fair_changes
 import ./ledger { Action, Bill, Charge, Ledger }
@@ -63,7 +63,7 @@ pub BillIndexes is store.Indexes<Charge, Private<Ledger>> {
   }
 }
 
-// One save that changed the gap or the rate.
+// One save that changed the gap, the rate or the minimum.
 pub data TermsChange { at: Moment, admin_email: Text, was: Terms, now: Terms }
 
 pub type State {
@@ -82,12 +82,13 @@ pub type State {
 
   pub gap: Gap = 10,
   pub rate: Rate = 185,
+  pub minimum: Minimum = 0,
   pub terms_log: store.Table<Int, TermsChange> = store.Table(),  // in order, from 0
 }
 
 pub State is store.Tables
 
-pub fn State.terms(self) -> Terms { Terms { gap: @gap, rate: @rate } }
+pub fn State.terms(self) -> Terms { Terms { gap: @gap, rate: @rate, minimum: @minimum } }
 
 pub const database = saved_state.Database<State>.new()
 
@@ -112,7 +113,7 @@ pub State is saved_state.Stored {
   // proves that no change can break it.
   fn rules(before: State, after: State, edit tx: saved_state.Tx) {
     // A new table won't compile until it's listed here. Give it a rule, or write `name: _`.
-    State { people, pipes, history, bills, gap, rate, terms_log } = after
+    State { people, pipes, history, bills, gap, rate, minimum, terms_log } = after
     (is_crew, is_admin) = (tx.role >= Role.crew.rank(), tx.role >= Role.admin.rank())
 
     // A new State is valid and each change keeps it so, which lets the proofs below rely on that.
@@ -138,17 +139,16 @@ pub State is saved_state.Stored {
 
     tx.guard_rule("a person is added with their account's email address", emails_match)
 
-    has_same_terms = gap == before.gap and rate == before.rate
-    kept_terms =
-      tx.keeps_rule("only an admin sets the gap and the rate", has_same_terms or is_admin)
+    has_same_terms = gap == before.gap and rate == before.rate and minimum == before.minimum
+    kept_terms = tx.keeps_rule("only an admin sets the terms", has_same_terms or is_admin)
     proved require kept_terms
 
     log_is_intact = terms_log.all_old_rows(before.terms_log, _ => false)
-    kept_log = tx.keeps_rule("the log of the gap and the rate is only ever added to", log_is_intact)
+    kept_log = tx.keeps_rule("the log of the terms is only ever added to", log_is_intact)
     proved require kept_log
 
     is_logged = logs_just_the_change(before, after, tx)
-    kept_logging = tx.keeps_rule("each change of the gap or the rate gets one true line", is_logged)
+    kept_logging = tx.keeps_rule("each change of the terms gets one true line", is_logged)
     proved require kept_logging
 
     is_intact = history.all_old_rows(before.history, _ => false)

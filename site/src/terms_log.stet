@@ -1,4 +1,4 @@
-// The log of changes to the gap and the rate, newest first.
+// The log of changes to the gap, the rate and the minimum, newest first.
 import locale
 import extra/data_table { column }
 import ../../src/county { LogLine }
@@ -10,6 +10,7 @@ fn columns() -> List<data_table.Column> {
     column("admin_email", "Admin", sortable: false),
     column("gap", "Gap", has_data: false),
     column("rate", "Rate", has_data: false),
+    column("minimum", "Minimum", has_data: false),
   ]
 }
 
@@ -23,7 +24,8 @@ pub view TermsLog(lines: List<LogLine>) {
         "at" => "{locale.date_time(line.at)}"
         "admin_email" => "{line.admin_email}"
         "gap" => "{from_to("{line.was.gap} ft", "{line.now.gap} ft")}"
-        else => "{from_to(dollars(line.was.rate), dollars(line.now.rate))}"
+        "rate" => "{from_to(dollars(line.was.rate), dollars(line.now.rate))}"
+        else => "{from_to(dollars(line.was.minimum), dollars(line.now.minimum))}"
       }
     }
   </data_table.Table>

@@ -1,4 +1,4 @@
-// Where an admin sets the county's gap and rate.
+// Where an admin sets the county's gap, rate and minimum.
 import editing { Draft }
 import widgets/toasts
 import ../../share/digs { Gap }
@@ -24,7 +24,7 @@ view TermsScreen() at "/terms" in Shell {
     key={1}
     on.submit={
       await Server.county.set_terms(form)
-      toasts.show("The gap and the rate are saved.", kind: :success)
+      toasts.show("The gap, the rate and the minimum are saved.", kind: :success)
     }
   >
     <div class="columns">
@@ -40,6 +40,13 @@ view TermsScreen() at "/terms" in Shell {
         hint="Agreements that have been made keep their old rate."
         inputmode="decimal"
         value={edit @draft.rate}
+        required
+      />
+      <Field
+        label="Minimum charge ($ a dig)"
+        hint="For a dig that has no county foot. Agreements keep their old minimum."
+        inputmode="decimal"
+        value={edit @draft.minimum}
         required
       />
     </div>
