@@ -1,6 +1,6 @@
 // What the county sets for every pipe.
 import ./digs { Gap }
-import ./feet { Stretch }
+import ./feet { Distance, Stretch }
 
 pub type Usd = Decimal(2)
 
@@ -16,4 +16,15 @@ pub fn price(private_feet: Stretch, rate: Rate) -> Usd {
   claim result.units == rate.units * (private_feet.to - private_feet.from)
 
   rate * private_feet.length()
+}
+
+// What the homeowner pays for a dig. If it has a county foot, the county opens that hole anyway.
+pub fn dig_price(dig: Stretch, county_line: Distance, rate: Rate, minimum: Minimum) -> Usd {
+  feet = dig.private_part(county_line) else return 0
+  if dig.to > county_line { price(feet, rate) } else { max(price(feet, rate), minimum) }
+}
+
+// Only the minimum can make an amount more than its feet come to.
+pub fn is_minimum_charge(amount: Usd, private_feet: Stretch, rate: Rate) -> Bool {
+  amount > price(private_feet, rate)
 }

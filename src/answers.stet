@@ -1,14 +1,45 @@
 // The private feet of each dig are offered to the homeowner. An answer is about exactly those feet,
-// and stands for as long as they're on offer.
+// and stands for as long as they're on offer. An agreement is about their price too.
 part of pipe
 
 // `closed` isn't the homeowner's choice. It means that the crew have moved on with no agreement.
 pub type Choice = agreed | declined | closed
 
-// `rate` was the county's at the time, so a later rate doesn't change an agreed price.
-pub data Answer { feet: Stretch, rate: Rate, choice: Choice, at: Moment }
+// `rate` and `minimum` were the county's at the time, so later ones don't change an agreed price.
+// `is_at_minimum` means that the minimum was the price.
+pub data Answer {
+  feet: Stretch,
+  rate: Rate,
+  choice: Choice,
+  at: Moment,
+  minimum: Minimum = 0,
+  is_at_minimum: Bool = false,
+}
 
-pub fn Answer.price(self) -> Usd { terms.price(@feet, @rate) }
+pub fn Answer.price(self) -> Usd {
+  if @is_at_minimum { @minimum } else { terms.price(@feet, @rate) }
+}
+
+// A pipe's unfinished digs at one gap, which is all that decides whether an answer stands.
+pub data Plan { digs: List<Stretch>, county_line: Distance }
+
+pub fn Pipe.plan(self, gap: Gap) -> Plan {
+  Plan { digs: @digs(gap), county_line: @details.county_line }
+}
+
+// The answer's feet are on offer, and if it's an agreement, its own terms still give its price.
+// That can change with the same feet, if their dig gains its first county foot or loses its last.
+pub fn Plan.upholds(self, answer: Answer) -> Bool {
+  @digs.any(dig => {
+    dig.private_part(@county_line) == answer.feet
+      and (answer.choice is not :agreed
+        or terms.dig_price(dig, @county_line, answer.rate, answer.minimum) == answer.price())
+  })
+}
+
+pub fn Plan.dig_offering(self, feet: Stretch) -> Stretch? {
+  @digs.first_where(dig => dig.private_part(@county_line) == feet)
+}
 
 pub fn Pipe.offers(self, gap: Gap) -> List<Stretch> {
   @digs(gap).filter_map(dig => dig.private_part(@details.county_line))
@@ -42,22 +73,23 @@ pub fn Pipe.give_answer(edit self, answer: Answer) {
   @answers.push(answer)
 }
 
-// The agreements whose feet wouldn't be on offer at this gap.
+// The agreements whose feet or price would change at this gap.
 pub fn Pipe.lapsing(self, gap: Gap) -> List<Answer> {
-  offers = @offers(gap)
-  @answers.filter(answer => answer.choice is :agreed and not offers.has(answer.feet))
+  plan = @plan(gap)
+  @answers.filter(answer => answer.choice is :agreed and not plan.upholds(answer))
 }
 
-// This pipe is `was`, with just those of its answers whose feet are still on offer.
+// This pipe is `was`, with just those of its answers that its digs still uphold.
 pub spec fn Pipe.is_what_stands_of(self, was: Pipe, gap: Gap) -> Bool {
   identical(self, Pipe { ..was, answers: @answers, lapsed: @lapsed })
     and @offers(gap) == was.offers(gap)
+    and @digs(gap) == was.digs(gap)
     and every answer: Answer {
-      @answers.has(answer) == (was.answers.has(answer) and @offers(gap).has(answer.feet))
+      @answers.has(answer) == (was.answers.has(answer) and @plan(gap).upholds(answer))
     }
 }
 
-// Drops each answer whose feet are no longer on offer, and returns those that were agreements.
+// Drops each answer that the digs no longer uphold, and returns those that were agreements.
 pub fn Pipe.lapse_answers(edit self, gap: Gap) -> List<Answer> {
   claim @is_what_stands_of(old self, gap)
 
@@ -65,8 +97,11 @@ pub fn Pipe.lapse_answers(edit self, gap: Gap) -> List<Answer> {
   claim every answer in @answers {
     every dig in @digs(gap) {
       if dig.overlaps(answer.feet) {
-        dig.private_part(@details.county_line) is some(feet)
-          and terms.price(feet, answer.rate) == answer.price()
+        dig.private_part(@details.county_line) == answer.feet
+          and if answer.choice is :agreed {
+            terms.dig_price(dig, @details.county_line, answer.rate, answer.minimum)
+              == answer.price()
+          }
       }
     }
   }
@@ -77,9 +112,9 @@ pub fn Pipe.lapse_answers(edit self, gap: Gap) -> List<Answer> {
       == (answer.choice is :agreed and (old @answers).has(answer) and not @answers.has(answer))
   }
 
-  offers = @offers(gap)
+  (plan, offers) = (@plan(gap), @offers(gap))
   lapsing = @lapsing(gap)
-  @answers.retain(answer => offers.has(answer.feet))
+  @answers.retain(answer => plan.upholds(answer))
   @lapsed.extend(lapsing)
   @lapsed.retain(answer => offers.any(feet => feet.overlaps(answer.feet)))
   lapsing

@@ -117,10 +117,10 @@ fn set_gap(edit db: State, edit tx: Tx, pipes: Map<Text, Pipe>, gap: Gap) {
   proof if (old db).is_valid() { regrouped_state_is_valid(old db, db) }
 }
 
-// The trench is open, and at this gap an agreement there would lose its feet.
+// The trench is open, and at this gap an agreement there would lose its feet or its price.
 spec fn is_in_the_way(pipe: Pipe?, gap: Gap) -> Bool {
   pipe is some(found) and found.stage is :open and any answer in found.answers {
-    answer.choice is :agreed and not found.offers(gap).has(answer.feet)
+    answer.choice is :agreed and not found.plan(gap).upholds(answer)
   }
 }
 
@@ -136,7 +136,7 @@ spec fn has_logged(before: State, after: State, user: User, at: Moment) -> Bool 
     and (line.at, line.was, line.now) == (at, before.terms(), after.terms())
 }
 
-// The pipe has lost just the answers whose feet aren't on offer at the new gap.
+// The pipe has lost just the answers that its digs don't uphold at the new gap.
 spec fn is_regrouped(before: State, after: State, id: Str) -> Bool {
   was = before.pipe(id) else return after.pipes.row(id) is none
   after.pipe(id) is some(now)

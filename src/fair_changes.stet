@@ -90,7 +90,7 @@ pub proof fn editing(was: Pipe, edited: Pipe, now: Pipe, author: Author, terms: 
     } else {
       any answer in edited.answers {
         answer.choice is :agreed
-          and not edited.offers(terms.gap).has(answer.feet)
+          and not edited.plan(terms.gap).upholds(answer)
           and owed == :lapsed(answer.feet, answer.price())
       }
     }

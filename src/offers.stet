@@ -2,6 +2,7 @@
 // shown, so nobody answers one that they haven't seen.
 import calls { Seen }
 import server/backend { Tx, User }
+import ../share/terms { is_minimum_charge }
 import ./access
 import ./credit
 import ./events { Event }
@@ -67,8 +68,8 @@ spec fn may_answer(db: State, user: User, id: Str, shown: Offer) -> Bool {
 
   pipe = access.visible(db, user, id) else return false
   db.people.row(user.id)?.email == pipe.owner()
-    and pipe.offers(db.gap).has(shown.feet)
-    and shown == Offer(pipe, shown.feet, db.rate)
+    and pipe.plan(db.gap).dig_offering(shown.feet) is some(dig)
+    and report.offer_on(pipe, dig, db.terms()) == shown
     and shown.choice != :closed
 }
 
@@ -97,7 +98,15 @@ fn answer(user: User, edit db: State, edit tx: Tx, id: Str, seen: Seen<Offer>, c
     withdrawals.check_may_agree(db, user, id, tx.now)
   }
 
-  given = Answer { feet: offer.feet, rate: offer.rate, choice, at: tx.now }
+  given = Answer {
+    feet: offer.feet,
+    rate: offer.rate,
+    choice,
+    at: tx.now,
+    minimum: db.minimum,
+    is_at_minimum: is_minimum_charge(offer.price, offer.feet, offer.rate),
+  }
+
   pipe.give_answer(given)
   saving.save(edit db, edit tx, id, pipe, [event_for(offer, choice)])
 
@@ -106,8 +115,8 @@ fn answer(user: User, edit db: State, edit tx: Tx, id: Str, seen: Seen<Offer>, c
       earlier.feet != offer.feet or offer.choice == earlier.choice
     }
 
-    prove every earlier in was.answers { was.offers(db.gap).has(earlier.feet) }
-    prove now.offers(db.gap) == was.offers(db.gap)
+    prove every earlier in was.answers { was.plan(db.gap).upholds(earlier) }
+    prove now.digs(db.gap) == was.digs(db.gap)
     author = (old db).author(user.id, user.role)
     fair_changes.answering(was, now, author, db.terms(), given, event_for(offer, choice))
     prove db.is_valid()
@@ -123,9 +132,8 @@ fn event_for(offer: Offer, choice: Choice) -> Event {
 const has_changed = "This offer has changed since you saw it. Look it over, and decide again."
 
 fn unchanged_offer(db: State, pipe: Pipe, seen: Seen<Offer>) -> Offer {
-  feet = seen.value.feet
-  if not pipe.offers(db.gap).has(feet) { fail calls.invalid(has_changed) }
-  offer = Offer(pipe, feet, db.rate)
+  dig = pipe.plan(db.gap).dig_offering(seen.value.feet) else fail calls.invalid(has_changed)
+  offer = report.offer_on(pipe, dig, db.terms()) else panic("that dig has those feet")
   seen.check_unchanged(offer, message: has_changed)
   offer
 }

@@ -13,7 +13,7 @@ import ../share/defects { Defect, Finding }
 import ../share/digs { Gap }
 import ../share/feet { Distance, Foot, Length, Stretch }
 import ../share/refusals
-import ../share/terms { Rate, Terms, Usd }
+import ../share/terms { Minimum, Rate, Terms, Usd }
 
 const max_defects = 200
 

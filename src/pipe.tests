@@ -66,6 +66,10 @@ pub fn agreement(feet: Stretch) -> Answer {
   Answer { feet, rate: 185, choice: :agreed, at: Moment.epoch() }
 }
 
+pub fn minimum_agreement(feet: Stretch, minimum: Minimum = 900) -> Answer {
+  Answer { ..agreement(feet), minimum, is_at_minimum: true }
+}
+
 // A pipe whose homeowner has agreed to every offer, at a gap of 10 ft.
 pub fn agreed_pipe(cracks: [Foot]) -> Pipe {
   var pipe = sample_pipe(cracks)

@@ -3,7 +3,7 @@ import email { Email }
 import ../share/defects { Defect }
 import ../share/digs { Gap }
 import ../share/feet { Stretch, length_of }
-import ../share/terms { Rate, Terms, Usd, price }
+import ../share/terms { Rate, Terms, Usd, dig_price }
 import ./pipe { Answer, Choice, Details, Pipe, Repair, Stage }
 
 // A dig's private feet, with all that the homeowner's answer depends on. `choice` is none until
@@ -75,7 +75,7 @@ pub fn Report.new(id: Str, pipe: Pipe, terms: Terms, is_mine: Bool) -> Report {
 
   claim every dig in result.digs {
     if dig.finished_at is none {
-      shows_planned(dig, pipe, terms.rate)
+      shows_planned(dig, pipe, terms)
     } else {
       any repair in pipe.repairs { shows_finished(dig, repair, pipe.details, is_mine) }
     }
@@ -120,18 +120,16 @@ pub proof fn same_job_is_same_digging(seen: Pipe, seen_gap: Gap, now: Pipe, gap:
 pub fn planned_digs(pipe: Pipe, terms: Terms) -> List<Dig> {
   claim result.map(dig => dig.feet) == pipe.digs(terms.gap)
   claim result.sum(cents_owed) == 0
-  claim every dig in result {
-    dig.finished_at is none and shows_planned(dig, pipe, terms.rate)
-  }
+  claim every dig in result { dig.finished_at is none and shows_planned(dig, pipe, terms) }
 
-  pipe.digs(terms.gap).map(feet => planned(pipe, feet, terms.rate))
+  pipe.digs(terms.gap).map(feet => planned(pipe, feet, terms))
 }
 
-fn planned(pipe: Pipe, feet: Stretch, rate: Rate) -> Dig {
+fn planned(pipe: Pipe, feet: Stretch, terms: Terms) -> Dig {
   lapsed = pipe.lapsed.filter(answer => answer.feet.overlaps(feet))
   Dig {
     ..outline(pipe, feet, pipe.defects_in(feet)),
-    private: feet.private_part(pipe.details.county_line).map(part => Offer(pipe, part, rate)),
+    private: offer_on(pipe, feet, terms),
     lapses: lapsed.map(answer => Lapse { feet: answer.feet, price: answer.price() }),
     to_dig: pipe.feet_to_dig(feet),
   }
@@ -171,13 +169,18 @@ pub fn dig_id(defects: [Defect]) -> Int {
   defects.map(defect => defect.number).min() else panic("every dig has a defect")
 }
 
-pub fn Offer.new(pipe: Pipe, feet: Stretch, rate: Rate) -> Offer {
-  claim result.feet == feet and is_priced_right(result, pipe, rate)
+// Returns none if the dig has no private feet.
+pub fn offer_on(pipe: Pipe, dig: Stretch, terms: Terms) -> Offer? {
+  claim result?.feet == dig.private_part(pipe.details.county_line)
+  claim if result is some(offer) { is_priced_right(offer, dig, pipe, terms) }
 
   // Nobody is offered repaired feet without being told, and no foot is counted twice.
-  claim (result.repaired_before > 0) == pipe.repairs.any(repair => repair.feet.overlaps(feet))
-  claim result.repaired_before <= feet.length()
+  claim if result is some(offer) {
+    (offer.repaired_before > 0) == pipe.repairs.any(repair => repair.feet.overlaps(offer.feet))
+      and offer.repaired_before <= offer.feet.length()
+  }
 
+  feet = try dig.private_part(pipe.details.county_line)
   answer = pipe.answer_for(feet)
   (is_final, repaired_before) = (pipe.stage is :open, pipe.repaired_feet_in(feet))
   if answer is some(given) and given.choice is :agreed {
@@ -187,8 +190,8 @@ pub fn Offer.new(pipe: Pipe, feet: Stretch, rate: Rate) -> Offer {
   choice: Choice? = if pipe.stage is :closed { :closed } else { answer?.choice }
   Offer {
     feet,
-    rate,
-    price: price(feet, rate),
+    rate: terms.rate,
+    price: dig_price(dig, pipe.details.county_line, terms.rate, terms.minimum),
     choice,
     answered_at: answer?.at,
     is_final,
@@ -197,7 +200,7 @@ pub fn Offer.new(pipe: Pipe, feet: Stretch, rate: Rate) -> Offer {
 }
 
 fn as_answered(answer: Answer) -> Offer {
-  Answer { feet, rate, choice, at } = answer
+  Answer { feet, rate, choice, at, .. } = answer
   Offer { feet, rate, price: answer.price(), choice, answered_at: at }
 }
 
@@ -224,6 +227,10 @@ fn Totals.new(digs: [Dig]) -> Totals {
 
 spec fn cents(feet: Stretch, rate: Rate) -> Int { rate.units * (feet.to - feet.from) }
 
+spec fn cents_agreed(answer: Answer) -> Int {
+  if answer.is_at_minimum { answer.minimum.units } else { cents(answer.feet, answer.rate) }
+}
+
 // What the pipe's present homeowner has been charged.
 spec fn cents_billed(pipe: Pipe) -> Int {
   pipe.repairs.sum(repair => {
@@ -233,30 +240,34 @@ spec fn cents_billed(pipe: Pipe) -> Int {
 
 spec fn cents_charged(repair: Repair) -> Int {
   if repair.agreement is some(answer) and answer.choice is :agreed {
-    cents(answer.feet, answer.rate)
+    cents_agreed(answer)
   } else {
     0
   }
 }
 
 // The dig is split at the county line, and only the feet before it have a price.
-spec fn shows_planned(dig: Dig, pipe: Pipe, rate: Rate) -> Bool {
+spec fn shows_planned(dig: Dig, pipe: Pipe, terms: Terms) -> Bool {
   dig.county == dig.feet.county_part(pipe.details.county_line)
     and dig.charged_to is none
     and dig.private?.feet == dig.feet.private_part(pipe.details.county_line)
-    and if dig.private is some(offer) { is_priced_right(offer, pipe, rate) }
+    and if dig.private is some(offer) { is_priced_right(offer, dig.feet, pipe, terms) }
 }
 
-// The price is the feet times the rate that was agreed, or if none was, the county's `rate`.
-spec fn is_priced_right(offer: Offer, pipe: Pipe, rate: Rate) -> Bool {
+// The price is the one that was agreed. If none was, it's the feet times the county's rate, or on a
+// dig that has no county foot, the county's minimum if that's more.
+spec fn is_priced_right(offer: Offer, dig: Stretch, pipe: Pipe, terms: Terms) -> Bool {
   agreements = pipe.answers.filter(answer => answer.choice is :agreed and answer.feet == offer.feet)
-  has_its_rate = if offer.choice == :agreed {
-    any answer in agreements { answer.rate == offer.rate }
-  } else {
-    offer.rate == rate and if pipe.has_one_answer_each() { agreements.is_empty() }
+  if offer.choice == :agreed {
+    return any answer in agreements {
+      answer.rate == offer.rate and offer.price.units == cents_agreed(answer)
+    }
   }
 
-  has_its_rate and offer.price.units == cents(offer.feet, offer.rate)
+  least = if dig.county_part(pipe.details.county_line) is none { terms.minimum.units } else { 0 }
+  offer.rate == terms.rate
+    and offer.price.units == max(cents(offer.feet, terms.rate), least)
+    and if pipe.has_one_answer_each() { agreements.is_empty() }
 }
 
 spec fn shows_finished(dig: Dig, repair: Repair, details: Details, is_mine: Bool) -> Bool {
@@ -267,7 +278,7 @@ spec fn shows_finished(dig: Dig, repair: Repair, details: Details, is_mine: Bool
     and dig.county == dig.feet.county_part(details.county_line)
     and dig.private?.feet == repair.agreement?.feet
     and if (dig.private, repair.agreement) is (some(offer), some(answer)) {
-      offer.rate == answer.rate and offer.price.units == cents(answer.feet, answer.rate)
+      offer.rate == answer.rate and offer.price.units == cents_agreed(answer)
     }
 }
 

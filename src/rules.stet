@@ -3,8 +3,7 @@
 import ../share/digs { Gap }
 import ../share/terms { Terms }
 import ./events { Event }
-import ./pipe { Answer, Pipe }
-import ../share/feet { Stretch }
+import ./pipe { Answer, Pipe, Plan }
 
 // `was` is none for a pipe that's being added, and `now` for one that's being removed.
 pub data Change { was: Pipe?, now: Pipe? }
@@ -45,8 +44,8 @@ pub fn is_open_to(pipe: Pipe, answer: Answer, terms: Terms) -> Bool {
     earlier.feet == answer.feet and (earlier.choice is :closed or earlier.choice == answer.choice)
   })
 
-  pipe.offers(terms.gap).has(answer.feet)
-    and (answer.choice is not :agreed or answer.rate == terms.rate)
+  pipe.plan(terms.gap).upholds(answer)
+    and (answer.choice is not :agreed or (answer.rate == terms.rate and answer.minimum == terms.minimum))
     and pipe.stage is not :closed
     and not is_settled
 }
@@ -62,14 +61,14 @@ pub fn Change.leaves_closing_to_crew(self, author: Author, gap: Gap) -> Bool {
     })
 }
 
-// An agreement whose feet are still on offer can only go if it's withdrawn in time.
+// An agreement whose feet and price are still on offer can only go if it's withdrawn in time.
 pub fn Change.honors_agreements(self, author: Author, gap: Gap) -> Bool {
   was = @was else return true
   now = @now else return was.answers.all(answer => answer.choice is not :agreed)
   if was.owner() != now.owner() or (author.owns(now) and now.stage is not :open) { return true }
-  offers = now.offers(gap)
+  plan = now.plan(gap)
   was.answers.all(answer => {
-    answer.choice is not :agreed or now.answers.has(answer) or not offers.has(answer.feet)
+    answer.choice is not :agreed or now.answers.has(answer) or not plan.upholds(answer)
   })
 }
 
@@ -127,21 +126,21 @@ pub fn Change.lines_owed(self, gap: Gap) -> List<Event> {
       and not finished.any(repair => repair.agreement == answer)
   })
 
-  (is_transferred, offers) = (was.details.owner_email != now.details.owner_email, now.offers(gap))
+  (is_transferred, plan) = (was.details.owner_email != now.details.owner_email, now.plan(gap))
   made.map(answer => Event.agreed(answer.feet, answer.price()))
-    + ended.map(answer => ending_of(answer, is_transferred, offers))
+    + ended.map(answer => ending_of(answer, is_transferred, plan))
     + finished.map(repair => Event.finished(repair.feet, repair.agreement?.price()))
 }
 
 // How an agreement ended, if it wasn't by its dig being finished.
-fn ending_of(agreement: Answer, is_transferred: Bool, offers: [Stretch]) -> Event {
+fn ending_of(agreement: Answer, is_transferred: Bool, plan: Plan) -> Event {
   if is_transferred { return :transferred }
-  if offers.has(agreement.feet) { return :withdrew(agreement.feet) }
+  if plan.upholds(agreement) { return :withdrew(agreement.feet) }
   :lapsed(agreement.feet, agreement.price())
 }
 
 pub fn answers_fit(pipe: Pipe?, gap: Gap) -> Bool {
   found = pipe else return true
-  offers = found.offers(gap)
-  found.answers.all(answer => offers.has(answer.feet))
+  plan = found.plan(gap)
+  found.answers.all(answer => plan.upholds(answer))
 }

@@ -21,7 +21,7 @@ pub fn save(edit db: State, edit tx: Tx, id: Str, take pipe: Pipe, take events: 
   claim db.has_history_of(old db)
   claim every event in events { has_new_line(id, event, old db, db) }
   claim every answer in pipe.answers {
-    if answer.choice is :agreed and not pipe.offers(db.gap).has(answer.feet) {
+    if answer.choice is :agreed and not pipe.plan(db.gap).upholds(answer) {
       has_new_line(id, :lapsed(answer.feet, answer.price()), old db, db)
     }
   }

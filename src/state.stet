@@ -167,7 +167,7 @@ pub State is saved_state.Stored {
     as_offered =
       every_change(before, after, change => change.answers_only_open_offers(before.terms()))
     tx.guard_rule(
-      "an answer is to an open offer, and an agreement is at the county's rate",
+      "an answer is to an open offer, and an agreement is on the county's terms",
       as_offered,
     )
     proved require if starts_valid { as_offered }
@@ -177,7 +177,7 @@ pub State is saved_state.Stored {
     proved require if starts_valid { stay_closed }
 
     are_honored = every_change(before, after, change => change.honors_agreements(author, gap))
-    tx.guard_rule("an agreement stands until its feet change", are_honored)
+    tx.guard_rule("an agreement stands until its feet or its price change", are_honored)
     proved require if starts_valid { are_honored }
 
     are_spared = every_change(before, after, change => change.spares_open_trench(gap != before.gap))
@@ -275,10 +275,13 @@ pub State is saved_state.Stored {
     checks.guard_rule("a pipe is private to the homeowner that it names", are_filed)
 
     all_fit = pipes.all_changes(before.pipes, (_, _, row) => answers_fit(row, gap))
-    checks.guard_rule("an answer lapses when its feet change", all_fit)
+    checks.guard_rule("an answer lapses when its feet or its agreed price change", all_fit)
 
     fit_new_gap = gap == before.gap or pipes.all().values().all(row => answers_fit(row, gap))
-    checks.guard_rule("an answer lapses when a new gap changes its feet", fit_new_gap)
+    checks.guard_rule(
+      "an answer lapses when a new gap changes its feet or its agreed price",
+      fit_new_gap,
+    )
 
     one_each = pipes.all_changes(before.pipes, (_, _, row) => has_one_answer_each(row))
     checks.guard_rule("an offer has one answer at most", one_each)

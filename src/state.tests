@@ -2,9 +2,11 @@
 // would notice if a rule were weakened or removed. Each names the rule that it expects to break,
 // or another rule could hide that.
 import calls { CallError }
-import ../share/feet { Distance, Stretch }
+import ../share/feet { Distance, Foot, Stretch }
 import ./billing
-import ./pipe { Answer, Stage, agreed_pipe, agreement, crack_at, sample_details, sample_pipe }
+import ./pipe {
+  Answer, Stage, agreed_pipe, agreement, crack_at, minimum_agreement, sample_details, sample_pipe,
+}
 
 const anns_feet = Stretch { from: 36, to: 40 }
 const anns_dig = Stretch { from: 36, to: 45 }
@@ -137,8 +139,8 @@ test "each change of the terms gets one true line" {
   expect misleading == rule
 }
 
-test "an answer lapses when a new gap changes its feet" {
-  rule = "an answer lapses when a new gap changes its feet"
+test "an answer lapses when a new gap changes its feet or its agreed price" {
+  rule = "an answer lapses when a new gap changes its feet or its agreed price"
   expect verdict("al", :admin, db => set_terms(edit db, "al", 8, 185)) == rule
 }
 
@@ -170,11 +172,28 @@ test "only a pipe's homeowner agrees or declines" {
   expect pipe_verdict("cruz", :crew, pipe => pipe.details = sample_details("bo")) == rule
 }
 
-test "an answer lapses when its feet change" {
-  rule = "an answer lapses when its feet change"
+test "an answer lapses when its feet or its agreed price change" {
+  rule = "an answer lapses when its feet or its agreed price change"
   expect pipe_verdict("cruz", :crew, pipe => pipe.record(crack_at(30))) == rule
   lapsing = pipe_verdict("cruz", :crew, lines: [:lapsed(anns_feet, 740)], pipe => {
     pipe.record(crack_at(30))
+    _ = pipe.lapse_answers(10)
+  })
+
+  expect lapsing == allowed
+}
+
+// Ann has agreed to the minimum of $900 for 39–40 ft.
+fn at_minimum() -> Pipe {
+  Pipe { ..sample_pipe([39]), answers: [minimum_agreement(Stretch { from: 39, to: 40 })] }
+}
+
+test "an agreement lapses when its price changes, though its feet don't" {
+  lapsed = Event.lapsed(Stretch { from: 39, to: 40 }, 900)
+  expect pipe_verdict("cruz", :crew, at_minimum(), pipe => pipe.record(crack_at(40)))
+    == "an answer lapses when its feet or its agreed price change"
+  lapsing = pipe_verdict("cruz", :crew, at_minimum(), [lapsed], pipe => {
+    pipe.record(crack_at(40))
     _ = pipe.lapse_answers(10)
   })
 
@@ -213,8 +232,8 @@ test "a closed job has no answers" {
   expect closing == "a closed job has no answers"
 }
 
-test "an answer is to an open offer, and an agreement is at the county's rate" {
-  rule = "an answer is to an open offer, and an agreement is at the county's rate"
+test "an answer is to an open offer, and an agreement is on the county's terms" {
+  rule = "an answer is to an open offer, and an agreement is on the county's terms"
   (unanswered, fair) = (sample_pipe([36, 44]), agreement(anns_feet))
   expect answering(Pipe { ..unanswered, stage: each(:inspected, :open) }, fair) == allowed
   expect answering(unanswered, Answer { ..fair, rate: each(184.99, 185.01) }) == rule
@@ -222,6 +241,25 @@ test "an answer is to an open offer, and an agreement is at the county's rate" {
   expect answering(Pipe { ..unanswered, stage: :closed }, fair) == rule
   expect answering(passed_over(), agreement(Stretch { from: 36, to: 37 })) == rule
   expect answering(Pipe { ..unanswered, answers: [Answer { ..fair, rate: 150 }] }, fair) == rule
+}
+
+test "an agreement has the county's minimum, and is at that price just if its dig calls for it" {
+  (cracks, minimum, is_at_minimum, is_fair): (List<Foot>, Minimum, Bool, Bool) = each(
+    ([39], 900, true, true),
+    ([39], 900, false, false),
+    ([39], 800, true, false),
+    ([39, 40], 900, false, true),
+    ([39, 40], 900, true, false),
+    ([39, 40], 0, false, false),
+  )
+
+  answer = Answer { ..agreement(Stretch { from: 39, to: 40 }), minimum, is_at_minimum }
+  change = Change {
+    was: sample_pipe(cracks),
+    now: Pipe { ..sample_pipe(cracks), answers: [answer] },
+  }
+
+  expect change.answers_only_open_offers(Terms { gap: 10, rate: 185, minimum: 900 }) == is_fair
 }
 
 test "an answer can't be to terms that are set in the same change" {
@@ -233,7 +271,7 @@ test "an answer can't be to terms that are set in the same change" {
     db.pipes.put("1", Private(now.owner(), now))
   })
 
-  expect both == "an answer is to an open offer, and an agreement is at the county's rate"
+  expect both == "an answer is to an open offer, and an agreement is on the county's terms"
 }
 
 test "only the crew close or reopen an offer" {
@@ -243,8 +281,8 @@ test "only the crew close or reopen an offer" {
   expect pipe_verdict("ann", :homeowner, pipe => pipe.answers[0].choice = :closed) == rule
 }
 
-test "an agreement stands until its feet change" {
-  rule = "an agreement stands until its feet change"
+test "an agreement stands until its feet or its price change" {
+  rule = "an agreement stands until its feet or its price change"
   expect pipe_verdict(
     "ann",
     :homeowner,

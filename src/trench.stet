@@ -52,7 +52,7 @@ export mutation finish(user: User, edit db: State, edit tx: Tx, id: Text, seen: 
 
   proof if (old db).is_valid() and ((old db).pipe(id), db.pipe(id)) is (some(was), some(now)) {
     prove was.digs(db.gap).has(dig.feet) and was.has_one_answer_each()
-    prove every answer in was.answers { was.offers(db.gap).has(answer.feet) }
+    prove every answer in was.answers { was.plan(db.gap).upholds(answer) }
     fair_changes.finishing(was, now, (old db).author(user.id, user.role), db.terms(), repair)
   }
 }

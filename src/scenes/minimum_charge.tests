@@ -1,0 +1,157 @@
+// The minimum charge, from the offer to the bill.
+import calls { Edit }
+import tasks
+import server/scenarios { TestClient, kill, start }
+import ../../share/feet { Foot }
+import ../../share/terms { Minimum, Terms, Usd }
+import ../account { joined, signed_in }
+import ../bill_lists
+import ../bills { gist, read_bill }
+import ../county { set_minimum }
+import ../events { Event }
+import ../findings { digs, inspect }
+import ../history
+import ../main { play }
+import ../offers { agree_to, first_choice, seen_offer }
+import ../pipe { crack_at }
+import ../pipes
+import ../trench { book_day, finish_dig, open_trench }
+
+with scenarios
+
+// Returns the admin, Ann, and her pipe's id.
+fn county_with(minimum: Minimum, cracks: [Foot]) -> (TestClient, TestClient, Text) {
+  (admin, ann) = (signed_in("admin"), joined("ann"))
+  set_minimum(admin, minimum)
+  id = inspect(admin, "ann", cracks)
+  (admin, ann, id)
+}
+
+fn prices(person: TestClient, id: Str) -> List<Usd?> {
+  digs(person, id).map(dig => dig.private?.price)
+}
+
+fn last_event(person: TestClient, id: Str) -> Event {
+  person.send(Server.history.latest(id, 1)).lines[0].event
+}
+
+fn change_terms(admin: TestClient, now: Terms) {
+  _ = admin.send(Server.county.set_terms(Edit.of(admin.send(Server.county.current_terms()), now)))
+}
+
+test "the minimum raises only an offer on a dig that has no county foot" {
+  play(() => {
+    (admin, ann, id) = county_with(0, [12, 36, 44, 70])
+    expect ann.send(Server.pipes.report(id)).totals.undecided == 925
+    set_minimum(admin, 900)
+    expect prices(ann, id) == [900, 740, none]
+    expect ann.send(Server.pipes.report(id)).totals.undecided == 1_640
+    expect admin.send(Server.county.log()).map(line => (line.was.minimum, line.now.minimum))
+      == [(0, 900)]
+  })
+}
+
+test "a dig that ends at the county line has no county foot" {
+  play(() => {
+    (admin, ann, id) = county_with(900, [39])
+    expect prices(ann, id) == [900] and prices(admin, inspect(admin, "bo", [39, 40])) == [185]
+  })
+}
+
+test "an agreement keeps its minimum, and is charged and billed at it" {
+  play(() => {
+    (admin, ann, id) = county_with(900, [12])
+    agree_to(ann, id)
+    change_terms(admin, Terms { gap: 10, rate: 200, minimum: each(1_200, 0) })
+    expect admin.send(Server.county.log()).size == 2
+    expect first_choice(ann, id) == :agreed and prices(ann, id) == [900]
+    open_trench(admin, id)
+    finish_dig(admin, id)
+    for _ in 0..2 {
+      expect last_event(ann, id) is :finished(_, charge) and charge == 900
+      expect gist(read_bill(ann)) == "1: ann@example.com, 12 ann Lane, 12–13 ft at 185.00 is 900.00"
+      expect ann.send(Server.pipes.report(id)).totals.charged == 900
+      expect ann.send(Server.bill_lists.mine()).totals.owed == 900
+      kill()
+      start([])
+    }
+  })
+}
+
+test "an offer is out of date just if a new minimum has changed its price" {
+  play(() => {
+    (admin, ann, id) = county_with(0, [12, 36, 44])
+    (lone, shared) = (seen_offer(ann, id, 0), seen_offer(ann, id, 1))
+    set_minimum(admin, 900)
+    expect ann.send(Server.offers.agree(id, lone)) fails e
+      and e.message.starts_with("This offer has changed")
+    expect last_event(ann, id) is :found(_)
+    agree_to(ann, id)
+    expect last_event(ann, id) == :agreed(lone.value.feet, 900)
+    ann.send(Server.offers.agree(id, shared))
+    expect last_event(ann, id) == :agreed(shared.value.feet, 740)
+  })
+}
+
+test "an agreement that races a new minimum is at the price that was shown, or is refused" {
+  play(() => {
+    (admin, ann, id) = county_with(0, [12])
+    was = Terms { gap: 10, rate: 185 }
+    racing = [
+      ann.new_call(Server.offers.agree(id, seen_offer(ann, id))),
+      admin.new_call(Server.county.set_terms(Edit.of(was, Terms { ..was, minimum: 900 }))),
+    ]
+    replies = simulate(only: [], () => tasks.map_index(2, i => racing[i].send()))
+    totals = ann.send(Server.pipes.report(id)).totals
+    expect (totals.agreed, totals.undecided)
+      == if replies[0].status() < 300 { (185, 0) } else { (0, 900) }
+  })
+}
+
+test "an agreement to the minimum lapses when a finding gives its dig a county foot" {
+  play(() => {
+    (admin, ann, id) = county_with(900, [39])
+    agree_to(ann, id)
+    admin.send(Server.findings.record(id, crack_at(40)))
+    expect first_choice(ann, id) is none and prices(ann, id) == [185]
+    expect last_event(ann, id) is :lapsed(_, price) and price == 900
+  })
+}
+
+test "a dig that loses its county foot lapses an agreement only by that agreement's own minimum" {
+  play(() => {
+    (then, now): (Minimum, Minimum) = each((900, 0), (900, 900), (185, 900), (0, 900))
+    (admin, ann, id) = county_with(then, [39, 40])
+    agree_to(ann, id)
+    set_minimum(admin, now)
+    admin.send(Server.findings.remove(id, 2))
+    expect (first_choice(ann, id) == :agreed) == (then <= 185)
+    expect prices(ann, id) == [if then == 900 and now == 900 { 900 } else { 185 }]
+  })
+}
+
+test "a gap that would change an agreed price is refused in an open trench, with its minimum" {
+  play(() => {
+    (admin, ann, id) = county_with(900, [39, 45])
+    agree_to(ann, id)
+    open_trench(admin, id)
+    narrower = Terms { gap: 5, rate: 185, minimum: 1_000 }
+    impact = admin.send(Server.county.impact(5))
+    expect (impact.lapsing, impact.trenches_in_the_way) == (1, 1)
+    expect change_terms(admin, narrower) fails e and e.message.contains("in 1 open trench.")
+    expect admin.send(Server.county.current_terms()).minimum == 900
+
+    book_day(admin, id, "2027-03-09")
+    change_terms(admin, narrower)
+    expect first_choice(ann, id) is none and prices(ann, id) == [1_000, none]
+  })
+}
+
+test "a declined offer stays declined when only its price changes" {
+  play(() => {
+    (admin, ann, id) = county_with(900, [39])
+    ann.send(Server.offers.decline(id, seen_offer(ann, id)))
+    admin.send(Server.findings.record(id, crack_at(40)))
+    expect first_choice(ann, id) == :declined and prices(ann, id) == [185]
+  })
+}
