@@ -16,6 +16,7 @@ pub data Stretch { from: Distance, to: Distance } where from < to
 pub fn Stretch.length(self) -> Length { @to - @from }
 pub fn Stretch.has(self, foot: Int) -> Bool { @from <= foot < @to }
 pub fn Stretch.overlaps(self, other: Stretch) -> Bool { @from < other.to and other.from < @to }
+pub fn Stretch.covers(self, other: Stretch) -> Bool { @from <= other.from and other.to <= @to }
 pub fn Stretch.label(self) -> Text { "{@from}–{@to} ft" }
 
 pub fn length_of(stretch: Stretch?) -> Distance { stretch?.length() else 0 }

@@ -73,6 +73,29 @@ pub fn Pipe.give_answer(edit self, answer: Answer) {
   @answers.push(answer)
 }
 
+// A finding can add feet to a dig and leave it at the minimum. Its agreement has to stand then, so
+// it takes in those feet. Returns each agreement that has, as it now is.
+pub fn Pipe.extend_agreements(edit self, gap: Gap) -> List<Answer> {
+  plan = @plan(gap)
+  extended = @answers.filter_map(answer => @extension_of(answer, plan))
+  @answers.retain(answer => not extended.any(it => it.feet.overlaps(answer.feet)))
+  @lapsed.retain(answer => not extended.any(it => it.feet.overlaps(answer.feet)))
+  @answers.extend(extended)
+  extended
+}
+
+fn Pipe.extension_of(self, answer: Answer, plan: Plan) -> Answer? {
+  if answer.choice is not :agreed or not answer.is_at_minimum { return none }
+  dig = try plan.digs.first_where(it => it.overlaps(answer.feet))
+  feet = try dig.private_part(plan.county_line)
+  if feet == answer.feet or not feet.covers(answer.feet) { return none }
+
+  // It mustn't take over feet that the homeowner has declined, or has agreed to separately.
+  if @answers.any(other => other != answer and other.feet.overlaps(feet)) { return none }
+  extension = Answer { ..answer, feet }
+  if plan.upholds(extension) { extension } else { none }
+}
+
 // The agreements whose feet or price would change at this gap.
 pub fn Pipe.lapsing(self, gap: Gap) -> List<Answer> {
   plan = @plan(gap)

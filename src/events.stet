@@ -23,6 +23,7 @@ pub type Event =
   | finished(feet: Stretch, charge: Usd?)
   | closed
   | reopened
+  | extended(feet: Stretch, price: Usd)
 
 // What it means to give a pipe these details.
 pub fn of_edit(pipe: Pipe, now: Details) -> List<Event> {

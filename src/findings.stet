@@ -11,6 +11,8 @@ export mutation record(user: User, edit db: State, edit tx: Tx, id: Text, findin
   var events: List<Event> = [:found(finding)]
   if pipe.stage is :closed { events.push(:reopened) }
   pipe.record(finding)
+  extended = pipe.extend_agreements(db.gap)
+  events.extend(extended.map(answer => Event.extended(answer.feet, answer.price())))
   saving.save(edit db, edit tx, id, pipe, events)
 }
 

@@ -21,8 +21,12 @@ export query latest(user: User, db: State, id: Text, count: LineCount) -> Histor
   History { lines, has_older: entries.size > count }
 }
 
-// A homeowner isn't named, since the next one will read this too. Nobody chooses a lapse.
+// A homeowner isn't named, since the next one will read this too. Nobody chooses a lapse or an
+// extension.
 fn author_of(db: State, entry: Entry) -> Text? {
-  if entry.event is :agreed(_, _) | :declined(_) | :withdrew(_) | :lapsed(_, _) { return none }
+  if entry.event is :agreed(_, _) | :declined(_) | :withdrew(_) | :lapsed(_, _) | :extended(_, _) {
+    return none
+  }
+
   account.name_of(db, entry.author_id)
 }

@@ -23,7 +23,13 @@ export query mine(user: User, db: State) -> List<Report> {
 
 export query report(user: User, db: State, id: Text) -> Report {
   claim if access.visible(db, user, id) is some(saved) {
-    succeeds and result == Report(id, saved, Terms { gap: db.gap, rate: db.rate, minimum: db.minimum }, result.is_mine)
+    succeeds
+      and result == Report(
+        id,
+        saved,
+        Terms { gap: db.gap, rate: db.rate, minimum: db.minimum },
+        result.is_mine,
+      )
   } else {
     fails
   }

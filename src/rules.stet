@@ -20,12 +20,31 @@ pub fn Change.leaves_work_to_crew(self, author: Author) -> Bool {
   now == Pipe { ..was, answers: now.answers, lapsed: now.lapsed }
 }
 
+// A finding has added feet to the agreement `earlier` at no cost, and none had another answer.
+pub fn Change.extends(self, earlier: Answer, later: Answer) -> Bool {
+  (some(was), some(now)) = (@was, @now) else return false
+  now.defects_found > was.defects_found
+    and earlier.choice is :agreed
+    and later == Answer { ..earlier, feet: later.feet }
+    and later.feet != earlier.feet
+    and later.feet.covers(earlier.feet)
+    and later.price() == earlier.price()
+    and was.owner() == now.owner()
+    and was.answers.all(other => {
+      other == earlier or other.choice is :closed or not other.feet.overlaps(later.feet)
+    })
+}
+
+fn Change.is_extension(self, answer: Answer) -> Bool {
+  @was is some(was) and was.answers.any(earlier => @extends(earlier, answer))
+}
+
 pub fn Change.leaves_answers_to_homeowner(self, author: Author) -> Bool {
   now = @now else return true
   if author.owns(now) { return true }
   now.answers.all(answer => {
     is_earlier = @was is some(was) and was.owner() == now.owner() and was.answers.has(answer)
-    is_earlier or answer.choice is :closed
+    is_earlier or answer.choice is :closed or @is_extension(answer)
   })
 }
 
@@ -35,6 +54,7 @@ pub fn Change.answers_only_open_offers(self, terms: Terms) -> Bool {
   now.answers.all(answer => {
     answer.choice is :closed
       or (@was is some(was) and (was.answers.has(answer) or is_open_to(was, answer, terms)))
+      or @is_extension(answer)
   })
 }
 
@@ -45,7 +65,8 @@ pub fn is_open_to(pipe: Pipe, answer: Answer, terms: Terms) -> Bool {
   })
 
   pipe.plan(terms.gap).upholds(answer)
-    and (answer.choice is not :agreed or (answer.rate == terms.rate and answer.minimum == terms.minimum))
+    and (answer.choice is not :agreed
+      or (answer.rate == terms.rate and answer.minimum == terms.minimum))
     and pipe.stage is not :closed
     and not is_settled
 }
@@ -114,7 +135,8 @@ pub fn Change.charges_only_as_agreed(self) -> Bool {
   true
 }
 
-// The history gets a line for each agreement that's made or ends, and for each dig and its charge.
+// The history gets a line for each agreement that's made, is extended or ends, and for each dig and
+// its charge.
 pub fn Change.lines_owed(self, gap: Gap) -> List<Event> {
   // Other rules see to it that a pipe isn't added or removed with an agreement or a finished dig.
   (some(was), some(now)) = (@was, @now) else return []
@@ -124,12 +146,18 @@ pub fn Change.lines_owed(self, gap: Gap) -> List<Event> {
     answer.choice is :agreed
       and not now.answers.has(answer)
       and not finished.any(repair => repair.agreement == answer)
+      and not made.any(later => @extends(answer, later))
   })
 
   (is_transferred, plan) = (was.details.owner_email != now.details.owner_email, now.plan(gap))
-  made.map(answer => Event.agreed(answer.feet, answer.price()))
+  made.map(answer => @making_of(answer))
     + ended.map(answer => ending_of(answer, is_transferred, plan))
     + finished.map(repair => Event.finished(repair.feet, repair.agreement?.price()))
+}
+
+fn Change.making_of(self, agreement: Answer) -> Event {
+  (feet, price) = (agreement.feet, agreement.price())
+  if @is_extension(agreement) { :extended(feet, price) } else { :agreed(feet, price) }
 }
 
 // How an agreement ended, if it wasn't by its dig being finished.

@@ -200,6 +200,38 @@ test "an agreement lapses when its price changes, though its feet don't" {
   expect lapsing == allowed
 }
 
+const grown = Stretch { from: 37, to: 40 }
+
+// A crack is found at 37 ft, and `extension` becomes the pipe's one answer.
+fn extending(was: Pipe, extension: Answer, lines: [Event]) -> Text {
+  pipe_verdict("cruz", :crew, was, lines, pipe => {
+    pipe.record(crack_at(37))
+    pipe.answers = [extension]
+  })
+}
+
+test "only a finding extends an agreement, at the same price and over no other answer" {
+  rule = "only a pipe's homeowner agrees or declines"
+  (fair, line) = (minimum_agreement(grown), Event.extended(grown, 900))
+  expect extending(at_minimum(), fair, [line]) == allowed
+  expect extending(at_minimum(), minimum_agreement(grown, 901), [line]) == rule
+  expect extending(agreed_pipe([39]), agreement(grown), [:extended(grown, 555)]) == rule
+  expect pipe_verdict("cruz", :crew, at_minimum(), [line], pipe => pipe.answers = [fair]) == rule
+
+  other = Answer {
+    ..minimum_agreement(Stretch { from: 37, to: 38 }),
+    choice: each(:agreed, :declined),
+  }
+
+  expect extending(Pipe { ..at_minimum(), answers: at_minimum().answers + [other] }, fair, [line])
+    == rule
+}
+
+test "an extended agreement gets a line that says so" {
+  lines: List<Event> = each([], [:agreed(grown, 900)], [:extended(grown, 555)])
+  expect extending(at_minimum(), minimum_agreement(grown), lines) == unrecorded
+}
+
 test "a pipe is private to the homeowner that it names" {
   rule = "a pipe is private to the homeowner that it names"
   misfiled = Private("bo@example.com", anns_pipe())

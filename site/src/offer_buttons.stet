@@ -1,6 +1,7 @@
 // What a homeowner can do about the private feet of one dig.
 import calls
 import widgets/dialog
+import ../../share/terms { is_minimum_charge }
 import ../../src/offers
 import ../../src/report { Offer }
 import ./words { dollars }
@@ -17,9 +18,15 @@ pub view OfferButtons(pipe_id: Text, offer: Offer) {
       "You can withdraw until the trench opens."
     }
 
+    more_feet = if is_minimum_charge(offer.price, offer.feet, offer.rate) {
+      ", and any feet that a new finding adds at the same price"
+    } else {
+      ""
+    }
+
     is_sure = await dialog.confirm(
       "Agree to pay {@price}?",
-      detail: "The county will repair your pipe at {@feet}. {way_out}",
+      detail: "The county will repair your pipe at {@feet}{more_feet}. {way_out}",
       accept: "Yes, I agree",
     )
     if is_sure { await Server.offers.agree(pipe_id, @decision.seen) }

@@ -35,6 +35,8 @@ fn sentence(event: Event) -> Text {
     :declined(feet) => "The homeowner declined the repair of {feet.label()}."
     :withdrew(feet) => "The homeowner withdrew their agreement for {feet.label()}."
     :lapsed(feet, price) => "The agreement to {dollars(price)} for {feet.label()} lapsed."
+    :extended(feet, price) =>
+      "The agreement to {dollars(price)} now covers {feet.label()}, at the same price."
     :booked(day) => "The dig was booked for {locale.date(day)}."
     :opened => "The trench was opened."
     :finished(feet, some(charge)) => "Repaired {feet.label()}, with a charge of {dollars(charge)}."

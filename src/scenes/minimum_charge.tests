@@ -1,6 +1,7 @@
 // The minimum charge, from the offer to the bill.
 import calls { Edit }
 import tasks
+import test_tabs { css }
 import server/scenarios { TestClient, kill, start }
 import ../../share/feet { Foot }
 import ../../share/terms { Minimum, Terms, Usd }
@@ -153,5 +154,74 @@ test "a declined offer stays declined when only its price changes" {
     ann.send(Server.offers.decline(id, seen_offer(ann, id)))
     admin.send(Server.findings.record(id, crack_at(40)))
     expect first_choice(ann, id) == :declined and prices(ann, id) == [185]
+  })
+}
+
+test "a finding that leaves a dig at the agreed minimum leaves its agreement standing"
+    with test_tabs {
+  set_time_limit(2m)
+  play(() => {
+    (admin, ann, id) = county_with(900, [12])
+    tab = ann.open_tab("/pipes/{id}")
+    tab.click("Agree to $900 for 12–13 ft")
+    expect tab.has_text(
+      css("dialog"),
+      "12–13 ft, and any feet that a new finding adds at the same price.",
+    )
+    tab.click("Yes, I agree")
+    set_minimum(admin, each(0, 900, 1_200))
+    open_trench(admin, id)
+    for foot in [14, 11] { admin.send(Server.findings.record(id, crack_at(foot))) }
+    expect first_choice(ann, id) == :agreed and prices(ann, id) == [900]
+    tab.reload()
+    expect tab.texts(css(".timeline p"))[..4] == [
+      "The agreement to $900 now covers 11–15 ft, at the same price.",
+      "Found: Crack at 11 ft.",
+      "The agreement to $900 now covers 12–15 ft, at the same price.",
+      "Found: Crack at 14 ft.",
+    ]
+
+    finish_dig(admin, id)
+    expect gist(read_bill(ann)) == "1: ann@example.com, 12 ann Lane, 11–15 ft at 185.00 is 900.00"
+  })
+}
+
+test "a finding that takes a dig past the agreed minimum lapses its agreement" {
+  play(() => {
+    (admin, ann, id) = county_with(900, [12])
+    agree_to(ann, id)
+    set_minimum(admin, 1_200)
+    admin.send(Server.findings.record(id, crack_at(16)))
+    expect first_choice(ann, id) is none and prices(ann, id) == [1_200]
+    expect digs(ann, id)[0].lapses.map(lapse => lapse.price) == [900]
+  })
+}
+
+test "a finding that joins two digs at the minimum lapses an agreement if both were answered" {
+  play(() => {
+    (admin, ann, id) = county_with(5_000, [5, 20])
+    agree_to(ann, id)
+    second = each("unanswered", "agreed", "declined", "lapsed")
+    if second is "agreed" | "lapsed" { agree_to(ann, id, 1) }
+    if second == "declined" { ann.send(Server.offers.decline(id, seen_offer(ann, id, 1))) }
+    if second == "lapsed" {
+      admin.send(Server.findings.record(id, crack_at(21)))
+      admin.send(Server.findings.remove(id, 3))
+      expect digs(ann, id)[1].lapses.size == 1
+    }
+
+    admin.send(Server.findings.record(id, crack_at(12)))
+    stands = second is "unanswered" | "lapsed"
+    expect (first_choice(ann, id) == :agreed) == stands and prices(ann, id) == [5_000]
+    expect digs(ann, id)[0].lapses.is_empty() == stands
+  })
+}
+
+test "a new gap that adds feet lapses an agreement, even at the same price" {
+  play(() => {
+    (admin, ann, id) = county_with(5_000, [5, 20])
+    agree_to(ann, id)
+    change_terms(admin, Terms { gap: 20, rate: 185, minimum: 5_000 })
+    expect first_choice(ann, id) is none and prices(ann, id) == [5_000]
   })
 }
