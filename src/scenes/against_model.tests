@@ -4,12 +4,13 @@ import calls { Edit, Seen }
 import time
 import extra/data_table { Query }
 import server/scenarios { TestClient, move_clock }
-import ../../share/terms { Rate, Terms, Usd }
+import ../../share/digs { Gap }
+import ../../share/terms { Minimum, Rate, Terms, Usd }
 import ../account { joined, signed_in }
 import ../bill_lists
 import ../bills { read_bill }
 import ../board
-import ../county
+import ../county { set_minimum }
 import ../entries { pay_bill, reverse_entry, waive_bill }
 import ../findings { inspect }
 import ../history
@@ -34,12 +35,24 @@ type Share = cent | half | all | too_much
 
 type Entry = pay(Share) | waive(Share) | undo(Position)
 
+// At $185 a foot, these are nothing, under 5 ft, just 5 ft, and more than any dig.
+table Level | minimum: Minimum {
+  zero      | 0
+  low       | 900
+  even      | 925
+  highest   | 10_000
+}
+
+// Where the minimum matters most: at the end of a private dig, and on either side of the line.
+type NearLine = Int where 30 <= it < 44
+
 type Step =
   | record(Spot)
   | remove(Number)
   | move_line(Spot)
   | transfer
   | set_gap(SmallGap)
+  | set_minimum(Level)
   | agree(Position)
   | decline(Position)
   | book
@@ -89,6 +102,26 @@ test "the server does just what the model does, once there are bills" (
     :pass_days,
   ]
   compare(billing + steps.flat_map(((bill, entry, step)) => [Step.enter(bill, entry), step]))
+}
+
+// Nor do they often change a dig that's agreed at the minimum. Removing the defect at 44 ft leaves
+// the third dig with no county foot.
+test "the server does just what the model does, once there's a minimum" (
+  level: Level,
+  steps: [(NearLine, Position, Step); 6],
+) {
+  set_time_limit(10m)
+  agreeing: List<Step> = [
+    :set_minimum(level),
+    :agree(2),
+    :remove(6),
+    :agree(0),
+    :agree(1),
+    :agree(2),
+  ]
+  compare(
+    agreeing + steps.flat_map(((foot, dig, step)) => [Step.record(foot), Step.agree(dig), step])
+  )
 }
 
 fn everyone() -> (TestClient, TestClient, TestClient) {
@@ -159,7 +192,9 @@ fn take_in_model(edit model: Model, step: Step) -> Bool? {
     :remove(number) => model.remove(number)
     :move_line(line) => model.move_line(line)
     :transfer => model.transfer()
-    :set_gap(gap) => model.set_terms(terms_with(gap))
+    :set_gap(gap) => model.set_terms(terms_with(gap, model))
+    :set_minimum(level) =>
+      model.set_terms(Terms { gap: Gap(model.gap), rate: Rate(model.rate), minimum: level.minimum })
     :agree(position) | :decline(position) => {
       dig = try pick(model.digs(), position)
       _ = try model.private_feet(dig)
@@ -192,7 +227,9 @@ fn take_on_server(crew: TestClient, owner: TestClient, report: Report, model: Mo
       buyer = sample_details(if details.owner_email.local_part == "ann" { "bo" } else { "ann" })
       set_details(crew, id, Details { ..details, owner_email: buyer.owner_email })
     }
-    :set_gap(gap) => _ = crew.send(Server.county.set_terms(Edit.of(report.terms, terms_with(gap))))
+    :set_gap(gap) =>
+      _ = crew.send(Server.county.set_terms(Edit.of(report.terms, terms_with(gap, model))))
+    :set_minimum(level) => set_minimum(crew, level.minimum)
     :agree(position) | :decline(position) => {
       seen = Seen.of(pick(unfinished, position)?.private else panic("the model has that offer"))
       owner.send(
@@ -226,12 +263,15 @@ fn take_on_server(crew: TestClient, owner: TestClient, report: Report, model: Mo
 fn pick<T: Copy>(digs: [T], position: Position) -> T? { digs.get(position % max(digs.size, 1)) }
 
 // Each gap comes with a rate of its own.
-fn terms_with(gap: SmallGap) -> Terms { Terms { gap, rate: Rate(Usd.units(2_525 * gap)) } }
+fn terms_with(gap: SmallGap, model: Model) -> Terms {
+  Terms { gap, rate: Rate(Usd.units(2_525 * gap)), minimum: Minimum(model.minimum) }
+}
 
 fn check_report(report: Report, model: Model) {
   (shown, digs) = (report.digs.filter(dig => dig.finished_at is none), model.digs())
   expect report.job.stage == model.stage
   expect (report.terms.gap, report.terms.rate) == (model.gap, model.rate)
+  expect report.terms.minimum == model.minimum
   expect shown.map(dig => dig.feet) == digs
   for dig in shown {
     expect dig.private?.feet == model.private_feet(dig.feet)

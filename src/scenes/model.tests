@@ -7,7 +7,8 @@ import ../events { Event }
 import ../ledger { Action }
 import ../pipe { Choice, Stage }
 
-pub data Reply { feet: Stretch, choice: Choice, price: Usd }
+// `rate` and `minimum` were the county's when it was given.
+pub data Reply { feet: Stretch, choice: Choice, price: Usd, rate: Usd = 0, minimum: Usd = 0 }
 
 // `credits` has the payments and waivers that stand, by their positions among the bill's entries.
 pub data Bill {
@@ -27,6 +28,7 @@ pub data Model {
   line: Distance = 40,
   gap: Int = 10,
   rate: Usd = 185,
+  minimum: Usd = 0,
   stage: Stage = :inspected,
   replies: List<Reply> = [],
   homeowner: Text = "ann",
@@ -67,7 +69,18 @@ pub fn Model.choice(self, dig: Stretch) -> Choice? {
 
 pub fn Model.price(self, dig: Stretch) -> Usd {
   if @reply_to(dig) is some(reply) and reply.choice is :agreed { return reply.price }
-  @rate * max(min(dig.to, @line) - dig.from, 0)
+  @cost(dig, @rate, @minimum)
+}
+
+fn Model.cost(self, dig: Stretch, rate: Usd, minimum: Usd) -> Usd {
+  by_the_foot = rate * max(min(dig.to, @line) - dig.from, 0)
+  has_county_foot = dig.to - 1 >= @line
+  if not has_county_foot and minimum > by_the_foot { minimum } else { by_the_foot }
+}
+
+fn Model.stands(self, reply: Reply) -> Bool {
+  dig = @digs().first_where(it => @private_feet(it) == reply.feet) else return false
+  reply.choice is not :agreed or @cost(dig, reply.rate, reply.minimum) == reply.price
 }
 
 pub fn Model.repaired_before(self, dig: Stretch) -> Int {
@@ -93,26 +106,38 @@ fn Model.is_due(self, dig: Stretch) -> Bool { dig.to > @line or @choice(dig) == 
 // Every step that changes something ends here.
 fn Model.note(edit self, events: [Event]) -> Bool {
   @history.extend(events)
-  offered = @digs().filter_map(dig => @private_feet(dig))
-  for reply in @replies.filter(it => it.choice is :agreed and not offered.has(it.feet)) {
+  for reply in @agreements().filter(it => not @stands(it)) {
     @history.push(:lapsed(reply.feet, reply.price))
   }
 
-  @replies.retain(reply => offered.has(reply.feet))
+  @replies = @replies.filter(reply => @stands(reply))
   true
 }
 
-fn Model.come_back(edit self, reason: Event) -> Bool {
+fn Model.come_back(edit self, reasons: List<Event>) -> Bool {
   @replies.retain(reply => reply.choice is not :closed)
-  if @stage is not :closed { return @note([reason]) }
+  if @stage is not :closed { return @note(reasons) }
   @stage = :inspected
-  @note([reason, :reopened])
+  @note(reasons + [Event.reopened])
 }
 
 pub fn Model.record(edit self, finding: Finding) -> Bool {
   @found += 1
   @unrepaired.push((@found, finding))
-  @come_back(:found(finding))
+  var events: List<Event> = [:found(finding)]
+  dig = @digs().first_where(it => it.from <= finding.at < it.to) else panic("it's in a dig")
+  within = @replies.filter(it => it.choice is not :closed and dig.from <= it.feet.from < dig.to)
+  if within is [only]
+      and only.choice is :agreed
+      and @cost(dig, only.rate, only.minimum) == only.price
+      and @private_feet(dig) is some(feet)
+      and feet != only.feet {
+    @replies.retain(reply => reply != only)
+    @replies.push(Reply { ..only, feet })
+    events.push(:extended(feet, only.price))
+  }
+
+  @come_back(events)
 }
 
 pub fn Model.remove(edit self, number: Int) -> Bool {
@@ -126,7 +151,7 @@ pub fn Model.move_line(edit self, line: Distance) -> Bool {
   if @history.any(event => event is :finished(_, _)) { return false }
   moved = Event.moved_line(@line, line)
   @line = line
-  @come_back(moved)
+  @come_back([moved])
 }
 
 // The pipe goes back and forth between two homeowners.
@@ -139,10 +164,9 @@ pub fn Model.transfer(edit self) -> Bool {
 
 pub fn Model.set_terms(edit self, terms: Terms) -> Bool {
   regrouped = Model { ..self, gap: terms.gap }
-  offered = regrouped.digs().filter_map(dig => @private_feet(dig))
-  if @stage is :open and @agreements().any(reply => not offered.has(reply.feet)) { return false }
+  if @stage is :open and @agreements().any(reply => not regrouped.stands(reply)) { return false }
   before = @digs()
-  (@gap, @rate) = (terms.gap, terms.rate)
+  (@gap, @rate, @minimum) = (terms.gap, terms.rate, terms.minimum)
   @digs() == before or @note([:regrouped(terms.gap)])
 }
 
@@ -156,7 +180,7 @@ pub fn Model.answer(edit self, dig: Stretch, choice: Choice) -> Bool {
   if earlier == :agreed { @withdrawals.get_or_insert(@homeowner, 0) += 1 }
   price = @price(dig)
   @replies.retain(reply => reply.feet != feet)
-  @replies.push(Reply { feet, choice, price })
+  @replies.push(Reply { feet, choice, price, rate: @rate, minimum: @minimum })
   if choice is :agreed { return @note([:agreed(feet, price)]) }
   if earlier == :agreed { @note([:withdrew(feet)]) } else { @note([:declined(feet)]) }
 }
