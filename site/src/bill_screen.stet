@@ -3,6 +3,7 @@ import calls { Seen }
 import icons { Icon }
 import locale
 import ../../share/bill_labels { Status }
+import ../../share/terms { is_minimum_charge }
 import ../../src/bills { Line, Revision, Statement }
 import ./entry_forms { EntryForms, ReverseButton }
 import ./layout { Shell }
@@ -46,7 +47,14 @@ view Particulars(statement: Statement) {
     <div><dt>"Street address"</dt><dd>{@bill.address}</dd></div>
     <div>
       <dt>"Private feet repaired"</dt>
-      <dd>"{@bill.feet.label()}: {@bill.feet.length()} ft × {dollars(@bill.rate)}"</dd>
+      <dd>
+        "{@bill.feet.label()}: {@bill.feet.length()} ft"
+        if is_minimum_charge(@bill.amount, @bill.feet, @bill.rate) {
+          " · Minimum charge {dollars(@bill.amount)}"
+        } else {
+          " × {dollars(@bill.rate)}"
+        }
+      </dd>
     </div>
     <div><dt>"Issued"</dt><dd>{locale.date_time(@bill.issued_at)}</dd></div>
     <div><dt>"Due"</dt><dd>{locale.date_time(@bill.due)}</dd></div>

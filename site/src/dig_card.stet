@@ -4,6 +4,7 @@ import locale
 import widgets/dialog
 import ../../share/defects { Defect, Severity }
 import ../../share/refusals
+import ../../share/terms { is_minimum_charge }
 import ../../src/findings
 import ../../src/report { Dig, Report }
 import ./finish_button { FinishButton }
@@ -54,14 +55,18 @@ pub view DigCard(report: Report, dig: Dig, number: Int, bill: Int?, overdue_bill
 view Shares(dig: Dig, whose: Str) {
   <dl class="shares">
     if dig.private is some(offer) {
+      is_minimum = is_minimum_charge(offer.price, offer.feet, offer.rate)
+      label = if is_minimum { "Minimum charge " } else { "" }
       <div class="private">
         <dt>"{whose}, {offer.feet.label()}"</dt>
         if offer.choice == :closed {
           <dd>"Not repaired, and no charge"</dd>
         } else if dig.charged_to is some(email) {
-          <dd>"{dollars(offer.price)}, charged to an earlier homeowner, {email}"</dd>
+          <dd>"{label}{dollars(offer.price)}, charged to an earlier homeowner, {email}"</dd>
         } else if dig.is_inherited {
-          <dd>"{dollars(offer.price)}, charged to an earlier homeowner"</dd>
+          <dd>"{label}{dollars(offer.price)}, charged to an earlier homeowner"</dd>
+        } else if is_minimum {
+          <dd>"{offer.feet.length()} ft · {label}" <b>{dollars(offer.price)}</b></dd>
         } else {
           <dd>
             "{offer.feet.length()} ft × {dollars(offer.rate)} = " <b>{dollars(offer.price)}</b>

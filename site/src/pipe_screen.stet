@@ -108,6 +108,12 @@ view HowItWorks(report: Report) {
       <b>"What's a dig? "</b>
       "Defects less than {report.terms.gap} ft apart are fixed in one hole, along with the pipe between them."
     </p>
+    if report.terms.minimum > 0 {
+      <p>
+        <b>"Is there a minimum? "</b>
+        "Each dig that has no county foot costs at least {dollars(report.terms.minimum)}, since we open that hole only for you. A dig that has any county foot is priced by the foot."
+      </p>
+    }
     <p>
       <b>"Do I have to pay? "</b>
       "Only if you agree. If a new finding changes your price, the agreement lapses and we ask you again."

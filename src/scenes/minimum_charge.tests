@@ -14,9 +14,10 @@ import ../findings { digs, inspect }
 import ../history
 import ../main { play }
 import ../offers { agree_to, first_choice, seen_offer }
-import ../pipe { crack_at }
-import ../pipes
+import ../pipe { crack_at, sample_details }
+import ../pipes { set_details }
 import ../trench { book_day, finish_dig, open_trench }
+import ./pipe_screen { totals }
 
 with scenarios
 
@@ -103,8 +104,8 @@ test "an agreement that races a new minimum is at the price that was shown, or i
       admin.new_call(Server.county.set_terms(Edit.of(was, Terms { ..was, minimum: 900 }))),
     ]
     replies = simulate(only: [], () => tasks.map_index(2, i => racing[i].send()))
-    totals = ann.send(Server.pipes.report(id)).totals
-    expect (totals.agreed, totals.undecided)
+    sums = ann.send(Server.pipes.report(id)).totals
+    expect (sums.agreed, sums.undecided)
       == if replies[0].status() < 300 { (185, 0) } else { (0, 900) }
   })
 }
@@ -223,5 +224,60 @@ test "a new gap that adds feet lapses an agreement, even at the same price" {
     agree_to(ann, id)
     change_terms(admin, Terms { gap: 20, rate: 185, minimum: 5_000 })
     expect first_choice(ann, id) is none and prices(ann, id) == [5_000]
+  })
+}
+
+// ## The screens
+
+test "a card is marked just where the minimum is more than its feet come to" with test_tabs {
+  set_time_limit(2m)
+  play(() => {
+    (admin, ann, id) = county_with(0, [2, 5, 20, 24])
+    tab = ann.open_tab("/pipes/{id}")
+    cases: List<(Minimum, Text, Text, Text)> = [
+      (900, "4 ft · Minimum charge $900", "5 ft × $185 = $925", "$1,825"),
+      (925, "4 ft · Minimum charge $925", "5 ft × $185 = $925", "$1,850"),
+      (925.01, "4 ft · Minimum charge $925.01", "5 ft · Minimum charge $925.01", "$1,850.02"),
+    ]
+
+    for (minimum, first, second, to_decide) in cases {
+      set_minimum(admin, minimum)
+      tab.reload()
+      expect tab.texts(css(".shares dd")) == [first, second] and totals(tab)[2] == to_decide
+    }
+  })
+}
+
+test "How this works gives the minimum only while there is one" with test_tabs {
+  play(() => {
+    (admin, ann, id) = county_with(10_000, [12])
+    tab = ann.open_tab("/pipes/{id}")
+    expect tab.is_visible("Agree to $10,000 for 12–13 ft")
+    expect tab.screen().contains("Each dig that has no county foot costs at least $10,000,")
+    set_minimum(admin, 0)
+    tab.reload()
+    expect tab.is_visible("Agree to $185 for 12–13 ft")
+    expect not tab.screen().lower_ascii().contains("minimum")
+  })
+}
+
+test "a bill and its dig still say Minimum charge after a new minimum and a sale" with test_tabs {
+  set_time_limit(2m)
+  play(() => {
+    (admin, ann, id) = county_with(900, [12])
+    agree_to(ann, id)
+    open_trench(admin, id)
+    finish_dig(admin, id)
+    change_terms(admin, Terms { gap: 10, rate: 1_000, minimum: 0 })
+    tab = ann.open_tab("/pipes/{id}")
+    expect tab.texts(css(".shares dd")) == ["1 ft · Minimum charge $900"]
+    expect tab.is_visible("Repaired 12–13 ft, with a charge of $900.")
+    tab.click("See bill 1")
+    expect tab.texts(css(".particulars dd"))[2] == "12–13 ft: 1 ft · Minimum charge $900"
+    expect totals(tab) == ["$900", "$0", "$0", "$900"]
+
+    set_details(admin, id, sample_details("bo"))
+    expect joined("bo").open_tab("/pipes/{id}").texts(css(".shares dd"))
+      == ["Minimum charge $900, charged to an earlier homeowner"]
   })
 }
