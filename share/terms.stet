@@ -1,6 +1,6 @@
 // What the county sets for every pipe.
 import ./digs { Gap }
-import ./feet { Distance, Stretch }
+import ./feet { Distance, Stretch, length_of }
 
 pub type Usd = Decimal(2)
 
@@ -20,6 +20,13 @@ pub fn price(private_feet: Stretch, rate: Rate) -> Usd {
 
 // What the homeowner pays for a dig. If it has a county foot, the county opens that hole anyway.
 pub fn dig_price(dig: Stretch, county_line: Distance, rate: Rate, minimum: Minimum) -> Usd {
+  spec by_the_foot = rate.units * length_of(dig.private_part(county_line))
+  claim if dig.county_part(county_line) is none {
+    result.units == max(by_the_foot, minimum.units)
+  } else {
+    result.units == by_the_foot
+  }
+
   feet = dig.private_part(county_line) else return 0
   if dig.to > county_line { price(feet, rate) } else { max(price(feet, rate), minimum) }
 }

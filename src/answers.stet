@@ -76,6 +76,25 @@ pub fn Pipe.give_answer(edit self, answer: Answer) {
 // A finding can add feet to a dig and leave it at the minimum. Its agreement has to stand then, so
 // it takes in those feet. Returns each agreement that has, as it now is.
 pub fn Pipe.extend_agreements(edit self, gap: Gap) -> List<Answer> {
+  claim identical(self, Pipe { ..old self, answers: @answers, lapsed: @lapsed })
+  claim every later in result {
+    @plan(gap).upholds(later)
+      and any earlier in old @answers { (old self).may_extend(earlier, later) }
+  }
+
+  claim every answer: Answer {
+    @answers.has(answer)
+      == (result.has(answer)
+        or ((old @answers).has(answer)
+          and every later in result { not later.feet.overlaps(answer.feet) }))
+  }
+
+  claim every earlier in old @answers {
+    if (old self).extension_of(earlier, (old self).plan(gap)) is some(later) { result.has(later) }
+  }
+
+  claim if old @has_one_answer_each() { @has_one_answer_each() }
+
   plan = @plan(gap)
   extended = @answers.filter_map(answer => @extension_of(answer, plan))
   @answers.retain(answer => not extended.any(it => it.feet.overlaps(answer.feet)))
@@ -84,7 +103,19 @@ pub fn Pipe.extend_agreements(edit self, gap: Gap) -> List<Answer> {
   extended
 }
 
+// `later` is the agreement `earlier` with more feet at the same price, and none has another answer.
+pub spec fn Pipe.may_extend(self, earlier: Answer, later: Answer) -> Bool {
+  earlier.choice is :agreed
+    and later == Answer { ..earlier, feet: later.feet }
+    and later.feet != earlier.feet
+    and later.feet.covers(earlier.feet)
+    and later.price() == earlier.price()
+    and every other in @answers { other == earlier or not other.feet.overlaps(later.feet) }
+}
+
 fn Pipe.extension_of(self, answer: Answer, plan: Plan) -> Answer? {
+  claim if result is some(later) { plan.upholds(later) and @may_extend(answer, later) }
+
   if answer.choice is not :agreed or not answer.is_at_minimum { return none }
   dig = try plan.digs.first_where(it => it.overlaps(answer.feet))
   feet = try dig.private_part(plan.county_line)

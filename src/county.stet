@@ -70,6 +70,10 @@ export mutation set_terms(user: User, edit db: State, edit tx: Tx, change: Edit<
 
   claim if succeeds { has_logged(old db, db, user, old tx.now) }
 
+  // Agreements and charges are saved in their pipes, so a new rate or minimum touches none.
+  claim if db.gap == (old db).gap { identical(db.pipes, old db.pipes) }
+  claim identical(db.bills, old db.bills)
+
   access.check_is_admin(user)
   (was, now) = (db.terms(), change.over(db.terms()))
   pipes = access.pipes(db, user)
@@ -89,6 +93,7 @@ export mutation set_terms(user: User, edit db: State, edit tx: Tx, change: Edit<
 fn set_gap(edit db: State, edit tx: Tx, pipes: Map<Text, Pipe>, gap: Gap) {
   proved require every id: Text { pipes.get(id) == db.pipe(id) }
   claim db.gap == gap
+  claim if gap == (old db).gap { identical(db.pipes, old db.pipes) }
   claim if (old db).is_valid() {
     db.is_valid() and every id: Text { is_regrouped(old db, db, id) }
   }
@@ -99,6 +104,7 @@ fn set_gap(edit db: State, edit tx: Tx, pipes: Map<Text, Pipe>, gap: Gap) {
   db.gap = gap
   for id, pipe in pipes {
     invariant db.has_history_of(old db)
+    invariant if gap == old_gap { identical(db.pipes, old db.pipes) }
     invariant every other: Text {
       if _rest.has(other) { identical(db.pipes.row(other), (old db).pipes.row(other)) }
     }

@@ -1,5 +1,5 @@
-// Why answering an offer, finishing a dig and editing a pipe's details keep the rules. The prover
-// follows the other mutations without this help. None of it is compiled.
+// Why answering an offer, finishing a dig, recording a finding and editing a pipe's details keep
+// the rules. The prover follows the other mutations without this help. None of it is compiled.
 import ../share/terms { Terms }
 import ./events { Event }
 import ./pipe { Answer, Pipe, Repair }
@@ -36,7 +36,9 @@ pub proof fn answering(
   require if given.choice is :agreed { line == :agreed(given.feet, given.price()) }
   require every answer in was.answers {
     if answer.feet == given.feet and answer.choice is :agreed {
-      was.stage is not :open and line == :withdrew(given.feet)
+      was.stage is not :open
+        and was.plan(terms.gap).upholds(answer)
+        and line == :withdrew(given.feet)
     }
   }
 
@@ -44,6 +46,7 @@ pub proof fn answering(
   claim every owed in change.lines_owed(terms.gap) { owed == line }
 
   prove now.offers(terms.gap) == was.offers(terms.gap)
+    and now.digs(terms.gap) == was.digs(terms.gap)
 }
 
 pub proof fn finishing(was: Pipe, now: Pipe, author: Author, terms: Terms, repair: Repair) {
@@ -72,6 +75,91 @@ pub proof fn finishing(was: Pipe, now: Pipe, author: Author, terms: Terms, repai
   }
 
   prove now.repairs[was.repairs.size..] == [repair]
+}
+
+// `recorded` is the pipe with its new defect, `edited` has the `extended` agreements too, and `now`
+// is what's saved of that.
+pub proof fn finding(
+  was: Pipe,
+  recorded: Pipe,
+  edited: Pipe,
+  now: Pipe,
+  author: Author,
+  terms: Terms,
+  extended: [Answer],
+) {
+  spec change = Change { was, now }
+
+  require author.is_crew and author.email != was.owner()
+  require identical(now.details, was.details) and now.repairs == was.repairs
+  require now.moves > was.moves or (now.moves == was.moves and now.stage == was.stage)
+  require now.defects_found > was.defects_found
+  require every answer: Answer {
+    recorded.answers.has(answer) == (was.answers.has(answer) and answer.choice is not :closed)
+  }
+
+  require every later in extended {
+    edited.plan(terms.gap).upholds(later)
+      and any earlier in recorded.answers { recorded.may_extend(earlier, later) }
+  }
+
+  require every answer: Answer {
+    edited.answers.has(answer)
+      == (extended.has(answer)
+        or (recorded.answers.has(answer)
+          and every later in extended { not later.feet.overlaps(answer.feet) }))
+  }
+
+  require now.is_what_stands_of(edited, terms.gap)
+
+  claim is_fair(change, author, terms)
+  claim every owed in change.lines_owed(terms.gap) {
+    (any later in extended { owed == :extended(later.feet, later.price()) })
+      or any answer in edited.answers {
+        answer.choice is :agreed
+          and not edited.plan(terms.gap).upholds(answer)
+          and owed == :lapsed(answer.feet, answer.price())
+      }
+  }
+
+  prove now.digs(terms.gap) == edited.digs(terms.gap)
+  prove every later in extended {
+    every earlier in recorded.answers {
+      if recorded.may_extend(earlier, later) { change.extends(earlier, later) }
+    }
+  }
+
+  prove every later in extended {
+    change.is_extension(later) and now.answers.has(later) and not was.answers.has(later)
+  }
+
+  prove every answer in now.answers { was.answers.has(answer) or extended.has(answer) }
+  prove every answer in was.answers {
+    if answer.choice is :agreed and not edited.answers.has(answer) {
+      any later in extended { change.extends(answer, later) }
+    }
+  }
+
+  made = now.answers.filter(answer => answer.choice is :agreed and not was.answers.has(answer))
+  prove every answer: Answer { made.has(answer) == extended.has(answer) }
+  prove every answer in was.answers {
+    if answer.choice is :agreed and not made.any(later => change.extends(answer, later)) {
+      edited.answers.has(answer)
+    }
+  }
+
+  prove every later in made {
+    change.making_of(later) == :extended(later.feet, later.price())
+  }
+
+  prove now.repairs[was.repairs.size..].is_empty()
+
+  // An agreement's earlier feet can't be on offer beside those that it now has.
+  prove every later in extended {
+    every earlier in was.answers {
+      if change.extends(earlier, later) { not now.plan(terms.gap).upholds(earlier) }
+    }
+  }
 }
 
 // `edited` is the pipe with its new details, and `now` is what's saved of that.

@@ -1,30 +1,48 @@
 // What a finding or a finished dig does to the rest of a pipe. The server runs none of this.
 part of pipe
 
-// An agreement lapses if a finding changes its price, and stands if it doesn't. Nothing calls this.
-// It takes the steps that the server does for a finding, so that they can be proved together.
+// An agreement lapses if a finding changes its price, and stands if it doesn't, unless it would
+// take over feet that have another answer. Nothing calls this. It takes the steps that the server
+// does for a finding, so that they can be proved together.
 pub fn lapses_just_when_price_changes(
   take pipe: Pipe,
   gap: Gap,
   agreed: Answer,
   finding: Finding,
 ) -> Bool {
-  require agreed.choice is :agreed
-    and pipe.answers.has(agreed)
-    and pipe.offers(gap).has(agreed.feet)
+  require agreed.choice is :agreed and pipe.answers.has(agreed) and pipe.plan(gap).upholds(agreed)
   claim result
 
   spec was = pipe
   pipe.record(finding) catch _ { return true }
   proof offers_only_grow(was, pipe, gap, agreed.feet)
+  others = pipe.answers.filter(answer => answer != agreed)
+  spec recorded = pipe
+  extended = pipe.extend_agreements(gap)
   lapsed = pipe.lapse_answers(gap)
   dig = pipe.digs(gap).first_where(it => it.overlaps(agreed.feet)) else return false
   feet = dig.private_part(pipe.details.county_line) else return false
-  is_same_price = terms.price(feet, agreed.rate) == agreed.price()
-  pipe.answers.has(agreed) == is_same_price and lapsed.has(agreed) != is_same_price
+  price = terms.dig_price(dig, pipe.details.county_line, agreed.rate, agreed.minimum)
+  takes_over = feet != agreed.feet and others.any(other => other.feet.overlaps(feet))
+  if price != agreed.price() or takes_over {
+    return lapsed.has(agreed) and not pipe.answers.has(agreed)
+  }
+
+  standing = Answer { ..agreed, feet }
+  prove feet.covers(agreed.feet) and recorded.digs(gap) == pipe.digs(gap)
+  if feet == agreed.feet {
+    prove every later in extended { not later.feet.overlaps(feet) }
+  } else {
+    prove terms.price(feet, agreed.rate) > terms.price(agreed.feet, agreed.rate)
+    prove recorded.extension_of(agreed, recorded.plan(gap)) == standing
+    prove extended.has(standing)
+  }
+
+  prove pipe.plan(gap).upholds(standing)
+  pipe.answers.has(standing) and standing.price() == agreed.price() and not lapsed.has(agreed)
 }
 
-// A finding can only add feet to an offer, so if its price is the same then so are its feet.
+// A finding can only add feet to an offer.
 proof fn offers_only_grow(was: Pipe, now: Pipe, gap: Gap, offer: Stretch) {
   require every defect in was.defects { now.defects.has(defect) }
   require was.offers(gap).has(offer)

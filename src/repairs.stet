@@ -172,7 +172,8 @@ pub fn Pipe.close_job(edit self, gap: Gap) {
   // The crew never walk away from feet that are agreed.
   claim if succeeds and old @has_one_answer_each() {
     every answer in old @answers {
-      answer.choice is not :agreed or not @offers(gap).has(answer.feet)
+      answer.choice is not :agreed
+        or not (@offers(gap).has(answer.feet) or (old self).plan(gap).upholds(answer))
     }
   }
 

@@ -174,6 +174,16 @@ pub fn offer_on(pipe: Pipe, dig: Stretch, terms: Terms) -> Offer? {
   claim result?.feet == dig.private_part(pipe.details.county_line)
   claim if result is some(offer) { is_priced_right(offer, dig, pipe, terms) }
 
+  // The county never offers a hole of its own for less than the minimum, and a homeowner never pays
+  // for more than their feet in a hole that the county is opening anyway.
+  claim if result is some(offer) and offer.choice != :agreed {
+    if dig.has(pipe.details.county_line) {
+      offer.price.units <= cents(offer.feet, terms.rate)
+    } else {
+      offer.price >= terms.minimum
+    }
+  }
+
   // Nobody is offered repaired feet without being told, and no foot is counted twice.
   claim if result is some(offer) {
     (offer.repaired_before > 0) == pipe.repairs.any(repair => repair.feet.overlaps(offer.feet))

@@ -35,7 +35,7 @@ pub fn Change.extends(self, earlier: Answer, later: Answer) -> Bool {
     })
 }
 
-fn Change.is_extension(self, answer: Answer) -> Bool {
+pub fn Change.is_extension(self, answer: Answer) -> Bool {
   @was is some(was) and was.answers.any(earlier => @extends(earlier, answer))
 }
 
@@ -155,7 +155,7 @@ pub fn Change.lines_owed(self, gap: Gap) -> List<Event> {
     + finished.map(repair => Event.finished(repair.feet, repair.agreement?.price()))
 }
 
-fn Change.making_of(self, agreement: Answer) -> Event {
+pub fn Change.making_of(self, agreement: Answer) -> Event {
   (feet, price) = (agreement.feet, agreement.price())
   if @is_extension(agreement) { :extended(feet, price) } else { :agreed(feet, price) }
 }
