@@ -109,3 +109,14 @@ test "a seller keeps her bill as it was, and the buyer can't tell that it exists
     }
   })
 }
+
+test "a buyer on the crew sees the seller's bill once he has sold the home in turn" {
+  play(() => {
+    ((admin, _, id), _) = (anns_bill(), joined("bo"))
+    bo = give_role("bo", :crew)
+    set_details(admin, id, elm_st("bo"))
+    expect read_bill(bo) fails e and e.kind is :not_found
+    set_details(admin, id, elm_st("cy"))
+    expect read_bill(bo).to == "ann@example.com"
+  })
+}
