@@ -1,6 +1,6 @@
 # Whose Stretch of Sewer
 
-A county portal for the pipe between a house and the street. The crew record each defect by its distance from the house. The app groups nearby defects into digs, draws them to scale, and splits each one where the county's part begins. The homeowner sees what their feet cost, and can agree to have them repaired while the trench is open. They're mailed when something changes, and both sides read the same history. Each charge gets a bill, on which the crew record what's been paid. Money changes hands outside the app.
+A county portal for the pipe between a house and the street. The crew record each defect by its distance from the house. The app groups nearby defects into digs, draws them to scale, and splits each one where the county's part begins. The homeowner sees what their feet cost, and can agree to have them repaired while the trench is open. A dig that has no county foot costs at least the county's minimum. They're mailed when something changes, and both sides read the same history. Each charge gets a bill, on which the crew record what's been paid. Money changes hands outside the app.
 
 ## Starting it
 It needs Stet, and Node 22.15 or later.
@@ -15,30 +15,33 @@ A crew member's own pipe is known by their account's email address alone. If the
 NOTES.md has the rules. `stet prove --thorough` and `stet test --thorough --scripts` check them.
 
 **Proved of every change that the server can make,** including any that's added later, and checked on every save as well (src/state.stet):
-- Only the crew work on a pipe, and never one that's under their own account's email address. Only they close or reopen an offer, and only the account with the pipe's address agrees or declines. An admin's gap and rate do apply to that admin's own pipe.
-- A new agreement is to feet that were on offer, at the county's rate, and never on a closed offer or a closed job.
-- An agreement lapses when its feet change. Otherwise it stands until it's dug, it's withdrawn while no trench is open, or the crew give the pipe another email address.
+- Only the crew work on a pipe, and never one that's under their own account's email address. Only they close or reopen an offer, and only the account with the pipe's address agrees or declines. An admin's gap, rate and minimum do apply to that admin's own pipe.
+- A new agreement is to feet that were on offer, at the price that the county's rate and minimum give, and never on a closed offer or a closed job. It keeps that rate and minimum.
+- The one change that anyone else can make to a standing agreement is that a finding adds feet to it. Its price stays the same, and none of those feet were declined or agreed separately.
+- Apart from that, an agreement lapses when its feet change, or its price does by its own rate and minimum. Otherwise it stands until it's dug, it's withdrawn while no trench is open, or the crew give the pipe another email address.
 - While a trench is open, neither a new gap nor a new email address ends an agreement there.
 - Each change of a job's stage adds to the pipe's count of moves, which never goes down.
 - A charge is just what was agreed, is saved under the homeowner who agreed, and uses up that agreement. A finished dig never changes, and after one nor does the county line.
 - Each new charge gets exactly one bill, for the agreed feet, rate and amount, and to the address that agreed. There are no other bills. A new one has its pipe's street address, and is due in 30 days. The numbers leave no gap unless two are the same, which is checked on every save.
 - No bill or entry is changed or removed, a balance never goes below $0, and a bill that's marked as reminded stays so.
 - An entry says who made it and when. Only the crew record a payment, and only an admin waives or reverses. Nobody does either on a bill that's addressed to them, or whose pipe is theirs. Only a payment or a waiver is reversed, and only once.
-- Each agreement, withdrawal, lapse and finished dig gets a line of history, with its feet and, except for a withdrawal, any price. No line is changed or removed.
-- A save that changes the gap or the rate adds one line to the log, with the time, the admin's email address, and the old and new figures. No other save adds one, and no line is changed or removed.
-- Only an admin sets the gap and the rate, only the crew add or rename someone else, and a person's email address is never edited.
+- Each agreement, withdrawal, lapse and finished dig gets a line of history, and so does an agreement that takes in more feet, with its feet and, except for a withdrawal, any price. No line is changed or removed.
+- A save that changes the gap, the rate or the minimum adds one line to the log, with the time, the admin's email address, and the old and new figures. No other save adds one, and no line is changed or removed.
+- Only an admin sets the gap, the rate and the minimum, only the crew add or rename someone else, and a person's email address is never edited.
 
 Those proofs start from pipes whose answers fit their digs (src/valid_state.stet). It's proved that a new server starts that way, and that every change keeps it so. Pipes that another release saved are checked when the server starts, and it won't start if one fails.
 
 **Proved of the functions that decide,** for every input:
 - Defects closer than the gap share a dig. Each defect is in exactly one, and a dig begins and ends at a defect (share/digs.stet).
-- Each foot of a dig belongs to exactly one party (share/feet.stet), and a price is the feet times the rate (share/terms.stet).
-- A finding lapses an agreement if it changes the price, and leaves it if it doesn't (src/pipe_proofs.stet).
+- Each foot of a dig belongs to exactly one party (share/feet.stet), and a dig's price is its private feet times the rate, or the minimum if that's more and it has no county foot (share/terms.stet).
+- An offer that isn't agreed is never for less than the minimum on a dig that has no county foot, and is just the feet times the rate on any other (src/report.stet).
+- Saving the county's figures changes no bill. Unless the gap changes, it changes no agreement or charge either (src/county.stet).
+- A finding lapses an agreement if it changes the price, and leaves it standing if it doesn't, unless it would take over feet that have another answer (src/pipe_proofs.stet). That's proved of a copy of the server's steps for a finding, and it's only tested that the server takes them.
 - Agreeing binds a homeowner to the feet and the price in the offer that their page sent back, and changes none of their other answers. It succeeds just when that offer is theirs, up to date and shown as open, unless it's a new agreement and they have an overdue bill, or have been found to be at the limit on withdrawals. Counting withdrawals is only tested. Declining succeeds on such an offer whatever their bills or the limit, unless it's too late to withdraw (src/offers.stet).
 - An offer says that some of its feet were repaired before just when a finished dig crosses them, and never more feet than it has (src/report.stet). The exact number is only tested.
 - A dig can be finished just when the trench is open and some of it is the county's or agreed. The county's feet are dug, agreed feet are dug, and no others are. The other digs keep their defects, their feet and their answers (src/repairs.stet).
 - If the job on the crew's screen matches the saved one, so do its count of moves and the feet that they have to dig (src/report.stet). That each of the job's buttons checks this is only tested.
-- A pipe's report has each dig once. An unfinished one is split at the county line, and its private feet are priced at the agreed rate, or else the county's. A finished one has the price that was agreed. Each total is the sum of those digs, apart from what an earlier homeowner was charged (src/report.stet, src/pipes.stet).
+- A pipe's report has each dig once. An unfinished one is split at the county line, and has the price that was agreed, or else the one that the county's rate and minimum give. A finished one has the price that was agreed. Each total is the sum of those digs, apart from what an earlier homeowner was charged (src/report.stet, src/pipes.stet).
 - In a report, a finished dig names an earlier homeowner just when it was charged to them and the reader isn't the pipe's homeowner, whatever their role (src/report.stet, src/pipes.stet).
 - A balance is the bill's amount less its unreversed payments and waivers. A bill is overdue just when it has a balance and its due time has come, and its reminder is due just when it's overdue and has had none (src/ledger.stet).
 - An entry is saved just when its author may make it, their screen had all of the bill's entries, and it's from $0.01 up to the balance or reverses one that stands. It adds just that entry, and changes no other bill (src/entries.stet).
@@ -55,8 +58,8 @@ Those proofs start from pipes whose answers fit their digs (src/valid_state.stet
 **Only tested:**
 - That the crew's and the admin's fair requests are accepted and do what was asked, and that the history has its other lines and no false ones. src/scenes/against_model.tests compares those with a plain model.
 - Whether an offer that isn't agreed is shown as open, declined or closed.
-- That the screens show the report's figures, and send back the offer that they showed.
-- That an address has one pipe, that a long search is refused, and that an earlier release's pipes are upgraded.
+- That the screens show the report's figures, say "Minimum charge" where they should, and send back the offer that they showed.
+- That an address has one pipe, that a long search or a minimum that's out of range is refused, and that an earlier release's pipes are upgraded, with a minimum of $0.
 - That the other queries, and refused mutations, tell a neighbor nothing, and that nothing else tells a homeowner the last one's name or address.
 - The number of open trenches in a gap's way, the forms' warnings, the order of the log, and how long a homeowner is told to wait.
 - That a hidden bill's refusal is worded just as a missing one's, that nothing else tells a buyer whether the seller has paid, and that a blank reference or a fraction of a cent is refused.
