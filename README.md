@@ -15,45 +15,45 @@ A crew member's own pipe is known by their account's email address alone. If the
 NOTES.md has the rules. `stet prove --thorough` and `stet test --thorough --scripts` check them.
 
 **Proved of every change that the server can make,** including any that's added later, and checked on every save as well (src/state.stet):
-- Only the crew work on a pipe, and never one that's under their own account's email address. Only they close or reopen an offer, and only the account with the pipe's address agrees or declines. An admin's gap, rate and minimum do apply to that admin's own pipe.
+- Only the crew work on a pipe, and never one that's under their own account's email address. Only they close or reopen an offer, and only the account with the pipe's email address agrees or declines. An admin's gap, rate and minimum do apply to that admin's own pipe.
 - A new agreement is to feet that were on offer, at the price that the county's rate and minimum give, and never on a closed offer or a closed job. It keeps that rate and minimum.
-- The one change that anyone else can make to a standing agreement is that a finding adds feet to it. Its price stays the same, and none of those feet were declined or agreed separately.
-- Apart from that, an agreement lapses when its feet change, or its price does by its own rate and minimum. Otherwise it stands until it's dug, it's withdrawn while no trench is open, or the crew give the pipe another email address.
-- While a trench is open, neither a new gap nor a new email address ends an agreement there.
-- Each change of a job's stage adds to the pipe's count of moves, which never goes down.
+- A finding can add feet to an agreement at the same price, unless they're in another offer that's agreed or declined at that moment. A declined offer is forgotten once its feet change, so those can be added later.
+- Any other change to an agreement's feet, or to its price by the rate and the minimum that it kept, makes it lapse. Otherwise it stands unchanged until it's dug, it's withdrawn while no trench is open, or the crew give the pipe another email address.
+- While a trench is open, neither a new gap nor a new email address ends an agreement there. A finding, a removed defect or a moved county line still can.
+- Each change of a job's stage is counted, and the count never goes down, so a job that has moved and come back can be told from one that hasn't.
 - A charge is just what was agreed, is saved under the homeowner who agreed, and uses up that agreement. A finished dig never changes, and after one nor does the county line.
-- Each new charge gets exactly one bill, for the agreed feet, rate and amount, and to the address that agreed. There are no other bills. A new one has its pipe's street address, and is due in 30 days. The numbers leave no gap unless two are the same, which is checked on every save.
-- No bill or entry is changed or removed, a balance never goes below $0, and a bill that's marked as reminded stays so.
-- An entry says who made it and when. Only the crew record a payment, and only an admin waives or reverses. Nobody does either on a bill that's addressed to them, or whose pipe is theirs. Only a payment or a waiver is reversed, and only once.
-- Each agreement, withdrawal, lapse and finished dig gets a line of history, and so does an agreement that takes in more feet, with its feet and, except for a withdrawal, any price. No line is changed or removed.
+- Each new charge gets exactly one bill, for the agreed feet, rate and amount, and to the email address that agreed. There are no other bills. A new one has its pipe's street address, and is due in 30 days. Bills are numbered with no gaps, provided that no two share a number.
+- No bill or entry is changed or removed, a balance never goes below $0, and a bill's reminder never comes due a second time.
+- An entry on a bill (a payment, a waiver or a reversal) says who made it and when. Only the crew record a payment, and only an admin waives or reverses. Nobody does either on a bill that's addressed to them, or whose pipe is theirs. Only a payment or a waiver is reversed, and only once.
+- The history gets a line when an agreement is made, gains feet, is withdrawn or lapses, and when a dig is finished. The line gives the feet, and any price unless it's a withdrawal. No line is changed or removed.
 - A save that changes the gap, the rate or the minimum adds one line to the log, with the time, the admin's email address, and the old and new figures. No other save adds one, and no line is changed or removed.
 - Only an admin sets the gap, the rate and the minimum, only the crew add or rename someone else, and a person's email address is never edited.
 
 Those proofs start from pipes whose answers fit their digs (src/valid_state.stet). It's proved that a new server starts that way, and that every change keeps it so. Pipes that another release saved are checked when the server starts, and it won't start if one fails.
 
 **Proved of the functions that decide,** for every input:
-- Defects closer than the gap share a dig. Each defect is in exactly one, and a dig begins and ends at a defect (share/digs.stet).
+- Unrepaired defects that are closer than the gap share a dig. Each defect is in exactly one, and a dig begins and ends at a defect (share/digs.stet).
 - Each foot of a dig belongs to exactly one party (share/feet.stet), and a dig's price is its private feet times the rate, or the minimum if that's more and it has no county foot (share/terms.stet).
 - An offer that isn't agreed is never for less than the minimum on a dig that has no county foot, and is just the feet times the rate on any other (src/report.stet).
 - Saving the county's figures changes no bill. Unless the gap changes, it changes no agreement or charge either (src/county.stet).
-- A finding lapses an agreement if it changes the price, and leaves it standing if it doesn't, unless it would take over feet that have another answer (src/pipe_proofs.stet). That's proved of a copy of the server's steps for a finding, and it's only tested that the server takes them.
-- Agreeing binds a homeowner to the feet and the price in the offer that their page sent back, and changes none of their other answers. It succeeds just when that offer is theirs, up to date and shown as open, unless it's a new agreement and they have an overdue bill, or have been found to be at the limit on withdrawals. Counting withdrawals is only tested. Declining succeeds on such an offer whatever their bills or the limit, unless it's too late to withdraw (src/offers.stet).
+- A finding lapses an agreement just when it changes the price, or joins the dig to another that's agreed or declined (src/pipe_proofs.stet). That's proved of a copy of the server's steps for a finding, and it's only tested that the server takes them.
+- Agreeing binds a homeowner to the feet and the price in the offer that their page sent back, and changes none of their other answers. Only an offer that's theirs, up to date and shown as open can be answered. A new agreement to one is refused just when they have an overdue bill or are at the limit on withdrawals, and declining is refused just when it's too late to withdraw (src/offers.stet). Counting withdrawals is only tested.
 - An offer says that some of its feet were repaired before just when a finished dig crosses them, and never more feet than it has (src/report.stet). The exact number is only tested.
 - A dig can be finished just when the trench is open and some of it is the county's or agreed. The county's feet are dug, agreed feet are dug, and no others are. The other digs keep their defects, their feet and their answers (src/repairs.stet).
-- If the job on the crew's screen matches the saved one, so do its count of moves and the feet that they have to dig (src/report.stet). That each of the job's buttons checks this is only tested.
+- If the crew's screen passes as up to date, the job hasn't moved and the feet to dig haven't changed (src/report.stet). That each of the job's buttons checks this is only tested.
 - A pipe's report has each dig once. An unfinished one is split at the county line, and has the price that was agreed, or else the one that the county's rate and minimum give. A finished one has the price that was agreed. Each total is the sum of those digs, apart from what an earlier homeowner was charged (src/report.stet, src/pipes.stet).
 - In a report, a finished dig names an earlier homeowner just when it was charged to them and the reader isn't the pipe's homeowner, whatever their role (src/report.stet, src/pipes.stet).
 - A balance is the bill's amount less its unreversed payments and waivers. A bill is overdue just when it has a balance and its due time has come, and its reminder is due just when it's overdue and has had none (src/ledger.stet).
 - An entry is saved just when its author may make it, their screen had all of the bill's entries, and it's from $0.01 up to the balance or reverses one that stands. It adds just that entry, and changes no other bill (src/entries.stet).
 - The overdue bill that's found for a homeowner is their own, and is the one that was due first (src/credit.stet).
 - After the catch-up that runs at each start, every charge has a bill (src/billing.stet). The order of their numbers is only tested.
-- A bill opens just for the address that it's to, and for the crew unless the pipe is now their own (src/access.stet). That's so of its page and of a dig's link, and a homeowner's list has only their own (src/bills.stet, src/bill_lists.stet). The crew's screen starts from just the bills that open for its reader, and each total is the sum of the bills that it's given. Joining those two is only tested.
+- A bill opens just for the email address that it's to, and for the crew unless the pipe is now their own (src/access.stet). That's so of its page and of a dig's link, and a homeowner's list has only their own (src/bills.stet, src/bill_lists.stet). The right bills are fetched for that list and for the crew's, and the adding up is right. That each list's totals are of just those bills is only tested.
 - The query for the log refuses everyone but an admin (src/access.stet).
-- A pipe opens only for the crew and for the account that has its email address, and nobody else can read its history (src/access.stet). The compiler checks that queries have no other way in. A stranger who asks for its report, details, history or bills is refused just as if it didn't exist (src/privacy.stet).
+- A pipe opens only for the crew and for the account that has its email address, and nobody else can read its history (src/access.stet). The compiler checks that queries have no other way in, though that doesn't cover what they look things up by: email and street addresses, bills' numbers, and the times of withdrawals and reminders. A stranger who asks for its report, details, history or bills is refused just as if it didn't exist (src/privacy.stet).
 
-**Where the proofs stop.** They say nothing of a call that panics or never ends, or of how long a reply takes. They trust Stet's store, and its sign-in to say who is calling. They end at the server's replies, so none covers the page.
+**Where the proofs stop.** They say nothing of a call that panics or never ends, or of how long a reply takes. They trust Stet's store, and its sign-in to say who is calling. They end at the server's replies, so none covers the page, or its warnings of what would lapse. REVIEWS.md has two cases where the warning before a finding is wrong.
 
-**Checked on every save, and not proved:** a person is added with their account's email address.
+**Checked on every save, and not proved:** a person is added with their account's email address, and no two bills share a number.
 
 **Only tested:**
 - That the crew's and the admin's fair requests are accepted and do what was asked, and that the history has its other lines and no false ones. src/scenes/against_model.tests compares those with a plain model.
