@@ -1,10 +1,7 @@
 # Notes
 
 ## Open questions
-Each has the answer that the app gives today.
-
-- **Should an agreement take in more feet when a finding leaves it at the minimum?** Yes. Ann agrees to $900 for 12–13 ft, and a crack is then found at 14 ft. The price is the same, so her agreement has to stand, and it now covers 12–15 ft. She hasn't been shown those feet, so she's told when she agrees that this can happen, and the history says when it does. It lapses instead if the finding joins it to a dig that she has also agreed to, or has declined.
-- **Should an agreement lapse when its dig loses its last county foot?** Yes, if that would raise it to the minimum. Ann agrees to $185 for 39–40 ft while the minimum is $900, and the crew then remove the defect at 40 ft. She's asked again at $900, and the county doesn't dig that hole for $185.
+There are none.
 
 ## Rules that must always hold
 
@@ -67,7 +64,8 @@ Each has the answer that the app gives today.
 - A homeowner may agree as soon as a dig is drawn, and until the crew finish it. The repair is made while the trench is open.
 - A dig that's wholly on the private side is offered too, until the crew close the job.
 - A dig that crosses a finished one is priced for all its private feet. Until it's finished, its card tells the homeowner and the crew how many of those were repaired before, counting each foot once.
-- If a finding adds private feet to a dig and its agreement stands, the agreement covers those too, and the history says so.
+- If a finding adds private feet to a dig and leaves it at the minimum, its agreement covers those too. The homeowner is told when they agree that this can happen, and the history says when it does. It lapses instead if the finding joins it to feet that were agreed or declined separately.
+- An agreement lapses when its dig loses its last county foot, if that would raise it to the minimum that it kept. The homeowner is asked again.
 - Whatever else changes an agreement's feet or its price makes it lapse too: a defect that's removed, a county line that's moved, or a new gap. The price can change with the same feet, when the dig gains its first county foot or loses its last. A declined or closed offer goes by its feet alone. A lapsed agreement never comes back by itself.
 - A homeowner can withdraw an agreement until the trench opens. After that the crew may already have done the work.
 - While a pipe's homeowner has 10 or more withdrawals on it that are under 24 hours old, a new agreement there is refused, and they're told how long to wait. Their own withdrawals still count if the pipe leaves them and comes back. Lapses don't count. The limit never stops a withdrawal or a decline, and touches no standing agreement.
