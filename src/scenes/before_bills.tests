@@ -2,6 +2,7 @@
 // whose a finished dig was, and the next ones took it to be whoever had the pipe when they started.
 import json { Json }
 import test_tabs { css }
+import extra/data_table { Query }
 import server/private_rows { Private }
 import server/rules
 import server/saved_state
@@ -9,7 +10,7 @@ import server/scenarios { checkpoint, kill, run_command, start, wait }
 import server/store
 import ../../share/defects { Defect }
 import ../../share/feet { Foot, Stretch }
-import ../../share/terms { Rate, Terms, Usd }
+import ../../share/terms { Rate, Terms }
 import ../account { joined, signed_in }
 import ../bill_lists
 import ../bills { elm_st, gist, read_bill }
@@ -256,5 +257,50 @@ test "a bill that was issued to the buyer stays his, with its charge, and an adm
     expect read_bill(admin, 2) fails e and e.kind is :not_found
     waive_bill(admin, 740)
     expect read_bill(bo).status is :settled
+  })
+}
+
+// These are too far apart to share a dig, so no finding ends an agreement. One is the county's.
+table Spot | foot: Foot {
+  near     | 5
+  far      | 20
+  street   | 70
+}
+
+// A defect is found, agreed to and dug. The pipe may be sold before the agreement or after the dig,
+// and also once an earlier homeowner has agreed to the same feet.
+data Visit { spot: Spot, buyers: [Name?; 3], is_agreed_early: Bool, is_upgraded: Bool }
+
+fn Visit.steps(self) -> List<Step> {
+  var steps: List<Step> = [:record(@spot.foot)]
+  for i, buyer in @buyers {
+    if buyer is some(name) { steps.push(:sell(name)) }
+    if i == 0 and @is_agreed_early { steps.push(:agree) }
+    if i == 1 { steps.extend([Step.agree, :finish]) }
+  }
+
+  if @is_upgraded { steps.push(:upgrade) }
+  steps
+}
+
+test "whenever a pipe was sold or upgraded, each bill and charge is theirs who agreed to it" (
+  visits: [Visit; 5],
+) {
+  set_time_limit(3m)
+  steps = visits.flat_map(visit => visit.steps())
+
+  // With no upgrade to guess, each dig has the homeowner whose agreement it used.
+  truth = Past(steps.filter(step => step is not :upgrade)).pipe
+  charges = truth.repairs.filter(repair => repair.agreement is not none)
+  play_after(steps, () => {
+    admin = signed_in("admin")
+    bills = admin.send(Server.bill_lists.overview(Query {})).page.rows
+    expect bills.map(bill => bill.to) == charges.map(repair => "{repair.homeowner}")
+
+    digs = admin.send(Server.pipes.report("1")).digs
+    for repair in charges {
+      dig = digs.first_where(it => it.defects == repair.defects) else panic("each dig is shown")
+      expect (dig.charged_to else truth.details.owner_email) == repair.homeowner
+    }
   })
 }
