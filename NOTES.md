@@ -19,7 +19,7 @@ There are none.
 - Every unrepaired defect is in exactly one dig, and no dig is longer than its defects call for.
 - Every dug foot belongs to exactly one party: the homeowner before the county line, and the county from there on.
 - Finishing a dig repairs its county feet and any that are agreed, and leaves the other digs and their answers alone.
-- A finished dig never changes, and the county line can't move once there is one.
+- A finished dig never changes, and the county line can't move once there is one. The one exception is that a charge with no bill yet is put under the email address that agreed to it.
 
 ### Money
 - A homeowner agrees only to the feet and the price that they were shown, and only while that offer is open.
@@ -33,6 +33,7 @@ There are none.
 
 ### Bills
 - Every charge has exactly one bill, for that amount and to that address, and there are no other bills. They're numbered from 1 across the county, with no gaps.
+- Every bill that's issued goes to the email address that agreed to its charge, whichever release saved that. A bill that has already been issued stays as it is, with its charge.
 - A balance is the bill's amount less its unreversed payments and waivers, and is never below $0. No bill or entry is ever changed or removed.
 - Only the crew record a payment, and only an admin waives an amount or reverses an entry. Nobody makes an entry on a bill that's addressed to themselves, or that they may not see.
 - A homeowner sees only their own bills, and no bill tells anyone who had their pipe before. The crew see every bill, apart from other people's on a pipe that's now their own. A bill that someone may not see is refused as if it didn't exist, and is in none of their totals.
@@ -101,7 +102,7 @@ There are none.
 - In both lists of bills, a bill's number looks like a link, and opens it.
 - The crew's Bills screen is in pages, by due date and then by number. Its totals are of every bill that the reader may see, whatever the search or the filter. Reversed entries count for nothing.
 - Each word of a search there has to be the bill's whole number, with or without a #, or part of its street address as issued or of its email address. "Bill 12" finds that bill too. The limit on a search's length is the same as for pipes.
-- Charges from before there were bills get theirs at the first start that can issue them, in the order that they were finished, and with no mail. They're due 30 days from that start, and have the street address that the pipe has then.
+- Charges from before there were bills get theirs at the first start that can issue them, in the order that they were finished, and with no mail. They're due 30 days from that start, and have the street address that the pipe has then. Each goes to the account that made its agreement, by the pipe's history. If the pipe has been sold since, it shows the charge as an earlier homeowner's.
 
 ### Mail about bills
 - A finished dig's one mail says if there's a bill, and then links to that in place of the pipe. Each entry sends one mail.

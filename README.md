@@ -11,17 +11,19 @@ Open http://127.0.0.1:8081 and sign in. Add a pipe under another email address, 
 
 A crew member's own pipe is known by their account's email address alone. If their home is under another address, the app can't stop them from working on it, though its history names them.
 
+Charges from before there were bills are billed at the next start, each to the email address that agreed to it. A bill that has already been issued stays as it is, with its charge. So if a home was sold under the first release (46b87f0), and a release before this one billed the buyer for the seller's repair, that bill is still the buyer's, and the seller gets none. An admin can waive it.
+
 ## What's proved and what's tested
 NOTES.md has the rules. `stet prove --thorough` and `stet test --thorough --scripts` check them.
 
 **Proved of every change that the server can make,** including any that's added later, and checked on every save as well (src/state.stet):
-- Only the crew work on a pipe, and never one that's under their own account's email address. Only they close or reopen an offer, and only the account with the pipe's email address agrees or declines. An admin's gap, rate and minimum do apply to that admin's own pipe.
+- Apart from correcting whose an unbilled charge is (below), only the crew work on a pipe, and never one that's under their own account's email address. Only they close or reopen an offer, and only the account with the pipe's email address agrees or declines. An admin's gap, rate and minimum do apply to that admin's own pipe.
 - A new agreement is to feet that were on offer, at the price that the county's rate and minimum give, and never on a closed offer or a closed job. It keeps that rate and minimum.
 - A finding can add feet to an agreement at the same price, unless they're in another offer that's agreed or declined at that moment. A declined offer is forgotten once its feet change, so those can be added later.
 - Any other change to an agreement's feet, or to its price by the rate and the minimum that it kept, makes it lapse. Otherwise it stands unchanged until it's dug, it's withdrawn while no trench is open, or the crew give the pipe another email address.
 - While a trench is open, neither a new gap nor a new email address ends an agreement there. A finding, a removed defect or a moved county line still can.
 - Each change of a job's stage is counted, and the count never goes down, so a job that has moved and come back can be told from one that hasn't.
-- A charge is just what was agreed, is saved under the homeowner who agreed, and uses up that agreement. A finished dig never changes, and after one nor does the county line.
+- A charge is just what was agreed, is saved under the homeowner who agreed, and uses up that agreement. A finished dig never changes, and after one nor does the county line. The one exception is that a charge with no bill yet can go to the address that's found for it in the pipe's history.
 - Each new charge gets exactly one bill, for the agreed feet, rate and amount, and to the email address that agreed. There are no other bills. A new one has its pipe's street address, and is due in 30 days. Bills are numbered with no gaps, provided that no two share a number.
 - No bill or entry is changed or removed, a balance never goes below $0, and a bill's reminder never comes due a second time.
 - An entry on a bill (a payment, a waiver or a reversal) says who made it and when. Only the crew record a payment, and only an admin waives or reverses. Nobody does either on a bill that's addressed to them, or whose pipe is theirs. Only a payment or a waiver is reversed, and only once.
@@ -46,7 +48,7 @@ Those proofs start from pipes whose answers fit their digs (src/valid_state.stet
 - A balance is the bill's amount less its unreversed payments and waivers. A bill is overdue just when it has a balance and its due time has come, and its reminder is due just when it's overdue and has had none (src/ledger.stet).
 - An entry is saved just when its author may make it, their screen had all of the bill's entries, and it's from $0.01 up to the balance or reverses one that stands. It adds just that entry, and changes no other bill (src/entries.stet).
 - The overdue bill that's found for a homeowner is their own, and is the one that was due first (src/credit.stet).
-- After the catch-up that runs at each start, every charge has a bill (src/billing.stet). The order of their numbers is only tested.
+- After the catch-up that runs at each start, every charge has a bill (src/billing.stet). Each new one is to the address that's found for its charge in the pipe's history, if one is, and its dig has that address too. A charge that already had a bill is left alone (src/earlier_charges.stet). Finding who agreed in the history, and the order of the bills' numbers, are only tested.
 - A bill opens just for the email address that it's to, and for the crew unless the pipe is now their own (src/access.stet). That's so of its page and of a dig's link, and a homeowner's list has only their own (src/bills.stet, src/bill_lists.stet). The right bills are fetched for that list and for the crew's, and the adding up is right. That each list's totals are of just those bills is only tested.
 - The query for the log refuses everyone but an admin (src/access.stet).
 - A pipe opens only for the crew and for the account that has its email address, and nobody else can read its history (src/access.stet). The compiler checks that queries have no other way in, though that doesn't cover what they look things up by: email and street addresses, bills' numbers, and the times of withdrawals and reminders. A stranger who asks for its report, details, history or bills is refused just as if it didn't exist (src/privacy.stet).

@@ -57,13 +57,27 @@ data Unbilled { charge: Charge, address: Text, repair: Repair }
 pub fn catch_up(edit db: State, now: Moment) {
   claim state.only_issues(old db, db, now)
   claim every id: Text { state.has_bills_from(0, id, db.pipe(id), db) }
+  claim every id: Text { db.pipe(id) == (old db).as_agreed(id) }
 
+  correct_charges(edit db)
   unbilled = unbilled_charges(db).sorted_by(it => it.repair.at)
   for done, it in unbilled {
     invariant state.only_issues(old db, db, now)
     invariant every billed in unbilled[..done] { db.bills.row(billed.charge) is not none }
 
     _ = issue(edit db, it.charge, it.address, it.repair, now)
+  }
+}
+
+fn correct_charges(edit db: State) {
+  claim every id: Text { db.pipe(id) == (old db).as_agreed(id) }
+  claim every id: Text { db.pipe(id)?.answers == (old db).pipe(id)?.answers }
+
+  before = copy db
+  for id in before.pipes.all().keys() {
+    pipe = before.as_agreed(id) else continue
+    corrected = Private(pipe.owner(), pipe)
+    if before.pipes.get(id) != corrected { db.pipes.put(id, corrected) }
   }
 }
 

@@ -4,7 +4,7 @@ part of pipe
 pub Pipe is store.Row {
   version = 2
 
-  // These didn't say whose each dig was, so it stays with whoever was being shown its charge.
+  // These didn't say whose each dig was, so this guesses. earlier_charges.stet corrects that.
   fn upgrade(take old: PipeV1) -> Pipe {
     PipeV1 { details, defects, defects_found, answers, lapsed, stage, repairs } = take old
     owned = repairs.map(repair => Repair {

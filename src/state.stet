@@ -1,9 +1,11 @@
 // What the server saves, and the rules that it follows. Rows are held in memory, and each change is
 // synced to a log on disk before the reply is sent.
 part bill_rules
+part earlier_charges
 part state_specs
 part valid_state
 
+import email { Email }
 import server/backend { User }
 import server/members
 import server/private_rows { Private }
@@ -14,7 +16,7 @@ import ../share/terms { Minimum, Rate, Terms }
 import ./events { Event }
 import ./fair_changes
 import ./ledger { Action, Bill, Charge, Ledger }
-import ./pipe { Pipe }
+import ./pipe { Pipe, Repair }
 import ./roles { Role }
 import ./rules { Author, Change }
 
@@ -156,7 +158,8 @@ pub State is saved_state.Stored {
     proved require kept_history
 
     author = before.author(tx.user_id, tx.role)
-    by_crew = every_change(before, after, change => change.leaves_work_to_crew(author))
+    by_crew =
+      every_change_but_corrections(before, after, change => change.leaves_work_to_crew(author))
     tx.guard_rule("only the crew work on a pipe, and never on their own", by_crew)
     proved require if starts_valid { by_crew }
 
@@ -188,7 +191,7 @@ pub State is saved_state.Stored {
     tx.guard_rule("each move of a job is counted", are_counted)
     proved require if starts_valid { are_counted }
 
-    are_kept = every_change(before, after, change => change.keeps_finished_digs())
+    are_kept = every_change_but_corrections(before, after, change => change.keeps_finished_digs())
     tx.guard_rule("a finished dig never changes, and nor does whose it is", are_kept)
     proved require if starts_valid { are_kept }
 
@@ -323,13 +326,20 @@ fn finds_new_line(id: Str, event: Event, before: State, after: State) -> Bool {
   false
 }
 
-fn event_in(row: Private<Entry>?, pipe_id: Str) -> Event? {
-  (try row).read(private_rows.read_as(pipe_id))?.event
-}
+fn event_in(row: Private<Entry>?, pipe_id: Str) -> Event? { entry_in(try row, pipe_id)?.event }
+
+fn entry_in(row: Private<Entry>, pipe_id: Str) -> Entry? { row.read(private_rows.read_as(pipe_id)) }
 
 fn every_change(before: State, after: State, rule: fn(Change) -> Bool) -> Bool {
   after.pipes.all_changes(before.pipes, (_, was, now) => {
     rule(Change { was: inside(was), now: inside(now) })
+  })
+}
+
+// A correction only puts charges that have no bill yet under the addresses that agreed to them.
+fn every_change_but_corrections(before: State, after: State, rule: fn(Change) -> Bool) -> Bool {
+  after.pipes.all_changes(before.pipes, (id, was, now) => {
+    rule(Change { was: inside(was), now: inside(now) }) or inside(now) == before.as_agreed(id)
   })
 }
 
