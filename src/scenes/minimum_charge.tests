@@ -22,7 +22,7 @@ import ./pipe_screen { totals }
 with scenarios
 
 // Returns the admin, Ann, and her pipe's id.
-fn county_with(minimum: Minimum, cracks: [Foot]) -> (TestClient, TestClient, Text) {
+pub fn county_with(minimum: Minimum, cracks: [Foot]) -> (TestClient, TestClient, Text) {
   (admin, ann) = (signed_in("admin"), joined("ann"))
   set_minimum(admin, minimum)
   id = inspect(admin, "ann", cracks)
