@@ -1,15 +1,16 @@
 // What the crew are told before they record a defect, remove one or move the county line.
 import test_tabs { BrowserTab, css }
-import server/scenarios { becomes_true }
+import server/scenarios { TestClient, becomes_true }
 import ../../share/feet { Foot }
 import ../../share/terms { Minimum }
 import ../county { set_minimum }
-import ../findings
+import ../findings { digs }
+import ../history
 import ../main { play }
 import ../offers { agree_to, first_choice, seen_offer }
 import ../pipe { crack_at }
 import ../pipes
-import ../trench { finish_dig, open_trench }
+import ../trench { book_day, finish_dig, open_trench }
 import ./minimum_charge { county_with }
 
 with scenarios, test_tabs
@@ -118,5 +119,96 @@ test "nor does a finding that there's no room for" {
     expect warnings_for(tab, distance, 13) == ["$185"]
     admin.send(Server.findings.record(id, crack_at(12)))
     expect becomes_true(15s, () => warnings(tab).is_empty())
+  })
+}
+
+// ## Any change to any pipe
+
+// There's room here for a few digs, with the county line among them.
+type Spot = Int where 15 <= it < 46
+
+// Counts from the house, and goes round again if there are too few.
+type Position = Int where 0 <= it < 6
+
+table Level | minimum: Minimum {
+  low       | 900
+  high      | 5_000
+  zero      | 0
+}
+
+type Stage = inspected | booked | open | first_dig_finished
+type Work = record(Spot) | remove(Position) | move_line(Spot)
+
+// Ann agrees to each open offer but the one at `skipped`, which she may decline. The minimum then
+// changes, and the crew do their work.
+data Round { skipped: Position, declines: Bool, level: Level, work: Work }
+
+fn answer_offers(ann: TestClient, id: Str, round: Round) {
+  for position, dig in digs(ann, id) {
+    if dig.private is none or dig.private?.choice is not none { continue }
+    if position != round.skipped {
+      agree_to(ann, id, position)
+    } else if round.declines {
+      ann.send(Server.offers.decline(id, seen_offer(ann, id, position)))
+    }
+  }
+}
+
+fn move_job(admin: TestClient, id: Str, stage: Stage) {
+  if stage is :booked { book_day(admin, id, "2027-03-09") }
+  position = digs(admin, id).find_where(dig => dig.to_dig is not none) else return
+  if stage is :open | :first_dig_finished { open_trench(admin, id) }
+  if stage is :first_dig_finished { finish_dig(admin, id, position) }
+}
+
+// Returns the warnings that were on the screen as the crew pressed the last button.
+fn carry_out(tab: BrowserTab, ann: TestClient, id: Str, work: Work) -> List<Text> {
+  tab.visit(if work is :move_line(_) { "/pipes/{id}/edit" } else { "/pipes/{id}" })
+  match work {
+    :record(foot) => tab.type(distance, "{foot}")
+    :move_line(line) => tab.type(county_line, "{line}")
+    :remove(position) => {
+      buttons = digs(ann, id).filter(dig => dig.finished_at is none).flat_map(dig => {
+        List.filled_by(dig.defects.size, i => "#dig-{dig.id} li:nth-child({i + 1}) button")
+      })
+
+      if buttons.is_empty() { return [] }
+      tab.click(css(buttons[position % buttons.size]))
+    }
+  }
+
+  warned = warnings(tab)
+  tab.click(match work {
+    :record(_) => "Record defect"
+    :move_line(_) => "Save"
+    :remove(_) => "Remove defect"
+  })
+
+  warned
+}
+
+fn cents_lapsed(ann: TestClient, id: Str) -> List<Int> {
+  lines = ann.send(Server.history.latest(id, 1_000)).lines.reversed()
+  lines.filter_map(line => if line.event is :lapsed(_, price) { price.units } else { none })
+}
+
+test "the crew are warned of exactly the agreements that then lapse" (
+  level: Level,
+  cracks: [Spot; 3],
+  stage: Stage,
+  rounds: [Round; 6],
+) {
+  set_time_limit(10m)
+  play(() => {
+    (admin, ann, id) = county_with(level.minimum, cracks.map(foot => Foot(foot)))
+    tab = admin.open_tab("/")
+    for i, round in rounds {
+      answer_offers(ann, id, round)
+      if i == 0 { move_job(admin, id, stage) }
+      set_minimum(admin, round.level.minimum)
+      earlier = cents_lapsed(ann, id).size
+      warned = carry_out(tab, ann, id, round.work).map(price => price.replace(",", ""))
+      expect warned.sorted() == cents_lapsed(ann, id)[earlier..].map(it => "${it / 100}").sorted()
+    }
   })
 }
