@@ -1,8 +1,9 @@
 // Why answering an offer, finishing a dig, recording a finding and editing a pipe's details keep
 // the rules. The prover follows the other mutations without this help. None of it is compiled.
+import ../share/plans { Answer }
 import ../share/terms { Terms }
 import ./events { Event }
-import ./pipe { Answer, Pipe, Repair }
+import ./pipe { Pipe, Repair }
 import ./rules { Author, Change }
 
 // The change passes every test in rules.stet, under terms that it leaves alone.
@@ -100,7 +101,7 @@ pub proof fn finding(
 
   require every later in extended {
     edited.plan(terms.gap).upholds(later)
-      and any earlier in recorded.answers { recorded.may_extend(earlier, later) }
+      and any earlier in recorded.answers { plans.may_extend(recorded.answers, earlier, later) }
   }
 
   require every answer: Answer {
@@ -125,7 +126,7 @@ pub proof fn finding(
   prove now.digs(terms.gap) == edited.digs(terms.gap)
   prove every later in extended {
     every earlier in recorded.answers {
-      if recorded.may_extend(earlier, later) { change.extends(earlier, later) }
+      if plans.may_extend(recorded.answers, earlier, later) { change.extends(earlier, later) }
     }
   }
 

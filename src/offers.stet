@@ -2,12 +2,13 @@
 // shown, so nobody answers one that they haven't seen.
 import calls { Seen }
 import server/backend { Tx, User }
+import ../share/plans { Answer, Choice }
 import ../share/terms { is_minimum_charge }
 import ./access
 import ./credit
 import ./events { Event }
 import ./fair_changes
-import ./pipe { Answer, Choice, Pipe }
+import ./pipe { Pipe }
 import ./report { Offer }
 import ./rules
 import ./saving

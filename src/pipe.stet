@@ -12,6 +12,7 @@ import server/store
 import ../share/defects { Defect, Finding }
 import ../share/digs { Gap }
 import ../share/feet { Distance, Foot, Length, Stretch }
+import ../share/plans { Answer, Plan }
 import ../share/refusals
 import ../share/terms { Minimum, Rate, Terms, Usd }
 

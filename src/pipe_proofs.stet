@@ -34,7 +34,7 @@ pub fn lapses_just_when_price_changes(
     prove every later in extended { not later.feet.overlaps(feet) }
   } else {
     prove terms.price(feet, agreed.rate) > terms.price(agreed.feet, agreed.rate)
-    prove recorded.extension_of(agreed, recorded.plan(gap)) == standing
+    prove recorded.plan(gap).extension_of(agreed, recorded.answers) == standing
     prove extended.has(standing)
   }
 

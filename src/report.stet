@@ -3,8 +3,9 @@ import email { Email }
 import ../share/defects { Defect }
 import ../share/digs { Gap }
 import ../share/feet { Stretch, length_of }
+import ../share/plans { Answer, Choice }
 import ../share/terms { Rate, Terms, Usd, dig_price }
-import ./pipe { Answer, Choice, Details, Pipe, Repair, Stage }
+import ./pipe { Details, Pipe, Repair, Stage }
 
 // A dig's private feet, with all that the homeowner's answer depends on. `choice` is none until
 // there's an answer. `answered_at` tells an answer from the same one that was given earlier.

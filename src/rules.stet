@@ -1,9 +1,10 @@
 // The tests behind `State.rules`. Each looks at one pipe that a change has added, edited or
 // removed.
 import ../share/digs { Gap }
+import ../share/plans { Answer, Plan }
 import ../share/terms { Terms }
 import ./events { Event }
-import ./pipe { Answer, Pipe, Plan }
+import ./pipe { Pipe }
 
 // `was` is none for a pipe that's being added, and `now` for one that's being removed.
 pub data Change { was: Pipe?, now: Pipe? }

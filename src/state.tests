@@ -3,9 +3,10 @@
 // or another rule could hide that.
 import calls { CallError }
 import ../share/feet { Distance, Foot, Stretch }
+import ../share/plans { Answer }
 import ./billing
 import ./pipe {
-  Answer, Stage, agreed_pipe, agreement, crack_at, minimum_agreement, sample_details, sample_pipe,
+  Stage, agreed_pipe, agreement, crack_at, minimum_agreement, sample_details, sample_pipe,
 }
 
 const anns_feet = Stretch { from: 36, to: 40 }

@@ -5,6 +5,7 @@ import time
 import extra/data_table { Query }
 import server/scenarios { TestClient, move_clock }
 import ../../share/digs { Gap }
+import ../../share/plans { Choice }
 import ../../share/terms { Minimum, Rate, Terms, Usd }
 import ../account { joined, signed_in }
 import ../bill_lists
@@ -17,7 +18,7 @@ import ../history
 import ../ledger { Action, Amount }
 import ../main { play }
 import ../offers
-import ../pipe { Choice, Details, crack_at, sample_details }
+import ../pipe { Details, crack_at, sample_details }
 import ../pipes { set_details }
 import ../report { Report }
 import ../trench { close_job, open_trench, seen_job }

@@ -10,6 +10,7 @@ import server/scenarios { checkpoint, kill, run_command, start, wait }
 import server/store
 import ../../share/defects { Defect }
 import ../../share/feet { Foot, Stretch }
+import ../../share/plans { Answer, Choice }
 import ../../share/terms { Rate, Terms }
 import ../account { joined, signed_in }
 import ../bill_lists
@@ -18,7 +19,7 @@ import ../entries { waive_bill }
 import ../events { Event }
 import ../ledger { Bill, Charge, Ledger }
 import ../main { usual_settings }
-import ../pipe { Answer, Choice, Details, Pipe, Stage, agreement, crack_at }
+import ../pipe { Details, Pipe, Stage, agreement, crack_at }
 import ../pipes
 import ../state { Entry, Person }
 

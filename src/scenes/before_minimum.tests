@@ -9,6 +9,7 @@ import server/store
 import ../../share/defects { Defect }
 import ../../share/digs { Gap }
 import ../../share/feet { Foot, Stretch }
+import ../../share/plans { Choice }
 import ../../share/terms { Rate, Terms }
 import ../account { joined, signed_in }
 import ../bills { gist, read_bill }
@@ -17,7 +18,7 @@ import ../findings
 import ../ledger { Bill, Charge, Ledger }
 import ../main { usual_settings }
 import ../offers { seen_offer }
-import ../pipe { Choice, Details, Stage, crack_at, sample_details }
+import ../pipe { Details, Stage, crack_at, sample_details }
 import ../trench { finish_dig, open_trench }
 
 with scenarios

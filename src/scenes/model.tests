@@ -2,10 +2,11 @@
 // its logic. Each step returns whether the server should accept it.
 import ../../share/defects { Finding }
 import ../../share/feet { Distance, Stretch }
+import ../../share/plans { Choice }
 import ../../share/terms { Terms, Usd }
 import ../events { Event }
 import ../ledger { Action }
-import ../pipe { Choice, Stage }
+import ../pipe { Stage }
 
 // `rate` and `minimum` were the county's when it was given.
 pub data Reply { feet: Stretch, choice: Choice, price: Usd, rate: Usd = 0, minimum: Usd = 0 }
