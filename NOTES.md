@@ -24,6 +24,7 @@ There are none.
 ### Money
 - A homeowner agrees only to the feet and the price that they were shown, and only while that offer is open.
 - An agreement lapses if a new finding changes its price. It stands if the finding leaves the price alone, unless that would have it take over feet that the homeowner has answered for separately.
+- Before the crew record a defect, remove one or move the county line, a screen that's up to date warns of exactly the agreements that will lapse.
 - An open offer on a dig that has no county foot is never for less than the minimum, and the minimum never raises an offer on any other dig.
 - Setting a new minimum ends no agreement, and changes the price of no agreement, charge or bill.
 - While a trench is open, neither a new gap nor a new email address ends an agreement there.
@@ -68,6 +69,7 @@ There are none.
 - If a finding adds private feet to a dig and leaves it at the minimum, its agreement covers those too. The homeowner is told when they agree that this can happen, and the history says when it does. It lapses instead if the finding joins it to feet that were agreed or declined separately.
 - An agreement lapses when its dig loses its last county foot, if that would raise it to the minimum that it kept. The homeowner is asked again.
 - Whatever else changes an agreement's feet or its price makes it lapse too: a defect that's removed, a county line that's moved, or a new gap. The price can change with the same feet, when the dig gains its first county foot or loses its last. A declined or closed offer goes by its feet alone. A lapsed agreement never comes back by itself.
+- The crew's warning is "The homeowner's agreement to $900 would lapse.", once for each agreement, with its agreed price, at every stage of the job. It follows other people's changes, and refuses nothing. An edit that also changes the email address has just its own warning. There's none for a defect or a county line that the pipe has no room for, or for a line that can't move any more.
 - A homeowner can withdraw an agreement until the trench opens. After that the crew may already have done the work.
 - While a pipe's homeowner has 10 or more withdrawals on it that are under 24 hours old, a new agreement there is refused, and they're told how long to wait. Their own withdrawals still count if the pipe leaves them and comes back. Lapses don't count. The limit never stops a withdrawal or a decline, and touches no standing agreement.
 - While someone has an overdue bill, their new agreements are refused on every pipe. The refusal names the overdue bill that was due first, or the lowest number of those, and comes before the limit on withdrawals. Their open offers say so beforehand, to them alone. This never stops a withdrawal or a decline, and touches no standing agreement.

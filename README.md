@@ -39,6 +39,7 @@ Those proofs start from pipes whose answers fit their digs (src/valid_state.stet
 - An offer that isn't agreed is never for less than the minimum on a dig that has no county foot, and is just the feet times the rate on any other (src/report.stet).
 - Saving the county's figures changes no bill. Unless the gap changes, it changes no agreement or charge either (src/county.stet).
 - A finding lapses an agreement just when it changes the price, or joins the dig to another that's agreed or declined (src/pipe_proofs.stet). That's proved of a copy of the server's steps for a finding, and it's only tested that the server takes them.
+- A pipe's report has a forecast, from which the page warns of lapses (share/forecast.stet). When the crew record a defect, remove one, or move the county line and keep the email address, the agreements that lapse are exactly those that the forecast gave just before (src/findings.stet, src/pipes.stet). That the screens ask it about what was typed, and show its answer, is only tested.
 - Agreeing binds a homeowner to the feet and the price in the offer that their page sent back, and changes none of their other answers. Only an offer that's theirs, up to date and shown as open can be answered. A new agreement to one is refused just when they have an overdue bill or are at the limit on withdrawals, and declining is refused just when it's too late to withdraw (src/offers.stet). Counting withdrawals is only tested.
 - An offer says that some of its feet were repaired before just when a finished dig crosses them, and never more feet than it has (src/report.stet). The exact number is only tested.
 - A dig can be finished just when the trench is open and some of it is the county's or agreed. The county's feet are dug, agreed feet are dug, and no others are. The other digs keep their defects, their feet and their answers (src/repairs.stet).
@@ -53,7 +54,7 @@ Those proofs start from pipes whose answers fit their digs (src/valid_state.stet
 - The query for the log refuses everyone but an admin (src/access.stet).
 - A pipe opens only for the crew and for the account that has its email address, and nobody else can read its history (src/access.stet). The compiler checks that queries have no other way in, though that doesn't cover what they look things up by: email and street addresses, bills' numbers, and the times of withdrawals and reminders. A stranger who asks for its report, details, history or bills is refused just as if it didn't exist (src/privacy.stet).
 
-**Where the proofs stop.** They say nothing of a call that panics or never ends, or of how long a reply takes. They trust Stet's store, and its sign-in to say who is calling. They end at the server's replies, so none covers the page, or its warnings of what would lapse. REVIEWS.md has two cases where the warning before a finding is wrong.
+**Where the proofs stop.** They say nothing of a call that panics or never ends, or of how long a reply takes. They trust Stet's store, and its sign-in to say who is calling. They end at the server's replies, so none covers what the page draws.
 
 **Checked on every save, and not proved:** a person is added with their account's email address, and no two bills share a number.
 
@@ -63,7 +64,7 @@ Those proofs start from pipes whose answers fit their digs (src/valid_state.stet
 - That the screens show the report's figures, say "Minimum charge" where they should, and send back the offer that they showed.
 - That an address has one pipe, that a long search or a minimum that's out of range is refused, and that an earlier release's pipes are upgraded, with a minimum of $0.
 - That the other queries, and refused mutations, tell a neighbor nothing, and that nothing else tells a homeowner the last one's name or address.
-- The number of open trenches in a gap's way, the forms' warnings, the order of the log, and how long a homeowner is told to wait.
+- The number of open trenches in a gap's way, the warnings about a new gap or email address, the order of the log, and how long a homeowner is told to wait.
 - That a hidden bill's refusal is worded just as a missing one's, that nothing else tells a buyer whether the seller has paid, and that a blank reference or a fraction of a cent is refused.
 - The order, search, filter and pages of the bills, the printed page, and that a reminder is sent once and on time.
 - The drawing, the homeowner's summary, the crew's table, the mail, and accounts and roles.

@@ -17,6 +17,8 @@ pub table Severity | label: Str {
   severe           | "Severe"
 }
 
+pub const max_defects = 200  // unrepaired, on one pipe
+
 pub type Note = Text where it.char_count() <= 300, "Keep the note to 300 characters."
 
 pub data Finding { at: Foot, kind: Kind, severity: Severity, note: Note = "" }

@@ -6,6 +6,13 @@ pub fn Pipe.plan(self, gap: Gap) -> Plan {
   Plan { digs: @digs(gap), county_line: @details.county_line }
 }
 
+pub fn Pipe.forecast(self, gap: Gap) -> Forecast {
+  claim result.defective_feet() == @defective_feet()
+
+  spots = @defects.map(defect => Spot { number: defect.number, at: defect.finding.at })
+  Forecast { spots, gap, county_line: @details.county_line, answers: @answers }
+}
+
 pub fn Pipe.offers(self, gap: Gap) -> List<Stretch> {
   @digs(gap).filter_map(dig => dig.private_part(@details.county_line))
 }
@@ -54,8 +61,10 @@ pub fn Pipe.extend_agreements(edit self, gap: Gap) -> List<Answer> {
           and every later in result { not later.feet.overlaps(answer.feet) }))
   }
 
-  claim every earlier in old @answers {
-    if (old self).plan(gap).extension_of(earlier, old @answers) is some(later) { result.has(later) }
+  claim every later: Answer {
+    result.has(later) == any earlier in old @answers {
+      (old self).plan(gap).extension_of(earlier, old @answers) == later
+    }
   }
 
   claim if old @has_one_answer_each() { @has_one_answer_each() }

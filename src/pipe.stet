@@ -9,14 +9,13 @@ import email { Email }
 import time
 import unicode
 import server/store
-import ../share/defects { Defect, Finding }
+import ../share/defects { Defect, Finding, max_defects }
 import ../share/digs { Gap }
 import ../share/feet { Distance, Foot, Length, Stretch }
+import ../share/forecast { Forecast, Spot }
 import ../share/plans { Answer, Plan }
 import ../share/refusals
 import ../share/terms { Minimum, Rate, Terms, Usd }
-
-const max_defects = 200
 
 pub type Address = Text
   where not it.is_blank() and it.char_count() <= 120, "Enter an address of up to 120 characters."
@@ -66,7 +65,7 @@ pub fn Pipe.details_for_homeowner(self) -> Details {
   if @has_inherited_name { Details { ..@details, owner_name: "Homeowner" } } else { @details }
 }
 
-fn Pipe.defective_feet(self) -> List<Foot> { @defects.map(defect => defect.finding.at) }
+pub fn Pipe.defective_feet(self) -> List<Foot> { @defects.map(defect => defect.finding.at) }
 
 pub fn Pipe.digs(self, gap: Gap) -> List<Stretch> { digs.group(@defective_feet(), gap) }
 
@@ -93,6 +92,7 @@ pub spec fn Pipe.is_edit_of(self, was: Pipe) -> Bool {
 
 pub fn Pipe.set_details(edit self, details: Details) {
   claim if succeeds { @is_edit_of(old self) and identical(@details, details) }
+  claim @defects == old @defects and @defects_found == old @defects_found
 
   if @defects.first_where(defect => defect.finding.at >= details.length) is some(lost) {
     fail calls.invalid("That would leave “{lost.finding.label()}” off the pipe.", field: "length")
@@ -128,6 +128,10 @@ pub fn Pipe.record(edit self, finding: Finding) {
   }
 
   claim if old @has_one_answer_each() { @has_one_answer_each() }
+  claim if succeeds { @defective_feet() == old @defective_feet() + [finding.at] }
+  claim if succeeds {
+    @answers == (old @answers).filter(answer => answer.choice is not :closed)
+  }
 
   if finding.at >= @details.length {
     fail calls.invalid("The pipe ends at {@details.length} ft. Enter less than that.", field: "at")
@@ -142,7 +146,16 @@ pub fn Pipe.record(edit self, finding: Finding) {
   @defects.push(Defect { number: @defects_found, finding })
 }
 
+// This pipe is `was`, less its first defect that has this number.
+pub spec fn Pipe.is_without(self, number: Int, was: Pipe) -> Bool {
+  position = was.defects.find_where(defect => defect.number == number) else return false
+  identical(self, Pipe { ..was, defects: @defects })
+    and @defects == was.defects[..position] + was.defects[position + 1..]
+}
+
 pub fn Pipe.remove_defect(edit self, number: Int) -> Finding {
+  claim if succeeds { @is_without(number, old self) }
+
   position = @defects.find_where(defect => defect.number == number)
     else fail calls.invalid("That defect has already been removed or repaired.")
   @defects.remove(position).finding

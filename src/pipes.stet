@@ -5,6 +5,7 @@ import ../share/terms { Terms }
 import ./access
 import ./events
 import ./fair_changes
+import ./forecast_proofs { lapses_just }
 import ./notices
 import ./pipe { Pipe }
 import ./report { Report }
@@ -70,6 +71,13 @@ export mutation update(
 ) -> Details {
   claim if succeeds { state.keeps_rules(old db, db, user, id) } else { identical(db, old db) }
   claim if succeeds and (old db).is_valid() { state.is_recorded(old db, db, id) }
+  claim if succeeds
+      and (old db).is_valid()
+      and ((old db).pipe(id), db.pipe(id)) is (some(was), some(now)) {
+    if result.owner_email == was.details.owner_email {
+      lapses_just(was.forecast(db.gap).if_line_moved(result.county_line), was, now)
+    }
+  }
 
   var found = access.pipe_to_work_on(db, user, id)
   details = change.over(found.details)
@@ -83,6 +91,7 @@ export mutation update(
 
   proof if (old db).is_valid() and ((old db).pipe(id), db.pipe(id)) is (some(was), some(now)) {
     fair_changes.editing(was, edited, now, (old db).author(user.id, user.role), db.terms())
+    forecast_proofs.moving_line(was, edited, now, db.gap)
   }
 
   details

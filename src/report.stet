@@ -3,6 +3,7 @@ import email { Email }
 import ../share/defects { Defect }
 import ../share/digs { Gap }
 import ../share/feet { Stretch, length_of }
+import ../share/forecast { Forecast }
 import ../share/plans { Answer, Choice }
 import ../share/terms { Rate, Terms, Usd, dig_price }
 import ./pipe { Details, Pipe, Repair, Stage }
@@ -65,6 +66,7 @@ pub data Report {
   job: Job,
   digs: List<Dig>,
   totals: Totals,
+  forecast: Forecast,
 }
 
 pub fn Report.new(id: Str, pipe: Pipe, terms: Terms, is_mine: Bool) -> Report {
@@ -86,6 +88,7 @@ pub fn Report.new(id: Str, pipe: Pipe, terms: Terms, is_mine: Bool) -> Report {
   claim every dig in result.digs { not is_mine or dig.charged_to is none }
 
   claim adds_up(result.totals, result.digs)
+  claim result.forecast == pipe.forecast(terms.gap)
 
   // The homeowner is never told that they owe more, or less, than they agreed to for what was dug.
   claim result.totals.charged.units == cents_billed(pipe)
@@ -100,6 +103,7 @@ pub fn Report.new(id: Str, pipe: Pipe, terms: Terms, is_mine: Bool) -> Report {
     terms,
     job: Job(pipe, terms.gap),
     totals: Totals(digs),
+    forecast: pipe.forecast(terms.gap),
     digs,
   }
 }

@@ -3,9 +3,11 @@ import calls
 import editing { Draft }
 import router
 import widgets/dialog
+import ../../share/feet { Distance, Length }
 import ../../share/refusals
 import ../../src/pipes { Details }
 import ../../src/report { Report }
+import ./lapse_warnings { LapseWarnings }
 import ./layout { Field, Shell }
 import ../../src/account
 import ./words { dollars }
@@ -69,6 +71,8 @@ view EditPipeScreen(id: Text) at "/pipes/{id}/edit" in Shell {
     <DetailsFields details={edit @draft}/>
     if @draft.owner_email.value() is some(email) and email != @saved.owner_email {
       <NewHomeownerWarning report={@report}/>
+    } else if (@draft.county_line.value(), @draft.length.value()) is (some(line), some(length)) {
+      <NewLineWarning report={@report} line={line} length={length}/>
     }
     <footer>
       <button type="button" on.click={router.push("/pipes/{id}")}>"Cancel"</button>
@@ -92,6 +96,17 @@ view NewHomeownerWarning(report: Report) {
         " {dollars(charged)} in charges stays with {report.details.owner_email}."
       }
     </p>
+  }
+}
+
+// An edit that would be refused lapses nothing.
+view NewLineWarning(report: Report, line: Distance, length: Length) {
+  may_move =
+    line <= length and report.digs.all(it => it.finished_at is none and it.feet.to <= length)
+  lapsing = report.forecast.if_line_moved(line)
+
+  if may_move and not lapsing.is_empty() {
+    <div class="stack" role="status"><LapseWarnings lapsing={lapsing}/></div>
   }
 }
 

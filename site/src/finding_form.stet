@@ -1,12 +1,12 @@
 // The form in which the crew record one defect after another.
 import widgets/toasts
-import ../../share/defects { Finding, Kind, Severity }
+import ../../share/defects { Finding, Kind, Severity, max_defects }
 import ../../share/digs
 import ../../share/feet { Foot }
 import ../../src/findings
 import ../../src/report { Report }
+import ./lapse_warnings { LapseWarnings }
 import ./layout { Field }
-import ./words { dollars }
 
 pub view FindingForm(report: Report) {
   var typed: Foot? = none
@@ -17,6 +17,8 @@ pub view FindingForm(report: Report) {
   }
 
   <h2>"Record a defect"</h2>
+
+  // allow(unchecked-edit): it only adds a defect, and reads the report for the preview.
   <form
     class="card"
     on.submit={
@@ -57,23 +59,17 @@ pub view FindingForm(report: Report) {
   </form>
 }
 
-// A lapse can't be undone, so the crew see what a distance would do before they record it.
+// What a distance would do, before the crew record it.
 view Preview(report: Report, foot: Foot) {
-  live unfinished = report.digs.filter(dig => dig.finished_at is none)
-  live found = @unfinished.flat_map(dig => dig.defects.map(defect => defect.finding.at))
+  live found = report.forecast.defective_feet()
   live regrouped = digs.group(@found + [foot], report.terms.gap)
 
   joined = @regrouped.first_where(feet => feet.has(foot)) else return
-  private = joined.private_part(report.details.county_line)
 
   <div class="stack preview" role="status">
     <p class="muted">"It would be in a dig at {joined.label()}."</p>
-    for dig in @unfinished if dig.feet.overlaps(joined) {
-      if dig.private is some(offer) and offer.choice == :agreed and offer.feet != private {
-        <p class="alert warning">
-          "The homeowner's agreement to {dollars(offer.price)} would lapse."
-        </p>
-      }
+    if @found.size < max_defects {
+      <LapseWarnings lapsing={report.forecast.if_recorded(foot)}/>
     }
   </div>
 }
