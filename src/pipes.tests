@@ -2,9 +2,13 @@ import extra/data_table { Query }
 import server/scenarios { TestClient, anonymous }
 import ./account { joined, signed_in }
 import ./board
+import ./findings { inspect }
+import ./history
 import ./main { play }
+import ./offers { agree_to, anns_pipe, seen_offer }
 import ./people { invited }
 import ./pipe { sample_details }
+import ./trench { open_trench }
 
 with scenarios
 
@@ -100,4 +104,53 @@ test "a new homeowner isn't sent the name that was entered for the last one, eve
 fn names_shown(person: TestClient, id: Str) -> List<Text> {
   row = person.send(Server.board.overview(Query {})).page.rows[0]
   [person.send(Server.pipes.report(id)).details.owner_name, row.owner_name]
+}
+
+// ## Removing a pipe
+
+fn remove_with_defects(crew: TestClient, id: Str) {
+  report = crew.send(Server.pipes.report(id))
+  for defect in report.digs.flat_map(dig => copy dig.defects) {
+    crew.send(Server.findings.remove(id, defect.number))
+  }
+
+  crew.send(Server.pipes.remove(id, Seen.of(report.details)))
+}
+
+type Ending = lapsed | lapsed_in_trench | withdrawn | sold
+
+test "a pipe that anyone has agreed on isn't removed, however that ended" {
+  play(() => {
+    ((admin, ann, id), (crew, _)) = (anns_pipe(), invited("cruz", :crew))
+    agree_to(ann, id)
+    var owner = copy ann
+    match each(Ending.all) {
+      :lapsed => {}
+      :lapsed_in_trench => open_trench(crew, id)
+      :withdrawn => ann.send(Server.offers.decline(id, seen_offer(ann, id)))
+      :sold => {
+        set_details(crew, id, sample_details("bo"))
+        owner = joined("bo")
+      }
+    }
+
+    for person in [crew, admin] {
+      expect remove_with_defects(person, id) fails e
+        and e.message
+          == "A homeowner has agreed to a repair on this pipe before, so it can't be removed. Its history is the record of that."
+    }
+
+    lines = owner.send(Server.history.latest(id, 99)).lines
+    expect lines.any(line => line.event is :agreed(_, price) and price == 740)
+  })
+}
+
+test "a pipe whose offers were only declined can be removed, whatever was agreed on another" {
+  play(() => {
+    (crew, ann, id) = anns_pipe()
+    ann.send(Server.offers.decline(id, seen_offer(ann, id)))
+    agree_to(joined("bo"), inspect(crew, "bo", [5]))
+    remove_with_defects(crew, id)
+    expect addresses(crew) == ["12 bo Lane"]
+  })
 }
