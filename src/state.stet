@@ -44,12 +44,17 @@ pub PipeIndexes is store.Indexes<Text, Private<Pipe>> {
 pub data Entry { event: Event, at: Moment, author_id: Text }
 
 // `withdrawals` is by the pipe's id, then the homeowner's account id, and then the time.
-pub data HistoryIndexes { withdrawals: store.Index<(Text, Text, Moment)> }
+// `agreements` is by the pipe's id.
+pub data HistoryIndexes {
+  withdrawals: store.Index<(Text, Text, Moment)>,
+  agreements: store.Index<Text>,
+}
 
 pub HistoryIndexes is store.Indexes<(Text, Int), Private<Entry>> {
   fn add_keys(edit self, _key: (Text, Int), stored: Private<Entry>) {
     Entry { event, at, author_id } = stored.read_for_index(@withdrawals)
     if event is :withdrew(_) { @withdrawals.add((stored.owner, author_id, at)) }
+    if stored.read_for_index(@agreements).event is :agreed(_, _) { @agreements.add(stored.owner) }
   }
 }
 
@@ -91,6 +96,13 @@ pub type State {
 pub State is store.Tables
 
 pub fn State.terms(self) -> Terms { Terms { gap: @gap, rate: @rate, minimum: @minimum } }
+
+// Whether anyone has agreed to a repair on this pipe, however that ended.
+pub fn State.was_ever_agreed(self, id: Str) -> Bool {
+  claim result == any key: (Text, Int) { event_in(@history.row(key), id) is some(:agreed(_, _)) }
+
+  @history.count_by(it => it.agreements, id) > 0
+}
 
 pub const database = saved_state.Database<State>.new()
 
@@ -206,6 +218,14 @@ pub State is saved_state.Stored {
 
     tx.guard_rule("each agreement, lapse and charge gets its line of history", are_recorded)
     proved require if starts_valid { are_recorded }
+
+    // Nobody can open a pipe's history once the pipe has gone.
+    stay_readable = pipes.all_changes(before.pipes, (id, _, now) => {
+      now is not none or not after.was_ever_agreed(id)
+    })
+
+    tx.guard_rule("a pipe that anyone has agreed on is never removed", stay_readable)
+    proved require if starts_valid { stay_readable }
 
     are_billed = pipes.all_changes(before.pipes, (id, was, now) => {
       bills_new_charges(id, inside(was), inside(now), after)

@@ -40,7 +40,13 @@ fn set_terms(edit db: State, admin: Str, gap: Gap, rate: Rate) {
 const allowed = "allowed"
 
 // Has `user_id` edit a State whose one pipe is `was`, and returns the first rule that's broken.
-fn verdict(user_id: Str, role: Role, was: Pipe? = none, make_edit: fn(edit State)) -> Text {
+fn verdict(
+  user_id: Str,
+  role: Role,
+  was: Pipe? = none,
+  first_line: Event? = none,
+  make_edit: fn(edit State),
+) -> Text {
   var before = State {}
   before.people.insert("ann", Person("Ann", "ann@example.com"))
   before.people.insert("al", Person("Al", "al@example.com"))
@@ -48,7 +54,7 @@ fn verdict(user_id: Str, role: Role, was: Pipe? = none, make_edit: fn(edit State
   pipe = was else anns_pipe()
   before.pipes.insert("1", Private(pipe.owner(), pipe))
   issue_bills(edit before, pipe)
-  before.history.insert(("1", 0), entry(:agreed(anns_feet, 740)))
+  before.history.insert(("1", 0), entry(first_line else :agreed(anns_feet, 740)))
   var after = copy before, tx = saved_state.fake_tx(user_id, Moment.epoch(), role.rank())
   make_edit(edit after)
   saved_state.run_rules(before, after, edit tx)
@@ -325,7 +331,13 @@ test "an agreement stands until its feet or its price change" {
   expect pipe_verdict("ann", :homeowner, anns_pipe(:open), pipe => pipe.answers.clear()) == rule
   expect pipe_verdict("cruz", :crew, pipe => pipe.answers.clear()) == rule
   expect verdict("cruz", :crew, agreed_pipe([36]), db => db.pipes.remove("1")) == rule
-  expect verdict("cruz", :crew, sample_pipe([]), db => db.pipes.remove("1")) == allowed
+}
+
+test "a pipe that anyone has agreed on is never removed" {
+  rule = "a pipe that anyone has agreed on is never removed"
+  (role, empty): (Role, Pipe) = (each(:crew, :admin), sample_pipe([]))
+  expect verdict("cruz", role, empty, db => db.pipes.remove("1")) == rule
+  expect verdict("cruz", role, empty, :declined(anns_feet), db => db.pipes.remove("1")) == allowed
 }
 
 test "no new gap or email address ends an agreement in an open trench" {

@@ -15,6 +15,7 @@ pub spec fn keeps_rules(before: State, after: State, user: User, id: Str) -> Boo
   is_unchanged = identical(after.pipes.row(id), before.pipes.row(id))
   after.has_history_of(before)
     and after.pipes.differs_only_at(before.pipes, id)
+    and after.pipes.row(id) is not none
     and has_bills_from(change.was?.repairs.size else 0, id, change.now, after)
     and if before.is_valid() { after.is_valid() and (is_unchanged or is_fair) }
 }
