@@ -30,6 +30,7 @@ There are none.
 - While a trench is open, neither a new gap nor a new email address ends an agreement there.
 - Nobody is charged for a county foot, or for anything but what they agreed to. A charge stays with the email address that agreed to it, whoever has the pipe later.
 - A pipe's history is only ever added to. Each agreement, withdrawal, lapse and charge gets a line in it.
+- Once anyone has agreed to a repair on a pipe, its history can always be read by those who may see that pipe. So that pipe is never removed, however the agreement ended.
 - Every change of the gap, the rate or the minimum has its line in the log, and no line is ever changed or removed.
 
 ### Bills
@@ -48,7 +49,7 @@ There are none.
 - A pipe is at most 1,000 ft long, with at most 200 unrepaired defects.
 - Each address has one pipe. Capitals, the kind and number of spaces between words, and invisible characters don't make an address different.
 - The crew's table refuses a search, filter and order that come to over 2,000 bytes.
-- A pipe can only be removed if it has no defects and no finished digs.
+- A pipe can only be removed if it has no defects and no finished digs, and nobody has ever agreed to a repair on it. An agreement is given as the reason before the other two. Pipes that earlier releases removed stay gone.
 - A crew member's own pipe is known by their account's email address alone.
 
 ### The gap, the rate and the minimum

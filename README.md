@@ -27,7 +27,7 @@ NOTES.md has the rules. `stet prove --thorough` and `stet test --thorough --scri
 - Each new charge gets exactly one bill, for the agreed feet, rate and amount, and to the email address that agreed. There are no other bills. A new one has its pipe's street address, and is due in 30 days. Bills are numbered with no gaps, provided that no two share a number.
 - No bill or entry is changed or removed, a balance never goes below $0, and a bill's reminder never comes due a second time.
 - An entry on a bill (a payment, a waiver or a reversal) says who made it and when. Only the crew record a payment, and only an admin waives or reverses. Nobody does either on a bill that's addressed to them, or whose pipe is theirs. Only a payment or a waiver is reversed, and only once.
-- The history gets a line when an agreement is made, gains feet, is withdrawn or lapses, and when a dig is finished. The line gives the feet, and any price unless it's a withdrawal. No line is changed or removed.
+- The history gets a line when an agreement is made, gains feet, is withdrawn or lapses, and when a dig is finished. The line gives the feet, and any price unless it's a withdrawal. No line is changed or removed, and a pipe whose history has an agreement is never removed.
 - A save that changes the gap, the rate or the minimum adds one line to the log, with the time, the admin's email address, and the old and new figures. No other save adds one, and no line is changed or removed.
 - Only an admin sets the gap, the rate and the minimum, only the crew add or rename someone else, and a person's email address is never edited.
 
@@ -52,7 +52,7 @@ Those proofs start from pipes whose answers fit their digs (src/valid_state.stet
 - After the catch-up that runs at each start, every charge has a bill (src/billing.stet). Each new one is to the address that's found for its charge in the pipe's history, if one is, and its dig has that address too. A charge that already had a bill is left alone (src/earlier_charges.stet). Finding who agreed in the history, and the order of the bills' numbers, are only tested.
 - A bill opens just for the email address that it's to, and for the crew unless the pipe is now their own (src/access.stet). That's so of its page and of a dig's link, and a homeowner's list has only their own (src/bills.stet, src/bill_lists.stet). The right bills are fetched for that list and for the crew's, and the adding up is right. That each list's totals are of just those bills is only tested.
 - The query for the log refuses everyone but an admin (src/access.stet).
-- A pipe opens only for the crew and for the account that has its email address, and nobody else can read its history (src/access.stet). The compiler checks that queries have no other way in, though that doesn't cover what they look things up by: email and street addresses, bills' numbers, and the times of withdrawals and reminders. A stranger who asks for its report, details, history or bills is refused just as if it didn't exist (src/privacy.stet).
+- A pipe opens only for the crew and for the account that has its email address, and nobody else can read its history (src/access.stet). The compiler checks that queries have no other way in, though that doesn't cover what they look things up by: email and street addresses, bills' numbers, whether a pipe has had an agreement, and the times of withdrawals and reminders. A stranger who asks for its report, details, history or bills is refused just as if it didn't exist (src/privacy.stet).
 
 **Where the proofs stop.** They say nothing of a call that panics or never ends, or of how long a reply takes. They trust Stet's store, and its sign-in to say who is calling. They end at the server's replies, so none covers what the page draws.
 

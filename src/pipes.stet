@@ -101,6 +101,14 @@ export mutation update(
 export mutation remove(user: User, edit db: State, id: Text, seen: Seen<Details>) {
   found = access.pipe_to_work_on(db, user, id)
   seen.check_unchanged(found.details)
+
+  // This comes first, or the crew might remove the defects, and lapse an agreement, for nothing.
+  if db.was_ever_agreed(id) {
+    fail calls.invalid(
+      "A homeowner has agreed to a repair on this pipe before, so it can't be removed. Its history is the record of that."
+    )
+  }
+
   if not found.defects.is_empty() or not found.repairs.is_empty() {
     fail calls.invalid("A pipe that has defects or finished digs can't be removed.")
   }

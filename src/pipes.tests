@@ -108,7 +108,7 @@ fn names_shown(person: TestClient, id: Str) -> List<Text> {
 
 // ## Removing a pipe
 
-fn remove_with_defects(crew: TestClient, id: Str) {
+pub fn remove_with_defects(crew: TestClient, id: Str) {
   report = crew.send(Server.pipes.report(id))
   for defect in report.digs.flat_map(dig => copy dig.defects) {
     crew.send(Server.findings.remove(id, defect.number))

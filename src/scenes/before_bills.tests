@@ -20,7 +20,7 @@ import ../events { Event }
 import ../ledger { Bill, Charge, Ledger }
 import ../main { usual_settings }
 import ../pipe { Details, Pipe, Stage, agreement, crack_at }
-import ../pipes
+import ../pipes { remove_with_defects }
 import ../state { Entry, Person }
 
 with scenarios, test_tabs
@@ -258,6 +258,14 @@ test "a bill that was issued to the buyer stays his, with its charge, and an adm
     expect read_bill(admin, 2) fails e and e.kind is :not_found
     waive_bill(admin, 740)
     expect read_bill(bo).status is :settled
+  })
+}
+
+test "a pipe that was agreed on under an earlier release isn't removed" {
+  steps: List<Step> = [:record(12), :agree, :sell(:bo)]
+  later: List<Step> = each([], [:bill])
+  play_after(steps + later, () => {
+    expect remove_with_defects(signed_in("admin"), "1") fails e and e.message.contains("has agreed")
   })
 }
 

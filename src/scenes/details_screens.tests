@@ -56,6 +56,17 @@ test "a pipe can be removed, unless it has defects" {
   })
 }
 
+test "the crew are told why a pipe that has been agreed on can't be removed" {
+  play(() => {
+    (crew, ann, id) = anns_pipe()
+    agree_to(ann, id)
+    tab = crew.open_tab("/pipes/{id}/edit")
+    tab.click("Remove this pipe")
+    tab.click("Yes, remove it")
+    expect tab.has_text(css("body"), "A homeowner has agreed to a repair on this pipe before")
+  })
+}
+
 test "a homeowner gets neither form" {
   play(() => {
     tab = joined("ann").open_tab("/pipes/{inspect(signed_in("admin"), "ann", [])}/edit")
