@@ -103,6 +103,19 @@ test "the crew search and filter the bills, and the totals stay those of them al
   })
 }
 
+test "Bill #1 finds that bill alone, among twelve" {
+  play(() => {
+    (admin, ann) = (signed_in("admin"), joined("ann"))
+    for house in 1..=12 {
+      bill_for(admin, ann, Details { ..sample_details("ann"), address: "{house} Oak St" }, [5])
+    }
+
+    tab = admin.open_tab("/bills")
+    for words in ["Bill #1", "BILL #1"] { expect search(tab, words) == ["Bill 1"] }
+    expect search(tab, "Bill #13").is_empty()
+  })
+}
+
 test "the bills are in pages, by due date and then by number" {
   play_upgrade(has_cy: true, () => {
     start(["RELEASE=this"])
