@@ -104,7 +104,7 @@ There are none.
 - Anyone who has bills, even on the crew, has them on their first screen, with what they owe and how much is overdue. A finished dig links to its bill for those who may see it.
 - In both lists of bills, a bill's number looks like a link, and opens it.
 - The crew's Bills screen is in pages, by due date and then by number. Its totals are of every bill that the reader may see, whatever the search or the filter. Reversed entries count for nothing.
-- Each word of a search there has to be the bill's whole number, with or without a #, or part of its street address as issued or of its email address. "Bill 12" finds that bill too. The limit on a search's length is the same as for pipes.
+- Each word of a search there has to be the bill's whole number, with or without a #, or part of its street address as issued or of its email address. "Bill 12" and "Bill #12" find that bill too. The limit on a search's length is the same as for pipes.
 - Charges from before there were bills get theirs at the first start that can issue them, in the order that they were finished, and with no mail. They're due 30 days from that start, and have the street address that the pipe has then. Each goes to the account that made its agreement, by the pipe's history. If the pipe has been sold since, it shows the charge as an earlier homeowner's.
 
 ### Mail about bills

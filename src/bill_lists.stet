@@ -53,12 +53,14 @@ fn matching(take rows: List<Row>, query: ShortQuery) -> List<Row> {
   rows
 }
 
-// A number has to be whole, or a search for bill 12 would find 120 and 512 too.
 fn has_words(row: Row, words: [Text]) -> Bool {
   (number, addresses) = ("{row.number}", text_search.fold("{row.address} {row.to}"))
-  if words is ["bill", typed] and typed == number { return true }
-  words.all(word => addresses.contains(word) or (word.strip_prefix("#") else word) == number)
+  if words is ["bill", typed] and is_number(typed, number) { return true }
+  words.all(word => addresses.contains(word) or is_number(word, number))
 }
+
+// A number has to be whole, or a search for bill 12 would find 120 and 512 too.
+fn is_number(word: Str, number: Str) -> Bool { (word.strip_prefix("#") else word) == number }
 
 fn rows_in_order(bills: [OpenBill], now: Moment) -> List<Row> {
   bills.map(found => Row(found, now)).sorted_by(row => (row.due, row.number))
