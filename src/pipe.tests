@@ -1,4 +1,5 @@
 import ../share/feet { Foot }
+import ../share/reasons { leaves_no_mark }
 
 // A pipe of 80 ft, of which the first 40 are the homeowner's.
 pub fn sample_details(owner: Str) -> Details {
@@ -52,8 +53,10 @@ test "no kind of space makes an address different, and nor does a character that
     c = Char.of(code) else continue
     if c.is_space() {
       expect key_of("{c}12{c}Elm {c}St{c}") == key_of("12 elm st")
-    } else if unicode.is_default_ignorable(c) {
+    } else if leaves_no_mark(c) {
       expect key_of("{c}1{c}2 {c} Elm St{c}") == key_of("12 elm st")
+    } else {
+      expect key_of("12 Elm St{c}") != key_of("12 elm st")
     }
   }
 
