@@ -48,6 +48,8 @@ There are none.
 - Only unrepaired defects are grouped, so a new one doesn't join a finished dig that's within the gap.
 - A pipe is at most 1,000 ft long, with at most 200 unrepaired defects.
 - Each address has one pipe. Capitals, the kind and number of spaces between words, and invisible characters don't make an address different.
+- The invisible characters, here and in an entry's reference or reason, are those that Unicode calls default ignorable, the control characters and U+2800. Tabs and line breaks count as spaces.
+- Two pipes that an earlier release saved for one house, by U+2800 or a control character, both stay. Either can be worked on and edited, but its address can only be changed to one that no other pipe has.
 - The crew's table refuses a search, filter and order that come to over 2,000 bytes.
 - A pipe can only be removed if it has no defects and no finished digs, and nobody has ever agreed to a repair on it. An agreement is given as the reason before the other two. Pipes that earlier releases removed stay gone.
 - A crew member's own pipe is known by their account's email address alone.
@@ -99,7 +101,7 @@ There are none.
 - Finishing a dig with a charge issues its bill. That keeps the street address, the private feet, the agreed rate and the amount as they were then.
 - A bill is due exactly 30 days (720 hours) after it's issued, and is overdue from that moment while it has a balance. At $0 it's settled. Its due date never moves.
 - A payment or a waiver is in whole cents, from $0.01 up to the balance. Either can be reversed, whole and only once. A reversal can't be.
-- Each entry records when and who, and needs a reference or a reason of up to 100 characters. One that has only spaces or invisible characters is blank. The homeowner can read all of that.
+- Each entry records when and who, and needs a reference or a reason of up to 100 characters. One that has only spaces or invisible characters is blank, though any that's already saved stays and counts. The homeowner can read all of that.
 - An entry is refused as out of date if the bill has had any since that screen was drawn, even if its balance is the same again. Entries leave the pipe's charges and history alone.
 - Anyone who has bills, even on the crew, has them on their first screen, with what they owe and how much is overdue. A finished dig links to its bill for those who may see it.
 - In both lists of bills, a bill's number looks like a link, and opens it.

@@ -26,7 +26,7 @@ NOTES.md has the rules. `stet prove --thorough` and `stet test --thorough --scri
 - A charge is just what was agreed, is saved under the homeowner who agreed, and uses up that agreement. A finished dig never changes, and after one nor does the county line. The one exception is that a charge with no bill yet can go to the address that's found for it in the pipe's history.
 - Each new charge gets exactly one bill, for the agreed feet, rate and amount, and to the email address that agreed. There are no other bills. A new one has its pipe's street address, and is due in 30 days. Bills are numbered with no gaps, provided that no two share a number.
 - No bill or entry is changed or removed, a balance never goes below $0, and a bill's reminder never comes due a second time.
-- An entry on a bill (a payment, a waiver or a reversal) says who made it and when. Only the crew record a payment, and only an admin waives or reverses. Nobody does either on a bill that's addressed to them, or whose pipe is theirs. Only a payment or a waiver is reversed, and only once.
+- An entry on a bill (a payment, a waiver or a reversal) says who made it and when, and a new one has a reference or a reason with a character that counts as visible. Only the crew record a payment, and only an admin waives or reverses. Nobody does either on a bill that's addressed to them, or whose pipe is theirs. Only a payment or a waiver is reversed, and only once.
 - The history gets a line when an agreement is made, gains feet, is withdrawn or lapses, and when a dig is finished. The line gives the feet, and any price unless it's a withdrawal. No line is changed or removed, and a pipe whose history has an agreement is never removed.
 - A save that changes the gap, the rate or the minimum adds one line to the log, with the time, the admin's email address, and the old and new figures. No other save adds one, and no line is changed or removed.
 - Only an admin sets the gap, the rate and the minimum, only the crew add or rename someone else, and a person's email address is never edited.
@@ -56,16 +56,17 @@ Those proofs start from pipes whose answers fit their digs (src/valid_state.stet
 
 **Where the proofs stop.** They say nothing of a call that panics or never ends, or of how long a reply takes. They trust Stet's store, and its sign-in to say who is calling. They end at the server's replies, so none covers what the page draws.
 
-**Checked on every save, and not proved:** a person is added with their account's email address, and no two bills share a number.
+**Checked on every save, and not proved:** a person is added with their account's email address, no pipe is given a street address that another has, and no two bills share a number.
 
 **Only tested:**
 - That the crew's and the admin's fair requests are accepted and do what was asked, and that the history has its other lines and no false ones. src/scenes/against_model.tests compares those with a plain model.
 - Whether an offer that isn't agreed is shown as open, declined or closed.
 - That the screens show the report's figures, say "Minimum charge" where they should, and send back the offer that they showed.
-- That an address has one pipe, that a long search or a minimum that's out of range is refused, and that an earlier release's pipes are upgraded, with a minimum of $0.
+- Which characters count as visible, and which spellings are the same address.
+- That a long search or a minimum that's out of range is refused, and that an earlier release's pipes are upgraded, with a minimum of $0.
 - That the other queries, and refused mutations, tell a neighbor nothing, and that nothing else tells a homeowner the last one's name or address.
 - The number of open trenches in a gap's way, the warnings about a new gap or email address, the order of the log, and how long a homeowner is told to wait.
-- That a hidden bill's refusal is worded just as a missing one's, that nothing else tells a buyer whether the seller has paid, and that a blank reference or a fraction of a cent is refused.
+- That a hidden bill's refusal is worded just as a missing one's, that nothing else tells a buyer whether the seller has paid, and that a fraction of a cent is refused.
 - The order, search, filter and pages of the bills, the printed page, and that a reminder is sent once and on time.
 - The drawing, the homeowner's summary, the crew's table, the mail, and accounts and roles.
 - Stale screens, people acting at once, lost replies, crashes, a mail relay that's down, a county of 2,000 pipes, and one of 5,000 bills.

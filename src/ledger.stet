@@ -2,7 +2,6 @@
 import calls
 import ../share/bill_labels { Status }
 import ../share/feet { Stretch }
-import ../share/reasons { Reason }
 import ../share/terms { Rate, Usd }
 
 // A pipe's id, and the position of one of its finished digs.
@@ -24,7 +23,8 @@ pub type Amount = Usd where it >= 0.01, "Enter dollars and whole cents, of at le
 // A reversal has the position of the entry that it reverses.
 pub type Action = payment(Amount) | waiver(Amount) | reversal(Int)
 
-pub data Entry { action: Action, reason: Reason, at: Moment, author_id: Text }
+// A new entry needs a `Reason`, but earlier releases saved some that can't be seen.
+pub data Entry { action: Action, reason: Text, at: Moment, author_id: Text }
 
 // The balance isn't saved, but worked out from the entries, so the two can't disagree.
 pub data Ledger { bill: Bill, entries: List<Entry> = [], is_reminded: Bool = false }

@@ -32,3 +32,7 @@ data PipeV1 {
 pub PipeV1 is store.Row
 
 data RepairV1 { feet: Stretch, defects: List<Defect>, agreement: Answer?, at: Moment }
+
+// Earlier releases took U+2800 and control characters for part of an address. So saved pipes can
+// share an `address_key`, though never this one.
+pub fn Details.old_address_key(self) -> Text { @address_key_without(unicode.is_default_ignorable) }

@@ -14,6 +14,7 @@ import ../share/digs { Gap }
 import ../share/feet { Distance, Foot, Length, Stretch }
 import ../share/forecast { Forecast, Spot }
 import ../share/plans { Answer, Plan }
+import ../share/reasons
 import ../share/refusals
 import ../share/terms { Minimum, Rate, Terms, Usd }
 
@@ -34,10 +35,12 @@ pub data Details {
 
 // Two spellings of an address have the same key if they differ only in capitals or spacing.
 // Pasted text can have any of Unicode's spaces, and characters that can't be seen.
-pub fn Details.address_key(self) -> Text {
+pub fn Details.address_key(self) -> Text { @address_key_without(reasons.is_invisible) }
+
+fn Details.address_key_without(self, is_ignored: fn(Char) -> Bool) -> Text {
   var plain = ""
   for c in @address.chars {
-    if not unicode.is_default_ignorable(c) {
+    if not is_ignored(c) {
       plain.push_char(if c.is_space() { ' ' } else { c })
     }
   }

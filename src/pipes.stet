@@ -53,7 +53,7 @@ export mutation add(user: User, edit db: State, edit tx: Tx, details: Details) -
   access.check_may_work_on(db, user, details)
   id = tx.new_id()
   if db.pipes.has(id) { panic("a new id is never in use") }
-  check_details(db, id, details)
+  check_details(db, id, none, details)
   saving.save(edit db, edit tx, id, Pipe { details }, [:added])
   id
 }
@@ -82,7 +82,7 @@ export mutation update(
   var found = access.pipe_to_work_on(db, user, id)
   details = change.over(found.details)
   access.check_may_work_on(db, user, details)
-  check_details(db, id, details)
+  check_details(db, id, found.details, details)
   changes = events.of_edit(found, details)
   if changes.has(:transferred) { notices.queue_for_earlier_homeowner(edit tx, id, found) }
   found.set_details(details)
@@ -116,12 +116,17 @@ export mutation remove(user: User, edit db: State, id: Text, seen: Seen<Details>
   db.pipes.remove(id)
 }
 
-fn check_details(db: State, id: Str, details: Details) {
+fn check_details(db: State, id: Str, was: Details?, details: Details) {
   if details.county_line > details.length {
     fail calls.invalid("The pipe is only {details.length} ft long.", field: "county_line")
   }
 
-  if db.pipes.find(it => it.address, details.address_key()) is some((other, _)) and other != id {
+  // An earlier release may have saved two pipes for one house, and both can still be edited.
+  if was?.address == details.address { return }
+  if db.pipes
+      .all_with_key(it => it.address, details.address_key())
+      .keys()
+      .any(other => other != id) {
     fail calls.invalid("That address already has a pipe.", field: "address")
   }
 }

@@ -12,6 +12,7 @@ import server/private_rows { Private }
 import server/saved_state
 import server/store
 import ../share/digs { Gap }
+import ../share/reasons { Reason }
 import ../share/terms { Minimum, Rate, Terms }
 import ./events { Event }
 import ./fair_changes
@@ -31,13 +32,19 @@ pub fn Person.new(name: UserName, email: Str) -> Person {
   Person { name, email: email.lower_ascii() }
 }
 
-pub data PipeIndexes { owner: store.Index<Text>, address: store.Index<Text> }
+pub data PipeIndexes {
+  owner: store.Index<Text>,
+  address: store.Index<Text>,
+  old_address: store.Index<Text>,
+}
 
 pub PipeIndexes is store.Indexes<Text, Private<Pipe>> {
   fn add_keys(edit self, _id: Text, stored: Private<Pipe>) {
     @owner.add(stored.owner)
     address = stored.read_for_index(@address).details.address_key()
-    @address.add_unique(address)
+    @address.add(address)
+    old_address = stored.read_for_index(@old_address).details.old_address_key()
+    @old_address.add_unique(old_address)
   }
 }
 
@@ -227,6 +234,15 @@ pub State is saved_state.Stored {
     tx.guard_rule("a pipe that anyone has agreed on is never removed", stay_readable)
     proved require if starts_valid { stay_readable }
 
+    // This one isn't proved. It leaves alone two pipes that an earlier release saved for one house.
+    one_per_house = pipes.all_changes(before.pipes, (_, was, now) => {
+      details = inside(now)?.details else return true
+      inside(was)?.details.address == details.address
+        or pipes.count_by(it => it.address, details.address_key()) == 1
+    })
+
+    tx.guard_rule("a pipe is never given an address that another has", one_per_house)
+
     are_billed = pipes.all_changes(before.pipes, (id, was, now) => {
       bills_new_charges(id, inside(was), inside(now), after)
     })
@@ -262,6 +278,13 @@ pub State is saved_state.Stored {
 
     tx.guard_rule("an entry says who made it and when", are_signed)
     proved require if starts_valid { are_signed }
+
+    have_reasons = bills.all_changes(before.bills, (_, was, now) => {
+      new_entries(was, now).all(entry => Reason.of(entry.reason) is not none)
+    })
+
+    tx.guard_rule("an entry has a reference or a reason that can be seen", have_reasons)
+    proved require if starts_valid { have_reasons }
 
     by_others = bills.all_changes(before.bills, (charge, was, now) => {
       new_entries(was, now).all(entry => may_enter(author, is_admin, entry.action, charge, after))

@@ -340,6 +340,14 @@ test "a pipe that anyone has agreed on is never removed" {
   expect verdict("cruz", role, empty, :declined(anns_feet), db => db.pipes.remove("1")) == allowed
 }
 
+test "a pipe is never given an address that another has" {
+  rule = "a pipe is never given an address that another has"
+  var second = sample_pipe([])
+  second.details.address = each("12 ann Lane\u{2800}", "14 ann Lane")
+  adding = verdict("cruz", :crew, db => db.pipes.insert("2", Private(second.owner(), second)))
+  expect adding == if second.details.address == "14 ann Lane" { allowed } else { rule }
+}
+
 test "no new gap or email address ends an agreement in an open trench" {
   rule = "no new gap or email address ends an agreement in an open trench"
   was = anns_pipe(each(:inspected, :open))
@@ -575,6 +583,12 @@ test "an entry says who made it and when" {
   fair = made_by("cruz", :payment(40))
   forged = each(made_by("al", :payment(40)), ledger.Entry { ..fair, at: fair.at + 1s })
   expect bill_verdict("cruz", :crew, it => it.entries.push(copy forged)) == rule
+}
+
+test "an entry has a reference or a reason that can be seen" {
+  rule = "an entry has a reference or a reason that can be seen"
+  blank = ledger.Entry { ..made_by("cruz", :payment(40)), reason: each("", "\u{2800}") }
+  expect bill_verdict("cruz", :crew, it => it.entries.push(copy blank)) == rule
 }
 
 test "only the crew record payments and only admins adjust, never on their own" {
