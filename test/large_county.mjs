@@ -52,6 +52,17 @@ await withServer(async (printed) => {
   await timed("a finding that extends one", () => call("findings/record", { id, finding }));
   const { totals } = await ann("pipes/report", { id });
   assert.deepEqual([totals.private_feet, totals.agreed, totals.undecided], [200, 199 * 10000, 0]);
+
+  // The crew end them all, and still can't remove the pipe.
+  const { details, forecast } = await call("pipes/report", { id });
+  assert.deepEqual([forecast.spots.length, forecast.answers.length], [200, 199]);
+  await timed("a removal that lapses one", () => call("findings/remove", { id, number: 1 }));
+  const moved = { ...details, county_line: 0 };
+  await timed("a line that lapses the rest", () => call("pipes/update", { id, change: { was: details, now: moved } }));
+  for (let number = 2; number <= 200; number++) await call("findings/remove", { id, number });
+  await assert.rejects(call("pipes/remove", { id, seen: moved }), /has agreed to a repair/);
+  const { lines } = await timed("its history", () => ann("history/latest", { id, count: 100000 }));
+  assert.equal(lines.length, 1 + 200 + 199 + 1 + 200 + 1 + 199);
 });
 
 // Adds a pipe whose county line is halfway along it unless one is given, and returns its id.
