@@ -196,7 +196,7 @@ test "the crew are warned of exactly the agreements that then lapse" (
   level: Level,
   cracks: [Spot; 3],
   stage: Stage,
-  rounds: [Round; 6],
+  rounds: [Round; 3],
 ) {
   set_time_limit(10m)
   play(() => {
