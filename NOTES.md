@@ -1,7 +1,9 @@
 # Notes
 
 ## Open questions
-There are none.
+Each has the answer that the app gives today.
+
+- **Should U+2800 count as a space when it's typed in place of one?** No. It's invisible, so it's left out, and "77", U+2800, "Oak St" is the same address as "77Oak St". It's drawn as a blank, though, so that can look like a second pipe for "77 Oak St".
 
 ## Rules that must always hold
 
@@ -50,6 +52,7 @@ There are none.
 - Each address has one pipe. Capitals, the kind and number of spaces between words, and invisible characters don't make an address different.
 - The invisible characters, here and in an entry's reference or reason, are those that Unicode calls default ignorable, the control characters and U+2800. Tabs and line breaks count as spaces.
 - Two pipes that an earlier release saved for one house, by U+2800 or a control character, both stay. Either can be worked on and edited, but its address can only be changed to one that no other pipe has.
+- A pipe's screen goes back through at most 100,000 lines of its history.
 - The crew's table refuses a search, filter and order that come to over 2,000 bytes.
 - A pipe can only be removed if it has no defects and no finished digs, and nobody has ever agreed to a repair on it. An agreement is given as the reason before the other two. Pipes that earlier releases removed stay gone.
 - A crew member's own pipe is known by their account's email address alone.

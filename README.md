@@ -39,7 +39,7 @@ Those proofs start from pipes whose answers fit their digs (src/valid_state.stet
 - An offer that isn't agreed is never for less than the minimum on a dig that has no county foot, and is just the feet times the rate on any other (src/report.stet).
 - Saving the county's figures changes no bill. Unless the gap changes, it changes no agreement or charge either (src/county.stet).
 - A finding lapses an agreement just when it changes the price, or joins the dig to another that's agreed or declined (src/pipe_proofs.stet). That's proved of a copy of the server's steps for a finding, and it's only tested that the server takes them.
-- A pipe's report has a forecast, from which the page warns of lapses (share/forecast.stet). When the crew record a defect, remove one, or move the county line and keep the email address, the agreements that lapse are exactly those that the forecast gave just before (src/findings.stet, src/pipes.stet). That the screens ask it about what was typed, and show its answer, is only tested.
+- A pipe's report has a forecast, from which the page warns of lapses (share/forecast.stet). When the crew record a defect, remove one, or move the county line and keep the email address, the agreements that lapse are exactly those that the forecast gave just before (src/findings.stet, src/pipes.stet). That the screens ask it about what was typed and show its answer, with no warning where the pipe can't take that change, is only tested.
 - Agreeing binds a homeowner to the feet and the price in the offer that their page sent back, and changes none of their other answers. Only an offer that's theirs, up to date and shown as open can be answered. A new agreement to one is refused just when they have an overdue bill or are at the limit on withdrawals, and declining is refused just when it's too late to withdraw (src/offers.stet). Counting withdrawals is only tested.
 - An offer says that some of its feet were repaired before just when a finished dig crosses them, and never more feet than it has (src/report.stet). The exact number is only tested.
 - A dig can be finished just when the trench is open and some of it is the county's or agreed. The county's feet are dug, agreed feet are dug, and no others are. The other digs keep their defects, their feet and their answers (src/repairs.stet).
@@ -72,7 +72,7 @@ Those proofs start from pipes whose answers fit their digs (src/valid_state.stet
 - Stale screens, people acting at once, lost replies, crashes, a mail relay that's down, a county of 2,000 pipes, and one of 5,000 bills.
 
 ## Reading the code
-Start at share/digs.stet and src/pipe.stet. Every pipe is saved through src/saving.stet, and src/report.stet turns one into what the page shows. Bills are in src/ledger.stet, and src/billing.stet issues them. The page starts in site/src/app.stet, and src/scenes/ tests it as each person.
+Start at share/digs.stet and src/pipe.stet. Every pipe is saved through src/saving.stet, and src/report.stet turns one into what the page shows. share/plans.stet says whether an answer stands, for the server and for the page's warnings. Bills are in src/ledger.stet, and src/billing.stet issues them. The page starts in site/src/app.stet, and src/scenes/ tests it as each person.
 
 It uses Stet's look, data table, dialogs, menus, toasts, tooltips and icons. It leaves out extra/zoomable, since the drawing fits any width and each dig is listed beneath it, and widgets/relative_time, since a record of what was agreed needs exact dates. A bill's entries are a plain list and not a data table, whose pages would leave some off the paper.
 

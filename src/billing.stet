@@ -71,6 +71,8 @@ pub fn catch_up(edit db: State, now: Moment) {
 
 fn correct_charges(edit db: State) {
   claim every id: Text { db.pipe(id) == (old db).as_agreed(id) }
+
+  // The proof that agreements stand needs this spelled out.
   claim every id: Text { db.pipe(id)?.answers == (old db).pipe(id)?.answers }
 
   before = copy db
