@@ -118,6 +118,25 @@ test "the mail about a new bill still goes to the seller if the pipe is sold whi
   })
 }
 
+test "mail that has waited for days is given up on, and later mail still goes" {
+  play(() => {
+    (admin, _, _) = anns_bill()
+    wait(5s)
+    since = checkpoint()
+    set_peer("smtp", :down)
+    pay_bill(admin, 40)
+    wait(24h * 5)
+    set_peer("smtp", :ok)
+    wait(24h * 2)
+    expect subjects(since).is_empty()
+    expect since.was_logged("notices has given up")
+
+    pay_bill(signed_in("admin"), 100)
+    wait(1h)
+    expect subjects(since) == ["A payment was recorded on your sewer repair bill 1"]
+  })
+}
+
 const agreement_ended = "Your sewer repair agreement has ended"
 
 test "an earlier homeowner gets one mail for all their agreements, which gives nothing away" {

@@ -1,10 +1,13 @@
 import test_tabs { open_tab }
 import server/scenarios { TestClient, anonymous, checkpoint }
 import ./account { mailed_code, signed_in }
+import ./bill_lists
 import ./main { play }
+import ./offers { agree_to, anns_pipe, first_choice }
 import ./people
 import ./reset
 import ./roles { Role }
+import ./trench { finish_dig, open_trench }
 
 // Returns someone whom the admin has invited, and their account's id.
 pub fn invited(name: Str, role: Role = :homeowner) -> (TestClient, Text) {
@@ -73,5 +76,22 @@ test "an admin can disable another, even the first, but not themselves" with sce
     ann.send(Server.people.set_disabled(id_of(ann, "admin"), true))
     expect first.send(Server.people.list()) fails e and e.kind is :signed_out
     expect ann.send(Server.people.set_disabled(ann_id, true)) fails e and e.kind is :forbidden
+  })
+}
+
+test "a disabled homeowner's agreement stands, and is dug and billed" with scenarios {
+  play(() => {
+    ((_, ann, id), (crew, _)) = (anns_pipe(), invited("cruz", :crew))
+    agree_to(ann, id)
+    signing_in = Server.account.sign_in("ann@example.com", "a-password")
+    crew.send(Server.people.set_disabled(id_of(crew, "ann"), true))
+    expect anonymous().send(signing_in) fails e and e.message == "That account has been disabled."
+    expect first_choice(ann, id) fails e and e.kind is :signed_out
+    expect first_choice(crew, id) == :agreed
+    open_trench(crew, id)
+    finish_dig(crew, id)
+
+    crew.send(Server.people.set_disabled(id_of(crew, "ann"), false))
+    expect signed_in("ann").send(Server.bill_lists.mine()).totals.owed == 740
   })
 }

@@ -1,11 +1,12 @@
 import test_tabs { BrowserTab, css }
 import server/scenarios { TestClient, wait }
+import ../../share/feet { Foot }
 import ../account { joined, signed_in }
 import ../findings { inspect }
 import ../main { play }
 import ../offers { agree_to, anns_pipe }
 import ../people { invited }
-import ../pipe { crack_at, sample_details }
+import ../pipe { Details, crack_at, sample_details }
 import ../pipes { set_details }
 import ../trench { book_day, close_job, finish_dig, open_trench }
 import ./pipe_screen { totals }
@@ -76,6 +77,29 @@ test "the crew search, filter and sort" {
     tab.type(css("input[type=search]"), "lane DI")
     wait(1s)
     expect owners(tab) == ["di"] and totals(tab) == ["1", "2", "1", "14 ft"]
+  })
+}
+
+test "the crew sort by what a homeowner pays, and by the answer" {
+  play(() => {
+    (crew, ann) = (signed_in("admin"), joined("ann"))
+    houses: List<List<Foot>> = [[36, 44], [12], [12, 25]]
+    var ids = List<Text>()
+    for i, cracks in houses {
+      ids.push(inspect(crew, "ann", cracks))
+      set_details(crew, ids[i], Details { ..sample_details("ann"), address: "{i + 1} Elm St" })
+    }
+
+    agree_to(ann, ids[0])
+    for position in [0, 1] { agree_to(ann, ids[2], position) }
+    crew.send(Server.findings.record(ids[2], crack_at(26)))
+
+    tab = crew.open_tab("/?sort=-owed")
+    expect tab.texts(css("tbody .row-link")) == ["1 Elm St", "3 Elm St", "2 Elm St"]
+    expect tab.texts(css("tbody tr > :nth-child(6)")) == ["$740", "$185", "$0"]
+    tab.click(css("th button", text: "Answer"))
+    expect tab.texts(css("tbody .row-link")) == ["3 Elm St", "2 Elm St", "1 Elm St"]
+    expect tab.texts(css("tbody .badge")) == ["Lapsed", "No answer yet", "Agreed"]
   })
 }
 

@@ -56,6 +56,25 @@ test "a character that can't be seen doesn't get a house a second pipe" {
   })
 }
 
+test "U+2800 in place of a space is left out of an address, and doesn't count as a space" {
+  play(() => {
+    crew = signed_in("admin")
+    for address in ["77 Oak St", "77\u{2800}Oak St"] {
+      _ = crew.send(Server.pipes.add(house(address)))
+    }
+
+    expect crew.send(Server.pipes.add(house("77Oak St"))) fails e and e.message == is_taken
+  })
+}
+
+test "an address that's only U+2800 is accepted, though it can't be seen" {
+  play(() => {
+    (crew, blank) = (signed_in("admin"), house("\u{2800}"))
+    id = crew.send(Server.pipes.add(blank))
+    expect crew.send(Server.pipes.report(id)).details == blank
+  })
+}
+
 // ## What was saved while those passed for text
 
 type EarlierRelease {

@@ -95,6 +95,39 @@ test "the question follows an agreement that's made while it's open, and refuses
   })
 }
 
+test "a declined offer is forgotten once its feet change, so an agreement can then take them in" {
+  play(() => {
+    (admin, ann, id) = county_with(5_000, [5, 20])
+    agree_to(ann, id)
+    ann.send(Server.offers.decline(id, seen_offer(ann, id, 1)))
+    tab = admin.open_tab("/pipes/{id}")
+    for foot in [21, 12] {
+      expect warnings_for(tab, distance, foot).is_empty()
+      tab.click("Record defect")
+    }
+
+    expect tab.texts(css(".dig .badge")) == ["Agreed"]
+    expect tab.texts(css(".timeline p"))[0]
+      == "The agreement to $5,000 now covers 5–22 ft, at the same price."
+  })
+}
+
+test "removing the defect that extended an agreement lapses it, and the crew are warned" {
+  play(() => {
+    (admin, ann, id) = county_with(900, [12])
+    agree_to(ann, id)
+    set_minimum(admin, 1_200)
+    admin.send(Server.findings.record(id, crack_at(14)))
+    tab = admin.open_tab("/pipes/{id}")
+    tab.click("Remove Crack at 14 ft")
+    expect warnings(tab) == ["$900"]
+    tab.click("Remove defect")
+    expect tab.texts(css(".dig .alert")) == [
+      "The agreement to pay $900 for 12–15 ft has lapsed, because the dig changed. The price is now $1,200.",
+    ]
+  })
+}
+
 test "a county line that can't be saved warns of no lapse" {
   play(() => {
     (admin, ann, id) = county_with(0, [36, 44, 70])

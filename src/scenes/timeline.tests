@@ -1,6 +1,7 @@
 import test_tabs { css }
 import server/scenarios
-import ../account { joined }
+import ../account { joined, signed_in }
+import ../findings { inspect }
 import ../history
 import ../main { play }
 import ../offers { agree_to, anns_pipe, seen_offer }
@@ -53,5 +54,26 @@ test "the history goes with the pipe, and doesn't name an earlier homeowner" {
     lines = joined("bo").send(Server.history.latest(id, 3)).lines
     expect lines.map(line => line.author else "") == ["Admin", "Admin", ""]
     expect ann.send(Server.history.latest(id, 3)) fails e and e.kind is :not_found
+  })
+}
+
+test "one edit gets a line for each thing that it does, and its new county line reopens the job" {
+  play(() => {
+    crew = signed_in("admin")
+    id = inspect(crew, "ann", [12])
+    close_job(crew, id)
+    sold = Details { ..sample_details("bo"), address: "9 Elm St", owner_name: "ann" }
+    set_details(crew, id, Details { ..sold, county_line: 30 })
+
+    tab = joined("bo").open_tab("/pipes/{id}")
+    expect tab.texts(css("[aria-current=step]")) == ["Inspected"]
+    expect tab.texts(css("hgroup p")) == ["Homeowner · bo@example.com · 80 ft to the main"]
+    expect tab.texts(css(".timeline p"))[..5].reversed() == [
+      "The job was closed.",
+      "The pipe's details were corrected.",
+      "The county line was moved from 40 ft to 30 ft.",
+      "The job was reopened.",
+      "The homeowner's email address was changed, which cleared any answers.",
+    ]
   })
 }
