@@ -6,7 +6,7 @@ import server/private_rows { Private }
 import ./ledger { Action, Charge, Ledger }
 import ./pipe { Details, Pipe }
 import ./roles { Role }
-import ./state { Entry, State, TermsChange }
+import ./state { HistoryLine, State, TermsChange }
 
 pub fn is_crew(user: User) -> Bool { user.role >= Role.crew.rank() }
 pub fn is_admin(user: User) -> Bool { user.role >= Role.admin.rank() }
@@ -91,8 +91,8 @@ fn open_each(db: State, user: User, ids: [Text]) -> Map<Text, Pipe> {
   opened
 }
 
-// A pipe's newest entries, for those who may see the pipe.
-pub fn history(db: State, user: User, id: Str, count: Size) -> List<Entry> {
+// The newest lines of a pipe's history, for those who may see the pipe.
+pub fn history(db: State, user: User, id: Str, count: Size) -> List<HistoryLine> {
   claim if succeeds {
     db.pipes.get(id) is some(stored) and open(db, user, stored) is not none
   }

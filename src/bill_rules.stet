@@ -42,7 +42,7 @@ fn keeps_bill(was: Private<Ledger>?, now: Private<Ledger>?) -> Bool {
 }
 
 // The entries that a change has added to a bill.
-fn new_entries(was: Private<Ledger>?, now: Private<Ledger>?) -> List<ledger.Entry> {
+fn new_entries(was: Private<Ledger>?, now: Private<Ledger>?) -> List<Entry> {
   entries = ledger_in(now)?.entries else return []
   entries[min(ledger_in(was)?.entries.size else 0, entries.size)..]
 }

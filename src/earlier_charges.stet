@@ -36,9 +36,9 @@ fn State.who_agreed(self, charge: Charge) -> Email? {
   (id, position) = charge
   var author_id = "", finished = 0
   for row in @history.all().under(id) {
-    entry = try entry_in(row.value(), id)
-    if entry.event is :agreed(_, _) { author_id = entry.author_id }
-    if entry.event is not :finished(_, _) { continue }
+    line = try line_in(row.value(), id)
+    if line.event is :agreed(_, _) { author_id = line.author_id }
+    if line.event is not :finished(_, _) { continue }
     if finished == position { return Email.read(try @people.get(author_id)?.email) }
     finished += 1
   }

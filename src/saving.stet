@@ -6,7 +6,7 @@ import ./events { Event }
 import ./notices
 import ./pipe { Pipe }
 import ./rules
-import ./state { Entry, State, has_new_line }
+import ./state { HistoryLine, State, has_new_line }
 
 pub fn save(edit db: State, edit tx: Tx, id: Str, take pipe: Pipe, take events: List<Event>) {
   claim db.pipe(id) is some(saved) and saved.is_what_stands_of(pipe, db.gap)
@@ -53,7 +53,7 @@ fn add_lines(edit db: State, tx: Tx, id: Str, events: [Event]) {
     invariant db.has_history_of(old db)
     invariant every added in events[..done] { has_new_line(id, added, old db, db) }
 
-    entry = Entry { event, at: tx.now, author_id: tx.user_id }
-    db.history.insert((id, db.history.count_under(id)), Private(id, entry))
+    line = HistoryLine { event, at: tx.now, author_id: tx.user_id }
+    db.history.insert((id, db.history.count_under(id)), Private(id, line))
   }
 }

@@ -16,7 +16,7 @@ import ../share/reasons { Reason }
 import ../share/terms { Minimum, Rate, Terms }
 import ./events { Event }
 import ./fair_changes
-import ./ledger { Action, Bill, Charge, Ledger }
+import ./ledger { Action, Bill, Charge, Entry, Ledger }
 import ./pipe { Pipe, Repair }
 import ./roles { Role }
 import ./rules { Author, Change }
@@ -48,7 +48,8 @@ pub PipeIndexes is store.Indexes<Text, Private<Pipe>> {
   }
 }
 
-pub data Entry { event: Event, at: Moment, author_id: Text }
+// One thing that happened to a pipe.
+pub data HistoryLine { event: Event, at: Moment, author_id: Text }
 
 // `withdrawals` is by the pipe's id, then the homeowner's account id, and then the time.
 // `agreements` is by the pipe's id.
@@ -57,9 +58,9 @@ pub data HistoryIndexes {
   agreements: store.Index<Text>,
 }
 
-pub HistoryIndexes is store.Indexes<(Text, Int), Private<Entry>> {
-  fn add_keys(edit self, _key: (Text, Int), stored: Private<Entry>) {
-    Entry { event, at, author_id } = stored.read_for_index(@withdrawals)
+pub HistoryIndexes is store.Indexes<(Text, Int), Private<HistoryLine>> {
+  fn add_keys(edit self, _key: (Text, Int), stored: Private<HistoryLine>) {
+    HistoryLine { event, at, author_id } = stored.read_for_index(@withdrawals)
     if event is :withdrew(_) { @withdrawals.add((stored.owner, author_id, at)) }
     if stored.read_for_index(@agreements).event is :agreed(_, _) { @agreements.add(stored.owner) }
   }
@@ -86,9 +87,9 @@ pub type State {
   // A pipe's owner is an email address, since the crew often come before the homeowner has joined.
   pub pipes: store.Table<Text, Private<Pipe>, store.InMemory, PipeIndexes> = store.Table(),
 
-  // By a pipe's id, and then in order. An entry's owner is that id, so it goes wherever the pipe
+  // By a pipe's id, and then in order. A line's owner is that id, so it goes wherever the pipe
   // does.
-  pub history: store.Table<(Text, Int), Private<Entry>, store.InMemory, HistoryIndexes> =
+  pub history: store.Table<(Text, Int), Private<HistoryLine>, store.InMemory, HistoryIndexes> =
     store.Table(),
 
   // A bill's owner is the email address that agreed, whoever has the pipe later.
@@ -369,9 +370,11 @@ fn finds_new_line(id: Str, event: Event, before: State, after: State) -> Bool {
   false
 }
 
-fn event_in(row: Private<Entry>?, pipe_id: Str) -> Event? { entry_in(try row, pipe_id)?.event }
+fn event_in(row: Private<HistoryLine>?, pipe_id: Str) -> Event? { line_in(try row, pipe_id)?.event }
 
-fn entry_in(row: Private<Entry>, pipe_id: Str) -> Entry? { row.read(private_rows.read_as(pipe_id)) }
+fn line_in(row: Private<HistoryLine>, pipe_id: Str) -> HistoryLine? {
+  row.read(private_rows.read_as(pipe_id))
+}
 
 fn every_change(before: State, after: State, rule: fn(Change) -> Bool) -> Bool {
   after.pipes.all_changes(before.pipes, (_, was, now) => {

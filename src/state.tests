@@ -24,8 +24,8 @@ fn finish(edit pipe: Pipe, from: Distance, to: Distance) {
   _ = pipe.finish(Stretch { from, to }, State {}.terms(), Moment.epoch())
 }
 
-fn entry(event: Event) -> Private<Entry> {
-  Private("1", Entry { event, at: Moment.epoch(), author_id: "cruz" })
+fn line_of(event: Event) -> Private<HistoryLine> {
+  Private("1", HistoryLine { event, at: Moment.epoch(), author_id: "cruz" })
 }
 
 fn logged(admin: Str, was: Terms, now: Terms) -> TermsChange {
@@ -54,7 +54,7 @@ fn verdict(
   pipe = was else anns_pipe()
   before.pipes.insert("1", Private(pipe.owner(), pipe))
   issue_bills(edit before, pipe)
-  before.history.insert(("1", 0), entry(first_line else :agreed(anns_feet, 740)))
+  before.history.insert(("1", 0), line_of(first_line else :agreed(anns_feet, 740)))
   var after = copy before, tx = saved_state.fake_tx(user_id, Moment.epoch(), role.rank())
   make_edit(edit after)
   saved_state.run_rules(before, after, edit tx)
@@ -72,7 +72,7 @@ fn pipe_verdict(
   make_edit(edit pipe)
   verdict(user_id, role, was, db => {
     db.pipes.put("1", Private(pipe.owner(), pipe))
-    for i, event in lines { db.history.insert(("1", i + 1), entry(event)) }
+    for i, event in lines { db.history.insert(("1", i + 1), line_of(event)) }
     issue_bills(edit db, pipe)
   })
 }
@@ -153,8 +153,8 @@ test "an answer lapses when a new gap changes its feet or its agreed price" {
 
 test "a pipe's history is only ever added to" {
   rule = "a pipe's history is only ever added to"
-  expect verdict("cruz", :crew, db => db.history.put(("1", 1), entry(:opened))) == allowed
-  expect verdict("cruz", :admin, db => db.history.put(("1", 0), entry(:opened))) == rule
+  expect verdict("cruz", :crew, db => db.history.put(("1", 1), line_of(:opened))) == allowed
+  expect verdict("cruz", :admin, db => db.history.put(("1", 0), line_of(:opened))) == rule
   expect verdict("cruz", :admin, db => db.history.remove(("1", 0))) == rule
 }
 
@@ -356,7 +356,7 @@ test "no new gap or email address ends an agreement in an open trench" {
   regrouping = verdict("al", :admin, was, db => {
     set_terms(edit db, "al", 8, 185)
     db.pipes.put("1", Private(now.owner(), now))
-    db.history.insert(("1", 1), entry(:lapsed(anns_feet, 740)))
+    db.history.insert(("1", 1), line_of(:lapsed(anns_feet, 740)))
   })
 
   transferring = pipe_verdict("cruz", :crew, was, [:transferred], pipe => {
@@ -467,7 +467,7 @@ fn edit_ledger(edit db: State, to: Str = "ann", make_edit: fn(edit Ledger)) {
 fn issue_and(tamper: fn(edit State)) -> Text {
   verdict("cruz", :crew, db => {
     db.pipes.put("1", Private("ann@example.com", charged_pipe()))
-    db.history.insert(("1", 1), entry(:finished(anns_dig, 740)))
+    db.history.insert(("1", 1), line_of(:finished(anns_dig, 740)))
     issue_bills(edit db, charged_pipe())
     tamper(edit db)
   })
@@ -500,10 +500,10 @@ fn correcting(name: Str, is_billed: Bool = false, tamper: fn(edit Pipe)) -> Text
   pipe.repairs[1].homeowner = pipe.details.owner_email
   before.people.insert("ann", Person("Ann", "ann@example.com"))
   before.pipes.insert("1", Private(pipe.owner(), pipe))
-  agreed = Entry { event: :agreed(anns_feet, 740), at: Moment.epoch(), author_id: "ann" }
+  agreed = HistoryLine { event: :agreed(anns_feet, 740), at: Moment.epoch(), author_id: "ann" }
   before.history.insert(("1", 0), Private("1", agreed))
   for i, repair in pipe.repairs {
-    before.history.insert(("1", i + 1), entry(:finished(repair.feet, repair.agreement?.price())))
+    before.history.insert(("1", i + 1), line_of(:finished(repair.feet, repair.agreement?.price())))
   }
 
   if is_billed { issue_bills(edit before, pipe) }
@@ -546,8 +546,8 @@ test "no bill is changed or removed" {
     == rule
 }
 
-fn made_by(user_id: Str, action: Action) -> ledger.Entry {
-  ledger.Entry { action, reason: "check 1", at: Moment.epoch(), author_id: user_id }
+fn made_by(user_id: Str, action: Action) -> Entry {
+  Entry { action, reason: "check 1", at: Moment.epoch(), author_id: user_id }
 }
 
 fn entering(user_id: Str, role: Role, actions: [Action]) -> Text {
@@ -573,21 +573,20 @@ fn later_verdict(make_edit: fn(edit Ledger)) -> Text {
 }
 
 test "no entry is changed or removed" {
-  left: List<ledger.Entry> =
-    each([], [made_by("al", :payment(41))], [made_by("cruz", :payment(40))])
+  left: List<Entry> = each([], [made_by("al", :payment(41))], [made_by("cruz", :payment(40))])
   expect later_verdict(it => it.entries = copy left) == "no bill or entry is changed or removed"
 }
 
 test "an entry says who made it and when" {
   rule = "an entry says who made it and when"
   fair = made_by("cruz", :payment(40))
-  forged = each(made_by("al", :payment(40)), ledger.Entry { ..fair, at: fair.at + 1s })
+  forged = each(made_by("al", :payment(40)), Entry { ..fair, at: fair.at + 1s })
   expect bill_verdict("cruz", :crew, it => it.entries.push(copy forged)) == rule
 }
 
 test "an entry has a reference or a reason that can be seen" {
   rule = "an entry has a reference or a reason that can be seen"
-  blank = ledger.Entry { ..made_by("cruz", :payment(40)), reason: each("", "\u{2800}") }
+  blank = Entry { ..made_by("cruz", :payment(40)), reason: each("", "\u{2800}") }
   expect bill_verdict("cruz", :crew, it => it.entries.push(copy blank)) == rule
 }
 

@@ -21,7 +21,7 @@ import ../ledger { Bill, Charge, Ledger }
 import ../main { usual_settings }
 import ../pipe { Details, Pipe, Stage, agreement, crack_at }
 import ../pipes { remove_with_defects }
-import ../state { Entry, Person }
+import ../state { HistoryLine, Person }
 
 with scenarios, test_tabs
 
@@ -122,7 +122,7 @@ fn FirstPipe.new(pipe: Pipe) -> FirstPipe {
 }
 
 type People = store.Table<Text, Person>
-type History = store.Table<(Text, Int), Private<Entry>>
+type History = store.Table<(Text, Int), Private<HistoryLine>>
 
 type FirstRelease {
   people: People = store.Table(),
@@ -185,7 +185,7 @@ fn Past.save_as_later(self) {
 fn Past.save_lines(self, edit people: People, edit history: History) {
   for i, (event, author_id) in @lines {
     people.put(author_id, Person("Someone", "{author_id}@example.com"))
-    history.insert(("1", i), Private("1", Entry { event, at: Moment.epoch(), author_id }))
+    history.insert(("1", i), Private("1", HistoryLine { event, at: Moment.epoch(), author_id }))
   }
 }
 
