@@ -39,7 +39,15 @@ fn set_terms(edit db: State, admin: Str, gap: Gap, rate: Rate) {
 
 const allowed = "allowed"
 
-// Has `user_id` edit a State whose one pipe is `was`, and returns the first rule that's broken.
+// Has `user_id` edit this State, and returns the first rule that's broken.
+fn verdict_on(before: State, user_id: Str, role: Role, make_edit: fn(edit State)) -> Text {
+  var after = copy before, tx = saved_state.fake_tx(user_id, Moment.epoch(), role.rank())
+  make_edit(edit after)
+  saved_state.run_rules(before, after, edit tx)
+  if tx.broken_rule is some(broken) { "{broken.text()}" } else { allowed }
+}
+
+// The same for a county whose one pipe is `was`.
 fn verdict(
   user_id: Str,
   role: Role,
@@ -55,10 +63,7 @@ fn verdict(
   before.pipes.insert("1", Private(pipe.owner(), pipe))
   issue_bills(edit before, pipe)
   before.history.insert(("1", 0), line_of(first_line else :agreed(anns_feet, 740)))
-  var after = copy before, tx = saved_state.fake_tx(user_id, Moment.epoch(), role.rank())
-  make_edit(edit after)
-  saved_state.run_rules(before, after, edit tx)
-  if tx.broken_rule is some(broken) { "{broken.text()}" } else { allowed }
+  verdict_on(before, user_id, role, make_edit)
 }
 
 fn pipe_verdict(
@@ -509,10 +514,7 @@ fn correcting(name: Str, is_billed: Bool = false, tamper: fn(edit Pipe)) -> Text
   if is_billed { issue_bills(edit before, pipe) }
   pipe.repairs[1].homeowner = sample_details(name).owner_email
   tamper(edit pipe)
-  var after = copy before, tx = saved_state.fake_tx("cruz", Moment.epoch(), Role.admin.rank())
-  after.pipes.put("1", Private(pipe.owner(), pipe))
-  saved_state.run_rules(before, after, edit tx)
-  if tx.broken_rule is some(broken) { "{broken.text()}" } else { allowed }
+  verdict_on(before, "cruz", :admin, db => db.pipes.put("1", Private(pipe.owner(), pipe)))
 }
 
 test "a charge only goes to another address if that agreed to it, and there's no bill yet" {
@@ -566,10 +568,7 @@ fn later_verdict(make_edit: fn(edit Ledger)) -> Text {
     edit before,
     it => (it.entries, it.is_reminded) = ([made_by("al", :payment(40))], true),
   )
-  var after = copy before, tx = saved_state.fake_tx("al", Moment.epoch(), Role.admin.rank())
-  edit_ledger(edit after, make_edit)
-  saved_state.run_rules(before, after, edit tx)
-  if tx.broken_rule is some(broken) { "{broken.text()}" } else { allowed }
+  verdict_on(before, "al", :admin, db => edit_ledger(edit db, make_edit))
 }
 
 test "no entry is changed or removed" {
