@@ -1,7 +1,9 @@
 // What the server saves, and the rules that it follows. Rows are held in memory, and each change is
 // synced to a log on disk before the reply is sent.
-part bill_rules
 part earlier_charges
+part rules/bills
+part rules/people
+part rules/terms
 part state_specs
 part valid_state
 
@@ -135,43 +137,15 @@ pub State is saved_state.Stored {
   // proves that no change can break it.
   fn rules(before: State, after: State, edit tx: saved_state.Tx) {
     // A new table won't compile until it's listed here. Give it a rule, or write `name: _`.
-    State { people, pipes, history, bills, gap, rate, minimum, terms_log } = after
-    (is_crew, is_admin) = (tx.role >= Role.crew.rank(), tx.role >= Role.admin.rank())
+    State { people: _, pipes, history, bills: _, gap, rate: _, minimum: _, terms_log: _ } = after
 
     // A new State is valid and each change keeps it so, which lets the proofs below rely on that.
     // Only a test can skip them.
     spec starts_valid = before.is_valid() and not tx.skips_proof
     proved require if starts_valid { after.is_valid() }
 
-    only_self = people.all_changes(before.people, (id, _, _) => id == tx.user_id)
-    kept_names = tx.keeps_rule("only the crew can add or rename someone else", only_self or is_crew)
-    proved require kept_names
-
-    emails_stay = people.all_changes(before.people, (_, was, now) => {
-      was is none or now is none or was?.email == now?.email
-    })
-
-    tx.guard_rule("nobody takes over a pipe by changing their email address", emails_stay)
-    proved require if starts_valid { emails_stay }
-
-    // This one isn't proved. Without it, a person could be removed and added under another address.
-    emails_match = people.all_changes(before.people, (id, was, now) => {
-      was is not none or now?.email == tx.members.get(id)?.name.lower_ascii()
-    })
-
-    tx.guard_rule("a person is added with their account's email address", emails_match)
-
-    has_same_terms = gap == before.gap and rate == before.rate and minimum == before.minimum
-    kept_terms = tx.keeps_rule("only an admin sets the terms", has_same_terms or is_admin)
-    proved require kept_terms
-
-    log_is_intact = terms_log.all_old_rows(before.terms_log, _ => false)
-    kept_log = tx.keeps_rule("the log of the terms is only ever added to", log_is_intact)
-    proved require kept_log
-
-    is_logged = logs_just_the_change(before, after, tx)
-    kept_logging = tx.keeps_rule("each change of the terms gets one true line", is_logged)
-    proved require kept_logging
+    guard_people(before, after, edit tx)
+    guard_terms(before, after, edit tx)
 
     is_intact = history.all_old_rows(before.history, _ => false)
     kept_history = tx.keeps_rule("a pipe's history is only ever added to", is_intact)
@@ -244,74 +218,7 @@ pub State is saved_state.Stored {
 
     tx.guard_rule("a pipe is never given an address that another has", one_per_house)
 
-    are_billed = pipes.all_changes(before.pipes, (id, was, now) => {
-      bills_new_charges(id, inside(was), inside(now), after)
-    })
-
-    tx.guard_rule("each new charge gets a bill", are_billed)
-    proved require if starts_valid { are_billed }
-
-    bills_stay = bills.all_changes(before.bills, (_, was, now) => keeps_bill(was, now))
-    tx.guard_rule("no bill or entry is changed or removed", bills_stay)
-    proved require if starts_valid { bills_stay }
-
-    are_charges = bills.all_changes(before.bills, (charge, was, now) => {
-      was is not none or is_for_charge(now, charge, inside(pipes.get(charge.0)))
-    })
-
-    tx.guard_rule("a bill is for a charge, to the address that agreed", are_charges)
-    proved require if starts_valid { are_charges }
-
-    are_issued = bills.all_changes(before.bills, (charge, was, now) => {
-      (none, some(issued)) = (was, ledger_in(now)) else return true
-      is_issued_now(issued.bill, charge, before, after, tx.now)
-    })
-
-    tx.guard_rule(
-      "a new bill has the next number and its pipe's address, and is due in 30 days",
-      are_issued,
-    )
-    proved require if starts_valid { are_issued }
-
-    are_signed = bills.all_changes(before.bills, (_, was, now) => {
-      new_entries(was, now).all(entry => entry.author_id == tx.user_id and entry.at == tx.now)
-    })
-
-    tx.guard_rule("an entry says who made it and when", are_signed)
-    proved require if starts_valid { are_signed }
-
-    have_reasons = bills.all_changes(before.bills, (_, was, now) => {
-      new_entries(was, now).all(entry => Reason.of(entry.reason) is not none)
-    })
-
-    tx.guard_rule("an entry has a reference or a reason that can be seen", have_reasons)
-    proved require if starts_valid { have_reasons }
-
-    by_others = bills.all_changes(before.bills, (charge, was, now) => {
-      new_entries(was, now).all(entry => may_enter(author, is_admin, entry.action, charge, after))
-    })
-
-    tx.guard_rule(
-      "only the crew record payments and only admins adjust, never on their own",
-      by_others,
-    )
-    proved require if starts_valid { by_others }
-
-    once_each = bills.all_changes(before.bills, (_, was, now) => reverses_fairly(was, now))
-    tx.guard_rule("only a payment or a waiver is reversed, and only once", once_each)
-    proved require if starts_valid { once_each }
-
-    are_in_range =
-      bills.all_changes(before.bills, (_, was, now) => is_overpaid(was) or not is_overpaid(now))
-    tx.guard_rule("a balance never goes below $0", are_in_range)
-    proved require if starts_valid { are_in_range }
-
-    stay_reminded = bills.all_changes(before.bills, (_, was, now) => {
-      ledger_in(was)?.is_reminded != true or ledger_in(now)?.is_reminded == true
-    })
-
-    tx.guard_rule("a bill's reminder is never due again", stay_reminded)
-    proved require if starts_valid { stay_reminded }
+    guard_bills(before, after, author, edit tx)
   }
 
   // These run after every change too, and also on every row that another release has saved.
@@ -344,20 +251,6 @@ pub State is saved_state.Stored {
 
 pub fn State.author(self, user_id: Str, role: Int) -> Author {
   Author { email: @people.get(user_id)?.email, is_crew: role >= Role.crew.rank() }
-}
-
-fn logs_just_the_change(before: State, after: State, tx: saved_state.Tx) -> Bool {
-  lines = before.terms_log.size()
-  if after.terms() == before.terms() { return after.terms_log.size() == lines }
-  admin = before.people.get(tx.user_id) else return false
-  owed = TermsChange {
-    at: tx.now,
-    admin_email: admin.email,
-    was: before.terms(),
-    now: after.terms(),
-  }
-
-  after.terms_log.size() == lines + 1 and after.terms_log.get(lines) == owed
 }
 
 fn finds_new_line(id: Str, event: Event, before: State, after: State) -> Bool {

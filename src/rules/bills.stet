@@ -1,5 +1,80 @@
-// The tests behind the rules for bills in `State.rules`.
+// The rules for bills and their entries.
 part of state
+
+fn guard_bills(before: State, after: State, author: Author, edit tx: saved_state.Tx) {
+  spec starts_valid = before.is_valid() and not tx.skips_proof
+  State { pipes, bills, .. } = after
+  is_admin = tx.role >= Role.admin.rank()
+
+  are_billed = pipes.all_changes(before.pipes, (id, was, now) => {
+    bills_new_charges(id, inside(was), inside(now), after)
+  })
+
+  tx.guard_rule("each new charge gets a bill", are_billed)
+  proved require if starts_valid { are_billed }
+
+  bills_stay = bills.all_changes(before.bills, (_, was, now) => keeps_bill(was, now))
+  tx.guard_rule("no bill or entry is changed or removed", bills_stay)
+  proved require if starts_valid { bills_stay }
+
+  are_charges = bills.all_changes(before.bills, (charge, was, now) => {
+    was is not none or is_for_charge(now, charge, inside(pipes.get(charge.0)))
+  })
+
+  tx.guard_rule("a bill is for a charge, to the address that agreed", are_charges)
+  proved require if starts_valid { are_charges }
+
+  are_issued = bills.all_changes(before.bills, (charge, was, now) => {
+    (none, some(issued)) = (was, ledger_in(now)) else return true
+    is_issued_now(issued.bill, charge, before, after, tx.now)
+  })
+
+  tx.guard_rule(
+    "a new bill has the next number and its pipe's address, and is due in 30 days",
+    are_issued,
+  )
+  proved require if starts_valid { are_issued }
+
+  are_signed = bills.all_changes(before.bills, (_, was, now) => {
+    new_entries(was, now).all(entry => entry.author_id == tx.user_id and entry.at == tx.now)
+  })
+
+  tx.guard_rule("an entry says who made it and when", are_signed)
+  proved require if starts_valid { are_signed }
+
+  have_reasons = bills.all_changes(before.bills, (_, was, now) => {
+    new_entries(was, now).all(entry => Reason.of(entry.reason) is not none)
+  })
+
+  tx.guard_rule("an entry has a reference or a reason that can be seen", have_reasons)
+  proved require if starts_valid { have_reasons }
+
+  by_others = bills.all_changes(before.bills, (charge, was, now) => {
+    new_entries(was, now).all(entry => may_enter(author, is_admin, entry.action, charge, after))
+  })
+
+  tx.guard_rule(
+    "only the crew record payments and only admins adjust, never on their own",
+    by_others,
+  )
+  proved require if starts_valid { by_others }
+
+  once_each = bills.all_changes(before.bills, (_, was, now) => reverses_fairly(was, now))
+  tx.guard_rule("only a payment or a waiver is reversed, and only once", once_each)
+  proved require if starts_valid { once_each }
+
+  are_in_range =
+    bills.all_changes(before.bills, (_, was, now) => is_overpaid(was) or not is_overpaid(now))
+  tx.guard_rule("a balance never goes below $0", are_in_range)
+  proved require if starts_valid { are_in_range }
+
+  stay_reminded = bills.all_changes(before.bills, (_, was, now) => {
+    ledger_in(was)?.is_reminded != true or ledger_in(now)?.is_reminded == true
+  })
+
+  tx.guard_rule("a bill's reminder is never due again", stay_reminded)
+  proved require if starts_valid { stay_reminded }
+}
 
 // A bill is saved under its charge's key, so no charge can have two.
 fn bills_new_charges(id: Str, was: Pipe?, now: Pipe?, after: State) -> Bool {
