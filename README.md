@@ -31,7 +31,7 @@ NOTES.md has the rules. `stet prove --thorough` and `stet test --thorough --scri
 - A save that changes the gap, the rate or the minimum adds one line to the log, with the time, the admin's email address, and the old and new figures. No other save adds one, and no line is changed or removed.
 - Only an admin sets the gap, the rate and the minimum, only the crew add or rename someone else, and a person's email address is never edited.
 
-Those proofs start from pipes whose answers fit their digs (src/valid_state.stet). It's proved that a new server starts that way, and that every change keeps it so. Pipes that another release saved are checked when the server starts, and it won't start if one fails.
+Those proofs start from pipes whose answers fit their digs (src/rules/valid_pipes.stet). It's proved that a new server starts that way, and that every change keeps it so. Pipes that another release saved are checked when the server starts, and it won't start if one fails.
 
 **Proved of the functions that decide,** for every input:
 - Unrepaired defects that are closer than the gap share a dig. Each defect is in exactly one, and a dig begins and ends at a defect (share/digs.stet).

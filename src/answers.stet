@@ -23,6 +23,11 @@ pub fn Pipe.answer_for(self, feet: Stretch) -> Answer? {
 
 pub fn Pipe.has_agreement(self) -> Bool { @answers.any(answer => answer.choice is :agreed) }
 
+pub fn Pipe.answers_fit(self, gap: Gap) -> Bool {
+  plan = @plan(gap)
+  @answers.all(answer => plan.upholds(answer))
+}
+
 // A second answer about the same feet could hide the first, so such a pipe is never saved.
 pub fn Pipe.has_one_answer_each(self) -> Bool {
   @answers.all(a => @answers.all(b => a.feet != b.feet or a == b))

@@ -4,10 +4,10 @@ import ../share/plans { Answer }
 import ../share/terms { Terms }
 import ./events { Event }
 import ./pipe { Pipe, Repair }
-import ./rules { Author, Change }
+import ./state { Author, PipeChange }
 
-// The change passes every test in rules.stet, under terms that it leaves alone.
-pub spec fn is_fair(change: Change, author: Author, terms: Terms) -> Bool {
+// The change passes every test in rules/pipes.stet, under terms that it leaves alone.
+pub spec fn is_fair(change: PipeChange, author: Author, terms: Terms) -> Bool {
   change.leaves_work_to_crew(author)
     and change.leaves_answers_to_homeowner(author)
     and change.answers_only_open_offers(terms)
@@ -27,13 +27,13 @@ pub proof fn answering(
   given: Answer,
   line: Event,
 ) {
-  spec change = Change { was, now }
+  spec change = PipeChange { was, now }
 
   require author.email == was.owner() and given.choice is not :closed
   require identical(now, Pipe { ..was, answers: now.answers, lapsed: now.lapsed })
   require every answer in now.answers { answer == given or was.answers.has(answer) }
   require every answer in was.answers { answer.feet == given.feet or now.answers.has(answer) }
-  require rules.is_open_to(was, given, terms)
+  require state.is_open_to(was, given, terms)
   require if given.choice is :agreed { line == :agreed(given.feet, given.price()) }
   require every answer in was.answers {
     if answer.feet == given.feet and answer.choice is :agreed {
@@ -51,7 +51,7 @@ pub proof fn answering(
 }
 
 pub proof fn finishing(was: Pipe, now: Pipe, author: Author, terms: Terms, repair: Repair) {
-  spec change = Change { was, now }
+  spec change = PipeChange { was, now }
 
   require author.is_crew and author.email != was.owner()
   require identical(now.details, was.details) and now.repairs == was.repairs + [repair]
@@ -89,7 +89,7 @@ pub proof fn finding(
   terms: Terms,
   extended: [Answer],
 ) {
-  spec change = Change { was, now }
+  spec change = PipeChange { was, now }
 
   require author.is_crew and author.email != was.owner()
   require identical(now.details, was.details) and now.repairs == was.repairs
@@ -165,7 +165,7 @@ pub proof fn finding(
 
 // `edited` is the pipe with its new details, and `now` is what's saved of that.
 pub proof fn editing(was: Pipe, edited: Pipe, now: Pipe, author: Author, terms: Terms) {
-  spec change = Change { was, now }
+  spec change = PipeChange { was, now }
 
   require author.is_crew and author.email != was.owner() and author.email != edited.owner()
   require was.has_one_answer_each() and not was.is_closed_with_answers()

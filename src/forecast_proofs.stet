@@ -4,7 +4,7 @@ import ../share/digs { Gap }
 import ../share/feet { Foot }
 import ../share/plans { Answer }
 import ./pipe { Pipe }
-import ./rules { Change }
+import ./state { PipeChange }
 
 // `warned` has just the agreements that have gone, apart from any that only gained feet.
 pub spec fn lapses_just(warned: [Answer], was: Pipe, now: Pipe) -> Bool {
@@ -13,7 +13,7 @@ pub spec fn lapses_just(warned: [Answer], was: Pipe, now: Pipe) -> Bool {
       == (answer.choice is :agreed
         and was.answers.has(answer)
         and not now.answers.has(answer)
-        and not any later in now.answers { Change { was, now }.extends(answer, later) })
+        and not any later in now.answers { PipeChange { was, now }.extends(answer, later) })
   }
 }
 
@@ -78,7 +78,7 @@ pub proof fn recording(
 
   prove every answer in recorded.answers {
     if plan.extension_of(answer, recorded.answers) is some(later) {
-      now.answers.has(later) and Change { was, now }.extends(answer, later)
+      now.answers.has(later) and PipeChange { was, now }.extends(answer, later)
     } else {
       edited.answers.has(answer)
     }
@@ -87,12 +87,12 @@ pub proof fn recording(
   prove every answer in was.answers {
     if answer.choice is :agreed and not warned.has(answer) {
       now.answers.has(answer)
-        or any later in now.answers { Change { was, now }.extends(answer, later) }
+        or any later in now.answers { PipeChange { was, now }.extends(answer, later) }
     }
   }
 
   prove every answer in warned {
     not now.answers.has(answer)
-      and every later in now.answers { not Change { was, now }.extends(answer, later) }
+      and every later in now.answers { not PipeChange { was, now }.extends(answer, later) }
   }
 }

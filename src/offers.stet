@@ -10,7 +10,6 @@ import ./events { Event }
 import ./fair_changes
 import ./pipe { Pipe }
 import ./report { Offer }
-import ./rules
 import ./saving
 import ./state { State }
 import ./withdrawals
@@ -119,7 +118,7 @@ fn answer(user: User, edit db: State, edit tx: Tx, id: Str, seen: Seen<Offer>, c
 
     prove every earlier in was.answers { was.plan(db.gap).upholds(earlier) }
     prove now.digs(db.gap) == was.digs(db.gap)
-    prove rules.is_open_to(was, given, db.terms())
+    prove state.is_open_to(was, given, db.terms())
     author = (old db).author(user.id, user.role)
     fair_changes.answering(was, now, author, db.terms(), given, event_for(offer, choice))
     prove db.is_valid()

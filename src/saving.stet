@@ -5,7 +5,6 @@ import server/private_rows { Private }
 import ./events { Event }
 import ./notices
 import ./pipe { Pipe }
-import ./rules
 import ./state { HistoryLine, State, has_new_line }
 
 pub fn save(edit db: State, edit tx: Tx, id: Str, take pipe: Pipe, take events: List<Event>) {
@@ -34,7 +33,7 @@ pub fn save(edit db: State, edit tx: Tx, id: Str, take pipe: Pipe, take events: 
     }
   }
 
-  prove rules.answers_fit(pipe, db.gap)
+  prove pipe.answers_fit(db.gap)
   add_lines(edit db, tx, id, events)
   notices.queue(edit tx, id, pipe, events)
   db.pipes.put(id, Private(pipe.owner(), pipe))

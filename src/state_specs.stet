@@ -10,7 +10,7 @@ pub spec fn State.ledger(self, charge: Charge) -> Ledger? { ledger_in(@bills.row
 // With `is_recorded`, this is all that `State.rules` asks of a change to one pipe. A mutation
 // claims both if it's too long for the rules' proofs to follow, and `only_issues` if it bills.
 pub spec fn keeps_rules(before: State, after: State, user: User, id: Str) -> Bool {
-  change = Change { was: before.pipe(id), now: after.pipe(id) }
+  change = PipeChange { was: before.pipe(id), now: after.pipe(id) }
   is_fair = fair_changes.is_fair(change, before.author(user.id, user.role), before.terms())
   is_unchanged = identical(after.pipes.row(id), before.pipes.row(id))
   after.has_history_of(before)
@@ -22,7 +22,7 @@ pub spec fn keeps_rules(before: State, after: State, user: User, id: Str) -> Boo
 
 // This needs a claim to itself, since a proof can only use it where `lines_owed` has returned.
 pub spec fn is_recorded(before: State, after: State, id: Str) -> Bool {
-  owed = Change { was: before.pipe(id), now: after.pipe(id) }.lines_owed(after.gap)
+  owed = PipeChange { was: before.pipe(id), now: after.pipe(id) }.lines_owed(after.gap)
   every event in owed { has_new_line(id, event, before, after) }
 }
 

@@ -1,28 +1,89 @@
-// The tests behind `State.rules`. Each looks at one pipe that a change has added, edited or
-// removed.
-import ../share/digs { Gap }
-import ../share/plans { Answer, Plan }
-import ../share/terms { Terms }
-import ./events { Event }
-import ./pipe { Pipe }
+// The rules for how a pipe may change. valid_pipes.stet has those that each saved pipe keeps.
+part of state
 
-// `was` is none for a pipe that's being added, and `now` for one that's being removed.
-pub data Change { was: Pipe?, now: Pipe? }
+fn guard_pipes(before: State, after: State, author: Author, edit tx: saved_state.Tx) {
+  spec starts_valid = before.is_valid() and not tx.skips_proof
+  State { pipes, gap, .. } = after
 
-// Whoever the change is made for.
-pub data Author { email: Text?, is_crew: Bool }
+  by_crew =
+    every_change_but_corrections(before, after, change => change.leaves_work_to_crew(author))
+  tx.guard_rule("only the crew work on a pipe, and never on their own", by_crew)
+  proved require if starts_valid { by_crew }
+
+  by_owner = every_change(before, after, change => change.leaves_answers_to_homeowner(author))
+  tx.guard_rule("only a pipe's homeowner agrees or declines", by_owner)
+  proved require if starts_valid { by_owner }
+
+  as_offered =
+    every_change(before, after, change => change.answers_only_open_offers(before.terms()))
+  tx.guard_rule(
+    "an answer is to an open offer, and an agreement is on the county's terms",
+    as_offered,
+  )
+  proved require if starts_valid { as_offered }
+
+  stay_closed = every_change(before, after, change => change.leaves_closing_to_crew(author, gap))
+  tx.guard_rule("only the crew close or reopen an offer", stay_closed)
+  proved require if starts_valid { stay_closed }
+
+  are_honored = every_change(before, after, change => change.honors_agreements(author, gap))
+  tx.guard_rule("an agreement stands until its feet or its price change", are_honored)
+  proved require if starts_valid { are_honored }
+
+  are_spared = every_change(before, after, change => change.spares_open_trench(gap != before.gap))
+  tx.guard_rule("no new gap or email address ends an agreement in an open trench", are_spared)
+  proved require if starts_valid { are_spared }
+
+  are_counted = every_change(before, after, change => change.counts_moves())
+  tx.guard_rule("each move of a job is counted", are_counted)
+  proved require if starts_valid { are_counted }
+
+  are_kept = every_change_but_corrections(before, after, change => change.keeps_finished_digs())
+  tx.guard_rule("a finished dig never changes, and nor does whose it is", are_kept)
+  proved require if starts_valid { are_kept }
+
+  as_agreed = every_change(before, after, change => change.charges_only_as_agreed())
+  tx.guard_rule("nobody is charged for anything but what they agreed to", as_agreed)
+  proved require if starts_valid { as_agreed }
+
+  // This one isn't proved. It leaves alone two pipes that an earlier release saved for one house.
+  one_per_house = pipes.all_changes(before.pipes, (_, was, now) => {
+    details = inside(now)?.details else return true
+    inside(was)?.details.address == details.address
+      or pipes.count_by(it => it.address, details.address_key()) == 1
+  })
+
+  tx.guard_rule("a pipe is never given an address that another has", one_per_house)
+}
+
+// One pipe that a change has touched. `was` is none for a pipe that's being added, and `now` for
+// one that's being removed.
+pub data PipeChange { was: Pipe?, now: Pipe? }
+
+fn every_change(before: State, after: State, rule: fn(PipeChange) -> Bool) -> Bool {
+  after.pipes.all_changes(before.pipes, (_, was, now) => {
+    rule(PipeChange { was: inside(was), now: inside(now) })
+  })
+}
+
+// A correction only puts charges that have no bill yet under the addresses that agreed to them.
+fn every_change_but_corrections(before: State, after: State, rule: fn(PipeChange) -> Bool) -> Bool {
+  after.pipes.all_changes(before.pipes, (id, was, now) => {
+    rule(PipeChange { was: inside(was), now: inside(now) }) or inside(now) == before.as_agreed(id)
+  })
+}
 
 fn Author.owns(self, pipe: Pipe?) -> Bool { pipe is some(found) and @email == found.owner() }
 
 // All that a homeowner can change is their answers.
-pub fn Change.leaves_work_to_crew(self, author: Author) -> Bool {
+pub fn PipeChange.leaves_work_to_crew(self, author: Author) -> Bool {
   if not author.owns(@was) and not author.owns(@now) { return author.is_crew }
   (some(was), some(now)) = (@was, @now) else return false
   now == Pipe { ..was, answers: now.answers, lapsed: now.lapsed }
 }
 
 // A finding has added feet to the agreement `earlier` at no cost, and none had another answer.
-pub fn Change.extends(self, earlier: Answer, later: Answer) -> Bool {
+pub fn PipeChange.extends(self, earlier: Answer, later: Answer) -> Bool {
   (some(was), some(now)) = (@was, @now) else return false
   now.defects_found > was.defects_found
     and earlier.choice is :agreed
@@ -36,11 +97,11 @@ pub fn Change.extends(self, earlier: Answer, later: Answer) -> Bool {
     })
 }
 
-pub fn Change.is_extension(self, answer: Answer) -> Bool {
+pub fn PipeChange.is_extension(self, answer: Answer) -> Bool {
   @was is some(was) and was.answers.any(earlier => @extends(earlier, answer))
 }
 
-pub fn Change.leaves_answers_to_homeowner(self, author: Author) -> Bool {
+pub fn PipeChange.leaves_answers_to_homeowner(self, author: Author) -> Bool {
   now = @now else return true
   if author.owns(now) { return true }
   now.answers.all(answer => {
@@ -50,7 +111,7 @@ pub fn Change.leaves_answers_to_homeowner(self, author: Author) -> Bool {
 }
 
 // `terms` are those from before the change, which the homeowner's screen went by.
-pub fn Change.answers_only_open_offers(self, terms: Terms) -> Bool {
+pub fn PipeChange.answers_only_open_offers(self, terms: Terms) -> Bool {
   now = @now else return true
   now.answers.all(answer => {
     answer.choice is :closed
@@ -73,7 +134,7 @@ pub fn is_open_to(pipe: Pipe, answer: Answer, terms: Terms) -> Bool {
 }
 
 // A homeowner could otherwise reopen an offer in one change, and agree to it in the next.
-pub fn Change.leaves_closing_to_crew(self, author: Author, gap: Gap) -> Bool {
+pub fn PipeChange.leaves_closing_to_crew(self, author: Author, gap: Gap) -> Bool {
   (some(was), some(now)) = (@was, @now) else return true
   if not author.owns(now) { return true }
   offers = now.offers(gap)
@@ -84,7 +145,7 @@ pub fn Change.leaves_closing_to_crew(self, author: Author, gap: Gap) -> Bool {
 }
 
 // An agreement whose feet and price are still on offer can only go if it's withdrawn in time.
-pub fn Change.honors_agreements(self, author: Author, gap: Gap) -> Bool {
+pub fn PipeChange.honors_agreements(self, author: Author, gap: Gap) -> Bool {
   was = @was else return true
   now = @now else return was.answers.all(answer => answer.choice is not :agreed)
   if was.owner() != now.owner() or (author.owns(now) and now.stage is not :open) { return true }
@@ -95,7 +156,7 @@ pub fn Change.honors_agreements(self, author: Author, gap: Gap) -> Bool {
 }
 
 // The work there may be done already.
-pub fn Change.spares_open_trench(self, is_new_gap: Bool) -> Bool {
+pub fn PipeChange.spares_open_trench(self, is_new_gap: Bool) -> Bool {
   (some(was), some(now)) = (@was, @now) else return true
   is_new_owner = was.details.owner_email != now.details.owner_email
   if was.stage is not :open or not (is_new_gap or is_new_owner) { return true }
@@ -103,12 +164,12 @@ pub fn Change.spares_open_trench(self, is_new_gap: Bool) -> Bool {
 }
 
 // The count never goes down, so a job that has moved can't match an earlier screen again.
-pub fn Change.counts_moves(self) -> Bool {
+pub fn PipeChange.counts_moves(self) -> Bool {
   (some(was), some(now)) = (@was, @now) else return true
   now.moves > was.moves or (now.moves == was.moves and now.stage == was.stage)
 }
 
-pub fn Change.keeps_finished_digs(self) -> Bool {
+pub fn PipeChange.keeps_finished_digs(self) -> Bool {
   was = @was else return true
   if was.repairs.is_empty() { return true }
   now = @now else return false
@@ -118,7 +179,7 @@ pub fn Change.keeps_finished_digs(self) -> Bool {
 }
 
 // A repair uses up its agreement, so nobody is charged twice for one.
-pub fn Change.charges_only_as_agreed(self) -> Bool {
+pub fn PipeChange.charges_only_as_agreed(self) -> Bool {
   now = @now else return true
   was = @was else return now.repairs.is_empty()
   var unused = copy was.answers
@@ -134,42 +195,4 @@ pub fn Change.charges_only_as_agreed(self) -> Bool {
   }
 
   true
-}
-
-// The history gets a line for each agreement that's made, is extended or ends, and for each dig and
-// its charge.
-pub fn Change.lines_owed(self, gap: Gap) -> List<Event> {
-  // Other rules see to it that a pipe isn't added or removed with an agreement or a finished dig.
-  (some(was), some(now)) = (@was, @now) else return []
-  finished = now.repairs[min(was.repairs.size, now.repairs.size)..]
-  made = now.answers.filter(answer => answer.choice is :agreed and not was.answers.has(answer))
-  ended = was.answers.filter(answer => {
-    answer.choice is :agreed
-      and not now.answers.has(answer)
-      and not finished.any(repair => repair.agreement == answer)
-      and not made.any(later => @extends(answer, later))
-  })
-
-  (is_transferred, plan) = (was.details.owner_email != now.details.owner_email, now.plan(gap))
-  made.map(answer => @making_of(answer))
-    + ended.map(answer => ending_of(answer, is_transferred, plan))
-    + finished.map(repair => Event.finished(repair.feet, repair.agreement?.price()))
-}
-
-pub fn Change.making_of(self, agreement: Answer) -> Event {
-  (feet, price) = (agreement.feet, agreement.price())
-  if @is_extension(agreement) { :extended(feet, price) } else { :agreed(feet, price) }
-}
-
-// How an agreement ended, if it wasn't by its dig being finished.
-fn ending_of(agreement: Answer, is_transferred: Bool, plan: Plan) -> Event {
-  if is_transferred { return :transferred }
-  if plan.upholds(agreement) { return :withdrew(agreement.feet) }
-  :lapsed(agreement.feet, agreement.price())
-}
-
-pub fn answers_fit(pipe: Pipe?, gap: Gap) -> Bool {
-  found = pipe else return true
-  plan = found.plan(gap)
-  found.answers.all(answer => plan.upholds(answer))
 }
