@@ -1,3 +1,4 @@
+import server/rules
 import server/saved_state
 import server/scenarios { checkpoint, kill, run_command, start, wait }
 import server/store

@@ -13,7 +13,7 @@ import server/http
 import server/private_rows
 import server/saved_state
 import ./access
-import ./billing
+import ./earlier_releases/catch_up
 import ./notices
 import ./people
 import ./privacy
@@ -27,7 +27,7 @@ claim never uses private_rows.read_as except [
   access.open,
   access.history,
   access.open_bill,
-  billing.catch_up,
+  catch_up.bill_earlier_charges,
   notices.send_queued,
   reminders.remind,
   state.State.rules,
@@ -44,7 +44,7 @@ fn main() {
     // After a deploy, a returning visitor then downloads only what has changed in the scripts.
     earlier_pages.remember(edit page, database.upload_folder().path)
     people.add_first_admin()
-    billing.issue_for_earlier_charges()
+    catch_up.run()
 
     // Up to four cores serve requests. They share what's provided above, and each has its own
     // copy of anything that's created inside this call (stet doc SERVICE.cores).

@@ -1,6 +1,6 @@
 // All that's saved about one pipe.
 part answers
-part old_pipes
+part earlier_releases/saved_pipes
 part pipe_proofs
 part repairs
 

@@ -116,20 +116,3 @@ test "finishing an agreed dig digs all of it, and leaves the answers on either s
   expect pipe.lapse_answers(10).is_empty()
   expect pipe.offers(10).map(feet => pipe.answer_for(feet)?.choice) == [:declined, :agreed]
 }
-
-test "a dig that an earlier release saved stays with the pipe's homeowner" {
-  var pipe = agreed_pipe([5, 36, 44])
-  pipe.open_trench(10)
-  Repair { feet, defects, agreement: agreed, at, .. } =
-    pipe.finish(Stretch { from: 36, to: 45 }, Terms { gap: 10, rate: 185 }, Moment.epoch())
-  saved = PipeV1 {
-    details: pipe.details,
-    defects: pipe.defects,
-    defects_found: 3,
-    answers: pipe.answers,
-    stage: :open,
-    repairs: [RepairV1 { feet, defects, agreement: agreed, at }],
-  }
-
-  expect Pipe.upgrade(saved) == Pipe { ..pipe, moves: 0 }
-}

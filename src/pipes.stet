@@ -122,6 +122,7 @@ fn check_details(db: State, id: Str, was: Details?, details: Details) {
   }
 
   // An earlier release may have saved two pipes for one house, and both can still be edited.
+  // `PipeIndexes` in state.stet says how this fits with the other two checks of an address.
   if was?.address == details.address { return }
   if db.pipes
       .all_with_key(it => it.address, details.address_key())

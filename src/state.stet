@@ -1,6 +1,6 @@
 // What the server saves, and the rules that it follows. Rows are held in memory, and each change is
 // synced to a log on disk before the reply is sent.
-part earlier_charges
+part earlier_releases/who_agreed
 part rules/bills
 part rules/history
 part rules/people
@@ -36,6 +36,15 @@ pub fn Person.new(name: UserName, email: Str) -> Person {
   Person { name, email: email.lower_ascii() }
 }
 
+// `owner` is by the homeowner's email address. The other two are by the street address, and it
+// takes three things to keep one pipe for each house:
+// - `check_details` in pipes.stet looks in `address`, so that the crew's form can say what's wrong.
+// - The rule `one_per_house` looks there too, so that a mutation which forgets to can't save one.
+//   `address` can't just be unique, since two pipes that an earlier release saved for one house, by
+//   U+2800 or a control character, have to stay.
+// - `old_address` is unique, and is all that tests the pipes that are already saved. The first
+//   release (46b87f0) could save two that share it, as by a no-break space. The server won't start
+//   on those, and README.md says how to mend them.
 pub data PipeIndexes {
   owner: store.Index<Text>,
   address: store.Index<Text>,

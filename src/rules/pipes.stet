@@ -5,6 +5,7 @@ fn guard_pipes(before: State, after: State, author: Author, edit tx: saved_state
   spec starts_valid = before.is_valid() and not tx.skips_proof
   State { pipes, gap, .. } = after
 
+  // The corrections are of earlier releases' charges (earlier_releases/who_agreed.stet).
   by_crew =
     every_change_but_corrections(before, after, change => change.leaves_work_to_crew(author))
   tx.guard_rule("only the crew work on a pipe, and never on their own", by_crew)
@@ -47,6 +48,7 @@ fn guard_pipes(before: State, after: State, author: Author, edit tx: saved_state
   proved require if starts_valid { as_agreed }
 
   // This one isn't proved. It leaves alone two pipes that an earlier release saved for one house.
+  // `PipeIndexes` says how it fits with the other two checks of an address.
   one_per_house = pipes.all_changes(before.pipes, (_, was, now) => {
     details = inside(now)?.details else return true
     inside(was)?.details.address == details.address
@@ -63,13 +65,6 @@ pub data PipeChange { was: Pipe?, now: Pipe? }
 fn every_change(before: State, after: State, rule: fn(PipeChange) -> Bool) -> Bool {
   after.pipes.all_changes(before.pipes, (_, was, now) => {
     rule(PipeChange { was: inside(was), now: inside(now) })
-  })
-}
-
-// A correction only puts charges that have no bill yet under the addresses that agreed to them.
-fn every_change_but_corrections(before: State, after: State, rule: fn(PipeChange) -> Bool) -> Bool {
-  after.pipes.all_changes(before.pipes, (id, was, now) => {
-    rule(PipeChange { was: inside(was), now: inside(now) }) or inside(now) == before.as_agreed(id)
   })
 }
 

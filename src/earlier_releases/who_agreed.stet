@@ -1,5 +1,6 @@
-// The first release didn't save whose a charge was, and old_pipes.stet can only guess. The history
-// has always said which account made each agreement, so the guess is checked before it's billed.
+// The first release didn't save whose a charge was, and saved_pipes.stet can only guess. The
+// history has always said which account made each agreement, so the guess is checked before it's
+// billed.
 part of state
 
 // The pipe, with each charge that has no bill yet under the address that agreed to it.
@@ -44,4 +45,12 @@ fn State.who_agreed(self, charge: Charge) -> Email? {
   }
 
   none
+}
+
+// This is `every_change`, for the two rules in rules/pipes.stet that would stop the catch-up from
+// saving a pipe `as_agreed`. It lets through that correction, and nothing else.
+fn every_change_but_corrections(before: State, after: State, rule: fn(PipeChange) -> Bool) -> Bool {
+  after.pipes.all_changes(before.pipes, (id, was, now) => {
+    rule(PipeChange { was: inside(was), now: inside(now) }) or inside(now) == before.as_agreed(id)
+  })
 }
