@@ -5,13 +5,14 @@ import server/scenarios { Reply, TestClient, anonymous }
 import server/two_worlds
 import ./account { joined, signed_in }
 import ./bill_lists
-import ./bills { anns_bill, elm_st, read_bill }
+import ./bills { read_bill }
 import ./entries { pay_bill, reverse_entry, seen_bill, waive_bill }
 import ./findings { inspect }
+import ./helpers/counties { anns_bill }
 import ./main { play }
 import ./offers { agree_to, seen_offer }
 import ./people { invited }
-import ./pipe { Details, crack_at, sample_details }
+import ./pipe { Details, crack_at, elm_st, sample_details }
 import ./pipes { set_details }
 import ./report { Job }
 import ./trench { close_job, finish_dig, open_trench, seen_job }

@@ -5,11 +5,12 @@ import server/store
 import ../share/feet { Foot }
 import ../share/terms { Terms }
 import ./account { joined, signed_in }
-import ./bills { at, elm_st, gist, jump_to, read_bill }
+import ./bills { gist, read_bill }
 import ./findings { inspect }
+import ./helpers/clock { at, jump_to }
 import ./main { usual_settings }
 import ./offers { agree_to }
-import ./pipe { Pipe, agreement, crack_at, sample_details }
+import ./pipe { Pipe, agreement, crack_at, elm_st, sample_details }
 import ./trench { finish_dig, open_trench }
 
 with scenarios

@@ -1,53 +1,19 @@
 import calls { Edit }
-import time
-import server/scenarios { TestClient, checkpoint, kill, move_clock, start }
-import ../share/feet { Foot }
+import server/scenarios { TestClient, kill, start }
 import ../share/terms { Terms }
-import ./account { joined, signed_in }
+import ./account { joined }
 import ./bill_lists
 import ./county
-import ./findings { inspect }
+import ./helpers/clock { at }
+import ./helpers/counties { anns_bill, anns_pipe }
 import ./main { play }
 import ./offers { agree_to }
 import ./people { give_role }
-import ./pipe { Details, crack_at, sample_details }
+import ./pipe { Details, elm_st, sample_details }
 import ./pipes { set_details }
 import ./trench { finish_dig, open_trench }
 
 with scenarios
-
-// A time in 2027, such as "06-01T09:00".
-pub fn at(day_and_time: Str) -> Moment {
-  time.parse("2027-{day_and_time}:00Z") else panic("that isn't a time")
-}
-
-// A session ends within a month, so sign in again after a long jump.
-pub fn jump_to(moment: Moment) { move_clock(Duration.from_ms(moment.ms() - checkpoint().at)) }
-
-pub fn elm_st(owner: Str) -> Details { Details { ..sample_details(owner), address: "12 Elm St" } }
-
-// Returns the admin, Ann, and her pipe's id, just after bill 1 was issued for $740 on June 1 at
-// 9:00.
-pub fn anns_bill() -> (TestClient, TestClient, Text) {
-  jump_to(at("06-01T08:00"))
-  (admin, ann) = (signed_in("admin"), joined("ann"))
-  id = inspect(admin, "ann", [36, 44])
-  set_details(admin, id, elm_st("ann"))
-  agree_to(ann, id)
-  open_trench(admin, id)
-  jump_to(at("06-01T09:00"))
-  finish_dig(admin, id)
-  (admin, ann, id)
-}
-
-// Repairs a new pipe's private feet from the first crack through the last, which issues a bill.
-pub fn bill_for(crew: TestClient, owner: TestClient, details: Details, cracks: [Foot]) {
-  id = crew.send(Server.pipes.add(details))
-  for foot in cracks { crew.send(Server.findings.record(id, crack_at(foot))) }
-  agree_to(owner, id)
-  open_trench(crew, id)
-  finish_dig(crew, id)
-}
 
 pub fn read_bill(person: TestClient, number: Int = 1) -> Statement {
   person.send(Server.bills.statement(number))
@@ -60,8 +26,7 @@ pub fn gist(statement: Statement) -> Text {
 
 test "each charge gets one bill, at the rate that was agreed, which outlasts a restart" {
   play(() => {
-    (crew, ann) = (signed_in("admin"), joined("ann"))
-    id = inspect(crew, "ann", [12, 36, 44, 70])
+    (crew, ann, id) = anns_pipe([12, 36, 44, 70])
     for position in [0, 1] { agree_to(ann, id, position) }
     dearer = Edit.of(Terms { gap: 10, rate: 185 }, Terms { gap: 10, rate: 200 })
     _ = crew.send(Server.county.set_terms(dearer))

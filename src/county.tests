@@ -4,12 +4,13 @@ import server/scenarios { TestClient, becomes_true, kill, start, wait }
 import ../share/terms { Minimum, Rate }
 import ./account { joined, signed_in }
 import ./findings { digs, inspect }
+import ./helpers/counties { anns_pipe }
 import ./main { play }
-import ./offers { agree_to, anns_pipe, first_choice, seen_offer }
+import ./offers { agree_to, first_choice, seen_offer }
 import ./people { invited }
 import ./pipe { crack_at }
-import ./trench { book_day, finish_dig, open_trench, seen_job }
 import ./pipes
+import ./trench { book_day, finish_dig, open_trench, seen_job }
 
 with scenarios
 

@@ -1,27 +1,20 @@
 import tasks
-import server/scenarios { TestClient }
+import server/scenarios
 import ./account { joined, signed_in }
-import ./bills { anns_bill, at, bill_for, elm_st, jump_to, read_bill }
+import ./bills { read_bill }
 import ./entries { pay_bill, reverse_entry, seen_bill, waive_bill }
-import ./findings { digs, inspect }
+import ./findings { inspect }
+import ./helpers/clock { at, jump_to }
+import ./helpers/counties { anns_bill, anns_second_pipe, bill_for }
 import ./history
 import ./ledger { Amount }
 import ./main { play }
 import ./offers { agree_to, first_choice, seen_offer }
-import ./pipe { Details, crack_at, sample_details }
+import ./pipe { Details, crack_at, elm_st }
 import ./pipes { set_details }
 import ./trench { finish_dig, open_trench }
 
 with scenarios
-
-// Ann has bill 1, and a second pipe, whose id this returns. She has agreed to its dig at 30 ft, and
-// hasn't answered for the one at 12 ft.
-pub fn anns_second_pipe() -> Text {
-  (admin, ann, _) = anns_bill()
-  id = inspect(admin, "ann", [12, 30])
-  agree_to(ann, id, 1)
-  id
-}
 
 test "an overdue bill stops new agreements from its due moment until its last cent is paid" {
   play(() => {

@@ -1,11 +1,13 @@
 import json
 import tasks
 import server/scenarios { TestClient }
-import ./bills { anns_bill, elm_st, read_bill }
 import ./account { joined }
+import ./bills { read_bill }
+import ./helpers/counties { anns_bill }
 import ./history
 import ./main { play }
 import ./people { give_role, invited }
+import ./pipe { elm_st }
 import ./pipes { set_details }
 
 with scenarios

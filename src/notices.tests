@@ -2,13 +2,13 @@ import server/scenarios {
   Checkpoint, TestClient, checkpoint, kill, last_as_reply, set_peer, start, wait,
 }
 import ../share/feet { Foot }
-import ./account { joined, signed_in }
-import ./bills { anns_bill, elm_st }
+import ./account { signed_in }
 import ./entries { pay_bill, reverse_entry, waive_bill }
 import ./findings { inspect }
+import ./helpers/counties { anns_bill, anns_pipe }
 import ./main { play }
-import ./offers { agree_to, anns_pipe, seen_offer }
-import ./pipe { Details, crack_at, sample_details }
+import ./offers { agree_to, seen_offer }
+import ./pipe { Details, crack_at, elm_st, sample_details }
 import ./pipes { set_details }
 import ./trench { book_day, close_job, finish_dig, open_trench, seen_job }
 
@@ -69,8 +69,7 @@ test "a booking that has been moved isn't mailed after the new one" {
 
 test "each finished dig sends one mail, which says if there's a bill" {
   play(() => {
-    (crew, ann) = (signed_in("admin"), joined("ann"))
-    id = inspect(crew, "ann", [12, 36, 44, 70])
+    (crew, ann, id) = anns_pipe([12, 36, 44, 70])
     for position in [0, 1] { agree_to(ann, id, position) }
     open_trench(crew, id)
     expect mail_from(() => finish_dig(crew, id, 2)) == "A dig at your sewer pipe is finished."
@@ -206,8 +205,7 @@ test "whenever the relay is down, the last news of the job is true and no lapse 
 ) {
   set_time_limit(5m)
   play(() => {
-    (crew, ann) = (signed_in("admin"), joined("ann"))
-    id = inspect(crew, "ann", [10])
+    (crew, ann, id) = anns_pipe([10])
     since = checkpoint()
     var latest_news: Text? = none, lapses = 0
     for (step, is_down) in steps {

@@ -1,7 +1,8 @@
 import tasks
 import server/scenarios { TestClient, wait }
-import ./account { joined, signed_in }
-import ./findings { digs, inspect }
+import ./account { joined }
+import ./findings { digs }
+import ./helpers/counties { anns_pipe }
 import ./main { play }
 import ./pipe { Details, crack_at, sample_details }
 import ./pipes { set_details }
@@ -19,13 +20,6 @@ pub fn agree_to(person: TestClient, id: Str, position: Int = 0) {
 }
 
 pub fn first_choice(person: TestClient, id: Str) -> Choice? { seen_offer(person, id).value.choice }
-
-// Returns the crew, Ann, and her pipe's id. Its one dig is at 36–45 ft, and her part costs $740.
-pub fn anns_pipe() -> (TestClient, TestClient, Text) {
-  (crew, ann) = (signed_in("admin"), joined("ann"))
-  id = inspect(crew, "ann", [36, 44])
-  (crew, ann, id)
-}
 
 test "an agreement survives findings that leave its price alone, and lapses at one that doesn't" {
   play(() => {

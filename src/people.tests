@@ -1,9 +1,10 @@
-import test_tabs { open_tab }
+import test_tabs
 import server/scenarios { TestClient, anonymous, checkpoint }
 import ./account { mailed_code, signed_in }
 import ./bill_lists
+import ./helpers/counties { anns_pipe }
 import ./main { play }
-import ./offers { agree_to, anns_pipe, first_choice }
+import ./offers { agree_to, first_choice }
 import ./people
 import ./reset
 import ./roles { Role }

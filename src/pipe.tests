@@ -12,6 +12,8 @@ pub fn sample_details(owner: Str) -> Details {
   }
 }
 
+pub fn elm_st(owner: Str) -> Details { Details { ..sample_details(owner), address: "12 Elm St" } }
+
 pub fn crack_at(at: Foot) -> Finding { Finding { at, kind: :crack, severity: :moderate } }
 
 pub fn sample_pipe(cracks: [Foot]) -> Pipe {

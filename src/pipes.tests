@@ -3,9 +3,10 @@ import server/scenarios { TestClient, anonymous }
 import ./account { joined, signed_in }
 import ./board
 import ./findings { inspect }
+import ./helpers/counties { anns_pipe }
 import ./history
 import ./main { play }
-import ./offers { agree_to, anns_pipe, seen_offer }
+import ./offers { agree_to, seen_offer }
 import ./people { invited }
 import ./pipe { sample_details }
 import ./trench { open_trench }

@@ -1,10 +1,13 @@
 import server/scenarios { checkpoint, kill, set_peer, start, wait }
 import ./account { signed_in }
 import ./billing { play_upgrade }
-import ./bills { anns_bill, at, elm_st, jump_to, read_bill }
+import ./bills { read_bill }
 import ./entries { pay_bill, reverse_entry, waive_bill }
+import ./helpers/clock { at, jump_to }
+import ./helpers/counties { anns_bill }
 import ./main { play }
 import ./notices { mail_from, subjects }
+import ./pipe { elm_st }
 import ./pipes { set_details }
 
 with scenarios

@@ -12,7 +12,7 @@ const anns_feet = Stretch { from: 36, to: 40 }
 const anns_dig = Stretch { from: 36, to: 45 }
 
 // Ann has agreed to the repair of 36–40 ft. The county's dig at 70 ft is finished.
-fn anns_pipe(stage: Stage = :inspected) -> Pipe {
+fn partly_dug(stage: Stage = :inspected) -> Pipe {
   var pipe = agreed_pipe([36, 44, 70])
   finish(edit pipe, 70, 71)
   Pipe { ..pipe, stage }
@@ -32,7 +32,7 @@ fn passed_over() -> Pipe {
 
 // Her dig is the second to be finished, and has bill 1.
 fn charged_pipe() -> Pipe {
-  var pipe = anns_pipe()
+  var pipe = partly_dug()
   finish(edit pipe, 36, 45)
   pipe
 }
@@ -77,7 +77,7 @@ fn verdict(
   before.people.insert("ann", Person("Ann", "ann@example.com"))
   before.people.insert("al", Person("Al", "al@example.com"))
   before.terms_log.insert(0, logged("al", Terms { gap: 20, rate: 185 }, before.terms()))
-  pipe = was else anns_pipe()
+  pipe = was else partly_dug()
   before.pipes.insert("1", Private(pipe.owner(), pipe))
   issue_bills(edit before, pipe)
   before.history.insert(("1", 0), line_of(first_line else :agreed(anns_feet, 740)))
@@ -91,7 +91,7 @@ fn pipe_verdict(
   lines: [Event] = [],
   make_edit: fn(edit Pipe) fails CallError,
 ) -> Text {
-  var pipe = was else anns_pipe()
+  var pipe = was else partly_dug()
   make_edit(edit pipe)
   verdict(user_id, role, was, db => {
     db.pipes.put("1", Private(pipe.owner(), pipe))

@@ -3,9 +3,10 @@ import server/scenarios { TestClient, checkpoint, wait }
 import ./account { joined, signed_in }
 import ./bills { read_bill }
 import ./findings { digs, inspect }
+import ./helpers/counties { anns_pipe }
 import ./history
 import ./main { play }
-import ./offers { agree_to, anns_pipe, first_choice, seen_offer }
+import ./offers { agree_to, first_choice, seen_offer }
 import ./people { invited }
 import ./pipe { Details, crack_at, sample_details }
 import ./pipes { set_details }

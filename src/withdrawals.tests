@@ -1,8 +1,9 @@
 import tasks
 import test_tabs { css }
 import server/scenarios { TestClient, kill, move_clock, start, wait }
-import ./account { joined, signed_in }
-import ./findings { inspect }
+import ./account { joined }
+import ./findings
+import ./helpers/counties { anns_pipe }
 import ./history
 import ./main { play }
 import ./offers { agree_to, first_choice, seen_offer }
@@ -29,8 +30,7 @@ fn change_mind(person: TestClient, id: Str, times: Int) {
 // Ann has agreed to the dig at 30 ft. She withdrew from the one at 12 ft at 9:00, and nine more
 // times at 10:00, which it is now.
 fn at_the_limit() -> (TestClient, TestClient, Text) {
-  (crew, ann) = (signed_in("admin"), joined("ann"))
-  id = inspect(crew, "ann", [12, 30])
+  (crew, ann, id) = anns_pipe([12, 30])
   agree_to(ann, id, 1)
   change_mind(ann, id, 1)
   wait(1h)
@@ -84,8 +84,7 @@ test "the limit stops no withdrawal or decline, no other pipe and no other homeo
 
 test "lapses and declines don't count" {
   play(() => {
-    (crew, ann) = (signed_in("admin"), joined("ann"))
-    id = inspect(crew, "ann", [0])
+    (crew, ann, id) = anns_pipe([0])
     change_mind(ann, id, 9)
     for foot in 1..=10 {
       agree_to(ann, id)
@@ -111,8 +110,7 @@ test "a homeowner's screen says how long to wait" with test_tabs {
 
 test "an agreement that races the tenth withdrawal is only saved if it comes first" {
   play(() => {
-    (crew, ann) = (signed_in("admin"), joined("ann"))
-    id = inspect(crew, "ann", [12, 30])
+    (crew, ann, id) = anns_pipe([12, 30])
     change_mind(ann, id, 9)
     agree_to(ann, id)
     racing = [
@@ -132,8 +130,7 @@ test "whenever she tries, Ann is refused just if she has ten withdrawals under a
 ) {
   set_time_limit(5m)
   play(() => {
-    (crew, ann) = (signed_in("admin"), joined("ann"))
-    id = inspect(crew, "ann", [12])
+    (crew, ann, id) = anns_pipe([12])
     var now = 0s, withdrawn_at = List<Duration>()
     for hours in pauses {
       move_clock(1h * hours + 1m)

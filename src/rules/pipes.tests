@@ -101,7 +101,7 @@ test "an agreement stands until its feet or its price change" {
     lines: [:withdrew(anns_feet)],
     pipe => pipe.answers.clear(),
   ) == allowed
-  expect pipe_verdict("ann", :homeowner, anns_pipe(:open), pipe => pipe.answers.clear()) == rule
+  expect pipe_verdict("ann", :homeowner, partly_dug(:open), pipe => pipe.answers.clear()) == rule
   expect pipe_verdict("cruz", :crew, pipe => pipe.answers.clear()) == rule
   expect verdict("cruz", :crew, agreed_pipe([36]), db => db.pipes.remove("1")) == rule
 }
@@ -116,7 +116,7 @@ test "a pipe is never given an address that another has" {
 
 test "no new gap or email address ends an agreement in an open trench" {
   rule = "no new gap or email address ends an agreement in an open trench"
-  was = anns_pipe(each(:inspected, :open))
+  was = partly_dug(each(:inspected, :open))
   var now = copy was
   _ = now.lapse_answers(8)
   regrouping = verdict("al", :admin, was, db => {

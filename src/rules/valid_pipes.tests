@@ -3,7 +3,7 @@ import ../pipe { agreement, crack_at }
 
 test "a pipe is private to the homeowner that it names" {
   rule = "a pipe is private to the homeowner that it names"
-  misfiled = Private("bo@example.com", anns_pipe())
+  misfiled = Private("bo@example.com", partly_dug())
   expect verdict("cruz", :crew, db => db.pipes.put("1", misfiled)) == rule
 }
 
@@ -38,8 +38,12 @@ test "an answer lapses when a new gap changes its feet or its agreed price" {
 test "an offer has one answer at most" {
   rule = "an offer has one answer at most"
   declined = Answer { ..agreement(anns_feet), choice: :declined }
-  expect pipe_verdict("ann", :homeowner, anns_pipe(:open), pipe => pipe.answers.insert(0, declined))
-    == rule
+  expect pipe_verdict(
+    "ann",
+    :homeowner,
+    partly_dug(:open),
+    pipe => pipe.answers.insert(0, declined),
+  ) == rule
 }
 
 test "a closed job has no answers" {

@@ -14,12 +14,12 @@ import ../../share/plans { Answer, Choice }
 import ../../share/terms { Rate, Terms }
 import ../account { joined, signed_in }
 import ../bill_lists
-import ../bills { elm_st, gist, read_bill }
+import ../bills { gist, read_bill }
 import ../entries { waive_bill }
 import ../events { Event }
 import ../ledger { Bill, Charge, Ledger }
 import ../main { usual_settings }
-import ../pipe { Details, Pipe, Stage, agreement, crack_at }
+import ../pipe { Details, Pipe, Stage, agreement, crack_at, elm_st }
 import ../pipes { remove_with_defects }
 import ../state { HistoryLine, Person }
 

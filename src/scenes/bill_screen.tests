@@ -1,16 +1,17 @@
 import test_tabs { BrowserTab, css }
 import server/scenarios { becomes_true, wait }
-import ../account { joined, signed_in }
-import ../bills { anns_bill, at, elm_st, jump_to, read_bill }
+import ../account { joined }
+import ../bills { read_bill }
 import ../entries { pay_bill, reverse_entry, waive_bill }
 import ../findings
+import ../helpers/counties { anns_bill }
+import ../helpers/screens { totals }
 import ../main { play }
 import ../offers { agree_to }
 import ../people { give_role, invited }
-import ../pipe { crack_at }
+import ../pipe { crack_at, elm_st }
 import ../pipes { set_details }
 import ../trench { finish_dig }
-import ./pipe_screen { totals }
 
 with scenarios, test_tabs
 

@@ -2,15 +2,16 @@ import test_tabs { BrowserTab, css }
 import server/scenarios { becomes_true, start, wait }
 import ../account { joined, signed_in }
 import ../billing { play_upgrade }
-import ../bills { anns_bill, at, bill_for, elm_st, jump_to }
 import ../entries { pay_bill, reverse_entry, waive_bill }
 import ../findings { inspect }
+import ../helpers/clock { at, jump_to }
+import ../helpers/counties { anns_bill, bill_for }
+import ../helpers/screens { totals }
 import ../main { play }
 import ../people { give_role }
-import ../pipe { Details, sample_details }
+import ../pipe { Details, elm_st, sample_details }
 import ../pipes { set_details }
 import ../roles { Role }
-import ./pipe_screen { totals }
 
 with scenarios, test_tabs
 

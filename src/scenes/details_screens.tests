@@ -2,8 +2,9 @@ import test_tabs { css }
 import server/scenarios { becomes_true }
 import ../account { joined, signed_in }
 import ../findings { inspect }
+import ../helpers/counties { anns_pipe }
 import ../main { play }
-import ../offers { agree_to, anns_pipe, first_choice }
+import ../offers { agree_to, first_choice }
 import ../people { invited }
 import ../pipe { crack_at }
 import ../trench { book_day, finish_dig, open_trench }

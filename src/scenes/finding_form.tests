@@ -3,8 +3,9 @@ import server/scenarios { wait }
 import ../../share/feet { Foot }
 import ../account { signed_in }
 import ../findings { inspect }
+import ../helpers/counties { anns_pipe }
 import ../main { play }
-import ../offers { agree_to, anns_pipe }
+import ../offers { agree_to }
 
 with scenarios, test_tabs
 

@@ -3,13 +3,14 @@ import server/scenarios { TestClient, wait }
 import ../../share/feet { Foot }
 import ../account { joined, signed_in }
 import ../findings { inspect }
+import ../helpers/counties { anns_pipe }
+import ../helpers/screens { totals }
 import ../main { play }
-import ../offers { agree_to, anns_pipe }
+import ../offers { agree_to }
 import ../people { invited }
 import ../pipe { Details, crack_at, sample_details }
 import ../pipes { set_details }
 import ../trench { book_day, close_job, finish_dig, open_trench }
-import ./pipe_screen { totals }
 
 with scenarios, test_tabs
 

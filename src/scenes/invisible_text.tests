@@ -7,9 +7,10 @@ import server/scenarios { TestClient, run_command, start }
 import server/store
 import ../../share/feet { Stretch }
 import ../account { signed_in }
-import ../bills { anns_bill, read_bill }
+import ../bills { read_bill }
 import ../entries { pay_bill, seen_bill }
 import ../findings
+import ../helpers/counties { anns_bill }
 import ../ledger { Bill, Charge, Entry, Ledger }
 import ../main { play, usual_settings }
 import ../pipe { Address, Details, Pipe, crack_at, sample_details }

@@ -2,12 +2,12 @@ import test_tabs { BrowserTab, css }
 import server/scenarios { becomes_true, wait }
 import ../account { signed_in }
 import ../findings { inspect }
+import ../helpers/counties { anns_pipe }
+import ../helpers/screens { badges, totals }
 import ../main { play }
-import ../offers { agree_to, anns_pipe, seen_offer }
+import ../offers { agree_to, seen_offer }
 import ../people { invited }
 import ../trench { close_job, open_trench, seen_job }
-import ./offer_buttons { badges }
-import ./pipe_screen { totals }
 
 with scenarios, test_tabs
 

@@ -5,13 +5,13 @@ import ../../share/feet { Foot }
 import ../../share/terms { Minimum }
 import ../county { set_minimum }
 import ../findings { digs }
+import ../helpers/counties { anns_pipe }
 import ../history
 import ../main { play }
 import ../offers { agree_to, first_choice, seen_offer }
 import ../pipe { crack_at }
 import ../pipes
 import ../trench { book_day, finish_dig, open_trench }
-import ./minimum_charge { county_with }
 
 with scenarios, test_tabs
 
@@ -34,7 +34,7 @@ test "a finding warns of an agreement at the minimum just if its price would cha
   (cracks, lapsing, standing): (List<Foot>, Int, Int) =
     each(([36, 39], 45, 38), ([39], 40, 38), ([12], 16, 14))
   play(() => {
-    (admin, ann, id) = county_with(900, cracks)
+    (admin, ann, id) = anns_pipe(cracks, minimum: 900)
     agree_to(ann, id)
     open_trench(admin, id)
     for minimum in [900, 0] {
@@ -48,7 +48,7 @@ test "a finding warns of an agreement at the minimum just if its price would cha
 
 test "a finding that joins two digs warns of each agreement, unless the other has no answer" {
   play(() => {
-    (admin, ann, id) = county_with(5_000, [2, 14])
+    (admin, ann, id) = anns_pipe([2, 14], minimum: 5_000)
     agree_to(ann, id)
     tab = admin.open_tab("/pipes/{id}")
     expect warnings_for(tab, distance, 8).is_empty()
@@ -61,7 +61,7 @@ test "a finding that joins two digs warns of each agreement, unless the other ha
 
 test "removing a defect or moving the county line warns of just what it would lapse" {
   play(() => {
-    (admin, ann, id) = county_with(900, [12, 36, 38, 44])
+    (admin, ann, id) = anns_pipe([12, 36, 38, 44], minimum: 900)
     for position in [0, 1] { agree_to(ann, id, position) }
     (tab, report) = (admin.open_tab("/pipes/{id}"), ann.send(Server.pipes.report(id)))
     expected: List<(Int, List<Text>)> = [(12, ["$900"]), (36, ["$740"]), (38, [])]
@@ -83,7 +83,7 @@ test "removing a defect or moving the county line warns of just what it would la
 
 test "the question follows an agreement that's made while it's open, and refuses nothing" {
   play(() => {
-    (admin, ann, id) = county_with(900, [39, 40])
+    (admin, ann, id) = anns_pipe([39, 40], minimum: 900)
     tab = admin.open_tab("/pipes/{id}")
     tab.click("Remove Crack at 40 ft")
     expect warnings(tab).is_empty()
@@ -97,7 +97,7 @@ test "the question follows an agreement that's made while it's open, and refuses
 
 test "a declined offer is forgotten once its feet change, so an agreement can then take them in" {
   play(() => {
-    (admin, ann, id) = county_with(5_000, [5, 20])
+    (admin, ann, id) = anns_pipe([5, 20], minimum: 5_000)
     agree_to(ann, id)
     ann.send(Server.offers.decline(id, seen_offer(ann, id, 1)))
     tab = admin.open_tab("/pipes/{id}")
@@ -114,7 +114,7 @@ test "a declined offer is forgotten once its feet change, so an agreement can th
 
 test "removing the defect that extended an agreement lapses it, and the crew are warned" {
   play(() => {
-    (admin, ann, id) = county_with(900, [12])
+    (admin, ann, id) = anns_pipe([12], minimum: 900)
     agree_to(ann, id)
     set_minimum(admin, 1_200)
     admin.send(Server.findings.record(id, crack_at(14)))
@@ -130,7 +130,7 @@ test "removing the defect that extended an agreement lapses it, and the crew are
 
 test "a county line that can't be saved warns of no lapse" {
   play(() => {
-    (admin, ann, id) = county_with(0, [36, 44, 70])
+    (admin, ann, id) = anns_pipe([36, 44, 70])
     agree_to(ann, id)
     tab = admin.open_tab("/pipes/{id}/edit")
     expect warnings_for(tab, county_line, 81).is_empty()
@@ -146,7 +146,7 @@ test "a county line that can't be saved warns of no lapse" {
 
 test "nor does a finding that there's no room for" {
   play(() => {
-    (admin, ann, id) = county_with(0, List.filled(199, Foot(12)))
+    (admin, ann, id) = anns_pipe(List.filled(199, Foot(12)))
     agree_to(ann, id)
     tab = admin.open_tab("/pipes/{id}")
     expect warnings_for(tab, distance, 13) == ["$185"]
@@ -233,7 +233,7 @@ test "the crew are warned of exactly the agreements that then lapse" (
 ) {
   set_time_limit(10m)
   play(() => {
-    (admin, ann, id) = county_with(level.minimum, cracks.map(foot => Foot(foot)))
+    (admin, ann, id) = anns_pipe(cracks.map(foot => Foot(foot)), minimum: level.minimum)
     tab = admin.open_tab("/")
     for i, round in rounds {
       answer_offers(ann, id, round)

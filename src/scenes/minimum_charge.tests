@@ -3,31 +3,23 @@ import calls { Edit }
 import tasks
 import test_tabs { css }
 import server/scenarios { TestClient, kill, start }
-import ../../share/feet { Foot }
 import ../../share/terms { Minimum, Terms, Usd }
-import ../account { joined, signed_in }
+import ../account { joined }
 import ../bill_lists
 import ../bills { gist, read_bill }
 import ../county { set_minimum }
 import ../events { Event }
 import ../findings { digs, inspect }
+import ../helpers/counties { anns_pipe }
+import ../helpers/screens { totals }
 import ../history
 import ../main { play }
 import ../offers { agree_to, first_choice, seen_offer }
 import ../pipe { crack_at, sample_details }
 import ../pipes { set_details }
 import ../trench { book_day, finish_dig, open_trench }
-import ./pipe_screen { totals }
 
 with scenarios
-
-// Returns the admin, Ann, and her pipe's id.
-pub fn county_with(minimum: Minimum, cracks: [Foot]) -> (TestClient, TestClient, Text) {
-  (admin, ann) = (signed_in("admin"), joined("ann"))
-  set_minimum(admin, minimum)
-  id = inspect(admin, "ann", cracks)
-  (admin, ann, id)
-}
 
 fn prices(person: TestClient, id: Str) -> List<Usd?> {
   digs(person, id).map(dig => dig.private?.price)
@@ -43,7 +35,7 @@ fn change_terms(admin: TestClient, now: Terms) {
 
 test "the minimum raises only an offer on a dig that has no county foot" {
   play(() => {
-    (admin, ann, id) = county_with(0, [12, 36, 44, 70])
+    (admin, ann, id) = anns_pipe([12, 36, 44, 70])
     expect ann.send(Server.pipes.report(id)).totals.undecided == 925
     set_minimum(admin, 900)
     expect prices(ann, id) == [900, 740, none]
@@ -55,14 +47,14 @@ test "the minimum raises only an offer on a dig that has no county foot" {
 
 test "a dig that ends at the county line has no county foot" {
   play(() => {
-    (admin, ann, id) = county_with(900, [39])
+    (admin, ann, id) = anns_pipe([39], minimum: 900)
     expect prices(ann, id) == [900] and prices(admin, inspect(admin, "bo", [39, 40])) == [185]
   })
 }
 
 test "an agreement keeps its minimum, and is charged and billed at it" {
   play(() => {
-    (admin, ann, id) = county_with(900, [12])
+    (admin, ann, id) = anns_pipe([12], minimum: 900)
     agree_to(ann, id)
     change_terms(admin, Terms { gap: 10, rate: 200, minimum: each(1_200, 0) })
     expect admin.send(Server.county.log()).size == 2
@@ -82,7 +74,7 @@ test "an agreement keeps its minimum, and is charged and billed at it" {
 
 test "an offer is out of date just if a new minimum has changed its price" {
   play(() => {
-    (admin, ann, id) = county_with(0, [12, 36, 44])
+    (admin, ann, id) = anns_pipe([12, 36, 44])
     (lone, shared) = (seen_offer(ann, id, 0), seen_offer(ann, id, 1))
     set_minimum(admin, 900)
     expect ann.send(Server.offers.agree(id, lone)) fails e
@@ -97,7 +89,7 @@ test "an offer is out of date just if a new minimum has changed its price" {
 
 test "an agreement that races a new minimum is at the price that was shown, or is refused" {
   play(() => {
-    (admin, ann, id) = county_with(0, [12])
+    (admin, ann, id) = anns_pipe([12])
     was = Terms { gap: 10, rate: 185 }
     racing = [
       ann.new_call(Server.offers.agree(id, seen_offer(ann, id))),
@@ -112,7 +104,7 @@ test "an agreement that races a new minimum is at the price that was shown, or i
 
 test "an agreement to the minimum lapses when a finding gives its dig a county foot" {
   play(() => {
-    (admin, ann, id) = county_with(900, [39])
+    (admin, ann, id) = anns_pipe([39], minimum: 900)
     agree_to(ann, id)
     admin.send(Server.findings.record(id, crack_at(40)))
     expect first_choice(ann, id) is none and prices(ann, id) == [185]
@@ -123,7 +115,7 @@ test "an agreement to the minimum lapses when a finding gives its dig a county f
 test "a dig that loses its county foot lapses an agreement only by that agreement's own minimum" {
   play(() => {
     (then, now): (Minimum, Minimum) = each((900, 0), (900, 900), (185, 900), (0, 900))
-    (admin, ann, id) = county_with(then, [39, 40])
+    (admin, ann, id) = anns_pipe([39, 40], minimum: then)
     agree_to(ann, id)
     set_minimum(admin, now)
     admin.send(Server.findings.remove(id, 2))
@@ -134,7 +126,7 @@ test "a dig that loses its county foot lapses an agreement only by that agreemen
 
 test "a gap that would change an agreed price is refused in an open trench, with its minimum" {
   play(() => {
-    (admin, ann, id) = county_with(900, [39, 45])
+    (admin, ann, id) = anns_pipe([39, 45], minimum: 900)
     agree_to(ann, id)
     open_trench(admin, id)
     narrower = Terms { gap: 5, rate: 185, minimum: 1_000 }
@@ -151,7 +143,7 @@ test "a gap that would change an agreed price is refused in an open trench, with
 
 test "a declined offer stays declined when only its price changes" {
   play(() => {
-    (admin, ann, id) = county_with(900, [39])
+    (admin, ann, id) = anns_pipe([39], minimum: 900)
     ann.send(Server.offers.decline(id, seen_offer(ann, id)))
     admin.send(Server.findings.record(id, crack_at(40)))
     expect first_choice(ann, id) == :declined and prices(ann, id) == [185]
@@ -162,7 +154,7 @@ test "a finding that leaves a dig at the agreed minimum leaves its agreement sta
     with test_tabs {
   set_time_limit(2m)
   play(() => {
-    (admin, ann, id) = county_with(900, [12])
+    (admin, ann, id) = anns_pipe([12], minimum: 900)
     tab = ann.open_tab("/pipes/{id}")
     tab.click("Agree to $900 for 12–13 ft")
     expect tab.has_text(
@@ -189,7 +181,7 @@ test "a finding that leaves a dig at the agreed minimum leaves its agreement sta
 
 test "a finding that takes a dig past the agreed minimum lapses its agreement" {
   play(() => {
-    (admin, ann, id) = county_with(900, [12])
+    (admin, ann, id) = anns_pipe([12], minimum: 900)
     agree_to(ann, id)
     set_minimum(admin, 1_200)
     admin.send(Server.findings.record(id, crack_at(16)))
@@ -200,7 +192,7 @@ test "a finding that takes a dig past the agreed minimum lapses its agreement" {
 
 test "a finding that joins two digs at the minimum lapses an agreement if both were answered" {
   play(() => {
-    (admin, ann, id) = county_with(5_000, [5, 20])
+    (admin, ann, id) = anns_pipe([5, 20], minimum: 5_000)
     agree_to(ann, id)
     second = each("unanswered", "agreed", "declined", "lapsed")
     if second is "agreed" | "lapsed" { agree_to(ann, id, 1) }
@@ -220,7 +212,7 @@ test "a finding that joins two digs at the minimum lapses an agreement if both w
 
 test "a new gap that adds feet lapses an agreement, even at the same price" {
   play(() => {
-    (admin, ann, id) = county_with(5_000, [5, 20])
+    (admin, ann, id) = anns_pipe([5, 20], minimum: 5_000)
     agree_to(ann, id)
     change_terms(admin, Terms { gap: 20, rate: 185, minimum: 5_000 })
     expect first_choice(ann, id) is none and prices(ann, id) == [5_000]
@@ -232,7 +224,7 @@ test "a new gap that adds feet lapses an agreement, even at the same price" {
 test "a card is marked just where the minimum is more than its feet come to" with test_tabs {
   set_time_limit(2m)
   play(() => {
-    (admin, ann, id) = county_with(0, [2, 5, 20, 24])
+    (admin, ann, id) = anns_pipe([2, 5, 20, 24])
     tab = ann.open_tab("/pipes/{id}")
     cases: List<(Minimum, Text, Text, Text)> = [
       (900, "4 ft · Minimum charge $900", "5 ft × $185 = $925", "$1,825"),
@@ -250,7 +242,7 @@ test "a card is marked just where the minimum is more than its feet come to" wit
 
 test "How this works gives the minimum only while there is one" with test_tabs {
   play(() => {
-    (admin, ann, id) = county_with(10_000, [12])
+    (admin, ann, id) = anns_pipe([12], minimum: 10_000)
     tab = ann.open_tab("/pipes/{id}")
     expect tab.is_visible("Agree to $10,000 for 12–13 ft")
     expect tab.screen().contains("Each dig that has no county foot costs at least $10,000,")
@@ -264,7 +256,7 @@ test "How this works gives the minimum only while there is one" with test_tabs {
 test "a bill and its dig still say Minimum charge after a new minimum and a sale" with test_tabs {
   set_time_limit(2m)
   play(() => {
-    (admin, ann, id) = county_with(900, [12])
+    (admin, ann, id) = anns_pipe([12], minimum: 900)
     agree_to(ann, id)
     open_trench(admin, id)
     finish_dig(admin, id)

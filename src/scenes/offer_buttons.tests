@@ -1,20 +1,18 @@
-import test_tabs { BrowserTab, css }
+import test_tabs { css }
 import server/scenarios { becomes_true, wait }
 import ../../share/refusals
-import ../account { joined, signed_in }
-import ../bills { at, jump_to }
-import ../credit { anns_second_pipe }
+import ../account { signed_in }
 import ../entries { pay_bill }
-import ../findings { inspect }
+import ../findings
+import ../helpers/clock { at, jump_to }
+import ../helpers/counties { anns_pipe, anns_second_pipe }
+import ../helpers/screens { badges, totals }
 import ../main { play }
-import ../offers { agree_to, anns_pipe, first_choice, seen_offer }
+import ../offers { agree_to, first_choice, seen_offer }
 import ../pipe { crack_at }
 import ../trench { finish_dig, open_trench }
-import ./pipe_screen { totals }
 
 with scenarios, test_tabs
-
-pub fn badges(tab: BrowserTab) -> List<Text> { tab.texts(css(".dig .badge")) }
 
 test "a homeowner agrees to one dig, declines another, and then withdraws" {
   play(() => {
@@ -92,8 +90,7 @@ test "an agreement whose reply is lost is saved, and shown with no error" {
 
 test "a dig's card tells the homeowner and the crew how many of its feet were repaired before" {
   play(() => {
-    (crew, ann) = (signed_in("admin"), joined("ann"))
-    id = inspect(crew, "ann", [30, 36])
+    (crew, ann, id) = anns_pipe([30, 36])
     agree_to(ann, id)
     open_trench(crew, id)
     finish_dig(crew, id)

@@ -3,16 +3,16 @@ import server/scenarios
 import ../../share/defects { Finding }
 import ../account { joined, signed_in }
 import ../findings { inspect }
+import ../helpers/counties { anns_pipe }
+import ../helpers/screens { totals }
 import ../main { play }
-import ../offers { agree_to, anns_pipe, seen_offer }
+import ../offers { agree_to, seen_offer }
 import ../people { invited }
 import ../pipe { Details, crack_at, sample_details }
 import ../pipes { set_details }
 import ../trench { finish_dig, open_trench }
 
 with scenarios, test_tabs
-
-pub fn totals(tab: BrowserTab) -> List<Text> { tab.texts(css(".stats dd")) }
 
 fn style(tab: BrowserTab, selector: Str) -> Text { tab.attribute(css(selector), "style") else "" }
 
@@ -44,8 +44,7 @@ test "the drawing is to scale" {
 
 test "the drawing follows an off-center line, and marks what's severe or declined" {
   play(() => {
-    (crew, ann) = (signed_in("admin"), joined("ann"))
-    id = inspect(crew, "ann", [2, 15])
+    (crew, ann, id) = anns_pipe([2, 15])
     set_details(crew, id, Details { ..sample_details("ann"), county_line: 20 })
     crew.send(Server.findings.record(id, Finding { at: 60, kind: :hole, severity: :severe }))
     ann.send(Server.offers.decline(id, seen_offer(ann, id, 1)))

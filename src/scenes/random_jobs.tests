@@ -6,8 +6,9 @@ import ../../share/feet { Stretch, length_of }
 import ../../share/terms { Terms, Usd }
 import ../county
 import ../findings
+import ../helpers/counties { anns_pipe }
 import ../main { play }
-import ../offers { agree_to, anns_pipe, seen_offer }
+import ../offers { agree_to, seen_offer }
 import ../pipe { Details, crack_at, sample_details }
 import ../pipes { set_details }
 import ../report { Dig, Report }

@@ -2,8 +2,8 @@
 import calls { Seen }
 import time
 import server/scenarios { TestClient }
-import ../account { joined, signed_in }
-import ../findings { inspect }
+import ../findings
+import ../helpers/counties { anns_pipe }
 import ../history
 import ../main { play }
 import ../offers { agree_to, seen_offer }
@@ -20,8 +20,7 @@ test "a screen is out of date just when the job has moved, or its feet to dig di
 ) with scenarios {
   set_time_limit(5m)
   play(() => {
-    (crew, ann) = (signed_in("admin"), joined("ann"))
-    id = inspect(crew, "ann", [12])
+    (crew, ann, id) = anns_pipe([12])
     var screens: List<(Seen<Job>, Int)> = [(seen_job(crew, id), 0)]
     for step in steps {
       take_step(crew, ann, id, step) catch refusal { expect refusal.kind is :invalid }

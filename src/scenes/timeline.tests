@@ -2,10 +2,11 @@ import test_tabs { css }
 import server/scenarios
 import ../account { joined, signed_in }
 import ../findings { inspect }
+import ../helpers/counties { anns_pipe }
 import ../history
 import ../main { play }
-import ../offers { agree_to, anns_pipe, seen_offer }
-import ../pipe { Details, crack_at, sample_details }
+import ../offers { agree_to, seen_offer }
+import ../pipe { Details, sample_details }
 import ../pipes { set_details }
 import ../trench { book_day, close_job, finish_dig, open_trench }
 
