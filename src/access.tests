@@ -10,7 +10,7 @@ import ./entries { pay_bill, reverse_entry, seen_bill, waive_bill }
 import ./findings { inspect }
 import ./helpers/counties { anns_bill }
 import ./main { play }
-import ./offers { agree_to, seen_offer }
+import ./offers { agree_to, decline_offer }
 import ./people { invited }
 import ./pipe { Details, crack_at, elm_st, sample_details }
 import ./pipes { set_details }
@@ -64,7 +64,7 @@ test "a neighbor can't tell that Ann's pipe has been inspected" with scenarios {
     })
 
     agree_to(bo, id)
-    bo.send(Server.offers.decline(id, seen_offer(bo, id)))
+    decline_offer(bo, id)
     expect finish_dig(bo, id) fails e and e.kind is :forbidden
   })
 }
@@ -81,7 +81,7 @@ test "a homeowner can't tell who had their pipe before" with scenarios {
       () => charge_and_give_to_bo(crew, amy, "amy", id),
     )
 
-    bo.send(Server.offers.decline(id, seen_offer(bo, id)))
+    decline_offer(bo, id)
     agree_to(bo, id)
     expect finish_dig(bo, id) fails e and e.kind is :forbidden
   })

@@ -1,9 +1,7 @@
-import calls { Edit }
 import server/scenarios { TestClient, kill, start }
-import ../share/terms { Terms }
 import ./account { joined }
 import ./bill_lists
-import ./county
+import ./county { change_terms }
 import ./helpers/clock { at }
 import ./helpers/counties { anns_bill, anns_pipe }
 import ./main { play }
@@ -28,8 +26,7 @@ test "each charge gets one bill, at the rate that was agreed, which outlasts a r
   play(() => {
     (crew, ann, id) = anns_pipe([12, 36, 44, 70])
     for position in [0, 1] { agree_to(ann, id, position) }
-    dearer = Edit.of(Terms { gap: 10, rate: 185 }, Terms { gap: 10, rate: 200 })
-    _ = crew.send(Server.county.set_terms(dearer))
+    change_terms(crew, rate: 200)
     open_trench(crew, id)
     for position in [2, 1, 0] { finish_dig(crew, id, position) }
 

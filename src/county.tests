@@ -6,7 +6,7 @@ import ./account { joined, signed_in }
 import ./findings { digs, inspect }
 import ./helpers/counties { anns_pipe }
 import ./main { play }
-import ./offers { agree_to, first_choice, seen_offer }
+import ./offers { agree_to, decline_offer, first_choice, seen_offer }
 import ./people { invited }
 import ./pipe { crack_at }
 import ./pipes
@@ -14,14 +14,22 @@ import ./trench { book_day, finish_dig, open_trench, seen_job }
 
 with scenarios
 
-fn set(admin: TestClient, gap: Gap, rate: Rate, was_gap: Gap = 10) {
-  change = Edit.of(Terms { gap: was_gap, rate: 185 }, Terms { gap, rate })
-  _ = admin.send(Server.county.set_terms(change))
+// Saves the figures that are given, and leaves the others as they are.
+pub fn change_terms(
+  admin: TestClient,
+  gap: Gap? = none,
+  rate: Rate? = none,
+  minimum: Minimum? = none,
+) {
+  was = admin.send(Server.county.current_terms())
+  now = Terms { gap: gap else was.gap, rate: rate else was.rate, minimum: minimum else was.minimum }
+  _ = admin.send(Server.county.set_terms(Edit.of(was, now)))
 }
 
-pub fn set_minimum(admin: TestClient, minimum: Minimum) {
-  was = admin.send(Server.county.current_terms())
-  _ = admin.send(Server.county.set_terms(Edit.of(was, Terms { ..was, minimum })))
+// An edit of a new county's terms, for a race. It also suits someone who can't read the terms,
+// whom `change_terms` would stop before it tried to save.
+pub fn first_edit(gap: Gap = 10, rate: Rate = 185, minimum: Minimum = 0) -> Edit<Terms> {
+  Edit.of(Terms { gap: 10, rate: 185 }, Terms { gap, rate, minimum })
 }
 
 test "a new rate changes open offers, and not what's been agreed" with test_tabs {
@@ -30,7 +38,7 @@ test "a new rate changes open offers, and not what's been agreed" with test_tabs
     agree_to(ann, id)
     admin.send(Server.findings.record(id, crack_at(5)))
     at_old_rate = Server.offers.agree(id, seen_offer(ann, id))
-    set(admin, 10, 200.50)
+    change_terms(admin, rate: 200.50)
     expect ann.send(at_old_rate) fails e and e.message.starts_with("This offer has changed")
     expect digs(ann, id).map(dig => dig.private?.price else 0) == [200.50, 740]
     expect ann.open_tab("/pipes/{id}").is_visible("Agree to $200.50 for 5–6 ft")
@@ -44,8 +52,8 @@ test "an agreement can be withdrawn after a new rate, and agreeing again is at t
   play(() => {
     (admin, ann, id) = anns_pipe()
     agree_to(ann, id)
-    set(admin, 10, 200)
-    ann.send(Server.offers.decline(id, seen_offer(ann, id)))
+    change_terms(admin, rate: 200)
+    decline_offer(ann, id)
     agree_to(ann, id)
     expect first_choice(ann, id) == :agreed and seen_offer(ann, id).value.price == 800
   })
@@ -54,7 +62,7 @@ test "an agreement can be withdrawn after a new rate, and agreeing again is at t
 test "only an admin sets the terms" {
   play(() => {
     (cruz, _) = invited("cruz", :crew)
-    expect set(cruz, 5, 1) fails e
+    expect cruz.send(Server.county.set_terms(first_edit(gap: 5, rate: 1))) fails e
       and e.message == "Only an admin can set the gap, the rate and the minimum."
   })
 }
@@ -113,8 +121,8 @@ test "each change of the terms gets a line, which lasts through a restart" with 
 test "only an admin reads the log, and a save that's unchanged or refused adds nothing to it" {
   play(() => {
     (admin, (cruz, _), ann) = (signed_in("admin"), invited("cruz", :crew), joined("ann"))
-    set(admin, 10, 185)
-    expect set(cruz, 10, 1) fails e and e.kind is :forbidden
+    change_terms(admin, gap: 10, rate: 185)
+    expect cruz.send(Server.county.set_terms(first_edit(rate: 1))) fails e and e.kind is :forbidden
     expect admin.send(Server.county.log()).is_empty()
     for person in [cruz, ann] {
       expect person.send(Server.county.log()) fails e and e.kind is :forbidden
@@ -127,7 +135,7 @@ test "of two admins who save at once, just the one who succeeds is logged" {
     (names, rates) = (["admin", "al"], [Rate(1), Rate(200)])
     admins = [signed_in("admin"), invited("al", :admin).0]
     was = Terms { gap: 10, rate: 185 }
-    saves = rates.map(rate => Server.county.set_terms(Edit.of(was, Terms { gap: 10, rate })))
+    saves = rates.map(rate => Server.county.set_terms(first_edit(rate: rate)))
     replies = simulate(only: [], () => tasks.map_index(2, i => admins[i].post_call(saves[i])))
     winner = replies.find_where(reply => reply.status() == 200) else panic("one is saved")
     lines = admins[0].send(Server.county.log())
@@ -143,14 +151,15 @@ test "a gap that would end an agreement in an open trench is refused, with its r
     agree_to(ann, id)
     open_trench(admin, id)
     before = ann.send(Server.pipes.report(id))
-    expect set(admin, 8, 200) fails e and e.message.contains("in 1 open trench.")
+    expect change_terms(admin, gap: 8, rate: 200) fails e
+      and e.message.contains("in 1 open trench.")
     expect ann.send(Server.pipes.report(id)) == before
     expect admin.send(Server.county.log()).is_empty()
 
-    set(admin, 9, 185)
+    change_terms(admin, gap: 9)
     expect first_choice(ann, id) == :agreed
     book_day(admin, id, "2027-03-09")
-    set(admin, 8, 185, was_gap: 9)
+    change_terms(admin, gap: 8)
     expect first_choice(ann, id) is none and digs(ann, id)[0].lapses[0].price == 740
   })
 }
@@ -187,9 +196,8 @@ test "a new gap that races the opening of a trench never lapses an agreement in 
   play(() => {
     (admin, ann, id) = anns_pipe()
     agree_to(ann, id)
-    narrower = Edit.of(Terms { gap: 10, rate: 185 }, Terms { gap: 8, rate: 185 })
     racing = [
-      admin.new_call(Server.county.set_terms(narrower)),
+      admin.new_call(Server.county.set_terms(first_edit(gap: 8))),
       invited("cruz", :crew).0.new_call(Server.trench.open(id, seen_job(admin, id))),
     ]
     simulate(only: [], () => _ = tasks.map_index(2, i => racing[i].send()))
@@ -202,7 +210,7 @@ test "a new gap that races the opening of a trench never lapses an agreement in 
 test "the minimum is saved with the rate, on one line of the log" with test_tabs {
   play(() => {
     admin = signed_in("admin")
-    set_minimum(admin, 900)
+    change_terms(admin, minimum: 900)
     tab = admin.open_tab("/terms")
     tab.type("Rate ($ a private foot)", "200")
     tab.type("Minimum charge ($ a dig)", "1200.50")
@@ -231,16 +239,11 @@ test "a minimum that's out of range or isn't an admin's is refused, and isn't lo
       expect tab.attribute("Minimum charge ($ a dig)", "aria-invalid") == "true"
     }
 
-    was = Terms { gap: 10, rate: 185 }
-    for person in [cruz, ann] {
-      expect person.send(Server.county.set_terms(Edit.of(was, Terms {
-        ..was,
-        minimum: 900,
-      }))) fails e and e.kind is :forbidden
-    }
+    raising = Server.county.set_terms(first_edit(minimum: 900))
+    for person in [cruz, ann] { expect person.send(raising) fails e and e.kind is :forbidden }
 
-    set_minimum(admin, 0)
-    expect admin.send(Server.county.current_terms()) == was
+    change_terms(admin, minimum: 0)
+    expect admin.send(Server.county.current_terms()) == Terms { gap: 10, rate: 185 }
     expect admin.send(Server.county.log()).is_empty()
   })
 }

@@ -9,7 +9,7 @@ import ./helpers/counties { anns_bill, anns_second_pipe, bill_for }
 import ./history
 import ./ledger { Amount }
 import ./main { play }
-import ./offers { agree_to, first_choice, seen_offer }
+import ./offers { agree_to, decline_offer, first_choice, seen_offer }
 import ./pipe { Details, crack_at, elm_st }
 import ./pipes { set_details }
 import ./trench { finish_dig, open_trench }
@@ -32,7 +32,7 @@ test "an overdue bill stops new agreements from its due moment until its last ce
     expect ann.send(Server.history.latest(id, 99)) == lines
     expect seen_offer(ann, id, 1).value.choice == :agreed
     ann.send(withdrawing)
-    ann.send(Server.offers.decline(id, seen_offer(ann, id)))
+    decline_offer(ann, id)
 
     pay_bill(crew, 739.99)
     expect agree_to(ann, id) fails e and e.message.starts_with("Bill 1 is overdue.")

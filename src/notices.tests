@@ -7,7 +7,7 @@ import ./entries { pay_bill, reverse_entry, waive_bill }
 import ./findings { inspect }
 import ./helpers/counties { anns_bill, anns_pipe }
 import ./main { play }
-import ./offers { agree_to, seen_offer }
+import ./offers { agree_to, decline_offer, seen_offer }
 import ./pipe { Details, crack_at, elm_st, sample_details }
 import ./pipes { set_details }
 import ./trench { book_day, close_job, finish_dig, open_trench, seen_job }
@@ -181,7 +181,7 @@ test "no mail says that an agreement has ended unless one has" {
     renamed = Details { ..sample_details("ann"), owner_name: "Ann Lee" }
     expect mail_from(() => set_details(crew, id, renamed)) == ""
     if each(true, false) {
-      ann.send(Server.offers.decline(id, seen_offer(ann, id)))
+      decline_offer(ann, id)
     } else {
       open_trench(crew, id)
       expect mail_from(() => { expect set_details(crew, id, sample_details("bo")) fails _ }) == ""

@@ -19,6 +19,10 @@ pub fn agree_to(person: TestClient, id: Str, position: Int = 0) {
   person.send(Server.offers.agree(id, seen_offer(person, id, position)))
 }
 
+pub fn decline_offer(person: TestClient, id: Str, position: Int = 0) {
+  person.send(Server.offers.decline(id, seen_offer(person, id, position)))
+}
+
 pub fn first_choice(person: TestClient, id: Str) -> Choice? { seen_offer(person, id).value.choice }
 
 test "an agreement survives findings that leave its price alone, and lapses at one that doesn't" {
@@ -75,7 +79,7 @@ test "a declined offer in an open trench doesn't stop a new email address" {
   play(() => {
     (crew, ann, id) = anns_pipe()
     open_trench(crew, id)
-    ann.send(Server.offers.decline(id, seen_offer(ann, id)))
+    decline_offer(ann, id)
     set_details(crew, id, sample_details("bo"))
     expect first_choice(joined("bo"), id) is none
   })
@@ -106,11 +110,11 @@ test "an offer that's made up or out of date is refused" {
 test "a late agreement doesn't undo a newer withdrawal" {
   play(() => {
     (_, ann, id) = anns_pipe()
-    ann.send(Server.offers.decline(id, seen_offer(ann, id)))
+    decline_offer(ann, id)
     late = Server.offers.agree(id, seen_offer(ann, id))
     wait(1s)
     agree_to(ann, id)
-    ann.send(Server.offers.decline(id, seen_offer(ann, id)))
+    decline_offer(ann, id)
     expect ann.send(late) fails e and e.message == has_changed
   })
 }

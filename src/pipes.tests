@@ -6,7 +6,7 @@ import ./findings { inspect }
 import ./helpers/counties { anns_pipe }
 import ./history
 import ./main { play }
-import ./offers { agree_to, seen_offer }
+import ./offers { agree_to, decline_offer }
 import ./people { invited }
 import ./pipe { sample_details }
 import ./trench { open_trench }
@@ -128,7 +128,7 @@ test "a pipe that anyone has agreed on isn't removed, however that ended" {
     match each(Ending.all) {
       :lapsed => {}
       :lapsed_in_trench => open_trench(crew, id)
-      :withdrawn => ann.send(Server.offers.decline(id, seen_offer(ann, id)))
+      :withdrawn => decline_offer(ann, id)
       :sold => {
         set_details(crew, id, sample_details("bo"))
         owner = joined("bo")
@@ -149,7 +149,7 @@ test "a pipe that anyone has agreed on isn't removed, however that ended" {
 test "a pipe whose offers were only declined can be removed, whatever was agreed on another" {
   play(() => {
     (crew, ann, id) = anns_pipe()
-    ann.send(Server.offers.decline(id, seen_offer(ann, id)))
+    decline_offer(ann, id)
     agree_to(joined("bo"), inspect(crew, "bo", [5]))
     remove_with_defects(crew, id)
     expect addresses(crew) == ["12 bo Lane"]

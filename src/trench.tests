@@ -6,7 +6,7 @@ import ./findings { digs, inspect }
 import ./helpers/counties { anns_pipe }
 import ./history
 import ./main { play }
-import ./offers { agree_to, first_choice, seen_offer }
+import ./offers { agree_to, decline_offer, first_choice, seen_offer }
 import ./people { invited }
 import ./pipe { Details, crack_at, sample_details }
 import ./pipes { set_details }
@@ -41,8 +41,7 @@ test "an agreed dig is finished whole, at the agreed price, and then the line is
     expect finish_dig(crew, id) fails e and e.message.starts_with("Open the trench")
     open_trench(crew, id)
     agree_to(ann, id)
-    expect ann.send(Server.offers.decline(id, seen_offer(ann, id))) fails e
-      and e.message.contains("too late to withdraw")
+    expect decline_offer(ann, id) fails e and e.message.contains("too late to withdraw")
     expect close_job(crew, id) fails e and e.message.starts_with("Finish the county's digs")
     finish_dig(crew, id)
     expect read(ann, id).totals.charged == 740 and read(ann, id).totals.agreed == 0

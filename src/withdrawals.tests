@@ -6,7 +6,7 @@ import ./findings
 import ./helpers/counties { anns_pipe }
 import ./history
 import ./main { play }
-import ./offers { agree_to, first_choice, seen_offer }
+import ./offers { agree_to, decline_offer, first_choice, seen_offer }
 import ./pipe { Details, crack_at, sample_details }
 import ./pipes { set_details }
 
@@ -16,14 +16,10 @@ expect in_words(1us) == "1 minute" and in_words(60s) == "1 minute" and in_words(
 expect in_words(1h) == "1 hour" and in_words(23h - 1s) == "23 hours"
 expect in_words(22h + 59m) == "22 hours and 59 minutes"
 
-fn decline(person: TestClient, id: Str, position: Int = 0) {
-  person.send(Server.offers.decline(id, seen_offer(person, id, position)))
-}
-
 fn change_mind(person: TestClient, id: Str, times: Int) {
   for _ in 0..times {
     agree_to(person, id)
-    decline(person, id)
+    decline_offer(person, id)
   }
 }
 
@@ -64,9 +60,9 @@ test "the limit stops no withdrawal or decline, no other pipe and no other homeo
   play(() => {
     (crew, ann, id) = at_the_limit()
     wait(1h)
-    decline(ann, id, 1)
+    decline_offer(ann, id, 1)
     crew.send(Server.findings.record(id, crack_at(0)))
-    decline(ann, id)
+    decline_offer(ann, id)
 
     // There are now eleven, so the first of those at 10:00 has to be a day old too.
     expect agree_to(ann, id) fails e and e.message.ends_with("in 23 hours.")
@@ -89,7 +85,7 @@ test "lapses and declines don't count" {
     for foot in 1..=10 {
       agree_to(ann, id)
       crew.send(Server.findings.record(id, crack_at(foot)))
-      decline(ann, id)
+      decline_offer(ann, id)
     }
 
     agree_to(ann, id)

@@ -4,7 +4,7 @@ import server/scenarios { TestClient }
 import ../../share/feet { Foot }
 import ../../share/terms { Minimum }
 import ../account { joined, signed_in }
-import ../county { set_minimum }
+import ../county { change_terms }
 import ../findings { inspect }
 import ../offers { agree_to }
 import ../pipe { Details, crack_at, elm_st }
@@ -19,7 +19,7 @@ pub fn anns_pipe(
   minimum: Minimum = 0,
 ) -> (TestClient, TestClient, Text) {
   (admin, ann) = (signed_in("admin"), joined("ann"))
-  if minimum > 0 { set_minimum(admin, minimum) }
+  if minimum > 0 { change_terms(admin, minimum: minimum) }
   id = inspect(admin, "ann", cracks)
   (admin, ann, id)
 }

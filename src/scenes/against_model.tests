@@ -11,7 +11,7 @@ import ../account { joined, signed_in }
 import ../bill_lists
 import ../bills { read_bill }
 import ../board
-import ../county { set_minimum }
+import ../county { change_terms }
 import ../entries { pay_bill, reverse_entry, waive_bill }
 import ../findings { inspect }
 import ../history
@@ -230,7 +230,7 @@ fn take_on_server(crew: TestClient, owner: TestClient, report: Report, model: Mo
     }
     :set_gap(gap) =>
       _ = crew.send(Server.county.set_terms(Edit.of(report.terms, terms_with(gap, model))))
-    :set_minimum(level) => set_minimum(crew, level.minimum)
+    :set_minimum(level) => change_terms(crew, minimum: level.minimum)
     :agree(position) | :decline(position) => {
       seen = Seen.of(pick(unfinished, position)?.private else panic("the model has that offer"))
       owner.send(

@@ -13,11 +13,11 @@ import ../../share/plans { Choice }
 import ../../share/terms { Rate, Terms }
 import ../account { joined, signed_in }
 import ../bills { gist, read_bill }
-import ../county { set_minimum }
+import ../county { change_terms }
 import ../findings
 import ../ledger { Bill, Charge, Ledger }
 import ../main { usual_settings }
-import ../offers { seen_offer }
+import ../offers { decline_offer }
 import ../pipe { Details, Stage, crack_at, sample_details }
 import ../trench { finish_dig, open_trench }
 
@@ -121,9 +121,9 @@ test "what was agreed or billed before there was a minimum keeps its price" {
     expect admin.send(Server.county.log()).map(line => (line.was, line.now.minimum))
       == [(Terms { gap: 10, rate: 150, minimum: 0 }, 0)]
 
-    set_minimum(admin, 900)
+    change_terms(admin, minimum: 900)
     expect findings.digs(ann, "1").map(dig => dig.private?.price) == [185, 185, 185]
-    ann.send(Server.offers.decline("1", seen_offer(ann, "1", 2)))
+    decline_offer(ann, "1", 2)
     expect findings.digs(ann, "1").map(dig => dig.private?.price) == [185, 185, 900]
     open_trench(admin, "1")
     finish_dig(admin, "1", 1)

@@ -5,7 +5,7 @@ import ../findings { inspect }
 import ../helpers/counties { anns_pipe }
 import ../helpers/screens { badges, totals }
 import ../main { play }
-import ../offers { agree_to, seen_offer }
+import ../offers { agree_to, decline_offer }
 import ../people { invited }
 import ../trench { close_job, open_trench, seen_job }
 
@@ -74,7 +74,7 @@ test "the crew don't open a trench for feet whose agreement has just been withdr
     agree_to(ann, id)
     truck = crew.open_tab("/pipes/{id}")
     truck.click("Open the trench")
-    ann.send(Server.offers.decline(id, seen_offer(ann, id)))
+    decline_offer(ann, id)
     wait(3s)
     truck.click("Yes, open it")
     expect step(truck) == "Inspected" and badges(truck) == ["Declined"]

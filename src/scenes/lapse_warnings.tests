@@ -3,12 +3,12 @@ import test_tabs { BrowserTab, css }
 import server/scenarios { TestClient, becomes_true }
 import ../../share/feet { Foot }
 import ../../share/terms { Minimum }
-import ../county { set_minimum }
+import ../county { change_terms }
 import ../findings { digs }
 import ../helpers/counties { anns_pipe }
 import ../history
 import ../main { play }
-import ../offers { agree_to, first_choice, seen_offer }
+import ../offers { agree_to, decline_offer, first_choice, seen_offer }
 import ../pipe { crack_at }
 import ../pipes
 import ../trench { book_day, finish_dig, open_trench }
@@ -38,7 +38,7 @@ test "a finding warns of an agreement at the minimum just if its price would cha
     agree_to(ann, id)
     open_trench(admin, id)
     for minimum in [900, 0] {
-      set_minimum(admin, Minimum(minimum))
+      change_terms(admin, minimum: Minimum(minimum))
       tab = admin.open_tab("/pipes/{id}")
       expect warnings_for(tab, distance, lapsing) == ["$900"]
       expect warnings_for(tab, distance, standing).is_empty()
@@ -52,7 +52,7 @@ test "a finding that joins two digs warns of each agreement, unless the other ha
     agree_to(ann, id)
     tab = admin.open_tab("/pipes/{id}")
     expect warnings_for(tab, distance, 8).is_empty()
-    ann.send(Server.offers.decline(id, seen_offer(ann, id, 1)))
+    decline_offer(ann, id, 1)
     expect becomes_true(15s, () => warnings(tab) == ["$5,000"])
     agree_to(ann, id, 1)
     expect becomes_true(15s, () => warnings(tab) == ["$5,000", "$5,000"])
@@ -99,7 +99,7 @@ test "a declined offer is forgotten once its feet change, so an agreement can th
   play(() => {
     (admin, ann, id) = anns_pipe([5, 20], minimum: 5_000)
     agree_to(ann, id)
-    ann.send(Server.offers.decline(id, seen_offer(ann, id, 1)))
+    decline_offer(ann, id, 1)
     tab = admin.open_tab("/pipes/{id}")
     for foot in [21, 12] {
       expect warnings_for(tab, distance, foot).is_empty()
@@ -116,7 +116,7 @@ test "removing the defect that extended an agreement lapses it, and the crew are
   play(() => {
     (admin, ann, id) = anns_pipe([12], minimum: 900)
     agree_to(ann, id)
-    set_minimum(admin, 1_200)
+    change_terms(admin, minimum: 1_200)
     admin.send(Server.findings.record(id, crack_at(14)))
     tab = admin.open_tab("/pipes/{id}")
     tab.click("Remove Crack at 14 ft")
@@ -182,7 +182,7 @@ fn answer_offers(ann: TestClient, id: Str, round: Round) {
     if position != round.skipped {
       agree_to(ann, id, position)
     } else if round.declines {
-      ann.send(Server.offers.decline(id, seen_offer(ann, id, position)))
+      decline_offer(ann, id, position)
     }
   }
 }
@@ -238,7 +238,7 @@ test "the crew are warned of exactly the agreements that then lapse" (
     for i, round in rounds {
       answer_offers(ann, id, round)
       if i == 0 { move_job(admin, id, stage) }
-      set_minimum(admin, round.level.minimum)
+      change_terms(admin, minimum: round.level.minimum)
       earlier = cents_lapsed(ann, id).size
       warned = carry_out(tab, ann, id, round.work).map(price => price.replace(",", ""))
       expect warned.sorted() == cents_lapsed(ann, id)[earlier..].map(it => "${it / 100}").sorted()

@@ -1,20 +1,19 @@
 // The minimum charge, from the offer to the bill.
-import calls { Edit }
 import tasks
 import test_tabs { css }
 import server/scenarios { TestClient, kill, start }
-import ../../share/terms { Minimum, Terms, Usd }
+import ../../share/terms { Minimum, Usd }
 import ../account { joined }
 import ../bill_lists
 import ../bills { gist, read_bill }
-import ../county { set_minimum }
+import ../county { change_terms, first_edit }
 import ../events { Event }
 import ../findings { digs, inspect }
 import ../helpers/counties { anns_pipe }
 import ../helpers/screens { totals }
 import ../history
 import ../main { play }
-import ../offers { agree_to, first_choice, seen_offer }
+import ../offers { agree_to, decline_offer, first_choice, seen_offer }
 import ../pipe { crack_at, sample_details }
 import ../pipes { set_details }
 import ../trench { book_day, finish_dig, open_trench }
@@ -29,15 +28,11 @@ fn last_event(person: TestClient, id: Str) -> Event {
   person.send(Server.history.latest(id, 1)).lines[0].event
 }
 
-fn change_terms(admin: TestClient, now: Terms) {
-  _ = admin.send(Server.county.set_terms(Edit.of(admin.send(Server.county.current_terms()), now)))
-}
-
 test "the minimum raises only an offer on a dig that has no county foot" {
   play(() => {
     (admin, ann, id) = anns_pipe([12, 36, 44, 70])
     expect ann.send(Server.pipes.report(id)).totals.undecided == 925
-    set_minimum(admin, 900)
+    change_terms(admin, minimum: 900)
     expect prices(ann, id) == [900, 740, none]
     expect ann.send(Server.pipes.report(id)).totals.undecided == 1_640
     expect admin.send(Server.county.log()).map(line => (line.was.minimum, line.now.minimum))
@@ -56,7 +51,7 @@ test "an agreement keeps its minimum, and is charged and billed at it" {
   play(() => {
     (admin, ann, id) = anns_pipe([12], minimum: 900)
     agree_to(ann, id)
-    change_terms(admin, Terms { gap: 10, rate: 200, minimum: each(1_200, 0) })
+    change_terms(admin, rate: 200, minimum: each(1_200, 0))
     expect admin.send(Server.county.log()).size == 2
     expect first_choice(ann, id) == :agreed and prices(ann, id) == [900]
     open_trench(admin, id)
@@ -76,7 +71,7 @@ test "an offer is out of date just if a new minimum has changed its price" {
   play(() => {
     (admin, ann, id) = anns_pipe([12, 36, 44])
     (lone, shared) = (seen_offer(ann, id, 0), seen_offer(ann, id, 1))
-    set_minimum(admin, 900)
+    change_terms(admin, minimum: 900)
     expect ann.send(Server.offers.agree(id, lone)) fails e
       and e.message.starts_with("This offer has changed")
     expect last_event(ann, id) is :found(_)
@@ -90,10 +85,9 @@ test "an offer is out of date just if a new minimum has changed its price" {
 test "an agreement that races a new minimum is at the price that was shown, or is refused" {
   play(() => {
     (admin, ann, id) = anns_pipe([12])
-    was = Terms { gap: 10, rate: 185 }
     racing = [
       ann.new_call(Server.offers.agree(id, seen_offer(ann, id))),
-      admin.new_call(Server.county.set_terms(Edit.of(was, Terms { ..was, minimum: 900 }))),
+      admin.new_call(Server.county.set_terms(first_edit(minimum: 900))),
     ]
     replies = simulate(only: [], () => tasks.map_index(2, i => racing[i].send()))
     sums = ann.send(Server.pipes.report(id)).totals
@@ -117,7 +111,7 @@ test "a dig that loses its county foot lapses an agreement only by that agreemen
     (then, now): (Minimum, Minimum) = each((900, 0), (900, 900), (185, 900), (0, 900))
     (admin, ann, id) = anns_pipe([39, 40], minimum: then)
     agree_to(ann, id)
-    set_minimum(admin, now)
+    change_terms(admin, minimum: now)
     admin.send(Server.findings.remove(id, 2))
     expect (first_choice(ann, id) == :agreed) == (then <= 185)
     expect prices(ann, id) == [if then == 900 and now == 900 { 900 } else { 185 }]
@@ -129,14 +123,14 @@ test "a gap that would change an agreed price is refused in an open trench, with
     (admin, ann, id) = anns_pipe([39, 45], minimum: 900)
     agree_to(ann, id)
     open_trench(admin, id)
-    narrower = Terms { gap: 5, rate: 185, minimum: 1_000 }
     impact = admin.send(Server.county.impact(5))
     expect (impact.lapsing, impact.trenches_in_the_way) == (1, 1)
-    expect change_terms(admin, narrower) fails e and e.message.contains("in 1 open trench.")
+    expect change_terms(admin, gap: 5, minimum: 1_000) fails e
+      and e.message.contains("in 1 open trench.")
     expect admin.send(Server.county.current_terms()).minimum == 900
 
     book_day(admin, id, "2027-03-09")
-    change_terms(admin, narrower)
+    change_terms(admin, gap: 5, minimum: 1_000)
     expect first_choice(ann, id) is none and prices(ann, id) == [1_000, none]
   })
 }
@@ -144,7 +138,7 @@ test "a gap that would change an agreed price is refused in an open trench, with
 test "a declined offer stays declined when only its price changes" {
   play(() => {
     (admin, ann, id) = anns_pipe([39], minimum: 900)
-    ann.send(Server.offers.decline(id, seen_offer(ann, id)))
+    decline_offer(ann, id)
     admin.send(Server.findings.record(id, crack_at(40)))
     expect first_choice(ann, id) == :declined and prices(ann, id) == [185]
   })
@@ -162,7 +156,7 @@ test "a finding that leaves a dig at the agreed minimum leaves its agreement sta
       "12–13 ft, and any feet that a new finding adds at the same price.",
     )
     tab.click("Yes, I agree")
-    set_minimum(admin, each(0, 900, 1_200))
+    change_terms(admin, minimum: each(0, 900, 1_200))
     open_trench(admin, id)
     for foot in [14, 11] { admin.send(Server.findings.record(id, crack_at(foot))) }
     expect first_choice(ann, id) == :agreed and prices(ann, id) == [900]
@@ -183,7 +177,7 @@ test "a finding that takes a dig past the agreed minimum lapses its agreement" {
   play(() => {
     (admin, ann, id) = anns_pipe([12], minimum: 900)
     agree_to(ann, id)
-    set_minimum(admin, 1_200)
+    change_terms(admin, minimum: 1_200)
     admin.send(Server.findings.record(id, crack_at(16)))
     expect first_choice(ann, id) is none and prices(ann, id) == [1_200]
     expect digs(ann, id)[0].lapses.map(lapse => lapse.price) == [900]
@@ -196,7 +190,7 @@ test "a finding that joins two digs at the minimum lapses an agreement if both w
     agree_to(ann, id)
     second = each("unanswered", "agreed", "declined", "lapsed")
     if second is "agreed" | "lapsed" { agree_to(ann, id, 1) }
-    if second == "declined" { ann.send(Server.offers.decline(id, seen_offer(ann, id, 1))) }
+    if second == "declined" { decline_offer(ann, id, 1) }
     if second == "lapsed" {
       admin.send(Server.findings.record(id, crack_at(21)))
       admin.send(Server.findings.remove(id, 3))
@@ -214,7 +208,7 @@ test "a new gap that adds feet lapses an agreement, even at the same price" {
   play(() => {
     (admin, ann, id) = anns_pipe([5, 20], minimum: 5_000)
     agree_to(ann, id)
-    change_terms(admin, Terms { gap: 20, rate: 185, minimum: 5_000 })
+    change_terms(admin, gap: 20)
     expect first_choice(ann, id) is none and prices(ann, id) == [5_000]
   })
 }
@@ -233,7 +227,7 @@ test "a card is marked just where the minimum is more than its feet come to" wit
     ]
 
     for (minimum, first, second, to_decide) in cases {
-      set_minimum(admin, minimum)
+      change_terms(admin, minimum: minimum)
       tab.reload()
       expect tab.texts(css(".shares dd")) == [first, second] and totals(tab)[2] == to_decide
     }
@@ -246,7 +240,7 @@ test "How this works gives the minimum only while there is one" with test_tabs {
     tab = ann.open_tab("/pipes/{id}")
     expect tab.is_visible("Agree to $10,000 for 12–13 ft")
     expect tab.screen().contains("Each dig that has no county foot costs at least $10,000,")
-    set_minimum(admin, 0)
+    change_terms(admin, minimum: 0)
     tab.reload()
     expect tab.is_visible("Agree to $185 for 12–13 ft")
     expect not tab.screen().lower_ascii().contains("minimum")
@@ -260,7 +254,7 @@ test "a bill and its dig still say Minimum charge after a new minimum and a sale
     agree_to(ann, id)
     open_trench(admin, id)
     finish_dig(admin, id)
-    change_terms(admin, Terms { gap: 10, rate: 1_000, minimum: 0 })
+    change_terms(admin, rate: 1_000, minimum: 0)
     tab = ann.open_tab("/pipes/{id}")
     expect tab.texts(css(".shares dd")) == ["1 ft · Minimum charge $900"]
     expect tab.is_visible("Repaired 12–13 ft, with a charge of $900.")

@@ -6,7 +6,7 @@ import ../findings { inspect }
 import ../helpers/counties { anns_pipe }
 import ../helpers/screens { totals }
 import ../main { play }
-import ../offers { agree_to, seen_offer }
+import ../offers { agree_to, decline_offer }
 import ../people { invited }
 import ../pipe { Details, crack_at, sample_details }
 import ../pipes { set_details }
@@ -47,7 +47,7 @@ test "the drawing follows an off-center line, and marks what's severe or decline
     (crew, ann, id) = anns_pipe([2, 15])
     set_details(crew, id, Details { ..sample_details("ann"), county_line: 20 })
     crew.send(Server.findings.record(id, Finding { at: 60, kind: :hole, severity: :severe }))
-    ann.send(Server.offers.decline(id, seen_offer(ann, id, 1)))
+    decline_offer(ann, id, 1)
     tab = ann.open_tab("/pipes/{id}")
     expect style(tab, ".county-line") == "left: 25%;"
       and style(tab, ".land.private") == "width: 25%;"

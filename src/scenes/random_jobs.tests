@@ -1,14 +1,14 @@
 // Plays jobs in random orders against the real server. Ann keeps her own account of what she has
 // agreed to, and after each step her report has to match it.
-import calls { Edit }
 import server/scenarios { TestClient }
+import ../../share/digs { Gap }
 import ../../share/feet { Stretch, length_of }
-import ../../share/terms { Terms, Usd }
-import ../county
+import ../../share/terms { Rate, Usd }
+import ../county { change_terms }
 import ../findings
 import ../helpers/counties { anns_pipe }
 import ../main { play }
-import ../offers { agree_to, seen_offer }
+import ../offers { agree_to, decline_offer }
 import ../pipe { Details, crack_at, sample_details }
 import ../pipes { set_details }
 import ../report { Dig, Report }
@@ -56,13 +56,10 @@ fn take_step(crew: TestClient, ann: TestClient, report: Report, step: Step) {
     :remove(position) => crew.send(Server.findings.remove(id, report.digs.get(position)?.id else 0))
     :move_line(county_line) =>
       set_details(crew, id, Details { ..sample_details("ann"), county_line })
-    :set_gap(gap) => {
-      dearer = Terms { gap, rate: report.terms.rate + 10 }
-      _ = crew.send(Server.county.set_terms(Edit.of(report.terms, dearer)))
-    }
+    :set_gap(gap) => change_terms(crew, gap: Gap(gap), rate: Rate(report.terms.rate + 10))
     :agree(position) | :decline(position) if report.digs.get(position)?.private is none => {}
     :agree(position) => agree_to(ann, id, position)
-    :decline(position) => ann.send(Server.offers.decline(id, seen_offer(ann, id, position)))
+    :decline(position) => decline_offer(ann, id, position)
     :book => book_day(crew, id, "2027-03-09")
     :open => open_trench(crew, id)
     :finish(position) => if position < report.digs.size { finish_dig(crew, id, position) }

@@ -6,7 +6,7 @@ import ../findings
 import ../helpers/counties { anns_pipe }
 import ../history
 import ../main { play }
-import ../offers { agree_to, seen_offer }
+import ../offers { agree_to, decline_offer }
 import ../pipe { Details, crack_at, sample_details }
 import ../pipes { set_details }
 import ../report { Job }
@@ -68,6 +68,6 @@ fn take_step(crew: TestClient, ann: TestClient, id: Str, step: Step) {
       })
     }
     :agree => agree_to(ann, id)
-    :decline => ann.send(Server.offers.decline(id, seen_offer(ann, id)))
+    :decline => decline_offer(ann, id)
   }
 }

@@ -5,7 +5,7 @@ import ../findings { inspect }
 import ../helpers/counties { anns_pipe }
 import ../history
 import ../main { play }
-import ../offers { agree_to, seen_offer }
+import ../offers { agree_to, decline_offer }
 import ../pipe { Details, sample_details }
 import ../pipes { set_details }
 import ../trench { book_day, close_job, finish_dig, open_trench }
@@ -18,7 +18,7 @@ test "the history tells the whole job, newest first" {
     agree_to(ann, id)
     set_details(crew, id, Details { ..sample_details("ann"), county_line: 38 })
     agree_to(ann, id)
-    ann.send(Server.offers.decline(id, seen_offer(ann, id)))
+    decline_offer(ann, id)
     book_day(crew, id, "2027-03-09")
     open_trench(crew, id)
     agree_to(ann, id)
