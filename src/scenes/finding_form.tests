@@ -3,9 +3,7 @@ import server/scenarios { wait }
 import ../../share/feet { Foot }
 import ../account { signed_in }
 import ../findings { inspect }
-import ../helpers/counties { anns_pipe }
 import ../main { play }
-import ../offers { agree_to }
 
 with scenarios, test_tabs
 
@@ -52,34 +50,5 @@ test "a finding is recorded once, whatever the network does" {
     tab.click("Record defect")
     wait(45s)
     expect tab.texts(css(".dig strong")) == ["Roots at 28 ft"]
-  })
-}
-
-test "the crew are warned before a finding lapses an agreement, and only then" {
-  play(() => {
-    (crew, ann, id) = anns_pipe()
-    agree_to(ann, id)
-    tab = crew.open_tab("/pipes/{id}")
-    tab.type("Feet from the house", "50")
-    expect tab.texts(css(".preview p")) == ["It would be in a dig at 36–51 ft."]
-    tab.type("Feet from the house", "26")
-    expect tab.texts(css(".preview p")) == ["It would be in a dig at 26–27 ft."]
-    tab.type("Feet from the house", "27")
-    expect tab.texts(css(".preview p"))
-      == ["It would be in a dig at 27–45 ft.", "The homeowner's agreement to $740 would lapse."]
-    tab.click("Record defect")
-    expect tab.is_visible("Agreement lapsed") and tab.count(css(".preview")) == 0
-  })
-}
-
-test "the crew are warned of a lapse however they type a distance that's accepted" {
-  play(() => {
-    (crew, ann, id) = anns_pipe()
-    agree_to(ann, id)
-    tab = crew.open_tab("/pipes/{id}")
-    tab.type("Feet from the house", each("２７", " +027 "))
-    expect tab.is_visible("The homeowner's agreement to $740 would lapse.")
-    tab.click("Record defect")
-    expect tab.is_visible("Agreement lapsed")
   })
 }

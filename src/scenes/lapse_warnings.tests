@@ -30,6 +30,35 @@ fn warnings_for(tab: BrowserTab, field: Str, typed: Int) -> List<Text> {
 const distance = "Feet from the house"
 const county_line = "County line (ft)"
 
+test "a finding's preview gives its dig, and warns just if that would lapse an agreement" {
+  play(() => {
+    (crew, ann, id) = anns_pipe()
+    agree_to(ann, id)
+    tab = crew.open_tab("/pipes/{id}")
+    tab.type(distance, "50")
+    expect tab.texts(css(".preview p")) == ["It would be in a dig at 36–51 ft."]
+    tab.type(distance, "26")
+    expect tab.texts(css(".preview p")) == ["It would be in a dig at 26–27 ft."]
+    tab.type(distance, "27")
+    expect tab.texts(css(".preview p"))
+      == ["It would be in a dig at 27–45 ft.", "The homeowner's agreement to $740 would lapse."]
+    tab.click("Record defect")
+    expect tab.is_visible("Agreement lapsed") and tab.count(css(".preview")) == 0
+  })
+}
+
+test "the crew are warned of a lapse however they type a distance that's accepted" {
+  play(() => {
+    (crew, ann, id) = anns_pipe()
+    agree_to(ann, id)
+    tab = crew.open_tab("/pipes/{id}")
+    tab.type(distance, each("２７", " +027 "))
+    expect tab.is_visible("The homeowner's agreement to $740 would lapse.")
+    tab.click("Record defect")
+    expect tab.is_visible("Agreement lapsed")
+  })
+}
+
 test "a finding warns of an agreement at the minimum just if its price would change" {
   (cracks, lapsing, standing): (List<Foot>, Int, Int) =
     each(([36, 39], 45, 38), ([39], 40, 38), ([12], 16, 14))
@@ -144,7 +173,7 @@ test "a county line that can't be saved warns of no lapse" {
   })
 }
 
-test "nor does a finding that there's no room for" {
+test "a finding on a pipe that has no room for another defect warns of no lapse" {
   play(() => {
     (admin, ann, id) = anns_pipe(List.filled(199, Foot(12)))
     agree_to(ann, id)
