@@ -2,17 +2,15 @@
 import server/scenarios
 import ./account { joined }  // so that stet eval has it
 
-// Starts the server and runs a scene. Put any settings that the server needs here, as in "LIMIT=5".
-pub fn play(scene: fn()) {
-  scenarios.run(main, settings: usual_settings().map(it => it[..]), scene)
-}
-
-pub fn usual_settings() -> List<Text> {
-  [
+// Runs a scene, and first starts the server unless the scene is to do that itself.
+pub fn play(autostart: Bool = true, scene: fn()) {
+  settings: List<Text> = [
     "ADMIN_EMAIL=admin@example.com",
     "ADMIN_PASSWORD=a-password",
     "SMTP={scenarios.mail_relay_address("smtp")}",
     "MAIL_FROM=app@example.com",
     "SITE_URL=https://app.example",
   ]
+
+  scenarios.run(main, autostart: autostart, settings: settings.map(it => it[..]), scene)
 }

@@ -12,6 +12,10 @@ pub fn sample_details(owner: Str) -> Details {
   }
 }
 
+pub fn house(address: Str) -> Details {
+  Details { ..sample_details("ann"), address: Address("{address}") }
+}
+
 pub fn elm_st(owner: Str) -> Details { Details { ..sample_details(owner), address: "12 Elm St" } }
 
 pub fn crack_at(at: Foot) -> Finding { Finding { at, kind: :crack, severity: :moderate } }
@@ -46,9 +50,7 @@ test "a pipe can't be made too short for its defects" {
     and e.message == "That would leave “Crack at 60 ft” off the pipe."
 }
 
-fn key_of(address: Str) -> Text {
-  Details { ..sample_details("ann"), address: Address("{address}") }.address_key()
-}
+fn key_of(address: Str) -> Text { house(address).address_key() }
 
 test "no kind of space makes an address different, and nor does a character that can't be seen" {
   for code in 0..0x1_0000 {

@@ -1,7 +1,7 @@
 import server/scenarios { checkpoint, kill, set_peer, start, wait }
 import ./account { signed_in }
-import ./billing { play_upgrade }
 import ./bills { read_bill }
+import ./earlier_releases/catch_up { play_unbilled }
 import ./entries { pay_bill, reverse_entry, waive_bill }
 import ./helpers/clock { at, jump_to }
 import ./helpers/counties { anns_bill }
@@ -56,8 +56,8 @@ test "a settled bill gets no reminder, until a reversal makes it overdue" {
 }
 
 test "a reminder that came due while the server was down goes at the next start" {
-  play_upgrade(() => {
-    start(["RELEASE=this"])
+  play_unbilled(() => {
+    start([])
     wait(5s)
     since = checkpoint()
     kill()

@@ -1,7 +1,7 @@
 import test_tabs { BrowserTab, css }
 import server/scenarios { becomes_true, start, wait }
 import ../account { joined, signed_in }
-import ../billing { play_upgrade }
+import ../earlier_releases/catch_up { play_unbilled }
 import ../entries { pay_bill, reverse_entry, waive_bill }
 import ../findings { inspect }
 import ../helpers/clock { at, jump_to }
@@ -118,8 +118,8 @@ test "Bill #1 finds that bill alone, among twelve" {
 }
 
 test "the bills are in pages, by due date and then by number" {
-  play_upgrade(has_cy: true, () => {
-    start(["RELEASE=this"])
+  play_unbilled(has_cy: true, () => {
+    start([])
 
     // The clock was fast, and has been put right.
     jump_to(at("05-31T09:00"))

@@ -1,46 +1,38 @@
 // Starts on one pipe that the releases before there were bills saved. The first of them didn't save
 // whose a finished dig was, and the next ones took it to be whoever had the pipe when they started.
-import json { Json }
 import test_tabs { css }
 import extra/data_table { Query }
 import server/private_rows { Private }
-import server/rules
-import server/saved_state
-import server/scenarios { checkpoint, kill, run_command, start, wait }
-import server/store
-import ../../share/defects { Defect }
-import ../../share/feet { Foot, Stretch }
-import ../../share/plans { Answer, Choice }
-import ../../share/terms { Rate, Terms }
+import server/scenarios { checkpoint, kill, start, wait }
+import ../../share/feet { Foot }
+import ../../share/terms { Terms }
 import ../account { joined, signed_in }
 import ../bill_lists
 import ../bills { gist, read_bill }
 import ../entries { waive_bill }
 import ../events { Event }
-import ../ledger { Bill, Charge, Ledger }
-import ../main { usual_settings }
-import ../pipe { Details, Pipe, Stage, agreement, crack_at, elm_st }
+import ../ledger { Ledger }
+import ../main { play }
+import ../pipe { Pipe, agreement, crack_at, elm_st }
 import ../pipes { remove_with_defects }
 import ../state { HistoryLine, Person }
+import ./fakes {
+  BeforeBills, BeforeMinimum, FirstPipe, FirstRelease, History, People, PipeBeforeMinimum, save_as,
+  saved_bill,
+}
 
 with scenarios, test_tabs
 
 type Name = ann | bo | cy
 
-// `agree` and `finish` are of the dig that's nearest the house. `upgrade` starts a later release.
-// `bill` starts the first one that had bills, which sent each to the homeowner that its dig named.
-type Step = record(Foot) | agree | finish | close | sell(Name) | upgrade | bill
+// `before_minimum` had bills, and sent each to the homeowner that its dig named.
+type Release = first | before_bills | before_minimum
 
-Name is Json
-Step is Json
+// `agree` and `finish` are of the dig that's nearest the house.
+type Step = record(Foot) | agree | finish | close | sell(Name) | upgrade(Release)
 
 // Every line has the same time, as if the clock had stopped. An account's id is its holder's name.
-data Past {
-  pipe: Pipe,
-  lines: List<(Event, Text)> = [],
-  is_upgraded: Bool = false,
-  is_billed: Bool = false,
-}
+data Past { pipe: Pipe, lines: List<(Event, Text)> = [], release: Release = :first }
 
 fn Past.new(steps: [Step]) -> Past {
   var past = Past { pipe: Pipe { details: elm_st("ann") } }
@@ -79,103 +71,35 @@ fn Past.follow(edit self, step: Step) {
       (@pipe.details, @pipe.answers) = (elm_st(name.name), [])
       @note(:transferred)
     }
-    :upgrade | :bill => {
-      if not @is_upgraded {
+    :upgrade(release) => {
+      if @release is :first {
         for edit repair in @pipe.repairs { repair.homeowner = @pipe.details.owner_email }
       }
 
-      (@is_upgraded, @is_billed) = (true, step is :bill)
+      @release = release
     }
   }
 }
 
 fn Past.note(edit self, event: Event, take author: Text = "crew") { @lines.push((event, author)) }
 
-data FirstAnswer { feet: Stretch, rate: Rate, choice: Choice, at: Moment }
-data FirstRepair { feet: Stretch, defects: List<Defect>, agreement: FirstAnswer?, at: Moment }
-
-data FirstPipe {
-  details: Details,
-  defects: List<Defect> = [],
-  defects_found: Int = 0,
-  answers: List<FirstAnswer> = [],
-  lapsed: List<FirstAnswer> = [],
-  stage: Stage = :inspected,
-  repairs: List<FirstRepair> = [],
-}
-
-fn first_answer(answer: Answer) -> FirstAnswer {
-  FirstAnswer { feet: answer.feet, rate: answer.rate, choice: answer.choice, at: answer.at }
-}
-
-fn FirstPipe.new(pipe: Pipe) -> FirstPipe {
-  Pipe { details, defects, defects_found, stage, .. } = pipe
-  repairs = pipe.repairs.map(it => FirstRepair {
-    feet: it.feet,
-    defects: it.defects,
-    agreement: it.agreement.map(first_answer),
-    at: it.at,
-  })
-
-  answers = pipe.answers.map(first_answer)
-  FirstPipe { details, defects, defects_found, answers, stage, repairs }
-}
-
-type People = store.Table<Text, Person>
-type History = store.Table<(Text, Int), Private<HistoryLine>>
-
-type FirstRelease {
-  people: People = store.Table(),
-  pipes: store.Table<Text, Private<FirstPipe>> = store.Table(),
-  history: History = store.Table(),
-}
-
-type LaterRelease {
-  people: People = store.Table(),
-  pipes: store.Table<Text, Private<Pipe>> = store.Table(),
-  history: History = store.Table(),
-  bills: store.Table<Charge, Private<Ledger>> = store.Table(),
-}
-
-FirstRelease is store.Tables
-LaterRelease is store.Tables
-
-FirstRelease is saved_state.Stored {
-  fn rules(_before: FirstRelease, _after: FirstRelease, edit _tx: saved_state.Tx) {}
-}
-
-LaterRelease is saved_state.Stored {
-  fn rules(_before: LaterRelease, _after: LaterRelease, edit _tx: saved_state.Tx) {}
-}
-
-fn Past.save_as_first(self) {
-  earlier = saved_state.Database<FirstRelease>.new()
-  with saved_state.Store = earlier.open() {
-    earlier.change(rules.no_caller(), (db, _) => {
-      db.pipes.insert("1", Private(@pipe.owner(), FirstPipe(@pipe)))
+fn Past.save(self) {
+  (owner, address) = (@pipe.owner(), @pipe.details.address)
+  match @release {
+    :first => save_as<FirstRelease>((db, _) => {
+      db.pipes.insert("1", Private(owner, FirstPipe(@pipe)))
       @save_lines(edit db.people, edit db.history)
     })
-  }
-}
-
-fn Past.save_as_later(self) {
-  earlier = saved_state.Database<LaterRelease>.new()
-  with saved_state.Store = earlier.open() {
-    earlier.change(rules.no_caller(), (db, tx) => {
-      db.pipes.insert("1", Private(@pipe.owner(), @pipe))
+    :before_bills => save_as<BeforeBills>((db, _) => {
+      db.pipes.insert("1", Private(owner, PipeBeforeMinimum(@pipe)))
+      @save_lines(edit db.people, edit db.history)
+    })
+    :before_minimum => save_as<BeforeMinimum>((db, now) => {
+      db.pipes.insert("1", Private(owner, PipeBeforeMinimum(@pipe)))
       @save_lines(edit db.people, edit db.history)
       for position, repair in @pipe.repairs {
-        (true, some(agreed)) = (@is_billed, repair.agreement) else continue
-        bill = Bill {
-          number: db.bills.size() + 1,
-          address: @pipe.details.address,
-          feet: agreed.feet,
-          rate: agreed.rate,
-          amount: agreed.price(),
-          issued_at: tx.now,
-          due: tx.now + 720h,
-        }
-
+        feet = repair.agreement?.feet else continue
+        bill = saved_bill(db.bills.size() + 1, address, feet, now)
         db.bills.insert(("1", position), Private("{repair.homeowner}", Ledger { bill }))
       }
     })
@@ -189,25 +113,12 @@ fn Past.save_lines(self, edit people: People, edit history: History) {
   }
 }
 
-fn either_release() -> u8 {
-  if Env.get("RELEASE") == "this" { return main.main() }
-  {
-    past = Past(json.decode<List<Step>>(Env.get("STEPS") else ""))
-    if past.is_upgraded { past.save_as_later() } else { past.save_as_first() }
-  } catch problem {
-    panic("{problem}")
-  }
-
-  0
-}
-
 // Plays a scene once this release has started, and sent no mail, on what these steps left.
 fn play_after(steps: List<Step>, scene: fn()) {
-  settings = usual_settings() + ["RELEASE=earlier", "STEPS={json.encode(steps)}"]
-  scenarios.run(either_release, autostart: false, settings: settings.map(it => it[..]), () => {
-    _ = run_command("")
+  play(autostart: false, () => {
+    Past(steps).save()
     since = checkpoint()
-    start(["RELEASE=this"])
+    start([])
     wait(1h)
     expect since.outgoing_calls("MAIL").is_empty()
     scene()
@@ -217,7 +128,7 @@ fn play_after(steps: List<Step>, scene: fn()) {
 const sale: List<Step> = [:record(36), :record(44), :agree, :finish, :close, :sell(:bo)]
 
 test "a repair from before a sale under the first release is billed to the seller" {
-  later: List<Step> = each([], [:upgrade])
+  later: List<Step> = each([], [:upgrade(:before_bills)])
   play_after(sale + later, () => {
     (ann, bo) = (joined("ann"), joined("bo"))
     for _ in 0..2 {
@@ -251,7 +162,7 @@ test "each of a pipe's earlier homeowners is billed for their own repair" {
 }
 
 test "a bill that was issued to the buyer stays his, with its charge, and an admin can waive it" {
-  play_after(sale + [Step.bill], () => {
+  play_after(sale + [Step.upgrade(:before_minimum)], () => {
     (admin, bo) = (signed_in("admin"), joined("bo"))
     expect gist(read_bill(bo)) == "1: bo@example.com, 12 Elm St, 36–40 ft at 185.00 is 740.00"
     expect bo.send(Server.pipes.report("1")).totals.charged == 740
@@ -263,7 +174,7 @@ test "a bill that was issued to the buyer stays his, with its charge, and an adm
 
 test "a pipe that was agreed on under an earlier release isn't removed" {
   steps: List<Step> = [:record(12), :agree, :sell(:bo)]
-  later: List<Step> = each([], [:bill])
+  later: List<Step> = each([], [:upgrade(:before_minimum)])
   play_after(steps + later, () => {
     expect remove_with_defects(signed_in("admin"), "1") fails e and e.message.contains("has agreed")
   })
@@ -288,7 +199,7 @@ fn Visit.steps(self) -> List<Step> {
     if i == 1 { steps.extend([Step.agree, :finish]) }
   }
 
-  if @is_upgraded { steps.push(:upgrade) }
+  if @is_upgraded { steps.push(:upgrade(:before_bills)) }
   steps
 }
 
@@ -299,7 +210,7 @@ test "whenever a pipe was sold or upgraded, each bill and charge is theirs who a
   steps = visits.flat_map(visit => visit.steps())
 
   // With no upgrade to guess, each dig has the homeowner whose agreement it used.
-  truth = Past(steps.filter(step => step is not :upgrade)).pipe
+  truth = Past(steps.filter(step => step is not :upgrade(_))).pipe
   charges = truth.repairs.filter(repair => repair.agreement is not none)
   play_after(steps, () => {
     admin = signed_in("admin")

@@ -1,28 +1,17 @@
-import server/rules
-import server/saved_state
-import server/scenarios { checkpoint, kill, run_command, start, wait }
-import server/store
-import ../share/feet { Foot }
-import ../share/terms { Terms }
-import ./account { joined, signed_in }
-import ./bills { gist, read_bill }
-import ./findings { inspect }
-import ./helpers/clock { at, jump_to }
-import ./main { usual_settings }
-import ./offers { agree_to }
-import ./pipe { Pipe, agreement, crack_at, elm_st, sample_details }
-import ./trench { finish_dig, open_trench }
+import server/scenarios { checkpoint, kill, start, wait }
+import ../../share/feet { Foot }
+import ../../share/terms { Terms }
+import ../account { joined, signed_in }
+import ../bills { gist, read_bill }
+import ../findings { inspect }
+import ../helpers/clock { at, jump_to }
+import ../main { play }
+import ../offers { agree_to }
+import ../pipe { Pipe, agreement, crack_at, elm_st, sample_details }
+import ../trench { finish_dig, open_trench }
+import ./fakes { BeforeBills, PipeBeforeMinimum, save_as }
 
 with scenarios
-
-// The last release saved its pipes just like this, and had no bills.
-type LastRelease { pipes: store.Table<Text, Private<Pipe>> = store.Table() }
-
-LastRelease is store.Tables
-
-LastRelease is saved_state.Stored {
-  fn rules(_before: LastRelease, _after: LastRelease, edit _tx: saved_state.Tx) {}
-}
 
 fn dig_up(edit pipe: Pipe, cracks: [Foot], finished_at: Str) {
   for foot in cracks { pipe.record(crack_at(foot)) }
@@ -30,7 +19,7 @@ fn dig_up(edit pipe: Pipe, cracks: [Foot], finished_at: Str) {
   _ = pipe.finish(pipe.digs(10)[0], Terms { gap: 10, rate: 185 }, at(finished_at))
 }
 
-fn save_earlier_charges() {
+fn save_earlier_charges(has_cy: Bool) {
   var elm = Pipe { details: elm_st("ann"), stage: :open }
   dig_up(edit elm, [36, 44], "01-12T10:00")
   elm.set_details(elm_st("bo"))
@@ -39,39 +28,31 @@ fn save_earlier_charges() {
   var pipes: List<Pipe> = [elm]
 
   // Her pipe comes first by its id, and her charge is between the other two.
-  if Env.get("HAS_CY") == "yes" {
+  if has_cy {
     pipes.insert(0, Pipe { details: sample_details("cy"), stage: :open })
     dig_up(edit pipes[0], [5, 6], "01-20T10:00")
   }
 
-  earlier = saved_state.Database<LastRelease>.new()
-  with saved_state.Store = earlier.open() {
-    earlier.change(rules.no_caller(), (db, _) => {
-      for i, pipe in pipes { db.pipes.insert("{i}", Private(pipe.owner(), pipe)) }
-    })
-  }
+  save_as<BeforeBills>((db, _) => {
+    for i, pipe in pipes {
+      db.pipes.insert("{i}", Private(pipe.owner(), PipeBeforeMinimum(pipe)))
+    }
+  })
 }
 
-fn either_release() -> u8 {
-  if Env.get("RELEASE") == "this" { return main.main() }
-  save_earlier_charges() catch problem { panic("{problem}") }
-  0
-}
-
-// Plays a scene on what the last release saved, from June 1 at 9:00, before this one has started.
-pub fn play_upgrade(has_cy: Bool = false, scene: fn()) {
-  settings = usual_settings() + ["RELEASE=last", "HAS_CY={if has_cy { "yes" } else { "no" }}"]
-  scenarios.run(either_release, autostart: false, settings: settings.map(it => it[..]), () => {
-    _ = run_command("")
+// Plays a scene on charges that have no bills, from June 1 at 9:00, before the server has started.
+pub fn play_unbilled(has_cy: Bool = false, scene: fn()) {
+  play(autostart: false, () => {
+    save_earlier_charges(has_cy)
     jump_to(at("06-01T09:00"))
     scene()
   })
 }
 
 test "earlier charges get their bills once, with no mail, and are due 30 days from that start" {
-  play_upgrade(() => {
+  play_unbilled(() => {
     since = checkpoint()
-    start(["RELEASE=this"])
+    start([])
     wait(1h)
     expect since.outgoing_calls("MAIL").is_empty()
     issued = [1, 2].map(number => read_bill(signed_in("admin"), number))
@@ -98,8 +79,8 @@ test "earlier charges get their bills once, with no mail, and are due 30 days fr
 }
 
 test "earlier charges are billed in the order that they were finished, across pipes" {
-  play_upgrade(has_cy: true, () => {
-    start(["RELEASE=this"])
+  play_unbilled(has_cy: true, () => {
+    start([])
     crew = signed_in("admin")
     expect [1, 2, 3].map(number => read_bill(crew, number).to)
       == ["ann@example.com", "cy@example.com", "bo@example.com"]
@@ -107,8 +88,8 @@ test "earlier charges are billed in the order that they were finished, across pi
 }
 
 test "a crash during the first start loses no bill and adds none" {
-  play_upgrade(() => {
-    simulate(() => start(["RELEASE=this"]))
+  play_unbilled(() => {
+    simulate(() => start([]))
     start([])
     crew = signed_in("admin")
     expect [1, 2].map(number => read_bill(crew, number).bill.amount) == [740, 185]
