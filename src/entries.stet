@@ -22,7 +22,7 @@ export mutation pay(
 ) {
   spec entry = Entry { action: :payment(amount), reason, at: old tx.now, author_id: old tx.user_id }
 
-  claim succeeds == is_fair(old db, user, number, seen.value, entry.action)
+  claim succeeds == is_acceptable(old db, user, number, seen.value, entry.action)
   claim if succeeds {
     has_entered(old db, db, user, number, seen.value, entry)
   } else {
@@ -43,7 +43,7 @@ export mutation waive(
 ) {
   spec entry = Entry { action: :waiver(amount), reason, at: old tx.now, author_id: old tx.user_id }
 
-  claim succeeds == is_fair(old db, user, number, seen.value, entry.action)
+  claim succeeds == is_acceptable(old db, user, number, seen.value, entry.action)
   claim if succeeds {
     has_entered(old db, db, user, number, seen.value, entry)
   } else {
@@ -69,7 +69,7 @@ export mutation undo(
     author_id: old tx.user_id,
   }
 
-  claim succeeds == is_fair(old db, user, number, seen.value, entry.action)
+  claim succeeds == is_acceptable(old db, user, number, seen.value, entry.action)
   claim if succeeds {
     has_entered(old db, db, user, number, seen.value, entry)
   } else {
@@ -92,7 +92,7 @@ fn enter(
 ) {
   spec entry = Entry { action, reason, at: old tx.now, author_id: old tx.user_id }
 
-  claim succeeds == is_fair(old db, user, number, seen.value, entry.action)
+  claim succeeds == is_acceptable(old db, user, number, seen.value, entry.action)
   claim if succeeds {
     has_entered(old db, db, user, number, seen.value, entry)
   } else {
@@ -106,17 +106,18 @@ fn enter(
   db.bills.put(found.charge, Private(found.to, found.ledger))
   notices.queue_for_bill(edit tx, found.charge.0, found.to, number, :entered(action))
 
-  prove may_enter(old db, user, charge, number, seen.value, action)
+  prove is_acceptable_on(old db, user, charge, number, seen.value, action)
   prove has_gained(old db, db, charge, entry)
 }
 
-spec fn is_fair(db: State, user: User, number: Int, seen: Revision, action: Action) -> Bool {
-  any charge: Charge { may_enter(db, user, charge, number, seen, action) }
+// There's a bill on which the user may make this entry.
+spec fn is_acceptable(db: State, user: User, number: Int, seen: Revision, action: Action) -> Bool {
+  any charge: Charge { is_acceptable_on(db, user, charge, number, seen, action) }
 }
 
 // The user may see this bill and doesn't owe it, has the role for the action, and has seen all of
 // its entries. The action is within the limits.
-spec fn may_enter(
+spec fn is_acceptable_on(
   db: State,
   user: User,
   charge: Charge,
@@ -142,7 +143,7 @@ spec fn has_entered(
   entry: Entry,
 ) -> Bool {
   any charge: Charge {
-    may_enter(before, user, charge, number, seen, entry.action)
+    is_acceptable_on(before, user, charge, number, seen, entry.action)
       and has_gained(before, after, charge, entry)
   }
 }

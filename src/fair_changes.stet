@@ -1,13 +1,14 @@
-// Why answering an offer, finishing a dig, recording a finding and editing a pipe's details keep
-// the rules. The prover follows the other mutations without this help. None of it is compiled.
+// Why answering an offer, finishing a dig, recording or removing a defect and editing a pipe's
+// details keep the rules. The prover follows the other mutations without this help. None of it is
+// compiled.
 import ../share/plans { Answer }
 import ../share/terms { Terms }
 import ./events { Event }
 import ./pipe { Pipe, Repair }
 import ./state { Author, PipeChange }
 
-// The change passes every test in rules/pipes.stet, under terms that it leaves alone.
-pub spec fn is_fair(change: PipeChange, author: Author, terms: Terms) -> Bool {
+// The change keeps each proved rule in rules/pipes.stet, under terms that it leaves alone.
+pub spec fn keeps_pipe_rules(change: PipeChange, author: Author, terms: Terms) -> Bool {
   change.leaves_work_to_crew(author)
     and change.leaves_answers_to_homeowner(author)
     and change.answers_only_open_offers(terms)
@@ -43,7 +44,7 @@ pub proof fn answering(
     }
   }
 
-  claim is_fair(change, author, terms)
+  claim keeps_pipe_rules(change, author, terms)
   claim every owed in change.lines_owed(terms.gap) { owed == line }
 
   prove now.offers(terms.gap) == was.offers(terms.gap)
@@ -70,7 +71,7 @@ pub proof fn finishing(was: Pipe, now: Pipe, author: Author, terms: Terms, repai
     answer.choice is not :agreed or now.answers.has(answer) or repair.agreement == answer
   }
 
-  claim is_fair(change, author, terms)
+  claim keeps_pipe_rules(change, author, terms)
   claim every owed in change.lines_owed(terms.gap) {
     owed == :finished(repair.feet, repair.agreement?.price())
   }
@@ -113,7 +114,7 @@ pub proof fn finding(
 
   require now.is_what_stands_of(edited, terms.gap)
 
-  claim is_fair(change, author, terms)
+  claim keeps_pipe_rules(change, author, terms)
   claim every owed in change.lines_owed(terms.gap) {
     (any later in extended { owed == :extended(later.feet, later.price()) })
       or any answer in edited.answers {
@@ -163,16 +164,16 @@ pub proof fn finding(
   }
 }
 
-// `edited` is the pipe with its new details, and `now` is what's saved of that.
-pub proof fn editing(was: Pipe, edited: Pipe, now: Pipe, author: Author, terms: Terms) {
+// `edited` is the pipe with its new details or without a defect, and `now` is what's saved of that.
+pub proof fn amending(was: Pipe, edited: Pipe, now: Pipe, author: Author, terms: Terms) {
   spec change = PipeChange { was, now }
 
   require author.is_crew and author.email != was.owner() and author.email != edited.owner()
   require was.has_one_answer_each() and not was.is_closed_with_answers()
-  require edited.is_edit_of(was) and now.is_what_stands_of(edited, terms.gap)
+  require edited.is_amended_from(was) and now.is_what_stands_of(edited, terms.gap)
 
   claim edited.has_one_answer_each() and not edited.is_closed_with_answers()
-  claim is_fair(change, author, terms)
+  claim keeps_pipe_rules(change, author, terms)
   claim every owed in change.lines_owed(terms.gap) {
     if was.details.owner_email != edited.details.owner_email {
       owed == :transferred

@@ -55,7 +55,7 @@ export mutation remove(user: User, edit db: State, edit tx: Tx, id: Text, number
   saving.save(edit db, edit tx, id, pipe, [:removed(finding)])
 
   proof if (old db).is_valid() and ((old db).pipe(id), db.pipe(id)) is (some(was), some(now)) {
-    fair_changes.editing(was, edited, now, (old db).author(user.id, user.role), db.terms())
+    fair_changes.amending(was, edited, now, (old db).author(user.id, user.role), db.terms())
     forecast_proofs.removing(was, edited, now, db.gap, number)
   }
 }

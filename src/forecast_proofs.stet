@@ -18,7 +18,7 @@ pub spec fn lapses_just(warned: [Answer], was: Pipe, now: Pipe) -> Bool {
 }
 
 pub proof fn moving_line(was: Pipe, edited: Pipe, now: Pipe, gap: Gap) {
-  require edited.is_edit_of(was) and now.is_what_stands_of(edited, gap)
+  require edited.is_amended_from(was) and now.is_what_stands_of(edited, gap)
   require edited.defects == was.defects and edited.defects_found == was.defects_found
   claim if edited.details.owner_email == was.details.owner_email {
     lapses_just(was.forecast(gap).if_line_moved(edited.details.county_line), was, now)

@@ -76,9 +76,10 @@ pub fn Pipe.defects_in(self, feet: Stretch) -> List<Defect> {
   @defects.filter(defect => feet.has(defect.finding.at))
 }
 
-// New details answer no offer and change no finished dig. Only a new homeowner ends an agreement,
-// and not in an open trench.
-pub spec fn Pipe.is_edit_of(self, was: Pipe) -> Bool {
+// What's true when the crew amend `was`, by giving it new details or removing a defect. That answers
+// no offer and changes no finished dig. Until the pipe is saved, only a new homeowner ends an
+// agreement, and not in an open trench.
+pub spec fn Pipe.is_amended_from(self, was: Pipe) -> Bool {
   is_same_owner = @details.owner_email == was.details.owner_email
   adds_no_answer = every answer in @answers { is_same_owner and was.answers.has(answer) }
   keeps_agreements = every answer in was.answers {
@@ -94,7 +95,7 @@ pub spec fn Pipe.is_edit_of(self, was: Pipe) -> Bool {
 }
 
 pub fn Pipe.set_details(edit self, details: Details) {
-  claim if succeeds { @is_edit_of(old self) and identical(@details, details) }
+  claim if succeeds { @is_amended_from(old self) and identical(@details, details) }
   claim @defects == old @defects and @defects_found == old @defects_found
 
   if @defects.first_where(defect => defect.finding.at >= details.length) is some(lost) {

@@ -90,7 +90,7 @@ export mutation update(
   saving.save(edit db, edit tx, id, found, changes)
 
   proof if (old db).is_valid() and ((old db).pipe(id), db.pipe(id)) is (some(was), some(now)) {
-    fair_changes.editing(was, edited, now, (old db).author(user.id, user.role), db.terms())
+    fair_changes.amending(was, edited, now, (old db).author(user.id, user.role), db.terms())
     forecast_proofs.moving_line(was, edited, now, db.gap)
   }
 

@@ -11,13 +11,14 @@ pub spec fn State.ledger(self, charge: Charge) -> Ledger? { ledger_in(@bills.row
 // claims both if it's too long for the rules' proofs to follow, and `only_issues` if it bills.
 pub spec fn keeps_rules(before: State, after: State, user: User, id: Str) -> Bool {
   change = PipeChange { was: before.pipe(id), now: after.pipe(id) }
-  is_fair = fair_changes.is_fair(change, before.author(user.id, user.role), before.terms())
+  is_allowed =
+    fair_changes.keeps_pipe_rules(change, before.author(user.id, user.role), before.terms())
   is_unchanged = identical(after.pipes.row(id), before.pipes.row(id))
   after.has_history_of(before)
     and after.pipes.differs_only_at(before.pipes, id)
     and after.pipes.row(id) is not none
     and has_bills_from(change.was?.repairs.size else 0, id, change.now, after)
-    and if before.is_valid() { after.is_valid() and (is_unchanged or is_fair) }
+    and if before.is_valid() { after.is_valid() and (is_unchanged or is_allowed) }
 }
 
 // This needs a claim to itself, since a proof can only use it where `lines_owed` has returned.

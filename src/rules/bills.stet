@@ -50,7 +50,7 @@ fn guard_bills(before: State, after: State, author: Author, edit tx: saved_state
   proved require if starts_valid { have_reasons }
 
   by_others = bills.all_changes(before.bills, (charge, was, now) => {
-    new_entries(was, now).all(entry => may_enter(author, is_admin, entry.action, charge, after))
+    new_entries(was, now).all(entry => is_authorized(author, is_admin, entry.action, charge, after))
   })
 
   tx.guard_rule(
@@ -122,8 +122,15 @@ fn new_entries(was: Private<Ledger>?, now: Private<Ledger>?) -> List<Entry> {
   entries[min(ledger_in(was)?.entries.size else 0, entries.size)..]
 }
 
-// Whoever has the pipe now either owes this bill, or may not see it.
-fn may_enter(author: Author, is_admin: Bool, action: Action, charge: Charge, db: State) -> Bool {
+// The author has the role for this action, and neither the bill nor its pipe is theirs. Whoever has
+// the pipe now either owes this bill, or may not see it.
+fn is_authorized(
+  author: Author,
+  is_admin: Bool,
+  action: Action,
+  charge: Charge,
+  db: State,
+) -> Bool {
   has_role = if action is :payment(_) { author.is_crew } else { is_admin }
   email = author.email else return has_role
   has_role and db.bills.get(charge)?.owner != email and db.pipes.get(charge.0)?.owner != email

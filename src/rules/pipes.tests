@@ -56,7 +56,7 @@ test "an answer is to an open offer, and an agreement is on the county's terms" 
 }
 
 test "an agreement has the county's minimum, and is at that price just if its dig calls for it" {
-  (cracks, minimum, is_at_minimum, is_fair): (List<Foot>, Minimum, Bool, Bool) = each(
+  (cracks, minimum, is_at_minimum, is_allowed): (List<Foot>, Minimum, Bool, Bool) = each(
     ([39], 900, true, true),
     ([39], 900, false, false),
     ([39], 800, true, false),
@@ -71,7 +71,7 @@ test "an agreement has the county's minimum, and is at that price just if its di
     now: Pipe { ..sample_pipe(cracks), answers: [answer] },
   }
 
-  expect change.answers_only_open_offers(Terms { gap: 10, rate: 185, minimum: 900 }) == is_fair
+  expect change.answers_only_open_offers(Terms { gap: 10, rate: 185, minimum: 900 }) == is_allowed
 }
 
 test "an answer can't be to terms that are set in the same change" {

@@ -138,7 +138,7 @@ fn compare(steps: [Step]) {
     var report = ann.send(Server.pipes.report(id))
     for step in steps {
       was = copy model
-      is_fair = take_in_model(edit model, step) else continue
+      is_allowed = take_in_model(edit model, step) else continue
       var is_accepted = true
       owner = if report.details.owner_email.local_part == "ann" { copy ann } else { copy bo }
       take_on_server(crew, owner, report, was, step) catch refusal {
@@ -146,7 +146,7 @@ fn compare(steps: [Step]) {
         is_accepted = false
       }
 
-      expect is_accepted == is_fair
+      expect is_accepted == is_allowed
       if step is :pass_days { (crew, ann, bo) = everyone() }
       report = crew.send(Server.pipes.report(id))
       check_report(report, model)
