@@ -50,28 +50,36 @@ pub fn Pipe.give_answer(edit self, answer: Answer) {
   @answers.push(answer)
 }
 
+// This pipe is `was`, with each of `extended` in place of the agreement that it grew from. They're
+// all the extensions that its digs call for.
+pub spec fn Pipe.is_extended_from(self, was: Pipe, extended: [Answer], gap: Gap) -> Bool {
+  are_upheld = every later in extended {
+    @plan(gap).upholds(later)
+      and any earlier in was.answers { plans.may_extend(was.answers, earlier, later) }
+  }
+
+  are_in_place = every answer: Answer {
+    @answers.has(answer)
+      == (extended.has(answer)
+        or (was.answers.has(answer)
+          and every later in extended { not later.feet.overlaps(answer.feet) }))
+  }
+
+  are_called_for = every later: Answer {
+    extended.has(later)
+      == any earlier in was.answers { was.plan(gap).extension_of(earlier, was.answers) == later }
+  }
+
+  identical(self, Pipe { ..was, answers: @answers, lapsed: @lapsed })
+    and are_upheld
+    and are_in_place
+    and are_called_for
+}
+
 // A finding can add feet to a dig and leave it at the minimum. Its agreement has to stand then, so
 // it takes in those feet. Returns each agreement that has, as it now is.
 pub fn Pipe.extend_agreements(edit self, gap: Gap) -> List<Answer> {
-  claim identical(self, Pipe { ..old self, answers: @answers, lapsed: @lapsed })
-  claim every later in result {
-    @plan(gap).upholds(later)
-      and any earlier in old @answers { plans.may_extend(old @answers, earlier, later) }
-  }
-
-  claim every answer: Answer {
-    @answers.has(answer)
-      == (result.has(answer)
-        or ((old @answers).has(answer)
-          and every later in result { not later.feet.overlaps(answer.feet) }))
-  }
-
-  claim every later: Answer {
-    result.has(later) == any earlier in old @answers {
-      (old self).plan(gap).extension_of(earlier, old @answers) == later
-    }
-  }
-
+  claim @is_extended_from(old self, result, gap)
   claim if old @has_one_answer_each() { @has_one_answer_each() }
 
   plan = @plan(gap)

@@ -100,18 +100,7 @@ pub proof fn finding(
     recorded.answers.has(answer) == (was.answers.has(answer) and answer.choice is not :closed)
   }
 
-  require every later in extended {
-    edited.plan(terms.gap).upholds(later)
-      and any earlier in recorded.answers { plans.may_extend(recorded.answers, earlier, later) }
-  }
-
-  require every answer: Answer {
-    edited.answers.has(answer)
-      == (extended.has(answer)
-        or (recorded.answers.has(answer)
-          and every later in extended { not later.feet.overlaps(answer.feet) }))
-  }
-
+  require edited.is_extended_from(recorded, extended, terms.gap)
   require now.is_what_stands_of(edited, terms.gap)
 
   claim keeps_pipe_rules(change, author, terms)

@@ -49,19 +49,7 @@ pub proof fn recording(
   require recorded.defective_feet() == was.defective_feet() + [foot]
   require identical(recorded.details, was.details) and recorded.defects_found > was.defects_found
   require recorded.answers == was.answers.filter(answer => answer.choice is not :closed)
-  require identical(edited, Pipe { ..recorded, answers: edited.answers, lapsed: edited.lapsed })
-  require every later: Answer {
-    extended.has(later)
-      == any earlier in recorded.answers { plan.extension_of(earlier, recorded.answers) == later }
-  }
-
-  require every answer: Answer {
-    edited.answers.has(answer)
-      == (extended.has(answer)
-        or (recorded.answers.has(answer)
-          and every later in extended { not later.feet.overlaps(answer.feet) }))
-  }
-
+  require edited.is_extended_from(recorded, extended, gap)
   require now.is_what_stands_of(edited, gap)
 
   claim lapses_just(was.forecast(gap).if_recorded(foot), was, now)

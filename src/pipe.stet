@@ -76,9 +76,9 @@ pub fn Pipe.defects_in(self, feet: Stretch) -> List<Defect> {
   @defects.filter(defect => feet.has(defect.finding.at))
 }
 
-// What's true when the crew amend `was`, by giving it new details or removing a defect. That answers
-// no offer and changes no finished dig. Until the pipe is saved, only a new homeowner ends an
-// agreement, and not in an open trench.
+// What's true when the crew amend `was`, by giving it new details or removing a defect. That
+// answers no offer and changes no finished dig. Until the pipe is saved, only a new homeowner ends
+// an agreement, and not in an open trench.
 pub spec fn Pipe.is_amended_from(self, was: Pipe) -> Bool {
   is_same_owner = @details.owner_email == was.details.owner_email
   adds_no_answer = every answer in @answers { is_same_owner and was.answers.has(answer) }
