@@ -1,7 +1,7 @@
 // Which agreements the crew's next change to a pipe would lapse. The page works this out as they
 // type, by the rules that the server goes by.
 import ./digs { Gap }
-import ./feet { Distance, Foot }
+import ./feet { Distance, Foot, Stretch }
 import ./plans { Answer, Plan }
 
 // Where an unrepaired defect is.
@@ -15,8 +15,15 @@ fn Forecast.plan(self, defective_feet: [Foot]) -> Plan {
   Plan { digs: digs.group(defective_feet, @gap), county_line: @county_line }
 }
 
+fn Forecast.plan_with(self, foot: Foot) -> Plan { @plan(@defective_feet() + [foot]) }
+
+// The dig that a defect at this foot would be in.
+pub fn Forecast.dig_if_recorded(self, foot: Foot) -> Stretch {
+  @plan_with(foot).digs.first_where(dig => dig.has(foot)) else panic("every defect is in a dig")
+}
+
 pub fn Forecast.if_recorded(self, foot: Foot) -> List<Answer> {
-  plan = @plan(@defective_feet() + [foot])
+  plan = @plan_with(foot)
 
   // A finding reopens the offers that had closed, so those are in no agreement's way.
   answers = @answers.filter(answer => answer.choice is not :closed)

@@ -16,6 +16,7 @@ import ../share/forecast { Forecast, Spot }
 import ../share/plans { Answer, Plan }
 import ../share/reasons
 import ../share/refusals
+import ../share/room
 import ../share/terms { Minimum, Rate, Terms, Usd }
 
 pub type Address = Text
@@ -98,6 +99,13 @@ pub fn Pipe.set_details(edit self, details: Details) {
   claim if succeeds { @is_amended_from(old self) and identical(@details, details) }
   claim @defects == old @defects and @defects_found == old @defects_found
 
+  // The page goes by this, to warn of no lapse for a county line that would be refused.
+  claim if details.county_line != old @details.county_line
+      and details.owner_email == old @details.owner_email {
+    (line, length) = (details.county_line, details.length)
+    succeeds == room.can_move_line(line, length, old @defective_feet(), old @repairs.size > 0)
+  }
+
   if @defects.first_where(defect => defect.finding.at >= details.length) is some(lost) {
     fail calls.invalid("That would leave “{lost.finding.label()}” off the pipe.", field: "length")
   }
@@ -137,11 +145,11 @@ pub fn Pipe.record(edit self, finding: Finding) {
     @answers == (old @answers).filter(answer => answer.choice is not :closed)
   }
 
-  if finding.at >= @details.length {
+  if not room.is_on_pipe(finding.at, @details.length) {
     fail calls.invalid("The pipe ends at {@details.length} ft. Enter less than that.", field: "at")
   }
 
-  if @defects.size >= max_defects {
+  if not room.has_room_for_defect(@defects.size) {
     fail calls.invalid("A pipe can't have more than {max_defects} unrepaired defects.")
   }
 

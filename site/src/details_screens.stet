@@ -5,6 +5,7 @@ import router
 import widgets/dialog
 import ../../share/feet { Distance, Length }
 import ../../share/refusals
+import ../../share/room
 import ../../src/pipes { Details }
 import ../../src/report { Report }
 import ./lapse_warnings { LapseWarnings }
@@ -101,11 +102,11 @@ view NewHomeownerWarning(report: Report) {
 
 // An edit that would be refused lapses nothing.
 view NewLineWarning(report: Report, line: Distance, length: Length) {
-  may_move =
-    line <= length and report.digs.all(it => it.finished_at is none and it.feet.to <= length)
+  has_finished_dig = report.digs.any(dig => dig.finished_at is not none)
+  can_move = room.can_move_line(line, length, report.forecast.defective_feet(), has_finished_dig)
   lapsing = report.forecast.if_line_moved(line)
 
-  if may_move and not lapsing.is_empty() {
+  if can_move and not lapsing.is_empty() {
     <div class="stack" role="status"><LapseWarnings lapsing={lapsing}/></div>
   }
 }

@@ -1,8 +1,9 @@
 // The form in which the crew record one defect after another.
 import widgets/toasts
-import ../../share/defects { Finding, Kind, Severity, max_defects }
-import ../../share/digs
+import ../../share/defects { Finding, Kind, Severity }
 import ../../share/feet { Foot }
+import ../../share/forecast { Forecast }
+import ../../share/room
 import ../../src/findings
 import ../../src/report { Report }
 import ./lapse_warnings { LapseWarnings }
@@ -37,8 +38,8 @@ pub view FindingForm(report: Report) {
       autocomplete="off"
       value={edit @typed}
     />
-    if @typed is some(foot) and foot < report.details.length {
-      <Preview report={report} foot={foot}/>
+    if @typed is some(foot) and room.is_on_pipe(foot, report.details.length) {
+      <Preview forecast={report.forecast} foot={foot}/>
     }
     <div class="pair">
       <label>
@@ -60,16 +61,11 @@ pub view FindingForm(report: Report) {
 }
 
 // What a distance would do, before the crew record it.
-view Preview(report: Report, foot: Foot) {
-  live found = report.forecast.defective_feet()
-  live regrouped = digs.group(@found + [foot], report.terms.gap)
-
-  joined = @regrouped.first_where(feet => feet.has(foot)) else return
-
+view Preview(forecast: Forecast, foot: Foot) {
   <div class="stack preview" role="status">
-    <p class="muted">"It would be in a dig at {joined.label()}."</p>
-    if @found.size < max_defects {
-      <LapseWarnings lapsing={report.forecast.if_recorded(foot)}/>
+    <p class="muted">"It would be in a dig at {forecast.dig_if_recorded(foot).label()}."</p>
+    if room.has_room_for_defect(forecast.spots.size) {
+      <LapseWarnings lapsing={forecast.if_recorded(foot)}/>
     }
   </div>
 }
