@@ -1,15 +1,12 @@
 // One dig, with its defects and who pays for which feet.
-import icons { Icon }
 import locale
-import widgets/dialog
 import ../../share/defects { Defect, Severity }
 import ../../share/refusals
 import ../../share/terms { is_minimum_charge }
-import ../../src/findings
 import ../../src/report { Dig, Report }
 import ./finish_button { FinishButton }
-import ./lapse_warnings { LapseWarnings }
 import ./offer_buttons { OfferButtons }
+import ./remove_button { RemoveButton }
 import ./words { dollars, whose }
 
 // `bill` is the number of the dig's bill, if it has one that the reader may see.
@@ -111,12 +108,6 @@ table tone_of(severity: Severity) -> Literal {
 
 view DefectRow(report: Report, defect: Defect, is_repaired: Bool) {
   live finding = defect.finding
-  var is_asking = false
-
-  fn answer(is_sure: Bool) {
-    @is_asking = false
-    if is_sure { await Server.findings.remove(report.id, defect.number) }
-  }
 
   <li>
     <div>
@@ -129,41 +120,6 @@ view DefectRow(report: Report, defect: Defect, is_repaired: Bool) {
     } else {
       <span class="status {tone_of(@finding.severity)}">{@finding.severity.label}</span>
     }
-    if not report.is_mine and not is_repaired {
-      <button
-        class="ghost icon small"
-        aria-label="Remove {@finding.label()}"
-        on.click={@is_asking = true}
-      >
-        <Icon name={icons.trash}/>
-      </button>
-      if @is_asking {
-        <RemovalQuestion report={report} defect={defect} on.answer={await answer(value)}/>
-      }
-    }
+    if not report.is_mine and not is_repaired { <RemoveButton report={report} defect={defect}/> }
   </li>
-}
-
-// The words of `dialog.confirm` are fixed once it's open, and the homeowner may agree meanwhile.
-view RemovalQuestion(report: Report, defect: Defect, on.answer: Bool) {
-  live title = "Remove “{defect.finding.label()}”?"
-
-  <dialog.AlertDialog
-    class="confirm"
-    aria-label={@title}
-    aria-describedby="removal"
-    on.close={on.answer(false)}
-  >
-    <h2>{@title}</h2>
-    <div class="stack" id="removal" aria-live="polite">
-      <p class="muted">
-        "This is for a defect that was recorded by mistake. The digs will be redrawn."
-      </p>
-      <LapseWarnings lapsing={report.forecast.if_removed(defect.number)}/>
-    </div>
-    <footer>
-      <button type="button" autofocus on.click={on.answer(false)}>"Cancel"</button>
-      <button type="button" class="danger" on.click={on.answer(true)}>"Remove defect"</button>
-    </footer>
-  </dialog.AlertDialog>
 }
