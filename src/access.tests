@@ -17,9 +17,8 @@ import ./pipes { set_details }
 import ./report { Job }
 import ./trench { close_job, finish_dig, open_trench, seen_job }
 
-// This fails if a user can see or change what's another's, or use what's only for staff. It finds
-// each export by itself, so keep it when you replace the example. If the app is meant to share
-// something, list that here.
+// This fails if a user can see or change what's another's, or use what's only for the crew. It
+// finds each export by itself. Joining and resetting a password are for everyone.
 test "each route keeps users apart" with scenarios {
   set_time_limit(5m)
   access_test.run(play, set_up_users, [
@@ -29,9 +28,9 @@ test "each route keeps users apart" with scenarios {
 }
 
 // The test above lets a `:shared` route send anything. This one plays a scene twice, changing only
-// a secret, and fails if any route then sends an outsider something different. Copy it for each
-// thing that your app hides, such as a private title or a bid.
-test "only staff can tell what a member's email address is" with scenarios {
+// a secret, and fails if any route then sends an outsider something different. The three that
+// follow do the same for other secrets.
+test "only the crew can tell what someone's email address is" with scenarios {
   set_time_limit(5m)
   two_worlds.run(play, worlds => {
     (admin, (bo, _)) = (signed_in("admin"), invited("bo"))
@@ -112,14 +111,14 @@ fn charge_and_give_to_bo(crew: TestClient, earlier: TestClient, name: Str, id: S
   crew.post_call(Server.pipes.update(id, Edit.of(theirs, bos)))
 }
 
-// List what a lower role may use after `except`, so that a route that's added later is refused too.
+// What the crew may use comes after `except`, so a route that's added later is refused too.
 const only_for_admins = """
   /_calls/county/* /_calls/entries/* /_calls/people/* except /_calls/entries/pay
   /_calls/people/list /_calls/people/invite /_calls/people/withdraw /_calls/people/set_disabled
   """
 
-// This is called for each of two users, on one server. If the test can't make an export work, it
-// prints a line to add here, and a release waits for that.
+// This is called for each of two homeowners, on one server. If the test can't make an export work,
+// it prints a line to add here.
 fn set_up_users(name: Str) -> Customer {
   (user, signed_out, admin) = (joined(name), joined("old-{name}"), signed_in("admin"))
   expect signed_out.post("/_calls/sign_out", "").status() == 204

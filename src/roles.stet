@@ -4,7 +4,7 @@ import calls
 
 pub type Role = homeowner | crew | admin
 
-// The gap is for roles that you add later, since a saved rank can't change its meaning.
+// Accounts are saved with these ranks, so none can change.
 pub table Role.rank(self) -> Int {
   :homeowner => 0
   :crew      => 1
