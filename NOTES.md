@@ -1,6 +1,6 @@
 # Notes
 
-There are no open questions about the spec.
+There are no open questions about the spec. README.md has the app's limits.
 
 ## Rules that must always hold
 
@@ -47,19 +47,15 @@ There are no open questions about the spec.
 - Each street address has one pipe. Capitals, the kind and number of spaces between words, and invisible characters don't make an address different. U+2800 is invisible, and isn't a space even though it's drawn as a blank. So "77", U+2800, "Oak St" is the same address as "77Oak St", and not as "77 Oak St".
 - The invisible characters, in an address and in an entry's reference or reason, are those that Unicode calls default ignorable, the control characters and U+2800. Tabs and line breaks count as spaces.
 - Two pipes that an earlier release saved for one house, by U+2800 or a control character, both stay. Either can be worked on and edited, but its address can only be changed to one that no other pipe has.
-- A pipe is at most 1,000 ft long, with at most 200 unrepaired defects. Its screen goes back through at most 100,000 lines of its history.
-- The crew's tables of pipes and of bills refuse a search, filter and order that come to over 2,000 bytes.
-- A crew member's own pipe is known by their account's email address alone.
 
 ### The gap, the rate and the minimum
-- A new county starts with a gap of 10 ft, a rate of $185 a foot and a minimum of $0. The gap can be 2 to 100 ft, the rate $1 to $10,000, and the minimum $0 to $10,000, in whole cents.
+- The gap can be 2 to 100 ft, the rate $1 to $10,000, and the minimum $0 to $10,000, in whole cents.
 - Agreements and lines of the log from before there was a minimum have one of $0.
 - The minimum is for each dig, and county feet that are already repaired don't count as the dig's.
 - Where the minimum is more than the feet come to, the dig's card and its bill say "Minimum charge" with the amount. "How this works" gives the minimum while it's above $0.
-- An admin may set terms that reach their own pipe.
 - Gap and rate shows the log, newest first.
 - A gap that would end an agreement in an open trench is refused, along with any new rate or minimum. The screen says how many open trenches are in the way, both before Save is pressed and after. A pipe counts as one trench.
-- The forms' warnings about a new gap and a new email address follow other people's changes, but Save isn't refused if one has just changed. So an agreement that's made as Save is pressed can end with no warning. That never happens in an open trench, and the homeowner is mailed.
+- The forms' warnings about a new gap and a new email address follow other people's changes, but Save isn't refused if one has just changed.
 
 ### Offers and answers
 - A homeowner may agree as soon as a dig is drawn, and until the crew finish it. A dig that's wholly on the private side is offered too, until the crew close the job.
@@ -75,7 +71,6 @@ There are no open questions about the spec.
 - A new email address means a new homeowner, and clears the pipe's answers. The whole edit is refused while the pipe has an agreement and its trench is open, and the crew are told to finish the agreed digs or book another day first.
 - Otherwise the form says, before saving, how much in agreements will end and how much in charges stays with the earlier address.
 - If the crew change the email address and leave the name, its homeowner sees "Homeowner" there until the name is changed, even if the new address only corrected a typo.
-- The app can't tell a correction from a sale, so a bill to a mistyped address stays there. The crew can still record its payments, and an admin can waive it. Nor can it tell whether the crew's notes or an entry's reference name anyone, or whether an earlier release left a seller's name on a pipe.
 - An earlier homeowner keeps their bills, and sees nothing else of the pipe. If they're on the crew, they're crew there like any other, and see all its bills.
 - The new homeowner sees the earlier digs and history. An earlier homeowner's charge is marked as that, and is left out of the totals and the crew's table. On that dig the crew see the address that was charged, unless the pipe is their own.
 
