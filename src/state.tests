@@ -2,11 +2,9 @@
 // nothing else would notice if a rule were weakened or removed. Each names the rule that it expects
 // to break, or another rule could hide that.
 import calls { CallError }
-import ../share/feet { Distance, Foot, Stretch }
+import ../share/feet { Distance, Stretch }
 import ./billing
-import ./pipe {
-  Stage, agreed_pipe, agreement, crack_at, minimum_agreement, sample_details, sample_pipe,
-}
+import ./pipe { Stage, agreed_pipe, agreement, crack_at, minimum_agreement, sample_pipe }
 
 const anns_feet = Stretch { from: 36, to: 40 }
 const anns_dig = Stretch { from: 36, to: 45 }
