@@ -28,13 +28,14 @@ An admin invites the crew at **People**, and sets the gap, the rate and the mini
 **Digs and prices**
 - Unrepaired defects that are closer than the gap share a dig, and each is in exactly one. Each foot of a dig belongs to exactly one party.
 - A dig's price is its private feet times the rate, or the minimum if that's more and it has no county foot. A pipe's report has that price or the one that was agreed, and its totals add up.
-- Finishing a dig repairs its county feet and any that are agreed, and no others.
+- Finishing a dig repairs its county feet and any that are agreed, and no others. A finished dig never changes, apart from correcting whose it is before its charge is billed.
 
 **Agreements**
 - Only a pipe's homeowner can agree, and only to an open offer, for the feet and the price that their page sent back. They can't make a new agreement while they have an overdue bill.
-- No agreement stands once its price has changed. One whose feet and price are unchanged stands until it's dug, it's withdrawn while no trench is open, or the pipe gets another email address.
+- An agreement keeps the rate and the minimum that it was made at, and doesn't stand once those give its dig another price. A finding can add feet to it only at the same price.
+- An agreement whose feet and price are unchanged stands until it's dug, it's withdrawn while no trench is open, or the pipe gets another email address.
 - Neither a new gap nor a new email address ends an agreement in an open trench.
-- Recording a defect, removing one or moving the county line alone lapses exactly the agreements in the forecast that the page warns from.
+- Recording a defect, removing one, or moving the county line without changing the email address lapses exactly the agreements in the forecast that the page warns from.
 
 **Bills**
 - Each new charge is just what was agreed. It gets exactly one bill, for that amount, to the email address that agreed.
@@ -42,7 +43,7 @@ An admin invites the crew at **People**, and sets the gap, the rate and the mini
 
 **Who can do what**
 - Only the crew edit a pipe, record its defects or move its job, and never on a pipe that's under their own email address.
-- Only the crew record a payment, and only an admin waives an amount or reverses an entry. Nobody does either on their own bill. Only an admin sets the gap, the rate and the minimum.
+- Only the crew record a payment, and only an admin waives an amount or reverses an entry. Nobody makes an entry on their own bill. Only an admin sets the gap, the rate and the minimum.
 - A pipe and its history open only for its homeowner and the crew. A bill opens only for the email address that it's to, and for the crew unless the pipe is now their own.
 
 **Records**
@@ -51,7 +52,7 @@ An admin invites the crew at **People**, and sets the gap, the rate and the mini
 The proofs trust Stet's store, and its sign-in to say who is calling. They say nothing of a call that panics or never ends, or of what the page draws. Pipes that another release saved aren't proved to be valid, but are checked when the server starts.
 
 ## What's only tested
-`stet test --thorough --scripts` runs the tests. These have no proof:
+`stet test --thorough --scripts` runs the tests. These rest on tests alone:
 - The screens show the right figures and warnings, draw the pipe to scale, and send back the offer that they showed. The tables search, sort and add up the right rows.
 - The crew's and the admin's work on a pipe is accepted when it should be, and does what was asked. An offer is shown as open, declined or closed when it should be, and the history has no false lines. A test compares all of that with a plain model.
 - Withdrawals are counted rightly for their limit, and each of a job's buttons refuses a screen that's out of date.
